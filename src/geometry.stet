@@ -1,0 +1,77 @@
+// Points on a flat map. Everything is in whole millimeters, so that a distance is compared exactly,
+// and a tie is a real tie.
+
+// A million kilometers, which is beyond any map of the Earth. It keeps the arithmetic in range.
+pub const max_millimeters = 1_000_000_000_000
+
+pub type Coordinate = Int where -max_millimeters <= it <= max_millimeters
+pub type Radius = Int where 1 <= it <= max_millimeters
+pub data Point { x: Coordinate, y: Coordinate }
+
+pub inline fn squared_distance(a: Point, b: Point) -> i128 {
+  claim result == (a.x - b.x) * (a.x - b.x) + (a.y - b.y) * (a.y - b.y)
+
+  square(a.x - b.x) + square(a.y - b.y)
+}
+
+// Two points that are exactly the radius apart are close.
+pub inline fn are_close(a: Point, b: Point, radius: Radius) -> Bool {
+  claim result == ((a.x - b.x) * (a.x - b.x) + (a.y - b.y) * (a.y - b.y) <= radius * radius)
+
+  squared_distance(a, b) <= square(radius)
+}
+
+inline fn square(length: Int) -> i128 { i128(length) * i128(length) }
+
+// A square of the grid.
+pub data Cell { column: Coordinate, row: Coordinate }
+
+// How many cells away, in any direction, a close point can be.
+pub const reach = 2
+
+// A cell's side is just under radius / sqrt(2), so that its diagonal is within the radius.
+inline fn cell_side(radius: Radius) -> Radius { radius * 7071 / 10_000 + 1 }
+
+pub inline fn cell_of(point: Point, radius: Radius) -> Cell {
+  side = cell_side(radius)
+  Cell { column: point.x.floor_div(side), row: point.y.floor_div(side) }
+}
+
+// This is why a crowded cell qualifies all at once, and why its cores are in one settlement.
+pub proof fn points_in_one_cell_are_close(a: Point, b: Point, radius: Radius) {
+  require cell_of(a, radius) == cell_of(b, radius)
+  claim are_close(a, b, radius)
+
+  side = cell_side(radius)
+  same_stripe(a.x, b.x, side)
+  same_stripe(a.y, b.y, side)
+  squares_grow(a.x - b.x, side - 1)
+  squares_grow(a.y - b.y, side - 1)
+  squares_grow(10_000 * (side - 1), 7071 * radius)
+}
+
+// This is why a search of the 5 by 5 cells around a point misses no neighbor.
+pub proof fn close_points_are_within_reach(a: Point, b: Point, radius: Radius) {
+  require are_close(a, b, radius)
+  claim -reach <= cell_of(a, radius).column - cell_of(b, radius).column <= reach
+  claim -reach <= cell_of(a, radius).row - cell_of(b, radius).row <= reach
+
+  prove -radius <= a.x - b.x <= radius and -radius <= a.y - b.y <= radius
+  nearby_stripes(a.x, b.x, cell_side(radius))
+  nearby_stripes(a.y, b.y, cell_side(radius))
+}
+
+proof fn same_stripe(a: Coordinate, b: Coordinate, side: Radius) {
+  require a.floor_div(side) == b.floor_div(side)
+  claim -side < a - b < side
+}
+
+proof fn nearby_stripes(a: Coordinate, b: Coordinate, side: Radius) {
+  require -2 * side <= a - b <= 2 * side
+  claim -2 <= a.floor_div(side) - b.floor_div(side) <= 2
+}
+
+proof fn squares_grow(small: Int, large: Int) {
+  require -large <= small <= large
+  claim small * small <= large * large
+}
