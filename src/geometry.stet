@@ -57,6 +57,7 @@ pub proof fn close_points_are_within_reach(a: Point, b: Point, radius: Radius) {
   claim -reach <= cell_of(a, radius).row - cell_of(b, radius).row <= reach
 
   prove -radius <= a.x - b.x <= radius and -radius <= a.y - b.y <= radius
+
   nearby_stripes(a.x, b.x, cell_side(radius))
   nearby_stripes(a.y, b.y, cell_side(radius))
 }
