@@ -1,0 +1,44 @@
+import ./geometry { squared_distance }
+import ./layouts { scattered }
+
+fn spots_of(points: [Point]) -> List<Spot> { points.map(point => Spot { point, shelter: 0 }) }
+
+// The radius is put on each side of the least distance, where one missed pair changes the answer.
+test "two groups touch from their least distance up" (
+  seed: u32,
+  counts: (u8, u8),
+  spreads: (u8, u8),
+  shift: (i8, i8),
+) {
+  a = scattered(seed, Int(counts.0) + 1, spreads.0)
+  b = scattered(seed +% 1, Int(counts.1) + 1, spreads.1)
+    .map(point => Point { x: point.x + 5 * Int(shift.0), y: point.y + 5 * Int(shift.1) })
+
+  least = a.flat_map(p => b.map(q => Int(squared_distance(p, q)))).min() else panic("not empty")
+  for radius in max(least.isqrt() - 1, 1)..=least.isqrt() + 1 {
+    expect touch(spots_of(a), spots_of(b), radius) == (least <= radius * radius)
+    if touch_at_a_glance(spots_of(a), spots_of(b), radius) is some(answer) {
+      expect answer == (least <= radius * radius)
+    }
+  }
+}
+
+test "two crowds that are each in one place" {
+  a = spots_of(List.filled(20_000, Point { x: 0, y: 0 }))
+  b = spots_of(List.filled(20_000, Point { x: 30, y: 40 }))
+  expect touch(a, b, 50) and not touch(a, b, 49)
+}
+
+// The boxes of diagonal rows are much closer than the rows are.
+test "one shelter joins two long diagonal rows" {
+  a = List.filled_by(2000, i => Point { x: i, y: -i })
+  var b = List.filled_by(2000, i => Point { x: i + 3000, y: 3000 - i })
+  expect not touch(spots_of(a), spots_of(b), 4242)
+  b[each(0, 777, 1999)].x -= 1
+  expect touch(spots_of(a), spots_of(b), 4242)
+}
+
+test "an empty group touches nothing" {
+  crowd = spots_of(scattered(1, 40, 5))
+  expect not touch([], crowd, 100) and not touch(crowd, [], 100)
+}
