@@ -13,6 +13,8 @@ pub type Bins { pub readonly spots: List<Spot>, starts: List<Int> }
 
 pub inline fn Bins.cell_count(self) -> Int { @starts.size - 1 }
 
+pub inline fn Bins.start_of(self, cell: Int) -> Int { @starts[cell] }
+
 pub inline fn Bins.in_cell(self, cell: Int) -> [Spot] { @spots[@starts[cell]..@starts[cell + 1]] }
 
 // Keeps the spots whose flags are set. The cells keep their numbers, so some may be left empty.

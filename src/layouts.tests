@@ -10,3 +10,13 @@ pub fn scattered(seed: u32, count: Size, spread: Int) -> List<Point> {
     y: rng.between(-spread, spread),
   })
 }
+
+// A few camps, each of its own size and density, with strays between them.
+pub fn camps(seed: u32, count: Size) -> List<Point> {
+  var rng = random.new(seed)
+  centers = List.filled_by(5, _ => (rng.between(-30, 30), rng.between(-30, 30), rng.between(0, 9)))
+  List.filled_by(count, _ => {
+    (x, y, spread) = centers.get(rng.below(6)) else (0, 0, 50)
+    Point { x: x + rng.between(-spread, spread), y: y + rng.between(-spread, spread) }
+  })
+}

@@ -1,0 +1,127 @@
+// DBSCAN on a grid: find the cores, join the cells whose cores touch, and give each other shelter
+// to its nearest core.
+import graph { UnionFind }
+import ./contact
+import ./geometry { Point, Radius, are_close, squared_distance }
+import ./grid { Bins, Grid, Spot }
+
+// How many shelters a core has within the radius, counting itself.
+pub type MinShelters = Int where it >= 1
+
+// Shelters with the same number are in the same settlement.
+pub type Place = core(Size) | edge(Size) | isolated
+
+pub inline fn Place.settlement(self) -> Size? {
+  match self {
+    :core(number) | :edge(number) => number
+    :isolated => none
+  }
+}
+
+// Returns each point's place. If an edge is equally near two cores, it joins the one that's earlier
+// in `points`. The settlements' numbers are arbitrary, but are less than `points.size`.
+pub fn cluster(points: [Point], radius: Radius, min_shelters: MinShelters) -> List<Place> {
+  grid = Grid.new(points, radius)
+  is_core = find_cores(grid, min_shelters)
+  cores = grid.bins.select(is_core)
+  settlement_of_cell = join_cells(grid, cores)
+
+  var by_spot = List.filled(points.size, Place.isolated)
+  grid.each_cell(edit by_spot, (cell, edit places, edit near) => {
+    spots = grid.bins.in_cell(cell)
+    if cores.in_cell(cell).size == spots.size {
+      places.fill(:core(settlement_of_cell[cell]))
+      return
+    }
+
+    grid.find_near(cell, edit near)
+    for i, spot in spots {
+      if is_core[grid.bins.start_of(cell) + i] {
+        places[i] = :core(settlement_of_cell[cell])
+      } else if cell_of_nearest_core(spot.point, cores, near, radius) is some(other) {
+        places[i] = :edge(settlement_of_cell[other])
+      }
+    }
+  })
+
+  var by_shelter = List.filled(points.size, Place.isolated)
+  for i, spot in grid.bins.spots { by_shelter[spot.shelter] = by_spot[i] }
+  by_shelter
+}
+
+// Returns a flag for each of the grid's spots.
+fn find_cores(grid: Grid, min_shelters: MinShelters) -> List<Bool> {
+  var is_core = List.filled(grid.bins.spots.size, false)
+  grid.each_cell(edit is_core, (cell, edit flags, edit near) => {
+    // The shelters of a cell are all close to each other, so a crowded one qualifies all at once.
+    spots = grid.bins.in_cell(cell)
+    if spots.size >= min_shelters {
+      flags.fill(true)
+      return
+    }
+
+    grid.find_near(cell, edit near)
+    near.retain(other => other != cell)
+    needed = min_shelters - spots.size
+    if near.sum(other => grid.bins.in_cell(other).size) < needed { return }
+    for i, spot in spots { flags[i] = has_neighbors(spot.point, needed, grid, near) }
+  })
+
+  is_core
+}
+
+fn has_neighbors(point: Point, needed: Int, grid: Grid, cells: [Int]) -> Bool {
+  var found = 0
+  for cell in cells {
+    found += grid.bins.in_cell(cell).count(other => are_close(point, other.point, grid.radius))
+    if found >= needed { return true }
+  }
+
+  false
+}
+
+// Returns a number for each cell, which is the same for two cells if a chain of cores joins them.
+fn join_cells(grid: Grid, cores: Bins) -> List<Size> {
+  var sets = UnionFind.new(), near = List<Int>(), undecided = List<(Int, Int)>()
+  for cell in 0..cores.cell_count() {
+    ours = cores.in_cell(cell)
+    if ours.is_empty() { continue }
+    grid.find_near(cell, edit near)
+    for other in near {
+      if other >= cell { continue }  // Each pair is tried once.
+      theirs = cores.in_cell(other)
+      if theirs.is_empty() or sets.find(cell) == sets.find(other) { continue }
+      match contact.touch_at_a_glance(ours, theirs, grid.radius) {
+        some(true) => _ = sets.union(cell, other)
+        some(false) => {}
+        none => undecided.push((cell, other))
+      }
+    }
+  }
+
+  // The costly pairs come last, when most of them have been joined by way of other cells.
+  for (a, b) in undecided {
+    if sets.find(a) != sets.find(b)
+        and contact.touch(cores.in_cell(a), cores.in_cell(b), grid.radius) {
+      _ = sets.union(a, b)
+    }
+  }
+
+  sets.labels(cores.cell_count())
+}
+
+// Returns none if no core in these cells is within the radius.
+fn cell_of_nearest_core(point: Point, cores: Bins, cells: [Int], radius: Radius) -> Int? {
+  var best_cell: Int? = none
+  var best_distance = i128(radius) * radius, best_shelter = Int.max_value()
+  for cell in cells {
+    for core in cores.in_cell(cell) {
+      distance = squared_distance(point, core.point)
+      if distance < best_distance or (distance == best_distance and core.shelter < best_shelter) {
+        (best_cell, best_distance, best_shelter) = (cell, distance, core.shelter)
+      }
+    }
+  }
+
+  best_cell
+}
