@@ -1,0 +1,62 @@
+import tasks
+
+fn rows_of(input: Str) -> List<(Text, Int, Int)> {
+  shelters = Shelters.parse(input)
+  var rows = List<(Text, Int, Int)>()
+  for i, point in shelters.points { rows.push((shelters.id(i), point.x, point.y)) }
+  rows
+}
+
+fn complaint(input: [u8]) -> Text {
+  _ = Shelters.parse(input) catch e { return e.message() }
+  "accepted"
+}
+
+test "shelters come out in the byte order of their ids" {
+  expect rows_of("id,x,y\nb,1,2\n9,3,4\n10,-5,6\nB,0,0")
+    == [("10", -5000, 6000), ("9", 3000, 4000), ("B", 0, 0), ("b", 1000, 2000)]
+  expect rows_of("id,x,y").is_empty()
+}
+
+test "a spreadsheet's export is read" {
+  export = "\u{feff}\r\nY,note, ID ,X,note\r\n 2.5 ,\"two\nlines\",\"a, \"\"1\"\"\",1e+05,\r\n\r\n"
+  expect rows_of(export) == [("a, \"1\"", 100_000_000, 2500)]
+}
+
+test "finer digits are rounded to the nearest millimeter" {
+  expect rows_of("id,x,y\na,512345.678901,-0.00149") == [("a", 512_345_679, -1)]
+}
+
+test "three decimals are read exactly" (x: Coordinate) {
+  meters = "{if x < 0 { "-" } else { "" }}{x.abs() / 1000}.{(x.abs() % 1000).zero_pad(3)}"
+  expect millimeters(meters, "x") == x
+}
+
+test "each mistake is reported with its line" {
+  expect complaint("") == "line 1: the header has no column named id"
+  expect complaint("id,lat,lon\n") == "line 1: the header has no column named x"
+  expect complaint("\nid,x,y,Y\n") == "line 2: the header has more than one column named y"
+  expect complaint("id,x,y\n\n ,1,2") == "line 3: the id is blank"
+  expect complaint("id,x,y\na,,2") == "line 2: x isn't a number"
+  expect complaint("id,x,y\na,1,nan") == "line 2: y isn't a number"
+  expect complaint("id,x,y\na,1e9,-1e9") == "accepted"
+  expect complaint("id,x,y\na,1000000000.001,0") == "line 2: x is more than 1,000,000,000 m from 0"
+  expect complaint("id,x,y\na,0,-1e308") == "line 2: y is more than 1,000,000,000 m from 0"
+  expect complaint("id,x,y\na,1,2\n\"b,1,2") == "line 3: a quote isn't closed"
+  expect complaint(concat(["id,x,y\na", [0xff], ",1,2"])) == "line 2: the text isn't UTF-8"
+  expect Shelters.parse(each("id,x,y\na,1", "id,x,y\na,1,5,2,5")) fails :on_line(
+    2,
+    :bad_csv(:wrong_cell_count),
+  )
+}
+
+test "a repeated id is refused" {
+  expect complaint("id,x,y\na,1,2\nb,1,2\n a,3,4") == "more than one shelter has the id a"
+}
+
+test "damaged input is read or refused, with no panic" (position: u16, new_byte: u8?) {
+  var input = copy "id,x,y\r\n\"a,\n\",1.5,-2e3\nb,3,4\n".bytes
+  index = Int(position) % input.size
+  if new_byte is some(byte) { input[index] = byte } else { input.truncate(index) }
+  _ = tasks.isolated(limits: tasks.Limits { cpu: :total(1s) }, () => complaint(input))
+}
