@@ -1,4 +1,4 @@
-// shelter-map --radius METERS [--min-shelters N] [FILE]
+// shelter-map --radius METERS [--min-shelters N] [--csv] [FILE]
 //
 // Groups the shelters in a CSV file into settlements, and lists those that are isolated.
 import cli
@@ -17,6 +17,7 @@ data Options {
   file: cli.FileOrDash?,          // CSV with the columns id, x and y, in meters (default: stdin)
   radius: RadiusInMeters,         // shelters this close, or closer, are neighbors
   min_shelters: MinShelters = 4,  // a core has this many within the radius, counting itself
+  csv: Bool,                      // print each shelter's settlement as CSV, in place of the summary
 }
 
 Options is cli.Cli {
@@ -42,7 +43,13 @@ fn main() -> u8 {
 
   places = dbscan.cluster(listed.points, options.radius.units, options.min_shelters)
   found = Survey.of(listed.points, places)
-  io.with_stdout(add => report.write_summary(listed, found, add)) catch e {
+  io.with_stdout(add => {
+    if options.csv {
+      report.write_csv(listed, found, add)
+    } else {
+      report.write_summary(listed, found, add)
+    }
+  }) catch e {
     return report_error(3, "the output is incomplete: {e}")
   }
 

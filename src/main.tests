@@ -1,5 +1,8 @@
 // These tests run the real main on a simulated machine.
+import random
 import server/scenarios { CommandResult, run_command, start_command }
+import ./layouts
+import ./model { Site }
 
 const valley: [u8] = embed "../demo/valley.csv"
 
@@ -75,5 +78,109 @@ test "a reader that goes away ends the tool with 141" with scenarios {
     process = start_command("-r 30 valley.csv")
     process.close_output()
     expect process.wait_for_exit(1m) == 141
+  })
+}
+
+test "--csv gives each shelter's settlement and role, and quotes ids" with scenarios {
+  input = "id,x,y\n\"d,\"\"4\"\"\",9,9\nc,2,0\nb,1,0\na,0,-0\n"
+  with_tool(() => {
+    expect run_command("-r 1 -m 3 --csv", input: input).stdout == """
+      id,x,y,settlement,role
+      a,0.000,0.000,1,edge
+      b,1.000,0.000,1,core
+      c,2.000,0.000,1,edge
+      "d,""4""\",9.000,9.000,,isolated
+
+      """
+  })
+}
+
+test "a tie goes to the core with the first id, in any order of the rows" with scenarios {
+  // The east has the first id of all, but it's the cores' ids that count.
+  var rows: List<Text> = ["tied,0,0", "10,-10,0", "w1,-20,0", "w2,-20,0"]
+  rows += ["9,10,0", "0,20,0", "e2,20,0"]
+  var rng = random.new(each(0..8))
+  rng.shuffle(edit rows)
+  with_tool(() => {
+    output = run_command("-r 10 --csv", input: "id,x,y\n{rows.join("\n")}").stdout
+    expect output.contains("\n10,-10.000,0.000,1,core\n9,10.000,0.000,2,core\n")
+    expect output.contains("\ntied,0.000,0.000,1,edge\n")
+  })
+}
+
+fn meters(millimeters: Int) -> Text { (F64(millimeters) / 1000.0).to_fixed(3) }
+
+// Returns what the command should print without --csv and with it.
+fn expected_outputs(unsorted: [Site], radius: Int, min_shelters: Int) -> (Text, Text) {
+  sites = unsorted.sorted_by(site => site.id[..])
+  verdicts = model.verdicts(sites, radius, min_shelters)
+  var members = Map<Int, List<Site>>(), isolated = List<Site>()
+  for i, site in sites {
+    match verdicts[i].settlement {
+      some(name) => members.get_or_insert(name, []).push(site)
+      none => isolated.push(site)
+    }
+  }
+
+  groups = members.values().sorted_by(group => (-group.size, group[0].id[..]))
+  var summary = "{sites.size} shelter{if sites.size == 1 { "" } else { "s" }}: "
+  summary += "{groups.size} settlement{if groups.size == 1 { "" } else { "s" }}, "
+  summary += "{isolated.size} isolated\n"
+  if groups.size > 0 {
+    summary += "\nsettlement  shelters         center x         center y\n"
+  }
+
+  for i, group in groups {
+    center = [group.sum(site => site.x), group.sum(site => site.y)].map(sum => {
+      meters((F64(sum) / F64(group.size) + 0.5).floor().to_int() else panic("it's small"))
+    })
+
+    summary += "{i + 1}".pad_start(10) + "{group.size}".pad_start(10)
+    summary += "{center[0].pad_start(17)}{center[1].pad_start(17)}\n"
+  }
+
+  if isolated.size > 0 {
+    summary += "\n              x                y  isolated shelter\n"
+  }
+
+  for site in isolated {
+    summary += "{meters(site.x).pad_start(15)}{meters(site.y).pad_start(17)}  {site.id}\n"
+  }
+
+  var table = "id,x,y,settlement,role\n"
+  for i, site in sites {
+    table += "{site.id},{meters(site.x)},{meters(site.y)},"
+    table += match groups.find_where(group => group.has(site)) {
+      some(at) => "{at + 1},{if verdicts[i].is_core { "core" } else { "edge" }}\n"
+      none => ",isolated\n"
+    }
+  }
+
+  (summary, table)
+}
+
+type SmallRadius = Int where 1 <= it <= 15
+type SmallMinimum = Int where 1 <= it <= 8
+
+test "the whole output matches the model, however the rows are shuffled" (
+  seed: u32,
+  count: u8,
+  radius: SmallRadius,
+  min_shelters: SmallMinimum,
+) with scenarios {
+  var sites = List<Site>(), rng = random.new(seed)
+  for i, point in layouts.camps(seed, count / 3) {
+    sites.push(Site { id: "s{i}", x: point.x, y: point.y })
+  }
+
+  (summary, table) = expected_outputs(sites, radius, min_shelters)
+  with_tool(() => {
+    for (option, expected) in [("", summary), (" --csv", table)] {
+      rng.shuffle(edit sites)
+      rows = sites.map(site => "{site.id},{meters(site.x)},{meters(site.y)}\n")
+      input = "id,x,y\n{rows.join("")}"
+      expect run_command("-r {meters(radius)} -m {min_shelters}{option}", input: input)
+        == CommandResult { stdout: expected }
+    }
   })
 }

@@ -7,6 +7,7 @@ import ./survey { Survey }
 
 type Meters = Decimal(3)
 
+const needs_quotes = ascii_set(",\"\r\n")
 const rows_per_piece = 4096
 const pieces_at_once = 64
 
@@ -38,6 +39,29 @@ pub fn write_summary<E>(shelters: Shelters, survey: Survey, add: fn([u8]) fails 
         out.add("  {printf.replace_control_chars(shelters.id(shelter))}\n")
       }
     })
+  }
+}
+
+// Writes a row of CSV for each shelter, for a map or another program to read.
+pub fn write_csv<E>(shelters: Shelters, survey: Survey, add: fn([u8]) fails E) {
+  add("id,x,y,settlement,role\n")
+  write_rows(survey.places.size, add, (shelter, edit out) => {
+    add_csv_cell(edit out, shelters.id(shelter))
+    point = shelters.points[shelter]
+    out.add(",{Meters.units(point.x)},{Meters.units(point.y)},")
+    match survey.places[shelter] {
+      :core(number) => out.add("{number + 1},core\n")
+      :edge(number) => out.add("{number + 1},edge\n")
+      :isolated => out.add(",isolated\n")
+    }
+  })
+}
+
+fn add_csv_cell(edit out: Text, cell: Str) {
+  if cell.find_in(needs_quotes) is none {
+    out.add(cell)
+  } else {
+    out.add("\"{cell.replace("\"", "\"\"")}\"")
   }
 }
 
