@@ -1,14 +1,14 @@
 import tasks
 
-fn rows_of(input: Str) -> List<(Text, Int, Int)> {
-  shelters = Shelters.parse(input)
+fn rows_of(input: Str, piece_size: Size = 1000) -> List<(Text, Int, Int)> {
+  shelters = Shelters.parse(input, piece_size)
   var rows = List<(Text, Int, Int)>()
   for i, point in shelters.points { rows.push((shelters.id(i), point.x, point.y)) }
   rows
 }
 
-fn complaint(input: [u8]) -> Text {
-  _ = Shelters.parse(input) catch e { return e.message() }
+fn complaint(input: [u8], piece_size: Size = 1000) -> Text {
+  _ = Shelters.parse(input, piece_size) catch e { return e.message() }
   "accepted"
 }
 
@@ -59,4 +59,22 @@ test "damaged input is read or refused, with no panic" (position: u16, new_byte:
   index = Int(position) % input.size
   if new_byte is some(byte) { input[index] = byte } else { input.truncate(index) }
   _ = tasks.isolated(limits: tasks.Limits { cpu: :total(1s) }, () => complaint(input))
+}
+
+const awkward = "\u{feff}\n\r\n\nid,x,y\n\u{feff}a,1,2\r\n\n\"b\n\"\"c\",3,4\na,5,6\n"
+
+test "the size of the pieces doesn't change what's read" {
+  expect rows_of(awkward, each(1..50))
+    == [("a", 5000, 6000), ("b\n\"c", 3000, 4000), ("\u{feff}a", 1000, 2000)]
+}
+
+test "the size of the pieces doesn't change which mistake is reported" {
+  expect complaint("{awkward}d,1,?\ne,?,1\n", each(1, 7, 1000)) == "line 10: y isn't a number"
+  for index in 0..awkward.size {
+    for byte in "\"\n\r,a".bytes {
+      var input = copy awkward.bytes
+      input[index] = byte
+      for piece_size in [1, 5, 13] { expect complaint(input, piece_size) == complaint(input) }
+    }
+  }
 }
