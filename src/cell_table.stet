@@ -62,6 +62,15 @@ pub fn CellTable.find_near(self, center: Cell, edit numbers: List<Int>) {
   }
 }
 
+// Starts fetching the slots that `find_near` will read for this cell.
+pub inline fn CellTable.prefetch_near(self, center: Cell) {
+  for row in [center.row - reach, center.row + reach] {
+    for column in [center.column - reach, center.column + reach] {
+      @slots.prefetch(home_slot(@slots.size, column >> 3, row >> 3))
+    }
+  }
+}
+
 // A column or a row, counted from a block's corner, that's within reach of the block.
 type Offset = Int where -reach <= it < 8 + reach
 

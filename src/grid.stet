@@ -1,9 +1,10 @@
 // Sorts the shelters into the grid's cells.
 import parallel
 import ./cell_table { CellTable }
-import ./geometry { Point, Radius, cell_of }
+import ./geometry { Cell, Point, Radius, cell_of }
 
 const cells_per_batch = 512
+const prefetch_distance = 8
 
 // `shelter` is a position in the list that the grid was built from.
 pub data Spot { point: Point, shelter: Size }
@@ -58,7 +59,14 @@ pub fn Grid.new(points: [Point], radius: Radius) -> Grid {
 
 // Sets `near` to the cells that could hold a neighbor of a shelter in `cell`, including that one.
 pub inline fn Grid.find_near(self, cell: Int, edit near: List<Int>) {
-  @table.find_near(cell_of(@bins.in_cell(cell)[0].point, @radius), edit near)
+  // Callers go through the cells in order.
+  later = cell + prefetch_distance
+  if later < @bins.cell_count() { @table.prefetch_near(@position_of(later)) }
+  @table.find_near(@position_of(cell), edit near)
+}
+
+inline fn Grid.position_of(self, cell: Int) -> Cell {
+  cell_of(@bins.in_cell(cell)[0].point, @radius)
 }
 
 // Fills in a result for each spot, on all cores. `visit` gets a cell, that cell's part of `results`
