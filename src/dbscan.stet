@@ -1,9 +1,10 @@
 // DBSCAN on a grid: find the cores, join the cells whose cores touch, and give each other shelter
 // to its nearest core.
 import graph { UnionFind }
+import parallel
 import ./contact
 import ./geometry { Point, Radius, are_close, squared_distance }
-import ./grid { Bins, Grid, Spot }
+import ./grid { Bins, Grid, cells_per_batch }
 
 // How many shelters a core has within the radius, counting itself.
 pub type MinShelters = Int where it >= 1
@@ -82,32 +83,54 @@ fn has_neighbors(point: Point, needed: Int, grid: Grid, cells: [Int]) -> Bool {
 
 // Returns a number for each cell, which is the same for two cells if a chain of cores joins them.
 fn join_cells(grid: Grid, cores: Bins) -> List<Size> {
-  var sets = UnionFind.new(), near = List<Int>(), undecided = List<(Int, Int)>()
-  for cell in 0..cores.cell_count() {
+  count = cores.cell_count()
+  batches = parallel.filled_by(count.ceil_div(cells_per_batch), batch => {
+    find_links(grid, cores, batch * cells_per_batch, min((batch + 1) * cells_per_batch, count))
+  })
+
+  var sets = UnionFind.new()
+  for links in batches {
+    for (a, b) in links.touching { _ = sets.union(a, b) }
+  }
+
+  // The costly pairs come last, when most of them have been joined by way of other cells.
+  for links in batches {
+    for (a, b) in links.undecided {
+      if sets.find(a) == sets.find(b) { continue }
+      if contact.touch(cores.in_cell(a), cores.in_cell(b), grid.radius) { _ = sets.union(a, b) }
+    }
+  }
+
+  sets.labels(count)
+}
+
+type Links { touching: List<(Int, Int)> = [], undecided: List<(Int, Int)> = [] }
+
+// Tries each cell in `first..end` with the earlier cells near it. It leaves out a pair that its
+// other links already join.
+fn find_links(grid: Grid, cores: Bins, first: Int, end: Int) -> Links {
+  var links = Links {}, in_batch = UnionFind.new(), near = List<Int>()
+  for cell in first..end {
     ours = cores.in_cell(cell)
     if ours.is_empty() { continue }
     grid.find_near(cell, edit near)
     for other in near {
-      if other >= cell { continue }  // Each pair is tried once.
+      if other >= cell { continue }
       theirs = cores.in_cell(other)
-      if theirs.is_empty() or sets.find(cell) == sets.find(other) { continue }
+      if theirs.is_empty() { continue }
+      if other >= first and in_batch.find(cell - first) == in_batch.find(other - first) { continue }
       match contact.touch_at_a_glance(ours, theirs, grid.radius) {
-        some(true) => _ = sets.union(cell, other)
+        some(true) => {
+          links.touching.push((cell, other))
+          if other >= first { _ = in_batch.union(cell - first, other - first) }
+        }
         some(false) => {}
-        none => undecided.push((cell, other))
+        none => links.undecided.push((cell, other))
       }
     }
   }
 
-  // The costly pairs come last, when most of them have been joined by way of other cells.
-  for (a, b) in undecided {
-    if sets.find(a) != sets.find(b)
-        and contact.touch(cores.in_cell(a), cores.in_cell(b), grid.radius) {
-      _ = sets.union(a, b)
-    }
-  }
-
-  sets.labels(cores.cell_count())
+  links
 }
 
 // Returns none if no core in these cells is within the radius.

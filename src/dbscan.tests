@@ -59,7 +59,9 @@ test "shelters anywhere on the map match the model" (
 }
 
 test "a map with several batches of cells matches the model" {
-  expect matches_model(scattered(7, 900, 130), 10, 5)
+  points = scattered(7, 900, 130)
+  expect Grid.new(points, 10).bins.cell_count() > cells_per_batch
+  expect matches_model(points, 10, each(1, 5))
 }
 
 test "a core counts itself, and a neighbor at exactly the radius" {

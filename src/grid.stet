@@ -3,7 +3,8 @@ import parallel
 import ./cell_table { CellTable }
 import ./geometry { Cell, Point, Radius, cell_of }
 
-const cells_per_batch = 512
+// How many cells a thread takes at a time.
+pub const cells_per_batch = 512
 const prefetch_distance = 8
 
 // `shelter` is a position in the list that the grid was built from.
