@@ -43,6 +43,7 @@ fn search(edit a: [Point], edit b: [Point], radius: Radius) -> Bool {
 
   // If ours are all in one place, then `may_reach` was exact.
   if our_bounds.extent() == 0 { return true }
+  if has_wide_gap(ours, theirs, our_bounds.direction_to(their_bounds), radius) { return false }
   if our_bounds.extent() >= their_bounds.extent() {
     search_halves(edit ours, our_bounds, edit theirs, radius)
   } else {
@@ -53,6 +54,29 @@ fn search(edit a: [Point], edit b: [Point], radius: Radius) -> Bool {
 fn search_halves(edit a: [Point], bounds: Bounds, edit b: [Point], radius: Radius) -> Bool {
   middle = move_to_front(edit a, point => bounds.is_in_first_half(point))
   search(edit a[..middle], edit b, radius) or search(edit a[middle..], edit b, radius)
+}
+
+// Says whether all of `b` is more than the radius beyond all of `a`, measured along a direction.
+// This separates two slanting rows, whose boxes are much closer than they are.
+fn has_wide_gap(a: [Point], b: [Point], direction: Direction, radius: Radius) -> Bool {
+  var last_of_a = direction.dot(a[0]), first_of_b = direction.dot(b[0])
+  for point in a { last_of_a = max(last_of_a, direction.dot(point)) }
+  for point in b { first_of_b = min(first_of_b, direction.dot(point)) }
+  first_of_b - last_of_a > direction.length_rounded_up() * radius
+}
+
+// A direction is scaled down to this range, so that its squared length fits in an Int.
+const max_step = 1 << 30
+
+type Step = Int where -max_step <= it <= max_step
+type Direction { x: Step, y: Step }
+
+inline fn Direction.dot(self, point: Point) -> i128 { i128(@x) * point.x + i128(@y) * point.y }
+
+fn Direction.length_rounded_up(self) -> i128 {
+  claim result * result >= @x * @x + @y * @y
+
+  (@x * @x + @y * @y).isqrt() + 1
 }
 
 // Returns how many points passed the test.
@@ -93,6 +117,14 @@ inline fn Bounds.may_reach(self, point: Point, radius: Radius) -> Bool {
 }
 
 inline fn Bounds.extent(self) -> Int { max(@high.x - @low.x, @high.y - @low.y) }
+
+// Points roughly from this box's center to the other's.
+inline fn Bounds.direction_to(self, other: Bounds) -> Direction {
+  x = other.low.x + other.high.x - @low.x - @high.x
+  y = other.low.y + other.high.y - @low.y - @high.y
+  scale = max(x.abs(), y.abs()) / max_step + 1
+  Direction { x: x / scale, y: y / scale }
+}
 
 // Divides the box across its longer side.
 inline fn Bounds.is_in_first_half(self, point: Point) -> Bool {

@@ -42,3 +42,20 @@ test "an empty group touches nothing" {
   crowd = spots_of(scattered(1, 40, 5))
   expect not touch([], crowd, 100) and not touch(crowd, [], 100)
 }
+
+test "slanting rows touch at exactly the distance between them" {
+  scale = each(1, 1000, 1_000_000_000)
+  a = spots_of(List.filled_by(100, i => Point { x: 4 * i * scale, y: -3 * i * scale }))
+  b = spots_of(a.map(spot => Point {
+    x: spot.point.x + 300 * scale,
+    y: spot.point.y + 400 * scale,
+  }))
+
+  expect touch(a, b, 500 * scale) and not touch(a, b, 500 * scale - 1)
+  expect has_wide_gap(
+    a.map(spot => spot.point),
+    b.map(spot => spot.point),
+    Direction { x: 3000, y: 4000 },
+    499 * scale,
+  )
+}
