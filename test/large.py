@@ -1,0 +1,50 @@
+#!/usr/bin/env python3
+# Runs the built program, $PROGRAM, on large maps whose answers are known from how they're laid out.
+# Comparing every pair of a crowd would take far longer than the time limit.
+import math
+import os
+import random
+import subprocess
+
+
+def run(rows, *options):
+    text = "id,x,y\n" + "".join(f"{name},{x:.3f},{y:.3f}\n" for name, x, y in rows)
+    return subprocess.run(
+        [os.environ["PROGRAM"], *options],
+        input=text, stdout=subprocess.PIPE, text=True, check=True, timeout=30,
+    ).stdout
+
+
+def expect_counts(points, radius, expected):
+    rows = [(i, x, y) for i, (x, y) in enumerate(points)]
+    found = run(rows, "--radius", str(radius)).partition("\n")[0]
+    assert found == expected, f"expected {expected!r}, but got {found!r}"
+
+
+# A thousand square camps, far apart. Each has cores 10 m apart, an edge and a stray.
+random.seed(1)
+rows, expected = [], []
+for camp in range(1000):
+    left, bottom = (camp % 40 - 20) * 1_000_003, (camp // 40 - 12) * 2_000_003
+    layout = [(10 * (i % 32), 10 * (i // 32), f"{camp + 1},core") for i in range(1024)]
+    layout += [(-15, 0, f"{camp + 1},edge"), (325.001, 0, ",isolated")]
+    for i, (x, y, place) in enumerate(layout):
+        rows.append((f"camp-{camp:03}-{i:04}", left + x, bottom + y))
+        expected.append(f"{rows[-1][0]},{left + x:.3f},{bottom + y:.3f},{place}")
+random.shuffle(rows)
+assert run(rows, "--radius", "15", "--csv").splitlines()[1:] == expected
+
+# Crowds in neighboring cells that just miss each other: two spots, two slanting rows, and a ring
+# around a spot.
+count = 300_000
+two = "600,000 shelters: 2 settlements, 0 isolated"
+expect_counts([(0, 0), (30.001, 0)] * count, 30, two)
+row = [(i / 50, -i / 50) for i in range(count)]
+expect_counts(row + [(x + 7071.1, y + 7071.1) for x, y in row], 10_000, two)
+angles = [2 * math.pi * i / count for i in range(count)]
+ring = [(r * math.cos(a), r * math.sin(a)) for a in angles for r in (1, 10_001.01)]
+expect_counts(ring, 10_000, two)
+
+# Mostly empty land.
+strays = [(i % 600 * 1_500_000, i // 600 * -1_500_000) for i in range(count)]
+expect_counts(strays, 0.001, "300,000 shelters: 0 settlements, 300,000 isolated")
