@@ -1,0 +1,59 @@
+// Boxes around groups of points, for searches that settle a whole group at once or else halve it.
+// Each level of such a search halves a side of a box, so it's fewer than 200 levels deep.
+import ./geometry { Point, Radius, are_close }
+
+// Groups of up to this size are compared pair by pair.
+pub const few = 16
+
+pub data Bounds { low: Point, high: Point }
+
+pub spec fn Bounds.holds(self, point: Point) -> Bool {
+  @low.x <= point.x <= @high.x and @low.y <= point.y <= @high.y
+}
+
+pub inline fn Bounds.around<T: Plain>(items: [T], point_of: pure fn(T) -> Point) -> Bounds {
+  require items.size > 0
+  claim every item in items { result.holds(point_of(item)) }
+
+  var low = point_of(items[0]), high = low
+  for item in items {
+    point = point_of(item)
+    low = Point { x: min(low.x, point.x), y: min(low.y, point.y) }
+    high = Point { x: max(high.x, point.x), y: max(high.y, point.y) }
+  }
+
+  Bounds { low, high }
+}
+
+pub inline fn Bounds.nearest_to(self, point: Point) -> Point {
+  Point { x: min(max(point.x, @low.x), @high.x), y: min(max(point.y, @low.y), @high.y) }
+}
+
+// If this is false, nothing in the box is close to the point.
+pub inline fn Bounds.may_reach(self, point: Point, radius: Radius) -> Bool {
+  are_close(@nearest_to(point), point, radius)
+}
+
+pub inline fn Bounds.extent(self) -> Int { max(@high.x - @low.x, @high.y - @low.y) }
+
+// Divides the box across its longer side.
+pub inline fn Bounds.is_in_first_half(self, point: Point) -> Bool {
+  if @high.x - @low.x >= @high.y - @low.y {
+    2 * point.x <= @low.x + @high.x
+  } else {
+    2 * point.y <= @low.y + @high.y
+  }
+}
+
+// Returns how many items passed the test.
+pub inline fn move_to_front<T: Plain>(edit items: [T], passes: fn(T) -> Bool) -> Int {
+  var count = 0
+  for i in 0..items.size {
+    if passes(items[i]) {
+      items.swap(count, i)
+      count += 1
+    }
+  }
+
+  count
+}
