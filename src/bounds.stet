@@ -1,6 +1,6 @@
 // Boxes around groups of points, for searches that settle a whole group at once or else halve it.
 // Each level of such a search halves a side of a box, so it's fewer than 200 levels deep.
-import ./geometry { Point, Radius, are_close }
+import ./geometry { Point, Radius, are_close, squared_distance, squares_grow }
 
 // Groups of up to this size are compared pair by pair.
 pub const few = 16
@@ -27,6 +27,31 @@ pub inline fn Bounds.around<T: Plain>(items: [T], point_of: pure fn(T) -> Point)
 
 pub inline fn Bounds.nearest_to(self, point: Point) -> Point {
   Point { x: min(max(point.x, @low.x), @high.x), y: min(max(point.y, @low.y), @high.y) }
+}
+
+pub inline fn Bounds.farthest_from(self, point: Point) -> Point {
+  Point {
+    x: if 2 * point.x <= @low.x + @high.x { @high.x } else { @low.x },
+    y: if 2 * point.y <= @low.y + @high.y { @high.y } else { @low.y },
+  }
+}
+
+// This is why a search can settle a whole box by looking at two of its points.
+pub proof fn distances_are_bounded(box: Bounds, inside: Point, point: Point) {
+  require box.holds(inside)
+  claim squared_distance(box.nearest_to(point), point) <= squared_distance(inside, point)
+  claim squared_distance(inside, point) <= squared_distance(box.farthest_from(point), point)
+
+  (nearest, farthest) = (box.nearest_to(point), box.farthest_from(point))
+  squares_grow(nearest.x - point.x, (inside.x - point.x).abs())
+  squares_grow(nearest.y - point.y, (inside.y - point.y).abs())
+  squares_grow(inside.x - point.x, (farthest.x - point.x).abs())
+  squares_grow(inside.y - point.y, (farthest.y - point.y).abs())
+}
+
+// If this is true, everything in the box is close to the point.
+pub inline fn Bounds.must_reach(self, point: Point, radius: Radius) -> Bool {
+  are_close(@farthest_from(point), point, radius)
 }
 
 // If this is false, nothing in the box is close to the point.

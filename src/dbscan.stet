@@ -2,9 +2,11 @@
 // to its nearest core.
 import graph { UnionFind }
 import parallel
+import ./bounds { few }
 import ./contact
 import ./geometry { Point, Radius, are_close, squared_distance }
 import ./grid { Bins, Grid, cells_per_batch }
+import ./neighbors { Query }
 
 // How many shelters a core has within the radius, counting itself.
 pub type MinShelters = Int where it >= 1
@@ -65,7 +67,13 @@ fn find_cores(grid: Grid, min_shelters: MinShelters) -> List<Bool> {
     near.retain(other => other != cell)
     needed = min_shelters - spots.size
     if near.sum(other => grid.bins.in_cell(other).size) < needed { return }
-    for i, spot in spots { flags[i] = has_neighbors(spot.point, needed, grid, near) }
+    if spots.size <= few {
+      for i, spot in spots { flags[i] = has_neighbors(spot.point, needed, grid, near) }
+    } else {
+      var queries = List.filled_by(spots.size, i => Query { point: spots[i].point, answer_at: i })
+      var others = near.flat_map(other => grid.bins.in_cell(other).map(spot => spot.point))
+      neighbors.mark_crowded(edit queries, edit others, needed, grid.radius, edit flags)
+    }
   })
 
   is_core

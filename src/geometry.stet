@@ -72,7 +72,7 @@ proof fn nearby_stripes(a: Coordinate, b: Coordinate, side: Radius) {
   claim -2 <= a.floor_div(side) - b.floor_div(side) <= 2
 }
 
-proof fn squares_grow(small: Int, large: Int) {
+pub proof fn squares_grow(small: Int, large: Int) {
   require -large <= small <= large
   claim small * small <= large * large
 }

@@ -15,9 +15,9 @@ def run(rows, *options):
     ).stdout
 
 
-def expect_counts(points, radius, expected):
+def expect_counts(points, radius, expected, min_shelters=4):
     rows = [(i, x, y) for i, (x, y) in enumerate(points)]
-    found = run(rows, "--radius", str(radius)).partition("\n")[0]
+    found = run(rows, "-r", str(radius), "-m", str(min_shelters)).partition("\n")[0]
     assert found == expected, f"expected {expected!r}, but got {found!r}"
 
 
@@ -44,6 +44,9 @@ expect_counts(row + [(x + 7071.1, y + 7071.1) for x, y in row], 10_000, two)
 angles = [2 * math.pi * i / count for i in range(count)]
 ring = [(r * math.cos(a), r * math.sin(a)) for a in angles for r in (1, 10_001.01)]
 expect_counts(ring, 10_000, two)
+
+# With a minimum this high, the ring's cells aren't crowded enough to qualify all at once.
+expect_counts(ring, 10_000, two, min_shelters=60_000)
 
 # Mostly empty land.
 strays = [(i % 600 * 1_500_000, i // 600 * -1_500_000) for i in range(count)]
