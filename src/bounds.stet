@@ -25,22 +25,30 @@ pub inline fn Bounds.around<T: Plain>(items: [T], point_of: pure fn(T) -> Point)
   Bounds { low, high }
 }
 
-pub inline fn Bounds.nearest_to(self, point: Point) -> Point {
+inline fn Bounds.nearest_to(self, point: Point) -> Point {
   Point { x: min(max(point.x, @low.x), @high.x), y: min(max(point.y, @low.y), @high.y) }
 }
 
-pub inline fn Bounds.farthest_from(self, point: Point) -> Point {
+inline fn Bounds.farthest_from(self, point: Point) -> Point {
   Point {
     x: if 2 * point.x <= @low.x + @high.x { @high.x } else { @low.x },
     y: if 2 * point.y <= @low.y + @high.y { @high.y } else { @low.y },
   }
 }
 
+// These are the least and the greatest squared distance from anywhere in the box to the point.
+pub inline fn Bounds.least_square(self, point: Point) -> i128 {
+  squared_distance(@nearest_to(point), point)
+}
+
+pub inline fn Bounds.greatest_square(self, point: Point) -> i128 {
+  squared_distance(@farthest_from(point), point)
+}
+
 // This is why a search can settle a whole box by looking at two of its points.
 pub proof fn distances_are_bounded(box: Bounds, inside: Point, point: Point) {
   require box.holds(inside)
-  claim squared_distance(box.nearest_to(point), point) <= squared_distance(inside, point)
-  claim squared_distance(inside, point) <= squared_distance(box.farthest_from(point), point)
+  claim box.least_square(point) <= squared_distance(inside, point) <= box.greatest_square(point)
 
   (nearest, farthest) = (box.nearest_to(point), box.farthest_from(point))
   squares_grow(nearest.x - point.x, (inside.x - point.x).abs())

@@ -4,9 +4,9 @@ import graph { UnionFind }
 import parallel
 import ./bounds { few }
 import ./contact
-import ./geometry { Point, Radius, are_close, squared_distance }
+import ./geometry { Point, Radius, are_close }
 import ./grid { Bins, Grid, cells_per_batch }
-import ./neighbors { Query }
+import ./neighbors { Core, Query }
 
 // How many shelters a core has within the radius, counting itself.
 pub type MinShelters = Int where it >= 1
@@ -21,6 +21,8 @@ pub inline fn Place.settlement(self) -> Size? {
   }
 }
 
+type Scratch { near: List<Int> = [], queries: List<Query> = [], cores: List<Core> = [] }
+
 // Returns each point's place. If an edge is equally near two cores, it joins the one that's earlier
 // in `points`. The settlements' numbers are arbitrary, but are less than `points.size`.
 pub fn cluster(points: [Point], radius: Radius, min_shelters: MinShelters) -> List<Place> {
@@ -30,21 +32,27 @@ pub fn cluster(points: [Point], radius: Radius, min_shelters: MinShelters) -> Li
   settlement_of_cell = join_cells(grid, cores)
 
   var by_spot = List.filled(points.size, Place.isolated)
-  grid.each_cell(edit by_spot, (cell, edit places, edit near) => {
-    spots = grid.bins.in_cell(cell)
-    if cores.in_cell(cell).size == spots.size {
-      places.fill(:core(settlement_of_cell[cell]))
-      return
-    }
-
-    grid.find_near(cell, edit near)
-    for i, spot in spots {
+  grid.each_cell(edit by_spot, Scratch {}, (cell, edit places, edit scratch) => {
+    scratch.queries.clear()
+    for i, spot in grid.bins.in_cell(cell) {
       if is_core[grid.bins.start_of(cell) + i] {
         places[i] = :core(settlement_of_cell[cell])
-      } else if cell_of_nearest_core(spot.point, cores, near, radius) is some(other) {
-        places[i] = :edge(settlement_of_cell[other])
+      } else {
+        scratch.queries.push(Query { point: spot.point, answer_at: i })
       }
     }
+
+    if scratch.queries.is_empty() { return }
+    grid.find_near(cell, edit scratch.near)
+    scratch.cores.clear()
+    for other in scratch.near {
+      for core in cores.in_cell(other) {
+        settlement = settlement_of_cell[other]
+        scratch.cores.push(Core { point: core.point, shelter: core.shelter, settlement })
+      }
+    }
+
+    neighbors.place_edges(edit scratch.queries, edit scratch.cores, radius, edit places)
   })
 
   var by_shelter = List.filled(points.size, Place.isolated)
@@ -55,7 +63,7 @@ pub fn cluster(points: [Point], radius: Radius, min_shelters: MinShelters) -> Li
 // Returns a flag for each of the grid's spots.
 fn find_cores(grid: Grid, min_shelters: MinShelters) -> List<Bool> {
   var is_core = List.filled(grid.bins.spots.size, false)
-  grid.each_cell(edit is_core, (cell, edit flags, edit near) => {
+  grid.each_cell(edit is_core, List<Int>(), (cell, edit flags, edit near) => {
     // The shelters of a cell are all close to each other, so a crowded one qualifies all at once.
     spots = grid.bins.in_cell(cell)
     if spots.size >= min_shelters {
@@ -139,20 +147,4 @@ fn find_links(grid: Grid, cores: Bins, first: Int, end: Int) -> Links {
   }
 
   links
-}
-
-// Returns none if no core in these cells is within the radius.
-fn cell_of_nearest_core(point: Point, cores: Bins, cells: [Int], radius: Radius) -> Int? {
-  var best_cell: Int? = none
-  var best_distance = i128(radius) * radius, best_shelter = Int.max_value()
-  for cell in cells {
-    for core in cores.in_cell(cell) {
-      distance = squared_distance(point, core.point)
-      if distance < best_distance or (distance == best_distance and core.shelter < best_shelter) {
-        (best_cell, best_distance, best_shelter) = (cell, distance, core.shelter)
-      }
-    }
-  }
-
-  best_cell
 }

@@ -71,11 +71,12 @@ inline fn Grid.position_of(self, cell: Int) -> Cell {
 }
 
 // Fills in a result for each spot, on all cores. `visit` gets a cell, that cell's part of `results`
-// and a list to use as scratch space.
-pub inline fn Grid.each_cell<T: Plain>(
+// and its batch's copy of `scratch`.
+pub inline fn Grid.each_cell<T: Plain, S: Copy>(
   self,
   edit results: [T],
-  visit: pure fn(Int, edit [T], edit List<Int>),
+  scratch: S,
+  visit: pure fn(Int, edit [T], edit S),
 ) {
   require results.size == @bins.spots.size
 
@@ -87,10 +88,10 @@ pub inline fn Grid.each_cell<T: Plain>(
   )
 
   parallel.parts(edit results, bounds, (batch, edit part) => {
-    var scratch = List<Int>()
+    var own = copy scratch
     base = bounds[batch]
     for cell in batch * cells_per_batch..min((batch + 1) * cells_per_batch, count) {
-      visit(cell, edit part[starts[cell] - base..starts[cell + 1] - base], edit scratch)
+      visit(cell, edit part[starts[cell] - base..starts[cell + 1] - base], edit own)
     }
   })
 }

@@ -46,7 +46,7 @@ test "a selection keeps each cell's number" (seed: u32, count: u8) {
 test "each cell is given its own results, across batches" {
   grid = Grid.new(scattered(1, each(0, 1, 3000), 40), 2)
   var results = List.filled(grid.bins.spots.size, 0)
-  grid.each_cell(edit results, (cell, edit own, edit _scratch) => {
+  grid.each_cell(edit results, 0, (cell, edit own, edit _scratch) => {
     for i, spot in grid.bins.in_cell(cell) { own[i] += spot.shelter + 1 }
   })
 

@@ -22,3 +22,26 @@ test "counting together gives the same flags as counting one by one" (
     expect flags == counts.map(count => count >= needed)
   }
 }
+
+// Each core has a settlement of its own, so choosing the wrong one of a tie shows.
+test "searching together gives the same cores as searching one by one" (
+  seed: u32,
+  spreads: (Spread, Spread),
+  shift: Spread,
+  radius: SmallRadius,
+) {
+  points = scattered(seed, 100, spreads.0).map(point => Point { ..point, x: point.x + shift })
+  sites = scattered(seed +% 1, 80, spreads.1)
+  var cores = List.filled_by(80, i => Core { point: sites[i], shelter: i * 7 % 80, settlement: i })
+  expected = points.map(point => {
+    if nearest_core(point, cores, radius) is some(core) {
+      Place.edge(core.settlement)
+    } else {
+      Place.isolated
+    }
+  })
+
+  var queries = queries_of(points), places = List.filled(points.size, Place.isolated)
+  place_edges(edit queries, edit cores, radius, edit places)
+  expect places == expected
+}

@@ -48,6 +48,11 @@ expect_counts(ring, 10_000, two)
 # With a minimum this high, the ring's cells aren't crowded enough to qualify all at once.
 expect_counts(ring, 10_000, two, min_shelters=60_000)
 
+# A row of 99,999 edges, which reach a crowd of cores but not the larger crowd behind it.
+edges = [(-9000 - i / 1000, 0) for i in range(99_999)]
+crowds = [(0, 0), (9000, 0), (9000, 0)] * 100_000
+expect_counts(edges + crowds, 10_000, "399,999 shelters: 1 settlement, 0 isolated", 200_000)
+
 # Mostly empty land.
 strays = [(i % 600 * 1_500_000, i // 600 * -1_500_000) for i in range(count)]
 expect_counts(strays, 0.001, "300,000 shelters: 0 settlements, 300,000 isolated")
