@@ -26,7 +26,7 @@ pub fn touch(a: [Spot], b: [Spot], radius: Radius) -> Bool {
   search(edit ours, edit theirs, radius)
 }
 
-// Drops the points that are too far from the other group's box, and then halves the larger box. It
+// Drops the points that are too far from the other group, and then halves the larger box. It
 // only reorders the slices.
 fn search(edit a: [Point], edit b: [Point], radius: Radius) -> Bool {
   if a.size <= few or b.size <= few { return a.any(p => b.any(q => are_close(p, q, radius))) }
@@ -41,14 +41,16 @@ fn search(edit a: [Point], edit b: [Point], radius: Radius) -> Bool {
 
   // If ours are all in one place, then `may_reach` was exact.
   if our_bounds.extent() == 0 { return true }
-  if has_wide_gap(ours, theirs, direction_between(our_bounds, their_bounds), radius) {
-    return false
-  }
 
+  forward = direction_between(our_bounds, their_bounds)
+  backward = Direction { x: -forward.x, y: -forward.y }
+  edit our_front = ours[..keep_front(edit ours, theirs, forward, radius)]
+  if our_front.is_empty() { return false }
+  edit their_front = theirs[..keep_front(edit theirs, our_front, backward, radius)]
   if our_bounds.extent() >= their_bounds.extent() {
-    search_halves(edit ours, our_bounds, edit theirs, radius)
+    search_halves(edit our_front, our_bounds, edit their_front, radius)
   } else {
-    search_halves(edit theirs, their_bounds, edit ours, radius)
+    search_halves(edit their_front, their_bounds, edit our_front, radius)
   }
 }
 
@@ -57,13 +59,14 @@ fn search_halves(edit a: [Point], box: Bounds, edit b: [Point], radius: Radius) 
   search(edit a[..middle], edit b, radius) or search(edit a[middle..], edit b, radius)
 }
 
-// Says whether all of `b` is more than the radius beyond all of `a`, measured along a direction.
-// This separates two slanting rows, whose boxes are much closer than they are.
-fn has_wide_gap(a: [Point], b: [Point], direction: Direction, radius: Radius) -> Bool {
-  var last_of_a = direction.dot(a[0]), first_of_b = direction.dot(b[0])
-  for point in a { last_of_a = max(last_of_a, direction.dot(point)) }
+// Drops the points of `a` that are more than the radius behind all of `b`, measured along a
+// direction, and returns how many are left. This separates slanting or curved rows, whose boxes are
+// much closer than they are.
+fn keep_front(edit a: [Point], b: [Point], direction: Direction, radius: Radius) -> Int {
+  var first_of_b = direction.dot(b[0])
   for point in b { first_of_b = min(first_of_b, direction.dot(point)) }
-  first_of_b - last_of_a > direction.length_rounded_up() * radius
+  cutoff = first_of_b - direction.length_rounded_up() * radius
+  move_to_front(edit a, point => direction.dot(point) >= cutoff)
 }
 
 // A direction is scaled down to this range, so that its squared length fits in an Int.

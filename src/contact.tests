@@ -52,10 +52,8 @@ test "slanting rows touch at exactly the distance between them" {
   }))
 
   expect touch(a, b, 500 * scale) and not touch(a, b, 500 * scale - 1)
-  expect has_wide_gap(
-    a.map(spot => spot.point),
-    b.map(spot => spot.point),
-    Direction { x: 3000, y: 4000 },
-    499 * scale,
-  )
+  var ours = a.map(spot => spot.point)
+  theirs = b.map(spot => spot.point)
+  expect keep_front(edit ours, theirs, Direction { x: 3000, y: 4000 }, 499 * scale) == 0
+  expect keep_front(edit ours, theirs, Direction { x: 3000, y: 4000 }, 500 * scale) == 100
 }

@@ -23,6 +23,11 @@ expect_exit 0 "$PROGRAM" --radius 5 --min-shelters 2 in
 expect_text out '3 shelters: 1 settlement, 1 isolated'
 cat in | "$PROGRAM" -r 5 -m 2 | diff out -
 
+if [ -w /dev/full ]; then
+  expect_exit 3 sh -c '"$PROGRAM" -r 5 in > /dev/full'
+  expect_text err 'the output is incomplete'
+fi
+
 echo 'a,1,1' >> in
 expect_exit 1 "$PROGRAM" -r 5 in
 expect_text err 'more than one shelter has the id a'
