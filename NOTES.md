@@ -13,3 +13,15 @@
 5. Shuffling the input never changes the output.
 6. A settlement's size and center are those of the shelters in it.
 7. Neither a crowded camp nor a great deal of empty land makes the run slow.
+
+## Other rules
+- Column names may be in any case and order. Other columns, blank lines, and spaces around a name, an id or a number are ignored. The text has to be UTF-8.
+- An id is any text that isn't blank. Two shelters may be in the same place, but can't have the same id.
+- One bad row refuses the whole input, so that no shelter is silently left out.
+- A coordinate may have an exponent, as in `1e+05`, and is rounded to the nearest millimeter. It has to be within 1,000,000,000 m of 0.
+- The radius has at most three decimals, and is from 0.001 to 1,000,000,000 m.
+- Settlements are numbered from 1, largest first. Those of the same size are in the order of their first ids.
+- A settlement can be smaller than `--min-shelters`, if some of its core's neighbors are nearer to another settlement.
+- A center is the mean position of the cores and edges, with half a millimeter rounded upward. In a curved settlement it may lie outside.
+- Isolated shelters, and the rows of `--csv`, are in the byte order of their ids.
+- The summary shows a control character in an id as U+FFFD. `--csv` writes ids unchanged, so a spreadsheet may take one that starts with `=` for a formula.
