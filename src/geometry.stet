@@ -45,8 +45,6 @@ pub proof fn points_in_one_cell_are_close(a: Point, b: Point, radius: Radius) {
   side = cell_side(radius)
   same_stripe(a.x, b.x, side)
   same_stripe(a.y, b.y, side)
-  squares_grow(a.x - b.x, side - 1)
-  squares_grow(a.y - b.y, side - 1)
   squares_grow(10_000 * (side - 1), 7071 * radius)
 }
 
@@ -57,19 +55,11 @@ pub proof fn close_points_are_within_reach(a: Point, b: Point, radius: Radius) {
   claim -reach <= cell_of(a, radius).row - cell_of(b, radius).row <= reach
 
   prove -radius <= a.x - b.x <= radius and -radius <= a.y - b.y <= radius
-
-  nearby_stripes(a.x, b.x, cell_side(radius))
-  nearby_stripes(a.y, b.y, cell_side(radius))
 }
 
 proof fn same_stripe(a: Coordinate, b: Coordinate, side: Radius) {
   require a.floor_div(side) == b.floor_div(side)
   claim -side < a - b < side
-}
-
-proof fn nearby_stripes(a: Coordinate, b: Coordinate, side: Radius) {
-  require -2 * side <= a - b <= 2 * side
-  claim -2 <= a.floor_div(side) - b.floor_div(side) <= 2
 }
 
 pub proof fn squares_grow(small: Int, large: Int) {
