@@ -6,6 +6,8 @@ import os
 import random
 import subprocess
 
+import make_survey
+
 
 def run(rows, *options):
     text = "id,x,y\n" + "".join(f"{name},{x:.3f},{y:.3f}\n" for name, x, y in rows)
@@ -56,3 +58,12 @@ expect_counts(edges + crowds, 10_000, "399,999 shelters: 1 settlement, 0 isolate
 # Mostly empty land.
 strays = [(i % 600 * 1_500_000, i // 600 * -1_500_000) for i in range(count)]
 expect_counts(strays, 0.001, "300,000 shelters: 0 settlements, 300,000 isolated")
+
+# A regional survey gives the same output from a file as it does through a pipe, in another order.
+header, *lines = make_survey.rows(200_000)
+with open("survey.csv", "w") as file:
+    file.writelines([header, *lines])
+for options in "-r 30", "-r 30 --csv", "-r 10", "-r 100 -m 20":
+    command = [os.environ["PROGRAM"], *options.split()]
+    piped = subprocess.check_output(command, input=header + "".join(sorted(lines)), text=True)
+    assert subprocess.check_output([*command, "survey.csv"], text=True) == piped, options
