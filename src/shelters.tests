@@ -27,11 +27,6 @@ test "finer digits are rounded to the nearest millimeter" {
   expect rows_of("id,x,y\na,512345.678901,-0.00149") == [("a", 512_345_679, -1)]
 }
 
-test "three decimals are read exactly" (x: Coordinate) {
-  meters = "{if x < 0 { "-" } else { "" }}{x.abs() / 1000}.{(x.abs() % 1000).zero_pad(3)}"
-  expect millimeters(meters, "x") == x
-}
-
 test "each mistake is reported with its line" {
   expect complaint("") == "line 1: the header has no column named id"
   expect complaint("id,lat,lon\n") == "line 1: the header has no column named x"

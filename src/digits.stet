@@ -1,0 +1,26 @@
+// Reads decimal digits eight at a time. A *word* is eight bytes of text in a u64, with
+// the first of them in its lowest byte.
+
+const zeros: u64 = 0x3030_3030_3030_3030
+
+pub type DigitCount = Int where 1 <= it <= 8
+
+// Replaces each of the last `count` bytes with its value as a digit, and the others with 0.
+pub inline fn last_digits(word: u64, count: DigitCount) -> u64 {
+  (word ^ zeros) & (~u64(0) <<% (64 - 8 * count))
+}
+
+// Whether every byte that `last_digits` returned is less than 10.
+pub inline fn are_digits(values: u64) -> Bool {
+  claim result == every k in 0..8 { (values >> (8 * k)) & 0xff < 10 } by bits
+
+  (values | (values +% 0x7676_7676_7676_7676)) & 0x8080_8080_8080_8080 == 0
+}
+
+// Joins neighboring digits into pairs, the pairs into fours, and those into one number. The
+// products are meant to lose their high bits.
+pub inline fn number_of(values: u64) -> u32 {
+  pairs = ((values *% (10 * 0x100 + 1)) >> 8) & 0x00ff_00ff_00ff_00ff
+  fours = ((pairs *% (100 * 0x1_0000 + 1)) >> 16) & 0x0000_ffff_0000_ffff
+  u32((fours *% (10_000 * 0x1_0000_0000 + 1)) >> 32)
+}
