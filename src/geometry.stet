@@ -29,8 +29,11 @@ pub data Cell { column: Coordinate, row: Coordinate }
 // How many cells away, in any direction, a close point can be.
 pub const reach = 2
 
+// How many cells away a close point of a close point can be.
+pub const margin = 3
+
 // A cell's side is just under radius / sqrt(2), so that its diagonal is within the radius.
-inline fn cell_side(radius: Radius) -> Radius { radius * 7071 / 10_000 + 1 }
+pub inline fn cell_side(radius: Radius) -> Radius { radius * 7071 / 10_000 + 1 }
 
 pub inline fn cell_of(point: Point, radius: Radius) -> Cell {
   side = cell_side(radius)
@@ -55,6 +58,16 @@ pub proof fn close_points_are_within_reach(a: Point, b: Point, radius: Radius) {
   claim -reach <= cell_of(a, radius).row - cell_of(b, radius).row <= reach
 
   prove -radius <= a.x - b.x <= radius and -radius <= a.y - b.y <= radius
+}
+
+// This is why a tile and its margin are enough to tell which neighbors of its shelters are cores.
+pub proof fn second_neighbors_are_within_margin(a: Point, b: Point, c: Point, radius: Radius) {
+  require are_close(a, b, radius), are_close(b, c, radius)
+  claim -margin <= cell_of(a, radius).column - cell_of(c, radius).column <= margin
+  claim -margin <= cell_of(a, radius).row - cell_of(c, radius).row <= margin
+
+  prove -radius <= a.x - b.x <= radius and -radius <= a.y - b.y <= radius
+  prove -radius <= b.x - c.x <= radius and -radius <= b.y - c.y <= radius
 }
 
 proof fn same_stripe(a: Coordinate, b: Coordinate, side: Radius) {

@@ -1,0 +1,112 @@
+// Cuts the map into square *tiles* of cells, each of which can be clustered by itself, and hashes
+// the tiles into *piles*, which are the pieces of work for the cores.
+//
+// A tile is clustered along with its *margin*, the cells around it that other tiles own. The
+// shelters there are its *guests*.
+import hint
+import ./divisor { Divisor }
+import ./geometry { Cell, Point, Radius, cell_side, margin, max_millimeters }
+
+// How many cells there are across a tile and its margins, at most.
+pub const max_extent = 512
+pub const max_width = max_extent - 2 * margin
+
+pub type Width = Int where 2 * margin <= it <= max_width
+pub type PileBits = Int where 2 <= it <= 10
+
+// Tiles are counted from beyond the map's corner, so that these are never negative.
+type TileIndex = Int where 0 <= it <= 1 << 42
+type Length = Int where 0 <= it <= 1 << 52
+pub data Tile { column: TileIndex, row: TileIndex }
+
+// `span` is a tile's side in millimeters. Adding `bias` to a coordinate counts it from the outer
+// edge of the first tile's margin.
+pub type Tiling {
+  pub readonly radius: Radius,
+  pub readonly width: Width,
+  pile_bits: PileBits,
+  span: Length,
+  overlap: Length,
+  bias: Length where it >= max_millimeters,
+  by_span: Divisor,
+}
+
+pub fn Tiling.new(radius: Radius, pile_bits: PileBits, width: Width = max_width) -> Tiling {
+  side = cell_side(radius)
+  span = width * side
+  bias = max_millimeters.round_up(span) + span + margin * side
+  Tiling {
+    radius,
+    width,
+    pile_bits,
+    span,
+    overlap: 2 * margin * side,
+    bias,
+    by_span: Divisor.new(span),
+  }
+}
+
+pub fn Tiling.pile_count(self) -> Size { 1 << @pile_bits }
+
+// The low two bits say whether the row and the column are odd. So tiles that touch are in different
+// piles, and a pile has a shelter for only one tile.
+pub inline fn Tiling.pile_of(self, tile: Tile) -> Size {
+  Int(tile.hash() >> (64 - @pile_bits)) & ~3 | (2 * (tile.row & 1) + (tile.column & 1))
+}
+
+// The factors are 2^64 over the plastic number and its square, which spread a grid evenly.
+pub inline fn Tile.hash(self) -> u64 {
+  (u64(@column) *% 0xc13f_a9a9_02a6_328f) +% (u64(@row) *% 0x91e1_0da5_c79e_7b1d)
+}
+
+// Visits the tile that owns the point, and the three or fewer where it's a guest.
+pub inline fn Tiling.each_tile(self, point: Point, visit: fn(Tile)) {
+  last = @last_tile(point)
+  visit(last)
+  is_shared_across = point.x + @bias - last.column * @span < @overlap
+  is_shared_down = point.y + @bias - last.row * @span < @overlap
+  if is_shared_across | is_shared_down {
+    hint.cold_path()
+    if is_shared_across { visit(Tile { ..last, column: last.column - 1 }) }
+    if is_shared_down { visit(Tile { ..last, row: last.row - 1 }) }
+    if is_shared_across and is_shared_down {
+      visit(Tile { column: last.column - 1, row: last.row - 1 })
+    }
+  }
+}
+
+// Of the tiles that `each_tile` visits, returns the one that's in this pile.
+pub inline fn Tiling.tile_in(self, pile: Size, point: Point) -> Tile {
+  last = @last_tile(point)
+  Tile {
+    column: last.column - ((last.column ^ pile) & 1),
+    row: last.row - ((last.row ^ (pile >> 1)) & 1),
+  }
+}
+
+inline fn Tiling.last_tile(self, point: Point) -> Tile {
+  Tile { column: @by_span.divide(point.x + @bias), row: @by_span.divide(point.y + @bias) }
+}
+
+// A place in millimeters, which may be off the map.
+pub data Corner { x: Far, y: Far }
+type Far = Int where -(1 << 53) <= it <= 1 << 53
+
+// Returns the lower corner of the tile's margin.
+pub fn Tiling.corner_of(self, tile: Tile) -> Corner {
+  Corner { x: tile.column * @span - @bias, y: tile.row * @span - @bias }
+}
+
+pub inline fn Tiling.owns(self, corner: Corner, point: Point) -> Bool {
+  (x, y) = (point.x - corner.x - @overlap / 2, point.y - corner.y - @overlap / 2)
+  (min(x, y) >= 0) & (max(x, y) < @span)
+}
+
+pub fn Tiling.owner_of(self, cell: Cell) -> Tile {
+  side = cell_side(@radius)
+  start = @bias - @overlap / 2
+  Tile {
+    column: @by_span.divide(cell.column * side + start),
+    row: @by_span.divide(cell.row * side + start),
+  }
+}
