@@ -1,0 +1,38 @@
+import ./layouts { scattered }
+
+fn check_piles(points: [Point], tiling: Tiling) {
+  shelters = List.filled_by(points.size, i => Shelter { point: points[i], serial: i })
+  var expected = Map<Tile, List<Shelter>>()
+  for shelter in shelters {
+    tiling.each_tile(shelter.point, tile => expected.get_or_insert(tile, []).push(shelter))
+  }
+
+  origin = Origin.among(points, 0)
+  hands = [shelters[..shelters.size / 3], shelters[shelters.size / 3..]].map(part => {
+    var dealer = Dealer.new(tiling, origin)
+    dealer.deal(part)
+    dealer.finish()
+  })
+
+  var found = Map<Tile, List<Shelter>>()
+  for number, pile in join(tiling, hands) {
+    sorted = pile.sorted(number, tiling, origin)
+    for t, tile in sorted.tiles {
+      expect not found.has(tile)
+      in_tile = sorted.shelters[sorted.starts[t]..sorted.starts[t + 1]]
+      found[tile] = in_tile.sorted_by(shelter => shelter.serial)
+    }
+  }
+
+  expect found == expected
+}
+
+test "each tile gets its own shelters and its guests, once each" (seed: u32, far: List<Point>) {
+  check_piles(scattered(seed, 100, 40) + far, Tiling.new(3, each(2, 4), 8))
+}
+
+test "a pile may be any number of pages" {
+  count = each(0, 1, page_size, 3 * page_size, 10 * page_size + 1)
+  check_piles(List.filled(count, Point { x: 50, y: 50 }), Tiling.new(3, 2))
+  check_piles(scattered(1, count, 40), Tiling.new(3, 2, 8))
+}
