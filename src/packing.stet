@@ -6,7 +6,7 @@ import ./geometry { Point }
 // step frees is used again by the next.
 pub const page_size = 128
 
-const half_range = 1 << 31
+pub const half_range = 1 << 31
 
 pub data Packed { x: u32 = 0, y: u32 = 0, tag: u32 = 0 }
 

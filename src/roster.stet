@@ -1,0 +1,131 @@
+// Puts the clustered shelters back in the order of their ids. Each pile makes a *roster*, which is
+// sorted only into *ranges* of serials. A range is put in order from all the rosters just before
+// it's printed, so the whole list never has to be.
+import ./geometry { Point }
+import ./packing { Origin, Packed, page_size }
+import ./piles { Shelter }
+import ./place { Place }
+
+const prefetch_distance = 4
+
+// A position in a range fits in a u16.
+pub type RangeBits = Int where 0 <= it <= 16
+
+// Range k has the 2^bits serials from `first + (k << bits)`.
+pub type Ranges { first: Size, bits: RangeBits, pub readonly count: Size, origin: Origin }
+
+// Covers the serials in `first..end`. Points near `center` take the least room.
+pub fn Ranges.new(first: Size, end: Size, bits: RangeBits, center: Point) -> Ranges {
+  require first <= end
+
+  origin = Origin { point: center, tag: packing.half_range }
+  Ranges { first, bits, count: (end - first).ceil_div(1 << bits), origin }
+}
+
+pub data Placed { shelter: Shelter, place: Place }
+
+// A packed tag has the place, above the serial's position in its range.
+type Entry { packed: Packed, range: u32 }
+
+pub type RosterBuilder { ranges: Ranges, entries: List<Entry> = [], far: List<Placed> = [] }
+
+pub fn RosterBuilder.new(ranges: Ranges) -> RosterBuilder { RosterBuilder { ranges } }
+
+pub inline fn RosterBuilder.add(edit self, shelter: Shelter, place: Place) {
+  offset = shelter.serial - @ranges.first
+  tag = (place.code << @ranges.bits) | (offset & ((1 << @ranges.bits) - 1))
+  match @ranges.origin.pack(shelter.point, tag) {
+    some(packed) => @entries.push(Entry { packed, range: u32(offset >> @ranges.bits) })
+    none => @far.push(Placed { shelter, place })
+  }
+}
+
+// Counting through the pages, range k is from starts[k] to starts[k + 1]. `far` has the shelters
+// that can't be packed, in order.
+pub type Roster { pages: List<List<Packed>>, starts: List<Size>, far: List<Placed> }
+
+// Leaves the builder empty, to be used again.
+pub fn RosterBuilder.finish(edit self) -> Roster {
+  // This is a counting sort. Each entry moves from the end of its range down to the start.
+  var starts = List<Size>.filled(@ranges.count + 1, 0)
+  for entry in @entries { starts[entry.range] += 1 }
+  for range in 1..starts.size { starts[range] += starts[range - 1] }
+  var pages =
+    List.filled_by(@entries.size.ceil_div(page_size), _ => List.filled(page_size, Packed {}))
+  for entry in @entries {
+    edit start = starts[entry.range]
+    start -= 1
+    pages[start / page_size][start % page_size] = entry.packed
+  }
+
+  @entries.clear()
+  var far = @far.take()
+  far.sort_by_int(placed => placed.shelter.serial)
+  Roster { pages, starts, far }
+}
+
+// Visits the shelters of one range in order. Group g of rosters[k] is renamed to numbers[k][g].
+pub inline fn each_in_range(
+  rosters: [Roster],
+  numbers: [List<Size>],
+  ranges: Ranges,
+  range: Size,
+  visit: fn(Placed),
+) {
+  found = gather(rosters, numbers, ranges, range)
+  for i, word in found.is_present {
+    var bits = word
+    while bits != 0 {
+      visit(found.shelters[found.positions[64 * i + bits.trailing_zeros()]])
+      bits &= bits - 1
+    }
+  }
+}
+
+// If the range has its nth serial, then bit n is set, and it's at shelters[positions[n]].
+type Gathered { shelters: List<Placed> = [], is_present: List<u64>, positions: List<u16> }
+
+simd fn gather(rosters: [Roster], numbers: [List<Size>], ranges: Ranges, range: Size) -> Gathered {
+  size = 1 << ranges.bits
+  first = ranges.first + range * size
+  var found = Gathered {
+    is_present: List.filled(size.ceil_div(64), 0),
+    positions: List.filled(size, 0),
+  }
+
+  found.shelters.reserve(rosters.sum(roster => roster.starts[range + 1] - roster.starts[range]))
+  for k, roster in rosters {
+    if rosters.get(k + prefetch_distance) is some(later) { later.prefetch(range) }
+    renamed = numbers[k][..]
+    for i in roster.starts[range]..roster.starts[range + 1] {
+      packed = roster.pages[i / page_size][i % page_size]
+      tag = ranges.origin.tag_of(packed)
+      shelter = Shelter {
+        point: ranges.origin.point_of(packed),
+        serial: first + (tag & (size - 1)),
+      }
+
+      found.add(first, shelter, Place { code: tag >> ranges.bits }, renamed)
+    }
+
+    for placed in roster.far[
+      roster.far.partition_point(placed => placed.shelter.serial < first)..
+    ] {
+      if placed.shelter.serial >= first + size { break }
+      found.add(first, placed.shelter, placed.place, renamed)
+    }
+  }
+
+  found
+}
+
+inline fn Gathered.add(edit self, first: Size, shelter: Shelter, place: Place, numbers: [Size]) {
+  n = shelter.serial - first
+  @positions[n] = u16(@shelters.size)
+  @is_present[n >> 6] |= u64(1) << (n & 63)
+  @shelters.push(Placed { shelter, place: place.in_group(numbers[place.group()]) })
+}
+
+inline fn Roster.prefetch(self, range: Size) {
+  for i in @starts[range]..@starts[range + 1] by 5 { @pages[i / page_size].prefetch(i % page_size) }
+}
