@@ -10,6 +10,8 @@ pub fn Ids.of(take shards: List<Listing>) -> Ids {
   Ids { shards, firsts }
 }
 
+pub fn Ids.first_of_shard(self, shard: Int) -> Int { @firsts[shard] }
+
 pub fn Ids.get(self, serial: Int) -> [u8] {
   shard = @firsts.partition_point(first => first <= serial) - 1
   @shards[shard].id(serial - @firsts[shard])

@@ -5,6 +5,7 @@ import cli
 import io
 import system
 import ./dbscan { MinShelters }
+import ./geometry { Radius }
 import ./report
 import ./shelters { Shelters }
 import ./survey { Survey }
@@ -24,8 +25,8 @@ Options is cli.Cli {
   file as "FILE", radius as "-r --radius METERS", min_shelters as "-m --min-shelters N"
 }
 
-fn read_shelters(file: cli.FileOrDash?) -> Shelters {
-  Shelters.parse(io.reader_or_stdin(file?.path()).read_all())
+fn read_shelters(file: cli.FileOrDash?, radius: Radius) -> Shelters {
+  Shelters.parse(io.reader_or_stdin(file?.path()).read_all(), radius)
 }
 
 fn report_error(exit_code: u8, message: Str) -> u8 {
@@ -34,20 +35,20 @@ fn report_error(exit_code: u8, message: Str) -> u8 {
 
 fn main() -> u8 {
   options = cli.read<Options>("shelter-map") catch e { return cli.report(e) }
-  listed = read_shelters(options.file) catch e {
+  listed = read_shelters(options.file, options.radius.units) catch e {
     return match e {
       shelters.InputError(error) => report_error(1, error.message())
       io.Error(error) => report_error(2, "{error}")
     }
   }
 
-  places = dbscan.cluster(listed.points, options.radius.units, options.min_shelters)
-  found = Survey.of(listed.points, places)
+  Shelters { ids, piles } = take listed
+  found = Survey.of(piles, options.min_shelters, if options.csv { :all } else { :isolated })
   io.with_stdout(add => {
     if options.csv {
-      report.write_csv(listed, found, add)
+      report.write_csv(ids, found, add)
     } else {
-      report.write_summary(listed, found, add)
+      report.write_summary(ids, found, add)
     }
   }) catch e {
     return report_error(3, "the output is incomplete: {e}")

@@ -12,6 +12,8 @@ pub data Shelter { point: Point, serial: Size }
 // `far` has those that can't be packed.
 pub type Pile { pages: List<List<Packed>> = [], far: List<Shelter> = [] }
 
+pub fn Pile.take(edit self) -> Pile { replace(edit self, Pile {}) }
+
 pub inline fn Pile.each(self, origin: Origin, visit: fn(Shelter)) {
   for i, page in @pages {
     if @pages.get(i + 1) is some(next) { prefetch_page(next) }
@@ -34,6 +36,9 @@ pub type Dealer {
   staged: List<[Packed; page_size]>,
   fills: List<Fill>,
   piles: List<Pile>,
+  count: Size = 0,
+  first: Int = Int.max_value(),
+  end: Size = 0,
 }
 
 type Fill = Int where 0 <= it < page_size
@@ -51,6 +56,12 @@ pub fn Dealer.new(tiling: Tiling, origin: Origin) -> Dealer {
 
 pub simd fn Dealer.deal(edit self, shelters: [Shelter]) {
   (tiling, origin) = (@tiling, @origin)
+  var first = @first, end = @end
+  for shelter in shelters {
+    (first, end) = (min(first, shelter.serial), max(end, shelter.serial + 1))
+  }
+
+  (@count, @first, @end) = (@count + shelters.size, first, end)
   for shelter in shelters {
     packed = origin.pack(shelter.point, shelter.serial) else {
       @deal_far(shelter)
@@ -73,27 +84,36 @@ fn Dealer.deal_far(edit self, shelter: Shelter) {
   tiling.each_tile(shelter.point, tile => @piles[tiling.pile_of(tile)].far.push(shelter))
 }
 
-pub fn Dealer.finish(take self) -> List<Pile> {
-  var piles = take @piles
-  for i, fill in @fills {
-    if fill > 0 { piles[i].pages.push(copy @staged[i][..fill]) }
-  }
-
-  piles
+// Every shelter, and the copies of those that are guests. The serials are in `first..end`.
+pub data Piles {
+  tiling: Tiling,
+  origin: Origin,
+  piles: List<Pile>,
+  count: Size,
+  first: Size,
+  end: Size,
 }
 
-// Joins what the dealers have made.
-pub fn join(tiling: Tiling, take hands: List<List<Pile>>) -> List<Pile> {
-  var piles = List.filled(tiling.pile_count(), Pile {})
-  for hand in take hands {
-    for i, pile in take hand {
+// The dealers all have the same tiling and origin.
+pub fn Piles.of(take dealers: List<Dealer>) -> Piles {
+  require dealers.size > 0
+
+  (tiling, origin) = (dealers[0].tiling, dealers[0].origin)
+  count = dealers.sum(dealer => dealer.count)
+  var piles = List.filled(tiling.pile_count(), Pile {}), first = Int.max_value(), end = 0
+  for dealer in take dealers {
+    (first, end) = (min(first, dealer.first), max(end, dealer.end))
+    for i, pile in take dealer.piles {
       Pile { pages, far } = take pile
       piles[i].pages.append(pages)
       piles[i].far.append(far)
+      if dealer.fills[i] > 0 {
+        piles[i].pages.push(copy dealer.staged[i][..dealer.fills[i]])
+      }
     }
   }
 
-  piles
+  Piles { tiling, origin, piles, count, first: min(first, end), end }
 }
 
 // The shelters and guests of tiles[t] are shelters[starts[t]..starts[t + 1]].

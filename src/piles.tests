@@ -8,14 +8,16 @@ fn check_piles(points: [Point], tiling: Tiling) {
   }
 
   origin = Origin.among(points, 0)
-  hands = [shelters[..shelters.size / 3], shelters[shelters.size / 3..]].map(part => {
+  dealers = [shelters[..shelters.size / 3], shelters[shelters.size / 3..]].map(part => {
     var dealer = Dealer.new(tiling, origin)
     dealer.deal(part)
-    dealer.finish()
+    dealer
   })
 
+  dealt = Piles.of(dealers)
+  expect (dealt.count, dealt.first, dealt.end) == (points.size, 0, points.size)
   var found = Map<Tile, List<Shelter>>()
-  for number, pile in join(tiling, hands) {
+  for number, pile in dealt.piles {
     sorted = pile.sorted(number, tiling, origin)
     for t, tile in sorted.tiles {
       expect not found.has(tile)

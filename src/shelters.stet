@@ -1,9 +1,12 @@
-// Reads the list of shelters from CSV, and sorts it by identifier. Nothing after this module sees
-// the order of the rows, which is why shuffling them changes nothing.
+// Reads the list of shelters from CSV, gives each a serial in the order of the ids, and deals them
+// into piles.
 import parallel
 import printf
 import csv/split
-import ./geometry { Point }
+import ./geometry { Point, Radius }
+import ./packing { Origin }
+import ./piles { Dealer, Piles, Shelter }
+import ./tiling { Tiling }
 import ./ids { Ids }
 import ./listing { Listing }
 import ./rows { Columns, Problem, RowReader }
@@ -11,11 +14,10 @@ import ./rows { Columns, Problem, RowReader }
 const byte_order_mark = "\u{feff}"
 const line_endings = ascii_set("\r\n")
 
-pub data Shelters { ids: Ids, points: List<Point> }
+const bytes_per_pile = 1 << 21
+const dealer_count = 8
 
-pub fn Shelters.id(self, shelter: Int) -> Str {
-  @ids.get(shelter).utf8() else panic("an id is whole characters")
-}
+pub data Shelters { ids: Ids, piles: Piles }
 
 pub type InputError = on_line(Int, Problem) | repeated_id(Text)
 
@@ -27,7 +29,7 @@ pub fn InputError.message(self) -> Text {
 }
 
 // Reads pieces of about `piece_size` bytes on all cores.
-pub fn Shelters.parse(input: [u8], piece_size: Size = 1 << 17) -> Shelters {
+pub fn Shelters.parse(input: [u8], radius: Radius, piece_size: Size = 1 << 17) -> Shelters {
   require piece_size > 0
 
   text = rows.utf8_of(input) catch e { fail InputError.on_line(e.line, e.problem) }
@@ -37,10 +39,40 @@ pub fn Shelters.parse(input: [u8], piece_size: Size = 1 << 17) -> Shelters {
     read_piece(text, bounds[k], bounds[k + 1], columns)
   })
 
-  var shards = listing.sort(pieces) catch e { fail InputError.repeated_id(e.id) }
-  var points = List<Point>()
-  for edit shard in shards { points.append(shard.take_points()) }
-  Shelters { ids: Ids.of(shards), points }
+  shards = listing.sort(pieces) catch e { fail InputError.repeated_id(e.id) }
+  deal_shards(shards, tiling_for(input.size, radius))
+}
+
+// A pile should fit in the cache. There are at least 4, and at most 1,024 so that a dealer fits.
+fn tiling_for(input_size: Size, radius: Radius) -> Tiling {
+  Tiling.new(radius, u64(input_size / bytes_per_pile).bit_width().clamp(2, 10))
+}
+
+// Each shelter's serial is its position in the sorted shards.
+fn deal_shards(take shards: List<Listing>, tiling: Tiling) -> Shelters {
+  var sorted = shards
+  var points = List<List<Point>>()
+  for edit shard in sorted { points.push(shard.take_points()) }
+  ids = Ids.of(sorted)
+  origin = Origin.among(points[0].first_items(1000), 0)
+  parts = min(points.size, dealer_count)
+  bounds = List.filled_by(parts + 1, k => k * points.size / parts)
+  dealers = parallel.map_parts(edit points, bounds, (k, edit part) => {
+    var dealer = Dealer.new(tiling, origin)
+    for i, edit in_shard in part {
+      first = ids.first_of_shard(bounds[k] + i)
+      dealer.deal(List.filled_by(in_shard.size, n => Shelter {
+        point: in_shard[n],
+        serial: first + n,
+      }))
+
+      in_shard = []
+    }
+
+    dealer
+  })
+
+  Shelters { ids, piles: Piles.of(dealers) }
 }
 
 // The first piece has the header, however many blank lines come before it.

@@ -1,14 +1,16 @@
 import tasks
+import ./survey { Survey }
+import ./surveys
 
 fn rows_of(input: Str, piece_size: Size = 1000) -> List<(Text, Int, Int)> {
-  shelters = Shelters.parse(input, piece_size)
-  var rows = List<(Text, Int, Int)>()
-  for i, point in shelters.points { rows.push((shelters.id(i), point.x, point.y)) }
-  rows
+  Shelters { ids, piles } = Shelters.parse(input, 1000, piece_size)
+  surveys.listed(Survey.of(piles, 1, :all)).map(placed => {
+    (ids.get(placed.shelter.serial).utf8_lossy(), placed.shelter.point.x, placed.shelter.point.y)
+  })
 }
 
 fn complaint(input: [u8], piece_size: Size = 1000) -> Text {
-  _ = Shelters.parse(input, piece_size) catch e { return e.message() }
+  _ = Shelters.parse(input, 1000, piece_size) catch e { return e.message() }
   "accepted"
 }
 
@@ -39,7 +41,7 @@ test "each mistake is reported with its line" {
   expect complaint("id,x,y\na,0,-1e308") == "line 2: y is more than 1,000,000,000 m from 0"
   expect complaint("id,x,y\na,1,2\n\"b,1,2") == "line 3: a quote isn't closed"
   expect complaint(concat(["id,x,y\na", [0xff], ",1,2"])) == "line 2: the text isn't UTF-8"
-  expect Shelters.parse(each("id,x,y\na,1", "id,x,y\na,1,5,2,5")) fails :on_line(
+  expect Shelters.parse(each("id,x,y\na,1", "id,x,y\na,1,5,2,5"), 1000) fails :on_line(
     2,
     :bad_csv(:wrong_cell_count),
   )

@@ -1,53 +1,128 @@
-// Measures the settlements, and puts them in order.
+// Clusters the piles, joins their groups into settlements, and puts those in order.
+import graph { UnionFind }
 import parallel
-import ./dbscan { Place }
+import ./dbscan { MinShelters }
+import ./district { District, Job, Totals, Wanted }
 import ./geometry { Coordinate, Point }
+import ./piles { Piles }
+import ./roster { Placed, Ranges, Roster }
+import ./tiling { Tiling }
 
 // The center is the mean of the shelters' positions.
 pub data Settlement { size: Int, center: Point }
 
-// The largest settlement is first. Each place's number is a position in `settlements`.
-pub data Survey { settlements: List<Settlement>, places: List<Place> }
-
-type Totals { label: Size, size: Int = 0, x: i128 = 0, y: i128 = 0 }
-
-// Settlements of the same size are in the order of their first shelters.
-pub fn Survey.of(points: [Point], take places: List<Place>) -> Survey {
-  require places.size == points.size
-
-  var totals = List<Totals>(), position_of_label = List.filled(points.size, -1)
-  for shelter, place in places {
-    label = place.settlement() else continue
-    if position_of_label[label] < 0 {
-      position_of_label[label] = totals.size
-      totals.push(Totals { label })
-    }
-
-    edit total = totals[position_of_label[label]]
-    total.size += 1
-    total.x += points[shelter].x
-    total.y += points[shelter].y
-  }
-
-  totals.sort_by_int(total => -total.size)
-  for position, total in totals { position_of_label[total.label] = position }
-  places.parallel_each((_, edit place) => {
-    place = match place {
-      :core(label) => :core(position_of_label[label])
-      :edge(label) => :edge(position_of_label[label])
-      :isolated => :isolated
-    }
-  })
-
-  settlements = parallel.map(totals, total => Settlement {
-    size: total.size,
-    center: Point { x: mean(total.x, total.size), y: mean(total.y, total.size) },
-  })
-
-  Survey { settlements, places }
+// The largest settlement is first, and those of the same size are in the order of their first
+// shelters. Group g of rosters[k] is in the settlement whose number, from 1, is numbers[k][g].
+pub type Survey {
+  pub readonly shelter_count: Size,
+  pub readonly isolated_count: Size,
+  pub readonly settlements: List<Settlement>,
+  rosters: List<Roster>,
+  numbers: List<List<Size>>,
+  ranges: Ranges,
 }
 
-pub fn Survey.isolated_count(self) -> Int { @places.count(place => place is :isolated) }
+pub fn Survey.of(take dealt: Piles, min_shelters: MinShelters, wanted: Wanted) -> Survey {
+  // Most shelters aren't isolated, so a range of those can be longer.
+  bits = if wanted is :all { 14 } else { 16 }
+  ranges = Ranges.new(dealt.first, dealt.end, bits, dealt.origin.point)
+  job = Job { tiling: dealt.tiling, origin: dealt.origin, min_shelters, wanted, ranges }
+  var piles = take dealt.piles
+  var districts = parallel.map_parts(
+    edit piles,
+    List.filled_by(piles.size + 1, i => i),
+    (number, edit one) => District.of(one[0].take(), number, job),
+  )
+
+  merged = merge_groups(edit districts, job.tiling)
+  ranked = rank(districts)
+  var numbers = districts.map(district => List<Size>.filled(district.totals.size, 0))
+  for i, entry in ranked { numbers[entry.group.district][entry.group.number] = i + 1 }
+  for (part, whole) in merged {
+    numbers[part.district][part.number] = numbers[whole.district][whole.number]
+  }
+
+  settlements = parallel.map(ranked, entry => {
+    total = districts[entry.group.district].totals[entry.group.number]
+    Settlement {
+      size: total.size,
+      center: Point { x: mean(total.x, total.size), y: mean(total.y, total.size) },
+    }
+  })
+
+  isolated_count = districts.sum(district => district.totals[0].size)
+  var rosters = List<Roster>()
+  for district in take districts { rosters.push(take district.roster) }
+  Survey { shelter_count: dealt.count, isolated_count, settlements, rosters, numbers, ranges }
+}
+
+pub fn Survey.range_count(self) -> Size { @ranges.count }
+
+// Visits the wanted shelters of a range, in order. Each place's group is its settlement's number.
+pub inline fn Survey.each_in_range(self, range: Size, visit: fn(Placed)) {
+  roster.each_in_range(@rosters, @numbers, @ranges, range, visit)
+}
+
+type Group { district: Size, number: Size }
+
+// Groups that share a cell are one settlement. This moves their totals to one of them, and returns
+// each of the others with that one.
+fn merge_groups(edit districts: [District], tiling: Tiling) -> List<(Group, Group)> {
+  links = parallel.filled_by(districts.size, district => find_links(districts, district, tiling))
+  var numbers = Map<Group, Size>(), sets = UnionFind.new()
+  for (a, b) in links.flatten() {
+    first = copy numbers.get_or_insert(a, numbers.size)
+    _ = sets.union(first, numbers.get_or_insert(b, numbers.size))
+  }
+
+  groups = numbers.keys()
+  var merged = List<(Group, Group)>()
+  for i, part in groups {
+    whole = groups[sets.find(i)]
+    if whole == part { continue }
+    moved = replace(edit districts[part.district].totals[part.number], Totals {})
+    districts[whole.district].totals[whole.number].add(moved)
+    merged.push((part, whole))
+  }
+
+  merged
+}
+
+// Pairs the group of each guest core with the one that it has in its own tile.
+fn find_links(districts: [District], district: Size, tiling: Tiling) -> List<(Group, Group)> {
+  var links = Set<(Group, Group)>()
+  for cell, number in districts[district].seams {
+    owner = tiling.pile_of(tiling.owner_of(cell))
+    if owner == district { continue }
+    theirs = districts[owner].seams.get(cell) else panic("a core is a core in its own tile too")
+    links.add((Group { district, number }, Group { district: owner, number: theirs }))
+  }
+
+  links.keys()
+}
+
+type Ranked { size: Size, first: Int, group: Group }
+
+// A group is empty if it was merged into another, or has only guests.
+fn rank(districts: [District]) -> List<Ranked> {
+  var ranked = List<Ranked>()
+  for district in 0..districts.size {
+    for number, total in districts[district].totals {
+      if number == 0 or total.size == 0 { continue }
+      ranked.push(Ranked {
+        size: total.size,
+        first: total.first,
+        group: Group { district, number },
+      })
+    }
+  }
+
+  parallel.sort_with(
+    edit ranked,
+    (a, b) => (a.size > b.size) | ((a.size == b.size) & (a.first < b.first)),
+  )
+  ranked
+}
 
 // Rounds to the nearest millimeter, and a half upward, so moving a camp moves its center equally.
 fn mean(sum: i128, count: Int) -> Coordinate {

@@ -1,22 +1,38 @@
 import ./geometry { max_millimeters }
-import ./layouts { camps }
+import ./layouts { camps, scattered }
+import ./surveys { listed, matches_model, survey_of }
+
+type SmallRadius = Int where 1 <= it <= 12
+type SmallMinimum = Int where 1 <= it <= 12
+type NarrowWidth = Int where 6 <= it <= 12
 
 test "the largest settlement is first, and then the one with the earliest shelter" {
-  points = [0, 100, 200, 301, 400, 500].map(x => Point { x, y: -x })
-  survey = Survey.of(points, [:edge(5), :core(0), :core(2), :edge(2), :isolated, :core(1)])
-  expect survey.places == [:edge(1), :core(2), :core(0), :edge(0), :isolated, :core(3)]
-  expect survey.settlements[0] == Settlement { size: 2, center: Point { x: 251, y: -250 } }
-  expect survey.settlements.map(settlement => Int(settlement.center.x)) == [251, 0, 100, 500]
-  expect survey.isolated_count() == 1
+  points = [0, 1000, 200, 301, 4000, 2000, 2000, 1000, 0, 250].map(x => Point { x, y: -x })
+  survey = survey_of(points, 150, 2)
+  expect listed(survey).map(placed => Int(placed.place.group())) == [2, 3, 1, 1, 0, 4, 4, 3, 2, 1]
+  expect survey.settlements[0] == Settlement { size: 3, center: Point { x: 250, y: -250 } }
+  expect survey.settlements.map(settlement => Int(settlement.center.x)) == [250, 0, 1000, 2000]
+  expect survey.isolated_count == 1
+  expect survey_of(points[2..4], 150, 2).settlements[0].center == Point { x: 251, y: -250 }
 }
 
 test "every shelter is counted once, in its own settlement" (seed: u32, count: u8) {
-  points = camps(seed, count)
-  survey = Survey.of(points, dbscan.cluster(points, 4, 3))
-  expect survey.settlements.sum(settlement => settlement.size) + survey.isolated_count() == count
-  for number, settlement in survey.settlements {
-    expect survey.places.count(place => place.settlement() == number) == settlement.size
+  survey = survey_of(camps(seed, count), 4, 3, each(6, 100))
+  places = listed(survey).map(placed => placed.place)
+  expect survey.settlements.sum(settlement => settlement.size) + survey.isolated_count == count
+  for i, settlement in survey.settlements {
+    expect places.count(place => place.group() == i + 1) == settlement.size
   }
+}
+
+test "settlements that cross narrow tiles match the model" (
+  seed: u32,
+  radius: SmallRadius,
+  min_shelters: SmallMinimum,
+  width: NarrowWidth,
+) {
+  expect matches_model(scattered(seed, 150, 6 * radius), radius, min_shelters, width)
+  expect matches_model(camps(seed, 100), radius, min_shelters, width)
 }
 
 test "a center is exact even if the sum doesn't fit in 64 bits" {

@@ -97,9 +97,10 @@ pub fn Tiling.corner_of(self, tile: Tile) -> Corner {
   Corner { x: tile.column * @span - @bias, y: tile.row * @span - @bias }
 }
 
-pub inline fn Tiling.owns(self, corner: Corner, point: Point) -> Bool {
+// How many millimeters inside the tile's border the point is. It's negative for a guest.
+pub inline fn Tiling.depth(self, corner: Corner, point: Point) -> Int {
   (x, y) = (point.x - corner.x - @overlap / 2, point.y - corner.y - @overlap / 2)
-  (min(x, y) >= 0) & (max(x, y) < @span)
+  min(min(x, y), @span - 1 - max(x, y))
 }
 
 pub fn Tiling.owner_of(self, cell: Cell) -> Tile {

@@ -11,7 +11,7 @@ fn check_tiles(tiling: Tiling, point: Point) {
   cell = cell_of(point, tiling.radius)
   owner = tiling.owner_of(cell)
   tiles = tiles_of(tiling, point)
-  expect tiles.filter(tile => tiling.owns(tiling.corner_of(tile), point)) == [owner]
+  expect tiles.filter(tile => tiling.depth(tiling.corner_of(tile), point) >= 0) == [owner]
   for tile in tiles { expect tiling.tile_in(tiling.pile_of(tile), point) == tile }
 
   // It's in just the tiles that own a cell within the margin of its own.
