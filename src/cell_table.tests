@@ -1,65 +1,40 @@
 import random
-import ./geometry { max_millimeters }
 
-fn table_of(cells: [Cell]) -> CellTable { CellTable.of(cells.size, i => cells[i]) }
-
-fn random_cells(seed: u32, count: Size, spread: Int) -> List<Cell> {
+// They're around a place that may be at the tile's border, or where two words meet.
+fn random_cells(seed: u32, count: Size, spread: Int) -> List<(Int, Int)> {
   var rng = random.new(seed)
-  List.filled_by(count, _ => Cell {
-    column: rng.between(-spread, spread),
-    row: rng.between(-spread, spread),
+  centers = List.filled_by(2, _ => [0, 64, 200, max_extent - 1][rng.below(4)])
+  List.filled_by(count, _ => {
+    row = (centers[0] + rng.between(-spread, spread)).clamp(0, max_extent - 1)
+    (row, (centers[1] + rng.between(-spread, spread)).clamp(0, max_extent - 1))
   })
 }
 
-fn sorted_near(table: CellTable, center: Cell) -> List<Int> {
-  var numbers: List<Int> = [-1]  // This has to be cleared.
-  table.find_near(center, edit numbers)
-  numbers.sorted()
+// Fills a table that has had another tile, and returns it with its cells in order.
+fn table_of(cells: [(Int, Int)], seed: u32) -> (Box<CellTable>, List<(Int, Int)>) {
+  var table = CellTable.new()
+  earlier = random_cells(seed +% 1, 200, 100).map(((row, column)) => key_of(column, row))
+  for key in earlier { table.add(key) }
+  _ = table.number_cells()
+  table.clear(earlier)
+  for (row, column) in cells { table.add(key_of(column, row)) }
+  distinct = Set.of(cells).keys().sorted()
+  expect table.number_cells() == distinct.size
+  (table, distinct)
 }
 
-test "each occupied cell has a number of its own" (seed: u32, count: u8, spread: u8) {
-  cells = random_cells(seed, count, spread)
-  table = table_of(cells)
-  distinct = Set.of(cells)
-  expect table.size == distinct.size
-  expect distinct.filter_map(cell => table.number_of(cell)).sorted()
-    == List.filled_by(table.size, i => i)
-  for cell in random_cells(seed +% 1, 20, spread) {
-    expect (table.number_of(cell) is not none) == distinct.has(cell)
-  }
+test "the occupied cells are numbered row by row" (seed: u32, count: u8, spread: u8) {
+  (table, cells) = table_of(random_cells(seed, count, spread), seed)
+  for number, (row, column) in cells { expect table.number_of(key_of(column, row)) == number }
 }
 
 test "it finds exactly the occupied cells in the 5 by 5 square" (seed: u32, count: u8) {
-  cells = Set.of(random_cells(seed, count, 12)).keys()
-  table = table_of(cells)
-  for center in random_cells(seed +% 1, 20, 15) {
-    near = cells.filter(cell => {
-      (cell.column - center.column).abs() <= 2 and (cell.row - center.row).abs() <= 2
-    })
-
-    expect sorted_near(table, center) == near.filter_map(cell => table.number_of(cell)).sorted()
+  (table, cells) = table_of(random_cells(seed, count, 12), seed)
+  for (row, column) in cells.first_items(40) {
+    for k in 0..rows_near {
+      run = table.near(key_of(column, row), k)
+      found = List.filled_by(run.size(), i => cells[run.start + i])
+      expect found == cells.filter(cell => cell.0 == row + k - 2 and (cell.1 - column).abs() <= 2)
+    }
   }
-}
-
-test "empty land takes no room" {
-  corners = [
-    Cell { column: -max_millimeters, row: -max_millimeters },
-    Cell { column: max_millimeters, row: max_millimeters },
-  ]
-  table = table_of(corners)
-  expect table.slots.size == initial_slots
-  expect corners.all(corner => sorted_near(table, corner).size == 1)
-}
-
-test "regular rows of blocks are scattered over the table" {
-  step = each(8, 8 * 1024, 8_000_000)
-  (across, up) = each((1, 0), (0, 1), (1, 1), (1, -1))
-  table = CellTable.of(2000, i => Cell { column: i * step * across, row: i * step * up })
-  var extra_probes = 0
-  for slot, block in table.slots {
-    home = home_slot(table.slots.size, block.column, block.row)
-    if block.occupied != 0 { extra_probes += (slot - home).floor_mod(table.slots.size) }
-  }
-
-  expect extra_probes < 2000
 }

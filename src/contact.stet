@@ -2,27 +2,9 @@
 // shelter of the other. Two crowded cells may have too many pairs to try them all.
 import ./bounds { Bounds, few, move_to_front }
 import ./geometry { Point, Radius, are_close }
-import ./grid { Spot }
 
-// Tries the first few of each group, and returns none if that doesn't settle it.
-pub inline fn touch_at_a_glance(a: [Spot], b: [Spot], radius: Radius) -> Bool? {
-  claim if result is some(answer) {
-    answer == any p in a {
-      any q in b { are_close(p.point, q.point, radius) }
-    }
-  }
-
-  for p in a.first_items(few) {
-    for q in b.first_items(few) {
-      if are_close(p.point, q.point, radius) { return true }
-    }
-  }
-
-  if a.size <= few and b.size <= few { false } else { none }
-}
-
-pub fn touch(a: [Spot], b: [Spot], radius: Radius) -> Bool {
-  var ours = a.map(spot => spot.point), theirs = b.map(spot => spot.point)
+pub fn touch(take a: List<Point>, take b: List<Point>, radius: Radius) -> Bool {
+  var ours = a, theirs = b
   search(edit ours, edit theirs, radius)
 }
 

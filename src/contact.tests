@@ -1,8 +1,6 @@
 import ./geometry { squared_distance }
 import ./layouts { scattered }
 
-fn spots_of(points: [Point]) -> List<Spot> { points.map(point => Spot { point, shelter: 0 }) }
-
 // The radius is put on each side of the least distance, where one missed pair changes the answer.
 test "two groups touch from their least distance up" (
   seed: u32,
@@ -16,16 +14,13 @@ test "two groups touch from their least distance up" (
 
   least = a.flat_map(p => b.map(q => Int(squared_distance(p, q)))).min() else panic("not empty")
   for radius in max(least.isqrt() - 1, 1)..=least.isqrt() + 1 {
-    expect touch(spots_of(a), spots_of(b), radius) == (least <= radius * radius)
-    if touch_at_a_glance(spots_of(a), spots_of(b), radius) is some(answer) {
-      expect answer == (least <= radius * radius)
-    }
+    expect touch(a, b, radius) == (least <= radius * radius)
   }
 }
 
 test "two crowds that are each in one place" {
-  a = spots_of(List.filled(20_000, Point { x: 0, y: 0 }))
-  b = spots_of(List.filled(20_000, Point { x: 30, y: 40 }))
+  a = List.filled(20_000, Point { x: 0, y: 0 })
+  b = List.filled(20_000, Point { x: 30, y: 40 })
   expect touch(a, b, 50) and not touch(a, b, 49)
 }
 
@@ -33,27 +28,22 @@ test "two crowds that are each in one place" {
 test "one shelter joins two long diagonal rows" {
   a = List.filled_by(2000, i => Point { x: i, y: -i })
   var b = List.filled_by(2000, i => Point { x: i + 3000, y: 3000 - i })
-  expect not touch(spots_of(a), spots_of(b), 4242)
+  expect not touch(a, b, 4242)
   b[each(0, 777, 1999)].x -= 1
-  expect touch(spots_of(a), spots_of(b), 4242)
+  expect touch(a, b, 4242)
 }
 
 test "an empty group touches nothing" {
-  crowd = spots_of(scattered(1, 40, 5))
+  crowd = scattered(1, 40, 5)
   expect not touch([], crowd, 100) and not touch(crowd, [], 100)
 }
 
 test "slanting rows touch at exactly the distance between them" {
   scale = each(1, 1000, 1_000_000_000)
-  a = spots_of(List.filled_by(100, i => Point { x: 4 * i * scale, y: -3 * i * scale }))
-  b = spots_of(a.map(spot => Point {
-    x: spot.point.x + 300 * scale,
-    y: spot.point.y + 400 * scale,
-  }))
-
+  a = List.filled_by(100, i => Point { x: 4 * i * scale, y: -3 * i * scale })
+  b = a.map(point => Point { x: point.x + 300 * scale, y: point.y + 400 * scale })
   expect touch(a, b, 500 * scale) and not touch(a, b, 500 * scale - 1)
-  var ours = a.map(spot => spot.point)
-  theirs = b.map(spot => spot.point)
-  expect keep_front(edit ours, theirs, Direction { x: 3000, y: 4000 }, 499 * scale) == 0
-  expect keep_front(edit ours, theirs, Direction { x: 3000, y: 4000 }, 500 * scale) == 100
+  var ours = copy a
+  expect keep_front(edit ours, b, Direction { x: 3000, y: 4000 }, 499 * scale) == 0
+  expect keep_front(edit ours, b, Direction { x: 3000, y: 4000 }, 500 * scale) == 100
 }

@@ -1,38 +1,12 @@
+import ./geometry
 import ./layouts { camps, scattered }
-import ./model
+import ./surveys { groups, listed, matches_model, survey_of }
 
 type SmallRadius = Int where 1 <= it <= 25
 type SmallMinimum = Int where 1 <= it <= 12
 
-// Names each settlement by its first member, so that two numberings can be compared.
-fn first_members(settlements: [Int?]) -> List<Int?> {
-  var first = Map<Int, Int>(), names = List<Int?>()
-  for i, settlement in settlements {
-    if settlement is some(number) {
-      names.push(first.get_or_insert(number, i))
-    } else {
-      names.push(none)
-    }
-  }
-
-  names
-}
-
-fn groups(places: [Place]) -> List<Int?> {
-  first_members(places.map(place => place.settlement().map(number => Int(number))))
-}
-
-fn matches_model(points: [Point], radius: Radius, min_shelters: MinShelters) -> Bool {
-  sites = List.filled_by(points.size, i => model.Site {
-    id: i.zero_pad(6),
-    x: points[i].x,
-    y: points[i].y,
-  })
-
-  expected = model.verdicts(sites, radius, min_shelters)
-  places = cluster(points, radius, min_shelters)
-  places.map(place => place is :core(_)) == expected.map(verdict => verdict.is_core)
-    and groups(places) == first_members(expected.map(verdict => verdict.settlement))
+fn cluster(points: [Point], radius: Radius, min_shelters: MinShelters) -> List<Place> {
+  listed(survey_of(points, radius, min_shelters)).map(placed => placed.place)
 }
 
 fn on_a_line(xs: [Int]) -> List<Point> { xs.map(x => Point { x, y: 0 }) }
@@ -58,15 +32,24 @@ test "shelters anywhere on the map match the model" (
   expect matches_model(points, radius, min_shelters)
 }
 
-test "a map with several batches of cells matches the model" {
+test "a map with many cells matches the model" {
   points = scattered(7, 900, 130)
-  expect Grid.new(points, 10).bins.cell_count() > cells_per_batch
   expect matches_model(points, 10, each(1, 5))
+}
+
+// The minimum is put at one shelter's own count, so that there are both cores and edges.
+test "cells that are too large to scan match the model" (seed: u32, radius: SmallRadius) {
+  set_time_limit(120s)
+  points = scattered(seed, 3 * max_scanned, radius / 2)
+      .map(point => Point { x: point.x + 3 * radius, y: point.y / 2 + radius / 3 })
+    + scattered(seed +% 1, 40, 5 * radius)
+  count = points.count(point => geometry.are_close(point, points[0], radius))
+  expect matches_model(points, radius, each(3, count))
 }
 
 test "a core counts itself, and a neighbor at exactly the radius" {
   places = cluster(on_a_line([0, 10, 20, 31]), 10, 3)
-  expect places is [:edge(_), :core(_), :edge(_), :isolated]
+  expect places == [Place.edge(1), Place.core(1), Place.edge(1), Place.isolated()]
   expect groups(places) == [0, 0, 0, none]
 }
 
@@ -80,12 +63,13 @@ test "an edge joins its nearest core, or the earlier one, and doesn't bridge the
 }
 
 test "two crowded cells are joined by their last shelters alone" {
-  crowds = List.filled(40, 0) + List.filled(40, 170)
+  count = each(40, 2 * max_scanned)
+  crowds = List.filled(count, 0) + List.filled(count, 170)
   expect Set.of(groups(cluster(on_a_line(crowds + [60, 160]), 100, 3))).size == 1
   expect Set.of(groups(cluster(on_a_line(crowds + [60, 161]), 100, 3))).size == 2
 }
 
 test "no shelters, and a minimum that none can meet" {
   expect cluster([], 10, 1).is_empty()
-  expect cluster(on_a_line([0, 0]), 10, Int.max_value()) == [:isolated, :isolated]
+  expect cluster(on_a_line([0, 0]), 10, Int.max_value()) == [Place.isolated(), Place.isolated()]
 }

@@ -1,6 +1,6 @@
 // Clusters the tiles of one pile. The groups that it finds stop at the tiles' margins, so a
 // settlement may be several of them.
-import ./dbscan { MinShelters }
+import ./dbscan { Clusterer, MinShelters }
 import ./geometry { Cell, cell_of }
 import ./packing { Origin }
 import ./piles { Pile, Shelter }
@@ -34,21 +34,15 @@ pub inline fn Totals.add(edit self, other: Totals) {
 pub data District { totals: List<Totals>, seams: Map<Cell, Size>, roster: Roster }
 
 pub fn District.of(take pile: Pile, number: Size, job: Job) -> District {
-  var sorted = pile.sorted(number, job.tiling, job.origin)
+  sorted = pile.sorted(number, job.tiling, job.origin)
+  var clusterer = Clusterer.new(job.tiling.radius, job.min_shelters), places = List<Place>()
   var tally = Tally { roster: RosterBuilder.new(job.ranges) }
   for t, tile in sorted.tiles {
-    edit shelters = sorted.shelters[sorted.starts[t]..sorted.starts[t + 1]]
-    shelters.sort_by_int(shelter => shelter.serial)
-    found =
-      dbscan.cluster(shelters.map(shelter => shelter.point), job.tiling.radius, job.min_shelters)
-    var groups = Map<Size, Size>()
-    places = found.map(place => match place {
-      :core(label) => Place.core(groups.get_or_insert(label, groups.size + 1))
-      :edge(label) => Place.edge(groups.get_or_insert(label, groups.size + 1))
-      :isolated => Place.isolated()
-    })
-
-    tally.add_tile(shelters, places, groups.size, job.tiling.corner_of(tile), job)
+    shelters = sorted.shelters[sorted.starts[t]..sorted.starts[t + 1]]
+    corner = job.tiling.corner_of(tile)
+    places.grow_to(shelters.size, Place.isolated())
+    group_count = clusterer.cluster(shelters, corner, edit places[..shelters.size])
+    tally.add_tile(shelters, places[..shelters.size], group_count, corner, job)
   }
 
   roster = tally.roster.finish()

@@ -1,97 +1,167 @@
-// Sorts the shelters into the grid's cells.
-import parallel
-import ./cell_table { CellTable }
-import ./geometry { Cell, Point, Radius, cell_of }
+// Sorts a tile's shelters into its cells, and compares one of them with several others at once.
+// A *spot* is a position in that order.
+import hint
+import ./cell_table { CellKey, CellTable, Run, key_of, rows_near }
+import ./divisor { Divisor }
+import ./geometry { Point, Radius, are_close, cell_side }
+import ./piles { Shelter }
+import ./tiling { Corner }
 
-// How many cells a thread takes at a time.
-pub const cells_per_batch = 512
-const prefetch_distance = 8
+// How many spots are compared at once. A mask has a bit for each.
+pub const lanes = 8
 
-// `shelter` is a position in the list that the grid was built from.
-pub data Spot { point: Point, shelter: Size }
+// A position in a tile is at most 512 radii from its corner, so as an F32 it's off by at most 2^-15
+// of the radius. A distance is off by less than three times that, and less than this.
+const slack = 1.0 / 8192.0
 
-// The spots of cell c are spots[starts[c]..starts[c + 1]].
-pub type Bins { pub readonly spots: List<Spot>, starts: List<Int> }
-
-pub inline fn Bins.cell_count(self) -> Int { @starts.size - 1 }
-
-pub inline fn Bins.start_of(self, cell: Int) -> Int { @starts[cell] }
-
-pub inline fn Bins.in_cell(self, cell: Int) -> [Spot] { @spots[@starts[cell]..@starts[cell + 1]] }
-
-// Keeps the spots whose flags are set. The cells keep their numbers, so some may be left empty.
-pub fn Bins.select(self, flags: [Bool]) -> Bins {
-  require flags.size == @spots.size
-
-  var spots = List<Spot>(), starts: List<Int> = [0]
-  for cell in 0..@cell_count() {
-    for i in @starts[cell]..@starts[cell + 1] {
-      if flags[i] { spots.push(@spots[i]) }
-    }
-
-    starts.push(spots.size)
-  }
-
-  Bins { spots, starts }
+// The lists are used again for each tile, and only grow. Cell c has the key keys[c] and the spots
+// from starts[c] to starts[c + 1]. Spot s is shelter number sources[s], and is about xs[s] and
+// ys[s] millimeters from the corner.
+pub type Grid {
+  pub readonly radius: Radius,
+  pub readonly cell_count: Size = 0,
+  pub readonly sources: List<Size> = [],
+  table: Box<CellTable>,
+  keys: List<CellKey> = [],
+  starts: List<Size> = [],
+  xs: List<F32> = [],
+  ys: List<F32> = [],
+  shelter_keys: List<CellKey> = [],
+  by_side: Divisor,
+  surely_close: F32,
+  maybe_close: F32,
 }
 
-// No cell of `bins` is empty.
-pub type Grid { pub readonly radius: Radius, pub readonly bins: Bins, table: CellTable }
+pub fn Grid.new(radius: Radius) -> Grid {
+  Grid {
+    radius,
+    table: CellTable.new(),
+    by_side: Divisor.new(cell_side(radius)),
+    surely_close: F32((F64(radius) * (1.0 - slack)).powi(2)),
+    maybe_close: F32((F64(radius) * (1.0 + slack)).powi(2)),
+  }
+}
 
-pub fn Grid.new(points: [Point], radius: Radius) -> Grid {
-  table = CellTable.of(points.size, i => cell_of(points[i], radius))
-  cells = parallel.map(points, point => {
-    table.number_of(cell_of(point, radius)) else panic("the table has every point's cell")
-  })
+// Replaces the tile that the grid had. The other methods have to be given the same shelters.
+pub simd fn Grid.fill(edit self, shelters: [Shelter], corner: Corner) {
+  edit table = @table
+  table.clear(@keys[..@cell_count])
+  count = shelters.size
+  @shelter_keys.grow_to(count, key_of(0, 0))
+  edit shelter_keys = @shelter_keys[..count]
+  by_side = @by_side
+  for i, shelter in shelters {
+    key = key_of(
+      by_side.divide(shelter.point.x - corner.x),
+      by_side.divide(shelter.point.y - corner.y),
+    )
+    shelter_keys[i] = key
+    table.add(key)
+  }
+
+  @cell_count = table.number_cells()
+  @keys.grow_to(@cell_count, key_of(0, 0))
+  @starts.grow_to(@cell_count + 1, 0)
+  edit keys = @keys[..@cell_count]
+  edit starts = @starts[..@cell_count + 1]
 
   // This is a counting sort. Each entry moves from the end of its cell down to the start.
-  var starts = List.filled(table.size + 1, 0)
-  for cell in cells { starts[cell] += 1 }
-  for cell in 1..starts.size { starts[cell] += starts[cell - 1] }
-  var spots = List.filled(points.size, Spot { point: Point { x: 0, y: 0 }, shelter: 0 })
-  for shelter in reverse 0..points.size {
-    edit start = starts[cells[shelter]]
-    start -= 1
-    spots[start] = Spot { point: points[shelter], shelter }
+  starts.fill(0)
+  for key in shelter_keys {
+    cell = table.number_of(key)
+    keys[cell] = key
+    starts[cell] += 1
   }
 
-  Grid { radius, bins: Bins { spots, starts }, table }
+  var total: Size = 0
+  for edit start in starts {
+    total += start
+    start = total
+  }
+
+  @sources.grow_to(count, 0)
+  edit sources = @sources[..count]
+  for i, key in shelter_keys {
+    edit start = starts[table.number_of(key)]
+    start -= 1
+    sources[start] = i
+  }
+
+  // A comparison reads all of its lanes, even at the last spot.
+  @xs.grow_to(count + lanes, 0.0)
+  @ys.grow_to(count + lanes, 0.0)
+  edit xs = @xs[..count]
+  edit ys = @ys[..count]
+  for spot, source in sources {
+    point = shelters[source].point
+    (xs[spot], ys[spot]) = (F32(point.x - corner.x), F32(point.y - corner.y))
+  }
 }
 
-// Sets `near` to the cells that could hold a neighbor of a shelter in `cell`, including that one.
-pub inline fn Grid.find_near(self, cell: Int, edit near: List<Int>) {
-  // Callers go through the cells in order.
-  later = cell + prefetch_distance
-  if later < @bins.cell_count() { @table.prefetch_near(@position_of(later)) }
-  @table.find_near(@position_of(cell), edit near)
+pub inline fn Grid.spots_of(self, cell: Size) -> Run {
+  Run { start: @starts[cell], end: @starts[cell + 1] }
 }
 
-inline fn Grid.position_of(self, cell: Int) -> Cell {
-  cell_of(@bins.in_cell(cell)[0].point, @radius)
+// Returns the cells in one of the five rows that could hold a neighbor of a shelter in `cell`.
+pub inline fn Grid.cells_near(self, cell: Size, row: Int) -> Run {
+  require 0 <= row < rows_near
+
+  @table.near(@keys[cell], row)
 }
 
-// Fills in a result for each spot, on all cores. `visit` gets a cell, that cell's part of `results`
-// and its batch's copy of `scratch`.
-pub inline fn Grid.each_cell<T: Plain, S: Copy>(
-  self,
-  edit results: [T],
-  scratch: S,
-  visit: pure fn(Int, edit [T], edit S),
-) {
-  require results.size == @bins.spots.size
+// Returns the spots of those cells, for each row.
+pub inline fn Grid.spots_near(self, cell: Size) -> [Run; rows_near] {
+  var runs = [Run { start: 0, end: 0 }; rows_near]
+  for row in 0..rows_near {
+    cells = @cells_near(cell, row)
+    runs[row] = Run { start: @starts[cells.start], end: @starts[cells.end] }
+  }
 
-  count = @bins.cell_count()
-  starts = @bins.starts[..]
-  bounds = List.filled_by(
-    count.ceil_div(cells_per_batch) + 1,
-    batch => starts[min(batch * cells_per_batch, count)],
-  )
+  runs
+}
 
-  parallel.parts(edit results, bounds, (batch, edit part) => {
-    var own = copy scratch
-    base = bounds[batch]
-    for cell in batch * cells_per_batch..min((batch + 1) * cells_per_batch, count) {
-      visit(cell, edit part[starts[cell] - base..starts[cell + 1] - base], edit own)
+pub inline fn Grid.point_at(self, shelters: [Shelter], spot: Size) -> Point {
+  shelters[@sources[spot]].point
+}
+
+// Sets bit k if spot `at + k` is before `end`, and is close to `spot`. Floats settle nearly every
+// pair, and those that are too near the radius for that are measured exactly.
+pub inline fn Grid.close_lanes(self, shelters: [Shelter], spot: Size, at: Size, end: Size) -> u32 {
+  (x, y, xs, ys) = (@xs[spot], @ys[spot], @xs[at..at + lanes], @ys[at..at + lanes])
+  var squares = [F32(0); lanes]
+  for k in 0..lanes {
+    squares[k] = (xs[k] - x) * (xs[k] - x) + (ys[k] - y) * (ys[k] - y)
+  }
+
+  maybe = mask_of(k => squares[k] <= @maybe_close) & ((u32(1) << min(end - at, lanes)) - 1)
+  unsure = maybe & mask_of(k => squares[k] > @surely_close)
+  if unsure == 0 { return maybe }
+  hint.cold_path()
+  maybe & ~@far_lanes(shelters, spot, at, unsure)
+}
+
+fn Grid.far_lanes(self, shelters: [Shelter], spot: Size, at: Size, unsure: u32) -> u32 {
+  hint.no_inline()
+  var far: u32 = 0, bits = unsure
+  while bits != 0 {
+    k = bits.trailing_zeros()
+    if not are_close(@point_at(shelters, spot), @point_at(shelters, at + k), @radius) {
+      far |= u32(1) << k
     }
-  })
+
+    bits &= bits - 1
+  }
+
+  far
+}
+
+type Lane = Int where 0 <= it < lanes
+
+pub inline fn mask_of(is_set: fn(Lane) -> Bool) -> u32 {
+  var mask: u32 = 0
+  for k in 0..lanes {
+    mask |= if is_set(k) { u32(1) << k } else { 0 }
+  }
+
+  mask
 }

@@ -1,7 +1,46 @@
-import ./geometry
+import ./geometry { cell_of }
 import ./layouts { scattered }
 
 type SmallRadius = Int where 1 <= it <= 30
+
+fn shelters_of(points: [Point]) -> List<Shelter> {
+  List.filled_by(points.size, i => Shelter { point: points[i], serial: i })
+}
+
+// The grid has had another tile first.
+fn grid_of(shelters: [Shelter], radius: Radius) -> Grid {
+  var grid = Grid.new(radius)
+  corner = Corner { x: -50 * cell_side(radius), y: -50 * cell_side(radius) }
+  grid.fill(shelters_of(scattered(1, 50, 40)), corner)
+  grid.fill(shelters, corner)
+  grid
+}
+
+fn close_spots(grid: Grid, shelters: [Shelter], cell: Size, spot: Size) -> List<Size> {
+  var found = List<Size>()
+  for run in grid.spots_near(cell) {
+    for at in run.start..run.end by lanes {
+      mask = grid.close_lanes(shelters, spot, at, run.end)
+      for k in 0..32 {
+        if (mask >> k) & 1 == 1 { found.push(grid.sources[at + k]) }
+      }
+    }
+  }
+
+  found.sorted()
+}
+
+fn check_neighbors(points: [Point], radius: Radius) {
+  shelters = shelters_of(points)
+  grid = grid_of(shelters, radius)
+  for cell in 0..grid.cell_count {
+    for spot in grid.spots_of(cell).start..grid.spots_of(cell).end {
+      point = grid.point_at(shelters, spot)
+      expected = shelters.filter(other => are_close(point, other.point, radius))
+      expect close_spots(grid, shelters, cell, spot) == expected.map(other => other.serial)
+    }
+  }
+}
 
 test "each shelter is in the grid once, with the others of its cell" (
   seed: u32,
@@ -9,46 +48,30 @@ test "each shelter is in the grid once, with the others of its cell" (
   radius: SmallRadius,
 ) {
   points = scattered(seed, count, 40)
-  bins = Grid.new(points, radius).bins
-  expect bins.spots.map(spot => Int(spot.shelter)).sorted() == List.filled_by(count, i => i)
-  expect bins.spots.all(spot => spot.point == points[spot.shelter])
-  expect bins.cell_count() == Set.of(points.map(point => cell_of(point, radius))).size
-  for cell in 0..bins.cell_count() {
-    expect Set.of(bins.in_cell(cell).map(spot => cell_of(spot.point, radius))).size == 1
+  grid = grid_of(shelters_of(points), radius)
+  expect grid.sources[..count].sorted() == List<Size>.filled_by(count, i => i)
+  expect grid.cell_count == Set.of(points.map(point => cell_of(point, radius))).size
+  for cell in 0..grid.cell_count {
+    sources = grid.sources[grid.spots_of(cell).start..grid.spots_of(cell).end]
+    expect Set.of(sources.map(source => cell_of(points[source], radius))).size == 1
   }
 }
 
-test "the cells near a shelter hold all of its neighbors" (seed: u32, radius: SmallRadius) {
-  points = scattered(seed, 60, 40)
-  grid = Grid.new(points, radius)
-  var near = List<Int>()
-  for cell in 0..grid.bins.cell_count() {
-    grid.find_near(cell, edit near)
-    for spot in grid.bins.in_cell(cell) {
-      found = near.sum(other => {
-        grid.bins.in_cell(other).count(each => geometry.are_close(spot.point, each.point, radius))
-      })
+test "the lanes near a shelter have exactly its neighbors" (seed: u32, radius: SmallRadius) {
+  check_neighbors(scattered(seed, 60, 40), radius)
+}
 
-      expect found == points.count(point => geometry.are_close(spot.point, point, radius))
+// Floats are coarsest in the far corner of a tile.
+test "a millimeter still counts where floats can't show it" (seed: u32, size: u32, shift: u8) {
+  radius = (Int(size) >> (shift % 24)) / 4 + 100
+  far = 460 * cell_side(radius) - radius
+  var points: List<Point> = [Point { x: far, y: far }]
+  for step in scattered(seed, 20, radius) {
+    y = (radius * radius - step.x * step.x).isqrt()
+    for extra in 0..=1 {
+      points.push(Point { x: far + step.x, y: far + (y + extra) * step.y.sign() })
     }
   }
-}
 
-test "a selection keeps each cell's number" (seed: u32, count: u8) {
-  bins = Grid.new(scattered(seed, count, 40), 20).bins
-  even = bins.select(bins.spots.map(spot => spot.shelter % 2 == 0))
-  expect even.cell_count() == bins.cell_count()
-  for cell in 0..bins.cell_count() {
-    expect even.in_cell(cell) == bins.in_cell(cell).filter(spot => spot.shelter % 2 == 0)
-  }
-}
-
-test "each cell is given its own results, across batches" {
-  grid = Grid.new(scattered(1, each(0, 1, 3000), 40), 2)
-  var results = List.filled(grid.bins.spots.size, 0)
-  grid.each_cell(edit results, 0, (cell, edit own, edit _scratch) => {
-    for i, spot in grid.bins.in_cell(cell) { own[i] += spot.shelter + 1 }
-  })
-
-  expect results == grid.bins.spots.map(spot => spot.shelter + 1)
+  check_neighbors(points, radius)
 }

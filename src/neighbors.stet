@@ -2,8 +2,8 @@
 // thousands of shelters and still not be crowded, and then they can't each be compared with every
 // shelter around. These searches reorder the slices that they're given.
 import ./bounds { Bounds, few, move_to_front }
-import ./dbscan { Place }
 import ./geometry { Point, Radius, are_close, squared_distance }
+import ./place { Place }
 
 pub data Query { point: Point, answer_at: Size }
 
@@ -52,7 +52,7 @@ pub fn place_edges(
   if queries.size <= few or cores.size <= few {
     for query in queries {
       if nearest_core(query.point, cores, radius) is some(core) {
-        places[query.answer_at] = :edge(core.settlement)
+        places[query.answer_at] = Place.edge(core.settlement)
       }
     }
 
@@ -66,7 +66,7 @@ pub fn place_edges(
     else panic("there are more than a few cores")
   if box.extent() == 0 {
     if are_close(box.low, anchor.point, radius) {
-      for query in queries { places[query.answer_at] = :edge(anchor.settlement) }
+      for query in queries { places[query.answer_at] = Place.edge(anchor.settlement) }
     }
 
     return

@@ -32,16 +32,17 @@ test "searching together gives the same cores as searching one by one" (
 ) {
   points = scattered(seed, 100, spreads.0).map(point => Point { ..point, x: point.x + shift })
   sites = scattered(seed +% 1, 80, spreads.1)
-  var cores = List.filled_by(80, i => Core { point: sites[i], shelter: i * 7 % 80, settlement: i })
+  var cores =
+    List.filled_by(80, i => Core { point: sites[i], shelter: i * 7 % 80, settlement: i + 1 })
   expected = points.map(point => {
     if nearest_core(point, cores, radius) is some(core) {
       Place.edge(core.settlement)
     } else {
-      Place.isolated
+      Place.isolated()
     }
   })
 
-  var queries = queries_of(points), places = List.filled(points.size, Place.isolated)
+  var queries = queries_of(points), places = List.filled(points.size, Place.isolated())
   place_edges(edit queries, edit cores, radius, edit places)
   expect places == expected
 }
