@@ -6,8 +6,9 @@ import io
 import system
 import ./dbscan { MinShelters }
 import ./geometry { Radius }
+import ./intake { Shelters }
 import ./report
-import ./shelters { Shelters }
+import ./shelters
 import ./survey { Survey }
 
 type Meters = Decimal(3)
@@ -26,7 +27,7 @@ Options is cli.Cli {
 }
 
 fn read_shelters(file: cli.FileOrDash?, radius: Radius) -> Shelters {
-  Shelters.parse(io.reader_or_stdin(file?.path()).read_all(), radius)
+  shelters.parse(io.reader_or_stdin(file?.path()).read_all(), radius)
 }
 
 fn report_error(exit_code: u8, message: Str) -> u8 {

@@ -1,6 +1,7 @@
 // Deals the shelters into piles by the hash of their tile, and then sorts a pile by tile. Each step
 // writes to few enough places to stay in the cache.
 import hint
+import parallel
 import ./geometry { Point }
 import ./packing { Origin, Packed, page_size }
 import ./tile_table { TileTable }
@@ -11,8 +12,6 @@ pub data Shelter { point: Point, serial: Size }
 
 // `far` has those that can't be packed.
 pub type Pile { pages: List<List<Packed>> = [], far: List<Shelter> = [] }
-
-pub fn Pile.take(edit self) -> Pile { replace(edit self, Pile {}) }
 
 pub inline fn Pile.each(self, origin: Origin, visit: fn(Shelter)) {
   for i, page in @pages {
@@ -114,6 +113,14 @@ pub fn Piles.of(take dealers: List<Dealer>) -> Piles {
   }
 
   Piles { tiling, origin, piles, count, first: min(first, end), end }
+}
+
+// Hands over each pile and its number, on all cores, so that they're freed one by one.
+pub inline fn Piles.map<T: Owned>(take self, f: pure fn(Size, take Pile) -> T) -> List<T> {
+  var piles = take @piles
+  parallel.map_parts(edit piles, List.filled_by(piles.size + 1, i => i), (number, edit one) => {
+    f(number, replace(edit one[0], Pile {}))
+  })
 }
 
 // The shelters and guests of tiles[t] are shelters[starts[t]..starts[t + 1]].

@@ -38,7 +38,7 @@ pub fn write_summary<E>(ids: Ids, survey: Survey, add: fn([u8]) fails E) {
     write_pieces(survey.range_count(), add, (range, edit out) => {
       survey.each_in_range(range, placed => {
         add_position(edit out, placed.shelter.point)
-        out.add("  {printf.replace_control_chars(ids.get(placed.shelter.serial).utf8_lossy())}\n")
+        out.add("  {printf.replace_control_chars(ids.get(placed.shelter.serial))}\n")
       })
     })
   }
@@ -50,7 +50,7 @@ pub fn write_csv<E>(ids: Ids, survey: Survey, add: fn([u8]) fails E) {
   write_pieces(survey.range_count(), add, (range, edit out) => {
     survey.each_in_range(range, placed => {
       Placed { shelter, place } = placed
-      add_csv_cell(edit out, ids.get(shelter.serial).utf8_lossy())
+      add_csv_cell(edit out, ids.get(shelter.serial))
       out.add(",{Meters.units(shelter.point.x)},{Meters.units(shelter.point.y)},")
       if place.is_isolated() {
         out.add(",isolated\n")

@@ -1,23 +1,15 @@
-// Reads the list of shelters from CSV, gives each a serial in the order of the ids, and deals them
-// into piles.
+// Reads the list of shelters from CSV, in pieces, on all cores.
 import parallel
 import printf
 import csv/split
-import ./geometry { Point, Radius }
-import ./packing { Origin }
-import ./piles { Dealer, Piles, Shelter }
-import ./tiling { Tiling }
-import ./ids { Ids }
-import ./listing { Listing }
-import ./rows { Columns, Problem, RowReader }
+import ./geometry { Radius }
+import ./intake { Intake, Plan, Shelters }
+import ./rows { Mistake, Problem }
 
 const byte_order_mark = "\u{feff}"
 const line_endings = ascii_set("\r\n")
-
-const bytes_per_pile = 1 << 21
-const dealer_count = 8
-
-pub data Shelters { ids: Ids, piles: Piles }
+const default_piece_size = 1 << 17
+const max_parts = 8
 
 pub type InputError = on_line(Int, Problem) | repeated_id(Text)
 
@@ -28,73 +20,47 @@ pub fn InputError.message(self) -> Text {
   }
 }
 
-// Reads pieces of about `piece_size` bytes on all cores.
-pub fn Shelters.parse(input: [u8], radius: Radius, piece_size: Size = 1 << 17) -> Shelters {
+// Reports the first mistake, except that text that isn't UTF-8 comes before any other.
+pub fn parse(input: [u8], radius: Radius, piece_size: Size = default_piece_size) -> Shelters {
   require piece_size > 0
 
-  text = rows.utf8_of(input) catch e { fail InputError.on_line(e.line, e.problem) }
-  columns = Columns.of_header(text) catch e { fail InputError.on_line(e.line, e.problem) }
-  bounds = piece_bounds(text, piece_size)
-  pieces = parallel.filled_by(bounds.size - 1, k => {
-    read_piece(text, bounds[k], bounds[k + 1], columns)
-  })
+  (plan, intakes) = read_pieces(input, radius, piece_bounds(input, piece_size)) catch e {
+    _ = rows.utf8_of(input) catch worse { fail InputError.on_line(worse.line, worse.problem) }
+    fail InputError.on_line(e.line, e.problem)
+  }
 
-  shards = listing.sort(pieces) catch e { fail InputError.repeated_id(e.id) }
-  deal_shards(shards, tiling_for(input.size, radius))
-}
-
-// A pile should fit in the cache. There are at least 4, and at most 1,024 so that a dealer fits.
-fn tiling_for(input_size: Size, radius: Radius) -> Tiling {
-  Tiling.new(radius, u64(input_size / bytes_per_pile).bit_width().clamp(2, 10))
-}
-
-// Each shelter's serial is its position in the sorted shards.
-fn deal_shards(take shards: List<Listing>, tiling: Tiling) -> Shelters {
-  var sorted = shards
-  var points = List<List<Point>>()
-  for edit shard in sorted { points.push(shard.take_points()) }
-  ids = Ids.of(sorted)
-  origin = Origin.among(points[0].first_items(1000), 0)
-  parts = min(points.size, dealer_count)
-  bounds = List.filled_by(parts + 1, k => k * points.size / parts)
-  dealers = parallel.map_parts(edit points, bounds, (k, edit part) => {
-    var dealer = Dealer.new(tiling, origin)
-    for i, edit in_shard in part {
-      first = ids.first_of_shard(bounds[k] + i)
-      dealer.deal(List.filled_by(in_shard.size, n => Shelter {
-        point: in_shard[n],
-        serial: first + n,
-      }))
-
-      in_shard = []
-    }
-
-    dealer
-  })
-
-  Shelters { ids, piles: Piles.of(dealers) }
+  Shelters.of(plan, intakes) catch e { fail InputError.repeated_id(e.id) }
 }
 
 // The first piece has the header, however many blank lines come before it.
-fn piece_bounds(text: Str, piece_size: Size) -> List<Size> {
+fn piece_bounds(input: [u8], piece_size: Size) -> List<Size> {
   require piece_size > 0
 
-  mark_size = if text.starts_with(byte_order_mark) { byte_order_mark.size } else { 0 }
-  header_start = text.bytes.skip(mark_size, line_endings)
+  mark_size = if input.starts_with(byte_order_mark) { byte_order_mark.size } else { 0 }
+  header_start = input.skip(mark_size, line_endings)
   var bounds: List<Size> = [0]
-  bounds.extend(split.split_offsets(text.bytes, piece_size).filter(at => at > header_start))
-  bounds.push(text.size)
+  bounds.extend(split.split_offsets(input, piece_size).filter(at => at > header_start))
+  bounds.push(input.size)
   bounds
 }
 
-fn read_piece(text: Str, start: Size, end: Size, columns: Columns) -> Listing {
-  first = max(start - 1, 0)
-  var reader = RowReader.new(columns), piece = Listing.new()
-  reader.read(text.bytes[first..end], start == 0, (ids, found) => {
-    for row in found { piece.add(ids[row.id_start..row.id_end], row.point) }
-  }) catch e {
-    fail InputError.on_line(rows.line_at(text, first) - 1 + e.line, e.problem)
-  }
+fn read_pieces(input: [u8], radius: Radius, bounds: [Size]) -> (Plan, List<Intake>) {
+  plan = Plan.of(input[..bounds[1]], input.size, radius)
+  pieces = bounds.size - 1
+  parts = min(pieces, max_parts)
+  intakes = parallel.filled_by(parts, part => {
+    var own = Intake.new(plan)
+    for k in part * pieces / parts..(part + 1) * pieces / parts {
+      // A CSV reader drops a byte-order mark at its start, which here would be part of an id. So a
+      // later piece begins with the line feed before it.
+      first = max(bounds[k] - 1, 0)
+      own.read(input[first..bounds[k + 1]], k == 0) catch e {
+        fail Mistake { ..e, line: rows.line_at(input, first) - 1 + e.line }
+      }
+    }
 
-  piece
+    own
+  })
+
+  (plan, intakes)
 }

@@ -1,16 +1,17 @@
+import random
 import tasks
 import ./survey { Survey }
 import ./surveys
 
 fn rows_of(input: Str, piece_size: Size = 1000) -> List<(Text, Int, Int)> {
-  Shelters { ids, piles } = Shelters.parse(input, 1000, piece_size)
+  Shelters { ids, piles } = parse(input, 1000, piece_size)
   surveys.listed(Survey.of(piles, 1, :all)).map(placed => {
-    (ids.get(placed.shelter.serial).utf8_lossy(), placed.shelter.point.x, placed.shelter.point.y)
+    (ids.get(placed.shelter.serial), placed.shelter.point.x, placed.shelter.point.y)
   })
 }
 
 fn complaint(input: [u8], piece_size: Size = 1000) -> Text {
-  _ = Shelters.parse(input, 1000, piece_size) catch e { return e.message() }
+  _ = parse(input, 1000, piece_size) catch e { return e.message() }
   "accepted"
 }
 
@@ -41,7 +42,7 @@ test "each mistake is reported with its line" {
   expect complaint("id,x,y\na,0,-1e308") == "line 2: y is more than 1,000,000,000 m from 0"
   expect complaint("id,x,y\na,1,2\n\"b,1,2") == "line 3: a quote isn't closed"
   expect complaint(concat(["id,x,y\na", [0xff], ",1,2"])) == "line 2: the text isn't UTF-8"
-  expect Shelters.parse(each("id,x,y\na,1", "id,x,y\na,1,5,2,5"), 1000) fails :on_line(
+  expect parse(each("id,x,y\na,1", "id,x,y\na,1,5,2,5"), 1000) fails :on_line(
     2,
     :bad_csv(:wrong_cell_count),
   )
@@ -49,6 +50,35 @@ test "each mistake is reported with its line" {
 
 test "a repeated id is refused" {
   expect complaint("id,x,y\na,1,2\nb,1,2\n a,3,4") == "more than one shelter has the id a"
+}
+
+fn csv_of(ids: [Text]) -> Text {
+  "id,x,y\n" + List.filled_by(ids.size, i => "{ids[i]},{i % 5 - 2},{i}\n").join("")
+}
+
+// Many of these shelters are guests of a second tile, and some are too far away to pack.
+test "numbered ids come out in order, and so do those that only begin that way" (seed: u32) {
+  var ids = List.filled_by(60, i => "SH-{(3 * i + 50).zero_pad(10)}"), rng = random.new(seed)
+  other = each("SH-0000000049", "SH-9999999999", "SH-00000000500", "SH-000000005", "ford")
+  ids.push(other)
+  rng.shuffle(edit ids)
+  input = csv_of(ids).replace(",7\n", ",-9e6\n")
+  expected = List.filled_by(ids.size, i => {
+    (ids[i], 1000 * (i % 5 - 2), if i == 7 { -9_000_000_000 } else { 1000 * i })
+  })
+
+  expect rows_of(input, 100) == expected.sorted()
+  expect (parse(input, 1000, 100).ids is :numbered(_)) == (other == "SH-0000000049")
+}
+
+test "the least repeated number is reported" {
+  ids = List.filled_by(60, i => "n{i + 10}") + ["n50", "n20"]
+  expect complaint(csv_of(ids), each(30, 1000)) == "more than one shelter has the id n20"
+}
+
+test "text that isn't UTF-8 is reported before an earlier mistake" {
+  input = concat(["id,x,y\na,?,2\nb,1,2\n", [0xff], ",1,2\n"])
+  expect complaint(input, each(1, 1000)) == "line 4: the text isn't UTF-8"
 }
 
 test "damaged input is read or refused, with no panic" (position: u16, new_byte: u8?) {

@@ -27,13 +27,8 @@ pub fn Survey.of(take dealt: Piles, min_shelters: MinShelters, wanted: Wanted) -
   bits = if wanted is :all { 14 } else { 16 }
   ranges = Ranges.new(dealt.first, dealt.end, bits, dealt.origin.point)
   job = Job { tiling: dealt.tiling, origin: dealt.origin, min_shelters, wanted, ranges }
-  var piles = take dealt.piles
-  var districts = parallel.map_parts(
-    edit piles,
-    List.filled_by(piles.size + 1, i => i),
-    (number, edit one) => District.of(one[0].take(), number, job),
-  )
-
+  shelter_count = dealt.count
+  var districts = dealt.map((number, take pile) => District.of(pile, number, job))
   merged = merge_groups(edit districts, job.tiling)
   ranked = rank(districts)
   var numbers = districts.map(district => List<Size>.filled(district.totals.size, 0))
@@ -53,7 +48,7 @@ pub fn Survey.of(take dealt: Piles, min_shelters: MinShelters, wanted: Wanted) -
   isolated_count = districts.sum(district => district.totals[0].size)
   var rosters = List<Roster>()
   for district in take districts { rosters.push(take district.roster) }
-  Survey { shelter_count: dealt.count, isolated_count, settlements, rosters, numbers, ranges }
+  Survey { shelter_count, isolated_count, settlements, rosters, numbers, ranges }
 }
 
 pub fn Survey.range_count(self) -> Size { @ranges.count }

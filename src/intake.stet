@@ -1,0 +1,170 @@
+// Takes in pieces of CSV, gives each shelter a serial in the order of the ids, and deals them into
+// piles. Numbered ids are dealt as they're read. If any id isn't numbered like the first, they're
+// all sorted as text at the end.
+import parallel
+import ./geometry { Point, Radius, cell_of }
+import ./ids { Ids, SortedIds }
+import ./listing { Listing }
+import ./numbering { Numbering }
+import ./packing { Origin }
+import ./piles { Dealer, Piles, Shelter }
+import ./rows { Columns, Row, RowReader }
+import ./tiling { Tiling }
+
+const bytes_per_pile = 1 << 21
+const dealer_count = 8
+
+// Numbers serve as serials if they use at least one in this many of their range.
+const max_sparseness = 16
+
+pub data Shelters { ids: Ids, piles: Piles }
+
+// What all the cores have to agree on.
+pub type Plan { columns: Columns, numbering: Numbering?, tiling: Tiling, origin: Origin }
+
+pub fn Plan.of(first_piece: [u8], input_size: Size, radius: Radius) -> Plan {
+  // A pile should fit in the cache, and so should a dealer's page for every pile.
+  tiling = Tiling.new(radius, u64(input_size / bytes_per_pile).bit_width().clamp(2, 10))
+  columns = Columns.of_header(rows.utf8_of(first_piece))
+  var reader = RowReader.new(columns)
+  var plan = Plan { columns, numbering: none, tiling, origin: Origin.among([], 0) }
+  reader.read(first_piece, true, (ids, found) => {
+    first = found.first() else return
+    plan.numbering = Numbering.of(ids[first.id_start..first.id_end])
+    serial = plan.numbering?.number_of(ids, first.id_start, first.id_end) else 0
+    plan.origin = Origin.among(found.first_items(255).map(row => row.point), serial)
+  })
+
+  plan
+}
+
+// What one core has read. A piece goes in `listings` if any of its ids isn't numbered.
+pub type Intake {
+  numbering: Numbering?,
+  reader: RowReader,
+  batch: List<Shelter> = [],
+  dealer: Dealer,
+  listings: List<Listing> = [],
+}
+
+pub fn Intake.new(plan: Plan) -> Intake {
+  Intake {
+    numbering: plan.numbering,
+    reader: RowReader.new(plan.columns),
+    dealer: Dealer.new(plan.tiling, plan.origin),
+  }
+}
+
+// Unless the piece has the header, it begins with the line feed before its first row.
+pub fn Intake.read(edit self, piece: [u8], has_header: Bool) {
+  Intake { numbering, reader, batch, dealer, listings } = edit self
+  reader.read(piece, has_header, (ids, found) => {
+    if numbering is some(known) and number_rows(known, ids, found, edit batch) {
+      dealer.deal(batch)
+    } else {
+      var listed = Listing.new()
+      for row in found { listed.add(ids[row.id_start..row.id_end], row.point) }
+      listings.push(listed)
+    }
+  })
+}
+
+simd fn number_rows(
+  numbering: Numbering,
+  ids: [u8],
+  found: [Row],
+  edit batch: List<Shelter>,
+) -> Bool {
+  batch.grow_to(found.size, Shelter { point: Point { x: 0, y: 0 }, serial: 0 })
+  batch.truncate(found.size)
+  for i, row in found {
+    serial = numbering.number_of(ids, row.id_start, row.id_end) else return false
+    batch[i] = Shelter { point: row.point, serial }
+  }
+
+  true
+}
+
+pub fn Shelters.of(plan: Plan, take intakes: List<Intake>) -> Shelters {
+  require intakes.size > 0
+
+  var dealers = List<Dealer>(), listings = List<Listing>()
+  for intake in take intakes {
+    dealers.push(take intake.dealer)
+    listings.append(take intake.listings)
+  }
+
+  piles = Piles.of(dealers)
+  if plan.numbering is some(numbering) {
+    is_dense = (piles.end - piles.first) / max_sparseness <= piles.count
+    if listings.is_empty() and is_dense and count_serials(piles) == piles.count {
+      return Shelters { ids: :numbered(numbering), piles }
+    }
+
+    listings.append(list_again(piles, numbering))
+  }
+
+  deal_shards(listing.sort(listings), plan.tiling, Origin { ..plan.origin, tag: 0 })
+}
+
+// Counts the different serials, with a bit for each that there could be.
+fn count_serials(dealt: Piles) -> Int {
+  seen = parallel.filled_by(4, part => {
+    var bits = List.filled((dealt.end - dealt.first).ceil_div(64), u64(0))
+    for pile in dealt.piles.chunk(part, dealt.piles.size / 4) {
+      pile.each(dealt.origin, shelter => {
+        n = shelter.serial - dealt.first
+        bits[n >> 6] |= u64(1) << (n & 63)
+      })
+    }
+
+    bits
+  })
+
+  var count = 0
+  for i, word in seen[0] {
+    count += (word | seen[1][i] | seen[2][i] | seen[3][i]).count_ones()
+  }
+
+  count
+}
+
+// Turns numbered shelters back into text, leaving out the guests.
+fn list_again(take dealt: Piles, numbering: Numbering) -> List<Listing> {
+  (tiling, origin) = (dealt.tiling, dealt.origin)
+  dealt.map((number, take pile) => {
+    var listed = Listing.new()
+    pile.each(origin, shelter => {
+      if tiling.pile_of(tiling.owner_of(cell_of(shelter.point, tiling.radius))) == number {
+        listed.add(numbering.id(shelter.serial), shelter.point)
+      }
+    })
+
+    listed
+  })
+}
+
+// Each shelter's serial is its position in the sorted shards.
+fn deal_shards(take shards: List<Listing>, tiling: Tiling, origin: Origin) -> Shelters {
+  var points = List<List<Point>>()
+  for edit shard in shards { points.push(shard.take_points()) }
+  ids = SortedIds.of(shards)
+  parts = min(points.size, dealer_count)
+  bounds = List.filled_by(parts + 1, k => k * points.size / parts)
+  dealers = parallel.map_parts(edit points, bounds, (k, edit part) => {
+    var dealer = Dealer.new(tiling, origin)
+    for i, edit in_shard in part {
+      first = ids.firsts[bounds[k] + i]
+      dealer.deal(List.filled_by(in_shard.size, n => Shelter {
+        point: in_shard[n],
+        serial: first + n,
+      }))
+
+      in_shard = []
+    }
+
+    dealer
+  })
+
+  Shelters { ids: :listed(ids), piles: Piles.of(dealers) }
+}
