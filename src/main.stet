@@ -5,7 +5,6 @@ import cli
 import io
 import system
 import ./dbscan { MinShelters }
-import ./geometry { Radius }
 import ./intake { Shelters }
 import ./report
 import ./shelters
@@ -26,17 +25,13 @@ Options is cli.Cli {
   file as "FILE", radius as "-r --radius METERS", min_shelters as "-m --min-shelters N"
 }
 
-fn read_shelters(file: cli.FileOrDash?, radius: Radius) -> Shelters {
-  shelters.parse(io.reader_or_stdin(file?.path()).read_all(), radius)
-}
-
 fn report_error(exit_code: u8, message: Str) -> u8 {
   io.report(exit_code, "shelter-map: {system.unquoted_line(message)}")
 }
 
 fn main() -> u8 {
   options = cli.read<Options>("shelter-map") catch e { return cli.report(e) }
-  listed = read_shelters(options.file, options.radius.units) catch e {
+  listed = shelters.read(options.file?.path(), options.radius.units) catch e {
     return match e {
       shelters.InputError(error) => report_error(1, error.message())
       io.Error(error) => report_error(2, "{error}")

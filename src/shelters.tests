@@ -1,10 +1,15 @@
 import random
+import system { FakeDisk }
 import tasks
 import ./survey { Survey }
 import ./surveys
 
 fn rows_of(input: Str, piece_size: Size = 1000) -> List<(Text, Int, Int)> {
-  Shelters { ids, piles } = parse(input, 1000, piece_size)
+  rows_in(parse(input, 1000, piece_size))
+}
+
+fn rows_in(take shelters: Shelters) -> List<(Text, Int, Int)> {
+  Shelters { ids, piles } = take shelters
   surveys.listed(Survey.of(piles, 1, :all)).map(placed => {
     (ids.get(placed.shelter.serial), placed.shelter.point.x, placed.shelter.point.y)
   })
@@ -104,4 +109,31 @@ test "the size of the pieces doesn't change which mistake is reported" {
       for piece_size in [1, 5, 13] { expect complaint(input, piece_size) == complaint(input) }
     }
   }
+}
+
+fn outcome<E: Shown>(load: fn() -> Shelters fails E) -> Text {
+  "{rows_in(load())}" catch e { "{e}" }
+}
+
+with Fs, Disk, FileInfo, FileControl = FakeDisk.new()
+
+fn check_file(input: [u8], piece_size: Size) {
+  require piece_size > 0
+
+  Fs.files["in.csv"] = copy input
+  expect outcome(() => read("in.csv", 1000, piece_size)) == outcome(() => parse(input, 1000))
+}
+
+test "a file that's read in pieces gives what it does when it's read whole" {
+  ending = each("", "\n", "\r\n\n", "\nn10,0,0", "\n\"\nn99,1,1\n\",0,0\n", "\nn99,1,?\n")
+  input = csv_of(List.filled_by(20, i => "n{i + 10}")).trim() + ending
+  for piece_size in 1..60 { check_file(input, piece_size) }
+  expect try_streaming(io.open("in.csv"), input.size, 1000, 60) is not none or ending.contains("99")
+}
+
+test "so does an awkward or damaged one" (position: u8, piece_size: u8) {
+  var input = copy (awkward + "d,7,8\ne,9,10\n\u{feff}f,11,12\ng,13,14\n").bytes
+  check_file(input, piece_size % 40 + 1)
+  input[Int(position) % input.size] = each('"', '\n', '\r', ',', 0xff)
+  check_file(input, piece_size % 40 + 1)
 }
