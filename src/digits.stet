@@ -1,4 +1,4 @@
-// Reads decimal digits eight at a time. A *word* is eight bytes of text in a u64, with
+// Reads and writes decimal digits eight at a time. A *word* is eight bytes of text in a u64, with
 // the first of them in its lowest byte.
 
 const zeros: u64 = 0x3030_3030_3030_3030
@@ -23,4 +23,28 @@ pub inline fn number_of(values: u64) -> u32 {
   pairs = ((values *% (10 * 0x100 + 1)) >> 8) & 0x00ff_00ff_00ff_00ff
   fours = ((pairs *% (100 * 0x1_0000 + 1)) >> 16) & 0x0000_ffff_0000_ffff
   u32((fours *% (10_000 * 0x1_0000_0000 + 1)) >> 32)
+}
+
+pub type EightDigits = Int where 0 <= it < 100_000_000
+
+// The text of each number from 0000 to 9999.
+const four_digits: List<u32> = List.filled_by(10_000, n => n.zero_pad(4).bytes.load_le32(0))
+
+// Pads the number with zeros.
+pub inline fn word_of(number: EightDigits) -> u64 {
+  u64(four_digits[number / 10_000]) | (u64(four_digits[number % 10_000]) << 32)
+}
+
+// Returns a word that begins with the number, and how many digits that has.
+pub inline fn shortest(number: EightDigits) -> (u64, DigitCount) {
+  word = word_of(number)
+  padding = ((word ^ zeros) | (u64(1) << 56)).trailing_zeros() / 8
+  (word >> (8 * padding), 8 - padding)
+}
+
+// Returns a decimal point and three digits.
+pub inline fn point_and_three(thousandths: Int) -> u32 {
+  require 0 <= thousandths < 1000
+
+  four_digits[thousandths] ^ ('0' ^ '.')
 }

@@ -1,14 +1,32 @@
 // Gives back a shelter's id from its *serial*, which is a number that sorts as the id does.
+import printf
 import ./listing { Listing }
 import ./numbering { Numbering }
+import ./printer { Printer }
+
+const needs_quotes = ascii_set(",\"\r\n")
+const printable = ascii_set_where(c => c is ' '..='~')
 
 // A numbered id's serial is its number.
 pub type Ids = numbered(Numbering) | listed(SortedIds)
 
-pub fn Ids.get(self, serial: Size) -> Text {
+// CSV needs quotes around some ids, and a terminal mustn't be sent control characters.
+pub type Destination = csv | terminal
+
+pub inline fn Ids.print(self, serial: Size, destination: Destination, edit out: Printer) {
   match self {
-    :numbered(numbering) => numbering.id(serial)
-    :listed(sorted) => sorted.get(serial).utf8_lossy()
+    :numbered(numbering) => numbering.print(serial, edit out)
+    :listed(sorted) => print_escaped(sorted.get(serial), destination, edit out)
+  }
+}
+
+fn print_escaped(id: [u8], destination: Destination, edit out: Printer) {
+  match destination {
+    :csv if id.find_in(needs_quotes) is not none =>
+      out.add(concat(["\"", id.replace("\"", "\"\""), "\""]))
+    :terminal if id.skip(0, printable) < id.size =>
+      out.add(printf.replace_control_chars(id.utf8_lossy()))
+    else => out.add(id)
   }
 }
 
@@ -21,7 +39,7 @@ pub fn SortedIds.of(take shards: List<Listing>) -> SortedIds {
   SortedIds { shards, firsts }
 }
 
-pub fn SortedIds.get(self, serial: Int) -> [u8] {
+fn SortedIds.get(self, serial: Int) -> [u8] {
   shard = @firsts.partition_point(first => first <= serial) - 1
   @shards[shard].id(serial - @firsts[shard])
 }

@@ -10,6 +10,9 @@ import ./report
 import ./shelters
 import ./survey { Survey }
 
+// The exit code of a program that SIGPIPE ends, as after `| head`.
+const closed_pipe = 141
+
 type Meters = Decimal(3)
 type RadiusInMeters = Meters where 0.001 <= it <= 1_000_000_000
 
@@ -40,14 +43,16 @@ fn main() -> u8 {
 
   Shelters { ids, piles } = take listed
   found = Survey.of(piles, options.min_shelters, if options.csv { :all } else { :isolated })
-  io.with_stdout(add => {
-    if options.csv {
-      report.write_csv(ids, found, add)
-    } else {
-      report.write_summary(ids, found, add)
-    }
+  (if options.csv {
+    report.write_csv(ids, found)
+  } else {
+    report.write_summary(ids, found)
   }) catch e {
-    return report_error(3, "the output is incomplete: {e}")
+    return if e.reason is :closed {
+      closed_pipe
+    } else {
+      report_error(3, "the output is incomplete: {e}")
+    }
   }
 
   0

@@ -2,6 +2,7 @@
 // are in the same order as they are, so they needn't be kept or sorted as text.
 import printf
 import ./digits
+import ./printer { Printer }
 
 const max_digits = 16
 const all_digits = ascii_set("0123456789")
@@ -43,3 +44,9 @@ fn Numbering.number_of_any(self, id: [u8]) -> Size? {
 }
 
 pub fn Numbering.id(self, number: Size) -> Text { "{@prefix}{number.zero_pad(@digit_count)}" }
+
+pub inline fn Numbering.print(self, number: Size, edit out: Printer) {
+  if @prefix.size > 8 or @digit_count > 8 { return out.add(@id(number)) }
+  out.add_word(@prefix_word, @prefix.size)
+  out.add_word(digits.word_of(number) >> (64 - 8 * @digit_count), @digit_count)
+}

@@ -27,7 +27,10 @@ test "an id has a number only if the number gives it back" {
       found = number_in(numbering, id, padding)
       fits = byte == sample[at] or (byte.is_digit() and at >= numbering.prefix.size)
       expect (found is not none) == fits
-      if found is some(number) { expect numbering.id(number).bytes == id }
+      number = found else continue
+      var out = Printer.new(0)
+      numbering.print(number, edit out)
+      expect numbering.id(number).bytes == id and out.finish() == id
     }
   }
 }

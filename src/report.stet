@@ -1,94 +1,102 @@
-// Writes the results. Settlements are numbered from 1 here.
-import parallel
-import printf
-import ./geometry { Point }
+// Writes the results to standard output.
+import cores
+import io
 import ./ids { Ids }
-import ./roster { Placed }
+import ./printer { Printer }
 import ./survey { Survey }
 
-type Meters = Decimal(3)
+const settlements_per_piece = 4096
 
-const needs_quotes = ascii_set(",\"\r\n")
-const rows_per_piece = 4096
-const pieces_at_once = 16
+// These only size the buffers.
+const usual_row_size = 48
+const settlement_row_size = 55
 
-// Lists the settlements and the isolated shelters, for a person to read.
-pub fn write_summary<E>(ids: Ids, survey: Survey, add: fn([u8]) fails E) {
-  isolated = survey.isolated_count
-  add("{survey.shelter_count.with_noun("shelter", "shelters")}: ")
-  add("{survey.settlements.size.with_noun("settlement", "settlements")}, ")
-  add("{isolated.with_commas()} isolated\n")
+const core_ending = ",core\n".bytes.load_le64_padded()
+const edge_ending = ",edge\n".bytes.load_le64_padded()
+
+// Lists the settlements and the isolated shelters, for a person to read. The survey has to be of
+// the isolated shelters alone.
+pub fn write_summary(ids: Ids, survey: Survey) {
+  shelters = survey.shelter_count.with_noun("shelter", "shelters")
+  settlements = survey.settlements.size.with_noun("settlement", "settlements")
+  io.write_stdout("{shelters}: {settlements}, {survey.isolated_count.with_commas()} isolated\n")
 
   if survey.settlements.size > 0 {
-    add("\nsettlement  shelters         center x         center y\n")
-    write_pieces(survey.settlements.size.ceil_div(rows_per_piece), add, (piece, edit out) => {
-      for i, settlement in survey.settlements.chunk_up_to(piece, rows_per_piece) {
-        add_right(edit out, "{piece * rows_per_piece + i + 1}", 10)
-        out.add("  ")
-        add_right(edit out, "{settlement.size}", 8)
-        out.add("  ")
-        add_position(edit out, settlement.center)
-        out.push('\n')
-      }
-    })
+    io.write_stdout("\nsettlement  shelters         center x         center y\n")
+    piece_count = survey.settlements.size.ceil_div(settlements_per_piece)
+    write_pieces(piece_count, piece => settlement_rows(survey, piece))
   }
 
-  if isolated > 0 {
-    add("\n              x                y  isolated shelter\n")
-    write_pieces(survey.range_count(), add, (range, edit out) => {
-      survey.each_in_range(range, placed => {
-        add_position(edit out, placed.shelter.point)
-        out.add("  {printf.replace_control_chars(ids.get(placed.shelter.serial))}\n")
-      })
-    })
+  if survey.isolated_count > 0 {
+    io.write_stdout("\n              x                y  isolated shelter\n")
+    write_pieces(survey.range_count(), range => isolated_rows(ids, survey, range))
   }
 }
 
 // Writes a row of CSV for each shelter, for a map or another program to read.
-pub fn write_csv<E>(ids: Ids, survey: Survey, add: fn([u8]) fails E) {
-  add("id,x,y,settlement,role\n")
-  write_pieces(survey.range_count(), add, (range, edit out) => {
-    survey.each_in_range(range, placed => {
-      Placed { shelter, place } = placed
-      add_csv_cell(edit out, ids.get(shelter.serial))
-      out.add(",{Meters.units(shelter.point.x)},{Meters.units(shelter.point.y)},")
-      if place.is_isolated() {
-        out.add(",isolated\n")
-      } else {
-        out.add("{place.group()},{if place.is_core() { "core" } else { "edge" }}\n")
-      }
-    })
+pub fn write_csv(ids: Ids, survey: Survey) {
+  io.write_stdout("id,x,y,settlement,role\n")
+  write_pieces(survey.range_count(), range => csv_rows(ids, survey, range))
+}
+
+// Formats pieces on all cores, and writes each while the next few are made.
+inline fn write_pieces(count: Size, format: pure fn(Size) -> List<u8>) {
+  cores.fold(
+    List<Size>.filled_by(count, piece => piece),
+    :in_order,
+    (),
+    piece => format(piece),
+    (edit _, take text) => io.write_stdout(text),
+  )
+}
+
+// The columns for x and y are wide enough for any coordinate.
+simd fn settlement_rows(survey: Survey, piece: Size) -> List<u8> {
+  settlements = survey.settlements.chunk_up_to(piece, settlements_per_piece)
+  var out = Printer.new(settlements.size * settlement_row_size)
+  for i, settlement in settlements {
+    out.add_number(piece * settlements_per_piece + i + 1, 10)
+    out.add("  ")
+    out.add_number(settlement.size, 8)
+    out.add_meters(settlement.center.x, 17)
+    out.add_meters(settlement.center.y, 17)
+    out.add("\n")
+  }
+
+  out.finish()
+}
+
+simd fn isolated_rows(ids: Ids, survey: Survey, range: Size) -> List<u8> {
+  found = survey.gather(range)
+  var out = Printer.new(found.count() * usual_row_size)
+  found.each(placed => {
+    out.add_meters(placed.shelter.point.x, 15)
+    out.add_meters(placed.shelter.point.y, 17)
+    out.add("  ")
+    ids.print(placed.shelter.serial, :terminal, edit out)
+    out.add("\n")
   })
+
+  out.finish()
 }
 
-fn add_csv_cell(edit out: Text, cell: Str) {
-  if cell.find_in(needs_quotes) is none {
-    out.add(cell)
-  } else {
-    out.add("\"{cell.replace("\"", "\"\"")}\"")
-  }
-}
+simd fn csv_rows(ids: Ids, survey: Survey, range: Size) -> List<u8> {
+  found = survey.gather(range)
+  var out = Printer.new(found.count() * usual_row_size)
+  found.each(placed => {
+    ids.print(placed.shelter.serial, :csv, edit out)
+    out.add(",")
+    out.add_meters(placed.shelter.point.x)
+    out.add(",")
+    out.add_meters(placed.shelter.point.y)
+    out.add(",")
+    if placed.place.is_isolated() {
+      out.add(",isolated\n")
+    } else {
+      out.add_number(placed.place.group())
+      out.add_word(if placed.place.is_core() { core_ending } else { edge_ending }, 6)
+    }
+  })
 
-// The columns are wide enough for any coordinate.
-fn add_position(edit out: Text, point: Point) {
-  add_right(edit out, "{Meters.units(point.x)}", 15)
-  add_right(edit out, "{Meters.units(point.y)}", 17)
-}
-
-fn add_right(edit out: Text, cell: Str, width: Int) {
-  for _ in cell.size..width { out.push(' ') }
-  out.add(cell)
-}
-
-// Formats pieces on all cores, and holds only a few of them at a time.
-inline fn write_pieces<E>(count: Int, add: fn([u8]) fails E, format: pure fn(Int, edit Text)) {
-  for start in 0..count by pieces_at_once {
-    pieces = parallel.filled_by(min(pieces_at_once, count - start), piece => {
-      var out = ""
-      format(start + piece, edit out)
-      out
-    })
-
-    for piece in pieces { add(piece) }
-  }
+  out.finish()
 }

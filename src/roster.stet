@@ -64,28 +64,30 @@ pub fn RosterBuilder.finish(edit self) -> Roster {
   Roster { pages, starts, far }
 }
 
-// Visits the shelters of one range in order. Group g of rosters[k] is renamed to numbers[k][g].
-pub inline fn each_in_range(
-  rosters: [Roster],
-  numbers: [List<Size>],
-  ranges: Ranges,
-  range: Size,
-  visit: fn(Placed),
-) {
-  found = gather(rosters, numbers, ranges, range)
-  for i, word in found.is_present {
+// The shelters of one range. If it has its nth serial, then bit n is set, and that shelter is at
+// shelters[positions[n]].
+pub type Gathered { shelters: List<Placed> = [], is_present: List<u64>, positions: List<u16> }
+
+pub fn Gathered.count(self) -> Size { @shelters.size }
+
+// Visits them in order.
+pub inline fn Gathered.each(self, visit: fn(Placed)) {
+  for i, word in @is_present {
     var bits = word
     while bits != 0 {
-      visit(found.shelters[found.positions[64 * i + bits.trailing_zeros()]])
+      visit(@shelters[@positions[64 * i + bits.trailing_zeros()]])
       bits &= bits - 1
     }
   }
 }
 
-// If the range has its nth serial, then bit n is set, and it's at shelters[positions[n]].
-type Gathered { shelters: List<Placed> = [], is_present: List<u64>, positions: List<u16> }
-
-simd fn gather(rosters: [Roster], numbers: [List<Size>], ranges: Ranges, range: Size) -> Gathered {
+// Group g of rosters[k] is renamed to numbers[k][g].
+pub simd fn gather(
+  rosters: [Roster],
+  numbers: [List<Size>],
+  ranges: Ranges,
+  range: Size,
+) -> Gathered {
   size = 1 << ranges.bits
   first = ranges.first + range * size
   var found = Gathered {

@@ -23,7 +23,7 @@ fn check_order(points: [Point], bits: RangeBits, step: Size, groups: Size, seed:
   numbers = List.filled_by(3, k => List<Size>.filled_by(groups, group => 3 * group + k))
   var found = List<Placed>()
   for range in 0..ranges.count {
-    each_in_range(rosters, numbers, ranges, range, placed => found.push(placed))
+    gather(rosters, numbers, ranges, range).each(placed => found.push(placed))
   }
 
   expect found == expected.sorted_by(placed => placed.shelter.serial)

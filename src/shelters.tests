@@ -1,6 +1,8 @@
+import csv
 import random
 import system { FakeDisk }
 import tasks
+import ./printer { Printer }
 import ./survey { Survey }
 import ./surveys
 
@@ -11,7 +13,10 @@ fn rows_of(input: Str, piece_size: Size = 1000) -> List<(Text, Int, Int)> {
 fn rows_in(take shelters: Shelters) -> List<(Text, Int, Int)> {
   Shelters { ids, piles } = take shelters
   surveys.listed(Survey.of(piles, 1, :all)).map(placed => {
-    (ids.get(placed.shelter.serial), placed.shelter.point.x, placed.shelter.point.y)
+    var id = Printer.new(0)
+    ids.print(placed.shelter.serial, :csv, edit id)
+    cells = csv.rows("\n" + id.finish().utf8_lossy(), ',') catch _ { panic("it's CSV") }
+    (cells[0][0], placed.shelter.point.x, placed.shelter.point.y)
   })
 }
 

@@ -5,7 +5,7 @@ import ./dbscan { MinShelters }
 import ./district { District, Job, Totals, Wanted }
 import ./geometry { Coordinate, Point }
 import ./piles { Piles }
-import ./roster { Placed, Ranges, Roster }
+import ./roster { Gathered, Ranges, Roster }
 import ./tiling { Tiling }
 
 // The center is the mean of the shelters' positions.
@@ -53,9 +53,9 @@ pub fn Survey.of(take dealt: Piles, min_shelters: MinShelters, wanted: Wanted) -
 
 pub fn Survey.range_count(self) -> Size { @ranges.count }
 
-// Visits the wanted shelters of a range, in order. Each place's group is its settlement's number.
-pub inline fn Survey.each_in_range(self, range: Size, visit: fn(Placed)) {
-  roster.each_in_range(@rosters, @numbers, @ranges, range, visit)
+// Returns the wanted shelters of a range. Each place's group is its settlement's number.
+pub fn Survey.gather(self, range: Size) -> Gathered {
+  roster.gather(@rosters, @numbers, @ranges, range)
 }
 
 type Group { district: Size, number: Size }

@@ -23,7 +23,7 @@ pub fn survey_of(
 
 pub fn listed(survey: Survey) -> List<Placed> {
   var all = List<Placed>()
-  for range in 0..survey.range_count() { survey.each_in_range(range, placed => all.push(placed)) }
+  for range in 0..survey.range_count() { survey.gather(range).each(placed => all.push(placed)) }
   all
 }
 
