@@ -10,7 +10,7 @@ import ./geometry { Point, Radius, reach }
 import ./grid { Grid, lanes, mask_of }
 import ./labels { Label, Labels, no_label }
 import ./neighbors { Core, Query }
-import ./piles { Shelter }
+import ./batch { Shelter }
 import ./place { Place }
 import ./tiling { Corner }
 

@@ -1,16 +1,12 @@
 // Reads and writes decimal digits eight at a time. A *word* is eight bytes of text in a u64, with
 // the first of them in its lowest byte.
 
-const zeros: u64 = 0x3030_3030_3030_3030
+// XOR with this turns each digit into its value.
+pub const zeros: u64 = 0x3030_3030_3030_3030
 
 pub type DigitCount = Int where 1 <= it <= 8
 
-// Replaces each of the last `count` bytes with its value as a digit, and the others with 0.
-pub inline fn last_digits(word: u64, count: DigitCount) -> u64 {
-  (word ^ zeros) & (~u64(0) <<% (64 - 8 * count))
-}
-
-// Whether every byte that `last_digits` returned is less than 10.
+// Whether every byte is less than 10.
 pub inline fn are_digits(values: u64) -> Bool {
   claim result == every k in 0..8 { (values >> (8 * k)) & 0xff < 10 } by bits
 

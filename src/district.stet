@@ -3,7 +3,8 @@
 import ./dbscan { Clusterer, MinShelters }
 import ./geometry { Cell, cell_of }
 import ./packing { Origin }
-import ./piles { Pile, Shelter }
+import ./batch { Shelter }
+import ./piles { Pile }
 import ./place { Place }
 import ./roster { Ranges, Roster, RosterBuilder }
 import ./tiling { Corner, Tiling }

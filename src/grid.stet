@@ -4,7 +4,7 @@ import hint
 import ./cell_table { CellKey, CellTable, Run, key_of, rows_near }
 import ./divisor { Divisor }
 import ./geometry { Point, Radius, are_close, cell_side }
-import ./piles { Shelter }
+import ./batch { Shelter }
 import ./tiling { Corner }
 
 // How many spots are compared at once. A mask has a bit for each.

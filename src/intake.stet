@@ -2,13 +2,14 @@
 // piles. Numbered ids are dealt as they're read. If any id isn't numbered like the first, they're
 // all sorted as text at the end.
 import parallel
+import ./batch { Batch }
 import ./geometry { Point, Radius, cell_of }
 import ./ids { Ids, SortedIds }
 import ./listing { Listing }
 import ./numbering { Numbering }
 import ./packing { Origin }
-import ./piles { Dealer, Piles, Shelter }
-import ./rows { Columns, Row, RowReader }
+import ./piles { Dealer, Piles }
+import ./rows { Columns, RowReader }
 import ./tiling { Tiling }
 
 const bytes_per_pile = 1 << 21
@@ -26,23 +27,21 @@ pub fn Plan.of(first_piece: [u8], input_size: Size, radius: Radius) -> Plan {
   // A pile should fit in the cache, and so should a dealer's page for every pile.
   tiling = Tiling.new(radius, u64(input_size / bytes_per_pile).bit_width().clamp(2, 10))
   columns = Columns.of_header(rows.utf8_of(first_piece))
-  var reader = RowReader.new(columns)
-  var plan = Plan { columns, numbering: none, tiling, origin: Origin.among([], 0) }
-  reader.read(first_piece, true, (ids, found) => {
-    first = found.first() else return
-    plan.numbering = Numbering.of(ids[first.id_start..first.id_end])
-    serial = plan.numbering?.number_of(ids, first.id_start, first.id_end) else 0
-    plan.origin = Origin.among(found.first_items(255).map(row => row.point), serial)
-  })
+  first = rows.read_any(first_piece, true, columns)
+  origin = Origin.among(List.filled_by(min(first.count(), 255), i => first.point(i)), 0)
+  if first.count() > 0 and Numbering.of(first.id(0)) is some(numbering) {
+    tag = numbering.number_of(first.id(0)) else panic("an id is in its own numbering")
+    return Plan { columns, numbering, tiling, origin: Origin { ..origin, tag } }
+  }
 
-  plan
+  Plan { columns, numbering: none, tiling, origin }
 }
 
 // What one core has read. A piece goes in `listings` if any of its ids isn't numbered.
 pub type Intake {
   numbering: Numbering?,
   reader: RowReader,
-  batch: List<Shelter> = [],
+  batch: Batch = Batch {},
   dealer: Dealer,
   listings: List<Listing> = [],
 }
@@ -57,32 +56,10 @@ pub fn Intake.new(plan: Plan) -> Intake {
 
 // Unless the piece has the header, it begins with the line feed before its first row.
 pub fn Intake.read(edit self, piece: [u8], has_header: Bool) {
-  Intake { numbering, reader, batch, dealer, listings } = edit self
-  reader.read(piece, has_header, (ids, found) => {
-    if numbering is some(known) and number_rows(known, ids, found, edit batch) {
-      dealer.deal(batch)
-    } else {
-      var listed = Listing.new()
-      for row in found { listed.add(ids[row.id_start..row.id_end], row.point) }
-      listings.push(listed)
-    }
-  })
-}
-
-simd fn number_rows(
-  numbering: Numbering,
-  ids: [u8],
-  found: [Row],
-  edit batch: List<Shelter>,
-) -> Bool {
-  batch.grow_to(found.size, Shelter { point: Point { x: 0, y: 0 }, serial: 0 })
-  batch.truncate(found.size)
-  for i, row in found {
-    serial = numbering.number_of(ids, row.id_start, row.id_end) else return false
-    batch[i] = Shelter { point: row.point, serial }
+  match take @reader.read(piece, has_header, @numbering, edit @batch) {
+    some(listed) => @listings.push(listed)
+    none => @dealer.deal(@batch)
   }
-
-  true
 }
 
 pub fn Shelters.of(plan: Plan, take intakes: List<Intake>) -> Shelters {
@@ -155,11 +132,7 @@ fn deal_shards(take shards: List<Listing>, tiling: Tiling, origin: Origin) -> Sh
     var dealer = Dealer.new(tiling, origin)
     for i, edit in_shard in part {
       first = ids.firsts[bounds[k] + i]
-      dealer.deal(List.filled_by(in_shard.size, n => Shelter {
-        point: in_shard[n],
-        serial: first + n,
-      }))
-
+      dealer.deal(Batch.of(in_shard, first))
       in_shard = []
     }
 

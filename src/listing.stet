@@ -15,6 +15,8 @@ pub inline fn Listing.count(self) -> Size { @starts.size - 1 }
 
 pub inline fn Listing.id(self, i: Int) -> [u8] { @ids[@starts[i]..@starts[i + 1]] }
 
+pub inline fn Listing.point(self, i: Int) -> Point { @points[i] }
+
 pub inline fn Listing.add(edit self, id: [u8], point: Point) {
   @ids.extend(id)
   @starts.push(@ids.size)

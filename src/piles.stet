@@ -2,13 +2,11 @@
 // writes to few enough places to stay in the cache.
 import hint
 import parallel
+import ./batch { Batch, Shelter }
 import ./geometry { Point }
 import ./packing { Origin, Packed, page_size }
 import ./tile_table { TileTable }
 import ./tiling { Tile, Tiling }
-
-// Serials are in the same order as the shelters' ids.
-pub data Shelter { point: Point, serial: Size }
 
 // `far` has those that can't be packed.
 pub type Pile { pages: List<List<Packed>> = [], far: List<Shelter> = [] }
@@ -53,15 +51,16 @@ pub fn Dealer.new(tiling: Tiling, origin: Origin) -> Dealer {
   }
 }
 
-pub simd fn Dealer.deal(edit self, shelters: [Shelter]) {
+pub simd fn Dealer.deal(edit self, batch: Batch) {
   (tiling, origin) = (@tiling, @origin)
   var first = @first, end = @end
-  for shelter in shelters {
-    (first, end) = (min(first, shelter.serial), max(end, shelter.serial + 1))
+  for group in batch.serials {
+    for serial in group { (first, end) = (min(first, serial), max(end, serial + 1)) }
   }
 
-  (@count, @first, @end) = (@count + shelters.size, first, end)
-  for shelter in shelters {
+  (@count, @first, @end) = (@count + batch.count, first, end)
+  for i in 0..batch.count {
+    shelter = batch.get(i)
     packed = origin.pack(shelter.point, shelter.serial) else {
       @deal_far(shelter)
       continue

@@ -8,9 +8,9 @@ fn check_piles(points: [Point], tiling: Tiling) {
   }
 
   origin = Origin.among(points, 0)
-  dealers = [shelters[..shelters.size / 3], shelters[shelters.size / 3..]].map(part => {
+  dealers = [(0, points.size / 3), (points.size / 3, points.size)].map(((start, end)) => {
     var dealer = Dealer.new(tiling, origin)
-    dealer.deal(part)
+    dealer.deal(Batch.of(points[start..end], start))
     dealer
   })
 

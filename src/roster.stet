@@ -3,7 +3,7 @@
 // it's printed, so the whole list never has to be.
 import ./geometry { Point }
 import ./packing { Origin, Packed, page_size }
-import ./piles { Shelter }
+import ./batch { Shelter }
 import ./place { Place }
 
 const prefetch_distance = 4

@@ -1,8 +1,11 @@
 // Reads a piece of CSV, which is some whole rows, into ids and points.
 import csv
-import masks
+import ./batch { Batch, Lanes, Shelter, lanes, unread }
+import ./cells { Cells, Endings }
 import ./digits
 import ./geometry { Coordinate, Point, max_millimeters }
+import ./listing { Listing }
+import ./numbering { Numbering }
 
 pub type Problem =
   | not_utf8
@@ -50,39 +53,54 @@ fn find_column(names: [Text], wanted: Str) -> Int {
   names.find_where(name => name == wanted) else fail Problem.missing_column(wanted)
 }
 
-// The id is the bytes from `id_start` to `id_end` of a text that's passed along with the row.
-pub data Row { id_start: Size = 0, id_end: Size = 0, point: Point = Point { x: 0, y: 0 } }
-
 // Keeps its lists from one piece to the next.
-pub type RowReader { columns: Columns, separators: List<Size> = [], rows: List<Row> = [] }
+pub type RowReader { columns: Columns, cells: Cells, endings: List<Endings> = [] }
 
-pub fn RowReader.new(columns: Columns) -> RowReader { RowReader { columns } }
-
-// Passes the piece's rows to `add`, with a text that has their ids. Unless the piece has the
-// header, it begins with the line feed before its first row.
-pub inline fn RowReader.read(edit self, piece: [u8], has_header: Bool, add: fn([u8], [Row])) {
-  if not has_header and @read_simple(piece) {
-    add(piece, @rows)
-  } else {
-    ids = @read_any(piece, has_header)
-    add(ids, @rows)
-  }
+pub fn RowReader.new(columns: Columns) -> RowReader {
+  RowReader { columns, cells: Cells.new(columns.count) }
 }
 
-// Returns the ids, packed into one text.
-fn RowReader.read_any(edit self, piece: [u8], has_header: Bool) -> Text {
-  var reader = csv.reader(utf8_of(piece), ','), ids = ""
-  @rows.clear()
+// Puts the piece's rows in `batch`. If their ids aren't all of this numbering, it returns the rows
+// as a listing instead. Unless the piece has the header, it begins with the line feed before its
+// first row.
+pub fn RowReader.read(
+  edit self,
+  piece: [u8],
+  has_header: Bool,
+  numbering: Numbering?,
+  edit batch: Batch,
+) -> Listing? {
+  is_simple = not has_header and @read_points(piece, edit batch)
+  if is_simple and numbering is some(known) and @read_serials(piece, known, edit batch) {
+    return none
+  }
+
+  simple = if is_simple { @list_ids(piece, batch) } else { none }
+  listed = simple else read_any(piece, has_header, @columns)
+  if numbering is some(known) and number_listing(listed, known, edit batch) { none } else { listed }
+}
+
+fn number_listing(listed: Listing, numbering: Numbering, edit batch: Batch) -> Bool {
+  batch.resize(listed.count())
+  for i in 0..listed.count() {
+    serial = numbering.number_of(listed.id(i)) else return false
+    batch.set(i, Shelter { point: listed.point(i), serial })
+  }
+
+  true
+}
+
+// Reads any piece, with the CSV library.
+pub fn read_any(piece: [u8], has_header: Bool, columns: Columns) -> Listing {
+  var reader = csv.reader(utf8_of(piece), ','), listed = Listing.new()
   {
     if has_header { _ = reader.next() }
     while reader.next() {
-      if reader.row.size != @columns.count { fail Problem.bad_csv(:wrong_cell_count) }
-      id = reader.row[@columns.id].trim()
+      if reader.row.size != columns.count { fail Problem.bad_csv(:wrong_cell_count) }
+      id = reader.row[columns.id].trim()
       if id.is_empty() { fail Problem.blank_id }
-      x = millimeters(reader.row[@columns.x], "x")
-      y = millimeters(reader.row[@columns.y], "y")
-      @rows.push(Row { id_start: ids.size, id_end: ids.size + id.size, point: Point { x, y } })
-      ids.add(id)
+      x = millimeters(reader.row[columns.x], "x")
+      listed.add(id, Point { x, y: millimeters(reader.row[columns.y], "y") })
     }
   } catch e {
     fail match e {
@@ -91,7 +109,7 @@ fn RowReader.read_any(edit self, piece: [u8], has_header: Bool) -> Text {
     }
   }
 
-  ids
+  listed
 }
 
 pub fn utf8_of(bytes: [u8]) -> Str {
@@ -111,111 +129,101 @@ fn millimeters(meters: [u8], column: Str) -> Coordinate {
     else fail Problem.off_the_map(column)
 }
 
-// Reads a piece that has no quotes, blank lines or mistakes, and returns false for any other.
-fn RowReader.read_simple(edit self, piece: [u8]) -> Bool {
-  if not piece.starts_with("\n") or not piece.ends_with("\n") { return false }
-  found = find_separators(piece, edit @separators)
-  count = found.line_feeds - 1
-  if found.count != 1 + count * @columns.count { return false }
-  if found.has_odd_bytes and not is_simple_text(piece) { return false }
-  @rows.grow_to(count, Row {})
-  @rows.truncate(count)
-  read_cells(piece, @separators[..found.count], @columns, edit @rows)
+// These three give up on a piece that isn't simple or has a mistake, and leave it to `read_any`.
+fn RowReader.read_points(edit self, piece: [u8], edit batch: Batch) -> Bool {
+  if not @cells.find(piece) { return false }
+  batch.resize(@cells.row_count)
+  @read_coordinates(piece, @columns.x, edit batch.xs)
+    and @read_coordinates(piece, @columns.y, edit batch.ys)
 }
 
-// A CR may only end a line, where it's trimmed from the last cell like any other space.
-fn is_simple_text(piece: [u8]) -> Bool {
-  not piece.has('"') and piece.utf8() is not none and not has_bare_cr(piece)
+fn RowReader.read_serials(edit self, piece: [u8], numbering: Numbering, edit batch: Batch) -> Bool {
+  @cells.load(piece, @columns.id, edit @endings)
+  if numbering.read_numbers(@endings, edit batch.serials) { return true }
+  retry_unread(
+    edit batch.serials,
+    batch.count,
+    row => numbering.number_of(@cells.get(piece, row, @columns.id).trim()),
+  )
 }
 
-simd fn has_bare_cr(piece: [u8]) -> Bool {
-  var found: u8 = 0
-  for i in 1..piece.size { found |= u8((piece[i - 1] == '\r') & (piece[i] != '\n')) }
-  found != 0
-}
-
-// The odd bytes are quotes, CRs and those that aren't ASCII.
-type Separators { count: Size = 0, line_feeds: Size = 0, has_odd_bytes: Bool = false }
-
-// Puts the positions of the commas and line feeds at the front of `positions`.
-simd fn find_separators(piece: [u8], edit positions: List<Size>) -> Separators {
-  var found = Separators {}
-  whole = piece.size.round_down(64)
-  for at in 0..whole by 64 { found.add_block(piece[at..at + 64], at, edit positions) }
-  var rest = [u8(0); 64]
-  rest[..piece.size - whole].copy_from(piece[whole..])
-  found.add_block(rest, whole, edit positions)
-  found
-}
-
-inline fn Separators.add_block(edit self, block: [u8], at: Size, edit positions: List<Size>) {
-  require block.size == 64
-
-  odd = masks.bitmask_x64(k => (block[k] == '"') | (block[k] == '\r') | (block[k] >= 0x80))
-  line_feeds = masks.bitmask_x64(k => block[k] == '\n')
-  var bits = line_feeds | masks.bitmask_x64(k => block[k] == ',')
-  if positions.size < @count + 64 { positions.grow_by(1024, 0) }
-  edit out = positions[@count..@count + 64]
-  @count += bits.count_ones()
-  @line_feeds += line_feeds.count_ones()
-  @has_odd_bytes |= odd != 0
-
-  // Writing eight at a time, however many there are, saves a branch that's hard to predict.
-  for group in 0..8 {
-    for k in 0..8 {
-      out[8 * group + k] = at + bits.trailing_zeros()
-      bits &= bits -% 1
-    }
-
-    if bits == 0 { break }
+fn RowReader.list_ids(self, piece: [u8], batch: Batch) -> Listing? {
+  var listed = Listing.new()
+  for row in 0..batch.count {
+    id = @cells.get(piece, row, @columns.id).trim()
+    if id.is_empty() { return none }
+    listed.add(id, batch.point(row))
   }
+
+  listed
 }
 
-// The piece has a line feed for each row. So if each row's last separator is one, the rest are
-// commas.
-simd fn read_cells(piece: [u8], separators: [Size], columns: Columns, edit rows: [Row]) -> Bool {
-  for i, edit row in rows {
-    around = separators[i * columns.count..(i + 1) * columns.count + 1]
-    if piece[around[columns.count]] != '\n' { return false }
-    var id_start = around[columns.id] + 1, id_end = around[columns.id + 1]
-    while id_start < id_end and piece[id_end - 1].is_space() { id_end -= 1 }
-    if id_start == id_end { return false }
-    while piece[id_start].is_space() { id_start += 1 }
-    x = coordinate_in(piece, around[columns.x] + 1, around[columns.x + 1]) else return false
-    y = coordinate_in(piece, around[columns.y] + 1, around[columns.y + 1]) else return false
-    row = Row { id_start, id_end, point: Point { x, y } }
+fn RowReader.read_coordinates(edit self, piece: [u8], column: Size, edit values: [Lanes]) -> Bool {
+  @cells.load(piece, column, edit @endings)
+  if read_decimals(@endings, edit values) { return true }
+  retry_unread(
+    edit values,
+    @cells.row_count,
+    row => millimeters(@cells.get(piece, row, column), "") catch _ { none },
+  )
+}
+
+// Reads, one at a time, the cells that vector code couldn't.
+inline fn retry_unread(edit values: [Lanes], row_count: Size, read_row: fn(Size) -> Int?) -> Bool {
+  for i, edit group in values {
+    for k in 0..lanes {
+      if group[k] == unread {
+        group[k] = read_row(min(lanes * i + k, row_count - 1)) else return false
+      }
+    }
   }
 
   true
 }
 
-inline fn coordinate_in(piece: [u8], start: Size, end: Size) -> Coordinate? {
-  plain_decimal(piece, start, end) else (millimeters(piece[start..end], "") catch _ { none })
-}
+// Reads cells of up to eight digits or a minus sign and seven, with up to three decimals. Returns
+// false if it left any other cell `unread`.
+simd fn read_decimals(endings: [Endings], edit values: [Lanes]) -> Bool {
+  require values.size == endings.size
 
-// Reads an optional minus sign, one to eight digits and up to three decimals, without a float.
-// Returns none for any other text, and too near the start of the piece to read whole words.
-inline fn plain_decimal(piece: [u8], start: Size, cell_end: Size) -> Coordinate? {
-  if cell_end < 16 { return none }
-  end = cell_end - Int(piece[cell_end - 1] == '\r')
-  tail = piece.load_le32(end - 4)
+  var least = [0; lanes]
+  for i, group in endings {
+    var found = [0; lanes]
+    for k in 0..lanes {
+      found[k] = plain_decimal(group.highs[k], group.lows[k], group.sizes[k])
+    }
 
-  // The decimals are moved to the low end of three bytes, and padded with zeros.
-  (whole_end, decimals) = if (tail >> 8) & 0xff == '.' {
-    (end - 3, (tail >> 16) ^ 0x3030)
-  } else if tail & 0xff == '.' {
-    (end - 4, (tail >> 8) ^ 0x30_3030)
-  } else if (tail >> 16) & 0xff == '.' {
-    (end - 2, (tail >> 24) ^ 0x30)
-  } else {
-    (end, u32(0))
+    for k in 0..lanes { least[k] = min(least[k], found[k]) }
+    values[i] = found
   }
 
-  is_negative = piece[start] == '-'
-  count = digits.DigitCount.of(whole_end - start - Int(is_negative)) else return none
-  whole = digits.last_digits(piece.load_le64(whole_end - 8), count)
-  if not (digits.are_digits(whole) & digits.are_digits(u64(decimals))) { return none }
+  not least.has(unread)
+}
+
+inline fn plain_decimal(high: u64, low: u64, size: u64) -> Int {
+  // The tail is the point and the decimals, which are then padded with zeros to three bytes.
+  tail_bits: u64 = if (low >> 40) & 0xff == '.' {
+    24
+  } else if (low >> 32) & 0xff == '.' {
+    32
+  } else if (low >> 48) & 0xff == '.' {
+    16
+  } else {
+    0
+  }
+
+  decimals = ((low ^ digits.zeros) >> 40) >> (32 - max(tail_bits, 8))
+  word = (low <<% tail_bits) | ((high >> 1) >> (63 - tail_bits))
+
+  // The word ends with the whole part. Before that, it has some bits of earlier cells.
+  earlier_bits = 64 +% tail_bits -% 8 *% size
+  first = earlier_bits & 63
+  is_negative = (word >> first) & 0xff == '-'
+  sign_bits: u64 = if is_negative { 8 } else { 0 }
+  whole = (word ^ digits.zeros) & ((~u64(0) <<% first) <<% sign_bits)
+  has_digits = earlier_bits <= 56 - sign_bits
   thousandths = 100 * (decimals & 15) + 10 * ((decimals >> 8) & 15) + ((decimals >> 16) & 15)
-  size = 1000 * Int(digits.number_of(whole)) + Int(thousandths)
-  if is_negative { -size } else { size }
+  length = 1000 * Int(digits.number_of(whole)) + Int(thousandths)
+  is_plain = has_digits & digits.are_digits(whole) & digits.are_digits(decimals)
+  if not is_plain { unread } else if is_negative { -length } else { length }
 }

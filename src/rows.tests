@@ -7,9 +7,13 @@ test "three decimals are read exactly" (x: Coordinate) {
 
 test "a plain decimal is read as a float would be" (x: Coordinate, scale: u8, places: u8) {
   meters = (F64(x / 10.pow(scale % 12)) / 1000.0).to_fixed(places % 4)
-  piece = "\nthe first cell 99,{meters}{each("", "\r")}\n"
-  found = plain_decimal(piece, 19, piece.size - 1)
-  expect found == millimeters(meters, "x") or (found is none and x.abs() >= 99_999_999_500)
+  padded = " ".repeat(16).bytes + meters.bytes
+  found = plain_decimal(
+    padded.load_le64(meters.size),
+    padded.load_le64(meters.size + 8),
+    u64(meters.size),
+  )
+  expect found == if meters.cut('.').0.size <= 8 { millimeters(meters, "x") } else { unread }
 }
 
 const odd_cells: List<Text> = [
@@ -51,8 +55,13 @@ fn any_cell(odd_one_in: Int) -> Text {
   (F64(Sim.below(2_000_000) - 1_000_000) / 7.0).to_fixed(Sim.below(5))
 }
 
-fn ids_and_points(ids: [u8], rows: [Row]) -> List<(List<u8>, Point)> {
-  rows.map(row => (copy ids[row.id_start..row.id_end], row.point))
+// Returns false if the piece was left to the CSV library. Otherwise the two have to agree.
+fn is_simple(edit reader: RowReader, piece: [u8]) -> Bool {
+  var batch = Batch {}
+  if not reader.read_points(piece, edit batch) { return false }
+  listed = reader.list_ids(piece, batch) else return false
+  expect listed == read_any(piece, false, reader.columns)
+  true
 }
 
 test "a piece that's read as simple has the rows that the CSV library finds" (size: u8) {
@@ -60,17 +69,13 @@ test "a piece that's read as simple has the rows that the CSV library finds" (si
   var reader = RowReader.new(Columns.of_header(header))
   for odd_one_in in [4, 20, 100, 1_000_000_000] {
     var piece = "\n"
-    for _ in 0..size % 8 {
+    for _ in 0..size % 12 {
       piece += List.filled_by(header.count(",") + 1, _ => any_cell(odd_one_in)).join(",")
       piece += sim.one_of(["\n", "\n", "\r\n"])
     }
 
     trace(piece)
-    if reader.read_simple(piece) {
-      found = ids_and_points(piece, reader.rows)
-      ids = reader.read_any(piece, false)
-      expect found == ids_and_points(ids, reader.rows)
-    }
+    _ = is_simple(edit reader, piece)
   }
 }
 
@@ -78,18 +83,22 @@ test "each odd cell is read as the CSV library reads it, or is left to it" {
   var reader = RowReader.new(Columns.of_header("id,x,y"))
   for cell in odd_cells {
     for row in ["{cell},1,2", "b,{cell},2", "b,1.,{cell}", "b.,{cell},{cell}"] {
-      piece = "\nthe first of the rows,1,2\n{row}\n"
-      if not reader.read_simple(piece) { continue }
-      found = ids_and_points(piece, reader.rows)
-      ids = reader.read_any(piece, false)
-      expect found == ids_and_points(ids, reader.rows)
+      _ = is_simple(edit reader, "\nthe first of the rows,1,2\n{row}\n")
     }
   }
 }
 
 test "usual rows are simple, and rows of the wrong length aren't" {
   var reader = RowReader.new(Columns.of_header("id,x,y"))
-  expect reader.read_simple("\nSH-1,512345.67,-1.5\r\n é , 1e3,0.12345\n")
-  expect not reader.read_simple(each("\n1,2\n3,4,5,6\n", "\n1,2,3\n\n", "\n1,2,3"))
-  expect not reader.read_simple(concat(["\n", [0xff], ",1,2\n"]))
+  expect is_simple(edit reader, "\nSH-1,512345.67,-1.5\r\n é , 1e3,0.12345\n")
+  expect not is_simple(edit reader, each("\n1,2\n3,4,5,6\n", "\n1,2,3\n\n", "\n1,2,3"))
+  expect not is_simple(edit reader, concat(["\n", [0xff], ",1,2\n"]))
+}
+
+test "numbered ids become serials, however they're written" {
+  var reader = RowReader.new(Columns.of_header("x,y,id")), batch = Batch {}
+  piece = "\n1,2,n07\n3,4,n10\r\n5,6,{each("n99", " n99 ", "\"n99\"")}\n"
+  expect reader.read(piece, false, Numbering.of("n00"), edit batch) is none
+  expect List.filled_by(batch.count, i => Int(batch.get(i).serial)) == [7, 10, 99]
+  expect reader.read(piece + "7,8,m11\n", false, Numbering.of("n00"), edit batch)?.count() == 4
 }

@@ -4,7 +4,8 @@ import ./dbscan { MinShelters }
 import ./geometry { Point, Radius }
 import ./model
 import ./packing { Origin }
-import ./piles { Dealer, Piles, Shelter }
+import ./batch { Batch }
+import ./piles { Dealer, Piles }
 import ./place { Place }
 import ./roster { Placed }
 import ./survey { Survey }
@@ -17,7 +18,7 @@ pub fn survey_of(
   width: Width = max_width,
 ) -> Survey {
   var dealer = Dealer.new(Tiling.new(radius, 3, width), Origin.among(points, 0))
-  dealer.deal(List.filled_by(points.size, i => Shelter { point: points[i], serial: i }))
+  dealer.deal(Batch.of(points, 0))
   Survey.of(Piles.of([dealer]), min_shelters, :all)
 }
 

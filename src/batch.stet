@@ -1,0 +1,58 @@
+// Shelters kept a field at a time, so that vector code can work on several at once.
+import ./geometry { Point }
+
+// Serials are in the same order as the shelters' ids.
+pub data Shelter { point: Point, serial: Size }
+
+pub const lanes = 8
+
+pub type Lanes = [Int; lanes]
+
+// Stands for a number that's yet to be read.
+pub const unread = Int.min_value()
+
+// Shelter i is in lane i % 8 of item i / 8 of each list. The lanes after the last shelter repeat
+// it.
+pub data Batch {
+  count: Size = 0,
+  xs: List<Lanes> = [],
+  ys: List<Lanes> = [],
+  serials: List<Lanes> = [],
+}
+
+// Gives the points consecutive serials.
+pub fn Batch.of(points: [Point], first_serial: Size) -> Batch {
+  var batch = Batch {}
+  batch.resize(points.size)
+  for i, point in points { batch.set(i, Shelter { point, serial: first_serial + i }) }
+  batch
+}
+
+// Every shelter has to be set after this.
+pub fn Batch.resize(edit self, count: Size) {
+  @count = count
+  resize(edit @xs, count)
+  resize(edit @ys, count)
+  resize(edit @serials, count)
+}
+
+fn resize(edit field: List<Lanes>, count: Size) {
+  field.grow_to(count.ceil_div(lanes), [0; lanes])
+  field.truncate(count.ceil_div(lanes))
+}
+
+pub inline fn Batch.set(edit self, i: Size, shelter: Shelter) {
+  for k in i % lanes..(if i == @count - 1 { lanes } else { i % lanes + 1 }) {
+    @xs[i / lanes][k] = shelter.point.x
+    @ys[i / lanes][k] = shelter.point.y
+    @serials[i / lanes][k] = shelter.serial
+  }
+}
+
+pub inline fn Batch.point(self, i: Size) -> Point {
+  Point { x: @xs[i / lanes][i % lanes], y: @ys[i / lanes][i % lanes] }
+}
+
+pub inline fn Batch.get(self, i: Size) -> Shelter {
+  Shelter { point: @point(i), serial: @serials[i / lanes][i % lanes] }
+}
