@@ -1,23 +1,21 @@
 // Shelters kept a field at a time, so that vector code can work on several at once.
-import ./geometry { Point }
+import ./geometry { Coordinate, Point }
 
 // Serials are in the same order as the shelters' ids.
 pub data Shelter { point: Point, serial: Size }
 
 pub const lanes = 8
 
-pub type Lanes = [Int; lanes]
-
-// Stands for a number that's yet to be read.
-pub const unread = Int.min_value()
+pub type Coordinates = [Coordinate; lanes]
+pub type Serials = [Size; lanes]
 
 // Shelter i is in lane i % 8 of item i / 8 of each list. The lanes after the last shelter repeat
 // it.
 pub data Batch {
   count: Size = 0,
-  xs: List<Lanes> = [],
-  ys: List<Lanes> = [],
-  serials: List<Lanes> = [],
+  xs: List<Coordinates> = [],
+  ys: List<Coordinates> = [],
+  serials: List<Serials> = [],
 }
 
 // Gives the points consecutive serials.
@@ -31,14 +29,13 @@ pub fn Batch.of(points: [Point], first_serial: Size) -> Batch {
 // Every shelter has to be set after this.
 pub fn Batch.resize(edit self, count: Size) {
   @count = count
-  resize(edit @xs, count)
-  resize(edit @ys, count)
-  resize(edit @serials, count)
-}
-
-fn resize(edit field: List<Lanes>, count: Size) {
-  field.grow_to(count.ceil_div(lanes), [0; lanes])
-  field.truncate(count.ceil_div(lanes))
+  groups = count.ceil_div(lanes)
+  @xs.grow_to(groups, [0; lanes])
+  @ys.grow_to(groups, [0; lanes])
+  @serials.grow_to(groups, [0; lanes])
+  @xs.truncate(groups)
+  @ys.truncate(groups)
+  @serials.truncate(groups)
 }
 
 pub inline fn Batch.set(edit self, i: Size, shelter: Shelter) {
@@ -55,4 +52,16 @@ pub inline fn Batch.point(self, i: Size) -> Point {
 
 pub inline fn Batch.get(self, i: Size) -> Shelter {
   Shelter { point: @point(i), serial: @serials[i / lanes][i % lanes] }
+}
+
+type Lane = Int where 0 <= it < lanes
+
+// Returns a bit for each lane.
+pub inline fn mask_of(is_set: fn(Lane) -> Bool) -> u32 {
+  var mask: u32 = 0
+  for k in 0..lanes {
+    mask |= if is_set(k) { u32(1) << k } else { 0 }
+  }
+
+  mask
 }

@@ -39,53 +39,65 @@ pub inline fn Cells.get(self, piece: [u8], row: Size, column: Size) -> [u8] {
   piece[@separators[i] + 1..@separators[i + 1]]
 }
 
-// For each of some cells, its size and the 16 bytes that it ends with, as two words. A cell that
-// couldn't be loaded has a size of 0.
+// For each of some cells, its size and the 16 bytes that it ends with, as two words.
 pub data Endings {
-  sizes: [u64; lanes] = [0; lanes],
+  sizes: [Int; lanes] = [0; lanes],
   highs: [u64; lanes] = [0; lanes],
   lows: [u64; lanes] = [0; lanes],
 }
 
 // Loads the cells of a column, without any CR. The lanes after the last row repeat that row.
 pub fn Cells.load(self, piece: [u8], column: Size, edit endings: List<Endings>) {
-  endings.grow_to(@row_count.ceil_div(lanes), Endings {})
-  endings.truncate(@row_count.ceil_div(lanes))
-  if @row_count == 0 { return }
-  separators = @separators[column..column + (@row_count - 1) * @column_count + 2]
-  if @has_odd_bytes {
-    load_endings(piece, separators, @column_count, true, edit endings)
-  } else {
-    load_endings(piece, separators, @column_count, false, edit endings)
+  count = @row_count.ceil_div(lanes)
+  endings.grow_to(count, Endings {})
+  endings.truncate(count)
+  if count > 2 {
+    separators = @separators[lanes * @column_count + column..]
+    if @has_odd_bytes {
+      load_inner(piece, separators, @column_count, true, edit endings[1..count - 1])
+    } else {
+      load_inner(piece, separators, @column_count, false, edit endings[1..count - 1])
+    }
+  }
+
+  if count == 0 { return }
+  for i in [0, count - 1] {
+    for k in 0..lanes {
+      cell = @get(piece, min(lanes * i + k, @row_count - 1), column)
+      text = cell.strip_suffix("\r") else cell
+      endings[i].sizes[k] = text.size
+      (endings[i].highs[k], endings[i].lows[k]) = last_words(text)
+    }
   }
 }
 
-inline fn load_endings(
+// These rows all exist, and come after at least 16 bytes of others.
+inline fn load_inner(
   piece: [u8],
   separators: [Size],
   stride: Size,
   may_have_cr: Bool,
   edit endings: [Endings],
 ) {
-  require separators.size >= 2
-
   var at: Size = 0
   for edit group in endings {
     for k in 0..lanes {
-      invariant at <= separators.size - 2
-
       after = separators[at + 1]
       end = if may_have_cr { after - Int(piece[after - 1] == '\r') } else { after }
-      if 16 <= end <= piece.size {
-        group.sizes[k] = u64.wrap(end - separators[at] - 1)
-        (group.highs[k], group.lows[k]) = (piece.load_le64(end - 16), piece.load_le64(end - 8))
-      } else {
-        group.sizes[k] = 0
-      }
-
-      at = min(at + stride, separators.size - 2)
+      ending = piece[end - 16..end]
+      group.sizes[k] = end - separators[at] - 1
+      (group.highs[k], group.lows[k]) = (ending.load_le64(0), ending.load_le64(8))
+      at += stride
     }
   }
+}
+
+// Returns the last 16 bytes, with zeros before a shorter text.
+pub fn last_words(text: [u8]) -> (u64, u64) {
+  var padded = [u8(0); 16]
+  ending = text.last_items(16)
+  padded[16 - ending.size..].copy_from(ending)
+  (padded.load_le64(0), padded.load_le64(8))
 }
 
 // A CR may only end a line, where it's trimmed from the last cell like any other space.

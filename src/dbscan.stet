@@ -7,10 +7,10 @@ import hint
 import ./cell_table { Run, rows_near }
 import ./contact
 import ./geometry { Point, Radius, reach }
-import ./grid { Grid, lanes, mask_of }
+import ./grid { Grid }
 import ./labels { Label, Labels, no_label }
 import ./neighbors { Core, Query }
-import ./batch { Shelter }
+import ./batch { Shelter, lanes, mask_of }
 import ./place { Place }
 import ./tiling { Corner }
 

@@ -6,19 +6,21 @@ pub const zeros: u64 = 0x3030_3030_3030_3030
 
 pub type DigitCount = Int where 1 <= it <= 8
 
-// Whether every byte is less than 10.
-pub inline fn are_digits(values: u64) -> Bool {
-  claim result == every k in 0..8 { (values >> (8 * k)) & 0xff < 10 } by bits
+// Returns 0 just if every byte is less than 10.
+pub inline fn non_digits(values: u64) -> u64 {
+  claim (result == 0) == every k in 0..8 { (values >> (8 * k)) & 0xff < 10 } by bits
 
-  (values | (values +% 0x7676_7676_7676_7676)) & 0x8080_8080_8080_8080 == 0
+  (values | (values +% 0x7676_7676_7676_7676)) & 0x8080_8080_8080_8080
 }
 
 // Joins neighboring digits into pairs, the pairs into fours, and those into one number. The
 // products are meant to lose their high bits.
-pub inline fn number_of(values: u64) -> u32 {
+pub inline fn number_of(values: u64) -> Int {
+  claim 0 <= result < 1 << 28
+
   pairs = ((values *% (10 * 0x100 + 1)) >> 8) & 0x00ff_00ff_00ff_00ff
-  fours = ((pairs *% (100 * 0x1_0000 + 1)) >> 16) & 0x0000_ffff_0000_ffff
-  u32((fours *% (10_000 * 0x1_0000_0000 + 1)) >> 32)
+  fours = ((pairs *% (100 * 0x1_0000 + 1)) >> 16) & 0x0000_3fff_0000_3fff
+  Int((fours & 0x3fff) * 10_000 + (fours >> 32))
 }
 
 pub type EightDigits = Int where 0 <= it < 100_000_000

@@ -1,21 +1,26 @@
-// Divides by a number that's known in advance, with a multiplication and a shift.
+// Divides by a number that's known in advance. It uses floats, since vectors can multiply those.
 
-const max_divisor = 1 << 60
+const max_dividend = 1 << 50
 
-pub type Dividend = Int where 0 <= it <= 1 << 60
-type Shift = Int where 0 <= it <= 60
+pub type Dividend = Int where 0 <= it <= max_dividend
+pub type Quotient = Int where 0 <= it < 1 << 51
 
-// The factor is just over 2^(63 + shift) / divisor. Its error is at most 2^-63 of it, which is too
-// little to carry a quotient up to the next whole number.
-pub type Divisor { factor: u64, shift: Shift }
+// The floats from 2^52 are 1 apart. So a whole number is in the low bits of its sum with that, and
+// adding it rounds to one.
+const two_to_52: u64 = 0x4330_0000_0000_0000
+const rounder = 1.5 * F64.from_bits(two_to_52)
 
-pub fn Divisor.new(divisor: Int) -> Divisor {
-  require 1 <= divisor <= max_divisor
+pub type Divisor { half: F64, inverse: F64 }
 
-  shift = u64(divisor - 1).bit_width()
-  Divisor { factor: u64((i128(1) << (63 + shift)) / divisor + 1), shift }
+pub fn Divisor.new(divisor: Dividend) -> Divisor {
+  require divisor > 0
+
+  Divisor { half: F64(divisor - 1) / 2.0, inverse: 1.0 / F64(divisor) }
 }
 
-pub inline fn Divisor.divide(self, n: Dividend) -> Int {
-  Int.wrap(u64(2 * n).mul_high(@factor) >> @shift)
+// Rounding (n - half) / divisor to the nearest gives the quotient. That's at least 1 / (2 divisor)
+// from a tie, and the error in it is at most half as much.
+pub inline fn Divisor.divide(self, n: Dividend) -> Quotient {
+  float = F64.from_bits(u64(n) | two_to_52) - F64.from_bits(two_to_52)
+  Int(((float - @half) * @inverse + rounder).bits() & ((1 << 51) - 1))
 }

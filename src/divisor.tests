@@ -1,12 +1,8 @@
 // A wrong factor would show first beside a multiple of the divisor.
-test "it agrees with plain division" (n: Dividend, large: Dividend, shift: Shift) {
-  for divisor in [
-    max(large >> shift, 1),
-    1 << shift,
-    max((1 << shift) - 1, 1),
-    (1 << shift) / 2 + 1,
-  ] {
-    for near in [n, max_divisor] {
+test "it agrees with plain division" (n: Dividend, large: Dividend, shift: u8) {
+  power = 1 << (shift % 51)
+  for divisor in [max(large / power, 1), power, max(power - 1, 1), power / 2 + 1] {
+    for near in [n, max_dividend] {
       multiple = near.round_down(divisor)
       for dividend in [near, multiple, max(multiple - 1, 0)] {
         expect Divisor.new(divisor).divide(dividend) == dividend / divisor

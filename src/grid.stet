@@ -4,11 +4,8 @@ import hint
 import ./cell_table { CellKey, CellTable, Run, key_of, rows_near }
 import ./divisor { Divisor }
 import ./geometry { Point, Radius, are_close, cell_side }
-import ./batch { Shelter }
+import ./batch { Shelter, lanes, mask_of }
 import ./tiling { Corner }
-
-// How many spots are compared at once. A mask has a bit for each.
-pub const lanes = 8
 
 // A position in a tile is at most 512 radii from its corner, so as an F32 it's off by at most 2^-15
 // of the radius. A distance is off by less than three times that, and less than this.
@@ -153,15 +150,4 @@ fn Grid.far_lanes(self, shelters: [Shelter], spot: Size, at: Size, unsure: u32) 
   }
 
   far
-}
-
-type Lane = Int where 0 <= it < lanes
-
-pub inline fn mask_of(is_set: fn(Lane) -> Bool) -> u32 {
-  var mask: u32 = 0
-  for k in 0..lanes {
-    mask |= if is_set(k) { u32(1) << k } else { 0 }
-  }
-
-  mask
 }

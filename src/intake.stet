@@ -28,13 +28,13 @@ pub fn Plan.of(first_piece: [u8], input_size: Size, radius: Radius) -> Plan {
   tiling = Tiling.new(radius, u64(input_size / bytes_per_pile).bit_width().clamp(2, 10))
   columns = Columns.of_header(rows.utf8_of(first_piece))
   first = rows.read_any(first_piece, true, columns)
-  origin = Origin.among(List.filled_by(min(first.count(), 255), i => first.point(i)), 0)
+  sample = List.filled_by(min(first.count(), 255), i => first.point(i))
   if first.count() > 0 and Numbering.of(first.id(0)) is some(numbering) {
     tag = numbering.number_of(first.id(0)) else panic("an id is in its own numbering")
-    return Plan { columns, numbering, tiling, origin: Origin { ..origin, tag } }
+    return Plan { columns, numbering, tiling, origin: Origin.among(sample, tag) }
   }
 
-  Plan { columns, numbering: none, tiling, origin }
+  Plan { columns, numbering: none, tiling, origin: Origin.among(sample, 0) }
 }
 
 // What one core has read. A piece goes in `listings` if any of its ids isn't numbered.
@@ -89,10 +89,7 @@ fn count_serials(dealt: Piles) -> Int {
   seen = parallel.filled_by(4, part => {
     var bits = List.filled((dealt.end - dealt.first).ceil_div(64), u64(0))
     for pile in dealt.piles.chunk(part, dealt.piles.size / 4) {
-      pile.each(dealt.origin, shelter => {
-        n = shelter.serial - dealt.first
-        bits[n >> 6] |= u64(1) << (n & 63)
-      })
+      pile.mark_serials(dealt.origin, dealt.first, edit bits)
     }
 
     bits

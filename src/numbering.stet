@@ -1,8 +1,8 @@
 // Ids such as SH-00412345, which share a prefix and end in the same number of digits. Their numbers
 // are in the same order as they are, so they needn't be kept or sorted as text.
 import printf
-import ./batch { Lanes, lanes, unread }
-import ./cells { Endings }
+import ./batch { Serials, lanes }
+import ./cells { Endings, last_words }
 import ./digits
 import ./printer { Printer }
 
@@ -32,40 +32,31 @@ pub fn Numbering.number_of(self, id: [u8]) -> Size? {
   try (try id.strip_prefix(@prefix)).parse_digits(10)
 }
 
-// Reads the numbers of ids of up to 16 bytes. Returns false if it left any id `unread`.
-pub simd fn Numbering.read_numbers(self, endings: [Endings], edit numbers: [Lanes]) -> Bool {
+// Returns false if any id has some other form, or is longer than 16 bytes.
+pub simd fn Numbering.read_numbers(self, endings: [Endings], edit numbers: [Serials]) -> Bool {
   require numbers.size == endings.size
 
   // An id is the same as number 0's, except that each digit may differ by up to 9.
   size = @prefix.size + @digit_count
+  if size > 16 { return false }
   (zero_high, zero_low) = last_words(@id(0))
   (id_high, id_low) = last_words(List.filled(size, u8(0xff)))
   (prefix_high, prefix_low) =
     last_words(List.filled(@prefix.size, u8(0xff)) + List.filled(@digit_count, u8(0)))
-  var least = [0; lanes]
+  var wrong = [u64(0); lanes]
   for i, group in endings {
-    var found = [0; lanes]
+    var found: Serials = [0; lanes]
     for k in 0..lanes {
       (high, low) = ((group.highs[k] ^ zero_high) & id_high, (group.lows[k] ^ zero_low) & id_low)
-      has_prefix = (high & prefix_high) | (low & prefix_low) == 0
-      fits = (group.sizes[k] == u64(size))
-        & has_prefix
-        & digits.are_digits(high)
-        & digits.are_digits(low)
-      number = 100_000_000 * Int(digits.number_of(high)) + Int(digits.number_of(low))
-      found[k] = if fits & (size <= 16) { number } else { unread }
+      wrong[k] |= u64.wrap(group.sizes[k] ^ size) | (high & prefix_high) | (low & prefix_low)
+      wrong[k] |= digits.non_digits(high) | digits.non_digits(low)
+      found[k] = 100_000_000 * digits.number_of(high) + digits.number_of(low)
     }
 
-    for k in 0..lanes { least[k] = min(least[k], found[k]) }
     numbers[i] = found
   }
 
-  not least.has(unread)
-}
-
-fn last_words(text: [u8]) -> (u64, u64) {
-  padded = concat([[0; 16], text])
-  (padded.load_le64(padded.size - 16), padded.load_le64(padded.size - 8))
+  wrong == [0; lanes]
 }
 
 pub fn Numbering.id(self, number: Size) -> Text { "{@prefix}{number.zero_pad(@digit_count)}" }

@@ -12,12 +12,12 @@ const samples: List<Text> = [
 // Vector code has to agree, unless the id is too long for it.
 fn number_in(numbering: Numbering, id: [u8], padding: Str) -> Size? {
   (high, low) = last_words(concat([padding, id]))
-  var numbers: List<Lanes> = [[0; lanes]]
-  endings = Endings { sizes: [u64(id.size); lanes], highs: [high; lanes], lows: [low; lanes] }
+  var numbers: List<Serials> = [[0; lanes]]
+  endings = Endings { sizes: [id.size; lanes], highs: [high; lanes], lows: [low; lanes] }
   is_read = numbering.read_numbers([endings], edit numbers)
   number = numbering.number_of(id)
-  expect numbers[0][0] == if id.size <= 16 and number is some(n) { n } else { unread }
-  expect is_read == (numbers[0][0] != unread)
+  expect is_read == (id.size <= 16 and number is not none)
+  if is_read { expect numbers[0][0] == number }
   number
 }
 

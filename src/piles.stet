@@ -2,35 +2,46 @@
 // writes to few enough places to stay in the cache.
 import hint
 import parallel
-import ./batch { Batch, Shelter }
+import ./batch { Batch, Shelter, lanes, mask_of }
 import ./geometry { Point }
-import ./packing { Origin, Packed, page_size }
-import ./tile_table { TileTable }
+import ./packing { Origin, Packed, Page, page_size }
+import ./tile_table { TileTable, hash_of }
 import ./tiling { Tile, Tiling }
 
-// `far` has those that can't be packed.
-pub type Pile { pages: List<List<Packed>> = [], far: List<Shelter> = [] }
+// The pages are all full. `rest` has the shelters that didn't fill one, or can't be packed.
+pub type Pile { pages: List<Box<Page>> = [], rest: List<Shelter> = [] }
 
 pub inline fn Pile.each(self, origin: Origin, visit: fn(Shelter)) {
-  for i, page in @pages {
-    if @pages.get(i + 1) is some(next) { prefetch_page(next) }
-    for packed in page {
-      visit(Shelter { point: origin.point_of(packed), serial: origin.tag_of(packed) })
+  for page in @pages {
+    for i in 0..page_size {
+      visit(Shelter {
+        point: origin.point_of(page.positions[i]),
+        serial: origin.tag_of(page.tags[i]),
+      })
     }
   }
 
-  for shelter in @far { visit(shelter) }
+  for shelter in @rest { visit(shelter) }
 }
 
-inline fn prefetch_page(page: [Packed]) {
-  for i in 0..page_size by 5 { page.prefetch(i) }
+// Sets bit n for each serial `first + n`.
+pub fn Pile.mark_serials(self, origin: Origin, first: Size, edit bits: [u64]) {
+  for p, page in @pages {
+    if @pages.get(p + 2) is some(later) { later.prefetch_tags() }
+    for tag in page.tags { mark(edit bits, origin.tag_of(tag) - first) }
+  }
+
+  for shelter in @rest { mark(edit bits, shelter.serial - first) }
 }
+
+inline fn mark(edit bits: [u64], n: Int) { bits[n >> 6] |= u64(1) << (n & 63) }
 
 // Each core has a dealer of its own. It gathers a page for each pile in `staged`.
 pub type Dealer {
   tiling: Tiling,
   origin: Origin,
-  staged: List<[Packed; page_size]>,
+  routes: List<Routes> = [],
+  staged: List<Page>,
   fills: List<Fill>,
   piles: List<Pile>,
   count: Size = 0,
@@ -38,48 +49,111 @@ pub type Dealer {
   end: Size = 0,
 }
 
-type Fill = Int where 0 <= it < page_size
+type Fill = u8 where it < page_size
+
+// Some packed shelters and their piles. One that's a guest or can't be packed has `no_pile`.
+type Routes {
+  positions: [u64; lanes] = [0; lanes],
+  tags: [u32; lanes] = [0; lanes],
+  piles: [u32; lanes] = [0; lanes],
+}
+
+const no_pile = u32.max_value()
 
 pub fn Dealer.new(tiling: Tiling, origin: Origin) -> Dealer {
   count = tiling.pile_count()
   Dealer {
     tiling,
     origin,
-    staged: List.filled(count, [Packed {}; page_size]),
+    staged: List.filled(count, Page {}),
     fills: List.filled(count, 0),
     piles: List.filled(count, Pile {}),
   }
 }
 
 pub simd fn Dealer.deal(edit self, batch: Batch) {
-  (tiling, origin) = (@tiling, @origin)
-  var first = @first, end = @end
-  for group in batch.serials {
-    for serial in group { (first, end) = (min(first, serial), max(end, serial + 1)) }
+  @find_routes(batch)
+  @count += batch.count
+  whole = batch.count / lanes
+  follow_routes(@routes[..whole], edit @staged, edit @fills, edit @piles)
+  for i in 0..whole {
+    var unrouted = mask_of(k => @routes[i].piles[k] == no_pile)
+    while unrouted != 0 {
+      @deal_one(batch.get(lanes * i + unrouted.trailing_zeros()))
+      unrouted &= unrouted - 1
+    }
   }
 
-  (@count, @first, @end) = (@count + batch.count, first, end)
-  for i in 0..batch.count {
-    shelter = batch.get(i)
-    packed = origin.pack(shelter.point, shelter.serial) else {
-      @deal_far(shelter)
-      continue
+  for i in lanes * whole..batch.count { @deal_one(batch.get(i)) }
+}
+
+simd fn Dealer.find_routes(edit self, batch: Batch) {
+  @routes.grow_to(batch.serials.size, Routes {})
+  (tiling, origin) = (copy @tiling, copy @origin)
+  var least = [@first; lanes], ends = [Int(@end); lanes]
+  for i, serials in batch.serials {
+    (xs, ys) = (batch.xs[i], batch.ys[i])
+    var routes = Routes {}
+    for k in 0..lanes {
+      point = Point { x: xs[k], y: ys[k] }
+      (first, last) = (tiling.first_tile(point), tiling.last_tile(point))
+      is_usual =
+        (first.column == last.column) & (first.row == last.row) & origin.can_pack(point, serials[k])
+      packed = origin.pack(point, serials[k])
+      (routes.positions[k], routes.tags[k]) = (packed.position, packed.tag)
+      routes.piles[k] = if is_usual { u32(tiling.pile_of(last)) } else { no_pile }
+      (least[k], ends[k]) = (min(least[k], serials[k]), max(ends[k], serials[k] + 1))
     }
 
-    tiling.each_tile(shelter.point, tile => {
-      pile = tiling.pile_of(tile)
-      fill = @fills[pile]
-      @staged[pile][fill] = packed
-      @fills[pile] = (fill + 1) % page_size
-      if fill + 1 == page_size { @piles[pile].pages.push(copy @staged[pile][..]) }
-    })
+    @routes[i] = routes
+  }
+
+  for k in 0..lanes { (@first, @end) = (min(@first, least[k]), max(@end, ends[k])) }
+}
+
+fn follow_routes(all: [Routes], edit staged: [Page], edit fills: [Fill], edit piles: [Pile]) {
+  require fills.size == staged.size, piles.size == staged.size
+
+  hint.no_inline()
+  for routes in all {
+    for k in 0..lanes {
+      pile = Int(routes.piles[k])
+      if pile >= staged.size { continue }
+      add(edit staged[pile], edit fills[pile], edit piles[pile], Packed {
+        position: routes.positions[k],
+        tag: routes.tags[k],
+      })
+    }
   }
 }
 
-fn Dealer.deal_far(edit self, shelter: Shelter) {
+inline fn add(edit staged: Page, edit fill: Fill, edit pile: Pile, packed: Packed) {
+  staged.set(Int(fill), packed)
+  fill = (fill + 1) % page_size
+  if fill == 0 { pile.add_page(staged) }
+}
+
+fn Pile.add_page(edit self, page: Page) {
+  hint.no_inline()
+  @pages.push(Box.of(page))
+}
+
+fn Dealer.deal_one(edit self, shelter: Shelter) {
   hint.no_inline()
   tiling = @tiling
-  tiling.each_tile(shelter.point, tile => @piles[tiling.pile_of(tile)].far.push(shelter))
+  tiling.each_tile(shelter.point, tile => {
+    pile = tiling.pile_of(tile)
+    if @origin.can_pack(shelter.point, shelter.serial) {
+      add(
+        edit @staged[pile],
+        edit @fills[pile],
+        edit @piles[pile],
+        @origin.pack(shelter.point, shelter.serial),
+      )
+    } else {
+      @piles[pile].rest.push(shelter)
+    }
+  })
 }
 
 // Every shelter, and the copies of those that are guests. The serials are in `first..end`.
@@ -98,18 +172,31 @@ pub fn Piles.of(take dealers: List<Dealer>) -> Piles {
 
   (tiling, origin) = (dealers[0].tiling, dealers[0].origin)
   count = dealers.sum(dealer => dealer.count)
-  var piles = List.filled(tiling.pile_count(), Pile {}), first = Int.max_value(), end = 0
-  for dealer in take dealers {
-    (first, end) = (min(first, dealer.first), max(end, dealer.end))
-    for i, pile in take dealer.piles {
-      Pile { pages, far } = take pile
-      piles[i].pages.append(pages)
-      piles[i].far.append(far)
-      if dealer.fills[i] > 0 {
-        piles[i].pages.push(copy dealer.staged[i][..dealer.fills[i]])
-      }
+  first = dealers.map(dealer => dealer.first).min() else panic("there's a dealer")
+  end = dealers.map(dealer => dealer.end).max() else panic("there's a dealer")
+  var piles = List.filled(tiling.pile_count(), Pile {})
+  for edit dealer in dealers {
+    for i, edit pile in dealer.piles {
+      piles[i].pages.append(pile.pages.take())
+      piles[i].rest.append(pile.rest.take())
     }
   }
+
+  piles.parallel_each((i, edit pile) => {
+    var page = Page {}, fill: Fill = 0
+    for dealer in dealers {
+      for k in 0..Int(dealer.fills[i]) {
+        add(edit page, edit fill, edit pile, dealer.staged[i].get(k))
+      }
+    }
+
+    for k in 0..Int(fill) {
+      pile.rest.push(Shelter {
+        point: origin.point_of(page.positions[k]),
+        serial: origin.tag_of(page.tags[k]),
+      })
+    }
+  })
 
   Piles { tiling, origin, piles, count, first: min(first, end), end }
 }
@@ -123,22 +210,23 @@ pub inline fn Piles.map<T: Owned>(take self, f: pure fn(Size, take Pile) -> T) -
 }
 
 // The shelters and guests of tiles[t] are shelters[starts[t]..starts[t + 1]].
-pub data SortedPile { tiles: List<Tile>, starts: List<Int>, shelters: List<Shelter> }
+pub data SortedPile { tiles: List<Tile>, starts: List<Size>, shelters: List<Shelter> }
 
-pub simd fn Pile.sorted(take self, number: Size, tiling: Tiling, origin: Origin) -> SortedPile {
-  count = @pages.sum(page => page.size) + @far.size
-  var table = TileTable.new(), tile_numbers = List.filled(count, 0), i = 0
-  @each(origin, shelter => {
-    tile_numbers[i] = table.number_of(tiling.tile_in(number, shelter.point))
-    i += 1
-  })
+pub fn Pile.sorted(take self, number: Size, tiling: Tiling, origin: Origin) -> SortedPile {
+  var table = TileTable.new()
+  var tile_numbers = List<Size>.filled(@pages.size * page_size + @rest.size, 0)
+  number_tiles(@pages, number, tiling, origin, edit table, edit tile_numbers)
+  for i, shelter in @rest {
+    tile = tiling.tile_in(number, shelter.point)
+    tile_numbers[@pages.size * page_size + i] = table.number_of(tile, hash_of(tile))
+  }
 
   // This is a counting sort. Each entry moves from the end of its tile down to the start.
-  var starts = List.filled(table.tiles.size + 1, 0)
+  var starts = List<Size>.filled(table.tiles.size + 1, 0)
   for tile in tile_numbers { starts[tile] += 1 }
   for tile in 1..starts.size { starts[tile] += starts[tile - 1] }
-  var shelters = List.filled(count, Shelter { point: Point { x: 0, y: 0 }, serial: 0 })
-  i = 0
+  var shelters = List.filled(tile_numbers.size, Shelter { point: Point { x: 0, y: 0 }, serial: 0 })
+  var i = 0
   @each(origin, shelter => {
     edit start = starts[tile_numbers[i]]
     start -= 1
@@ -147,4 +235,30 @@ pub simd fn Pile.sorted(take self, number: Size, tiling: Tiling, origin: Origin)
   })
 
   SortedPile { tiles: table.tiles, starts, shelters }
+}
+
+simd fn number_tiles(
+  pages: [Box<Page>],
+  pile: Size,
+  tiling: Tiling,
+  origin: Origin,
+  edit table: TileTable,
+  edit numbers: [Size],
+) {
+  var columns = [0; page_size], rows = [0; page_size], hashes = [u64(0); page_size]
+  for p, page in pages {
+    later = pages.get(p + 2) else page
+    for at in 0..page_size by lanes {
+      later.positions.prefetch(at)
+      later.tags.prefetch(at)
+      for k in 0..lanes {
+        tile = tiling.tile_in(pile, origin.point_of(page.positions[at + k]))
+        (columns[at + k], rows[at + k], hashes[at + k]) = (tile.column, tile.row, hash_of(tile))
+      }
+    }
+
+    for i, edit number in numbers.chunk(p, page_size) {
+      number = table.number_of(Tile { column: columns[i], row: rows[i] }, hashes[i])
+    }
+  }
 }

@@ -1,8 +1,7 @@
 // Puts the clustered shelters back in the order of their ids. Each pile makes a *roster*, which is
 // sorted only into *ranges* of serials. A range is put in order from all the rosters just before
 // it's printed, so the whole list never has to be.
-import ./geometry { Point }
-import ./packing { Origin, Packed, page_size }
+import ./packing { Origin, Packed, Page, page_size }
 import ./batch { Shelter }
 import ./place { Place }
 
@@ -14,18 +13,22 @@ pub type RangeBits = Int where 0 <= it <= 16
 // Range k has the 2^bits serials from `first + (k << bits)`.
 pub type Ranges { first: Size, bits: RangeBits, pub readonly count: Size, origin: Origin }
 
-// Covers the serials in `first..end`. Points near `center` take the least room.
-pub fn Ranges.new(first: Size, end: Size, bits: RangeBits, center: Point) -> Ranges {
+// Covers the serials in `first..end`. Points that `origin` can pack take the least room.
+pub fn Ranges.new(first: Size, end: Size, bits: RangeBits, origin: Origin) -> Ranges {
   require first <= end
 
-  origin = Origin { point: center, tag: packing.half_range }
-  Ranges { first, bits, count: (end - first).ceil_div(1 << bits), origin }
+  Ranges {
+    first,
+    bits,
+    count: (end - first).ceil_div(1 << bits),
+    origin: Origin { ..origin, tag: 0 },
+  }
 }
 
 pub data Placed { shelter: Shelter, place: Place }
 
 // A packed tag has the place, above the serial's position in its range.
-type Entry { packed: Packed, range: u32 }
+type Entry { position: u64, tag: u32, range: u32 }
 
 pub type RosterBuilder { ranges: Ranges, entries: List<Entry> = [], far: List<Placed> = [] }
 
@@ -34,15 +37,17 @@ pub fn RosterBuilder.new(ranges: Ranges) -> RosterBuilder { RosterBuilder { rang
 pub inline fn RosterBuilder.add(edit self, shelter: Shelter, place: Place) {
   offset = shelter.serial - @ranges.first
   tag = (place.code << @ranges.bits) | (offset & ((1 << @ranges.bits) - 1))
-  match @ranges.origin.pack(shelter.point, tag) {
-    some(packed) => @entries.push(Entry { packed, range: u32(offset >> @ranges.bits) })
-    none => @far.push(Placed { shelter, place })
+  if @ranges.origin.can_pack(shelter.point, tag) {
+    Packed { position, tag: packed_tag } = @ranges.origin.pack(shelter.point, tag)
+    @entries.push(Entry { position, tag: packed_tag, range: u32(offset >> @ranges.bits) })
+  } else {
+    @far.push(Placed { shelter, place })
   }
 }
 
 // Counting through the pages, range k is from starts[k] to starts[k + 1]. `far` has the shelters
 // that can't be packed, in order.
-pub type Roster { pages: List<List<Packed>>, starts: List<Size>, far: List<Placed> }
+pub type Roster { pages: List<Box<Page>>, starts: List<Size>, far: List<Placed> }
 
 // Leaves the builder empty, to be used again.
 pub fn RosterBuilder.finish(edit self) -> Roster {
@@ -50,12 +55,14 @@ pub fn RosterBuilder.finish(edit self) -> Roster {
   var starts = List<Size>.filled(@ranges.count + 1, 0)
   for entry in @entries { starts[entry.range] += 1 }
   for range in 1..starts.size { starts[range] += starts[range - 1] }
-  var pages =
-    List.filled_by(@entries.size.ceil_div(page_size), _ => List.filled(page_size, Packed {}))
+  var pages = List.filled_by(@entries.size.ceil_div(page_size), _ => Box.of(Page {}))
   for entry in @entries {
     edit start = starts[entry.range]
     start -= 1
-    pages[start / page_size][start % page_size] = entry.packed
+    pages[start / page_size].set(start % page_size, Packed {
+      position: entry.position,
+      tag: entry.tag,
+    })
   }
 
   @entries.clear()
@@ -100,10 +107,10 @@ pub simd fn gather(
     if rosters.get(k + prefetch_distance) is some(later) { later.prefetch(range) }
     renamed = numbers[k][..]
     for i in roster.starts[range]..roster.starts[range + 1] {
-      packed = roster.pages[i / page_size][i % page_size]
-      tag = ranges.origin.tag_of(packed)
+      packed = roster.pages[i / page_size].get(i % page_size)
+      tag = ranges.origin.tag_of(packed.tag)
       shelter = Shelter {
-        point: ranges.origin.point_of(packed),
+        point: ranges.origin.point_of(packed.position),
         serial: first + (tag & (size - 1)),
       }
 
@@ -129,5 +136,8 @@ inline fn Gathered.add(edit self, first: Size, shelter: Shelter, place: Place, n
 }
 
 inline fn Roster.prefetch(self, range: Size) {
-  for i in @starts[range]..@starts[range + 1] by 5 { @pages[i / page_size].prefetch(i % page_size) }
+  for i in @starts[range].round_down(8)..@starts[range + 1] by 8 {
+    @pages[i / page_size].positions.prefetch(i % page_size)
+    @pages[i / page_size].tags.prefetch(i % page_size)
+  }
 }

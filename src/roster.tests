@@ -1,5 +1,6 @@
 import random
 import ./layouts { scattered }
+import ./geometry { Point }
 
 // Group g of roster k is renamed to 3g + k.
 fn check_order(points: [Point], bits: RangeBits, step: Size, groups: Size, seed: u32) {
@@ -7,7 +8,7 @@ fn check_order(points: [Point], bits: RangeBits, step: Size, groups: Size, seed:
 
   var rng = random.new(seed), order = List.filled_by(points.size, i => i)
   rng.shuffle(edit order)
-  ranges = Ranges.new(77, 77 + step * points.size, bits, Point { x: 0, y: 0 })
+  ranges = Ranges.new(77, 77 + step * points.size, bits, Origin.among([], 0))
   var builder = RosterBuilder.new(ranges), expected = List<Placed>(), rosters = List<Roster>()
   for k in 0..3 {
     for i in order[k * order.size / 3..(k + 1) * order.size / 3] {

@@ -1,6 +1,6 @@
 // Reads a piece of CSV, which is some whole rows, into ids and points.
 import csv
-import ./batch { Batch, Lanes, Shelter, lanes, unread }
+import ./batch { Batch, Coordinates, Shelter, lanes }
 import ./cells { Cells, Endings }
 import ./digits
 import ./geometry { Coordinate, Point, max_millimeters }
@@ -140,11 +140,12 @@ fn RowReader.read_points(edit self, piece: [u8], edit batch: Batch) -> Bool {
 fn RowReader.read_serials(edit self, piece: [u8], numbering: Numbering, edit batch: Batch) -> Bool {
   @cells.load(piece, @columns.id, edit @endings)
   if numbering.read_numbers(@endings, edit batch.serials) { return true }
-  retry_unread(
-    edit batch.serials,
-    batch.count,
-    row => numbering.number_of(@cells.get(piece, row, @columns.id).trim()),
-  )
+  for row in 0..batch.count {
+    serial = numbering.number_of(@cells.get(piece, row, @columns.id).trim()) else return false
+    batch.set(row, Shelter { point: batch.point(row), serial })
+  }
+
+  true
 }
 
 fn RowReader.list_ids(self, piece: [u8], batch: Batch) -> Listing? {
@@ -158,39 +159,38 @@ fn RowReader.list_ids(self, piece: [u8], batch: Batch) -> Listing? {
   listed
 }
 
-fn RowReader.read_coordinates(edit self, piece: [u8], column: Size, edit values: [Lanes]) -> Bool {
+fn RowReader.read_coordinates(
+  edit self,
+  piece: [u8],
+  column: Size,
+  edit values: [Coordinates],
+) -> Bool {
   @cells.load(piece, column, edit @endings)
   if read_decimals(@endings, edit values) { return true }
-  retry_unread(
-    edit values,
-    @cells.row_count,
-    row => millimeters(@cells.get(piece, row, column), "") catch _ { none },
-  )
-}
-
-// Reads, one at a time, the cells that vector code couldn't.
-inline fn retry_unread(edit values: [Lanes], row_count: Size, read_row: fn(Size) -> Int?) -> Bool {
   for i, edit group in values {
     for k in 0..lanes {
-      if group[k] == unread {
-        group[k] = read_row(min(lanes * i + k, row_count - 1)) else return false
-      }
+      if group[k] != unread { continue }
+      cell = @cells.get(piece, min(lanes * i + k, @cells.row_count - 1), column)
+      group[k] = millimeters(cell, "") catch _ { return false }
     }
   }
 
   true
 }
 
+// Marks a cell that vector code couldn't read. It has more digits than any that it can.
+const unread = -max_millimeters
+
 // Reads cells of up to eight digits or a minus sign and seven, with up to three decimals. Returns
 // false if it left any other cell `unread`.
-simd fn read_decimals(endings: [Endings], edit values: [Lanes]) -> Bool {
+simd fn read_decimals(endings: [Endings], edit values: [Coordinates]) -> Bool {
   require values.size == endings.size
 
   var least = [0; lanes]
   for i, group in endings {
-    var found = [0; lanes]
+    var found: Coordinates = [0; lanes]
     for k in 0..lanes {
-      found[k] = plain_decimal(group.highs[k], group.lows[k], group.sizes[k])
+      found[k] = plain_decimal(group.highs[k], group.lows[k], u64.wrap(group.sizes[k]))
     }
 
     for k in 0..lanes { least[k] = min(least[k], found[k]) }
@@ -200,7 +200,7 @@ simd fn read_decimals(endings: [Endings], edit values: [Lanes]) -> Bool {
   not least.has(unread)
 }
 
-inline fn plain_decimal(high: u64, low: u64, size: u64) -> Int {
+inline fn plain_decimal(high: u64, low: u64, size: u64) -> Coordinate {
   // The tail is the point and the decimals, which are then padded with zeros to three bytes.
   tail_bits: u64 = if (low >> 40) & 0xff == '.' {
     24
@@ -223,7 +223,7 @@ inline fn plain_decimal(high: u64, low: u64, size: u64) -> Int {
   whole = (word ^ digits.zeros) & ((~u64(0) <<% first) <<% sign_bits)
   has_digits = earlier_bits <= 56 - sign_bits
   thousandths = 100 * (decimals & 15) + 10 * ((decimals >> 8) & 15) + ((decimals >> 16) & 15)
-  length = 1000 * Int(digits.number_of(whole)) + Int(thousandths)
-  is_plain = has_digits & digits.are_digits(whole) & digits.are_digits(decimals)
+  length = 1000 * digits.number_of(whole) + Int(thousandths)
+  is_plain = has_digits & (digits.non_digits(whole) | digits.non_digits(decimals) == 0)
   if not is_plain { unread } else if is_negative { -length } else { length }
 }

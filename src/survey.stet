@@ -25,7 +25,7 @@ pub type Survey {
 pub fn Survey.of(take dealt: Piles, min_shelters: MinShelters, wanted: Wanted) -> Survey {
   // Most shelters aren't isolated, so a range of those can be longer.
   bits = if wanted is :all { 14 } else { 16 }
-  ranges = Ranges.new(dealt.first, dealt.end, bits, dealt.origin.point)
+  ranges = Ranges.new(dealt.first, dealt.end, bits, dealt.origin)
   job = Job { tiling: dealt.tiling, origin: dealt.origin, min_shelters, wanted, ranges }
   shelter_count = dealt.count
   var districts = dealt.map((number, take pile) => District.of(pile, number, job))

@@ -4,48 +4,52 @@ import ./tiling { Tile }
 
 const initial_slots = 512
 
-// A slot has a tile's number, or is free. At least three quarters are free, so that a search nearly
-// always ends at its first.
-pub type TileTable { slots: List<Int>, pub readonly tiles: List<Tile> = [] }
+// A free slot has a column that no tile has.
+type Slot { column: Int = -1, row: Int = 0, number: Size = 0 }
 
-const free = -1
+inline fn Slot.has(self, tile: Tile) -> Bool { @column == tile.column and @row == tile.row }
 
-pub fn TileTable.new() -> TileTable { TileTable { slots: List.filled(initial_slots, free) } }
+// At least three quarters of the slots are free, so that a search nearly always ends at its first.
+pub type TileTable { slots: List<Slot>, pub readonly tiles: List<Tile> = [] }
 
-// Adds the tile if it's new.
-pub inline fn TileTable.number_of(edit self, tile: Tile) -> Int {
-  number = @slots[@find_slot(tile)]
-  if number != free { number } else { @add(tile) }
+pub fn TileTable.new() -> TileTable { TileTable { slots: List.filled(initial_slots, Slot {}) } }
+
+// Adds the tile if it's new. The caller works out `hash_of(tile)`, for several tiles at once.
+pub inline fn TileTable.number_of(edit self, tile: Tile, hash: u64) -> Size {
+  slot = @slots[Int(hash >> 8) & (@slots.size - 1)]
+  if slot.has(tile) { slot.number } else { @search(tile) }
 }
 
-fn TileTable.add(edit self, tile: Tile) -> Int {
+fn TileTable.search(edit self, tile: Tile) -> Size {
   hint.no_inline()
+  slot = @find_slot(tile)
+  if @slots[slot].has(tile) { return @slots[slot].number }
   number = @tiles.size
-  @slots[@find_slot(tile)] = number
+  @slots[slot] = Slot { column: tile.column, row: tile.row, number }
   @tiles.push(tile)
   if 4 * @tiles.size > @slots.size {
-    @slots = List.filled(4 * @slots.size, free)
-    for i in 0..@tiles.size { @slots[@find_slot(@tiles[i])] = i }
+    for kept in replace(edit @slots, List.filled(4 * @slots.size, Slot {})) {
+      if kept.column >= 0 { @slots[@find_slot(@tiles[kept.number])] = kept }
+    }
   }
 
   number
 }
 
 // Returns the slot that holds the tile, or else the free one where it belongs.
-inline fn TileTable.find_slot(self, tile: Tile) -> Int {
-  var slot = home_slot(@slots.size, tile)
-  while @slots[slot] != free and @tiles[@slots[slot]] != tile {
+fn TileTable.find_slot(self, tile: Tile) -> Int {
+  var slot = Int(hash_of(tile) >> 8) & (@slots.size - 1)
+  while @slots[slot].column >= 0 and not @slots[slot].has(tile) {
     slot = (slot + 1) & (@slots.size - 1)
   }
 
   slot
 }
 
-// Camps are often laid out in rows, and the tiles of one pile have similar hashes, so this has to
-// scatter regular patterns. The factor is 2^64 over the golden ratio.
-inline fn home_slot(slot_count: Size, tile: Tile) -> Int {
-  require slot_count > 0
-
-  (hash, factor) = (tile.hash(), u64(0x9e37_79b9_7f4a_7c15))
-  Int((((hash ^ (hash >> 32)) *% factor) >> 1).mul_high(2 * u64(slot_count)))
+// Camps are often laid out in rows, and the tiles of one pile follow a pattern, so this has to
+// scatter regular ones.
+pub inline fn hash_of(tile: Tile) -> u64 {
+  mixed = (u64(tile.column) *% 0x9e37_79b9_7f4a_7c15) +% (u64(tile.row) *% 0xc13f_a9a9_02a6_328f)
+  product = (mixed ^ (mixed >> 29)) *% 0x91e1_0da5_c79e_7b1d
+  product ^ (product >> 32)
 }

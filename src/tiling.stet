@@ -3,7 +3,6 @@
 //
 // A tile is clustered along with its *margin*, the cells around it that other tiles own. The
 // shelters there are its *guests*.
-import hint
 import ./divisor { Divisor }
 import ./geometry { Cell, Point, Radius, cell_side, margin, max_millimeters }
 
@@ -14,9 +13,10 @@ pub const max_width = max_extent - 2 * margin
 pub type Width = Int where 2 * margin <= it <= max_width
 pub type PileBits = Int where 2 <= it <= 10
 
-// Tiles are counted from beyond the map's corner, so that these are never negative.
-type TileIndex = Int where 0 <= it <= 1 << 42
-type Length = Int where 0 <= it <= 1 << 52
+// Tiles are counted from beyond the map's corner, so that their indexes are never negative. That
+// takes less than 2^50 mm, even with the largest radius.
+type TileIndex = Int where 0 <= it < 1 << 51
+type Length = Int where 0 <= it <= max_width * max_millimeters
 pub data Tile { column: TileIndex, row: TileIndex }
 
 // `span` is a tile's side in millimeters. Adding `bias` to a coordinate counts it from the outer
@@ -26,15 +26,15 @@ pub type Tiling {
   pub readonly width: Width,
   pile_bits: PileBits,
   span: Length,
-  overlap: Length,
-  bias: Length where it >= max_millimeters,
+  overlap: Length where it <= 2 * margin * max_millimeters,
+  bias: Int where 7 * max_millimeters <= it <= (1 << 50) - max_millimeters,
   by_span: Divisor,
 }
 
 pub fn Tiling.new(radius: Radius, pile_bits: PileBits, width: Width = max_width) -> Tiling {
   side = cell_side(radius)
   span = width * side
-  bias = max_millimeters.round_up(span) + span + margin * side
+  bias = (7 * max_millimeters).round_up(span) + margin * side
   Tiling {
     radius,
     width,
@@ -51,27 +51,16 @@ pub fn Tiling.pile_count(self) -> Size { 1 << @pile_bits }
 // The low two bits say whether the row and the column are odd. So tiles that touch are in different
 // piles, and a pile has a shelter for only one tile.
 pub inline fn Tiling.pile_of(self, tile: Tile) -> Size {
-  Int(tile.hash() >> (64 - @pile_bits)) & ~3 | (2 * (tile.row & 1) + (tile.column & 1))
-}
-
-// The factors are 2^64 over the plastic number and its square, which spread a grid evenly.
-pub inline fn Tile.hash(self) -> u64 {
-  (u64(@column) *% 0xc13f_a9a9_02a6_328f) +% (u64(@row) *% 0x91e1_0da5_c79e_7b1d)
+  // The factors are 2^32 over the plastic number and its square, which spread a grid evenly.
+  hash = (u32.wrap(tile.column) *% 0xc13f_a9a9) +% (u32.wrap(tile.row) *% 0x91e1_0da5)
+  Int(hash >> (32 - @pile_bits)) & ~3 | (2 * (tile.row & 1) + (tile.column & 1))
 }
 
 // Visits the tile that owns the point, and the three or fewer where it's a guest.
 pub inline fn Tiling.each_tile(self, point: Point, visit: fn(Tile)) {
-  last = @last_tile(point)
-  visit(last)
-  is_shared_across = point.x + @bias - last.column * @span < @overlap
-  is_shared_down = point.y + @bias - last.row * @span < @overlap
-  if is_shared_across | is_shared_down {
-    hint.cold_path()
-    if is_shared_across { visit(Tile { ..last, column: last.column - 1 }) }
-    if is_shared_down { visit(Tile { ..last, row: last.row - 1 }) }
-    if is_shared_across and is_shared_down {
-      visit(Tile { column: last.column - 1, row: last.row - 1 })
-    }
+  (first, last) = (@first_tile(point), @last_tile(point))
+  for row in first.row..=last.row {
+    for column in first.column..=last.column { visit(Tile { column, row }) }
   }
 }
 
@@ -84,7 +73,13 @@ pub inline fn Tiling.tile_in(self, pile: Size, point: Point) -> Tile {
   }
 }
 
-inline fn Tiling.last_tile(self, point: Point) -> Tile {
+// If this is the same as the last, the point is no tile's guest.
+pub inline fn Tiling.first_tile(self, point: Point) -> Tile {
+  start = @bias - @overlap
+  Tile { column: @by_span.divide(point.x + start), row: @by_span.divide(point.y + start) }
+}
+
+pub inline fn Tiling.last_tile(self, point: Point) -> Tile {
   Tile { column: @by_span.divide(point.x + @bias), row: @by_span.divide(point.y + @bias) }
 }
 

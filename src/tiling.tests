@@ -17,8 +17,8 @@ fn check_tiles(tiling: Tiling, point: Point) {
   // It's in just the tiles that own a cell within the margin of its own.
   side = cell_side(tiling.radius)
   var expected = Set<Tile>()
-  for row in owner.row - 1..=owner.row + 1 {
-    for column in owner.column - 1..=owner.column + 1 {
+  for row in max(owner.row - 1, 0)..=owner.row + 1 {
+    for column in max(owner.column - 1, 0)..=owner.column + 1 {
       corner = tiling.corner_of(Tile { column, row })
       expect corner.x % side == 0 and corner.y % side == 0
       offsets = [cell.column - corner.x / side, cell.row - corner.y / side]
