@@ -1,4 +1,5 @@
 // Shelters kept a field at a time, so that vector code can work on several at once.
+import masks
 import ./geometry { Coordinate, Point }
 
 // Serials are in the same order as the shelters' ids.
@@ -64,4 +65,33 @@ pub inline fn mask_of(is_set: fn(Lane) -> Bool) -> u32 {
   }
 
   mask
+}
+
+// Visits the numbers in `0..count`, in a way that lets eight visits become vector code.
+pub inline fn each_in_lanes(count: Size, visit: fn(Int)) {
+  var at: Size = 0
+  while at + lanes <= count {
+    for k in 0..lanes { visit(at + k) }
+    at += lanes
+  }
+
+  for i in at..count { visit(i) }
+}
+
+// Visits the numbers in `0..count` that pass a test, and tests 32 of them at a time.
+pub inline fn each_where(count: Size, passes: fn(Int) -> Bool, visit: fn(Int)) {
+  var at: Size = 0
+  while at + 32 <= count {
+    var bits = masks.bitmask_x32(k => passes(at + k))
+    while bits != 0 {
+      visit(at + bits.trailing_zeros())
+      bits &= bits - 1
+    }
+
+    at += 32
+  }
+
+  for i in at..count {
+    if passes(i) { visit(i) }
+  }
 }

@@ -3,6 +3,7 @@
 //
 // One table serves for tile after tile. Only the words that have a bit set are ever visited, so
 // empty land costs nothing.
+import hint
 import ./geometry { reach }
 import ./tiling { max_extent }
 
@@ -31,14 +32,15 @@ pub type CellTable {
 
 pub fn CellTable.new() -> Box<CellTable> { Box.of(CellTable {}) }
 
-pub inline fn CellTable.add(edit self, key: CellKey) {
-  word = Int(key) / 64
-  @occupied.store_le64(8 * word, @word(word) | (u64(1) << (key % 64)))
-  @used_words[word / 64] |= u64(1) << (word % 64)
-}
+// The table has to be empty. The keys may have repeats, and it returns how many cells there are.
+pub simd fn CellTable.fill(edit self, keys: [CellKey]) -> Size {
+  hint.no_inline()
+  for key in keys {
+    word = Int(key) / 64
+    @occupied.store_le64(8 * word, @word(word) | (u64(1) << (key % 64)))
+    @used_words[word / 64] |= u64(1) << (word % 64)
+  }
 
-// Call this after the last `add`. It returns how many cells there are.
-pub inline fn CellTable.number_cells(edit self) -> Size {
   var count = 0
   for i in 0..@used_words.size {
     var bits = replace(edit @used_words[i], 0)

@@ -14,12 +14,10 @@ fn random_cells(seed: u32, count: Size, spread: Int) -> List<(Int, Int)> {
 fn table_of(cells: [(Int, Int)], seed: u32) -> (Box<CellTable>, List<(Int, Int)>) {
   var table = CellTable.new()
   earlier = random_cells(seed +% 1, 200, 100).map(((row, column)) => key_of(column, row))
-  for key in earlier { table.add(key) }
-  _ = table.number_cells()
+  _ = table.fill(earlier)
   table.clear(earlier)
-  for (row, column) in cells { table.add(key_of(column, row)) }
   distinct = Set.of(cells).keys().sorted()
-  expect table.number_cells() == distinct.size
+  expect table.fill(cells.map(((row, column)) => key_of(column, row))) == distinct.size
   (table, distinct)
 }
 

@@ -10,8 +10,10 @@ import ./geometry { Point, Radius, reach }
 import ./grid { Grid }
 import ./labels { Label, Labels, no_label }
 import ./neighbors { Core, Query }
-import ./batch { Shelter, lanes, mask_of }
+import ./batch { lanes, mask_of }
+import ./piles { Residents }
 import ./place { Place }
+import ./scratch { make_room }
 import ./tiling { Corner }
 
 // How many shelters a core has within the radius, counting itself.
@@ -41,17 +43,19 @@ pub fn Clusterer.new(radius: Radius, min_shelters: MinShelters) -> Clusterer {
   Clusterer { min_shelters, grid: Grid.new(radius), sets: Labels.new() }
 }
 
-// Sets each shelter's place, and returns the number of groups. If an edge is equally near two
+// Sets each shelter's place, and returns the number of groups, which count from `first_group`.
+// If an edge is equally near two
 // cores, it joins the one with the lower serial.
 pub fn Clusterer.cluster(
   edit self,
-  shelters: [Shelter],
+  shelters: Residents,
   corner: Corner,
+  first_group: Size,
   edit places: [Place],
 ) -> Size {
-  require places.size == shelters.size
+  require places.size == shelters.count()
 
-  if shelters.size < @min_shelters {
+  if shelters.count() < @min_shelters {
     places.fill(Place.isolated())
     return 0
   }
@@ -60,8 +64,8 @@ pub fn Clusterer.cluster(
   @sets.clear()
 
   // This never shrinks, since an empty run may start at a spot of an earlier tile.
-  @spot_labels.grow_to(shelters.size + lanes, no_label)
-  @spot_labels[..shelters.size].fill(no_label)
+  make_room(edit @spot_labels, shelters.count() + lanes, no_label)
+  @spot_labels[..shelters.count()].fill(no_label)
   @cell_labels.clear()
   @cell_labels.grow_by(@grid.cell_count, no_label)
   @undecided.clear()
@@ -69,8 +73,8 @@ pub fn Clusterer.cluster(
 
   @sweep(shelters)
   @join_undecided(shelters)
-  group_count = @sets.number_sets(edit @label_places)
-  for spot, source in @grid.sources[..shelters.size] {
+  group_count = @sets.number_sets(first_group, edit @label_places)
+  for spot, source in @grid.sources[..shelters.count()] {
     places[source] = @label_places[@spot_labels[spot]]
   }
 
@@ -78,7 +82,7 @@ pub fn Clusterer.cluster(
   group_count
 }
 
-simd fn Clusterer.sweep(edit self, shelters: [Shelter]) {
+simd fn Clusterer.sweep(edit self, shelters: Residents) {
   for cell in 0..@grid.cell_count {
     // The shelters of a cell are all close to each other, so a crowded one qualifies all at once.
     own = @grid.spots_of(cell)
@@ -106,7 +110,7 @@ simd fn Clusterer.sweep(edit self, shelters: [Shelter]) {
 // Each row fits in the lanes, so the masks that count a shelter's neighbors also say which to join.
 inline fn Clusterer.sweep_sparse(
   edit self,
-  shelters: [Shelter],
+  shelters: Residents,
   cell: Size,
   own: Run,
   near: [Run; rows_near],
@@ -164,7 +168,7 @@ inline fn Clusterer.label_in(self, near: [Run; rows_near], mask: u64) -> Label {
 
 simd fn Clusterer.sweep_dense(
   edit self,
-  shelters: [Shelter],
+  shelters: Residents,
   cell: Size,
   own: Run,
   near: [Run; rows_near],
@@ -191,7 +195,7 @@ simd fn Clusterer.sweep_dense(
 
 inline fn Clusterer.has_neighbors(
   self,
-  shelters: [Shelter],
+  shelters: Residents,
   spot: Size,
   near: [Run; rows_near],
 ) -> Bool {
@@ -208,7 +212,7 @@ inline fn Clusterer.has_neighbors(
   false
 }
 
-fn Clusterer.mark_cores_together(edit self, shelters: [Shelter], own: Run, near: [Run; rows_near]) {
+fn Clusterer.mark_cores_together(edit self, shelters: Residents, own: Run, near: [Run; rows_near]) {
   var queries = List.filled_by(own.size(), i => Query {
     point: @grid.point_at(shelters, own.start + i),
     answer_at: i,
@@ -235,7 +239,7 @@ fn Clusterer.mark_cores_together(edit self, shelters: [Shelter], own: Run, near:
 
 // Joins a cell's cores to those of the earlier cells that they touch, and returns their label. The
 // nearest cells are tried first, since the rest have then usually been joined by way of those.
-simd fn Clusterer.join_cell(edit self, shelters: [Shelter], cell: Size, is_crowded: Bool) -> Label {
+simd fn Clusterer.join_cell(edit self, shelters: Residents, cell: Size, is_crowded: Bool) -> Label {
   hint.no_inline()
   var label = no_label
   for row in reverse 0..=reach {
@@ -261,7 +265,7 @@ simd fn Clusterer.join_cell(edit self, shelters: [Shelter], cell: Size, is_crowd
 // Tries the first spots of each cell, and returns none if that doesn't settle it.
 inline fn Clusterer.touch_at_a_glance(
   self,
-  shelters: [Shelter],
+  shelters: Residents,
   cell: Size,
   is_crowded: Bool,
   other: Size,
@@ -278,13 +282,13 @@ inline fn Clusterer.touch_at_a_glance(
   if max(ours.size(), theirs.size()) <= max_scanned { false } else { none }
 }
 
-inline fn Clusterer.close_cores(self, shelters: [Shelter], spot: Size, at: Size, end: Size) -> u32 {
+inline fn Clusterer.close_cores(self, shelters: Residents, spot: Size, at: Size, end: Size) -> u32 {
   labels = @spot_labels[at..at + lanes]
   @grid.close_lanes(shelters, spot, at, end) & mask_of(k => labels[k] != no_label)
 }
 
 // The costly pairs come last, when most of them have been joined by way of other cells.
-fn Clusterer.join_undecided(edit self, shelters: [Shelter]) {
+fn Clusterer.join_undecided(edit self, shelters: Residents) {
   for (a, b) in @undecided {
     ours = @sets.root_of(@cell_labels[a])
     theirs = @sets.root_of(@cell_labels[b])
@@ -295,7 +299,7 @@ fn Clusterer.join_undecided(edit self, shelters: [Shelter]) {
   }
 }
 
-fn Clusterer.core_points(self, shelters: [Shelter], cell: Size) -> List<Point> {
+fn Clusterer.core_points(self, shelters: Residents, cell: Size) -> List<Point> {
   var points = List<Point>()
   spots = @grid.spots_of(cell)
   for spot in spots.start..spots.end {
@@ -305,7 +309,7 @@ fn Clusterer.core_points(self, shelters: [Shelter], cell: Size) -> List<Point> {
   points
 }
 
-simd fn Clusterer.place_edges(self, shelters: [Shelter], edit places: [Place]) {
+simd fn Clusterer.place_edges(self, shelters: Residents, edit places: [Place]) {
   var cores = List<Core>()
   for cell in @with_edges {
     (own, near) = (@grid.spots_of(cell), @grid.spots_near(cell))
@@ -328,7 +332,7 @@ simd fn Clusterer.place_edges(self, shelters: [Shelter], edit places: [Place]) {
       }
 
       source = @grid.sources[spot]
-      if neighbors.nearest_core(shelters[source].point, cores, @grid.radius) is some(core) {
+      if neighbors.nearest_core(shelters.point(source), cores, @grid.radius) is some(core) {
         places[source] = Place.edge(core.settlement)
       }
     }
@@ -337,7 +341,7 @@ simd fn Clusterer.place_edges(self, shelters: [Shelter], edit places: [Place]) {
 
 fn Clusterer.place_edges_together(
   self,
-  shelters: [Shelter],
+  shelters: Residents,
   own: Run,
   near: [Run; rows_near],
   edit places: [Place],
@@ -357,8 +361,8 @@ fn Clusterer.place_edges_together(
   neighbors.place_edges(edit queries, edit cores, @grid.radius, edit places)
 }
 
-inline fn Clusterer.core_at(self, shelters: [Shelter], spot: Size) -> Core {
-  shelter = shelters[@grid.sources[spot]]
+inline fn Clusterer.core_at(self, shelters: Residents, spot: Size) -> Core {
+  shelter = shelters.get(@grid.sources[spot])
   Core {
     point: shelter.point,
     shelter: shelter.serial,

@@ -1,12 +1,14 @@
 // Clusters the tiles of one pile. The groups that it finds stop at the tiles' margins, so a
 // settlement may be several of them.
+import hint
 import ./dbscan { Clusterer, MinShelters }
-import ./geometry { Cell, cell_of }
+import ./geometry { Cell, Point, cell_of }
 import ./packing { Origin }
-import ./batch { Shelter }
-import ./piles { Pile }
+import ./batch { each_where }
+import ./piles { Pile, PileSorter, Residents }
 import ./place { Place }
 import ./roster { Ranges, Roster, RosterBuilder }
+import ./scratch { make_room }
 import ./tiling { Corner, Tiling }
 
 // Which shelters go on the rosters.
@@ -34,60 +36,96 @@ pub inline fn Totals.add(edit self, other: Totals) {
 // that has a core within the radius of its tile's border, on either side.
 pub data District { totals: List<Totals>, seams: Map<Cell, Size>, roster: Roster }
 
-pub fn District.of(take pile: Pile, number: Size, job: Job) -> District {
-  sorted = pile.sorted(number, job.tiling, job.origin)
-  var clusterer = Clusterer.new(job.tiling.radius, job.min_shelters), places = List<Place>()
-  var tally = Tally { roster: RosterBuilder.new(job.ranges) }
-  for t, tile in sorted.tiles {
-    shelters = sorted.shelters[sorted.starts[t]..sorted.starts[t + 1]]
-    corner = job.tiling.corner_of(tile)
-    places.grow_to(shelters.size, Place.isolated())
-    group_count = clusterer.cluster(shelters, corner, edit places[..shelters.size])
-    tally.add_tile(shelters, places[..shelters.size], group_count, corner, job)
-  }
-
-  roster = tally.roster.finish()
-  District { totals: take tally.totals, seams: take tally.seams, roster }
-}
-
-type Tally {
-  totals: List<Totals> = [Totals {}],
-  seams: Map<Cell, Size> = Map(),
+// What a core keeps from one pile to the next, so as to use the same memory again.
+pub type Workspace {
+  job: Job,
+  sorter: PileSorter,
+  clusterer: Clusterer,
+  places: List<Place> = [],
   roster: RosterBuilder,
 }
 
-// The tile's groups are numbered from 1 to `group_count`.
-simd fn Tally.add_tile(
-  edit self,
-  shelters: [Shelter],
-  places: [Place],
-  group_count: Size,
-  corner: Corner,
-  job: Job,
-) {
-  require places.size == shelters.size
+pub fn Workspace.new(job: Job) -> Workspace {
+  Workspace {
+    job,
+    sorter: PileSorter.new(),
+    clusterer: Clusterer.new(job.tiling.radius, job.min_shelters),
+    roster: RosterBuilder.new(job.ranges),
+  }
+}
 
-  earlier = @totals.size - 1
-  @totals.grow_by(group_count, Totals {})
-  radius = job.tiling.radius
-  for i, shelter in shelters {
-    place = places[i].after(earlier)
-    depth = job.tiling.depth(corner, shelter.point)
-    if depth < radius {
-      if depth >= -radius and place.is_core() {
-        @seams[cell_of(shelter.point, radius)] = place.group()
-      }
+pub fn Workspace.cluster(edit self, take pile: Pile, number: Size) -> District {
+  @sorter.sort(pile, number, @job.tiling, @job.origin)
+  var totals: List<Totals> = [Totals {}], seams = Map<Cell, Size>()
+  for t, tile in @sorter.tiles {
+    shelters = @sorter.residents(t)
+    corner = @job.tiling.corner_of(tile)
+    make_room(edit @places, shelters.count(), Place.isolated())
+    edit places = @places[..shelters.count()]
+    group_count = @clusterer.cluster(shelters, corner, totals.size, edit places)
 
-      if depth < 0 { continue }
+    // The guests are set aside in one more group, which is then dropped.
+    guests = totals.size + group_count
+    totals.grow_by(group_count + 1, Totals {})
+    visit_border(shelters, @job.tiling, corner, Place.edge(guests), edit places, edit seams)
+    add_up(shelters, places, edit totals)
+    totals.truncate(guests)
+    match @job.wanted {
+      :isolated => @roster.add_isolated(shelters, places)
+      :all => @roster.add_all(shelters, places, guests)
     }
+  }
 
-    @totals[place.group()].add(Totals {
+  totals.shrink_to_fit()
+  District { totals, seams, roster: @roster.finish() }
+}
+
+// Notes the cores near the tile's border, and moves the guests to `aside`.
+simd fn visit_border(
+  shelters: Residents,
+  tiling: Tiling,
+  corner: Corner,
+  aside: Place,
+  edit places: [Place],
+  edit seams: Map<Cell, Size>,
+) {
+  hint.no_inline()
+  (left, bottom, size) = tiling.interior(corner)
+  each_where(
+    shelters.count(),
+    i => (u64.wrap(shelters.xs[i] - left) >= u64(size))
+      | (u64.wrap(shelters.ys[i] - bottom) >= u64(size)),
+    i => note_border(shelters.point(i), tiling, corner, aside, edit places[i], edit seams),
+  )
+}
+
+fn note_border(
+  point: Point,
+  tiling: Tiling,
+  corner: Corner,
+  aside: Place,
+  edit place: Place,
+  edit seams: Map<Cell, Size>,
+) {
+  hint.no_inline()
+  depth = tiling.depth(corner, point)
+  if depth >= -tiling.radius and place.is_core() {
+    seams[cell_of(point, tiling.radius)] = place.group()
+  }
+
+  if depth < 0 { place = aside }
+}
+
+fn add_up(shelters: Residents, places: [Place], edit totals: [Totals]) {
+  require places.size == shelters.count()
+
+  hint.no_inline()
+  for i, place in places {
+    totals[place.group()].add(Totals {
       size: 1,
-      first: shelter.serial,
-      x: shelter.point.x,
-      y: shelter.point.y,
+      first: shelters.serials[i],
+      x: shelters.xs[i],
+      y: shelters.ys[i],
     })
-
-    if job.wanted is :all or place.is_isolated() { @roster.add(shelter, place) }
   }
 }

@@ -21,6 +21,10 @@ pub fn Divisor.new(divisor: Dividend) -> Divisor {
 // Rounding (n - half) / divisor to the nearest gives the quotient. That's at least 1 / (2 divisor)
 // from a tie, and the error in it is at most half as much.
 pub inline fn Divisor.divide(self, n: Dividend) -> Quotient {
-  float = F64.from_bits(u64(n) | two_to_52) - F64.from_bits(two_to_52)
-  Int(((float - @half) * @inverse + rounder).bits() & ((1 << 51) - 1))
+  Int(((to_float(n) - @half) * @inverse + rounder).bits() & ((1 << 51) - 1))
+}
+
+// This is F64(n), in a form that AVX2 has instructions for.
+pub inline fn to_float(n: Dividend) -> F64 {
+  F64.from_bits(u64(n) | two_to_52) - F64.from_bits(two_to_52)
 }

@@ -4,7 +4,9 @@ import hint
 import ./cell_table { CellKey, CellTable, Run, key_of, rows_near }
 import ./divisor { Divisor }
 import ./geometry { Point, Radius, are_close, cell_side }
-import ./batch { Shelter, lanes, mask_of }
+import ./batch { each_in_lanes, lanes, mask_of }
+import ./piles { Residents }
+import ./scratch { make_room }
 import ./tiling { Corner }
 
 // A position in a tile is at most 512 radii from its corner, so as an F32 it's off by at most 2^-15
@@ -40,29 +42,56 @@ pub fn Grid.new(radius: Radius) -> Grid {
 }
 
 // Replaces the tile that the grid had. The other methods have to be given the same shelters.
-pub simd fn Grid.fill(edit self, shelters: [Shelter], corner: Corner) {
-  edit table = @table
-  table.clear(@keys[..@cell_count])
-  count = shelters.size
-  @shelter_keys.grow_to(count, key_of(0, 0))
-  edit shelter_keys = @shelter_keys[..count]
-  by_side = @by_side
-  for i, shelter in shelters {
-    key = key_of(
-      by_side.divide(shelter.point.x - corner.x),
-      by_side.divide(shelter.point.y - corner.y),
-    )
-    shelter_keys[i] = key
-    table.add(key)
+pub simd fn Grid.fill(edit self, shelters: Residents, corner: Corner) {
+  count = shelters.count()
+  @table.clear(@keys[..@cell_count])
+  make_room(edit @shelter_keys, count, key_of(0, 0))
+  find_keys(shelters, corner, @by_side, edit @shelter_keys[..count])
+  @cell_count = @table.fill(@shelter_keys[..count])
+
+  make_room(edit @keys, @cell_count, key_of(0, 0))
+  make_room(edit @starts, @cell_count + 1, 0)
+  make_room(edit @sources, count, 0)
+  sort_by_cell(
+    @table,
+    @shelter_keys[..count],
+    edit @keys[..@cell_count],
+    edit @starts[..@cell_count + 1],
+    edit @sources[..count],
+  )
+
+  // A comparison reads all of its lanes, even at the last spot.
+  make_room(edit @xs, count + lanes, 0.0)
+  make_room(edit @ys, count + lanes, 0.0)
+  edit xs = @xs[..count]
+  edit ys = @ys[..count]
+  for spot, source in @sources[..count] {
+    (xs[spot], ys[spot]) =
+      (F32(shelters.xs[source] - corner.x), F32(shelters.ys[source] - corner.y))
   }
+}
 
-  @cell_count = table.number_cells()
-  @keys.grow_to(@cell_count, key_of(0, 0))
-  @starts.grow_to(@cell_count + 1, 0)
-  edit keys = @keys[..@cell_count]
-  edit starts = @starts[..@cell_count + 1]
+simd fn find_keys(shelters: Residents, corner: Corner, by_side: Divisor, edit keys: [CellKey]) {
+  require keys.size == shelters.count()
 
-  // This is a counting sort. Each entry moves from the end of its cell down to the start.
+  hint.no_inline()
+  each_in_lanes(keys.size, i => {
+    keys[i] =
+      key_of(by_side.divide(shelters.xs[i] - corner.x), by_side.divide(shelters.ys[i] - corner.y))
+  })
+}
+
+// This is a counting sort. Each entry moves from the end of its cell down to the start.
+simd fn sort_by_cell(
+  table: CellTable,
+  shelter_keys: [CellKey],
+  edit keys: [CellKey],
+  edit starts: [Size],
+  edit sources: [Size],
+) {
+  require starts.size == keys.size + 1
+
+  hint.no_inline()
   starts.fill(0)
   for key in shelter_keys {
     cell = table.number_of(key)
@@ -76,22 +105,10 @@ pub simd fn Grid.fill(edit self, shelters: [Shelter], corner: Corner) {
     start = total
   }
 
-  @sources.grow_to(count, 0)
-  edit sources = @sources[..count]
   for i, key in shelter_keys {
     edit start = starts[table.number_of(key)]
+    sources[start - 1] = i
     start -= 1
-    sources[start] = i
-  }
-
-  // A comparison reads all of its lanes, even at the last spot.
-  @xs.grow_to(count + lanes, 0.0)
-  @ys.grow_to(count + lanes, 0.0)
-  edit xs = @xs[..count]
-  edit ys = @ys[..count]
-  for spot, source in sources {
-    point = shelters[source].point
-    (xs[spot], ys[spot]) = (F32(point.x - corner.x), F32(point.y - corner.y))
   }
 }
 
@@ -117,13 +134,13 @@ pub inline fn Grid.spots_near(self, cell: Size) -> [Run; rows_near] {
   runs
 }
 
-pub inline fn Grid.point_at(self, shelters: [Shelter], spot: Size) -> Point {
-  shelters[@sources[spot]].point
+pub inline fn Grid.point_at(self, shelters: Residents, spot: Size) -> Point {
+  shelters.point(@sources[spot])
 }
 
 // Sets bit k if spot `at + k` is before `end`, and is close to `spot`. Floats settle nearly every
 // pair, and those that are too near the radius for that are measured exactly.
-pub inline fn Grid.close_lanes(self, shelters: [Shelter], spot: Size, at: Size, end: Size) -> u32 {
+pub inline fn Grid.close_lanes(self, shelters: Residents, spot: Size, at: Size, end: Size) -> u32 {
   (x, y, xs, ys) = (@xs[spot], @ys[spot], @xs[at..at + lanes], @ys[at..at + lanes])
   var squares = [F32(0); lanes]
   for k in 0..lanes {
@@ -137,7 +154,7 @@ pub inline fn Grid.close_lanes(self, shelters: [Shelter], spot: Size, at: Size, 
   maybe & ~@far_lanes(shelters, spot, at, unsure)
 }
 
-fn Grid.far_lanes(self, shelters: [Shelter], spot: Size, at: Size, unsure: u32) -> u32 {
+fn Grid.far_lanes(self, shelters: Residents, spot: Size, at: Size, unsure: u32) -> u32 {
   hint.no_inline()
   var far: u32 = 0, bits = unsure
   while bits != 0 {

@@ -1,22 +1,18 @@
 import ./geometry { cell_of }
-import ./layouts { scattered }
+import ./layouts { Fields, scattered }
 
 type SmallRadius = Int where 1 <= it <= 30
 
-fn shelters_of(points: [Point]) -> List<Shelter> {
-  List.filled_by(points.size, i => Shelter { point: points[i], serial: i })
-}
-
 // The grid has had another tile first.
-fn grid_of(shelters: [Shelter], radius: Radius) -> Grid {
+fn grid_of(shelters: Residents, radius: Radius) -> Grid {
   var grid = Grid.new(radius)
   corner = Corner { x: -50 * cell_side(radius), y: -50 * cell_side(radius) }
-  grid.fill(shelters_of(scattered(1, 50, 40)), corner)
+  grid.fill(Fields.of(scattered(1, 50, 40)).residents(), corner)
   grid.fill(shelters, corner)
   grid
 }
 
-fn close_spots(grid: Grid, shelters: [Shelter], cell: Size, spot: Size) -> List<Size> {
+fn close_spots(grid: Grid, shelters: Residents, cell: Size, spot: Size) -> List<Size> {
   var found = List<Size>()
   for run in grid.spots_near(cell) {
     for at in run.start..run.end by lanes {
@@ -31,13 +27,14 @@ fn close_spots(grid: Grid, shelters: [Shelter], cell: Size, spot: Size) -> List<
 }
 
 fn check_neighbors(points: [Point], radius: Radius) {
-  shelters = shelters_of(points)
+  fields = Fields.of(points)
+  shelters = fields.residents()
   grid = grid_of(shelters, radius)
   for cell in 0..grid.cell_count {
     for spot in grid.spots_of(cell).start..grid.spots_of(cell).end {
       point = grid.point_at(shelters, spot)
-      expected = shelters.filter(other => are_close(point, other.point, radius))
-      expect close_spots(grid, shelters, cell, spot) == expected.map(other => other.serial)
+      expected = shelters.serials.filter(i => are_close(point, points[i], radius))
+      expect close_spots(grid, shelters, cell, spot) == expected
     }
   }
 }
@@ -48,7 +45,7 @@ test "each shelter is in the grid once, with the others of its cell" (
   radius: SmallRadius,
 ) {
   points = scattered(seed, count, 40)
-  grid = grid_of(shelters_of(points), radius)
+  grid = grid_of(Fields.of(points).residents(), radius)
   expect grid.sources[..count].sorted() == List<Size>.filled_by(count, i => i)
   expect grid.cell_count == Set.of(points.map(point => cell_of(point, radius))).size
   for cell in 0..grid.cell_count {

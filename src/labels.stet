@@ -37,15 +37,16 @@ pub inline fn Labels.join(edit self, a: Label, b: Label) -> Label {
   min(first, second)
 }
 
-// Makes each set a group, and returns how many there are. A spot that has label l is at places[l].
-pub fn Labels.number_sets(self, edit places: List<Place>) -> Size {
+// Makes each set a group, counting from `first_group`, and returns how many there are. A spot that
+// has label l is at places[l].
+pub fn Labels.number_sets(self, first_group: Size, edit places: List<Place>) -> Size {
   var count: Size = 0
   places.clear()
   places.push(Place.isolated())
   for label in 1..@parents.size {
     is_root = @parents[label] == label
     count += Int(is_root)
-    places.push(if is_root { Place.core(count) } else { places[@parents[label]] })
+    places.push(if is_root { Place.core(first_group + count - 1) } else { places[@parents[label]] })
   }
 
   count

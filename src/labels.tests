@@ -10,7 +10,7 @@ test "the groups are the sets of the library's union-find" (pairs: List<(u8, u8)
     expect sets.join(a % 20 + 1, b % 20 + 1) == plain.find(a % 20 + 1)
   }
 
-  count = sets.number_sets(edit places)
+  count = sets.number_sets(1, edit places)
   roots = Set.of(plain.labels(21)).keys()
   expect count == roots.size - 1 and places[0].is_isolated()
   for label in 1..=20 {

@@ -1,6 +1,20 @@
 // Maps for the tests to use.
 import random
-import ./geometry { Point }
+import ./geometry { Coordinate, Point }
+import ./piles { Residents }
+
+// Holds points as a tile's are held. A point's position is its serial.
+pub type Fields { xs: List<Coordinate>, ys: List<Coordinate>, serials: List<Size> }
+
+pub fn Fields.of(points: [Point]) -> Fields {
+  Fields {
+    xs: points.map(point => point.x),
+    ys: points.map(point => point.y),
+    serials: List.filled_by(points.size, i => i),
+  }
+}
+
+pub fn Fields.residents(self) -> Residents { Residents { xs: @xs, ys: @ys, serials: @serials } }
 
 // With a small spread, many points coincide, tie or lie exactly a radius apart.
 pub fn scattered(seed: u32, count: Size, spread: Int) -> List<Point> {

@@ -3,8 +3,9 @@
 import hint
 import parallel
 import ./batch { Batch, Shelter, lanes, mask_of }
-import ./geometry { Point }
+import ./geometry { Coordinate, Point }
 import ./packing { Origin, Packed, Page, page_size }
+import ./scratch { make_room }
 import ./tile_table { TileTable, hash_of }
 import ./tiling { Tile, Tiling }
 
@@ -209,32 +210,87 @@ pub inline fn Piles.map<T: Owned>(take self, f: pure fn(Size, take Pile) -> T) -
   })
 }
 
-// The shelters and guests of tiles[t] are shelters[starts[t]..starts[t + 1]].
-pub data SortedPile { tiles: List<Tile>, starts: List<Size>, shelters: List<Shelter> }
+// The shelters and guests of one tile, a field at a time.
+pub data Residents { xs: [Coordinate], ys: [Coordinate], serials: [Size] }
+  where ys.size == xs.size, serials.size == xs.size
 
-pub fn Pile.sorted(take self, number: Size, tiling: Tiling, origin: Origin) -> SortedPile {
+pub inline fn Residents.count(self) -> Size { @xs.size }
+
+pub inline fn Residents.point(self, i: Int) -> Point { Point { x: @xs[i], y: @ys[i] } }
+
+pub inline fn Residents.get(self, i: Int) -> Shelter {
+  Shelter { point: @point(i), serial: @serials[i] }
+}
+
+// Sorts a pile by tile. Its lists are used again for each pile, and only grow. The residents of
+// tiles[t] are from starts[t] to starts[t + 1].
+pub type PileSorter {
+  pub readonly tiles: List<Tile> = [],
+  starts: List<Size> = [],
+  xs: List<Coordinate> = [],
+  ys: List<Coordinate> = [],
+  serials: List<Size> = [],
+  tile_numbers: List<Size> = [],
+}
+
+pub fn PileSorter.new() -> PileSorter { PileSorter {} }
+
+pub fn PileSorter.residents(self, tile: Int) -> Residents {
+  (start, end) = (@starts[tile], @starts[tile + 1])
+  Residents { xs: @xs[start..end], ys: @ys[start..end], serials: @serials[start..end] }
+}
+
+pub fn PileSorter.sort(edit self, take pile: Pile, number: Size, tiling: Tiling, origin: Origin) {
+  in_pages = pile.pages.size * page_size
+  count = in_pages + pile.rest.size
+  make_room(edit @tile_numbers, count, 0)
+  edit tile_numbers = @tile_numbers[..count]
   var table = TileTable.new()
-  var tile_numbers = List<Size>.filled(@pages.size * page_size + @rest.size, 0)
-  number_tiles(@pages, number, tiling, origin, edit table, edit tile_numbers)
-  for i, shelter in @rest {
+  number_tiles(pile.pages, number, tiling, origin, edit table, edit tile_numbers)
+  for i, shelter in pile.rest {
     tile = tiling.tile_in(number, shelter.point)
-    tile_numbers[@pages.size * page_size + i] = table.number_of(tile, hash_of(tile))
+    tile_numbers[in_pages + i] = table.number_of(tile, hash_of(tile))
   }
 
   // This is a counting sort. Each entry moves from the end of its tile down to the start.
-  var starts = List<Size>.filled(table.tiles.size + 1, 0)
+  @tiles = table.tiles
+  @starts = List.filled(@tiles.size + 1, 0)
+  edit starts = @starts[..]
   for tile in tile_numbers { starts[tile] += 1 }
   for tile in 1..starts.size { starts[tile] += starts[tile - 1] }
-  var shelters = List.filled(tile_numbers.size, Shelter { point: Point { x: 0, y: 0 }, serial: 0 })
+  make_room(edit @xs, count, 0)
+  make_room(edit @ys, count, 0)
+  make_room(edit @serials, count, 0)
+  scatter(
+    pile,
+    origin,
+    tile_numbers,
+    edit starts,
+    edit @xs[..count],
+    edit @ys[..count],
+    edit @serials[..count],
+  )
+}
+
+fn scatter(
+  pile: Pile,
+  origin: Origin,
+  tiles: [Size],
+  edit ends: [Size],
+  edit xs: [Coordinate],
+  edit ys: [Coordinate],
+  edit serials: [Size],
+) {
+  require ys.size == xs.size, serials.size == xs.size
+
+  hint.no_inline()
   var i = 0
-  @each(origin, shelter => {
-    edit start = starts[tile_numbers[i]]
-    start -= 1
-    shelters[start] = shelter
+  pile.each(origin, shelter => {
+    at = ends[tiles[i]] - 1
+    (xs[at], ys[at], serials[at]) = (shelter.point.x, shelter.point.y, shelter.serial)
+    ends[tiles[i]] = at
     i += 1
   })
-
-  SortedPile { tiles: table.tiles, starts, shelters }
 }
 
 simd fn number_tiles(

@@ -16,12 +16,12 @@ fn check_piles(points: [Point], tiling: Tiling) {
 
   dealt = Piles.of(dealers)
   expect (dealt.count, dealt.first, dealt.end) == (points.size, 0, points.size)
-  var found = Map<Tile, List<Shelter>>()
+  var found = Map<Tile, List<Shelter>>(), sorter = PileSorter.new()
   for number, pile in dealt.piles {
-    sorted = pile.sorted(number, tiling, origin)
-    for t, tile in sorted.tiles {
+    sorter.sort(pile, number, tiling, origin)
+    for t, tile in sorter.tiles {
       expect not found.has(tile)
-      in_tile = sorted.shelters[sorted.starts[t]..sorted.starts[t + 1]]
+      in_tile = List.filled_by(sorter.residents(t).count(), i => sorter.residents(t).get(i))
       found[tile] = in_tile.sorted_by(shelter => shelter.serial)
     }
   }

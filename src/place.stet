@@ -17,8 +17,3 @@ pub inline fn Place.is_core(self) -> Bool { @code & 1 == 1 }
 pub inline fn Place.is_isolated(self) -> Bool { @code == 0 }
 
 pub inline fn Place.in_group(self, group: Size) -> Place { Place { code: 2 * group + (@code & 1) } }
-
-// Numbers the group after some earlier ones. An isolated shelter stays in group 0.
-pub inline fn Place.after(self, earlier: Size) -> Place {
-  Place { code: @code + 2 * earlier * Int(@code != 0) }
-}

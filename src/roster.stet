@@ -2,7 +2,8 @@
 // sorted only into *ranges* of serials. A range is put in order from all the rosters just before
 // it's printed, so the whole list never has to be.
 import ./packing { Origin, Packed, Page, page_size }
-import ./batch { Shelter }
+import ./batch { Shelter, each_where }
+import ./piles { Residents }
 import ./place { Place }
 
 const prefetch_distance = 4
@@ -34,7 +35,24 @@ pub type RosterBuilder { ranges: Ranges, entries: List<Entry> = [], far: List<Pl
 
 pub fn RosterBuilder.new(ranges: Ranges) -> RosterBuilder { RosterBuilder { ranges } }
 
-pub inline fn RosterBuilder.add(edit self, shelter: Shelter, place: Place) {
+pub simd fn RosterBuilder.add_isolated(edit self, shelters: Residents, places: [Place]) {
+  each_where(
+    places.size,
+    i => places[i].is_isolated(),
+    i => @add(shelters.get(i), Place.isolated()),
+  )
+}
+
+// Leaves out those in the group `except`.
+pub simd fn RosterBuilder.add_all(edit self, shelters: Residents, places: [Place], except: Size) {
+  require places.size == shelters.count()
+
+  for i, place in places {
+    if place.group() != except { @add(shelters.get(i), place) }
+  }
+}
+
+inline fn RosterBuilder.add(edit self, shelter: Shelter, place: Place) {
   offset = shelter.serial - @ranges.first
   tag = (place.code << @ranges.bits) | (offset & ((1 << @ranges.bits) - 1))
   if @ranges.origin.can_pack(shelter.point, tag) {

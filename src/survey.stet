@@ -1,10 +1,11 @@
 // Clusters the piles, joins their groups into settlements, and puts those in order.
+import cores
 import graph { UnionFind }
 import parallel
 import ./dbscan { MinShelters }
-import ./district { District, Job, Totals, Wanted }
+import ./district { District, Job, Totals, Wanted, Workspace }
 import ./geometry { Coordinate, Point }
-import ./piles { Piles }
+import ./piles { Pile, Piles }
 import ./roster { Gathered, Ranges, Roster }
 import ./tiling { Tiling }
 
@@ -28,7 +29,7 @@ pub fn Survey.of(take dealt: Piles, min_shelters: MinShelters, wanted: Wanted) -
   ranges = Ranges.new(dealt.first, dealt.end, bits, dealt.origin)
   job = Job { tiling: dealt.tiling, origin: dealt.origin, min_shelters, wanted, ranges }
   shelter_count = dealt.count
-  var districts = dealt.map((number, take pile) => District.of(pile, number, job))
+  var districts = cluster_piles(take dealt.piles, job)
   merged = merge_groups(edit districts, job.tiling)
   ranked = rank(districts)
   var numbers = districts.map(district => List<Size>.filled(district.totals.size, 0))
@@ -56,6 +57,36 @@ pub fn Survey.range_count(self) -> Size { @ranges.count }
 // Returns the wanted shelters of a range. Each place's group is its settlement's number.
 pub fn Survey.gather(self, range: Size) -> Gathered {
   roster.gather(@rosters, @numbers, @ranges, range)
+}
+
+// The piles that are yet to be started, the workspaces that are free, and the results so far.
+type Agenda { piles: List<Pile>, idle: List<Workspace> = [], finished: List<(Size, District)> = [] }
+
+fn cluster_piles(take piles: List<Pile>, job: Job) -> List<District> {
+  var agenda = parallel.work_through(
+    Agenda { piles },
+    at_once: cores.count(),
+    next: (edit agenda) => {
+      pile = try agenda.piles.pop()
+      (agenda.idle.pop(), pile, agenda.piles.size)
+    },
+    run: (take task) => {
+      (idle, pile, number) = take task
+      var workspace = idle else Workspace.new(job)
+      found = workspace.cluster(pile, number)
+      (workspace, number, found)
+    },
+    finish: (edit agenda, take done) => {
+      (workspace, number, found) = take done
+      agenda.idle.push(workspace)
+      agenda.finished.push((number, found))
+    },
+  )
+
+  agenda.finished.sort_by_int(((number, _)) => number)
+  var districts = List<District>()
+  for (_, found) in take agenda.finished { districts.push(found) }
+  districts
 }
 
 type Group { district: Size, number: Size }

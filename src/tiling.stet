@@ -92,6 +92,13 @@ pub fn Tiling.corner_of(self, tile: Tile) -> Corner {
   Corner { x: tile.column * @span - @bias, y: tile.row * @span - @bias }
 }
 
+// Returns the left, the bottom and the side of the square whose points have a depth of at least the
+// radius, and so have no neighbors in other tiles.
+pub inline fn Tiling.interior(self, corner: Corner) -> (Int, Int, Size) {
+  inset = @overlap / 2 + @radius
+  (corner.x + inset, corner.y + inset, @span - 2 * @radius)
+}
+
 // How many millimeters inside the tile's border the point is. It's negative for a guest.
 pub inline fn Tiling.depth(self, corner: Corner, point: Point) -> Int {
   (x, y) = (point.x - corner.x - @overlap / 2, point.y - corner.y - @overlap / 2)

@@ -12,7 +12,12 @@ fn check_tiles(tiling: Tiling, point: Point) {
   owner = tiling.owner_of(cell)
   tiles = tiles_of(tiling, point)
   expect tiles.filter(tile => tiling.depth(tiling.corner_of(tile), point) >= 0) == [owner]
-  for tile in tiles { expect tiling.tile_in(tiling.pile_of(tile), point) == tile }
+  for tile in tiles {
+    expect tiling.tile_in(tiling.pile_of(tile), point) == tile
+    (left, bottom, size) = tiling.interior(tiling.corner_of(tile))
+    expect (left <= point.x < left + size and bottom <= point.y < bottom + size)
+      == (tiling.depth(tiling.corner_of(tile), point) >= tiling.radius)
+  }
 
   // It's in just the tiles that own a cell within the margin of its own.
   side = cell_side(tiling.radius)
