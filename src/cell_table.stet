@@ -16,18 +16,20 @@ const word_count = (end_key + first_key) / 64
 
 // The position of a cell's bit.
 pub type CellKey = u32 where first_key <= it < end_key
+type Bit = Int where 0 <= it < 64 * word_count
 pub type Offset = Int where 0 <= it < max_extent
 
 pub inline fn key_of(column: Offset, row: Offset) -> CellKey {
   u32(first_key + row * max_extent + column)
 }
 
-// Bit w of `used_words` is set if word w of `occupied` isn't 0. Then first_numbers[w] is the
-// number of its first cell. That's also kept for the word before it, where a search may begin.
+// Bit w of `used_words` is set if word w of `occupied` isn't 0, and then first_numbers[w] is the
+// number of its first cell. There are ends[i] cells in the words up to the last of used_words[i].
 pub type CellTable {
-  occupied: [u8; 8 * word_count] = [0; 8 * word_count],
+  occupied: [u64; word_count] = [0; word_count],
   first_numbers: [u32; word_count] = [0; word_count],
   used_words: [u64; word_count / 64 + 1] = [0; word_count / 64 + 1],
+  ends: [u32; word_count / 64 + 1] = [0; word_count / 64 + 1],
 }
 
 pub fn CellTable.new() -> Box<CellTable> { Box.of(CellTable {}) }
@@ -37,20 +39,21 @@ pub simd fn CellTable.fill(edit self, keys: [CellKey]) -> Size {
   hint.no_inline()
   for key in keys {
     word = Int(key) / 64
-    @occupied.store_le64(8 * word, @word(word) | (u64(1) << (key % 64)))
+    @occupied[word] |= u64(1) << (key % 64)
     @used_words[word / 64] |= u64(1) << (word % 64)
   }
 
   var count = 0
   for i in 0..@used_words.size {
-    var bits = replace(edit @used_words[i], 0)
+    var bits = @used_words[i]
     while bits != 0 {
       word = 64 * i + bits.trailing_zeros()
-      @first_numbers[word - 1] = u32(count - @word(word - 1).count_ones())
       @first_numbers[word] = u32(count)
-      count += @word(word).count_ones()
+      count += @occupied[word].count_ones()
       bits &= bits - 1
     }
+
+    @ends[i] = u32(count)
   }
 
   count
@@ -58,35 +61,39 @@ pub simd fn CellTable.fill(edit self, keys: [CellKey]) -> Size {
 
 // Empties the table, given the keys of all its cells.
 pub inline fn CellTable.clear(edit self, keys: [CellKey]) {
-  for key in keys { @occupied[Int(key) / 8] = 0 }
+  for key in keys { @occupied[key / 64] = 0 }
+  @used_words.fill(0)
 }
 
-pub inline fn CellTable.number_of(self, key: CellKey) -> Size { @count_before(Int(key)) }
+// The cell has to be occupied.
+pub inline fn CellTable.number_of(self, key: CellKey) -> Size {
+  Int(@first_numbers[key / 64]) + @count_in_word(Int(key))
+}
 
 // Consecutive cells, or shelters.
 pub data Run { start: Size, end: Size }
 
 pub inline fn Run.size(self) -> Int { @end - @start }
 
-// Returns the occupied cells in one of the five rows around a cell, within reach of its column. At
-// the tile's sides, it may have some from the other side too. An empty run may start anywhere.
-pub inline fn CellTable.near(self, key: CellKey, row: Int) -> Run {
+// Returns the occupied cells in one of the five rows around some consecutive cells, from `reach`
+// columns before the first to as many after the last. That goes on around the tile's sides.
+pub inline fn CellTable.near(self, first: CellKey, last: CellKey, row: Int) -> Run {
   require 0 <= row < rows_near
 
-  first = Int(key) + (row - reach) * max_extent - reach
-  count = ((@occupied.load_le32(first / 8) >> (first % 8)) & 0b11111).count_ones()
-  start = @count_before(first)
-  Run { start, end: start + count }
+  step = (row - reach) * max_extent
+  Run {
+    start: @count_before(Int(first) + step - reach),
+    end: @count_before(Int(last) + step + reach + 1),
+  }
 }
 
-inline fn CellTable.count_before(self, bit: Int) -> Size {
-  require 0 <= bit < 64 * word_count
-
-  Int(@first_numbers[bit / 64]) + (@word(bit / 64) & ((u64(1) << (bit % 64)) - 1)).count_ones()
+inline fn CellTable.count_before(self, bit: Bit) -> Size {
+  word = bit >> 6
+  later = @used_words[word >> 6] >> (word & 63)
+  next_used = min(word + later.trailing_zeros(), word_count - 1)
+  Int(if later == 0 { @ends[word >> 6] } else { @first_numbers[next_used] }) + @count_in_word(bit)
 }
 
-inline fn CellTable.word(self, word: Int) -> u64 {
-  require 0 <= word < word_count
-
-  @occupied.load_le64(8 * word)
+inline fn CellTable.count_in_word(self, bit: Bit) -> Size {
+  (@occupied[bit >> 6] & ((u64(1) << (bit & 63)) - 1)).count_ones()
 }

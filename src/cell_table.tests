@@ -30,7 +30,7 @@ test "it finds exactly the occupied cells in the 5 by 5 square" (seed: u32, coun
   (table, cells) = table_of(random_cells(seed, count, 12), seed)
   for (row, column) in cells.first_items(40) {
     for k in 0..rows_near {
-      run = table.near(key_of(column, row), k)
+      run = table.near(key_of(column, row), key_of(column, row), k)
       found = List.filled_by(run.size(), i => cells[run.start + i])
       expect found == cells.filter(cell => cell.0 == row + k - 2 and (cell.1 - column).abs() <= 2)
     }

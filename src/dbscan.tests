@@ -47,6 +47,30 @@ test "cells that are too large to scan match the model" (seed: u32, radius: Smal
   expect matches_model(points, radius, each(3, count))
 }
 
+// With a radius this large, floats can't tell which pairs of this lattice are a millimeter too far.
+test "shelters that are all about the radius apart match the model" (
+  seed: u32,
+  min_shelters: SmallMinimum,
+) {
+  nudges = scattered(seed +% 1, 120, 1)
+  lattice = scattered(seed, 120, 5)
+  points = List.filled_by(120, i => Point {
+    x: 5_000_000 * lattice[i].x + nudges[i].x,
+    y: 5_000_000 * lattice[i].y + nudges[i].y,
+  })
+
+  expect matches_model(points, 5_000_000, min_shelters / 2 + 1)
+}
+
+// The shelters at 0 and 195 reach the crowd, but not each other.
+test "a shelter can have more neighbors than a narrow lane counts at once" {
+  set_time_limit(120s)
+  crowd = max_counted + 100
+  points = on_a_line([0, 195] + List.filled(crowd, 100))
+  expect cluster(points, 100, crowd + 1)[..2] == [Place.core(1), Place.core(1)]
+  expect cluster(points, 100, crowd + 2)[..2] == [Place.edge(1), Place.edge(1)]
+}
+
 test "a core counts itself, and a neighbor at exactly the radius" {
   places = cluster(on_a_line([0, 10, 20, 31]), 10, 3)
   expect places == [Place.edge(1), Place.core(1), Place.edge(1), Place.isolated()]

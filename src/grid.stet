@@ -1,14 +1,17 @@
 // Sorts a tile's shelters into its cells, and compares one of them with several others at once.
 // A *spot* is a position in that order.
 import hint
+import masks
 import ./cell_table { CellKey, CellTable, Run, key_of, rows_near }
 import ./divisor { Divisor }
 import ./geometry { Point, Radius, are_close, cell_side }
-import ./batch { each_in_lanes, lanes, mask_of }
+import ./batch { each_in_lanes, each_where }
 import ./piles { Residents }
+import ./row_masks { each_lane, first_lanes, row_at, spots_at_once }
 import ./scratch { make_room }
 import ./tiling { Corner }
 
+// Floats settle nearly every pair, and those that are too near the radius are measured exactly.
 // A position in a tile is at most 512 radii from its corner, so as an F32 it's off by at most 2^-15
 // of the radius. A distance is off by less than three times that, and less than this.
 const slack = 1.0 / 8192.0
@@ -23,12 +26,12 @@ pub type Grid {
   table: Box<CellTable>,
   keys: List<CellKey> = [],
   starts: List<Size> = [],
-  xs: List<F32> = [],
-  ys: List<F32> = [],
+  pub readonly xs: List<F32> = [],
+  pub readonly ys: List<F32> = [],
   shelter_keys: List<CellKey> = [],
   by_side: Divisor,
-  surely_close: F32,
-  maybe_close: F32,
+  pub readonly surely_close: F32,
+  pub readonly maybe_close: F32,
 }
 
 pub fn Grid.new(radius: Radius) -> Grid {
@@ -61,8 +64,8 @@ pub simd fn Grid.fill(edit self, shelters: Residents, corner: Corner) {
   )
 
   // A comparison reads all of its lanes, even at the last spot.
-  make_room(edit @xs, count + lanes, 0.0)
-  make_room(edit @ys, count + lanes, 0.0)
+  make_room(edit @xs, count + spots_at_once, 0.0)
+  make_room(edit @ys, count + spots_at_once, 0.0)
   edit xs = @xs[..count]
   edit ys = @ys[..count]
   for spot, source in @sources[..count] {
@@ -120,51 +123,71 @@ pub inline fn Grid.spots_of(self, cell: Size) -> Run {
 pub inline fn Grid.cells_near(self, cell: Size, row: Int) -> Run {
   require 0 <= row < rows_near
 
-  @table.near(@keys[cell], row)
+  @table.near(@keys[cell], @keys[cell], row)
 }
 
-// Returns the spots of those cells, for each row.
-pub inline fn Grid.spots_near(self, cell: Size) -> [Run; rows_near] {
-  var runs = [Run { start: 0, end: 0 }; rows_near]
+// Returns every spot that could be close to one of these, once and in order.
+pub inline fn Grid.spots_near(self, spots: Run) -> [Run; rows_near] {
+  (first, last) = (@key_at(spots.start), @key_at(spots.end - 1))
+  var runs = [Run { start: 0, end: 0 }; rows_near], end: Size = 0
   for row in 0..rows_near {
-    cells = @cells_near(cell, row)
-    runs[row] = Run { start: @starts[cells.start], end: @starts[cells.end] }
+    cells = @table.near(first, last, row)
+    runs[row] = Run { start: max(@starts[cells.start], end), end: @starts[cells.end] }
+    end = runs[row].end
   }
 
   runs
+}
+
+inline fn Grid.key_at(self, spot: Size) -> CellKey { @shelter_keys[@sources[spot]] }
+
+pub inline fn Grid.cell_at(self, spot: Size) -> Size { @table.number_of(@key_at(spot)) }
+
+// Lists the cells that have at least this many shelters.
+pub simd fn Grid.find_cells(self, size: Int, edit cells: List<Size>) {
+  cells.clear()
+  starts = @starts[..@cell_count + 1]
+  each_where(
+    starts.size - 1,
+    cell => starts[cell + 1] - starts[cell] >= size,
+    cell => cells.push(cell),
+  )
 }
 
 pub inline fn Grid.point_at(self, shelters: Residents, spot: Size) -> Point {
   shelters.point(@sources[spot])
 }
 
-// Sets bit k if spot `at + k` is before `end`, and is close to `spot`. Floats settle nearly every
-// pair, and those that are too near the radius for that are measured exactly.
-pub inline fn Grid.close_lanes(self, shelters: Residents, spot: Size, at: Size, end: Size) -> u32 {
-  (x, y, xs, ys) = (@xs[spot], @ys[spot], @xs[at..at + lanes], @ys[at..at + lanes])
-  var squares = [F32(0); lanes]
-  for k in 0..lanes {
-    squares[k] = (xs[k] - x) * (xs[k] - x) + (ys[k] - y) * (ys[k] - y)
-  }
-
-  maybe = mask_of(k => squares[k] <= @maybe_close) & ((u32(1) << min(end - at, lanes)) - 1)
-  unsure = maybe & mask_of(k => squares[k] > @surely_close)
+// Sets bit k if spot `at + k` is before `end`, and is close to `spot`.
+pub inline fn Grid.close_spots(self, shelters: Residents, spot: Size, at: Size, end: Size) -> u16 {
+  squares = squared_distances(row_at(@xs, at), row_at(@ys, at), @xs[spot], @ys[spot])
+  maybe = masks.bitmask_x16(k => squares[k] <= @maybe_close) & first_lanes(end - at)
+  unsure = maybe & masks.bitmask_x16(k => squares[k] > @surely_close)
   if unsure == 0 { return maybe }
   hint.cold_path()
-  maybe & ~@far_lanes(shelters, spot, at, unsure)
+  maybe & ~@far_spots(shelters, spot, at, unsure)
 }
 
-fn Grid.far_lanes(self, shelters: Residents, spot: Size, at: Size, unsure: u32) -> u32 {
+// Keeps the bits of the spots from `at` that aren't close, by exact arithmetic.
+pub fn Grid.far_spots(self, shelters: Residents, spot: Size, at: Size, mask: u16) -> u16 {
   hint.no_inline()
-  var far: u32 = 0, bits = unsure
-  while bits != 0 {
-    k = bits.trailing_zeros()
+  var far: u16 = 0
+  each_lane(mask, k => {
     if not are_close(@point_at(shelters, spot), @point_at(shelters, at + k), @radius) {
-      far |= u32(1) << k
+      far |= u16(1) << k
     }
-
-    bits &= bits - 1
-  }
+  })
 
   far
+}
+
+pub type Row = [F32; spots_at_once]
+
+pub inline fn squared_distances(xs: Row, ys: Row, x: F32, y: F32) -> Row {
+  var squares: Row = [0.0; spots_at_once]
+  for k in 0..spots_at_once {
+    squares[k] = (xs[k] - x).mul_add(xs[k] - x, (ys[k] - y) * (ys[k] - y))
+  }
+
+  squares
 }

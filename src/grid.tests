@@ -12,12 +12,12 @@ fn grid_of(shelters: Residents, radius: Radius) -> Grid {
   grid
 }
 
-fn close_spots(grid: Grid, shelters: Residents, cell: Size, spot: Size) -> List<Size> {
+fn neighbors_of(grid: Grid, shelters: Residents, cell: Size, spot: Size) -> List<Size> {
   var found = List<Size>()
-  for run in grid.spots_near(cell) {
-    for at in run.start..run.end by lanes {
-      mask = grid.close_lanes(shelters, spot, at, run.end)
-      for k in 0..32 {
+  for run in grid.spots_near(grid.spots_of(cell)) {
+    for at in run.start..run.end by spots_at_once {
+      mask = grid.close_spots(shelters, spot, at, run.end)
+      for k in 0..spots_at_once {
         if (mask >> k) & 1 == 1 { found.push(grid.sources[at + k]) }
       }
     }
@@ -34,7 +34,7 @@ fn check_neighbors(points: [Point], radius: Radius) {
     for spot in grid.spots_of(cell).start..grid.spots_of(cell).end {
       point = grid.point_at(shelters, spot)
       expected = shelters.serials.filter(i => are_close(point, points[i], radius))
-      expect close_spots(grid, shelters, cell, spot) == expected
+      expect neighbors_of(grid, shelters, cell, spot) == expected
     }
   }
 }
@@ -51,6 +51,24 @@ test "each shelter is in the grid once, with the others of its cell" (
   for cell in 0..grid.cell_count {
     sources = grid.sources[grid.spots_of(cell).start..grid.spots_of(cell).end]
     expect Set.of(sources.map(source => cell_of(points[source], radius))).size == 1
+  }
+}
+
+test "the spots near a strip have each neighbor of its spots, once" (
+  seed: u32,
+  radius: SmallRadius,
+) {
+  points = scattered(seed, 60, 40)
+  grid = grid_of(Fields.of(points).residents(), radius)
+  for start in 0..60 by 12 {
+    runs = grid.spots_near(Run { start, end: start + 12 })
+    near = runs.flat_map(run => copy grid.sources[run.start..run.end])
+    expect Set.of(near).size == near.size
+    for own in grid.sources[start..start + 12] {
+      for i, point in points {
+        expect near.has(i) or not are_close(point, points[own], radius)
+      }
+    }
   }
 }
 

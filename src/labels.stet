@@ -29,6 +29,8 @@ pub inline fn Labels.root_of(edit self, label: Label) -> Label {
   at
 }
 
+pub inline fn Labels.parent_of(self, label: Label) -> Label { @parents[label] }
+
 // Returns the root of the joined set.
 pub inline fn Labels.join(edit self, a: Label, b: Label) -> Label {
   first = @root_of(a)
@@ -38,12 +40,13 @@ pub inline fn Labels.join(edit self, a: Label, b: Label) -> Label {
 }
 
 // Makes each set a group, counting from `first_group`, and returns how many there are. A spot that
-// has label l is at places[l].
-pub fn Labels.number_sets(self, first_group: Size, edit places: List<Place>) -> Size {
+// has label l is at places[l]. After this, each label's parent is its root.
+pub fn Labels.number_sets(edit self, first_group: Size, edit places: List<Place>) -> Size {
   var count: Size = 0
   places.clear()
   places.push(Place.isolated())
   for label in 1..@parents.size {
+    @parents[label] = @parents[@parents[label]]
     is_root = @parents[label] == label
     count += Int(is_root)
     places.push(if is_root { Place.core(first_group + count - 1) } else { places[@parents[label]] })

@@ -1,0 +1,36 @@
+// Rows of 16 numbers, one for each of some spots, and masks with a bit for each lane of a row.
+
+pub const spots_at_once = 16
+
+pub inline fn row_at<T: Plain>(items: [T], at: Int) -> [T; spots_at_once] {
+  some_items = items[at..at + spots_at_once]
+  var row = [some_items[0]; spots_at_once]
+  for k in 0..spots_at_once { row[k] = some_items[k] }
+  row
+}
+
+pub inline fn store_row<T: Plain>(edit items: [T], at: Int, row: [T; spots_at_once]) {
+  edit some_items = items[at..at + spots_at_once]
+  for k in 0..spots_at_once { some_items[k] = row[k] }
+}
+
+// Sets the items from `at` that are in the mask.
+pub inline fn fill_lanes(edit items: [u32], at: Int, mask: u16, item: u32) {
+  var row = row_at(items, at)
+  for k in 0..spots_at_once {
+    row[k] = if (u32(mask) >> k) & 1 == 1 { item } else { row[k] }
+  }
+
+  store_row(edit items, at, row)
+}
+
+// Has them all if `count` is more than a row.
+pub inline fn first_lanes(count: Size) -> u16 { u16((u32(1) << min(count, spots_at_once)) - 1) }
+
+pub inline fn each_lane(mask: u16, visit: fn(Int)) {
+  var bits = u32(mask)
+  while bits != 0 {
+    visit(bits.trailing_zeros())
+    bits &= bits - 1
+  }
+}
