@@ -12,7 +12,6 @@ const byte_order_mark = "\u{feff}"
 const line_endings = ascii_set("\r\n")
 const default_piece_size = 1 << 17
 const max_parts = 8
-const parts_per_core = 3
 
 pub type InputError = on_line(Int, Problem) | repeated_id(Text)
 
@@ -45,37 +44,48 @@ pub fn read(path: Path?, radius: Radius, piece_size: Size = default_piece_size) 
 
 type CannotStream {}
 
-// Has each core read its own part of the file, a piece at a time. It cuts at any line feed, in the
-// hope that it isn't inside quotes. If one is, the piece before it has an unclosed quote. So this
-// gives up at any mistake, and at a row that's longer than a piece, and leaves them to `parse`.
+// Hands out the numbers of the pieces, so that a core that's held up doesn't hold up the rest.
+type PieceCounter { taken: Size = 0 }
+
+fn PieceCounter.next_piece(edit self) -> Size {
+  @taken += 1
+  @taken - 1
+}
+
+locked port Pieces = PieceCounter { next_piece }
+
+// Has each core read pieces of the file in turn. It cuts at any line feed, in the hope that it
+// isn't inside quotes. If one is, the piece before it has an unclosed quote. So this gives up at
+// any mistake, and where a very long row crosses a cut, and leaves them to `parse`.
 fn try_streaming(
   file: io.File,
   size: Size,
   radius: Radius,
   piece_size: Size,
 ) -> (Plan, List<Intake>)? {
-  require 0 < piece_size < size
+  require piece_size > 0
 
+  count = size.ceil_div(piece_size)
+  buffer_size = piece_size + piece_size / 32 + 16
   {
-    var buffer = List.filled(piece_size, u8(0))
-    first_size = read_lines(file, 0, size, edit buffer)
-    plan = Plan.of(buffer[..first_size], size, radius)
+    var first = List.filled(buffer_size, u8(0))
+    (_, first_end) = read_piece(file, size, 0, piece_size, edit first)
+    plan = Plan.of(first[..first_end], size, radius)
+    with Pieces = PieceCounter {} {
+      intakes = cores.map(List.filled(min(cores.count(), count), ()), _ => {
+        var own = Intake.new(plan), buffer = List.filled(buffer_size, u8(0))
+        loop {
+          k = Pieces.next_piece()
+          if k >= count { break }
+          (start, end) = read_piece(file, size, k * piece_size, piece_size, edit buffer)
+          own.read(buffer[start..end], k == 0)
+        }
 
-    // Each part begins at the line feed that ends the one before it.
-    parts = min(parts_per_core * cores.count(), size / piece_size)
-    var bounds: List<Size> = [0]
-    for part in 1..parts {
-      at = part * (size / parts) - piece_size
-      bounds.push(at + read_lines(file, at, size, edit buffer) - 1)
+        own
+      })
+
+      (plan, intakes)
     }
-
-    bounds.push(size - 1)
-    (
-      plan,
-      cores.map(List.filled_by(parts, k => (bounds[k], bounds[k + 1] + 1)), ((first, end)) => {
-        read_part(file, first, end, plan, piece_size)
-      }),
-    )
   } catch e {
     match e {
       io.Error(error) => fail error
@@ -84,23 +94,23 @@ fn try_streaming(
   }
 }
 
-fn read_part(file: io.File, start: Size, end: Size, plan: Plan, piece_size: Size) -> Intake {
-  var own = Intake.new(plan), buffer = List.filled(piece_size, u8(0)), at = start
-  while at < end - 1 {
-    size = read_lines(file, at, end, edit buffer)
-    own.read(buffer[..size], at == 0)
-    at += size - 1
-  }
-
-  own
-}
-
-// Fills the buffer from `at`, and returns how much of it is up to a line feed or to `end`.
-fn read_lines(file: io.File, at: Size, end: Size, edit buffer: [u8]) -> Size {
-  wanted = min(buffer.size, end - at)
+// Returns where the piece is in the buffer. It runs from the first line feed in its own bytes to
+// the first in the next piece's, or from and to the ends of the file.
+fn read_piece(
+  file: io.File,
+  size: Size,
+  at: Size,
+  piece_size: Size,
+  edit buffer: [u8],
+) -> (Size, Size) {
+  wanted = min(buffer.size, size - at)
   if file.read_at(at, edit buffer[..wanted]) < wanted { fail CannotStream {} }
-  if at + wanted == end { return wanted }
-  2 + (buffer[1..].find_last('\n') else fail CannotStream {})
+  bytes = buffer[..wanted]
+  start = if at == 0 { 0 } else { bytes.find_or_end('\n') }
+  cut = min(piece_size, wanted)
+  if bytes[cut..].find('\n') is some(offset) { return (start, cut + offset + 1) }
+  if at + wanted < size { fail CannotStream {} }
+  (start, wanted)
 }
 
 fn finish(plan: Plan, take intakes: List<Intake>) -> Shelters {
