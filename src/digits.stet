@@ -30,14 +30,14 @@ const four_digits: List<u32> = List.filled_by(10_000, n => n.zero_pad(4).bytes.l
 
 // Pads the number with zeros.
 pub inline fn word_of(number: EightDigits) -> u64 {
-  u64(four_digits[number / 10_000]) | (u64(four_digits[number % 10_000]) << 32)
+  u64(four_digits[u32(number) / 10_000]) | (u64(four_digits[u32(number) % 10_000]) << 32)
 }
 
 // Returns a word that begins with the number, and how many digits that has.
 pub inline fn shortest(number: EightDigits) -> (u64, DigitCount) {
   word = word_of(number)
-  padding = ((word ^ zeros) | (u64(1) << 56)).trailing_zeros() / 8
-  (word >> (8 * padding), 8 - padding)
+  padding = ((word ^ zeros) | (u64(1) << 56)).trailing_zeros() & 56
+  (word >> padding, 8 - (padding >> 3))
 }
 
 // Returns a decimal point and three digits.

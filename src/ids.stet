@@ -13,9 +13,9 @@ pub type Ids = numbered(Numbering) | listed(SortedIds)
 // CSV needs quotes around some ids, and a terminal mustn't be sent control characters.
 pub type Destination = csv | terminal
 
-pub inline fn Ids.print(self, serial: Size, destination: Destination, edit out: Printer) {
+pub fn Ids.print(self, serial: Size, destination: Destination, edit out: Printer) {
   match self {
-    :numbered(numbering) => numbering.print(serial, edit out)
+    :numbered(numbering) => out.add(numbering.id(serial))
     :listed(sorted) => print_escaped(sorted.get(serial), destination, edit out)
   }
 }

@@ -4,7 +4,7 @@ import printf
 import ./batch { Serials, lanes }
 import ./cells { Endings, last_words }
 import ./digits
-import ./printer { Printer }
+import ./printer { Position, put_word }
 
 const max_digits = 16
 const all_digits = ascii_set("0123456789")
@@ -61,8 +61,9 @@ pub simd fn Numbering.read_numbers(self, endings: [Endings], edit numbers: [Seri
 
 pub fn Numbering.id(self, number: Size) -> Text { "{@prefix}{number.zero_pad(@digit_count)}" }
 
-pub inline fn Numbering.print(self, number: Size, edit out: Printer) {
-  if @prefix.size > 8 or @digit_count > 8 { return out.add(@id(number)) }
-  out.add_word(@prefix_word, @prefix.size)
-  out.add_word(digits.word_of(number) >> (64 - 8 * @digit_count), @digit_count)
+pub fn Numbering.is_short(self) -> Bool { @prefix.size <= 8 and @digit_count <= 8 }
+
+pub inline fn Numbering.put_short(self, edit line: [u8], start: Position, number: Size) -> Int {
+  at = put_word(edit line, start, @prefix_word, @prefix.size)
+  put_word(edit line, at, digits.word_of(number) >> (64 - 8 * @digit_count), @digit_count)
 }

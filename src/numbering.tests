@@ -36,9 +36,12 @@ test "an id has a number only if the number gives it back" {
       fits = byte == sample[at] or (byte.is_digit() and at >= numbering.prefix.size)
       expect (found is not none) == fits
       number = found else continue
-      var out = Printer.new(0)
-      numbering.print(number, edit out)
-      expect numbering.id(number).bytes == id and out.finish() == id
+      expect numbering.id(number).bytes == id
+      var line = [u8(0); 32]
+      if numbering.is_short() {
+        end = numbering.put_short(edit line, 3, number)
+        expect line[3..end] == id
+      }
     }
   }
 }

@@ -71,3 +71,10 @@ pub inline fn Page.get(self, i: Int) -> Packed {
 pub inline fn Page.prefetch_tags(self) {
   for i in 0..page_size by 16 { @tags.prefetch(i) }
 }
+
+pub inline fn Page.prefetch(self, start: Int, end: Int) {
+  for i in (start & ~7)..end by 8 {
+    @positions.prefetch(i)
+    @tags.prefetch(i)
+  }
+}

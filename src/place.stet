@@ -16,4 +16,7 @@ pub inline fn Place.is_core(self) -> Bool { @code & 1 == 1 }
 
 pub inline fn Place.is_isolated(self) -> Bool { @code == 0 }
 
-pub inline fn Place.in_group(self, group: Size) -> Place { Place { code: 2 * group + (@code & 1) } }
+// Moves it from group g to group numbers[g].
+pub inline fn Place.renamed(self, numbers: [Size]) -> Place {
+  Place { code: 2 * numbers[@group()] + (@code & 1) }
+}

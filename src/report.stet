@@ -1,8 +1,10 @@
 // Writes the results to standard output.
 import cores
 import io
+import ./geometry { Point }
 import ./ids { Ids }
-import ./printer { Printer }
+import ./printer { Position, Printer, put_meters, put_number, put_text }
+import ./roster { Gathered, Placed }
 import ./survey { Survey }
 
 const settlements_per_piece = 4096
@@ -11,8 +13,15 @@ const settlements_per_piece = 4096
 const usual_row_size = 48
 const settlement_row_size = 55
 
-const core_ending = ",core\n".bytes.load_le64_padded()
-const edge_ending = ",edge\n".bytes.load_le64_padded()
+// The end of a row of CSV, as two words.
+type Ending { first: u64, second: u64, size: Int where 0 <= it <= 16 }
+
+fn Ending.of(text: [u8]) -> Ending {
+  padded = concat([text, [0; 16]])
+  Ending { first: padded.load_le64(0), second: padded.load_le64(8), size: text.size }
+}
+
+const endings = [Ending.of(",edge\n"), Ending.of(",core\n"), Ending.of(",isolated\n")]
 
 // Lists the settlements and the isolated shelters, for a person to read. The survey has to be of
 // the isolated shelters alone.
@@ -29,14 +38,14 @@ pub fn write_summary(ids: Ids, survey: Survey) {
 
   if survey.isolated_count > 0 {
     io.write_stdout("\n              x                y  isolated shelter\n")
-    write_pieces(survey.range_count(), range => isolated_rows(ids, survey, range))
+    write_pieces(survey.range_count(), range => isolated_rows(ids, survey.gather(range)))
   }
 }
 
 // Writes a row of CSV for each shelter, for a map or another program to read.
 pub fn write_csv(ids: Ids, survey: Survey) {
   io.write_stdout("id,x,y,settlement,role\n")
-  write_pieces(survey.range_count(), range => csv_rows(ids, survey, range))
+  write_pieces(survey.range_count(), range => csv_rows(ids, survey.gather(range)))
 }
 
 // Formats pieces on all cores, and writes each while the next few are made.
@@ -55,48 +64,74 @@ simd fn settlement_rows(survey: Survey, piece: Size) -> List<u8> {
   settlements = survey.settlements.chunk_up_to(piece, settlements_per_piece)
   var out = Printer.new(settlements.size * settlement_row_size)
   for i, settlement in settlements {
-    out.add_number(piece * settlements_per_piece + i + 1, 10)
-    out.add("  ")
-    out.add_number(settlement.size, 8)
-    out.add_meters(settlement.center.x, 17)
-    out.add_meters(settlement.center.y, 17)
-    out.add("\n")
+    out.add_line((edit line) => {
+      var at = put_number(edit line, 0, piece * settlements_per_piece + i + 1, 10)
+      at = put_number(edit line, put_text(edit line, at, "  "), settlement.size, 8)
+      at = put_meters(edit line, at, settlement.center.x, 17)
+      put_text(edit line, put_meters(edit line, at, settlement.center.y, 17), "\n")
+    })
   }
 
   out.finish()
 }
 
-simd fn isolated_rows(ids: Ids, survey: Survey, range: Size) -> List<u8> {
-  found = survey.gather(range)
+simd fn isolated_rows(ids: Ids, found: Gathered) -> List<u8> {
   var out = Printer.new(found.count() * usual_row_size)
-  found.each(placed => {
-    out.add_meters(placed.shelter.point.x, 15)
-    out.add_meters(placed.shelter.point.y, 17)
-    out.add("  ")
-    ids.print(placed.shelter.serial, :terminal, edit out)
-    out.add("\n")
-  })
+  if ids is :numbered(numbering) and numbering.is_short() {
+    found.each(placed => {
+      out.add_line((edit line) => {
+        at = numbering.put_short(
+          edit line,
+          put_position(edit line, placed.shelter.point),
+          placed.shelter.serial,
+        )
+        put_text(edit line, at, "\n")
+      })
+    })
+  } else {
+    found.each(placed => {
+      out.add_line((edit line) => put_position(edit line, placed.shelter.point))
+      ids.print(placed.shelter.serial, :terminal, edit out)
+      out.add("\n")
+    })
+  }
 
   out.finish()
 }
 
-simd fn csv_rows(ids: Ids, survey: Survey, range: Size) -> List<u8> {
-  found = survey.gather(range)
+inline fn put_position(edit line: [u8], point: Point) -> Int {
+  at = put_meters(edit line, 0, point.x, 15)
+  put_text(edit line, put_meters(edit line, at, point.y, 17), "  ")
+}
+
+simd fn csv_rows(ids: Ids, found: Gathered) -> List<u8> {
   var out = Printer.new(found.count() * usual_row_size)
-  found.each(placed => {
-    ids.print(placed.shelter.serial, :csv, edit out)
-    out.add(",")
-    out.add_meters(placed.shelter.point.x)
-    out.add(",")
-    out.add_meters(placed.shelter.point.y)
-    out.add(",")
-    if placed.place.is_isolated() {
-      out.add(",isolated\n")
-    } else {
-      out.add_number(placed.place.group())
-      out.add_word(if placed.place.is_core() { core_ending } else { edge_ending }, 6)
-    }
-  })
+  if ids is :numbered(numbering) and numbering.is_short() {
+    found.each(placed => {
+      out.add_line((edit line) => {
+        put_cells(edit line, numbering.put_short(edit line, 0, placed.shelter.serial), placed)
+      })
+    })
+  } else {
+    found.each(placed => {
+      ids.print(placed.shelter.serial, :csv, edit out)
+      out.add_line((edit line) => put_cells(edit line, 0, placed))
+    })
+  }
 
   out.finish()
+}
+
+// Puts what comes after the id. The roles are in no order, so it doesn't branch on them.
+inline fn put_cells(edit line: [u8], start: Position, placed: Placed) -> Int {
+  Placed { shelter, place } = placed
+  var at = put_meters(edit line, put_text(edit line, start, ","), shelter.point.x)
+  at = put_meters(edit line, put_text(edit line, at, ","), shelter.point.y)
+
+  // An isolated shelter's settlement is 0, and the ending is put over that.
+  at = put_number(edit line, put_text(edit line, at, ","), place.group()) - Int(place.is_isolated())
+  ending = endings[Int(place.is_core()) + 2 * Int(place.is_isolated())]
+  line.store_le64(at, ending.first)
+  line.store_le64(at + 8, ending.second)
+  at + ending.size
 }

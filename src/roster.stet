@@ -1,8 +1,10 @@
 // Puts the clustered shelters back in the order of their ids. Each pile makes a *roster*, which is
 // sorted only into *ranges* of serials. A range is put in order from all the rosters just before
 // it's printed, so the whole list never has to be.
+import hint
+import ./batch { Shelter, each_in_lanes, each_where }
+import ./geometry { Point }
 import ./packing { Origin, Packed, Page, page_size }
-import ./batch { Shelter, each_where }
 import ./piles { Residents }
 import ./place { Place }
 
@@ -26,20 +28,52 @@ pub fn Ranges.new(first: Size, end: Size, bits: RangeBits, origin: Origin) -> Ra
   }
 }
 
+inline fn Ranges.range_of(self, serial: Size) -> Int { (serial - @first) >> @bits }
+
+// A tag has the place, above the serial's position in its range.
+inline fn Ranges.tag_of(self, serial: Size, place: Place) -> Size {
+  (place.code << @bits) | ((serial - @first) & ((1 << @bits) - 1))
+}
+
 pub data Placed { shelter: Shelter, place: Place }
 
-// A packed tag has the place, above the serial's position in its range.
-type Entry { position: u64, tag: u32, range: u32 }
-
-pub type RosterBuilder { ranges: Ranges, entries: List<Entry> = [], far: List<Placed> = [] }
+// Its lists are used again for each pile. Entry i is packed as positions[i] and tags[i]. It's in
+// the range entry_ranges[i], which is one past the last if the entry is to be left out.
+pub type RosterBuilder {
+  ranges: Ranges,
+  count: Size = 0,
+  positions: List<u64> = [],
+  tags: List<u32> = [],
+  entry_ranges: List<Int> = [],
+  far: List<Placed> = [],
+}
 
 pub fn RosterBuilder.new(ranges: Ranges) -> RosterBuilder { RosterBuilder { ranges } }
 
+fn RosterBuilder.reserve(edit self, more: Size) {
+  @positions.grow_to(@count + more, 0)
+  @tags.grow_to(@count + more, 0)
+  @entry_ranges.grow_to(@count + more, 0)
+}
+
 pub simd fn RosterBuilder.add_isolated(edit self, shelters: Residents, places: [Place]) {
+  @reserve(places.count(place => place.is_isolated()))
+  ranges = copy @ranges
   each_where(
     places.size,
     i => places[i].is_isolated(),
-    i => @add(shelters.get(i), Place.isolated()),
+    i => {
+      shelter = shelters.get(i)
+      tag = ranges.tag_of(shelter.serial, Place.isolated())
+      if not ranges.origin.can_pack(shelter.point, tag) {
+        return @add_far(shelter, Place.isolated())
+      }
+
+      packed = ranges.origin.pack(shelter.point, tag)
+      (@positions[@count], @tags[@count]) = (packed.position, packed.tag)
+      @entry_ranges[@count] = ranges.range_of(shelter.serial)
+      @count += 1
+    },
   )
 }
 
@@ -47,20 +81,36 @@ pub simd fn RosterBuilder.add_isolated(edit self, shelters: Residents, places: [
 pub simd fn RosterBuilder.add_all(edit self, shelters: Residents, places: [Place], except: Size) {
   require places.size == shelters.count()
 
-  for i, place in places {
-    if place.group() != except { @add(shelters.get(i), place) }
-  }
+  @reserve(places.size)
+  (ranges, start, end) = (copy @ranges, copy @count, @count + places.size)
+  edit positions = @positions[start..end]
+  edit tags = @tags[start..end]
+  edit entry_ranges = @entry_ranges[start..end]
+  each_in_lanes(places.size, i => {
+    tag = ranges.tag_of(shelters.serials[i], places[i])
+    packed = ranges.origin.pack(shelters.point(i), tag)
+    (positions[i], tags[i]) = (packed.position, packed.tag)
+    (can_pack, is_wanted) =
+      (ranges.origin.can_pack(shelters.point(i), tag), places[i].group() != except)
+    entry_ranges[i] = if can_pack & is_wanted {
+      ranges.range_of(shelters.serials[i])
+    } else {
+      ranges.count
+    }
+  })
+
+  each_where(
+    places.size,
+    i => (entry_ranges[i] == ranges.count) & (places[i].group() != except),
+    i => @far.push(Placed { shelter: shelters.get(i), place: places[i] }),
+  )
+
+  @count = end
 }
 
-inline fn RosterBuilder.add(edit self, shelter: Shelter, place: Place) {
-  offset = shelter.serial - @ranges.first
-  tag = (place.code << @ranges.bits) | (offset & ((1 << @ranges.bits) - 1))
-  if @ranges.origin.can_pack(shelter.point, tag) {
-    Packed { position, tag: packed_tag } = @ranges.origin.pack(shelter.point, tag)
-    @entries.push(Entry { position, tag: packed_tag, range: u32(offset >> @ranges.bits) })
-  } else {
-    @far.push(Placed { shelter, place })
-  }
+fn RosterBuilder.add_far(edit self, shelter: Shelter, place: Place) {
+  hint.no_inline()
+  @far.push(Placed { shelter, place })
 }
 
 // Counting through the pages, range k is from starts[k] to starts[k + 1]. `far` has the shelters
@@ -69,38 +119,65 @@ pub type Roster { pages: List<Box<Page>>, starts: List<Size>, far: List<Placed> 
 
 // Leaves the builder empty, to be used again.
 pub fn RosterBuilder.finish(edit self) -> Roster {
+  hint.no_inline()
+  count = replace(edit @count, 0)
+  (positions, tags, ranges) = (@positions[..count], @tags[..count], @entry_ranges[..count])
+
   // This is a counting sort. Each entry moves from the end of its range down to the start.
   var starts = List<Size>.filled(@ranges.count + 1, 0)
-  for entry in @entries { starts[entry.range] += 1 }
+  for range in ranges { starts[range] += 1 }
+  starts[@ranges.count] = 0
   for range in 1..starts.size { starts[range] += starts[range - 1] }
-  var pages = List.filled_by(@entries.size.ceil_div(page_size), _ => Box.of(Page {}))
-  for entry in @entries {
-    edit start = starts[entry.range]
-    start -= 1
-    pages[start / page_size].set(start % page_size, Packed {
-      position: entry.position,
-      tag: entry.tag,
-    })
+  var pages = List.filled_by(starts[@ranges.count].ceil_div(page_size), _ => Box.of(Page {}))
+  edit ends = starts[..@ranges.count]
+  for i, range in ranges {
+    edit end = ends.get(range) else continue
+    end -= 1
+    pages[end / page_size].set(end % page_size, Packed { position: positions[i], tag: tags[i] })
   }
 
-  @entries.clear()
   var far = @far.take()
   far.sort_by_int(placed => placed.shelter.serial)
   Roster { pages, starts, far }
 }
 
-// The shelters of one range. If it has its nth serial, then bit n is set, and that shelter is at
-// shelters[positions[n]].
-pub type Gathered { shelters: List<Placed> = [], is_present: List<u64>, positions: List<u16> }
+// Visits each page that has some of a range, with where that part starts and ends.
+inline fn Roster.each_part(self, range: Size, visit: fn(Page, Int, Int)) {
+  var at = @starts[range]
+  end = @starts[range + 1]
+  while at < end {
+    start = at % page_size
+    stop = min(start + end - at, page_size)
+    visit(@pages[at / page_size], start, stop)
+    at += stop - start
+  }
+}
 
-pub fn Gathered.count(self) -> Size { @shelters.size }
+fn Roster.far_in(self, start: Size, end: Size) -> [Placed] {
+  before = @far.partition_point(placed => placed.shelter.serial < start)
+  @far[before..@far.partition_point(placed => placed.shelter.serial < end)]
+}
+
+type Entry { point: Point = Point { x: 0, y: 0 }, place: Place = Place {} }
+
+// The shelters of one range. If it has the serial `first + n`, then bit n is set, and that shelter
+// is at entries[positions[n]].
+pub type Gathered { first: Size, entries: List<Entry>, is_present: List<u64>, positions: List<u16> }
+
+pub fn Gathered.count(self) -> Size { @entries.size }
 
 // Visits them in order.
 pub inline fn Gathered.each(self, visit: fn(Placed)) {
   for i, word in @is_present {
     var bits = word
     while bits != 0 {
-      visit(@shelters[@positions[64 * i + bits.trailing_zeros()]])
+      n = 64 * i + bits.trailing_zeros()
+      entry = @entries[@positions[n]]
+      visit(Placed {
+        shelter: Shelter { point: entry.point, serial: @first + n },
+        place: entry.place,
+      })
+
       bits &= bits - 1
     }
   }
@@ -115,47 +192,65 @@ pub simd fn gather(
 ) -> Gathered {
   size = 1 << ranges.bits
   first = ranges.first + range * size
+  var count = 0
+  for roster in rosters {
+    roster.pages.prefetch(roster.starts[range] / page_size)
+    count += roster.starts[range + 1] - roster.starts[range]
+  }
+
   var found = Gathered {
+    first,
+    entries: List.filled(count, Entry {}),
     is_present: List.filled(size.ceil_div(64), 0),
     positions: List.filled(size, 0),
   }
 
-  found.shelters.reserve(rosters.sum(roster => roster.starts[range + 1] - roster.starts[range]))
+  var at: Size = 0
   for k, roster in rosters {
-    if rosters.get(k + prefetch_distance) is some(later) { later.prefetch(range) }
-    renamed = numbers[k][..]
-    for i in roster.starts[range]..roster.starts[range + 1] {
-      packed = roster.pages[i / page_size].get(i % page_size)
-      tag = ranges.origin.tag_of(packed.tag)
-      shelter = Shelter {
-        point: ranges.origin.point_of(packed.position),
-        serial: first + (tag & (size - 1)),
-      }
-
-      found.add(first, shelter, Place { code: tag >> ranges.bits }, renamed)
+    if rosters.get(k + prefetch_distance) is some(later) {
+      later.each_part(range, (page, start, end) => page.prefetch(start, end))
     }
 
-    for placed in roster.far[
-      roster.far.partition_point(placed => placed.shelter.serial < first)..
-    ] {
-      if placed.shelter.serial >= first + size { break }
-      found.add(first, placed.shelter, placed.place, renamed)
+    roster.each_part(range, (page, start, end) => {
+      found.unpack(page.positions[start..end], page.tags[start..end], ranges, numbers[k], at)
+      at += end - start
+    })
+  }
+
+  for k, roster in rosters {
+    if roster.far.is_empty() { continue }
+    for placed in roster.far_in(first, first + size) {
+      found.note(placed.shelter.serial - first, found.entries.size)
+      found.entries.push(Entry {
+        point: placed.shelter.point,
+        place: placed.place.renamed(numbers[k]),
+      })
     }
   }
 
   found
 }
 
-inline fn Gathered.add(edit self, first: Size, shelter: Shelter, place: Place, numbers: [Size]) {
-  n = shelter.serial - first
-  @positions[n] = u16(@shelters.size)
-  @is_present[n >> 6] |= u64(1) << (n & 63)
-  @shelters.push(Placed { shelter, place: place.in_group(numbers[place.group()]) })
+simd fn Gathered.unpack(
+  edit self,
+  positions: [u64],
+  tags: [u32],
+  ranges: Ranges,
+  numbers: [Size],
+  at: Size,
+) {
+  require tags.size == positions.size
+
+  hint.no_inline()
+  for i, edit entry in @entries[at..at + tags.size] {
+    place = Place { code: Int(tags[i]) >> ranges.bits }
+    entry = Entry { point: ranges.origin.point_of(positions[i]), place: place.renamed(numbers) }
+  }
+
+  for i, tag in tags { @note(Int(tag) & ((1 << ranges.bits) - 1), at + i) }
 }
 
-inline fn Roster.prefetch(self, range: Size) {
-  for i in @starts[range].round_down(8)..@starts[range + 1] by 8 {
-    @pages[i / page_size].positions.prefetch(i % page_size)
-    @pages[i / page_size].tags.prefetch(i % page_size)
-  }
+inline fn Gathered.note(edit self, n: Size, position: Size) {
+  @positions[n] = u16(position)
+  @is_present[n / 64] |= u64(1) << (n % 64)
 }
