@@ -172,6 +172,7 @@ pub inline fn Gathered.each(self, visit: fn(Placed)) {
     var bits = word
     while bits != 0 {
       n = 64 * i + bits.trailing_zeros()
+      if @positions.get(n + 8) is some(later) { @entries.prefetch(later) }
       entry = @entries[@positions[n]]
       visit(Placed {
         shelter: Shelter { point: entry.point, serial: @first + n },
