@@ -106,7 +106,9 @@ fn count_serials(dealt: Piles) -> Int {
 // Turns numbered shelters back into text, leaving out the guests.
 fn list_again(take dealt: Piles, numbering: Numbering) -> List<Listing> {
   (tiling, origin) = (dealt.tiling, dealt.origin)
-  dealt.map((number, take pile) => {
+  var piles = take dealt.piles, listings = List.filled(tiling.pile_count(), Listing.new())
+  parallel.each_index(piles.size, number => {
+    pile = piles[number].take()
     var listed = Listing.new()
     pile.each(origin, shelter => {
       if tiling.pile_of(tiling.owner_of(cell_of(shelter.point, tiling.radius))) == number {
@@ -114,8 +116,10 @@ fn list_again(take dealt: Piles, numbering: Numbering) -> List<Listing> {
       }
     })
 
-    listed
+    listings[number] = listed
   })
+
+  listings
 }
 
 // Each shelter's serial is its position in the sorted shards.

@@ -1,7 +1,6 @@
 // Deals the shelters into piles by the hash of their tile, and then sorts a pile by tile. Each step
 // writes to few enough places to stay in the cache.
 import hint
-import parallel
 import ./batch { Batch, Shelter, lanes, mask_of }
 import ./geometry { Coordinate, Point }
 import ./packing { Origin, Packed, Page, page_size }
@@ -11,6 +10,10 @@ import ./tiling { Tile, Tiling }
 
 // The pages are all full. `rest` has the shelters that didn't fill one, or can't be packed.
 pub type Pile { pages: List<Box<Page>> = [], rest: List<Shelter> = [] }
+
+pub fn Pile.count(self) -> Size { @pages.size * page_size + @rest.size }
+
+pub fn Pile.take(edit self) -> Pile { replace(edit self, Pile {}) }
 
 pub inline fn Pile.each(self, origin: Origin, visit: fn(Shelter)) {
   for page in @pages {
@@ -202,14 +205,6 @@ pub fn Piles.of(take dealers: List<Dealer>) -> Piles {
   Piles { tiling, origin, piles, count, first: min(first, end), end }
 }
 
-// Hands over each pile and its number, on all cores, so that they're freed one by one.
-pub inline fn Piles.map<T: Owned>(take self, f: pure fn(Size, take Pile) -> T) -> List<T> {
-  var piles = take @piles
-  parallel.map_parts(edit piles, List.filled_by(piles.size + 1, i => i), (number, edit one) => {
-    f(number, replace(edit one[0], Pile {}))
-  })
-}
-
 // The shelters and guests of one tile, a field at a time.
 pub data Residents { xs: [Coordinate], ys: [Coordinate], serials: [Size] }
   where ys.size == xs.size, serials.size == xs.size
@@ -242,7 +237,7 @@ pub fn PileSorter.residents(self, tile: Int) -> Residents {
 
 pub fn PileSorter.sort(edit self, take pile: Pile, number: Size, tiling: Tiling, origin: Origin) {
   in_pages = pile.pages.size * page_size
-  count = in_pages + pile.rest.size
+  count = pile.count()
   make_room(edit @tile_numbers, count, 0)
   edit tile_numbers = @tile_numbers[..count]
   var table = TileTable.new()

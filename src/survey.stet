@@ -59,26 +59,52 @@ pub fn Survey.gather(self, range: Size) -> Gathered {
   roster.gather(@rosters, @numbers, @ranges, range)
 }
 
-// The piles that are yet to be started, the workspaces that are free, and the results so far.
-type Agenda { piles: List<Pile>, idle: List<Workspace> = [], finished: List<(Size, District)> = [] }
+// A workspace grows to fit its largest pile. So one worker takes the piles from the largest down,
+// and the rest take them from the smallest up.
+type Worker { workspace: Workspace, takes_largest: Bool }
+
+// The piles that are waiting are in order of size, and each has its number.
+type Agenda {
+  waiting: Deque<(Size, Pile)>,
+  idle: List<Worker>,
+  finished: List<(Size, District)> = [],
+}
 
 fn cluster_piles(take piles: List<Pile>, job: Job) -> List<District> {
+  var waiting = Deque<(Size, Pile)>()
+  for number in piles.sorted_indexes((a, b) => a.count() < b.count()) {
+    waiting.push_back((number, piles[number].take()))
+  }
+
+  worker_count = min(cores.count(), piles.size)
+  idle = List.filled_by(worker_count, i => Worker {
+    workspace: Workspace.new(job),
+    takes_largest: i == 0,
+  })
+
   var agenda = parallel.work_through(
-    Agenda { piles },
-    at_once: cores.count(),
+    Agenda { waiting, idle },
+    at_once: worker_count,
     next: (edit agenda) => {
-      pile = try agenda.piles.pop()
-      (agenda.idle.pop(), pile, agenda.piles.size)
+      if agenda.waiting.is_empty() { return none }
+      worker = agenda.idle.pop() else panic("there's a worker for each job that's under way")
+      pile = if worker.takes_largest {
+        agenda.waiting.pop_back()
+      } else {
+        agenda.waiting.pop_front()
+      }
+
+      (worker, try pile)
     },
     run: (take task) => {
-      (idle, pile, number) = take task
-      var workspace = idle else Workspace.new(job)
-      found = workspace.cluster(pile, number)
-      (workspace, number, found)
+      (idle_worker, (number, pile)) = take task
+      var worker = idle_worker
+      found = worker.workspace.cluster(pile, number)
+      (worker, number, found)
     },
     finish: (edit agenda, take done) => {
-      (workspace, number, found) = take done
-      agenda.idle.push(workspace)
+      (worker, number, found) = take done
+      agenda.idle.push(worker)
       agenda.finished.push((number, found))
     },
   )
