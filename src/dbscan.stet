@@ -8,6 +8,7 @@ part sparse_cells, dense_cells
 
 import hint
 import masks
+import parallel
 import ./cell_table { Run, rows_near }
 import ./contact
 import ./geometry { Point, Radius, reach }
@@ -24,7 +25,7 @@ import ./tiling { Corner }
 pub type MinShelters = Int where it >= 1
 
 // A cell with more shelters than this is searched by halving it, and not a shelter at a time.
-const max_scanned = 64
+const max_scanned = 128
 
 // The lists are used again for each tile. A core's spot and its cell have labels of the same set.
 pub type Clusterer {
@@ -37,7 +38,6 @@ pub type Clusterer {
   candidates: Candidates = Candidates {},
   dense: List<Size> = [],
   loose: List<Loose> = [],             // the strips that may have edges
-  with_edges: List<Size> = [],         // the dense cells that aren't all cores
   undecided: List<(Size, Size)> = [],  // cells that are too large to compare at a glance
 }
 

@@ -40,9 +40,12 @@ test "a map with many cells matches the model" {
 // The minimum is put at one shelter's own count, so that there are both cores and edges.
 test "cells that are too large to scan match the model" (seed: u32, radius: SmallRadius) {
   set_time_limit(120s)
-  points = scattered(seed, 3 * max_scanned, radius / 2)
-      .map(point => Point { x: point.x + 3 * radius, y: point.y / 2 + radius / 3 })
-    + scattered(seed +% 1, 40, 5 * radius)
+  side = geometry.cell_side(radius)
+  crowd = scattered(seed, max_scanned + 5, (side - 1) / 2)
+    .map(point => Point { x: point.x + side / 2, y: point.y + side / 2 })
+  expect crowd.all(point => geometry.cell_of(point, radius) == geometry.cell_of(crowd[0], radius))
+  beside = crowd.map(point => Point { x: point.y + side * (Int(seed) % 3), y: point.x - side })
+  points = crowd + beside + scattered(seed +% 1, 40, 2 * radius)
   count = points.count(point => geometry.are_close(point, points[0], radius))
   expect matches_model(points, radius, each(3, count))
 }

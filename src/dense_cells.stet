@@ -4,19 +4,18 @@ part of dbscan
 // Marks a cell's cores until their label is known.
 const unlabeled_core: Label = u32.max_value()
 
+// How many spots of each cell are tried before a pair of cells is put off.
+const max_glanced = 64
+
 // The nearest rows are tried first, since they usually settle the question.
 const nearest_first = [2, 1, 3, 0, 4]
 
 simd fn Clusterer.label_dense_cells(edit self, shelters: Residents) {
   @undecided.clear()
-  @with_edges.clear()
   for i in 0..@dense.size {
     cell = @dense[i]
     own = @grid.spots_of(cell)
-    if own.size() < @min_shelters {
-      @label_large_cell(shelters, cell)
-      continue
-    }
+    if own.size() < @min_shelters { continue }
 
     // The shelters of a cell are all close to each other, so a crowded one qualifies all at once.
     label = @join_cell(shelters, cell, true)
@@ -25,24 +24,39 @@ simd fn Clusterer.label_dense_cells(edit self, shelters: Residents) {
     }
   }
 
+  @label_large_cells(shelters)
   @join_undecided(shelters)
 }
 
-// With a high minimum, a cell can be large and still not be crowded.
-fn Clusterer.label_large_cell(edit self, shelters: Residents, cell: Size) {
+// With a high minimum, a cell can be large and still not be crowded. Those are slow, and may all be
+// in one tile, so idle cores help with them.
+fn Clusterer.large_cells(self) -> List<Size> {
+  if @min_shelters <= max_scanned { return [] }
+  @dense.filter(cell => @grid.spots_of(cell).size() < @min_shelters)
+}
+
+fn Clusterer.label_large_cells(edit self, shelters: Residents) {
   hint.no_inline()
-  own = @grid.spots_of(cell)
-  core_count = @mark_cores(shelters, own, @grid.spots_near(own))
-  if core_count < own.size() { @with_edges.push(cell) }
-  if core_count == 0 { return }
-  joined = @join_cell(shelters, cell, false)
-  for edit label in @spot_labels[own.start..own.end] {
-    if label == unlabeled_core { label = joined }
+  cells = @large_cells()
+  for k, is_core in parallel.map(cells, cell => @find_cores(shelters, cell)) {
+    if not is_core.has(true) { continue }
+    start = @grid.spots_of(cells[k]).start
+    @label_flagged(start, is_core, unlabeled_core)
+    @label_flagged(start, is_core, @join_cell(shelters, cells[k], false))
   }
 }
 
-// Returns how many there are.
-fn Clusterer.mark_cores(edit self, shelters: Residents, own: Run, near: [Run; rows_near]) -> Size {
+fn Clusterer.label_flagged(edit self, start: Size, flags: [Bool], label: Label) {
+  for i, flag in flags {
+    if flag { @spot_labels[start + i] = label }
+  }
+}
+
+// Returns a flag for each of the cell's spots.
+fn Clusterer.find_cores(self, shelters: Residents, cell: Size) -> List<Bool> {
+  own = @grid.spots_of(cell)
+  near = @grid.spots_near(own)
+  if near.sum(run => run.size()) < @min_shelters { return List.filled(own.size(), false) }
   var queries = List.filled_by(own.size(), i => Query {
     point: @grid.point_at(shelters, own.start + i),
     answer_at: i,
@@ -62,11 +76,7 @@ fn Clusterer.mark_cores(edit self, shelters: Residents, own: Run, near: [Run; ro
     @grid.radius,
     edit is_core,
   )
-  for i in 0..own.size() {
-    if is_core[i] { @spot_labels[own.start + i] = unlabeled_core }
-  }
-
-  is_core.count(flag => flag)
+  is_core
 }
 
 // Joins a cell's cores to those of the labeled cells that they touch, and returns their label.
@@ -123,15 +133,15 @@ inline fn Clusterer.touch_at_a_glance(
   other: Size,
 ) -> Bool? {
   (ours, theirs) = (@grid.spots_of(cell), @grid.spots_of(other))
-  end = min(theirs.end, theirs.start + max_scanned)
-  for spot in ours.start..min(ours.end, ours.start + max_scanned) {
+  end = min(theirs.end, theirs.start + max_glanced)
+  for spot in ours.start..min(ours.end, ours.start + max_glanced) {
     if not is_crowded and @spot_labels[spot] == no_label { continue }
     for at in theirs.start..end by spots_at_once {
       if @close_cores(shelters, spot, at, end) != 0 { return true }
     }
   }
 
-  if max(ours.size(), theirs.size()) <= max_scanned { false } else { none }
+  if max(ours.size(), theirs.size()) <= max_glanced { false } else { none }
 }
 
 // The costly pairs come last, when most of them have been joined by way of other cells.
@@ -157,30 +167,33 @@ fn Clusterer.core_points(self, shelters: Residents, cell: Size) -> List<Point> {
 }
 
 fn Clusterer.place_dense_edges(self, shelters: Residents, edit places: [Place]) {
-  for cell in @with_edges {
-    own = @grid.spots_of(cell)
-    @place_edges_together(shelters, own, @grid.spots_near(own), edit places)
+  cells = @large_cells()
+  for k, edges in parallel.map(cells, cell => @find_edges(shelters, cell)) {
+    start = @grid.spots_of(cells[k]).start
+    for i, place in edges {
+      if not place.is_isolated() { places[@grid.sources[start + i]] = place }
+    }
   }
 }
 
-fn Clusterer.place_edges_together(
-  self,
-  shelters: Residents,
-  own: Run,
-  near: [Run; rows_near],
-  edit places: [Place],
-) {
+// Returns a place for each of the cell's spots, which is isolated unless it's an edge. If they're
+// all cores, it's empty.
+fn Clusterer.find_edges(self, shelters: Residents, cell: Size) -> List<Place> {
+  own = @grid.spots_of(cell)
   var queries = List<Query>(), cores = List<Core>()
   for spot in own.start..own.end {
     if @spot_labels[spot] != no_label { continue }
-    queries.push(Query { point: @grid.point_at(shelters, spot), answer_at: @grid.sources[spot] })
+    queries.push(Query { point: @grid.point_at(shelters, spot), answer_at: spot - own.start })
   }
 
-  for run in near {
+  if queries.is_empty() { return [] }
+  for run in @grid.spots_near(own) {
     for spot in run.start..run.end {
       if @spot_labels[spot] != no_label { cores.push(@core_at(shelters, spot)) }
     }
   }
 
+  var places = List.filled(own.size(), Place.isolated())
   neighbors.place_edges(edit queries, edit cores, @grid.radius, edit places)
+  places
 }

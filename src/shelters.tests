@@ -63,10 +63,10 @@ test "a repeated id is refused" {
 }
 
 fn csv_of(ids: [Text]) -> Text {
-  "id,x,y\n" + List.filled_by(ids.size, i => "{ids[i]},{i % 5 - 2},{i}\n").join("")
+  "id,x,y\n" + List.filled_by(ids.size, i => "{ids[i]},{i % 5 + 177},{i}\n").join("")
 }
 
-// Many of these shelters are guests of a second tile, and some are too far away to pack.
+// These shelters are guests of a second tile, and one is too far away to pack.
 test "numbered ids come out in order, and so do those that only begin that way" (seed: u32) {
   var ids = List.filled_by(60, i => "SH-{(3 * i + 50).zero_pad(10)}"), rng = random.new(seed)
   other = each("SH-0000000049", "SH-9999999999", "SH-00000000500", "SH-000000005", "ford")
@@ -74,10 +74,11 @@ test "numbered ids come out in order, and so do those that only begin that way" 
   rng.shuffle(edit ids)
   input = csv_of(ids).replace(",7\n", ",-9e6\n")
   expected = List.filled_by(ids.size, i => {
-    (ids[i], 1000 * (i % 5 - 2), if i == 7 { -9_000_000_000 } else { 1000 * i })
+    (ids[i], 1000 * (i % 5 + 177), if i == 7 { -9_000_000_000 } else { 1000 * i })
   })
 
   expect rows_of(input, 100) == expected.sorted()
+  expect parse(input, 1000, 100).piles.piles.sum(pile => pile.count()) > 100
   expect (parse(input, 1000, 100).ids is :numbered(_)) == (other == "SH-0000000049")
 }
 

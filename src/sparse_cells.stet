@@ -13,7 +13,7 @@ type Candidates {
   lanes: List<u16> = [],
 }
 
-// The lanes of a strip that aren't cores, but have neighbors.
+// The lanes of a strip that aren't cores, but may have neighbors.
 type Loose { strip: Run, lanes: u16 }
 
 type Counts = [Int; spots_at_once]
@@ -42,6 +42,10 @@ simd fn Clusterer.label_sparse_cells(edit self, shelters: Residents) {
 simd fn Clusterer.label_strip(edit self, shelters: Residents, strip: Run) {
   hint.no_inline()
   near = @grid.spots_near(strip)
+  if near.sum(run => run.size()) < @min_shelters {
+    return @loose.push(Loose { strip, lanes: first_lanes(strip.size()) })
+  }
+
   @candidates.gather(@grid, @spot_labels, strip, near)
   (estimated, unsure) = @candidates.compare(@grid, strip)
   var counts = copy estimated

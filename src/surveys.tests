@@ -46,11 +46,12 @@ pub fn groups(places: [Place]) -> List<Int?> {
   first_members(places.map(place => if place.is_isolated() { none } else { Int(place.group()) }))
 }
 
+// It also tries narrow tiles, so that even a small map has seams.
 pub fn matches_model(
   points: [Point],
   radius: Radius,
   min_shelters: MinShelters,
-  width: Width = max_width,
+  width: Width = 6,
 ) -> Bool {
   sites = List.filled_by(points.size, i => model.Site {
     id: i.zero_pad(6),
@@ -59,7 +60,9 @@ pub fn matches_model(
   })
 
   expected = model.verdicts(sites, radius, min_shelters)
-  places = listed(survey_of(points, radius, min_shelters, width)).map(placed => placed.place)
-  places.map(place => place.is_core()) == expected.map(verdict => verdict.is_core)
-    and groups(places) == first_members(expected.map(verdict => verdict.settlement))
+  [max_width, width].all(tried => {
+    places = listed(survey_of(points, radius, min_shelters, tried)).map(placed => placed.place)
+    places.map(place => place.is_core()) == expected.map(verdict => verdict.is_core)
+      and groups(places) == first_members(expected.map(verdict => verdict.settlement))
+  })
 }

@@ -34,7 +34,10 @@ pub type Tiling {
 pub fn Tiling.new(radius: Radius, pile_bits: PileBits, width: Width = max_width) -> Tiling {
   side = cell_side(radius)
   span = width * side
-  bias = (7 * max_millimeters).round_up(span) + margin * side
+
+  // The map's origin is in the middle of a tile. At a corner, a very large radius would make every
+  // shelter a guest of three more.
+  bias = (7 * max_millimeters).round_up(span) + (margin + width / 2) * side
   Tiling {
     radius,
     width,
