@@ -37,7 +37,7 @@ pub inline fn Origin.can_pack(self, point: Point, tag: Size) -> Bool {
 
 // The result means nothing unless `can_pack` is true.
 pub inline fn Origin.pack(self, point: Point, tag: Size) -> Packed {
-  tested claim if @can_pack(point, tag) {
+  claim if @can_pack(point, tag) {
     @point_of(result.position) == point and @tag_of(result.tag) == tag
   }
 
