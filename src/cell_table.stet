@@ -3,7 +3,6 @@
 //
 // One table serves for tile after tile. Only the words that have a bit set are ever visited, so
 // empty land costs nothing.
-import hint
 import ./geometry { reach }
 import ./tiling { max_extent }
 
@@ -36,7 +35,6 @@ pub fn CellTable.new() -> Box<CellTable> { Box.of(CellTable {}) }
 
 // The table has to be empty. The keys may have repeats, and it returns how many cells there are.
 pub simd fn CellTable.fill(edit self, keys: [CellKey]) -> Size {
-  hint.no_inline()
   for key in keys {
     word = Int(key) / 64
     @occupied[word] |= u64(1) << (key % 64)

@@ -6,7 +6,6 @@
 // the radius of the tile's own shelters, and nothing is ever wrongly taken for a core.
 part sparse_cells, dense_cells
 
-import hint
 import masks
 import parallel
 import ./cell_table { Run, rows_near }
@@ -89,7 +88,7 @@ fn clear_labels(edit labels: List<Label>, count: Size) {
 }
 
 // Leaves every other shelter isolated for now, and gives each core its set's root as its label.
-fn place_cores(
+simd fn place_cores(
   sources: [Size],
   sets: Labels,
   label_places: [Place],
@@ -98,7 +97,6 @@ fn place_cores(
 ) {
   require labels.size == sources.size
 
-  hint.no_inline()
   for spot, edit label in labels {
     places[sources[spot]] = label_places[label]
     label = sets.parent_of(label)
@@ -117,7 +115,6 @@ inline fn Clusterer.edge_of(self, label: Label) -> Place {
 
 // Makes the spot an edge of the nearest of the cores, if any is within the radius.
 simd fn Clusterer.place_at_nearest(self, shelters: Residents, spot: Size, edit places: [Place]) {
-  hint.no_inline()
   var cores = List<Core>()
   for run in @grid.spots_near(Run { start: spot, end: spot + 1 }) {
     for at in run.start..run.end by spots_at_once {

@@ -36,7 +36,6 @@ fn Clusterer.large_cells(self) -> List<Size> {
 }
 
 fn Clusterer.label_large_cells(edit self, shelters: Residents) {
-  hint.no_inline()
   cells = @large_cells()
   for k, is_core in parallel.map(cells, cell => @find_cores(shelters, cell)) {
     if not is_core.has(true) { continue }
@@ -112,7 +111,6 @@ simd fn Clusterer.try_join(
   label: Label,
   other: Size,
 ) -> Label {
-  hint.no_inline()
   root = @sets.root_of(@cell_labels[other])
   @cell_labels[other] = root
   if root == label { return label }

@@ -1,6 +1,5 @@
 // Clusters the tiles of one pile. The groups that it finds stop at the tiles' margins, so a
 // settlement may be several of them.
-import hint
 import ./dbscan { Clusterer, MinShelters }
 import ./geometry { Cell, Point, cell_of }
 import ./packing { Origin }
@@ -89,7 +88,6 @@ simd fn visit_border(
   edit places: [Place],
   edit seams: Map<Cell, Size>,
 ) {
-  hint.no_inline()
   (left, bottom, size) = tiling.interior(corner)
   each_where(
     shelters.count(),
@@ -107,7 +105,6 @@ fn note_border(
   edit place: Place,
   edit seams: Map<Cell, Size>,
 ) {
-  hint.no_inline()
   depth = tiling.depth(corner, point)
   if depth >= -tiling.radius and place.is_core() {
     seams[cell_of(point, tiling.radius)] = place.group()
@@ -116,10 +113,9 @@ fn note_border(
   if depth < 0 { place = aside }
 }
 
-fn add_up(shelters: Residents, places: [Place], edit totals: [Totals]) {
+simd fn add_up(shelters: Residents, places: [Place], edit totals: [Totals]) {
   require places.size == shelters.count()
 
-  hint.no_inline()
   for i, place in places {
     totals[place.group()].add(Totals {
       size: 1,

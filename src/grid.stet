@@ -1,6 +1,5 @@
 // Sorts a tile's shelters into its cells, and compares one of them with several others at once.
 // A *spot* is a position in that order.
-import hint
 import masks
 import ./cell_table { CellKey, CellTable, Run, key_of, rows_near }
 import ./divisor { Divisor }
@@ -45,7 +44,7 @@ pub fn Grid.new(radius: Radius) -> Grid {
 }
 
 // Replaces the tile that the grid had. The other methods have to be given the same shelters.
-pub simd fn Grid.fill(edit self, shelters: Residents, corner: Corner) {
+pub fn Grid.fill(edit self, shelters: Residents, corner: Corner) {
   count = shelters.count()
   @table.clear(@keys[..@cell_count])
   make_room(edit @shelter_keys, count, key_of(0, 0))
@@ -66,9 +65,19 @@ pub simd fn Grid.fill(edit self, shelters: Residents, corner: Corner) {
   // A comparison reads all of its lanes, even at the last spot.
   make_room(edit @xs, count + spots_at_once, 0.0)
   make_room(edit @ys, count + spots_at_once, 0.0)
-  edit xs = @xs[..count]
-  edit ys = @ys[..count]
-  for spot, source in @sources[..count] {
+  measure(shelters, corner, @sources[..count], edit @xs[..count], edit @ys[..count])
+}
+
+simd fn measure(
+  shelters: Residents,
+  corner: Corner,
+  sources: [Size],
+  edit xs: [F32],
+  edit ys: [F32],
+) {
+  require xs.size == sources.size, ys.size == sources.size
+
+  for spot, source in sources {
     (xs[spot], ys[spot]) =
       (F32(shelters.xs[source] - corner.x), F32(shelters.ys[source] - corner.y))
   }
@@ -77,7 +86,6 @@ pub simd fn Grid.fill(edit self, shelters: Residents, corner: Corner) {
 simd fn find_keys(shelters: Residents, corner: Corner, by_side: Divisor, edit keys: [CellKey]) {
   require keys.size == shelters.count()
 
-  hint.no_inline()
   each_in_lanes(keys.size, i => {
     keys[i] =
       key_of(by_side.divide(shelters.xs[i] - corner.x), by_side.divide(shelters.ys[i] - corner.y))
@@ -94,7 +102,6 @@ simd fn sort_by_cell(
 ) {
   require starts.size == keys.size + 1
 
-  hint.no_inline()
   starts.fill(0)
   for key in shelter_keys {
     cell = table.number_of(key)
@@ -164,13 +171,11 @@ pub inline fn Grid.close_spots(self, shelters: Residents, spot: Size, at: Size, 
   maybe = masks.bitmask_x16(k => squares[k] <= @maybe_close) & first_lanes(end - at)
   unsure = maybe & masks.bitmask_x16(k => squares[k] > @surely_close)
   if unsure == 0 { return maybe }
-  hint.cold_path()
   maybe & ~@far_spots(shelters, spot, at, unsure)
 }
 
 // Keeps the bits of the spots from `at` that aren't close, by exact arithmetic.
 pub fn Grid.far_spots(self, shelters: Residents, spot: Size, at: Size, mask: u16) -> u16 {
-  hint.no_inline()
   var far: u16 = 0
   each_lane(mask, k => {
     if not are_close(@point_at(shelters, spot), @point_at(shelters, at + k), @radius) {

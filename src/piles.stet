@@ -1,6 +1,5 @@
 // Deals the shelters into piles by the hash of their tile, and then sorts a pile by tile. Each step
 // writes to few enough places to stay in the cache.
-import hint
 import ./batch { Batch, Shelter, lanes, mask_of }
 import ./geometry { Coordinate, Point }
 import ./packing { Origin, Packed, Page, page_size }
@@ -75,19 +74,12 @@ pub fn Dealer.new(tiling: Tiling, origin: Origin) -> Dealer {
   }
 }
 
-pub simd fn Dealer.deal(edit self, batch: Batch) {
+pub fn Dealer.deal(edit self, batch: Batch) {
   @find_routes(batch)
   @count += batch.count
   whole = batch.count / lanes
   follow_routes(@routes[..whole], edit @staged, edit @fills, edit @piles)
-  for i in 0..whole {
-    var unrouted = mask_of(k => @routes[i].piles[k] == no_pile)
-    while unrouted != 0 {
-      @deal_one(batch.get(lanes * i + unrouted.trailing_zeros()))
-      unrouted &= unrouted - 1
-    }
-  }
-
+  for i in find_unrouted(@routes[..whole]) { @deal_one(batch.get(i)) }
   for i in lanes * whole..batch.count { @deal_one(batch.get(i)) }
 }
 
@@ -115,10 +107,9 @@ simd fn Dealer.find_routes(edit self, batch: Batch) {
   for k in 0..lanes { (@first, @end) = (min(@first, least[k]), max(@end, ends[k])) }
 }
 
-fn follow_routes(all: [Routes], edit staged: [Page], edit fills: [Fill], edit piles: [Pile]) {
+simd fn follow_routes(all: [Routes], edit staged: [Page], edit fills: [Fill], edit piles: [Pile]) {
   require fills.size == staged.size, piles.size == staged.size
 
-  hint.no_inline()
   for routes in all {
     for k in 0..lanes {
       pile = Int(routes.piles[k])
@@ -131,19 +122,28 @@ fn follow_routes(all: [Routes], edit staged: [Page], edit fills: [Fill], edit pi
   }
 }
 
+simd fn find_unrouted(all: [Routes]) -> List<Size> {
+  var found = List<Size>()
+  for i, routes in all {
+    var bits = mask_of(k => routes.piles[k] == no_pile)
+    while bits != 0 {
+      found.push(lanes * i + bits.trailing_zeros())
+      bits &= bits - 1
+    }
+  }
+
+  found
+}
+
 inline fn add(edit staged: Page, edit fill: Fill, edit pile: Pile, packed: Packed) {
   staged.set(Int(fill), packed)
   fill = (fill + 1) % page_size
   if fill == 0 { pile.add_page(staged) }
 }
 
-fn Pile.add_page(edit self, page: Page) {
-  hint.no_inline()
-  @pages.push(Box.of(page))
-}
+fn Pile.add_page(edit self, page: Page) { @pages.push(Box.of(page)) }
 
 fn Dealer.deal_one(edit self, shelter: Shelter) {
-  hint.no_inline()
   tiling = @tiling
   tiling.each_tile(shelter.point, tile => {
     pile = tiling.pile_of(tile)
@@ -267,7 +267,7 @@ pub fn PileSorter.sort(edit self, take pile: Pile, number: Size, tiling: Tiling,
   )
 }
 
-fn scatter(
+simd fn scatter(
   pile: Pile,
   origin: Origin,
   tiles: [Size],
@@ -278,7 +278,6 @@ fn scatter(
 ) {
   require ys.size == xs.size, serials.size == xs.size
 
-  hint.no_inline()
   var i = 0
   pile.each(origin, shelter => {
     at = ends[tiles[i]] - 1

@@ -1,6 +1,5 @@
 // Builds a piece of the output. Text is put in a *line*, which is some room after the end, a whole
 // word at a time. Each `put` takes where to begin, and returns where the part that counts ends.
-import hint
 import ./digits { EightDigits }
 import ./geometry { Coordinate }
 
@@ -30,10 +29,7 @@ pub fn Printer.finish(take self) -> List<u8> {
 
 // Returns the bytes after the end.
 inline fn Printer.room(edit self, size: Size) -> edit [u8] {
-  if @bytes.size - @size < size {
-    hint.cold_path()
-    @bytes.grow_by(size + @size / 4, 0)
-  }
+  if @bytes.size - @size < size { @bytes.grow_by(size + @size / 4, 0) }
 
   @bytes[@size..@size + size]
 }
@@ -97,7 +93,6 @@ inline fn put_digits(
   }
 
   if number < 100_000_000 { return put_signed(edit line, at, number, is_negative, width) }
-  hint.cold_path()
   end = put_signed(edit line, at, number / 100_000_000, is_negative, max(width - 8, 0))
   line.store_le64(end, digits.word_of(number % 100_000_000))
   end + 8

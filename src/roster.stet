@@ -1,7 +1,6 @@
 // Puts the clustered shelters back in the order of their ids. Each pile makes a *roster*, which is
 // sorted only into *ranges* of serials. A range is put in order from all the rosters just before
 // it's printed, so the whole list never has to be.
-import hint
 import ./batch { Shelter, each_in_lanes, each_where }
 import ./geometry { Point }
 import ./packing { Origin, Packed, Page, page_size }
@@ -109,7 +108,6 @@ pub simd fn RosterBuilder.add_all(edit self, shelters: Residents, places: [Place
 }
 
 fn RosterBuilder.add_far(edit self, shelter: Shelter, place: Place) {
-  hint.no_inline()
   @far.push(Placed { shelter, place })
 }
 
@@ -119,7 +117,6 @@ pub type Roster { pages: List<Box<Page>>, starts: List<Size>, far: List<Placed> 
 
 // Leaves the builder empty, to be used again.
 pub fn RosterBuilder.finish(edit self) -> Roster {
-  hint.no_inline()
   count = replace(edit @count, 0)
   (positions, tags, ranges) = (@positions[..count], @tags[..count], @entry_ranges[..count])
 
@@ -242,7 +239,6 @@ simd fn Gathered.unpack(
 ) {
   require tags.size == positions.size
 
-  hint.no_inline()
   for i, edit entry in @entries[at..at + tags.size] {
     place = Place { code: Int(tags[i]) >> ranges.bits }
     entry = Entry { point: ranges.origin.point_of(positions[i]), place: place.renamed(numbers) }

@@ -40,7 +40,6 @@ simd fn Clusterer.label_sparse_cells(edit self, shelters: Residents) {
 }
 
 simd fn Clusterer.label_strip(edit self, shelters: Residents, strip: Run) {
-  hint.no_inline()
   near = @grid.spots_near(strip)
   if near.sum(run => run.size()) < @min_shelters {
     return @loose.push(Loose { strip, lanes: first_lanes(strip.size()) })
@@ -95,7 +94,6 @@ inline fn Candidates.gather(
 }
 
 fn Candidates.grow(edit self, room: Size) {
-  hint.no_inline()
   make_room(edit @xs, room, 0.0)
   make_room(edit @ys, room, 0.0)
   make_room(edit @labels, room, no_label)
@@ -136,7 +134,6 @@ simd fn Candidates.correct(
   unsure: u16,
   edit counts: Counts,
 ) {
-  hint.no_inline()
   each_lane(unsure, lane => {
     var c = 0, bit = u16(1) << lane
     for run in near {

@@ -1,5 +1,4 @@
 // A flat hash table that numbers the occupied tiles from 0.
-import hint
 import ./tiling { Tile }
 
 const initial_slots = 512
@@ -21,7 +20,6 @@ pub inline fn TileTable.number_of(edit self, tile: Tile, hash: u64) -> Size {
 }
 
 fn TileTable.search(edit self, tile: Tile) -> Size {
-  hint.no_inline()
   slot = @find_slot(tile)
   if @slots[slot].has(tile) { return @slots[slot].number }
   number = @tiles.size
