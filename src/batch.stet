@@ -1,11 +1,9 @@
 // Shelters kept a field at a time, so that vector code can work on several at once.
-import masks
 import ./geometry { Coordinate, Point }
+import ./vectors { lanes }
 
 // Serials are in the same order as the shelters' ids.
 pub data Shelter { point: Point, serial: Size }
-
-pub const lanes = 8
 
 pub type Coordinates = [Coordinate; lanes]
 pub type Serials = [Size; lanes]
@@ -53,45 +51,4 @@ pub inline fn Batch.point(self, i: Size) -> Point {
 
 pub inline fn Batch.get(self, i: Size) -> Shelter {
   Shelter { point: @point(i), serial: @serials[i / lanes][i % lanes] }
-}
-
-type Lane = Int where 0 <= it < lanes
-
-// Returns a bit for each lane.
-pub inline fn mask_of(is_set: fn(Lane) -> Bool) -> u32 {
-  var mask: u32 = 0
-  for k in 0..lanes {
-    mask |= if is_set(k) { u32(1) << k } else { 0 }
-  }
-
-  mask
-}
-
-// Visits the numbers in `0..count`, in a way that lets eight visits become vector code.
-pub inline fn each_in_lanes(count: Size, visit: fn(Int)) {
-  var at: Size = 0
-  while at + lanes <= count {
-    for k in 0..lanes { visit(at + k) }
-    at += lanes
-  }
-
-  for i in at..count { visit(i) }
-}
-
-// Visits the numbers in `0..count` that pass a test, and tests 32 of them at a time.
-pub inline fn each_where(count: Size, passes: fn(Int) -> Bool, visit: fn(Int)) {
-  var at: Size = 0
-  while at + 32 <= count {
-    var bits = masks.bitmask_x32(k => passes(at + k))
-    while bits != 0 {
-      visit(at + bits.trailing_zeros())
-      bits &= bits - 1
-    }
-
-    at += 32
-  }
-
-  for i in at..count {
-    if passes(i) { visit(i) }
-  }
 }

@@ -14,8 +14,9 @@ import ./geometry { Point, Radius, reach }
 import ./grid { Grid, squared_distances }
 import ./labels { Label, Labels, no_label }
 import ./neighbors { Core, Query }
-import ./piles { Residents }
+import ./piles
 import ./place { Place }
+import ./residents { Residents }
 import ./row_masks { each_lane, fill_lanes, first_lanes, row_at, spots_at_once, store_row }
 import ./scratch { make_room }
 import ./tiling { Corner }

@@ -1,6 +1,8 @@
 // The cells that are crowded or very large. They come after the sparse ones.
 part of dbscan
 
+import ./residents { Residents }
+
 // Marks a cell's cores until their label is known.
 const unlabeled_core: Label = u32.max_value()
 

@@ -16,7 +16,7 @@ pub inline fn non_digits(values: u64) -> u64 {
 // Joins neighboring digits into pairs, the pairs into fours, and those into one number. The
 // products are meant to lose their high bits.
 pub inline fn number_of(values: u64) -> Int {
-  claim 0 <= result < 1 << 28
+  claim 0 <= result < 1 << 28  // This spares its callers a guard.
 
   pairs = ((values *% (10 * 0x100 + 1)) >> 8) & 0x00ff_00ff_00ff_00ff
   fours = ((pairs *% (100 * 0x1_0000 + 1)) >> 16) & 0x0000_3fff_0000_3fff

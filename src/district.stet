@@ -1,14 +1,16 @@
 // Clusters the tiles of one pile. The groups that it finds stop at the tiles' margins, so a
 // settlement may be several of them.
+import ./batch
 import ./dbscan { Clusterer, MinShelters }
 import ./geometry { Cell, Point, cell_of }
 import ./packing { Origin }
-import ./batch { each_where }
-import ./piles { Pile, PileSorter, Residents }
+import ./piles { Pile }
 import ./place { Place }
+import ./residents { PileSorter, Residents }
 import ./roster { Ranges, Roster, RosterBuilder }
 import ./scratch { make_room }
 import ./tiling { Corner, Tiling }
+import ./vectors { each_where }
 
 // Which shelters go on the rosters.
 pub type Wanted = isolated | all

@@ -1,14 +1,16 @@
 // Sorts a tile's shelters into its cells, and compares one of them with several others at once.
 // A *spot* is a position in that order.
 import masks
+import ./batch
 import ./cell_table { CellKey, CellTable, Run, key_of, rows_near }
 import ./divisor { Divisor }
 import ./geometry { Point, Radius, are_close, cell_side }
-import ./batch { each_in_lanes, each_where }
-import ./piles { Residents }
+import ./piles
+import ./residents { Residents }
 import ./row_masks { each_lane, first_lanes, row_at, spots_at_once }
 import ./scratch { make_room }
 import ./tiling { Corner }
+import ./vectors { each_in_lanes, each_where }
 
 // Floats settle nearly every pair, and those that are too near the radius are measured exactly.
 // A position in a tile is at most 512 radii from its corner, so as an F32 it's off by at most 2^-15

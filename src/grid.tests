@@ -1,5 +1,6 @@
 import ./geometry { cell_of }
 import ./layouts { Fields, scattered }
+import ./residents { Residents }
 
 type SmallRadius = Int where 1 <= it <= 30
 

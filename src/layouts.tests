@@ -1,7 +1,7 @@
 // Maps for the tests to use.
 import random
 import ./geometry { Coordinate, Point }
-import ./piles { Residents }
+import ./residents { Residents }
 
 // Holds points as a tile's are held. A point's position is its serial.
 pub type Fields { xs: List<Coordinate>, ys: List<Coordinate>, serials: List<Size> }

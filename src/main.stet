@@ -43,16 +43,9 @@ fn main() -> u8 {
 
   Shelters { ids, piles } = take listed
   found = Survey.of(piles, options.min_shelters, if options.csv { :all } else { :isolated })
-  (if options.csv {
-    report.write_csv(ids, found)
-  } else {
-    report.write_summary(ids, found)
-  }) catch e {
-    return if e.reason is :closed {
-      closed_pipe
-    } else {
-      report_error(3, "the output is incomplete: {e}")
-    }
+  report.write(ids, found) catch e {
+    if e.reason is :closed { return closed_pipe }
+    return report_error(3, "the output is incomplete: {e}")
   }
 
   0

@@ -1,10 +1,11 @@
 // Ids such as SH-00412345, which share a prefix and end in the same number of digits. Their numbers
 // are in the same order as they are, so they needn't be kept or sorted as text.
 import printf
-import ./batch { Serials, lanes }
+import ./batch { Serials }
 import ./cells { Endings, last_words }
 import ./digits
 import ./printer { Position, put_word }
+import ./vectors { lanes }
 
 const max_digits = 16
 const all_digits = ascii_set("0123456789")

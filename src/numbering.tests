@@ -1,3 +1,5 @@
+import ./vectors { lanes }
+
 const samples: List<Text> = [
   "7",
   "007",
@@ -14,6 +16,7 @@ fn number_in(numbering: Numbering, id: [u8], padding: Str) -> Size? {
   (high, low) = last_words(concat([padding, id]))
   var numbers: List<Serials> = [[0; lanes]]
   endings = Endings { sizes: [id.size; lanes], highs: [high; lanes], lows: [low; lanes] }
+
   is_read = numbering.read_numbers([endings], edit numbers)
   number = numbering.number_of(id)
   expect is_read == (id.size <= 16 and number is not none)

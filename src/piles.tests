@@ -1,4 +1,5 @@
 import ./layouts { scattered }
+import ./residents { PileSorter }
 
 fn check_piles(points: [Point], tiling: Tiling) {
   shelters = List.filled_by(points.size, i => Shelter { point: points[i], serial: i })

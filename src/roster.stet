@@ -1,11 +1,13 @@
 // Puts the clustered shelters back in the order of their ids. Each pile makes a *roster*, which is
 // sorted only into *ranges* of serials. A range is put in order from all the rosters just before
 // it's printed, so the whole list never has to be.
-import ./batch { Shelter, each_in_lanes, each_where }
+import ./batch { Shelter }
 import ./geometry { Point }
 import ./packing { Origin, Packed, Page, page_size }
-import ./piles { Residents }
+import ./piles
 import ./place { Place }
+import ./residents { Residents }
+import ./vectors { each_in_lanes, each_where }
 
 const prefetch_distance = 4
 

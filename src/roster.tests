@@ -1,5 +1,6 @@
 import random
 import ./layouts { Fields, scattered }
+import ./residents { Residents }
 
 // Group g of roster k is renamed to 3g + k.
 fn check_order(points: [Point], bits: RangeBits, step: Size, groups: Size, seed: u32) {

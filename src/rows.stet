@@ -1,11 +1,12 @@
 // Reads a piece of CSV, which is some whole rows, into ids and points.
 import csv
-import ./batch { Batch, Coordinates, Shelter, lanes }
+import ./batch { Batch, Coordinates, Shelter }
 import ./cells { Cells, Endings }
 import ./digits
 import ./geometry { Coordinate, Point, max_millimeters }
 import ./listing { Listing }
 import ./numbering { Numbering }
+import ./vectors { lanes }
 
 pub type Problem =
   | not_utf8

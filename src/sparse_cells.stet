@@ -2,6 +2,8 @@
 // lane, and a whole strip is compared with one spot near it at a time.
 part of dbscan
 
+import ./residents { Residents }
+
 // The spots near a strip, including its own, copied into one run. After `compare`, lanes[c] has the
 // strip's lanes that are close to candidate c. Those before `own_at` come before the strip.
 type Candidates {

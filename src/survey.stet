@@ -15,6 +15,7 @@ pub data Settlement { size: Int, center: Point }
 // The largest settlement is first, and those of the same size are in the order of their first
 // shelters. Group g of rosters[k] is in the settlement whose number, from 1, is numbers[k][g].
 pub type Survey {
+  pub readonly wanted: Wanted,
   pub readonly shelter_count: Size,
   pub readonly isolated_count: Size,
   pub readonly settlements: List<Settlement>,
@@ -49,7 +50,7 @@ pub fn Survey.of(take dealt: Piles, min_shelters: MinShelters, wanted: Wanted) -
   isolated_count = districts.sum(district => district.totals[0].size)
   var rosters = List<Roster>()
   for district in take districts { rosters.push(take district.roster) }
-  Survey { shelter_count, isolated_count, settlements, rosters, numbers, ranges }
+  Survey { wanted, shelter_count, isolated_count, settlements, rosters, numbers, ranges }
 }
 
 pub fn Survey.range_count(self) -> Size { @ranges.count }

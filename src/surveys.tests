@@ -1,10 +1,10 @@
 // Runs points through the piles and the survey, for the tests to use. A point's position in its
 // list is its serial.
+import ./batch { Batch }
 import ./dbscan { MinShelters }
 import ./geometry { Point, Radius }
 import ./model
 import ./packing { Origin }
-import ./batch { Batch }
 import ./piles { Dealer, Piles }
 import ./place { Place }
 import ./roster { Placed }
