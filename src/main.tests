@@ -169,8 +169,12 @@ test "the whole output matches the model, however the rows are shuffled" (
   min_shelters: SmallMinimum,
 ) with scenarios {
   var sites = List<Site>(), rng = random.new(seed)
+
+  // The ids are sorted as text, numbered, or numbered and long. Some maps are in UTM's range.
+  (prefix, digit_count) = each(("s", 1), ("SH-", 8), ("the long valley ", 10))
+  shift = if digit_count == 8 { 4_512_345_678 } else { 0 }
   for i, point in layouts.camps(seed, count / 3) {
-    sites.push(Site { id: "s{i}", x: point.x, y: point.y })
+    sites.push(Site { id: prefix + i.zero_pad(digit_count), x: point.x, y: point.y + shift })
   }
 
   (summary, table) = expected_outputs(sites, radius, min_shelters)

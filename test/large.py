@@ -59,11 +59,21 @@ expect_counts(edges + crowds, 10_000, "399,999 shelters: 1 settlement, 0 isolate
 strays = [(i % 600 * 1_500_000, i // 600 * -1_500_000) for i in range(count)]
 expect_counts(strays, 0.001, "300,000 shelters: 0 settlements, 300,000 isolated")
 
-# A regional survey gives the same output from a file as it does through a pipe, in another order.
+# A regional survey gives the same output from a file, on any number of cores, as it does through a
+# pipe in another order.
 header, *lines = make_survey.rows(200_000)
 with open("survey.csv", "w") as file:
     file.writelines([header, *lines])
 for options in "-r 30", "-r 30 --csv", "-r 10", "-r 100 -m 20":
     command = [os.environ["PROGRAM"], *options.split()]
     piped = subprocess.check_output(command, input=header + "".join(sorted(lines)), text=True)
-    assert subprocess.check_output([*command, "survey.csv"], text=True) == piped, options
+    for cores in "1", "3", "8":
+        env = {**os.environ, "STET_CORES": cores}
+        found = subprocess.check_output([*command, "survey.csv"], env=env, text=True)
+        assert found == piped, f"{options} on {cores} cores"
+
+# It's the same again if the ids aren't numbered, and if every row is left to the CSV library.
+with open("quoted.csv", "w") as file:
+    file.writelines([header, *('"' + line.replace(",", '!",', 1) for line in lines)])
+found = subprocess.check_output([*command, "quoted.csv"], text=True)
+assert found.replace("!", "") == piped
