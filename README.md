@@ -38,21 +38,51 @@ output was lost. NOTES.md has the finer rules.
 
 ## How it works
 Positions are whole millimeters, so distances and ties are exact. The map is cut into cells whose
-diagonal is within the radius, so all the shelters of a crowded cell are cores at once. Only occupied
-cells are stored, in a flat hash table with a slot for each block of 8 by 8 (src/cell_table.stet).
-Where two crowds meet, they're halved until whole boxes can be settled together (src/contact.stet and
-src/neighbors.stet). src/dbscan.stet puts those together.
+diagonal is within the radius, so all the shelters of a crowded cell are cores at once. The cells are
+grouped in tiles of about 500 by 500. Only occupied tiles are stored, in a flat hash table, and a tile
+numbers its occupied cells by a bit for each. Each step runs on all cores:
 
-On four cores, ten million shelters take about 4 seconds and up to 1.6 GB, whether they're in camps,
-spread evenly or all isolated.
+1. **Read** (src/intake.stet). A file is read in small pieces and is never held whole. Pieces without
+   quotes are parsed by vector code (src/rows.stet), and the others by the CSV library. A pipe is read
+   whole first, and so is a file that has a mistake or can't be cut between its rows.
+2. **Order the ids.** Ids such as `SH-00412345`, which share a prefix and a count of digits, are kept
+   as their numbers (src/numbering.stet). Any others are sorted as text (src/listing.stet).
+3. **Deal the shelters by tile** (src/piles.stet), in 12 bytes each. A tile also gets the shelters in
+   a margin of three cells around it, so that it can be clustered alone (src/tiling.stet).
+4. **Cluster each tile** (src/dbscan.stet). Outside the crowded cells, shelters are compared 16 at a
+   time in floats, and a pair that's about a radius apart is measured again exactly
+   (src/sparse_cells.stet). Where two crowds meet, they're halved until whole boxes can be settled
+   together (src/contact.stet and src/neighbors.stet).
+5. **Join the groups** that meet at the tiles' borders (src/survey.stet), and print (src/report.stet).
+
+`python3 test/make_survey.py 20000000` writes a regional survey of 20 million shelters, in 755 MB. On
+four cores, with the file in the system's cache and the output thrown away, it takes:
+
+| Options | Time | Memory |
+|-|-|-|
+| `-r 30` | 0.5 s | 300 MB |
+| `-r 30 --csv` | 0.65 s | 330 MB |
+| `-r 10` | 0.55 s | 300 MB |
+| `-r 100 -m 20` | 0.5 s | 300 MB |
+
+Through a pipe it takes about three times the time and memory, and ids that aren't numbered cost as
+much or more. A minimum in the thousands, with a radius to match, can take tens of times as long,
+since few cells are then crowded and each shelter has many neighbors to count.
 
 ## What's proved
-- The test of whether two shelters are within the radius is exact, anywhere on the map.
-- Two shelters in one cell are always within the radius, and two that are within the radius are never
-  more than two cells apart. The bit mask that picks those cells out of a block is right.
+- The exact test of whether two shelters are within the radius is right, anywhere on the map. Most
+  pairs are settled sooner, in floats, and that shortcut is only tested.
+- Two shelters in one cell are always within the radius. Two that are within the radius are never more
+  than two cells apart, and a neighbor's neighbor is never more than three away. That the program puts
+  each shelter in that cell, and in every tile that needs it, is only tested.
 - Of the cores that it's offered, an edge takes the nearest within the radius, and of two that tie,
-  the one that's earlier in the list. It takes none only if none is in range. Finding the cores to
-  offer, and sorting the list by id, are only tested.
+  the one whose id has the lower rank. It takes none only if none is in range. Finding the cores to
+  offer, ranking the ids, and skipping the choice when all the cores are in one settlement are only
+  tested.
+- A shelter that's packed into 12 bytes unpacks unchanged, if it passed the check that it fits.
+  Keeping the others at full width is only tested.
+- The quick check that eight bytes each hold 0 to 9 is right. The rest of reading a number is only
+  tested.
 - A box holds its group, and the least and greatest distances to it bound those to the group.
 - A center is rounded to the nearest millimeter. Adding up the positions is only tested.
 
@@ -60,8 +90,13 @@ spread evenly or all isolated.
 The clustering as a whole isn't proved. That every shelter has exactly one place, that the cores,
 settlements, sizes and centers are right, and that shuffling changes nothing are tested by comparing
 the whole output, on generated and shuffled maps, with a model that tries every pair
-(src/model.tests). The hash table and the searches of crowds are each compared with a plain version,
-and reading CSV is tested by examples. test/large.py runs the built program, under a time limit, on a
-million shelters and on crowds that just miss each other.
+(src/model.tests). The clustering is also compared with it on tiles of a few cells, where most
+settlements cross a border.
+
+The tables of tiles and cells, the searches of crowds, the sorting of ids and the printing of numbers
+are each compared with a plain version. The vector parser is compared with the CSV library, and reading
+in pieces with reading whole. test/large.py runs the built program, under a time limit, on a million
+shelters and on crowds that just miss each other. It also checks that a regional survey gives the same
+output from a file and from a pipe, on several numbers of cores.
 
 Indexes and arithmetic that aren't proved safe are checked at run time.
