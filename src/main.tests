@@ -1,8 +1,10 @@
 // These tests run the real main on a simulated machine.
 import random
 import server/scenarios { CommandResult, run_command, start_command }
+import ./geometry
 import ./layouts
 import ./model { Site }
+import ./tiling
 
 const valley: [u8] = embed "../demo/valley.csv"
 
@@ -114,15 +116,12 @@ fn meters(millimeters: Int) -> Text { (F64(millimeters) / 1000.0).to_fixed(3) }
 fn expected_outputs(unsorted: [Site], radius: Int, min_shelters: Int) -> (Text, Text) {
   sites = unsorted.sorted_by(site => site.id[..])
   verdicts = model.verdicts(sites, radius, min_shelters)
-  var members = Map<Int, List<Site>>(), isolated = List<Site>()
+  groups = model.settlements(sites, verdicts)
+  var isolated = List<Site>()
   for i, site in sites {
-    match verdicts[i].settlement {
-      some(name) => members.get_or_insert(name, []).push(site)
-      none => isolated.push(site)
-    }
+    if verdicts[i].settlement is none { isolated.push(site) }
   }
 
-  groups = members.values().sorted_by(group => (-group.size, group[0].id[..]))
   var summary = "{sites.size} shelter{if sites.size == 1 { "" } else { "s" }}: "
   summary += "{groups.size} settlement{if groups.size == 1 { "" } else { "s" }}, "
   summary += "{isolated.size} isolated\n"
@@ -131,12 +130,8 @@ fn expected_outputs(unsorted: [Site], radius: Int, min_shelters: Int) -> (Text, 
   }
 
   for i, group in groups {
-    center = [group.sum(site => site.x), group.sum(site => site.y)].map(sum => {
-      meters((F64(sum) / F64(group.size) + 0.5).floor().to_int() else panic("it's small"))
-    })
-
-    summary += "{i + 1}".pad_start(10) + "{group.size}".pad_start(10)
-    summary += "{center[0].pad_start(17)}{center[1].pad_start(17)}\n"
+    summary += "{i + 1}".pad_start(10) + "{group.members.size}".pad_start(10)
+    summary += "{meters(group.x).pad_start(17)}{meters(group.y).pad_start(17)}\n"
   }
 
   if isolated.size > 0 {
@@ -150,7 +145,7 @@ fn expected_outputs(unsorted: [Site], radius: Int, min_shelters: Int) -> (Text, 
   var table = "id,x,y,settlement,role\n"
   for i, site in sites {
     table += "{site.id},{meters(site.x)},{meters(site.y)},"
-    table += match groups.find_where(group => group.has(site)) {
+    table += match groups.find_where(group => group.members.has(i)) {
       some(at) => "{at + 1},{if verdicts[i].is_core { "core" } else { "edge" }}\n"
       none => ",isolated\n"
     }
@@ -170,11 +165,13 @@ test "the whole output matches the model, however the rows are shuffled" (
 ) with scenarios {
   var sites = List<Site>(), rng = random.new(seed)
 
-  // The ids are sorted as text, numbered, or numbered and long. Some maps are in UTM's range.
+  // The ids are sorted as text, numbered, or numbered and long. Some maps are in UTM's range, and
+  // some are where four tiles meet.
   (prefix, digit_count) = each(("s", 1), ("SH-", 8), ("the long valley ", 10))
-  shift = if digit_count == 8 { 4_512_345_678 } else { 0 }
+  corner = tiling.max_width / 2 * geometry.cell_side(radius)
+  (dx, dy) = each((0, if digit_count == 8 { 4_512_345_678 } else { 0 }), (corner, -corner))
   for i, point in layouts.camps(seed, count / 3) {
-    sites.push(Site { id: prefix + i.zero_pad(digit_count), x: point.x, y: point.y + shift })
+    sites.push(Site { id: prefix + i.zero_pad(digit_count), x: point.x + dx, y: point.y + dy })
   }
 
   (summary, table) = expected_outputs(sites, radius, min_shelters)

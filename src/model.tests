@@ -35,3 +35,28 @@ pub fn verdicts(sites: [Site], radius: Int, min_shelters: Int) -> List<Verdict> 
     }
   })
 }
+
+// The members are positions in the list of sites, and x and y are the center.
+pub data Settlement { members: List<Int>, x: Int, y: Int }
+
+// The largest is first, and those of the same size are in the order of their first ids.
+pub fn settlements(sites: [Site], found: [Verdict]) -> List<Settlement> {
+  var by_name = Map<Int, List<Int>>()
+  for i in sites.sorted_indexes((a, b) => a.id < b.id) {
+    if found[i].settlement is some(name) { by_name.get_or_insert(name, []).push(i) }
+  }
+
+  by_name.values()
+    .sorted_by(members => (-members.size, sites[members[0]].id[..]))
+    .map(members => Settlement {
+      members,
+      x: center(members.map(i => sites[i].x)),
+      y: center(members.map(i => sites[i].y)),
+    })
+}
+
+// Half a millimeter is rounded upward.
+fn center(values: [Int]) -> Int {
+  below = values.sum().floor_div(values.size)
+  if 2 * (values.sum() - below * values.size) >= values.size { below + 1 } else { below }
+}

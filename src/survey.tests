@@ -16,6 +16,15 @@ test "the largest settlement is first, and then the one with the earliest shelte
   expect survey_of(points[2..4], 150, 2).settlements[0].center == Point { x: 251, y: -250 }
 }
 
+// The camps have six shelters each, and the first id is in turn at each place in the long one.
+test "a settlement that crosses tiles is numbered by its first id, wherever that is" {
+  (first, start) = (each(0..6), each(0, 20))
+  long = List.filled_by(6, i => Point { x: start + 10 * ((first + i) % 6), y: 0 })
+  points = long[..1] + List.filled(6, Point { x: 1000, y: 0 }) + long[1..]
+  places = listed(survey_of(points, 10, 2, 6)).map(placed => Int(placed.place.group()))
+  expect places == [1, 2, 2, 2, 2, 2, 2, 1, 1, 1, 1, 1]
+}
+
 test "every shelter is counted once, in its own settlement" (seed: u32, count: u8) {
   survey = survey_of(camps(seed, count), 4, 3, each(6, 100))
   places = listed(survey).map(placed => placed.place)
