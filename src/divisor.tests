@@ -6,6 +6,9 @@ test "it agrees with plain division" (n: Dividend, large: Dividend, shift: u8) {
       multiple = near.round_down(divisor)
       for dividend in [near, multiple, max(multiple - 1, 0)] {
         expect Divisor.new(divisor).divide(dividend) == dividend / divisor
+
+        // A wrong guess is corrected, but slowly.
+        expect Divisor.new(divisor).estimate(dividend) == dividend / divisor
       }
     }
   }

@@ -3,14 +3,14 @@
 import masks
 import ./batch
 import ./cell_table { CellKey, CellTable, Run, key_of, rows_near }
-import ./divisor { Divisor }
+import ./divisor { Dividend, Divisor }
 import ./geometry { Point, Radius, are_close, cell_side }
 import ./piles
 import ./residents { Residents }
 import ./row_masks { each_lane, first_lanes, row_at, spots_at_once }
 import ./scratch { make_room }
 import ./tiling { Corner }
-import ./vectors { each_in_lanes, each_where }
+import ./vectors { each_where, lanes }
 
 // Floats settle nearly every pair, and those that are too near the radius are measured exactly.
 // A position in a tile is at most 512 radii from its corner, so as an F32 it's off by at most 2^-15
@@ -88,10 +88,20 @@ simd fn measure(
 simd fn find_keys(shelters: Residents, corner: Corner, by_side: Divisor, edit keys: [CellKey]) {
   require keys.size == shelters.count()
 
-  each_in_lanes(keys.size, i => {
+  whole = keys.size.round_down(lanes)
+  for at in 0..whole by lanes {
+    (xs, ys) = (shelters.xs[at..at + lanes], shelters.ys[at..at + lanes])
+    var across: [Dividend; lanes] = [0; lanes], up: [Dividend; lanes] = [0; lanes]
+    for k in 0..lanes { (across[k], up[k]) = (xs[k] - corner.x, ys[k] - corner.y) }
+    (columns, rows) = (by_side.divide_lanes(across), by_side.divide_lanes(up))
+    edit some_keys = keys[at..at + lanes]
+    for k in 0..lanes { some_keys[k] = key_of(columns[k], rows[k]) }
+  }
+
+  for i in whole..keys.size {
     keys[i] =
       key_of(by_side.divide(shelters.xs[i] - corner.x), by_side.divide(shelters.ys[i] - corner.y))
-  })
+  }
 }
 
 // This is a counting sort. Each entry moves from the end of its cell down to the start.

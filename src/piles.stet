@@ -88,12 +88,12 @@ simd fn Dealer.find_routes(edit self, batch: Batch) {
   var least = [@first; lanes], ends = [Int(@end); lanes]
   for i, serials in batch.serials {
     (xs, ys) = (batch.xs[i], batch.ys[i])
+    (columns, rows) = (tiling.last_indexes(k => xs[k]), tiling.last_indexes(k => ys[k]))
     var routes = Routes {}
     for k in 0..lanes {
       point = Point { x: xs[k], y: ys[k] }
-      (first, last) = (tiling.first_tile(point), tiling.last_tile(point))
-      is_usual =
-        (first.column == last.column) & (first.row == last.row) & origin.can_pack(point, serials[k])
+      last = Tile { column: columns[k], row: rows[k] }
+      is_usual = tiling.is_only_in(last, point) & origin.can_pack(point, serials[k])
       packed = origin.pack(point, serials[k])
       (routes.positions[k], routes.tags[k]) = (packed.position, packed.tag)
       routes.piles[k] = if is_usual { u32(tiling.pile_of(last)) } else { no_pile }

@@ -106,8 +106,10 @@ simd fn number_tiles(
     for at in 0..packing.page_size by lanes {
       later.positions.prefetch(at)
       later.tags.prefetch(at)
+      last_columns = tiling.last_indexes(k => origin.point_of(page.positions[at + k]).x)
+      last_rows = tiling.last_indexes(k => origin.point_of(page.positions[at + k]).y)
       for k in 0..lanes {
-        tile = tiling.tile_in(pile, origin.point_of(page.positions[at + k]))
+        tile = Tile { column: last_columns[k], row: last_rows[k] }.or_earlier_in(pile)
         (columns[at + k], rows[at + k], hashes[at + k]) = (tile.column, tile.row, hash_of(tile))
       }
     }

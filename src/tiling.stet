@@ -3,8 +3,9 @@
 //
 // A tile is clustered along with its *margin*, the cells around it that other tiles own. The
 // shelters there are its *guests*.
-import ./divisor { Divisor }
-import ./geometry { Cell, Point, Radius, cell_side, margin, max_millimeters }
+import ./divisor { Dividend, Divisor, Quotient }
+import ./geometry { Cell, Coordinate, Point, Radius, cell_side, margin, max_millimeters }
+import ./vectors { Lane, lanes }
 
 // How many cells there are across a tile and its margins, at most.
 pub const max_extent = 512
@@ -15,7 +16,7 @@ pub type PileBits = Int where 2 <= it <= 10
 
 // Tiles are counted from beyond the map's corner, so that their indexes are never negative. That
 // takes less than 2^50 mm, even with the largest radius.
-type TileIndex = Int where 0 <= it < 1 << 51
+type TileIndex = Quotient
 type Length = Int where 0 <= it <= max_width * max_millimeters
 pub data Tile { column: TileIndex, row: TileIndex }
 
@@ -69,21 +70,33 @@ pub inline fn Tiling.each_tile(self, point: Point, visit: fn(Tile)) {
 
 // Of the tiles that `each_tile` visits, returns the one that's in this pile.
 pub inline fn Tiling.tile_in(self, pile: Size, point: Point) -> Tile {
-  last = @last_tile(point)
-  Tile {
-    column: last.column - ((last.column ^ pile) & 1),
-    row: last.row - ((last.row ^ (pile >> 1)) & 1),
-  }
+  @last_tile(point).or_earlier_in(pile)
 }
 
-// If this is the same as the last, the point is no tile's guest.
-pub inline fn Tiling.first_tile(self, point: Point) -> Tile {
+pub inline fn Tile.or_earlier_in(self, pile: Size) -> Tile {
+  Tile { column: @column - ((@column ^ pile) & 1), row: @row - ((@row ^ (pile >> 1)) & 1) }
+}
+
+inline fn Tiling.first_tile(self, point: Point) -> Tile {
   start = @bias - @overlap
   Tile { column: @by_span.divide(point.x + start), row: @by_span.divide(point.y + start) }
 }
 
-pub inline fn Tiling.last_tile(self, point: Point) -> Tile {
+inline fn Tiling.last_tile(self, point: Point) -> Tile {
   Tile { column: @by_span.divide(point.x + @bias), row: @by_span.divide(point.y + @bias) }
+}
+
+// Returns the columns of the last tiles of eight xs, or the rows for eight ys.
+pub inline fn Tiling.last_indexes(self, at: pure fn(Lane) -> Coordinate) -> [TileIndex; lanes] {
+  var dividends: [Dividend; lanes] = [0; lanes]
+  for k in 0..lanes { dividends[k] = at(k) + @bias }
+  @by_span.divide_lanes(dividends)
+}
+
+// Given the point's last tile, says whether that's its first too, so that it's no tile's guest.
+pub inline fn Tiling.is_only_in(self, last: Tile, point: Point) -> Bool {
+  (point.x + @bias -% last.column *% @span >= @overlap)
+    & (point.y + @bias -% last.row *% @span >= @overlap)
 }
 
 // A place in millimeters, which may be off the map.

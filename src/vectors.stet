@@ -3,7 +3,7 @@ import masks
 
 pub const lanes = 8
 
-type Lane = Int where 0 <= it < lanes
+pub type Lane = Int where 0 <= it < lanes
 
 // Returns a bit for each lane.
 pub inline fn mask_of(is_set: fn(Lane) -> Bool) -> u32 {
