@@ -57,7 +57,7 @@ pub proof fn close_points_are_within_reach(a: Point, b: Point, radius: Radius) {
   claim -reach <= cell_of(a, radius).column - cell_of(b, radius).column <= reach
   claim -reach <= cell_of(a, radius).row - cell_of(b, radius).row <= reach
 
-  prove -radius <= a.x - b.x <= radius and -radius <= a.y - b.y <= radius
+  close_points_are_near(a, b, radius)
 }
 
 // This is why a tile and its margin are enough to tell which neighbors of its shelters are cores.
@@ -66,8 +66,13 @@ pub proof fn second_neighbors_are_within_margin(a: Point, b: Point, c: Point, ra
   claim -margin <= cell_of(a, radius).column - cell_of(c, radius).column <= margin
   claim -margin <= cell_of(a, radius).row - cell_of(c, radius).row <= margin
 
-  prove -radius <= a.x - b.x <= radius and -radius <= a.y - b.y <= radius
-  prove -radius <= b.x - c.x <= radius and -radius <= b.y - c.y <= radius
+  close_points_are_near(a, b, radius)
+  close_points_are_near(b, c, radius)
+}
+
+pub proof fn close_points_are_near(a: Point, b: Point, radius: Radius) {
+  require are_close(a, b, radius)
+  claim -radius <= a.x - b.x <= radius and -radius <= a.y - b.y <= radius
 }
 
 proof fn same_stripe(a: Coordinate, b: Coordinate, side: Radius) {
