@@ -11,12 +11,13 @@ import parallel
 import ./cell_table { Run, rows_near }
 import ./contact
 import ./geometry { Point, Radius, reach }
-import ./grid { Grid, squared_distances }
+import ./grid { Grid }
 import ./labels { Label, Labels, no_label }
 import ./neighbors { Core, Query }
 import ./piles
 import ./place { Place }
 import ./residents { Residents }
+import ./rough { squared_distances }
 import ./row_masks { each_lane, fill_lanes, first_lanes, row_at, spots_at_once, store_row }
 import ./scratch { make_room }
 import ./tiling { Corner }

@@ -7,15 +7,11 @@ import ./divisor { Dividend, Divisor }
 import ./geometry { Point, Radius, are_close, cell_side }
 import ./piles
 import ./residents { Residents }
+import ./rough { squared_distances }
 import ./row_masks { each_lane, first_lanes, row_at, spots_at_once }
 import ./scratch { make_room }
 import ./tiling { Corner }
 import ./vectors { each_where, lanes }
-
-// Floats settle nearly every pair, and those that are too near the radius are measured exactly.
-// A position in a tile is at most 512 radii from its corner, so as an F32 it's off by at most 2^-15
-// of the radius. A distance is off by less than three times that, and less than this.
-const slack = 1.0 / 8192.0
 
 // The lists are used again for each tile, and only grow. Cell c has the key keys[c] and the spots
 // from starts[c] to starts[c + 1]. Spot s is shelter number sources[s], and is about xs[s] and
@@ -40,8 +36,8 @@ pub fn Grid.new(radius: Radius) -> Grid {
     radius,
     table: CellTable.new(),
     by_side: Divisor.new(cell_side(radius)),
-    surely_close: F32((F64(radius) * (1.0 - slack)).powi(2)),
-    maybe_close: F32((F64(radius) * (1.0 + slack)).powi(2)),
+    surely_close: rough.surely_close(radius),
+    maybe_close: rough.maybe_close(radius),
   }
 }
 
@@ -196,15 +192,4 @@ pub fn Grid.far_spots(self, shelters: Residents, spot: Size, at: Size, mask: u16
   })
 
   far
-}
-
-pub type Row = [F32; spots_at_once]
-
-pub inline fn squared_distances(xs: Row, ys: Row, x: F32, y: F32) -> Row {
-  var squares: Row = [0.0; spots_at_once]
-  for k in 0..spots_at_once {
-    squares[k] = (xs[k] - x).mul_add(xs[k] - x, (ys[k] - y) * (ys[k] - y))
-  }
-
-  squares
 }
