@@ -11,16 +11,17 @@ import parallel
 import ./cell_table { Run, rows_near }
 import ./contact
 import ./geometry { Point, Radius, reach }
-import ./grid { Grid }
+import ./grid { Grid, are_in_order }
 import ./labels { Label, Labels, no_label }
 import ./neighbors { Core, Query }
 import ./piles
 import ./place { Place }
 import ./residents { Residents }
 import ./rough { squared_distances }
-import ./row_masks { each_lane, fill_lanes, first_lanes, row_at, spots_at_once, store_row }
+import ./row_masks { fill_lanes, first_lanes, row_at, spots_at_once, store_row }
 import ./scratch { make_room }
 import ./tiling { Corner }
+import ./vectors { lanes_in }
 
 // How many shelters a core has within the radius, counting itself.
 pub type MinShelters = Int where it >= 1
@@ -40,6 +41,27 @@ pub type Clusterer {
   dense: List<Size> = [],
   loose: List<Loose> = [],             // the strips that may have edges
   undecided: List<(Size, Size)> = [],  // cells that are too large to compare at a glance
+}
+
+spec fn Clusterer.is_ready(self, shelters: Residents) -> Bool {
+  @grid.holds(shelters)
+    and every cell in @dense { cell < @grid.cell_count and @grid.size_of(cell) > 0 }
+}
+
+spec fn Clusterer.is_labeled(self, spot: Int) -> Bool {
+  (@spot_labels.get(spot) else no_label) != no_label
+}
+
+spec fn are_strips(loose: [Loose], count: Int) -> Bool {
+  every each in loose {
+    each.strip.start < each.strip.end <= count and is_within(each.lanes, each.strip.size())
+  }
+}
+
+spec fn is_within(mask: u16, count: Int) -> Bool {
+  every k in 0..spots_at_once {
+    if has_bit(mask, k) { k < count }
+  }
 }
 
 pub fn Clusterer.new(radius: Radius, min_shelters: MinShelters) -> Clusterer {
@@ -117,13 +139,14 @@ inline fn Clusterer.edge_of(self, label: Label) -> Place {
 
 // Makes the spot an edge of the nearest of the cores, if any is within the radius.
 simd fn Clusterer.place_at_nearest(self, shelters: Residents, spot: Size, edit places: [Place]) {
+  proved require @grid.holds(shelters) and spot < shelters.count()
+
   var cores = List<Core>()
-  for run in @grid.spots_near(Run { start: spot, end: spot + 1 }) {
+  for run in @grid.spots_near(shelters, Run { start: spot, end: spot + 1 }) {
     for at in run.start..run.end by spots_at_once {
-      each_lane(
-        @close_cores(shelters, spot, at, run.end),
-        k => cores.push(@core_at(shelters, at + k)),
-      )
+      for k in lanes_in(@close_cores(shelters, spot, at, run.end)) {
+        cores.push(@core_at(shelters, at + k))
+      }
     }
   }
 
@@ -134,6 +157,12 @@ simd fn Clusterer.place_at_nearest(self, shelters: Residents, spot: Size, edit p
 }
 
 inline fn Clusterer.close_cores(self, shelters: Residents, spot: Size, at: Size, end: Size) -> u16 {
+  proved require @grid.holds(shelters) and spot < shelters.count() and end <= shelters.count()
+  claim every k in 0..spots_at_once {
+    has_bit(result, k)
+      == (at + k < end and @grid.are_neighbors(shelters, spot, at + k) and @is_labeled(at + k))
+  }
+
   @grid.close_spots(shelters, spot, at, end) & differing(@spot_labels, at, no_label)
 }
 

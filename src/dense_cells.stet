@@ -13,6 +13,8 @@ const max_glanced = 64
 const nearest_first = [2, 1, 3, 0, 4]
 
 simd fn Clusterer.label_dense_cells(edit self, shelters: Residents) {
+  proved require @is_ready(shelters)
+
   @undecided.clear()
   for i in 0..@dense.size {
     cell = @dense[i]
@@ -38,6 +40,8 @@ fn Clusterer.large_cells(self) -> List<Size> {
 }
 
 fn Clusterer.label_large_cells(edit self, shelters: Residents) {
+  proved require @is_ready(shelters)
+
   cells = @large_cells()
   for k, is_core in parallel.map(cells, cell => @find_cores(shelters, cell)) {
     if not is_core.has(true) { continue }
@@ -55,8 +59,10 @@ fn Clusterer.label_flagged(edit self, start: Size, flags: [Bool], label: Label) 
 
 // Returns a flag for each of the cell's spots.
 fn Clusterer.find_cores(self, shelters: Residents, cell: Size) -> List<Bool> {
+  proved require @grid.holds(shelters) and cell < @grid.cell_count and @grid.size_of(cell) > 0
+
   own = @grid.spots_of(cell)
-  near = @grid.spots_near(own)
+  near = @grid.spots_near(shelters, own)
   if near.sum(run => run.size()) < @min_shelters { return List.filled(own.size(), false) }
   var queries = List.filled_by(own.size(), i => Query {
     point: @grid.point_at(shelters, own.start + i),
@@ -87,13 +93,18 @@ inline fn Clusterer.join_cell(
   cell: Size,
   is_crowded: Bool,
 ) -> Label {
+  proved require @grid.holds(shelters) and cell < @grid.cell_count
+
   var label = no_label
   for row in nearest_first {
     cells = @grid.cells_near(cell, row)
     labeled = differing(@cell_labels, cells.start, no_label) & first_lanes(cells.size())
     var others = labeled & differing(@cell_labels, cells.start, label)
     while others != 0 {
+      invariant is_within(others, cells.size())
+
       k = others.bit_width() - 1
+      prove has_bit(others, k)
       label = @try_join(shelters, cell, is_crowded, label, cells.start + k)
       others &= differing(@cell_labels, cells.start, label) & first_lanes(k)
     }
@@ -113,6 +124,9 @@ simd fn Clusterer.try_join(
   label: Label,
   other: Size,
 ) -> Label {
+  claim identical(@grid, old @grid)
+  proved require @grid.holds(shelters) and cell < @grid.cell_count and other < @grid.cell_count
+
   root = @sets.root_of(@cell_labels[other])
   @cell_labels[other] = root
   if root == label { return label }
@@ -124,6 +138,26 @@ simd fn Clusterer.try_join(
   if not does_touch { label } else if label == no_label { root } else { @sets.join(label, root) }
 }
 
+// All of a crowded cell's spots are cores, even before they have a label.
+spec fn Clusterer.cores_touch(
+  self,
+  shelters: Residents,
+  cell: Int,
+  is_crowded: Bool,
+  other: Int,
+) -> Bool {
+  any a in @grid.start_of(cell)..@grid.start_of(cell + 1) {
+    (is_crowded or @is_labeled(a))
+      and @reaches_core(shelters, a, @grid.start_of(other), @grid.start_of(other + 1))
+  }
+}
+
+spec fn Clusterer.reaches_core(self, shelters: Residents, spot: Int, start: Int, end: Int) -> Bool {
+  any other in start..end {
+    @is_labeled(other) and @grid.are_neighbors(shelters, spot, other)
+  }
+}
+
 // Tries the first spots of each cell, and returns none if that doesn't settle it.
 inline fn Clusterer.touch_at_a_glance(
   self,
@@ -132,12 +166,31 @@ inline fn Clusterer.touch_at_a_glance(
   is_crowded: Bool,
   other: Size,
 ) -> Bool? {
+  proved require @grid.holds(shelters) and cell < @grid.cell_count and other < @grid.cell_count
+  claim if result is some(does_touch) {
+    does_touch == @cores_touch(shelters, cell, is_crowded, other)
+  }
+
+  claim if max(@grid.size_of(cell), @grid.size_of(other)) <= max_glanced { result is not none }
+
   (ours, theirs) = (@grid.spots_of(cell), @grid.spots_of(other))
   end = min(theirs.end, theirs.start + max_glanced)
   for spot in ours.start..min(ours.end, ours.start + max_glanced) {
+    invariant every a in ours.start..spot {
+      not (is_crowded or @is_labeled(a)) or not @reaches_core(shelters, a, theirs.start, end)
+    }
+
     if not is_crowded and @spot_labels[spot] == no_label { continue }
     for at in theirs.start..end by spots_at_once {
-      if @close_cores(shelters, spot, at, end) != 0 { return true }
+      invariant not @reaches_core(shelters, spot, theirs.start, min(at, end))
+
+      found = @close_cores(shelters, spot, at, end)
+      prove if found != 0 { has_bit(found, found.trailing_zeros()) }
+      if found != 0 { return true }
+      prove every b in at..min(at + spots_at_once, end) {
+        not has_bit(found, b - at)
+          and not (@is_labeled(b) and @grid.are_neighbors(shelters, spot, b))
+      }
     }
   }
 
@@ -167,6 +220,8 @@ fn Clusterer.core_points(self, shelters: Residents, cell: Size) -> List<Point> {
 }
 
 fn Clusterer.place_dense_edges(self, shelters: Residents, edit places: [Place]) {
+  proved require @is_ready(shelters)
+
   cells = @large_cells()
   for k, edges in parallel.map(cells, cell => @find_edges(shelters, cell)) {
     start = @grid.spots_of(cells[k]).start
@@ -179,6 +234,8 @@ fn Clusterer.place_dense_edges(self, shelters: Residents, edit places: [Place]) 
 // Returns a place for each of the cell's spots, which is isolated unless it's an edge. If they're
 // all cores, it's empty.
 fn Clusterer.find_edges(self, shelters: Residents, cell: Size) -> List<Place> {
+  proved require @grid.holds(shelters) and cell < @grid.cell_count and @grid.size_of(cell) > 0
+
   own = @grid.spots_of(cell)
   var queries = List<Query>(), cores = List<Core>()
   for spot in own.start..own.end {
@@ -187,7 +244,7 @@ fn Clusterer.find_edges(self, shelters: Residents, cell: Size) -> List<Place> {
   }
 
   if queries.is_empty() { return [] }
-  for run in @grid.spots_near(own) {
+  for run in @grid.spots_near(shelters, own) {
     for spot in run.start..run.end {
       if @spot_labels[spot] != no_label { cores.push(@core_at(shelters, spot)) }
     }

@@ -48,6 +48,16 @@ pub proof fn points_in_one_cell_are_close(a: Point, b: Point, radius: Radius) {
   side = cell_side(radius)
   same_stripe(a.x, b.x, side)
   same_stripe(a.y, b.y, side)
+  points_within_a_side_are_close(a, b, radius)
+}
+
+pub proof fn points_within_a_side_are_close(a: Point, b: Point, radius: Radius) {
+  require (a.x - b.x).abs() < cell_side(radius), (a.y - b.y).abs() < cell_side(radius)
+  claim are_close(a, b, radius)
+
+  side = cell_side(radius)
+  squares_grow(a.x - b.x, side - 1)
+  squares_grow(a.y - b.y, side - 1)
   squares_grow(10_000 * (side - 1), 7071 * radius)
 }
 

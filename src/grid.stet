@@ -1,17 +1,20 @@
 // Sorts a tile's shelters into its cells, and compares one of them with several others at once.
 // A *spot* is a position in that order.
+part proofs/grid
+
 import masks
 import ./batch
-import ./cell_table { CellKey, CellTable, Run, key_of, rows_near }
+import ./cell_table { CellKey, CellTable, Run, key_at, key_of, rows_near }
+import ./counting
 import ./divisor { Dividend, Divisor }
-import ./geometry { Point, Radius, are_close, cell_side }
+import ./geometry { Point, Radius, are_close, cell_side, reach }
 import ./piles
 import ./residents { Residents }
 import ./rough { squared_distances }
-import ./row_masks { each_lane, first_lanes, row_at, spots_at_once }
+import ./row_masks { first_lanes, row_at, spots_at_once }
 import ./scratch { make_room }
-import ./tiling { Corner }
-import ./vectors { each_where, lanes }
+import ./tiling { Corner, max_extent }
+import ./vectors { block_size, block_where, lanes, lanes_in }
 
 // The lists are used again for each tile, and only grow. Cell c has the key keys[c] and the spots
 // from starts[c] to starts[c + 1]. Spot s is shelter number sources[s], and is about xs[s] and
@@ -29,9 +32,62 @@ pub type Grid {
   by_side: Divisor,
   pub readonly surely_close: F32,
   pub readonly maybe_close: F32,
+  corner: ProofOnly<Corner> = proof_only(Corner { x: 0, y: 0 }),
+}
+  claim @by_side.value == cell_side(@radius)
+  claim identical(@surely_close, rough.surely_close(@radius))
+  claim identical(@maybe_close, rough.maybe_close(@radius))
+  claim @cell_count == @table.count() and lists_cells(@table, @keys)
+
+// Whether the grid was filled with these shelters. Each has one spot, which is in its own cell.
+pub spec fn Grid.holds(self, shelters: Residents) -> Bool {
+  opaque
+
+  count = shelters.count()
+  is_shuffle(@sources, count)
+    and are_starts(@starts, @cell_count, count)
+    and every spot in 0..count { @is_placed(shelters, spot) }
+}
+
+// The spots of a cell are from its start to the next one's.
+pub spec fn Grid.start_of(self, cell: Int) -> Int { @starts.get(cell) else 0 }
+
+pub spec fn Grid.size_of(self, cell: Int) -> Int { @start_of(cell + 1) - @start_of(cell) }
+
+pub spec fn Grid.is_in(self, cell: Int, spot: Int) -> Bool {
+  0 <= cell < @cell_count and @start_of(cell) <= spot < @start_of(cell + 1)
+}
+
+pub spec fn Grid.source_of(self, spot: Int) -> Int { @sources.get(spot) else 0 }
+
+pub spec fn Grid.point_of(self, shelters: Residents, spot: Int) -> Point {
+  Point { x: shelters.xs.get(@source_of(spot)) else 0, y: shelters.ys.get(@source_of(spot)) else 0 }
+}
+
+// Whether the shelters at two spots are within the radius.
+pub spec fn Grid.are_neighbors(self, shelters: Residents, a: Int, b: Int) -> Bool {
+  opaque
+
+  0 <= a < shelters.count()
+    and 0 <= b < shelters.count()
+    and are_close(@point_of(shelters, a), @point_of(shelters, b), @radius)
+}
+
+pub spec fn is_in_runs(runs: [Run; rows_near], spot: Int) -> Bool {
+  any row in 0..rows_near { runs[row].start <= spot < runs[row].end }
+}
+
+// Whether the runs are in order and don't overlap.
+pub spec fn are_in_order(runs: [Run; rows_near], end: Int) -> Bool {
+  every row in 0..rows_near {
+    runs[row].start <= runs[row].end <= end
+      and every earlier in 0..row { runs[earlier].end <= runs[row].start }
+  }
 }
 
 pub fn Grid.new(radius: Radius) -> Grid {
+  claim result.radius == radius
+
   Grid {
     radius,
     table: CellTable.new(),
@@ -43,7 +99,16 @@ pub fn Grid.new(radius: Radius) -> Grid {
 
 // Replaces the tile that the grid had. The other methods have to be given the same shelters.
 pub fn Grid.fill(edit self, shelters: Residents, corner: Corner) {
+  claim @holds(shelters) and @radius == old @radius
+
   count = shelters.count()
+  @corner = proof_only(corner)
+  prove every key: Int {
+    if @table.has(key) { 0 <= @table.rank(key) < @cell_count }
+  } by {
+    cell_table.ranks_are_in_range(@table, key)
+  }
+
   @table.clear(@keys[..@cell_count])
   make_room(edit @shelter_keys, count, key_of(0, 0))
   find_keys(shelters, corner, @by_side, edit @shelter_keys[..count])
@@ -64,6 +129,7 @@ pub fn Grid.fill(edit self, shelters: Residents, corner: Corner) {
   make_room(edit @xs, count + spots_at_once, 0.0)
   make_room(edit @ys, count + spots_at_once, 0.0)
   measure(shelters, corner, @sources[..count], edit @xs[..count], edit @ys[..count])
+  prove every spot in 0..count { @is_placed(shelters, spot) }
 }
 
 simd fn measure(
@@ -74,6 +140,11 @@ simd fn measure(
   edit ys: [F32],
 ) {
   require xs.size == sources.size, ys.size == sources.size
+  claim every spot, source in sources {
+    source < shelters.count()
+      and identical(xs[spot], F32(shelters.xs[source] - corner.x))
+      and identical(ys[spot], F32(shelters.ys[source] - corner.y))
+  }
 
   for spot, source in sources {
     (xs[spot], ys[spot]) =
@@ -83,9 +154,12 @@ simd fn measure(
 
 simd fn find_keys(shelters: Residents, corner: Corner, by_side: Divisor, edit keys: [CellKey]) {
   require keys.size == shelters.count()
+  claim every i, key in keys { is_key_of(key, shelters.point(i), corner, by_side.value) }
 
   whole = keys.size.round_down(lanes)
   for at in 0..whole by lanes {
+    invariant every i in 0..at { is_key_of(keys[i], shelters.point(i), corner, by_side.value) }
+
     (xs, ys) = (shelters.xs[at..at + lanes], shelters.ys[at..at + lanes])
     var across: [Dividend; lanes] = [0; lanes], up: [Dividend; lanes] = [0; lanes]
     for k in 0..lanes { (across[k], up[k]) = (xs[k] - corner.x, ys[k] - corner.y) }
@@ -95,6 +169,8 @@ simd fn find_keys(shelters: Residents, corner: Corner, by_side: Divisor, edit ke
   }
 
   for i in whole..keys.size {
+    invariant every j in 0..i { is_key_of(keys[j], shelters.point(j), corner, by_side.value) }
+
     keys[i] =
       key_of(by_side.divide(shelters.xs[i] - corner.x), by_side.divide(shelters.ys[i] - corner.y))
   }
@@ -109,40 +185,96 @@ simd fn sort_by_cell(
   edit sources: [Size],
 ) {
   require starts.size == keys.size + 1
+  proved require keys.size == table.count() and sources.size == shelter_keys.size
+  proved require every key in shelter_keys { table.has(key) }
+  claim is_shuffle(sources, sources.size) and are_starts(starts, keys.size, sources.size)
+  claim every key in shelter_keys {
+    0 <= table.rank(key) < keys.size and keys[table.rank(key)] == key
+  }
+
+  claim every spot, source in sources {
+    cell = table.rank(shelter_keys[source])
+    starts[cell] <= spot < starts[cell + 1]
+  }
+
+  spec cells = shelter_keys.map(key => table.rank(key))
+  prove every key in shelter_keys { 0 <= table.rank(key) < keys.size } by {
+    cell_table.ranks_are_in_range(table, key)
+  }
 
   starts.fill(0)
-  for key in shelter_keys {
+  for i, key in shelter_keys {
+    invariant every cell, start in starts { start == cells[..i].count_of(cell) }
+    invariant every j in 0..i { keys[cells[j]] == shelter_keys[j] }
+
     cell = table.number_of(key)
+    prove every j in 0..i {
+      if cells[j] == cell { shelter_keys[j] == key }
+    } by {
+      cell_table.ranks_keep_order(table, key, shelter_keys[j])
+    }
+
     keys[cell] = key
     starts[cell] += 1
   }
 
   var total: Size = 0
-  for edit start in starts {
+  for cell, edit start in starts {
+    invariant total == counting.start_of(cells, cell)
+    invariant every c in 0..cell { starts[c] == counting.start_of(cells, c + 1) }
+    invariant every c in cell..starts.size { starts[c] == cells.count_of(c) }
+
+    proof counting.next_start(cells, cell)
     total += start
     start = total
   }
 
   for i, key in shelter_keys {
+    invariant every cell in 0..starts.size { starts[cell] == counting.filled_from(cells, cell, i) }
+    invariant every j in 0..i { sources.get(counting.position_of(cells, j)) == j }
+
+    prove every j in 0..i {
+      counting.position_of(cells, j) != counting.position_of(cells, i)
+    } by {
+      counting.positions_differ(cells, j, i)
+    }
+
     edit start = starts[table.number_of(key)]
     sources[start - 1] = i
     start -= 1
   }
+
+  proof sort_is_complete(cells, starts, sources)
 }
 
 pub inline fn Grid.spots_of(self, cell: Size) -> Run {
+  claim result.start == @start_of(cell) and result.end == @start_of(cell + 1)
+
   Run { start: @starts[cell], end: @starts[cell + 1] }
 }
 
 // Returns the cells in one of the five rows that could hold a neighbor of a shelter in `cell`.
 pub inline fn Grid.cells_near(self, cell: Size, row: Int) -> Run {
   require 0 <= row < rows_near
+  claim result.end <= @cell_count by {
+    cell_table.ranks_are_in_range(@table, @keys[cell] + (row - reach) * max_extent + reach + 1)
+  }
 
   @table.near(@keys[cell], @keys[cell], row)
 }
 
 // Returns every spot that could be close to one of these, once and in order.
-pub inline fn Grid.spots_near(self, spots: Run) -> [Run; rows_near] {
+pub inline fn Grid.spots_near(self, shelters: Residents, spots: Run) -> [Run; rows_near] {
+  proved require @holds(shelters) and spots.start < spots.end <= shelters.count()
+  claim are_in_order(result, shelters.count())
+  claim every own in spots.start..spots.end {
+    every other in 0..shelters.count() {
+      if @are_neighbors(shelters, own, other) { is_in_runs(result, other) }
+    }
+  } by {
+    neighbors_are_in_rows(self, shelters, spots, own, other)
+  }
+
   (first, last) = (@key_at(spots.start), @key_at(spots.end - 1))
   var runs = [Run { start: 0, end: 0 }; rows_near], end: Size = 0
   for row in 0..rows_near {
@@ -151,30 +283,72 @@ pub inline fn Grid.spots_near(self, spots: Run) -> [Run; rows_near] {
     end = runs[row].end
   }
 
+  proof rows_are_in_order(self, shelters, spots, runs)
   runs
 }
 
 inline fn Grid.key_at(self, spot: Size) -> CellKey { @shelter_keys[@sources[spot]] }
 
-pub inline fn Grid.cell_at(self, spot: Size) -> Size { @table.number_of(@key_at(spot)) }
+pub inline fn Grid.cell_at(self, shelters: Residents, spot: Size) -> Size {
+  proved require @holds(shelters) and spot < shelters.count()
+  claim @is_in(result, spot)
+
+  prove @is_placed(shelters, spot)
+  @table.number_of(@key_at(spot))
+}
 
 // Lists the cells that have at least this many shelters.
 pub simd fn Grid.find_cells(self, size: Int, edit cells: List<Size>) {
+  claim @are_found(cells, size, @cell_count)
+
   cells.clear()
   starts = @starts[..@cell_count + 1]
-  each_where(
-    starts.size - 1,
-    cell => starts[cell + 1] - starts[cell] >= size,
-    cell => cells.push(cell),
-  )
+  for at in 0..@cell_count by block_size {
+    invariant @are_found(cells, size, at)
+
+    found = block_where(at, starts.size - 1, cell => starts[cell + 1] - starts[cell] >= size)
+    prove every cell in at..at + block_size {
+      has_bit(found, cell - at) == (cell < @cell_count and @size_of(cell) >= size)
+    }
+
+    for k in lanes_in(found) {
+      invariant @are_found(cells, size, at + _rest.passed)
+
+      cells.push(at + k)
+    }
+  }
+}
+
+// Whether the list has, in order, the cells before `end` that have at least this many shelters.
+pub spec fn Grid.are_found(self, cells: [Size], size: Int, end: Int) -> Bool {
+  (every cell in cells { cell < min(end, @cell_count) and @size_of(cell) >= size })
+    and (every cell in 0..min(end, @cell_count) {
+      if @size_of(cell) >= size { cells.has(cell) }
+    })
+    and every j in 0..cells.size {
+      every i in 0..j { cells[i] < cells[j] }
+    }
 }
 
 pub inline fn Grid.point_at(self, shelters: Residents, spot: Size) -> Point {
+  claim result == @point_of(shelters, spot)
+
   shelters.point(@sources[spot])
 }
 
 // Sets bit k if spot `at + k` is before `end`, and is close to `spot`.
 pub inline fn Grid.close_spots(self, shelters: Residents, spot: Size, at: Size, end: Size) -> u16 {
+  proved require @holds(shelters) and spot < shelters.count() and end <= shelters.count()
+  claim every k in 0..spots_at_once {
+    has_bit(result, k) == (at + k < end and @are_neighbors(shelters, spot, at + k))
+  }
+
+  prove every k in 0..spots_at_once {
+    if at + k < end { @is_rough_enough(shelters, at + k, spot) }
+  } by {
+    floats_are_safe(self, shelters, at + k, spot)
+  }
+
   squares = squared_distances(row_at(@xs, at), row_at(@ys, at), @xs[spot], @ys[spot])
   maybe = masks.bitmask_x16(k => squares[k] <= @maybe_close) & first_lanes(end - at)
   unsure = maybe & masks.bitmask_x16(k => squares[k] > @surely_close)
@@ -184,12 +358,25 @@ pub inline fn Grid.close_spots(self, shelters: Residents, spot: Size, at: Size, 
 
 // Keeps the bits of the spots from `at` that aren't close, by exact arithmetic.
 pub fn Grid.far_spots(self, shelters: Residents, spot: Size, at: Size, mask: u16) -> u16 {
+  claim every k in 0..spots_at_once {
+    has_bit(result, k)
+      == (has_bit(mask, k)
+        and not are_close(@point_of(shelters, spot), @point_of(shelters, at + k), @radius))
+  }
+
   var far: u16 = 0
-  each_lane(mask, k => {
+  for k in lanes_in(mask) {
+    invariant every j in 0..spots_at_once {
+      has_bit(far, j)
+        == (j < _rest.passed
+          and has_bit(mask, j)
+          and not are_close(@point_of(shelters, spot), @point_of(shelters, at + j), @radius))
+    }
+
     if not are_close(@point_at(shelters, spot), @point_at(shelters, at + k), @radius) {
       far |= u16(1) << k
     }
-  })
+  }
 
   far
 }

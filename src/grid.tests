@@ -15,7 +15,7 @@ fn grid_of(shelters: Residents, radius: Radius) -> Grid {
 
 fn neighbors_of(grid: Grid, shelters: Residents, cell: Size, spot: Size) -> List<Size> {
   var found = List<Size>()
-  for run in grid.spots_near(grid.spots_of(cell)) {
+  for run in grid.spots_near(shelters, grid.spots_of(cell)) {
     for at in run.start..run.end by spots_at_once {
       mask = grid.close_spots(shelters, spot, at, run.end)
       for k in 0..spots_at_once {
@@ -60,9 +60,11 @@ test "the spots near a strip have each neighbor of its spots, once" (
   radius: SmallRadius,
 ) {
   points = scattered(seed, 60, 40)
-  grid = grid_of(Fields.of(points).residents(), radius)
+  fields = Fields.of(points)
+  shelters = fields.residents()
+  grid = grid_of(shelters, radius)
   for start in 0..60 by 12 {
-    runs = grid.spots_near(Run { start, end: start + 12 })
+    runs = grid.spots_near(shelters, Run { start, end: start + 12 })
     near = runs.flat_map(run => copy grid.sources[run.start..run.end])
     expect Set.of(near).size == near.size
     for own in grid.sources[start..start + 12] {

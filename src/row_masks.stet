@@ -25,12 +25,8 @@ pub inline fn fill_lanes(edit items: [u32], at: Int, mask: u16, item: u32) {
 }
 
 // Has them all if `count` is more than a row.
-pub inline fn first_lanes(count: Size) -> u16 { u16((u32(1) << min(count, spots_at_once)) - 1) }
+pub inline fn first_lanes(count: Size) -> u16 {
+  claim every k in 0..spots_at_once { has_bit(result, k) == (k < count) }
 
-pub inline fn each_lane(mask: u16, visit: fn(Int)) {
-  var bits = u32(mask)
-  while bits != 0 {
-    visit(bits.trailing_zeros())
-    bits &= bits - 1
-  }
+  u16((u32(1) << min(count, spots_at_once)) - 1)
 }

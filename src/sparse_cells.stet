@@ -24,6 +24,9 @@ type Counts = [Int; spots_at_once]
 const max_counted = 1 << 16
 
 simd fn Clusterer.label_sparse_cells(edit self, shelters: Residents) {
+  proved require @is_ready(shelters)
+  claim are_strips(@loose, shelters.count())
+
   @loose.clear()
   var start: Size = 0
   for i in 0..=@dense.size {
@@ -42,7 +45,11 @@ simd fn Clusterer.label_sparse_cells(edit self, shelters: Residents) {
 }
 
 simd fn Clusterer.label_strip(edit self, shelters: Residents, strip: Run) {
-  near = @grid.spots_near(strip)
+  proved require @grid.holds(shelters) and strip.start < strip.end <= shelters.count()
+  proved require are_strips(@loose, shelters.count())
+  claim are_strips(@loose, shelters.count())
+
+  near = @grid.spots_near(shelters, strip)
   if near.sum(run => run.size()) < @min_shelters {
     return @loose.push(Loose { strip, lanes: first_lanes(strip.size()) })
   }
@@ -68,9 +75,9 @@ simd fn Clusterer.label_strip(edit self, shelters: Residents, strip: Run) {
 
   // Only dense cells look at the labels of cells.
   if @dense.is_empty() { return }
-  each_lane(cores, k => {
-    @cell_labels[@grid.cell_at(strip.start + k)] = @spot_labels[strip.start + k]
-  })
+  for k in lanes_in(cores) {
+    @cell_labels[@grid.cell_at(shelters, strip.start + k)] = @spot_labels[strip.start + k]
+  }
 }
 
 inline fn Candidates.gather(
@@ -136,21 +143,24 @@ simd fn Candidates.correct(
   unsure: u16,
   edit counts: Counts,
 ) {
-  each_lane(unsure, lane => {
+  proved require grid.holds(shelters) and are_in_order(near, shelters.count())
+  proved require strip.start < strip.end <= shelters.count() and is_within(unsure, strip.size())
+
+  for lane in lanes_in(unsure) {
     var c = 0, bit = u16(1) << lane
     for run in near {
       for at in run.start..run.end by spots_at_once {
         row = row_at(@lanes, c)
         counted = masks.bitmask_x16(k => row[k] & bit != 0) & first_lanes(run.end - at)
-        each_lane(counted & ~grid.close_spots(shelters, strip.start + lane, at, run.end), k => {
+        for k in lanes_in(counted & ~grid.close_spots(shelters, strip.start + lane, at, run.end)) {
           @lanes[c + k] &= ~bit
           counts[lane] -= 1
-        })
+        }
 
         c += min(run.end - at, spots_at_once)
       }
     }
-  })
+  }
 }
 
 // Returns some of the waiting cores that belong together, and their label. It starts from an
@@ -170,7 +180,7 @@ inline fn Candidates.join_some(self, waiting: u16, cores: u16, edit sets: Labels
   first = label
   for at in 0..@own_at by spots_at_once {
     others = @touching(at, joined) & differing(@labels, at, first)
-    each_lane(others, k => { label = sets.join(label, @labels[at + k]) })
+    for k in lanes_in(others) { label = sets.join(label, @labels[at + k]) }
   }
 
   (joined, label)
@@ -212,15 +222,17 @@ inline fn Candidates.lanes_near(self, label: Label) -> u16 {
 
 // If all the cores near an edge are in one group, it doesn't matter which is nearest.
 simd fn Clusterer.place_sparse_edges(self, shelters: Residents, edit places: [Place]) {
+  proved require @grid.holds(shelters) and are_strips(@loose, shelters.count())
+
   limit = @grid.maybe_close
   for loose in @loose {
-    near = @grid.spots_near(loose.strip)
+    near = @grid.spots_near(shelters, loose.strip)
     (xs, ys) = (row_at(@grid.xs, loose.strip.start), row_at(@grid.ys, loose.strip.start))
     var least = [unlabeled_core; spots_at_once], greatest = [no_label; spots_at_once]
     var sure = [no_label; spots_at_once]
     for run in near {
       for at in run.start..run.end by spots_at_once {
-        each_lane(differing(@spot_labels, at, no_label) & first_lanes(run.end - at), c => {
+        for c in lanes_in(differing(@spot_labels, at, no_label) & first_lanes(run.end - at)) {
           squares = squared_distances(xs, ys, @grid.xs[at + c], @grid.ys[at + c])
           label = @spot_labels[at + c]
           for k in 0..spots_at_once {
@@ -228,19 +240,18 @@ simd fn Clusterer.place_sparse_edges(self, shelters: Residents, edit places: [Pl
             greatest[k] = if squares[k] <= limit { max(greatest[k], label) } else { greatest[k] }
             sure[k] = if squares[k] <= @grid.surely_close { label } else { sure[k] }
           }
-        })
+        }
       }
     }
 
     is_plain = masks.bitmask_x16(k => (least[k] == greatest[k]) & (sure[k] != no_label))
     reached = loose.lanes & masks.bitmask_x16(k => greatest[k] != no_label)
-    each_lane(reached & is_plain, k => {
+    for k in lanes_in(reached & is_plain) {
       places[@grid.sources[loose.strip.start + k]] = @edge_of(least[k])
-    })
+    }
 
-    each_lane(
-      reached & ~is_plain,
-      k => @place_at_nearest(shelters, loose.strip.start + k, edit places),
-    )
+    for k in lanes_in(reached & ~is_plain) {
+      @place_at_nearest(shelters, loose.strip.start + k, edit places)
+    }
   }
 }
