@@ -10,7 +10,7 @@ import ./residents { PileSorter, Residents }
 import ./roster { Ranges, Roster, RosterBuilder }
 import ./scratch { make_room }
 import ./tiling { Corner, Tiling }
-import ./vectors { each_where }
+import ./vectors { block_size, block_where, lanes_in }
 
 // Which shelters go on the rosters.
 pub type Wanted = isolated | all
@@ -27,6 +27,9 @@ pub data Job {
 pub data Totals { size: Size = 0, first: Int = Int.max_value(), x: i128 = 0, y: i128 = 0 }
 
 pub inline fn Totals.add(edit self, other: Totals) {
+  claim @size == old @size + other.size and @first == min(old @first, other.first)
+  claim @x == old @x + other.x and @y == old @y + other.y
+
   @size += other.size
   @first = min(@first, other.first)
   @x += other.x
@@ -90,13 +93,69 @@ simd fn visit_border(
   edit places: [Place],
   edit seams: Map<Cell, Size>,
 ) {
+  require places.size == shelters.count()
+  claim every i in 0..places.size {
+    places[i] == if tiling.depth(corner, shelters.point(i)) < 0 { aside } else { old places[i] }
+  }
+
+  claim every i in 0..places.size {
+    if is_on_seam(tiling, corner, shelters.point(i), old places[i]) {
+      seams.has(cell_of(shelters.point(i), tiling.radius))
+    }
+  }
+
   (left, bottom, size) = tiling.interior(corner)
-  each_where(
-    shelters.count(),
-    i => (u64.wrap(shelters.xs[i] - left) >= u64(size))
-      | (u64.wrap(shelters.ys[i] - bottom) >= u64(size)),
-    i => note_border(shelters.point(i), tiling, corner, aside, edit places[i], edit seams),
-  )
+  for at in 0..places.size by block_size {
+    invariant are_visited(shelters, tiling, corner, aside, old places, places, seams, at)
+
+    outer = block_where(at, places.size, i => {
+      (u64.wrap(shelters.xs[i] - left) >= u64(size))
+        | (u64.wrap(shelters.ys[i] - bottom) >= u64(size))
+    })
+
+    prove every i in at..at + block_size {
+      has_bit(outer, i - at)
+        == (i < places.size and tiling.depth(corner, shelters.point(i)) < tiling.radius)
+    }
+
+    for k in lanes_in(outer) {
+      invariant are_visited(
+        shelters,
+        tiling,
+        corner,
+        aside,
+        old places,
+        places,
+        seams,
+        at + _rest.passed,
+      )
+
+      note_border(shelters.point(at + k), tiling, corner, aside, edit places[at + k], edit seams)
+    }
+  }
+}
+
+spec fn is_on_seam(tiling: Tiling, corner: Corner, point: Point, place: Place) -> Bool {
+  place.is_core() and -tiling.radius <= tiling.depth(corner, point) < tiling.radius
+}
+
+spec fn are_visited(
+  shelters: Residents,
+  tiling: Tiling,
+  corner: Corner,
+  aside: Place,
+  before: [Place],
+  after: [Place],
+  seams: Map<Cell, Size>,
+  end: Int,
+) -> Bool {
+  before.size == shelters.count() and after.size == before.size and every i in 0..before.size {
+    point = shelters.point(i)
+    after[i] == (if i < end and tiling.depth(corner, point) < 0 { aside } else { before[i] })
+      and if i < end and is_on_seam(tiling, corner, point, before[i]) {
+        seams.has(cell_of(point, tiling.radius))
+      }
+  }
 }
 
 fn note_border(
@@ -117,8 +176,20 @@ fn note_border(
 
 simd fn add_up(shelters: Residents, places: [Place], edit totals: [Totals]) {
   require places.size == shelters.count()
+  claim every group, total in totals {
+    is_total(total, old totals[group], shelters, members(places, group, places.size))
+  }
+
+  // No shelter is left out or counted twice.
+  claim totals.sum(total => total.size) == (old totals).sum(total => total.size) + places.size
 
   for i, place in places {
+    invariant every group, total in totals {
+      is_total(total, old totals[group], shelters, members(places, group, i))
+    }
+
+    invariant totals.sum(total => total.size) == (old totals).sum(total => total.size) + i
+
     totals[place.group()].add(Totals {
       size: 1,
       first: shelters.serials[i],
@@ -126,4 +197,23 @@ simd fn add_up(shelters: Residents, places: [Place], edit totals: [Totals]) {
       y: shelters.ys[i],
     })
   }
+}
+
+// Which of the shelters before `end` are in the group.
+spec fn members(places: [Place], group: Int, end: Int) -> [Int] {
+  range_list(0, end).filter(i => places.get(i) is some(place) and place.group() == group)
+}
+
+// Whether `total` is `before` with these shelters added.
+spec fn is_total(total: Totals, before: Totals, shelters: Residents, added: [Int]) -> Bool {
+  total.size == before.size + added.size
+    and total.x == before.x + added.sum(i => shelters.xs.get(i) else 0)
+    and total.y == before.y + added.sum(i => shelters.ys.get(i) else 0)
+    and is_least(total.first, before.first, added.map(i => shelters.serials.get(i) else 0))
+}
+
+pub spec fn is_least(least: Int, first: Int, others: [Int]) -> Bool {
+  least <= first
+    and (every other in others { least <= other })
+    and (least == first or others.has(least))
 }
