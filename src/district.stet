@@ -26,9 +26,15 @@ pub data Job {
 // The sums of a group's positions, and the least of its serials.
 pub data Totals { size: Size = 0, first: Int = Int.max_value(), x: i128 = 0, y: i128 = 0 }
 
+pub spec fn Totals.is_sum(self, a: Totals, b: Totals) -> Bool {
+  @size == a.size + b.size
+    and @first == min(a.first, b.first)
+    and @x == a.x + b.x
+    and @y == a.y + b.y
+}
+
 pub inline fn Totals.add(edit self, other: Totals) {
-  claim @size == old @size + other.size and @first == min(old @first, other.first)
-  claim @x == old @x + other.x and @y == old @y + other.y
+  claim @is_sum(old self, other)
 
   @size += other.size
   @first = min(@first, other.first)

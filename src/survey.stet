@@ -1,9 +1,11 @@
 // Clusters the piles, joins their groups into settlements, and puts those in order.
+part merging
+
 import cores
 import graph { UnionFind }
 import parallel
 import ./dbscan { MinShelters }
-import ./district { District, Job, Totals, Wanted, Workspace }
+import ./district { District, Job, Totals, Wanted, Workspace, is_least }
 import ./geometry { Coordinate, Point }
 import ./piles { Pile, Piles }
 import ./roster { Gathered, Ranges, Roster }
@@ -11,6 +13,17 @@ import ./tiling { Tiling }
 
 // The center is the mean of the shelters' positions.
 pub data Settlement { size: Int, center: Point }
+
+fn Settlement.of(total: Totals) -> Settlement {
+  claim result.size == total.size
+  claim is_mean(result.center.x, total.x, total.size)
+    and is_mean(result.center.y, total.y, total.size)
+
+  Settlement {
+    size: total.size,
+    center: Point { x: mean(total.x, total.size), y: mean(total.y, total.size) },
+  }
+}
 
 // The largest settlement is first, and those of the same size are in the order of their first
 // shelters. Group g of rosters[k] is in the settlement whose number, from 1, is numbers[k][g].
@@ -31,20 +44,13 @@ pub fn Survey.of(take dealt: Piles, min_shelters: MinShelters, wanted: Wanted) -
   job = Job { tiling: dealt.tiling, origin: dealt.origin, min_shelters, wanted, ranges }
   shelter_count = dealt.count
   var districts = cluster_piles(take dealt.piles, job)
-  merged = merge_groups(edit districts, job.tiling)
+  links = parallel.filled_by(districts.size, number => find_links(districts, number, job.tiling))
+  wholes = find_wholes(links.flatten())
+  move_totals(edit districts, wholes)
   ranked = rank(districts)
-  var numbers = districts.map(district => List<Size>.filled(district.totals.size, 0))
-  for i, entry in ranked { numbers[entry.group.district][entry.group.number] = i + 1 }
-  for (part, whole) in merged {
-    numbers[part.district][part.number] = numbers[whole.district][whole.number]
-  }
-
+  numbers = number_groups(districts, ranked, wholes)
   settlements = parallel.map(ranked, entry => {
-    total = districts[entry.group.district].totals[entry.group.number]
-    Settlement {
-      size: total.size,
-      center: Point { x: mean(total.x, total.size), y: mean(total.y, total.size) },
-    }
+    Settlement.of(districts[entry.group.district].totals[entry.group.number])
   })
 
   isolated_count = districts.sum(district => district.totals[0].size)
@@ -116,51 +122,34 @@ fn cluster_piles(take piles: List<Pile>, job: Job) -> List<District> {
   districts
 }
 
-type Group { district: Size, number: Size }
-
-// Groups that share a cell are one settlement. This moves their totals to one of them, and returns
-// each of the others with that one.
-fn merge_groups(edit districts: [District], tiling: Tiling) -> List<(Group, Group)> {
-  links = parallel.filled_by(districts.size, district => find_links(districts, district, tiling))
-  var numbers = Map<Group, Size>(), sets = UnionFind.new()
-  for (a, b) in links.flatten() {
-    first = copy numbers.get_or_insert(a, numbers.size)
-    _ = sets.union(first, numbers.get_or_insert(b, numbers.size))
-  }
-
-  groups = numbers.keys()
-  var merged = List<(Group, Group)>()
-  for i, part in groups {
-    whole = groups[sets.find(i)]
-    if whole == part { continue }
-    moved = replace(edit districts[part.district].totals[part.number], Totals {})
-    districts[whole.district].totals[whole.number].add(moved)
-    merged.push((part, whole))
-  }
-
-  merged
-}
-
-// Pairs the group of each guest core with the one that it has in its own tile.
-fn find_links(districts: [District], district: Size, tiling: Tiling) -> List<(Group, Group)> {
-  var links = Set<(Group, Group)>()
-  for cell, number in districts[district].seams {
-    owner = tiling.pile_of(tiling.owner_of(cell))
-    if owner == district { continue }
-    theirs = districts[owner].seams.get(cell) else panic("a core is a core in its own tile too")
-    links.add((Group { district, number }, Group { district: owner, number: theirs }))
-  }
-
-  links.keys()
-}
-
 type Ranked { size: Size, first: Int, group: Group }
 
 // A group is empty if it was merged into another, or has only guests.
 fn rank(districts: [District]) -> List<Ranked> {
+  claim every entry in result { is_entry(entry, districts) }
+  claim every group: Group {
+    if is_settlement(districts, group) {
+      any entry in result { entry.group == group }
+    }
+  }
+
+  claim result.all_distinct(entry => entry.group)
+
+  // The largest is first, and those of the same size are in the order of their first ids.
+  claim every j in 0..result.size {
+    every i in 0..j {
+      result[i].size > result[j].size
+        or (result[i].size == result[j].size and result[i].first <= result[j].first)
+    }
+  }
+
   var ranked = List<Ranked>()
   for district in 0..districts.size {
+    invariant are_listed(ranked, districts, district, 0)
+
     for number, total in districts[district].totals {
+      invariant are_listed(ranked, districts, district, number)
+
       if number == 0 or total.size == 0 { continue }
       ranked.push(Ranked {
         size: total.size,
@@ -177,10 +166,95 @@ fn rank(districts: [District]) -> List<Ranked> {
   ranked
 }
 
+spec fn is_settlement(districts: [District], group: Group) -> Bool {
+  group.number > 0 and totals_of(districts, group).size > 0
+}
+
+spec fn is_entry(entry: Ranked, districts: [District]) -> Bool {
+  total = totals_of(districts, entry.group)
+  is_settlement(districts, entry.group) and entry.size == total.size and entry.first == total.first
+}
+
+// Whether it has each settlement that comes before this group, once.
+spec fn are_listed(ranked: [Ranked], districts: [District], district: Int, number: Int) -> Bool {
+  ranked.all_distinct(entry => entry.group)
+    and (every entry in ranked {
+      is_entry(entry, districts) and entry.group.is_before(district, number)
+    })
+    and every group: Group {
+      if is_settlement(districts, group) and group.is_before(district, number) {
+        any entry in ranked { entry.group == group }
+      }
+    }
+}
+
+spec fn Group.is_before(self, district: Int, number: Int) -> Bool {
+  @district < district or (@district == district and @number < number)
+}
+
+// Returns the number of each group's settlement, counting from 1.
+fn number_groups(
+  districts: [District],
+  ranked: [Ranked],
+  wholes: Map<Group, Group>,
+) -> List<List<Size>> {
+  proved require are_flat(wholes) and ranked.all_distinct(entry => entry.group)
+  claim every i, entry in ranked {
+    wholes.has(entry.group) or number_in(result, entry.group) == i + 1
+  }
+
+  claim every part, whole in wholes { number_in(result, part) == number_in(result, whole) }
+
+  // The isolated shelters keep the number 0.
+  claim every group: Group {
+    wholes.has(group)
+      or number_in(result, group) == 0
+      or any entry in ranked { entry.group == group }
+  }
+
+  var numbers = districts.map(district => List<Size>.filled(district.totals.size, 0))
+  for i, entry in ranked {
+    invariant every j in 0..i { number_in(numbers, ranked[j].group) == j + 1 }
+    invariant every group: Group {
+      number_in(numbers, group) == 0 or any each in ranked { each.group == group }
+    }
+
+    set_number(edit numbers, entry.group, i + 1)
+  }
+
+  spec before = numbers
+  for part, whole in wholes {
+    invariant every group: Group {
+      number_in(numbers, group)
+        == number_in(before, if _rest.has(group) { group } else { whole_of(wholes, group) })
+    }
+
+    set_number(edit numbers, part, numbers[whole.district][whole.number])
+  }
+
+  numbers
+}
+
+inline fn set_number(edit numbers: [List<Size>], group: Group, number: Size) {
+  claim every other: Group {
+    number_in(numbers, other) == if other == group { number } else { number_in(old numbers, other) }
+  }
+
+  numbers[group.district][group.number] = number
+}
+
+spec fn number_in(numbers: [List<Size>], group: Group) -> Int {
+  numbers.get(group.district)?.get(group.number) else 0
+}
+
 // Rounds to the nearest millimeter, and a half upward, so moving a camp moves its center equally.
 fn mean(sum: i128, count: Int) -> Coordinate {
   require count > 0
-  claim -count < 2 * (result * count - sum) <= count
+  claim is_mean(result, sum, count)
 
   Int((2 * sum + count).floor_div(2 * i128(count)))
+}
+
+spec fn is_mean(center: Int, sum: Int, count: Int) -> Bool {
+  -count < 2 * (center * count - sum) <= count
 }
