@@ -59,11 +59,23 @@ pub proof fn distances_are_bounded(box: Bounds, inside: Point, point: Point) {
 
 // If this is true, everything in the box is close to the point.
 pub inline fn Bounds.must_reach(self, point: Point, radius: Radius) -> Bool {
+  claim every inside: Point {
+    if result and @holds(inside) { are_close(inside, point, radius) }
+  } by {
+    distances_are_bounded(self, inside, point)
+  }
+
   are_close(@farthest_from(point), point, radius)
 }
 
 // If this is false, nothing in the box is close to the point.
 pub inline fn Bounds.may_reach(self, point: Point, radius: Radius) -> Bool {
+  claim every inside: Point {
+    if not result and @holds(inside) { not are_close(inside, point, radius) }
+  } by {
+    distances_are_bounded(self, inside, point)
+  }
+
   are_close(@nearest_to(point), point, radius)
 }
 
@@ -79,9 +91,15 @@ pub inline fn Bounds.is_in_first_half(self, point: Point) -> Bool {
 }
 
 // Returns how many items passed the test.
-pub inline fn move_to_front<T: Plain>(edit items: [T], passes: fn(T) -> Bool) -> Int {
+pub inline fn move_to_front<T: Plain>(edit items: [T], passes: pure fn(T) -> Bool) -> Int {
+  claim is_permutation(items, old items) and 0 <= result <= items.size
+  claim every i, item in items { passes(item) == (i < result) }
+
   var count = 0
   for i in 0..items.size {
+    invariant is_permutation(items, old items) and 0 <= count <= i
+    invariant every j in 0..i { passes(items[j]) == (j < count) }
+
     if passes(items[i]) {
       items.swap(count, i)
       count += 1

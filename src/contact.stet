@@ -1,9 +1,19 @@
 // Decides whether two groups of shelters touch, which they do if a shelter of one is close to a
 // shelter of the other. Two crowded cells may have too many pairs to try them all.
+part proofs/contact
+
 import ./bounds { Bounds, few, move_to_front }
-import ./geometry { Point, Radius, are_close }
+import ./geometry { Point, Radius, are_close, squares_grow }
+
+pub spec fn are_touching(a: [Point], b: [Point], radius: Radius) -> Bool {
+  any p in a {
+    any q in b { are_close(p, q, radius) }
+  }
+}
 
 pub fn touch(take a: List<Point>, take b: List<Point>, radius: Radius) -> Bool {
+  claim result == are_touching(old a, old b, radius)
+
   var ours = a, theirs = b
   search(edit ours, edit theirs, radius)
 }
@@ -11,24 +21,30 @@ pub fn touch(take a: List<Point>, take b: List<Point>, radius: Radius) -> Bool {
 // Drops the points that are too far from the other group, and then halves the larger box. It
 // only reorders the slices.
 fn search(edit a: [Point], edit b: [Point], radius: Radius) -> Bool {
+  claim is_permutation(a, old a) and is_permutation(b, old b)
+  claim result == are_touching(old a, old b, radius)
+
   if a.size <= few or b.size <= few { return a.any(p => b.any(q => are_close(p, q, radius))) }
 
-  around_b = Bounds.around(b, point => point)
-  edit ours = a[..move_to_front(edit a, point => around_b.may_reach(point, radius))]
+  edit ours = a[..keep_near(edit a, b, radius)]
   if ours.is_empty() { return false }
-  our_bounds = Bounds.around(ours, point => point)
-  edit theirs = b[..move_to_front(edit b, point => our_bounds.may_reach(point, radius))]
+  edit theirs = b[..keep_near(edit b, ours, radius)]
   if theirs.is_empty() { return false }
-  their_bounds = Bounds.around(theirs, point => point)
+  search_fronts(edit ours, edit theirs, radius)
+}
 
-  // If ours are all in one place, then `may_reach` was exact.
-  if our_bounds.extent() == 0 { return true }
+fn search_fronts(edit a: [Point], edit b: [Point], radius: Radius) -> Bool {
+  claim is_permutation(a, old a) and is_permutation(b, old b)
+  claim result == are_touching(old a, old b, radius)
+
+  (our_bounds, their_bounds) = (Bounds.around(a, point => point), Bounds.around(b, point => point))
+  if our_bounds.extent() == 0 { return b.any(point => are_close(a[0], point, radius)) }
 
   forward = direction_between(our_bounds, their_bounds)
   backward = Direction { x: -forward.x, y: -forward.y }
-  edit our_front = ours[..keep_front(edit ours, theirs, forward, radius)]
+  edit our_front = a[..keep_front(edit a, b, forward, radius)]
   if our_front.is_empty() { return false }
-  edit their_front = theirs[..keep_front(edit theirs, our_front, backward, radius)]
+  edit their_front = b[..keep_front(edit b, our_front, backward, radius)]
   if our_bounds.extent() >= their_bounds.extent() {
     search_halves(edit our_front, our_bounds, edit their_front, radius)
   } else {
@@ -37,18 +53,48 @@ fn search(edit a: [Point], edit b: [Point], radius: Radius) -> Bool {
 }
 
 fn search_halves(edit a: [Point], box: Bounds, edit b: [Point], radius: Radius) -> Bool {
+  claim is_permutation(a, old a) and is_permutation(b, old b)
+  claim result == are_touching(old a, old b, radius)
+
   middle = move_to_front(edit a, point => box.is_in_first_half(point))
   search(edit a[..middle], edit b, radius) or search(edit a[middle..], edit b, radius)
+}
+
+// Drops the points of `a` that are too far from the box around `b`, and returns how many are left.
+fn keep_near(edit a: [Point], b: [Point], radius: Radius) -> Int {
+  claim is_kept(a, result, old a, b, radius)
+
+  box = Bounds.around(b, point => point)
+  kept = move_to_front(edit a, point => box.may_reach(point, radius))
+  proof dropping_is_safe(a, kept, old a, b, radius)
+  kept
 }
 
 // Drops the points of `a` that are more than the radius behind all of `b`, measured along a
 // direction, and returns how many are left. This separates slanting or curved rows, whose boxes are
 // much closer than they are.
 fn keep_front(edit a: [Point], b: [Point], direction: Direction, radius: Radius) -> Int {
+  claim is_kept(a, result, old a, b, radius)
+
   var first_of_b = direction.dot(b[0])
-  for point in b { first_of_b = min(first_of_b, direction.dot(point)) }
+  for i, point in b {
+    invariant every earlier in b[..i] { first_of_b <= direction.dot(earlier) }
+
+    first_of_b = min(first_of_b, direction.dot(point))
+  }
+
   cutoff = first_of_b - direction.length_rounded_up() * radius
-  move_to_front(edit a, point => direction.dot(point) >= cutoff)
+  prove every p: Point {
+    every q in b {
+      if are_close(p, q, radius) { direction.dot(p) >= cutoff }
+    }
+  } by {
+    close_points_are_close_along(direction, direction.length_rounded_up(), p, q, radius)
+  }
+
+  kept = move_to_front(edit a, point => direction.dot(point) >= cutoff)
+  proof dropping_is_safe(a, kept, old a, b, radius)
+  kept
 }
 
 // A direction is scaled down to this range, so that its squared length fits in an Int.
@@ -60,7 +106,7 @@ type Direction { x: Step, y: Step }
 inline fn Direction.dot(self, point: Point) -> i128 { i128(@x) * point.x + i128(@y) * point.y }
 
 fn Direction.length_rounded_up(self) -> i128 {
-  claim result * result >= @x * @x + @y * @y
+  claim result > 0 and result * result >= @x * @x + @y * @y
 
   (@x * @x + @y * @y).isqrt() + 1
 }

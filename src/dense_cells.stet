@@ -239,6 +239,9 @@ fn Clusterer.find_edges(self, shelters: Residents, cell: Size) -> List<Place> {
   own = @grid.spots_of(cell)
   var queries = List<Query>(), cores = List<Core>()
   for spot in own.start..own.end {
+    invariant queries.all_distinct(query => query.answer_at)
+    invariant every query in queries { query.answer_at < spot - own.start }
+
     if @spot_labels[spot] != no_label { continue }
     queries.push(Query { point: @grid.point_at(shelters, spot), answer_at: spot - own.start })
   }

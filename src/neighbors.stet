@@ -1,7 +1,9 @@
 // Answers one question for many shelters of a cell together. With a high minimum, a cell can hold
 // thousands of shelters and still not be crowded, and then they can't each be compared with every
 // shelter around. These searches reorder the slices that they're given.
-import ./bounds { Bounds, few, move_to_front }
+part proofs/neighbors
+
+import ./bounds { Bounds, distances_are_bounded, few, move_to_front }
 import ./geometry { Point, Radius, are_close, squared_distance }
 import ./place { Place }
 
@@ -15,9 +17,19 @@ pub fn mark_crowded(
   radius: Radius,
   edit flags: [Bool],
 ) {
+  claim is_permutation(queries, old queries) and is_permutation(others, old others)
+  claim every at, flag in flags {
+    flag == (old flags[at] or is_crowded_at(at, old queries, old others, needed, radius))
+  }
+
   if queries.size <= few {
-    for query in queries {
+    for i, query in queries {
+      invariant every at, flag in flags {
+        flag == (old flags[at] or is_crowded_at(at, queries[..i], others, needed, radius))
+      }
+
       found = others.count(other => are_close(query.point, other, radius))
+      prove found == count_close(query.point, others, radius)
       if found >= needed { flags[query.answer_at] = true }
     }
 
@@ -26,18 +38,79 @@ pub fn mark_crowded(
 
   box = Bounds.around(queries, query => query.point)
   possible = move_to_front(edit others, other => box.may_reach(other, radius))
+  prove every query in queries {
+    count_close(query.point, old others, radius)
+      == count_close(query.point, others[..possible], radius)
+  } by {
+    far_ones_add_nothing(query.point, old others, others, possible, radius)
+  }
+
   if possible < needed { return }
+  spec nearby = others[..possible]
   unsure = move_to_front(edit others[..possible], other => not box.must_reach(other, radius))
+  prove every query in queries {
+    count_close(query.point, old others, radius)
+      == count_close(query.point, others[..unsure], radius) + possible - unsure
+  } by {
+    close_ones_all_count(query.point, nearby, others[..possible], unsure, radius)
+  }
+
   missing = needed - (possible - unsure)
   if missing <= 0 {
-    for query in queries { flags[query.answer_at] = true }
+    for i, query in queries {
+      invariant every at, flag in flags {
+        flag == (old flags[at] or is_crowded_at(at, queries[..i], old others, needed, radius))
+      }
+
+      flags[query.answer_at] = true
+    }
+
     return
   }
 
   // Some of the others are unsure, so the box is more than a point, and neither half is empty.
   middle = move_to_front(edit queries, query => box.is_in_first_half(query.point))
+  spec halves = queries
+  spec first_others = others[..unsure]
   mark_crowded(edit queries[..middle], edit others[..unsure], missing, radius, edit flags)
+  prove every at in 0..flags.size {
+    is_crowded_at(at, old queries, old others, needed, radius)
+      == (is_crowded_at(at, halves[..middle], first_others, missing, radius)
+        or is_crowded_at(at, halves[middle..], others[..unsure], missing, radius))
+  } by {
+    halves_decide(
+      at,
+      old queries,
+      halves,
+      middle,
+      old others,
+      first_others,
+      others[..unsure],
+      needed,
+      missing,
+      radius,
+    )
+  }
+
   mark_crowded(edit queries[middle..], edit others[..unsure], missing, radius, edit flags)
+}
+
+pub spec fn count_close(point: Point, others: [Point], radius: Radius) -> Int {
+  claim 0 <= result <= others.size
+
+  others.count(other => are_close(point, other, radius))
+}
+
+pub spec fn is_crowded_at(
+  at: Int,
+  queries: [Query],
+  others: [Point],
+  needed: Int,
+  radius: Radius,
+) -> Bool {
+  any query in queries {
+    query.answer_at == at and count_close(query.point, others, radius) >= needed
+  }
 }
 
 pub data Core { point: Point, shelter: Size, settlement: Size }
@@ -49,8 +122,14 @@ pub fn place_edges(
   radius: Radius,
   edit places: [Place],
 ) {
+  proved require queries.all_distinct(query => query.answer_at)
+  claim is_permutation(queries, old queries) and is_permutation(cores, old cores)
+  claim are_placed(old queries, old cores, radius, old places, places)
+
   if queries.size <= few or cores.size <= few {
-    for query in queries {
+    for i, query in queries {
+      invariant are_placed(queries[..i], cores, radius, old places, places)
+
       if nearest_core(query.point, cores, radius) is some(core) {
         places[query.answer_at] = Place.edge(core.settlement)
       }
@@ -64,9 +143,16 @@ pub fn place_edges(
   box = Bounds.around(queries, query => query.point)
   anchor = cores.min_by(core => (box.greatest_square(core.point), core.shelter))
     else panic("there are more than a few cores")
+  prove is_anchor(anchor, cores, box)
   if box.extent() == 0 {
+    prove every query in queries { query.point == box.low }
+    proof anchor_is_nearest(anchor, cores, box, radius)
     if are_close(box.low, anchor.point, radius) {
-      for query in queries { places[query.answer_at] = Place.edge(anchor.settlement) }
+      for i, query in queries {
+        invariant are_placed(queries[..i], cores, radius, old places, places)
+
+        places[query.answer_at] = Place.edge(anchor.settlement)
+      }
     }
 
     return
@@ -77,9 +163,85 @@ pub fn place_edges(
     box.least_square(core.point) <= limit and (core.point != anchor.point or core == anchor)
   })
 
+  prove every query in queries { are_enough(query.point, cores[..kept], old cores, radius) } by {
+    kept_cores_are_enough(query.point, box, anchor, old cores, cores, kept, radius)
+  }
+
   middle = move_to_front(edit queries, query => box.is_in_first_half(query.point))
+  spec halves = queries
+  spec first_cores = cores[..kept]
+  proof permutation_distinct(queries, old queries, query => query.answer_at)
   place_edges(edit queries[..middle], edit cores[..kept], radius, edit places)
+  proof fewer_cores_place_alike(
+    halves[..middle],
+    first_cores,
+    first_cores,
+    old cores,
+    radius,
+    old places,
+    places,
+  )
+  spec second_cores = cores[..kept]
+  spec between = places
   place_edges(edit queries[middle..], edit cores[..kept], radius, edit places)
+  proof fewer_cores_place_alike(
+    halves[middle..],
+    second_cores,
+    first_cores,
+    old cores,
+    radius,
+    between,
+    places,
+  )
+  proof halves_are_placed(
+    old queries,
+    halves,
+    middle,
+    old cores,
+    radius,
+    old places,
+    between,
+    places,
+  )
+}
+
+// Whether each query's place was set by the rule, and the others were left alone.
+pub spec fn are_placed(
+  queries: [Query],
+  cores: [Core],
+  radius: Radius,
+  before: [Place],
+  after: [Place],
+) -> Bool {
+  after.size == before.size
+    and (every query in queries {
+      at = query.answer_at
+      at >= after.size or is_placed(query.point, cores, radius, before[at], after[at])
+    })
+    and every at, place in after {
+      place == before[at] or any query in queries { query.answer_at == at }
+    }
+}
+
+pub spec fn is_placed(
+  point: Point,
+  cores: [Core],
+  radius: Radius,
+  before: Place,
+  after: Place,
+) -> Bool {
+  if any core in cores { are_close(point, core.point, radius) } {
+    any core in cores {
+      is_nearest(point, core, cores, radius) and after.code == 2 * core.settlement
+    }
+  } else {
+    after == before
+  }
+}
+
+pub spec fn is_nearest(point: Point, chosen: Core, cores: [Core], radius: Radius) -> Bool {
+  are_close(point, chosen.point, radius)
+    and every core in cores { not is_preferred(point, core, chosen) }
 }
 
 pub fn nearest_core(point: Point, cores: [Core], radius: Radius) -> Core? {
@@ -96,7 +258,13 @@ pub fn nearest_core(point: Point, cores: [Core], radius: Radius) -> Core? {
   if are_close(point, nearest.point, radius) { nearest } else { none }
 }
 
-spec fn is_preferred(point: Point, a: Core, b: Core) -> Bool {
+pub spec fn is_preferred(point: Point, a: Core, b: Core) -> Bool {
   (to_a, to_b) = (squared_distance(point, a.point), squared_distance(point, b.point))
   to_a < to_b or (to_a == to_b and a.shelter < b.shelter)
+}
+
+// This is why shuffling the input can't move an edge.
+pub proof fn order_of_cores_is_ignored(point: Point, a: [Core], b: [Core], radius: Radius) {
+  require is_permutation(a, b), a.all_distinct(core => core.shelter)
+  claim nearest_core(point, a, radius) == nearest_core(point, b, radius)
 }

@@ -117,6 +117,8 @@ fn RosterBuilder.add_far(edit self, shelter: Shelter, place: Place) {
 // that can't be packed, in order.
 pub type Roster { pages: List<Box<Page>>, starts: List<Size>, far: List<Placed> }
 
+pub fn Roster.count(self) -> Int { @starts[@starts.size - 1] + @far.size }
+
 // Leaves the builder empty, to be used again.
 pub fn RosterBuilder.finish(edit self) -> Roster {
   count = replace(edit @count, 0)
@@ -226,6 +228,10 @@ pub simd fn gather(
         place: placed.place.renamed(numbers[k]),
       })
     }
+  }
+
+  if found.is_present.sum(word => word.count_ones()) != found.count() {
+    panic("a shelter is on the rosters twice")
   }
 
   found

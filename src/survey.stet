@@ -36,6 +36,10 @@ pub type Survey {
   numbers: List<List<Size>>,
   ranges: Ranges,
 }
+  // The clustering as a whole isn't proved, so every run checks that no shelter has gone missing.
+  where settlements.sum(settlement => settlement.size) + isolated_count == shelter_count,
+    rosters.sum(roster => roster.count())
+      == if wanted is :all { shelter_count } else { isolated_count }
 
 pub fn Survey.of(take dealt: Piles, min_shelters: MinShelters, wanted: Wanted) -> Survey {
   // Most shelters aren't isolated, so a range of those can be longer.

@@ -1,5 +1,10 @@
+import sim
+import tasks
+import ./batch { Batch }
 import ./geometry { max_millimeters }
 import ./layouts { camps, scattered }
+import ./packing { Origin }
+import ./piles { Dealer }
 import ./surveys { listed, matches_model, survey_of }
 
 type SmallRadius = Int where 1 <= it <= 12
@@ -47,4 +52,21 @@ test "settlements that cross narrow tiles match the model" (
 test "a center is exact even if the sum doesn't fit in 64 bits" {
   expect mean(i128(max_millimeters) * 100_000_000, 100_000_000) == max_millimeters
   expect mean(i128(-max_millimeters) * 100_000_000, 100_000_000) == -max_millimeters
+}
+
+fn is_stopped(dealt: Piles, wanted: Wanted) -> Bool {
+  _ = tasks.isolated(() => listed(Survey.of(dealt, 2, wanted))) catch _ { return true }
+  false
+}
+
+test "a run stops if a shelter is lost, or is listed twice" {
+  sim.allow_panics(2)
+  points = [0, 1, 50].map(x => Point { x, y: 0 })
+  var dealer = Dealer.new(Tiling.new(10, 2), Origin.among(points, 0))
+  dealer.deal(Batch.of(points, 0))
+  wanted = each(Wanted.isolated, :all)
+  expect not is_stopped(Piles.of([dealer]), wanted)
+  expect is_stopped(Piles { ..Piles.of([dealer]), count: 4 }, wanted)
+  dealer.deal(Batch.of([Point { x: 90, y: 0 }], 2))
+  expect is_stopped(Piles.of([dealer]), wanted)
 }
