@@ -110,7 +110,7 @@ inline fn Clusterer.join_cell(
     }
   }
 
-  if label == no_label { label = @sets.add() }
+  if label == no_label { label = @sets.add(proof_only(0)) }
   @cell_labels[cell] = label
   label
 }

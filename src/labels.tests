@@ -2,9 +2,9 @@ import graph { UnionFind }
 
 test "the groups are the sets of the library's union-find" (pairs: List<(u8, u8)>) {
   var sets = Labels.new(), plain = UnionFind.new(), places = List<Place>()
-  _ = sets.add()
+  _ = sets.add(proof_only(0))
   sets.clear()
-  for label in 1..=20 { expect sets.add() == label }
+  for label in 1..=20 { expect sets.add(proof_only(0)) == label }
   for (a, b) in pairs.first_items(20) {
     _ = plain.union(a % 20 + 1, b % 20 + 1)
     expect sets.join(a % 20 + 1, b % 20 + 1) == plain.find(a % 20 + 1)

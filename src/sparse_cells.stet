@@ -176,7 +176,7 @@ inline fn Candidates.join_some(self, waiting: u16, cores: u16, edit sets: Labels
     joined = more
   }
 
-  if label == no_label { return (joined, sets.add()) }
+  if label == no_label { return (joined, sets.add(proof_only(0))) }
   first = label
   for at in 0..@own_at by spots_at_once {
     others = @touching(at, joined) & differing(@labels, at, first)
