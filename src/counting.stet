@@ -82,3 +82,28 @@ pub proof fn every_position_is_filled(buckets: [Int], position: Int) {
 
   pigeonhole_in_range(positions, p => p, 0, buckets.size)
 }
+
+// A list that has each number that passes a test, and none twice, gives the same count as a range.
+pub proof fn counts_agree(items: [Int], end: Int, passes: fn(Int) -> Bool) {
+  require end >= 0, items.all_distinct(item => item)
+  require every i in 0..end {
+    if passes(i) { items.has(i) }
+  }
+
+  decreases end
+  claim items.count(i => 0 <= i < end and passes(i)) == range_list(0, end).count(passes)
+
+  if end > 0 {
+    counts_agree(items, end - 1, passes)
+    if items.find(end - 1) is some(at) {
+      count_differs_at(
+        items,
+        at,
+        i => 0 <= i < end and passes(i),
+        i => 0 <= i < end - 1 and passes(i),
+      )
+    } else {
+      count_same(items, i => 0 <= i < end and passes(i), i => 0 <= i < end - 1 and passes(i))
+    }
+  }
+}

@@ -8,6 +8,7 @@ import ./cell_table { CellKey, CellTable, Run, key_at, key_of, rows_near }
 import ./counting
 import ./divisor { Dividend, Divisor }
 import ./geometry { Point, Radius, are_close, cell_side, reach }
+import ./neighbors { count_close }
 import ./piles
 import ./residents { Residents }
 import ./rough { squared_distances }
@@ -60,8 +61,14 @@ pub spec fn Grid.is_in(self, cell: Int, spot: Int) -> Bool {
 
 pub spec fn Grid.source_of(self, spot: Int) -> Int { @sources.get(spot) else 0 }
 
+pub spec fn Grid.cell_of(self, spot: Int) -> Int {
+  opaque
+
+  @table.rank(@key_of(spot))
+}
+
 pub spec fn Grid.point_of(self, shelters: Residents, spot: Int) -> Point {
-  Point { x: shelters.xs.get(@source_of(spot)) else 0, y: shelters.ys.get(@source_of(spot)) else 0 }
+  shelters.point_or_origin(@source_of(spot))
 }
 
 // Whether the shelters at two spots are within the radius.
@@ -256,12 +263,22 @@ pub inline fn Grid.spots_of(self, cell: Size) -> Run {
 // Returns the cells in one of the five rows that could hold a neighbor of a shelter in `cell`.
 pub inline fn Grid.cells_near(self, cell: Size, row: Int) -> Run {
   require 0 <= row < rows_near
-  claim result.end <= @cell_count by {
-    cell_table.ranks_are_in_range(@table, @keys[cell] + (row - reach) * max_extent + reach + 1)
+  claim result.start == @run_near(cell, row).start and result.end == @run_near(cell, row).end
+  claim result.end <= @cell_count and result.size() <= rows_near by {
+    near_runs_are_short(self, cell, row)
   }
 
   @table.near(@keys[cell], @keys[cell], row)
 }
+
+pub spec fn Grid.run_near(self, cell: Int, row: Int) -> Span {
+  opaque
+
+  middle = Int(@keys.get(cell) else key_of(0, 0)) + (row - reach) * max_extent
+  Span { start: @table.rank(middle - reach), end: @table.rank(middle + reach + 1) }
+}
+
+pub spec data Span { start: Int, end: Int }
 
 // Returns every spot that could be close to one of these, once and in order.
 pub inline fn Grid.spots_near(self, shelters: Residents, spots: Run) -> [Run; rows_near] {
@@ -291,7 +308,7 @@ inline fn Grid.key_at(self, spot: Size) -> CellKey { @shelter_keys[@sources[spot
 
 pub inline fn Grid.cell_at(self, shelters: Residents, spot: Size) -> Size {
   proved require @holds(shelters) and spot < shelters.count()
-  claim @is_in(result, spot)
+  claim result == @cell_of(spot)
 
   prove @is_placed(shelters, spot)
   @table.number_of(@key_at(spot))

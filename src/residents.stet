@@ -16,6 +16,16 @@ pub inline fn Residents.count(self) -> Size { @xs.size }
 
 pub inline fn Residents.point(self, i: Int) -> Point { Point { x: @xs[i], y: @ys[i] } }
 
+pub spec fn Residents.point_or_origin(self, i: Int) -> Point {
+  Point { x: @xs.get(i) else 0, y: @ys.get(i) else 0 }
+}
+
+pub spec fn Residents.points(self) -> [Point] {
+  claim result.size == @xs.size and every i, point in result { point == @point_or_origin(i) }
+
+  range_list(0, @xs.size).map(i => @point_or_origin(i))
+}
+
 pub inline fn Residents.get(self, i: Int) -> Shelter {
   Shelter { point: @point(i), serial: @serials[i] }
 }

@@ -143,3 +143,11 @@ proof fn whole_word(words: [u64], word: Int) {
   part_of_word(words, word, 63)
   one_more_bit(words[word], 63)
 }
+
+pub proof fn ranks_grow_slowly(table: CellTable, start: Int, end: Int) {
+  require start <= end
+  decreases end - start
+  claim table.rank(end) - table.rank(start) <= end - start
+
+  if start < end { ranks_grow_slowly(table, start, end - 1) }
+}

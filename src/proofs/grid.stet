@@ -281,3 +281,168 @@ pub proof fn cell_mates_are_neighbors(grid: Grid, shelters: Residents, cell: Int
     grid.radius,
   )
 }
+
+pub proof fn a_spot_has_one_cell(grid: Grid, shelters: Residents, spot: Int) {
+  require grid.holds(shelters), 0 <= spot < shelters.count()
+
+  about grid.holds(shelters), grid.cell_of(spot)
+  claim grid.is_in(grid.cell_of(spot), spot)
+
+  prove grid.is_placed(shelters, spot)
+}
+
+pub proof fn cell_has_its_spots(grid: Grid, shelters: Residents, cell: Int) {
+  require grid.holds(shelters), 0 <= cell < grid.cell_count
+  claim 0 <= grid.start_of(cell) <= grid.start_of(cell + 1) <= shelters.count()
+  claim every spot in 0..shelters.count() {
+    (grid.cell_of(spot) == cell) == grid.is_in(cell, spot)
+  } by {
+    a_spot_has_one_cell(grid, shelters, spot)
+  }
+}
+
+pub proof fn neighbors_are_mutual(grid: Grid, shelters: Residents, a: Int, b: Int) {
+  about grid.are_neighbors(shelters, a, b)
+  claim grid.are_neighbors(shelters, a, b) == grid.are_neighbors(shelters, b, a)
+  claim if grid.are_neighbors(shelters, a, b) {
+    0 <= a < shelters.count() and 0 <= b < shelters.count()
+  }
+
+  claim if 0 <= a < shelters.count() and a == b { grid.are_neighbors(shelters, a, b) }
+}
+
+// Each shelter has one spot.
+pub proof fn spots_are_shelters(grid: Grid, shelters: Residents) {
+  require grid.holds(shelters)
+
+  spec count = shelters.count()
+  claim count <= grid.sources.size and every spot in 0..count { 0 <= grid.source_of(spot) < count }
+  claim every a in 0..count {
+    every b in 0..count { a == b or grid.source_of(a) != grid.source_of(b) }
+  }
+
+  claim every i in 0..count {
+    any spot in 0..count { grid.source_of(spot) == i }
+  }
+}
+
+proof fn near_runs_are_short(grid: Grid, cell: Int, row: Int) {
+  spec run = grid.run_near(cell, row)
+  claim run.end <= grid.cell_count and run.end - run.start <= rows_near
+
+  middle = Int(grid.keys.get(cell) else key_of(0, 0)) + (row - reach) * max_extent
+  cell_table.ranks_are_in_range(grid.table, middle + reach + 1)
+  cell_table.ranks_grow_slowly(grid.table, middle - reach, middle + reach + 1)
+}
+
+pub spec fn Grid.row_of(self, own: Int, other: Int) -> Int {
+  opaque
+
+  row_between(@key_of(own), @key_of(other))
+}
+
+// So the five rows of cells around a shelter's own have all of its neighbors.
+pub proof fn neighbors_are_in_near_cells(grid: Grid, shelters: Residents, own: Int, other: Int) {
+  require grid.holds(shelters), grid.are_neighbors(shelters, own, other)
+
+  spec run = grid.run_near(grid.cell_of(own), grid.row_of(own, other))
+  claim 0 <= grid.row_of(own, other) < rows_near and run.start <= grid.cell_of(other) < run.end
+
+  prove grid.is_placed(shelters, own) and grid.is_placed(shelters, other)
+  close_keys(
+    grid.key_of(own),
+    grid.key_of(other),
+    grid.point_of(shelters, own),
+    grid.point_of(shelters, other),
+    grid.corner,
+    grid.radius,
+  )
+  prove grid.keys[grid.cell_of(own)] == grid.key_of(own)
+  middle = grid.key_of(own) + (grid.row_of(own, other) - reach) * max_extent
+  cell_table.ranks_keep_order(grid.table, grid.key_of(other), middle - reach)
+  cell_table.ranks_keep_order(grid.table, grid.key_of(other), middle + reach + 1)
+}
+
+pub spec fn Grid.neighbors_among(self, shelters: Residents, spot: Int, spots: [Int]) -> Int {
+  spots.count(other => @are_neighbors(shelters, spot, other))
+}
+
+pub spec fn is_rising(spots: [Int]) -> Bool {
+  every j in 0..spots.size {
+    every i in 0..j { spots[i] < spots[j] }
+  }
+}
+
+// Counting the neighbors among some spots that have them all is the same as trying every shelter.
+pub proof fn all_neighbors_are_counted(grid: Grid, shelters: Residents, spot: Int, spots: [Int]) {
+  require grid.holds(shelters), 0 <= spot < shelters.count(), is_rising(spots)
+  require every other in 0..shelters.count() {
+    if grid.are_neighbors(shelters, spot, other) { spots.has(other) }
+  }
+
+  claim grid.neighbors_among(shelters, spot, spots)
+    == count_close(grid.point_of(shelters, spot), shelters.points(), grid.radius)
+
+  (count, all) = (shelters.count(), range_list(0, shelters.count()))
+  counting.counts_agree(spots, count, other => grid.are_neighbors(shelters, spot, other))
+  prove grid.neighbors_among(shelters, spot, spots) == grid.neighbors_among(shelters, spot, all)
+  point = grid.point_of(shelters, spot)
+  prove every other in all {
+    grid.are_neighbors(shelters, spot, other)
+      == are_close(point, grid.point_of(shelters, other), grid.radius)
+  }
+
+  count_same(
+    all,
+    other => grid.are_neighbors(shelters, spot, other),
+    other => are_close(point, grid.point_of(shelters, other), grid.radius),
+  )
+  spots_count_as_shelters(grid, shelters, other => are_close(point, other, grid.radius))
+}
+
+proof fn spots_count_as_shelters(grid: Grid, shelters: Residents, passes: fn(Point) -> Bool) {
+  require grid.holds(shelters)
+
+  spec all = range_list(0, shelters.count())
+  claim all.count(spot => passes(grid.point_of(shelters, spot))) == shelters.points().count(passes)
+
+  spots_are_shelters(grid, shelters)
+  sources = all.map(spot => grid.source_of(spot))
+  prove every i in 0..all.size { sources.has(i) }
+  counting.counts_agree(sources, all.size, i => passes(shelters.point_or_origin(i)))
+  count_same(
+    sources,
+    i => 0 <= i < all.size and passes(shelters.point_or_origin(i)),
+    i => passes(shelters.point_or_origin(i)),
+  )
+  prove sources.count(i => passes(shelters.point_or_origin(i)))
+    == all.count(spot => passes(grid.point_of(shelters, spot)))
+  prove shelters.points().count(passes) == all.count(i => passes(shelters.point_or_origin(i)))
+}
+
+// The spots of the first runs.
+pub spec fn spots_in(runs: [Run; rows_near], rows: Int) -> [Int] {
+  decreases max(rows, 0)
+
+  if rows <= 0 or rows > rows_near { return [] }
+  spots_in(runs, rows - 1) + range_list(runs[rows - 1].start, runs[rows - 1].end)
+}
+
+pub proof fn runs_are_listed(runs: [Run; rows_near], end: Int, rows: Int) {
+  require are_in_order(runs, end), 0 <= rows <= rows_near
+  decreases rows
+
+  spec spots = spots_in(runs, rows)
+  claim is_rising(spots) and every spot in spots { rows > 0 and 0 <= spot < runs[rows - 1].end }
+  claim every row in 0..rows {
+    every spot in runs[row].start..runs[row].end { spots.has(spot) }
+  }
+
+  claim every row in 0..rows {
+    at = spots_in(runs, row).size
+    at + runs[row].size() <= spots.size
+      and every i in at..at + runs[row].size() { spots[i] == runs[row].start + i - at }
+  }
+
+  if rows > 0 { runs_are_listed(runs, end, rows - 1) }
+}

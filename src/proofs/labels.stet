@@ -44,3 +44,21 @@ proof fn a_join_moves_one_set(
     a_join_moves_one_set(before, after, low, high, after[label])
   }
 }
+
+pub proof fn a_set_has_one_chain(sets: Labels, label: Int) {
+  decreases max(label, 0)
+
+  about sets.root(label)
+  claim sets.chain(sets.root(label)) == sets.chain(label)
+
+  if 0 <= label < sets.parents.size and sets.parents[label] < label {
+    a_set_has_one_chain(sets, sets.parents[label])
+  }
+}
+
+pub proof fn extending_is_transitive(a: Labels, b: Labels, c: Labels) {
+  require b.extends(a), c.extends(b)
+
+  about b.extends(a), c.extends(b)
+  claim c.extends(a)
+}
