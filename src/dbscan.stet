@@ -8,17 +8,18 @@ part sparse_cells, dense_cells
 
 import masks
 import parallel
+import ./candidates { Candidates, is_strip }
 import ./cell_table { Run, rows_near }
 import ./contact
 import ./geometry { Point, Radius, reach }
 import ./grid { Grid, are_in_order }
-import ./labels { Label, Labels, no_label }
+import ./labels { Label, Labels, differing, no_label }
 import ./neighbors { Core, Query }
 import ./piles
 import ./place { Place }
 import ./residents { Residents }
 import ./rough { squared_distances }
-import ./row_masks { fill_lanes, first_lanes, row_at, spots_at_once, store_row }
+import ./row_masks { fill_lanes, first_lanes, is_within, row_at, spots_at_once, store_row }
 import ./scratch { make_room }
 import ./tiling { Corner }
 import ./vectors { lanes_in }
@@ -37,7 +38,7 @@ pub type Clusterer {
   spot_labels: List<Label> = [],
   cell_labels: List<Label> = [],
   label_places: List<Place> = [],
-  candidates: Candidates = Candidates {},
+  candidates: Candidates = Candidates.new(),
   dense: List<Size> = [],
   loose: List<Loose> = [],             // the strips that may have edges
   undecided: List<(Size, Size)> = [],  // cells that are too large to compare at a glance
@@ -55,12 +56,6 @@ spec fn Clusterer.is_labeled(self, spot: Int) -> Bool {
 spec fn are_strips(loose: [Loose], count: Int) -> Bool {
   every each in loose {
     each.strip.start < each.strip.end <= count and is_within(each.lanes, each.strip.size())
-  }
-}
-
-spec fn is_within(mask: u16, count: Int) -> Bool {
-  every k in 0..spots_at_once {
-    if has_bit(mask, k) { k < count }
   }
 }
 
@@ -125,12 +120,6 @@ simd fn place_cores(
     places[sources[spot]] = label_places[label]
     label = sets.parent_of(label)
   }
-}
-
-// Sets bit k if labels[at + k] isn't this label.
-inline fn differing(labels: [Label], at: Size, label: Label) -> u16 {
-  row = row_at(labels, at)
-  masks.bitmask_x16(k => row[k] != label)
 }
 
 inline fn Clusterer.edge_of(self, label: Label) -> Place {

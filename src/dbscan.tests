@@ -1,3 +1,4 @@
+import ./candidates { max_counted }
 import ./geometry
 import ./layouts { camps, scattered }
 import ./surveys { groups, listed, matches_model, survey_of }

@@ -84,6 +84,15 @@ pub spec fn is_in_runs(runs: [Run; rows_near], spot: Int) -> Bool {
   any row in 0..rows_near { runs[row].start <= spot < runs[row].end }
 }
 
+// Whether the runs have each neighbor of these spots, once.
+pub spec fn Grid.are_near(self, shelters: Residents, runs: [Run; rows_near], spots: Run) -> Bool {
+  are_in_order(runs, shelters.count()) and every own in spots.start..spots.end {
+    every other in 0..shelters.count() {
+      if @are_neighbors(shelters, own, other) { is_in_runs(runs, other) }
+    }
+  }
+}
+
 // Whether the runs are in order and don't overlap.
 pub spec fn are_in_order(runs: [Run; rows_near], end: Int) -> Bool {
   every row in 0..rows_near {
@@ -283,14 +292,7 @@ pub spec data Span { start: Int, end: Int }
 // Returns every spot that could be close to one of these, once and in order.
 pub inline fn Grid.spots_near(self, shelters: Residents, spots: Run) -> [Run; rows_near] {
   proved require @holds(shelters) and spots.start < spots.end <= shelters.count()
-  claim are_in_order(result, shelters.count())
-  claim every own in spots.start..spots.end {
-    every other in 0..shelters.count() {
-      if @are_neighbors(shelters, own, other) { is_in_runs(result, other) }
-    }
-  } by {
-    neighbors_are_in_rows(self, shelters, spots, own, other)
-  }
+  claim @are_near(shelters, result, spots)
 
   (first, last) = (@key_at(spots.start), @key_at(spots.end - 1))
   var runs = [Run { start: 0, end: 0 }; rows_near], end: Size = 0
@@ -301,6 +303,14 @@ pub inline fn Grid.spots_near(self, shelters: Residents, spots: Run) -> [Run; ro
   }
 
   proof rows_are_in_order(self, shelters, spots, runs)
+  prove every own in spots.start..spots.end {
+    every other in 0..shelters.count() {
+      if @are_neighbors(shelters, own, other) { is_in_runs(runs, other) }
+    }
+  } by {
+    neighbors_are_in_rows(self, shelters, spots, own, other)
+  }
+
   runs
 }
 

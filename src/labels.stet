@@ -2,11 +2,22 @@
 // in a u32, which lets several be compared at once.
 part proofs/labels
 
+import masks
 import ./place { Place }
+import ./row_masks { row_at, spots_at_once }
 
 pub type Label = u32
 
 pub const no_label: Label = 0
+
+// Sets bit k if labels[at + k] isn't this label.
+pub inline fn differing(labels: [Label], at: Size, label: Label) -> u16 {
+  claim at + spots_at_once <= labels.size
+  claim every k in 0..spots_at_once { has_bit(result, k) == (labels[at + k] != label) }
+
+  row = row_at(labels, at)
+  masks.bitmask_x16(k => row[k] != label)
+}
 
 // Each label points to a smaller one in its set, or to itself if it's the set's root. In proofs,
 // each also names the chain of cores that it's for, and labels of two chains can't be joined.

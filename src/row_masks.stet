@@ -43,3 +43,9 @@ pub inline fn first_lanes(count: Size) -> u16 {
 
   u16((u32(1) << min(count, spots_at_once)) - 1)
 }
+
+pub spec fn is_within(mask: u16, count: Int) -> Bool {
+  every k in 0..spots_at_once {
+    if has_bit(mask, k) { k < count }
+  }
+}
