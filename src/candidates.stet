@@ -7,7 +7,7 @@ import ./grid {
   Grid, all_neighbors_are_counted, are_in_order, floats_are_safe, is_rising, runs_are_listed,
   spots_in,
 }
-import ./labels { Label, Labels, differing, no_label }
+import ./labels { Label, Labels, differing, label_in, no_label }
 import ./neighbors { count_close }
 import ./residents { Residents }
 import ./rough { Row, square_of, squared_distances }
@@ -360,39 +360,116 @@ pub inline fn Candidates.join_some(
   waiting: u16,
   cores: u16,
   edit sets: Labels,
+  chains: ProofOnly<List<Int>>,
 ) -> (u16, Label) {
+  proved require @are_joinable(cores, sets, chains) and @is_closed(waiting, cores)
+  claim is_part_of(result.0, waiting) and @is_closed(result.0, cores)
+  claim sets.extends(old sets)
+    and sets.has(result.1)
+    and are_of_chain(result.0, chains, sets.chain(result.1))
+  claim @are_joined(result.0, result.1, sets, @earlier_count())
+
   var label = @first_label(waiting)
-  var joined = waiting
-    & if label == no_label { waiting & ~(waiting - 1) } else { @lanes_near(label) }
-  own = row_at(@lanes, @own_at)
-  loop {
-    more = cores & masks.bitmask_x16(k => own[k] & joined != 0)
-    if more == joined { break }
-    joined = more
+  spec chain = if label == no_label {
+    chains.get(waiting.trailing_zeros()) else 0
+  } else {
+    sets.chain(label)
   }
 
-  if label == no_label { return (joined, sets.add(proof_only(0))) }
-  first = label
+  seed = waiting & if label == no_label { waiting & ~(waiting - 1) } else { @lanes_near(label) }
+  joined = @spread(seed, cores, proof_only(waiting), chains, proof_only(chain))
+  if label == no_label { return (joined, sets.add(proof_only(chain))) }
+
+  first = copy label
   for at in 0..@own_at by spots_at_once {
+    invariant sets.extends(old sets) and sets.has(label) and sets.chain(label) == chain
+    invariant sets.root(first) == sets.root(label)
+      and @are_joined(joined, label, sets, min(at, @own_at))
+
     others = @touching(at, joined) & differing(@labels, at, first)
-    for k in lanes_in(others) { label = sets.join(label, @labels[at + k]) }
+    prove every c in at..min(at + spots_at_once, @own_at) {
+      has_bit(others, c - at) == (@is_touching(c, joined) and @label_of(c) != first)
+    }
+
+    for k in lanes_in(others) {
+      invariant sets.extends(old sets) and sets.has(label) and sets.chain(label) == chain
+      invariant sets.root(first) == sets.root(label)
+        and @are_joined(joined, label, sets, min(at + min(_rest.passed, spots_at_once), @own_at))
+
+      prove @is_touching(at + k, joined)
+        and (old sets).has(@labels[at + k])
+        and (old sets).chain(@labels[at + k]) == chain
+      label = sets.join(label, @labels[at + k])
+    }
   }
 
   (joined, label)
 }
 
+// Adds the cores that are close to these lanes, until there are no more.
+inline fn Candidates.spread(
+  self,
+  seed: u16,
+  cores: u16,
+  waiting: ProofOnly<u16>,
+  chains: ProofOnly<List<Int>>,
+  chain: ProofOnly<Int>,
+) -> u16 {
+  proved require @is_closed(waiting, cores) and @are_chained(cores, chains)
+  proved require is_part_of(seed, waiting) and are_of_chain(seed, chains, chain)
+  claim @is_closed(result, cores)
+    and is_part_of(result, waiting)
+    and are_of_chain(result, chains, chain)
+
+  own = row_at(@lanes, @own_at)
+  var joined = seed
+  loop {
+    invariant is_part_of(joined, waiting) and are_of_chain(joined, chains, chain)
+
+    more = cores & masks.bitmask_x16(k => own[k] & joined != 0)
+    prove every k in 0..spots_at_once {
+      has_bit(more, k) == (has_bit(cores, k) and overlap(@lanes_of(@own_at + k), joined))
+    } by {
+      masks_overlap(own[k], joined)
+    }
+
+    if more == joined { return joined }
+    joined = more
+  }
+}
+
 // Sets bit k if candidate `at + k` is an earlier core that's close to one of these lanes.
 inline fn Candidates.touching(self, at: Size, lanes: u16) -> u16 {
+  claim every k in 0..spots_at_once { has_bit(result, k) == @is_touching(at + k, lanes) }
+
   row = row_at(@lanes, at)
+  prove every k in 0..spots_at_once {
+    (row[k] & lanes != 0) == overlap(@lanes_of(at + k), lanes)
+  } by {
+    masks_overlap(row[k], lanes)
+  }
+
   masks.bitmask_x16(k => row[k] & lanes != 0)
     & differing(@labels, at, no_label)
     & first_lanes(@own_at - at)
 }
 
 inline fn Candidates.first_label(self, lanes: u16) -> Label {
+  claim if result == no_label {
+    every c in 0..@own_at { not @is_touching(c, lanes) }
+  } else {
+    any c in 0..@own_at { @is_touching(c, lanes) and @label_of(c) == result }
+  }
+
   for at in 0..@own_at by spots_at_once {
+    invariant every c in 0..at { not @is_touching(c, lanes) }
+
     found = @touching(at, lanes)
+    prove found == 0 or has_bit(found, found.trailing_zeros())
     if found != 0 { return @labels[at + found.trailing_zeros()] }
+    prove every c in at..at + spots_at_once {
+      not has_bit(found, c - at) and not @is_touching(c, lanes)
+    }
   }
 
   no_label
@@ -401,16 +478,31 @@ inline fn Candidates.first_label(self, lanes: u16) -> Label {
 // Returns the lanes that are close to an earlier core with this label. The strip's own spots and
 // the later ones had no labels when they were gathered.
 inline fn Candidates.lanes_near(self, label: Label) -> u16 {
+  claim @are_near_label(result, label)
+
   var found = [u32(0); spots_at_once]
   for at in 0..@own_at by spots_at_once {
+    invariant every each in found { @are_near_label(each, label) }
+
     (labels, lanes) = (row_at(@labels, at), row_at(@lanes, at))
     left = u32(min(@own_at - at, spots_at_once))
     for k in 0..spots_at_once {
-      found[k] |= if (labels[k] == label) & (u32(k) < left) { u32(lanes[k]) } else { 0 }
+      invariant every each in found { @are_near_label(each, label) }
+
+      more: u32 = if (labels[k] == label) & (u32(k) < left) { u32(lanes[k]) } else { 0 }
+      prove more == 0 or (@label_of(at + k) == label and more == @lanes_of(at + k))
+      proof near_lanes_add_up(self, found[k], more, label)
+      found[k] |= more
     }
   }
 
   var all: u32 = 0
-  for lanes in found { all |= lanes }
+  for lanes in found {
+    invariant @are_near_label(all, label)
+
+    proof near_lanes_add_up(self, all, lanes, label)
+    all |= lanes
+  }
+
   u16(all)
 }

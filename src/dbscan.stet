@@ -4,22 +4,26 @@
 //
 // Far out in the margin, a core may be missed for want of its neighbors. But none is missed within
 // the radius of the tile's own shelters, and nothing is ever wrongly taken for a core.
-part sparse_cells, dense_cells
+part sparse_cells, dense_cells, proofs/dbscan
 
 import masks
 import parallel
-import ./candidates { Candidates, is_strip }
+import ./candidates { Candidates, are_of_chain, is_part_of, is_strip }
 import ./cell_table { Run, rows_near }
 import ./contact
 import ./geometry { Point, Radius, reach }
-import ./grid { Grid, are_in_order }
-import ./labels { Label, Labels, differing, no_label }
-import ./neighbors { Core, Query }
+import ./grid {
+  Grid, all_neighbors_are_counted, cell_has_its_spots, cell_mates_are_neighbors, runs_are_listed,
+  spots_are_shelters, spots_in,
+}
+import ./labels { Label, Labels, differing, label_in, no_label }
+import ./neighbors { Core, Query, count_close }
 import ./piles
 import ./place { Place }
 import ./residents { Residents }
 import ./rough { squared_distances }
 import ./row_masks { fill_lanes, first_lanes, is_within, row_at, spots_at_once, store_row }
+import ./rules { Rules }
 import ./scratch { make_room }
 import ./tiling { Corner }
 import ./vectors { lanes_in }
@@ -42,21 +46,6 @@ pub type Clusterer {
   dense: List<Size> = [],
   loose: List<Loose> = [],             // the strips that may have edges
   undecided: List<(Size, Size)> = [],  // cells that are too large to compare at a glance
-}
-
-spec fn Clusterer.is_ready(self, shelters: Residents) -> Bool {
-  @grid.holds(shelters)
-    and every cell in @dense { cell < @grid.cell_count and @grid.size_of(cell) > 0 }
-}
-
-spec fn Clusterer.is_labeled(self, spot: Int) -> Bool {
-  (@spot_labels.get(spot) else no_label) != no_label
-}
-
-spec fn are_strips(loose: [Loose], count: Int) -> Bool {
-  every each in loose {
-    each.strip.start < each.strip.end <= count and is_within(each.lanes, each.strip.size())
-  }
 }
 
 pub fn Clusterer.new(radius: Radius, min_shelters: MinShelters) -> Clusterer {

@@ -10,6 +10,8 @@ pub type Label = u32
 
 pub const no_label: Label = 0
 
+pub spec fn label_in(labels: [Label], at: Int) -> Label { labels.get(at) else no_label }
+
 // Sets bit k if labels[at + k] isn't this label.
 pub inline fn differing(labels: [Label], at: Size, label: Label) -> u16 {
   claim at + spots_at_once <= labels.size

@@ -8,59 +8,209 @@ import ./residents { Residents }
 type Loose { strip: Run, lanes: u16 }
 
 simd fn Clusterer.label_sparse_cells(edit self, shelters: Residents) {
-  proved require @is_ready(shelters)
-  claim are_strips(@loose, shelters.count())
+  proved require @is_ready(shelters) and every spot in 0..shelters.count() { not @is_labeled(spot) }
+  claim @is_swept(shelters, shelters.count())
 
   @loose.clear()
   var start: Size = 0
-  for i in 0..=@dense.size {
-    after = if i < @dense.size {
-      @grid.spots_of(@dense[i])
-    } else {
-      Run { start: shelters.count(), end: shelters.count() }
-    }
+  for i in 0..@dense.size {
+    invariant @is_swept(shelters, start)
+      and start == if i == 0 { 0 } else { @grid.start_of(@dense[i - 1] + 1) }
 
-    for at in start..after.start by spots_at_once {
-      @label_strip(shelters, Run { start: at, end: min(at + spots_at_once, after.start) })
-    }
+    crowd = @grid.spots_of(@dense[i])
+    proof cell_has_its_spots(@grid, shelters, @dense[i])
+    @label_run(shelters, Run { start, end: crowd.start })
+    start = crowd.end
+  }
 
-    start = after.end
+  @label_run(shelters, Run { start, end: shelters.count() })
+}
+
+inline fn Clusterer.label_run(edit self, shelters: Residents, run: Run) {
+  proved require @grid.holds(shelters)
+    and run.start <= run.end <= shelters.count()
+    and @is_swept(shelters, run.start)
+  claim @is_swept(shelters, run.end)
+
+  for at in run.start..run.end by spots_at_once {
+    invariant @is_swept(shelters, min(at, run.end))
+
+    @label_strip(shelters, Run { start: at, end: min(at + spots_at_once, run.end) })
   }
 }
 
 simd fn Clusterer.label_strip(edit self, shelters: Residents, strip: Run) {
-  proved require is_strip(@grid, shelters, strip)
-  proved require are_strips(@loose, shelters.count())
-  claim are_strips(@loose, shelters.count())
+  proved require is_strip(@grid, shelters, strip) and @is_swept(shelters, strip.start)
+  claim @is_swept(shelters, strip.end)
 
-  near = @grid.spots_near(shelters, strip)
+  cores = @find_strip_cores(shelters, strip)
+  if cores == 0 { return }
+  @label_cores(shelters, strip, cores)
+
+  prove identical(@grid, old @grid)
+  prove every spot in 0..shelters.count() {
+    if spot < strip.start {
+      @label_of(spot) == (old self).label_of(spot)
+    } else {
+      @is_labeled(spot) == has_bit(cores, spot - strip.start)
+    }
+  }
+
+  prove @dense.is_empty() or @has_cell_labels(strip.start)
+
+  // Only dense cells look at the labels of cells.
+  if not @dense.is_empty() { @label_cells(shelters, strip, cores) }
+}
+
+// Returns the lanes that are cores, and sets the others aside.
+simd fn Clusterer.find_strip_cores(edit self, shelters: Residents, strip: Run) -> u16 {
+  proved require is_strip(@grid, shelters, strip) and @are_loose(shelters)
+  claim @are_loose(shelters) and every loose in old @loose { @loose.has(loose) }
+  claim is_within(result, strip.size())
+    and (result == 0 or @candidates.are_for(@grid, shelters, @spot_labels, strip))
+  claim every spot in strip.start..strip.end {
+    has_bit(result, spot - strip.start) == @is_core(shelters, spot)
+      and (@is_core(shelters, spot) or @is_set_aside(shelters, spot))
+  }
+
+  (own, near) = (first_lanes(strip.size()), @grid.spots_near(shelters, strip))
   if near.sum(run => run.size()) < @min_shelters {
-    return @loose.push(Loose { strip, lanes: first_lanes(strip.size()) })
+    proof few_spots_have_no_core(@grid, shelters, @min_shelters, strip, near)
+    @loose.push(Loose { strip, lanes: own })
+    prove every spot in strip.start..strip.end { @loose[@loose.size - 1].has(spot) }
+    return 0
   }
 
   counts = @candidates.find(@grid, shelters, @spot_labels, strip, near)
-  own = first_lanes(strip.size())
   cores = own & masks.bitmask_x16(k => counts[k] >= @min_shelters)
   lanes = own & ~cores & masks.bitmask_x16(k => counts[k] > 1)
-  if lanes != 0 { @loose.push(Loose { strip, lanes }) }
-
-  var waiting = cores
-  while waiting != 0 {
-    (joined, label) = @candidates.join_some(waiting, cores, edit @sets)
-    fill_lanes(edit @spot_labels, strip.start, joined, label)
-    waiting &= ~joined
+  prove is_within(cores, strip.size()) and is_within(lanes, strip.size())
+  prove every spot in strip.start..strip.end {
+    k = spot - strip.start
+    has_bit(cores, k) == @is_core(shelters, spot)
+      and if has_bit(lanes, k) {
+        not has_bit(cores, k)
+      } else {
+        has_bit(cores, k) or is_alone(@grid, shelters, spot)
+      }
+  } by {
+    cores_have_enough(@grid, shelters, @min_shelters, spot)
+    prove counts[spot - strip.start] == count_at(@grid, shelters, spot)
   }
 
-  // Only dense cells look at the labels of cells.
-  if @dense.is_empty() { return }
+  if lanes != 0 {
+    @loose.push(Loose { strip, lanes })
+    prove every spot in strip.start..strip.end {
+      @loose[@loose.size - 1].has(spot) == has_bit(lanes, spot - strip.start)
+    }
+  }
+
+  cores
+}
+
+simd fn Clusterer.label_cores(edit self, shelters: Residents, strip: Run, cores: u16) {
+  proved require is_strip(@grid, shelters, strip)
+    and @candidates.are_for(@grid, shelters, @spot_labels, strip)
+  proved require @is_sound(shelters) and @is_complete(shelters) and is_within(cores, strip.size())
+  proved require every spot in strip.start..shelters.count() { not @is_labeled(spot) }
+  proved require every spot in strip.start..strip.end {
+    has_bit(cores, spot - strip.start) == @is_core(shelters, spot)
+  }
+
+  claim @is_sound(shelters) and @is_complete(shelters) and @sets.extends(old @sets)
+  claim has_new_labels(@spot_labels, old @spot_labels, strip, cores, 0)
+
+  spec chains = range_list(0, spots_at_once).map(k => @chain_of(shelters, strip.start + k))
+  prove every spot in 0..shelters.count() {
+    if @is_core(shelters, spot) {
+      candidates.is_by_chain(@grid, shelters, strip, cores, chains, spot, @chain_of(shelters, spot))
+    }
+  } by {
+    strip_cores_are_chained(self, shelters, strip, cores, chains, spot)
+  }
+
+  proof candidates.cores_are_joinable(
+    @candidates, @grid, shelters, @spot_labels, strip, cores, @sets, chains,
+  )
+  var waiting = cores
+  while waiting != 0 {
+    invariant @is_sound(shelters) and @is_complete(shelters) and @sets.extends(old @sets)
+    invariant has_new_labels(@spot_labels, old @spot_labels, strip, cores, waiting)
+    invariant @candidates.is_closed(waiting, cores)
+
+    spec before = self
+    proof candidates.joinable_cores_stay_so(@candidates, cores, old @sets, @sets, chains)
+    (joined, label) = @candidates.join_some(waiting, cores, edit @sets, proof_only(chains))
+    proof candidates.closed_lanes_have_their_neighbors(
+      @candidates,
+      @grid,
+      shelters,
+      old @spot_labels,
+      strip,
+      cores,
+      waiting,
+      joined,
+    )
+    proof candidates.earlier_neighbors_are_joined(
+      @candidates,
+      @grid,
+      shelters,
+      old @spot_labels,
+      strip,
+      joined,
+      label,
+      @sets,
+    )
+    fill_lanes(edit @spot_labels, strip.start, joined, label)
+    prove every spot in 0..shelters.count() {
+      if has_bit(joined, spot - strip.start) {
+        @is_core(shelters, spot) and @chain_of(shelters, spot) == @sets.chain(label)
+      }
+    } by {
+      prove chains[spot - strip.start] == @chain_of(shelters, spot)
+    }
+
+    proof joined_labels_can_be_added(
+      before,
+      self,
+      shelters,
+      label,
+      spot => has_bit(joined, spot - strip.start),
+    )
+    prove every k in 0..spots_at_once {
+      has_bit(waiting & ~joined, k) == (has_bit(waiting, k) and not has_bit(joined, k))
+    }
+
+    waiting &= ~joined
+  }
+}
+
+inline fn Clusterer.label_cells(edit self, shelters: Residents, strip: Run, cores: u16) {
+  proved require is_strip(@grid, shelters, strip) and is_within(cores, strip.size())
+  proved require @is_sound(shelters) and @is_complete(shelters) and @has_cell_labels(strip.start)
+  proved require every spot in strip.start..shelters.count() {
+    @is_labeled(spot) == has_bit(cores, spot - strip.start)
+  }
+
+  claim @has_cell_labels(shelters.count())
+
   for k in lanes_in(cores) {
-    @cell_labels[@grid.cell_at(shelters, strip.start + k)] = @spot_labels[strip.start + k]
+    invariant @has_cell_labels(min(strip.start + _rest.passed, strip.end))
+
+    spot = strip.start + k
+    prove every mate in 0..shelters.count() {
+      if @grid.cell_of(mate) == @grid.cell_of(spot) { @grid.are_neighbors(shelters, spot, mate) }
+    } by {
+      cell_mates_are_neighbors(@grid, shelters, @grid.cell_of(spot), spot, mate)
+    }
+
+    @cell_labels[@grid.cell_at(shelters, spot)] = @spot_labels[spot]
   }
 }
 
 // If all the cores near an edge are in one group, it doesn't matter which is nearest.
 simd fn Clusterer.place_sparse_edges(self, shelters: Residents, edit places: [Place]) {
-  proved require @grid.holds(shelters) and are_strips(@loose, shelters.count())
+  proved require @grid.holds(shelters) and @are_loose(shelters)
 
   limit = @grid.maybe_close
   for loose in @loose {

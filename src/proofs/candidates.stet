@@ -14,7 +14,10 @@ pub spec fn Candidates.are_for(
   labels: [Label],
   strip: Run,
 ) -> Bool {
-  is_listed(grid, shelters, strip, @spots, @own_at)
+  opaque
+
+  strip.start < strip.end
+    and is_listed(grid, shelters, strip, @spots, @own_at)
     and are_copies(@labels, labels, @spots)
     and every k in 0..strip.size() {
       is_estimate(grid, shelters, strip.start + k, @spots, @lanes, k, true)
@@ -97,6 +100,317 @@ spec fn is_corrected(
       has_bit(after[c], k)
         == (has_bit(before[c], k)
           and not (k == lane and c < end and not grid.are_neighbors(shelters, spot, spots[c])))
+    }
+  }
+}
+
+spec fn Candidates.lanes_of(self, c: Int) -> u16 { @lanes.get(c) else 0 }
+
+spec fn Candidates.label_of(self, c: Int) -> Label { @labels.get(c) else no_label }
+
+pub spec fn is_part_of(part: u16, whole: u16) -> Bool {
+  every k in 0..spots_at_once {
+    if has_bit(part, k) { has_bit(whole, k) }
+  }
+}
+
+spec fn overlap(a: u16, b: u16) -> Bool {
+  any k in 0..spots_at_once { has_bit(a, k) and has_bit(b, k) }
+}
+
+pub spec fn are_of_chain(lanes: u16, chains: [Int], chain: Int) -> Bool {
+  every k in 0..spots_at_once {
+    if has_bit(lanes, k) { (chains.get(k) else 0) == chain }
+  }
+}
+
+// Whether the candidate is an earlier core that's close to one of these lanes.
+spec fn Candidates.is_touching(self, c: Int, lanes: u16) -> Bool {
+  0 <= c < @own_at and @label_of(c) != no_label and overlap(@lanes_of(c), lanes)
+}
+
+spec fn Candidates.are_near_label(self, lanes: u32, label: Label) -> Bool {
+  every k in 0..spots_at_once {
+    if has_bit(lanes, k) {
+      any c in 0..@own_at { @label_of(c) == label and has_bit(@lanes_of(c), k) }
+    }
+  }
+}
+
+// Whether the lanes are cores, and no other core of the strip is close to them.
+pub spec fn Candidates.is_closed(self, lanes: u16, cores: u16) -> Bool {
+  is_part_of(lanes, cores) and every k in 0..spots_at_once {
+    if has_bit(cores, k) and overlap(@lanes_of(@own_at + k), lanes) { has_bit(lanes, k) }
+  }
+}
+
+// Whether close cores of the strip have the same chain, where lane k's is chains[k].
+spec fn Candidates.are_chained(self, cores: u16, chains: [Int]) -> Bool {
+  every k in 0..spots_at_once {
+    if has_bit(cores, k) { @has_chain(@own_at + k, cores, chains, chains.get(k) else 0) }
+  }
+}
+
+spec fn Candidates.has_chain(self, c: Int, cores: u16, chains: [Int], chain: Int) -> Bool {
+  every k in 0..spots_at_once {
+    if has_bit(cores, k) and has_bit(@lanes_of(c), k) { (chains.get(k) else 0) == chain }
+  }
+}
+
+// Whether that's so of the earlier cores' labels too.
+pub spec fn Candidates.are_joinable(self, cores: u16, sets: Labels, chains: [Int]) -> Bool {
+  @are_chained(cores, chains) and every c in 0..@own_at {
+    @label_of(c) == no_label
+      or (sets.has(@label_of(c)) and @has_chain(c, cores, chains, sets.chain(@label_of(c))))
+  }
+}
+
+// Whether the cores before `end` that touch these lanes are in the label's set.
+pub spec fn Candidates.are_joined(self, lanes: u16, label: Label, sets: Labels, end: Int) -> Bool {
+  every c in 0..end {
+    if @is_touching(c, lanes) { sets.root(@label_of(c)) == sets.root(label) }
+  }
+}
+
+pub spec fn Candidates.earlier_count(self) -> Int { @own_at }
+
+proof fn masks_overlap(a: u16, b: u16) {
+  claim (a & b != 0) == overlap(a, b)
+
+  prove a & b == 0 or has_bit(a & b, (a & b).trailing_zeros())
+  prove every k in 0..spots_at_once { has_bit(a & b, k) == (has_bit(a, k) and has_bit(b, k)) }
+}
+
+proof fn near_lanes_add_up(candidates: Candidates, a: u32, b: u32, label: Label) {
+  require candidates.are_near_label(a, label), candidates.are_near_label(b, label)
+  claim candidates.are_near_label(a | b, label)
+
+  prove every k in 0..spots_at_once { has_bit(a | b, k) == (has_bit(a, k) or has_bit(b, k)) }
+}
+
+// These say what the candidates' lanes mean for the spots.
+pub proof fn cores_are_joinable(
+  candidates: Candidates,
+  grid: Grid,
+  shelters: Residents,
+  labels: [Label],
+  strip: Run,
+  cores: u16,
+  sets: Labels,
+  chains: [Int],
+) {
+  require candidates.are_for(grid, shelters, labels, strip), is_within(cores, strip.size())
+  require every spot in 0..shelters.count() {
+    label = label_in(labels, spot)
+    (label == no_label
+        or (sets.has(label)
+          and is_by_chain(grid, shelters, strip, cores, chains, spot, sets.chain(label))))
+      and if has_bit(cores, spot - strip.start) {
+        is_by_chain(
+          grid,
+          shelters,
+          strip,
+          cores,
+          chains,
+          spot,
+          chains.get(spot - strip.start) else 0,
+        )
+      }
+  }
+
+  claim candidates.are_joinable(cores, sets, chains) and candidates.is_closed(cores, cores)
+
+  prove every k in 0..spots_at_once {
+    if has_bit(cores, k) {
+      candidates.has_chain(candidates.own_at + k, cores, chains, chains.get(k) else 0)
+    }
+  } by {
+    own_candidate(candidates, grid, shelters, labels, strip, k)
+    one_candidate(
+      candidates,
+      grid,
+      shelters,
+      labels,
+      strip,
+      cores,
+      chains,
+      candidates.own_at + k,
+      chains.get(k) else 0,
+    )
+  }
+
+  prove every c in 0..candidates.own_at {
+    label = candidates.label_of(c)
+    if label != no_label {
+      sets.has(label) and candidates.has_chain(c, cores, chains, sets.chain(label))
+    }
+  } by {
+    one_candidate(
+      candidates,
+      grid,
+      shelters,
+      labels,
+      strip,
+      cores,
+      chains,
+      c,
+      sets.chain(candidates.label_of(c)),
+    )
+  }
+}
+
+// Whether the strip's cores that are close to the spot are all of this chain.
+pub spec fn is_by_chain(
+  grid: Grid,
+  shelters: Residents,
+  strip: Run,
+  cores: u16,
+  chains: [Int],
+  spot: Int,
+  chain: Int,
+) -> Bool {
+  opaque
+
+  every k in 0..spots_at_once {
+    if has_bit(cores, k) and grid.are_neighbors(shelters, strip.start + k, spot) {
+      (chains.get(k) else 0) == chain
+    }
+  }
+}
+
+proof fn own_candidate(
+  candidates: Candidates,
+  grid: Grid,
+  shelters: Residents,
+  labels: [Label],
+  strip: Run,
+  k: Int,
+) {
+  require candidates.are_for(grid, shelters, labels, strip), 0 <= k < strip.size()
+  claim candidates.spots.get(candidates.own_at + k) == strip.start + k
+}
+
+proof fn one_candidate(
+  candidates: Candidates,
+  grid: Grid,
+  shelters: Residents,
+  labels: [Label],
+  strip: Run,
+  cores: u16,
+  chains: [Int],
+  c: Int,
+  chain: Int,
+) {
+  require candidates.are_for(grid, shelters, labels, strip), is_within(cores, strip.size())
+  require 0 <= c < candidates.own_at + strip.size()
+
+  spec spot = candidates.spots.get(c) else 0
+  claim 0 <= spot < shelters.count() and candidates.label_of(c) == label_in(labels, spot)
+  claim if is_by_chain(grid, shelters, strip, cores, chains, spot, chain) {
+    candidates.has_chain(c, cores, chains, chain)
+  }
+
+  lanes_are_exact(candidates, grid, shelters, labels, strip)
+}
+
+pub proof fn joinable_cores_stay_so(
+  candidates: Candidates,
+  cores: u16,
+  before: Labels,
+  after: Labels,
+  chains: [Int],
+) {
+  require candidates.are_joinable(cores, before, chains), after.extends(before)
+  claim candidates.are_joinable(cores, after, chains)
+}
+
+pub proof fn closed_lanes_have_their_neighbors(
+  candidates: Candidates,
+  grid: Grid,
+  shelters: Residents,
+  labels: [Label],
+  strip: Run,
+  cores: u16,
+  waiting: u16,
+  joined: u16,
+) {
+  require candidates.are_for(grid, shelters, labels, strip),
+    is_within(cores, strip.size()),
+    strip.size() <= spots_at_once
+  require candidates.is_closed(joined, cores), candidates.is_closed(waiting, cores)
+  claim every a in strip.start..strip.end {
+    every b in strip.start..strip.end {
+      if has_bit(joined, a - strip.start)
+          and has_bit(cores, b - strip.start)
+          and grid.are_neighbors(shelters, a, b) {
+        has_bit(joined, b - strip.start)
+      }
+    }
+  } by {
+    prove candidates.spots[candidates.own_at + b - strip.start] == b
+  }
+
+  claim candidates.is_closed(waiting & ~joined, cores)
+
+  lanes_are_exact(candidates, grid, shelters, labels, strip)
+  prove every k in 0..spots_at_once {
+    has_bit(waiting & ~joined, k) == (has_bit(waiting, k) and not has_bit(joined, k))
+  }
+
+  prove every j in 0..strip.size() {
+    every k in 0..strip.size() {
+      has_bit(candidates.lanes_of(candidates.own_at + k), j)
+        == has_bit(candidates.lanes_of(candidates.own_at + j), k)
+    }
+  }
+}
+
+pub proof fn earlier_neighbors_are_joined(
+  candidates: Candidates,
+  grid: Grid,
+  shelters: Residents,
+  labels: [Label],
+  strip: Run,
+  joined: u16,
+  label: Label,
+  sets: Labels,
+) {
+  require candidates.are_for(grid, shelters, labels, strip), strip.size() <= spots_at_once
+  require candidates.are_joined(joined, label, sets, candidates.earlier_count())
+  claim every own in strip.start..strip.end {
+    every other in 0..strip.start {
+      if has_bit(joined, own - strip.start)
+          and label_in(labels, other) != no_label
+          and grid.are_neighbors(shelters, own, other) {
+        sets.root(label_in(labels, other)) == sets.root(label)
+      }
+    }
+  } by {
+    c = candidates.spots.find(other) else 0
+    prove candidates.spots[c] == other and has_bit(candidates.lanes_of(c), own - strip.start)
+    prove candidates.is_touching(c, joined)
+  }
+
+  lanes_are_exact(candidates, grid, shelters, labels, strip)
+}
+
+proof fn lanes_are_exact(
+  candidates: Candidates,
+  grid: Grid,
+  shelters: Residents,
+  labels: [Label],
+  strip: Run,
+) {
+  require candidates.are_for(grid, shelters, labels, strip)
+  claim 0 <= candidates.own_at <= candidates.spots.size - strip.size()
+  claim every c, spot in candidates.spots {
+    0 <= spot < shelters.count() and (c < candidates.own_at) == (spot < strip.start)
+  }
+
+  claim every c, spot in candidates.spots { candidates.label_of(c) == label_in(labels, spot) }
+  claim every c, spot in candidates.spots {
+    every k in 0..strip.size() {
+      has_bit(candidates.lanes_of(c), k) == grid.are_neighbors(shelters, strip.start + k, spot)
     }
   }
 }

@@ -62,3 +62,8 @@ pub proof fn extending_is_transitive(a: Labels, b: Labels, c: Labels) {
   about b.extends(a), c.extends(b)
   claim c.extends(a)
 }
+
+pub proof fn a_set_extends_itself(a: Labels, b: Labels) {
+  about a.extends(b)
+  claim if identical(a, b) { a.extends(b) }
+}
