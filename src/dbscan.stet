@@ -4,17 +4,18 @@
 //
 // Far out in the margin, a core may be missed for want of its neighbors. But none is missed within
 // the radius of the tile's own shelters, and nothing is ever wrongly taken for a core.
-part sparse_cells, dense_cells, proofs/dbscan
+part sparse_cells, dense_cells, proofs/dbscan, proofs/dense_cells
 
 import masks
 import parallel
 import ./candidates { Candidates, are_of_chain, is_part_of, is_strip }
 import ./cell_table { Run, rows_near }
 import ./contact
-import ./geometry { Point, Radius, reach }
+import ./counting
+import ./geometry { Point, Radius, are_close }
 import ./grid {
-  Grid, all_neighbors_are_counted, cell_has_its_spots, cell_mates_are_neighbors, runs_are_listed,
-  spots_are_shelters, spots_in,
+  Grid, all_neighbors_are_counted, cell_has_its_spots, cell_mates_are_neighbors, is_rising,
+  neighbors_are_in_near_cells, runs_are_listed, spots_are_shelters, spots_in,
 }
 import ./labels { Label, Labels, differing, label_in, no_label }
 import ./neighbors { Core, Query, count_close }
@@ -74,7 +75,7 @@ pub fn Clusterer.cluster(
   clear_labels(edit @cell_labels, @grid.cell_count)
   @grid.find_cells(min(@min_shelters, max_scanned + 1), edit @dense)
   @label_sparse_cells(shelters)
-  @label_dense_cells(shelters)
+  if not @dense.is_empty() { @label_dense_cells(shelters) }
 
   group_count = @sets.number_sets(first_group, edit @label_places)
   place_cores(

@@ -9,13 +9,14 @@ type Loose { strip: Run, lanes: u16 }
 
 simd fn Clusterer.label_sparse_cells(edit self, shelters: Residents) {
   proved require @is_ready(shelters) and every spot in 0..shelters.count() { not @is_labeled(spot) }
+  claim @has_same_tile(old self)
   claim @is_swept(shelters, shelters.count())
 
   @loose.clear()
   var start: Size = 0
   for i in 0..@dense.size {
-    invariant @is_swept(shelters, start)
-      and start == if i == 0 { 0 } else { @grid.start_of(@dense[i - 1] + 1) }
+    invariant @has_same_tile(old self) and @is_swept(shelters, start)
+    invariant start == if i == 0 { 0 } else { @grid.start_of(@dense[i - 1] + 1) }
 
     crowd = @grid.spots_of(@dense[i])
     proof cell_has_its_spots(@grid, shelters, @dense[i])
@@ -30,10 +31,11 @@ inline fn Clusterer.label_run(edit self, shelters: Residents, run: Run) {
   proved require @grid.holds(shelters)
     and run.start <= run.end <= shelters.count()
     and @is_swept(shelters, run.start)
+  claim @has_same_tile(old self)
   claim @is_swept(shelters, run.end)
 
   for at in run.start..run.end by spots_at_once {
-    invariant @is_swept(shelters, min(at, run.end))
+    invariant @has_same_tile(old self) and @is_swept(shelters, min(at, run.end))
 
     @label_strip(shelters, Run { start: at, end: min(at + spots_at_once, run.end) })
   }
@@ -41,13 +43,13 @@ inline fn Clusterer.label_run(edit self, shelters: Residents, run: Run) {
 
 simd fn Clusterer.label_strip(edit self, shelters: Residents, strip: Run) {
   proved require is_strip(@grid, shelters, strip) and @is_swept(shelters, strip.start)
+  claim @has_same_tile(old self)
   claim @is_swept(shelters, strip.end)
 
   cores = @find_strip_cores(shelters, strip)
   if cores == 0 { return }
   @label_cores(shelters, strip, cores)
 
-  prove identical(@grid, old @grid)
   prove every spot in 0..shelters.count() {
     if spot < strip.start {
       @label_of(spot) == (old self).label_of(spot)
@@ -65,6 +67,7 @@ simd fn Clusterer.label_strip(edit self, shelters: Residents, strip: Run) {
 // Returns the lanes that are cores, and sets the others aside.
 simd fn Clusterer.find_strip_cores(edit self, shelters: Residents, strip: Run) -> u16 {
   proved require is_strip(@grid, shelters, strip) and @are_loose(shelters)
+  claim identical(self, Clusterer { ..old self, candidates: @candidates, loose: @loose })
   claim @are_loose(shelters) and every loose in old @loose { @loose.has(loose) }
   claim is_within(result, strip.size())
     and (result == 0 or @candidates.are_for(@grid, shelters, @spot_labels, strip))
@@ -117,6 +120,7 @@ simd fn Clusterer.label_cores(edit self, shelters: Residents, strip: Run, cores:
     has_bit(cores, spot - strip.start) == @is_core(shelters, spot)
   }
 
+  claim identical(self, Clusterer { ..old self, sets: @sets, spot_labels: @spot_labels })
   claim @is_sound(shelters) and @is_complete(shelters) and @sets.extends(old @sets)
   claim has_new_labels(@spot_labels, old @spot_labels, strip, cores, 0)
 
@@ -136,6 +140,7 @@ simd fn Clusterer.label_cores(edit self, shelters: Residents, strip: Run, cores:
   while waiting != 0 {
     invariant @is_sound(shelters) and @is_complete(shelters) and @sets.extends(old @sets)
     invariant has_new_labels(@spot_labels, old @spot_labels, strip, cores, waiting)
+    invariant identical(self, Clusterer { ..old self, sets: @sets, spot_labels: @spot_labels })
     invariant @candidates.is_closed(waiting, cores)
 
     spec before = self
@@ -192,6 +197,7 @@ inline fn Clusterer.label_cells(edit self, shelters: Residents, strip: Run, core
     @is_labeled(spot) == has_bit(cores, spot - strip.start)
   }
 
+  claim identical(self, Clusterer { ..old self, cell_labels: @cell_labels })
   claim @has_cell_labels(shelters.count())
 
   for k in lanes_in(cores) {
@@ -216,7 +222,7 @@ simd fn Clusterer.place_sparse_edges(self, shelters: Residents, edit places: [Pl
   for loose in @loose {
     near = @grid.spots_near(shelters, loose.strip)
     (xs, ys) = (row_at(@grid.xs, loose.strip.start), row_at(@grid.ys, loose.strip.start))
-    var least = [unlabeled_core; spots_at_once], greatest = [no_label; spots_at_once]
+    var least = [u32.max_value(); spots_at_once], greatest = [no_label; spots_at_once]
     var sure = [no_label; spots_at_once]
     for run in near {
       for at in run.start..run.end by spots_at_once {

@@ -40,6 +40,10 @@ spec fn Clusterer.is_ready(self, shelters: Residents) -> Bool {
   @grid.holds(shelters) and @grid.are_found(@dense, @dense_size(), @grid.cell_count)
 }
 
+spec fn Clusterer.has_same_tile(self, before: Clusterer) -> Bool {
+  identical(@grid, before.grid) and @min_shelters == before.min_shelters and @dense == before.dense
+}
+
 // Whether only cores have labels, and each label is for its core's own chain.
 spec fn Clusterer.is_sound(self, shelters: Residents) -> Bool {
   every spot in 0..shelters.count() {
