@@ -4,7 +4,7 @@
 //
 // Far out in the margin, a core may be missed for want of its neighbors. But none is missed within
 // the radius of the tile's own shelters, and nothing is ever wrongly taken for a core.
-part sparse_cells, dense_cells, proofs/dbscan, proofs/dense_cells
+part sparse_cells, dense_cells, edges, proofs/dbscan, proofs/dense_cells, proofs/edges
 
 import masks
 import parallel
@@ -14,15 +14,15 @@ import ./contact
 import ./counting
 import ./geometry { Point, Radius, are_close }
 import ./grid {
-  Grid, all_neighbors_are_counted, cell_has_its_spots, cell_mates_are_neighbors, is_rising,
-  neighbors_are_in_near_cells, runs_are_listed, spots_are_shelters, spots_in,
+  Grid, all_neighbors_are_counted, cell_has_its_spots, cell_mates_are_neighbors, floats_are_safe,
+  is_in_runs, is_rising, neighbors_are_in_near_cells, runs_are_listed, spots_are_shelters, spots_in,
 }
 import ./labels { Label, Labels, differing, label_in, no_label }
-import ./neighbors { Core, Query, count_close }
+import ./neighbors { Core, Query, count_close, is_preferred }
 import ./piles
 import ./place { Place }
 import ./residents { Residents }
-import ./rough { squared_distances }
+import ./rough { Row, squared_distances }
 import ./row_masks { fill_lanes, first_lanes, is_within, row_at, spots_at_once, store_row }
 import ./rules { Rules }
 import ./scratch { make_room }
@@ -112,29 +112,6 @@ simd fn place_cores(
   }
 }
 
-inline fn Clusterer.edge_of(self, label: Label) -> Place {
-  Place.edge(@label_places[label].group())
-}
-
-// Makes the spot an edge of the nearest of the cores, if any is within the radius.
-simd fn Clusterer.place_at_nearest(self, shelters: Residents, spot: Size, edit places: [Place]) {
-  proved require @grid.holds(shelters) and spot < shelters.count()
-
-  var cores = List<Core>()
-  for run in @grid.spots_near(shelters, Run { start: spot, end: spot + 1 }) {
-    for at in run.start..run.end by spots_at_once {
-      for k in lanes_in(@close_cores(shelters, spot, at, run.end)) {
-        cores.push(@core_at(shelters, at + k))
-      }
-    }
-  }
-
-  source = @grid.sources[spot]
-  if neighbors.nearest_core(shelters.point(source), cores, @grid.radius) is some(core) {
-    places[source] = Place.edge(core.settlement)
-  }
-}
-
 inline fn Clusterer.close_cores(self, shelters: Residents, spot: Size, at: Size, end: Size) -> u16 {
   proved require @grid.holds(shelters) and spot < shelters.count() and end <= shelters.count()
   claim every k in 0..spots_at_once {
@@ -143,13 +120,4 @@ inline fn Clusterer.close_cores(self, shelters: Residents, spot: Size, at: Size,
   }
 
   @grid.close_spots(shelters, spot, at, end) & differing(@spot_labels, at, no_label)
-}
-
-inline fn Clusterer.core_at(self, shelters: Residents, spot: Size) -> Core {
-  shelter = shelters.get(@grid.sources[spot])
-  Core {
-    point: shelter.point,
-    shelter: shelter.serial,
-    settlement: @label_places[@spot_labels[spot]].group(),
-  }
 }

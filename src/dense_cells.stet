@@ -382,42 +382,3 @@ fn Clusterer.core_points(self, shelters: Residents, cell: Size) -> List<Point> {
 
   points
 }
-
-fn Clusterer.place_dense_edges(self, shelters: Residents, edit places: [Place]) {
-  proved require @is_ready(shelters)
-
-  cells = @large_cells()
-  for k, edges in parallel.map(cells, cell => @find_edges(shelters, cell)) {
-    start = @grid.spots_of(cells[k]).start
-    for i, place in edges {
-      if not place.is_isolated() { places[@grid.sources[start + i]] = place }
-    }
-  }
-}
-
-// Returns a place for each of the cell's spots, which is isolated unless it's an edge. If they're
-// all cores, it's empty.
-fn Clusterer.find_edges(self, shelters: Residents, cell: Size) -> List<Place> {
-  proved require @grid.holds(shelters) and cell < @grid.cell_count and @grid.size_of(cell) > 0
-
-  own = @grid.spots_of(cell)
-  var queries = List<Query>(), cores = List<Core>()
-  for spot in own.start..own.end {
-    invariant queries.all_distinct(query => query.answer_at)
-    invariant every query in queries { query.answer_at < spot - own.start }
-
-    if @spot_labels[spot] != no_label { continue }
-    queries.push(Query { point: @grid.point_at(shelters, spot), answer_at: spot - own.start })
-  }
-
-  if queries.is_empty() { return [] }
-  for run in @grid.spots_near(shelters, own) {
-    for spot in run.start..run.end {
-      if @spot_labels[spot] != no_label { cores.push(@core_at(shelters, spot)) }
-    }
-  }
-
-  var places = List.filled(own.size(), Place.isolated())
-  neighbors.place_edges(edit queries, edit cores, @grid.radius, edit places)
-  places
-}

@@ -213,39 +213,3 @@ inline fn Clusterer.label_cells(edit self, shelters: Residents, strip: Run, core
     @cell_labels[@grid.cell_at(shelters, spot)] = @spot_labels[spot]
   }
 }
-
-// If all the cores near an edge are in one group, it doesn't matter which is nearest.
-simd fn Clusterer.place_sparse_edges(self, shelters: Residents, edit places: [Place]) {
-  proved require @grid.holds(shelters) and @are_loose(shelters)
-
-  limit = @grid.maybe_close
-  for loose in @loose {
-    near = @grid.spots_near(shelters, loose.strip)
-    (xs, ys) = (row_at(@grid.xs, loose.strip.start), row_at(@grid.ys, loose.strip.start))
-    var least = [u32.max_value(); spots_at_once], greatest = [no_label; spots_at_once]
-    var sure = [no_label; spots_at_once]
-    for run in near {
-      for at in run.start..run.end by spots_at_once {
-        for c in lanes_in(differing(@spot_labels, at, no_label) & first_lanes(run.end - at)) {
-          squares = squared_distances(xs, ys, @grid.xs[at + c], @grid.ys[at + c])
-          label = @spot_labels[at + c]
-          for k in 0..spots_at_once {
-            least[k] = if squares[k] <= limit { min(least[k], label) } else { least[k] }
-            greatest[k] = if squares[k] <= limit { max(greatest[k], label) } else { greatest[k] }
-            sure[k] = if squares[k] <= @grid.surely_close { label } else { sure[k] }
-          }
-        }
-      }
-    }
-
-    is_plain = masks.bitmask_x16(k => (least[k] == greatest[k]) & (sure[k] != no_label))
-    reached = loose.lanes & masks.bitmask_x16(k => greatest[k] != no_label)
-    for k in lanes_in(reached & is_plain) {
-      places[@grid.sources[loose.strip.start + k]] = @edge_of(least[k])
-    }
-
-    for k in lanes_in(reached & ~is_plain) {
-      @place_at_nearest(shelters, loose.strip.start + k, edit places)
-    }
-  }
-}
