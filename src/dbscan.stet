@@ -4,7 +4,13 @@
 //
 // Far out in the margin, a core may be missed for want of its neighbors. But none is missed within
 // the radius of the tile's own shelters, and nothing is ever wrongly taken for a core.
-part sparse_cells, dense_cells, edges, proofs/dbscan, proofs/dense_cells, proofs/edges
+part sparse_cells
+part dense_cells
+part edges
+part proofs/dbscan
+part proofs/dense_cells
+part proofs/edges
+part proofs/places
 
 import masks
 import parallel
@@ -50,6 +56,8 @@ pub type Clusterer {
 }
 
 pub fn Clusterer.new(radius: Radius, min_shelters: MinShelters) -> Clusterer {
+  claim result.radius() == radius and result.min_shelters == min_shelters
+
   Clusterer { min_shelters, grid: Grid.new(radius), sets: Labels.new() }
 }
 
@@ -63,41 +71,96 @@ pub fn Clusterer.cluster(
   edit places: [Place],
 ) -> Size {
   require places.size == shelters.count()
+  claim @radius() == (old self).radius() and @min_shelters == old @min_shelters
+  claim rules_of(shelters, @radius(), @min_shelters).are_kept(shelters.serials, places)
+  claim every place in places {
+    place.is_isolated() or first_group <= place.group() < first_group + result
+  }
 
   if places.size < @min_shelters {
     places.fill(Place.isolated())
+    proof rules.too_few_are_all_isolated(
+      rules_of(shelters, @radius(), @min_shelters),
+      shelters.serials,
+      places,
+    )
     return 0
   }
 
+  @label_tile(shelters, corner)
+  group_count = @place_cores(shelters, first_group, edit places)
+  spec cores_only = places
+  @place_sparse_edges(shelters, edit places)
+  spec with_sparse = places
+  @place_dense_edges(shelters, edit places)
+  proof every_edge_is_placed(
+    self, shelters, cores_only, with_sparse, places, first_group, group_count,
+  )
+  proof the_rules_are_kept(self, shelters, places, first_group, group_count)
+  group_count
+}
+
+pub spec fn Clusterer.radius(self) -> Radius { @grid.radius }
+
+// Gives a label to each core, and to nothing else.
+fn Clusterer.label_tile(edit self, shelters: Residents, corner: Corner) {
+  claim @radius() == (old self).radius() and @min_shelters == old @min_shelters
+  claim @is_sorted_out(shelters) and @is_sound(shelters) and @is_complete(shelters)
+
   @grid.fill(shelters, corner)
   @sets.clear()
-  clear_labels(edit @spot_labels, places.size)
+  clear_labels(edit @spot_labels, shelters.count())
   clear_labels(edit @cell_labels, @grid.cell_count)
   @grid.find_cells(min(@min_shelters, max_scanned + 1), edit @dense)
   @label_sparse_cells(shelters)
+  spec swept = self
   if not @dense.is_empty() { @label_dense_cells(shelters) }
+  proof every_core_is_labeled(swept, self, shelters)
+}
 
+// A mask may read past the last label.
+fn clear_labels(edit labels: List<Label>, count: Size) {
+  claim every at in 0..count { label_in(labels, at) == no_label }
+
+  make_room(edit labels, count + spots_at_once, no_label)
+  labels[..count].fill(no_label)
+}
+
+// Returns the number of groups, and leaves every other shelter isolated for now.
+fn Clusterer.place_cores(
+  edit self,
+  shelters: Residents,
+  first_group: Size,
+  edit places: [Place],
+) -> Size {
+  proved require places.size == shelters.count()
+  proved require @is_sorted_out(shelters) and @is_sound(shelters) and @is_complete(shelters)
+  claim @has_same_tile(old self) and @is_sorted_out(shelters)
+  claim @has_placed_cores(shelters, places, first_group, result)
+  claim every spot in 0..shelters.count() {
+    @is_labeled(spot) or @place_of(places, spot).is_isolated()
+  }
+
+  proof spots_are_shelters(@grid, shelters)
   group_count = @sets.number_sets(first_group, edit @label_places)
-  place_cores(
+  scatter_places(
     @grid.sources[..places.size],
     @sets,
     @label_places,
     edit @spot_labels[..places.size],
     edit places,
   )
-  @place_sparse_edges(shelters, edit places)
-  @place_dense_edges(shelters, edit places)
+  prove every spot in 0..places.size {
+    label = (old self).label_of(spot)
+    @label_of(spot) == @sets.parent(label) and @label_places.get(label) == @place_of(places, spot)
+  }
+
+  prove every spot in 0..places.size { @is_labeled(spot) == (old self).is_labeled(spot) }
   group_count
 }
 
-// A mask may read past the last label.
-fn clear_labels(edit labels: List<Label>, count: Size) {
-  make_room(edit labels, count + spots_at_once, no_label)
-  labels[..count].fill(no_label)
-}
-
-// Leaves every other shelter isolated for now, and gives each core its set's root as its label.
-simd fn place_cores(
+// Also gives each core its set's root as its label.
+simd fn scatter_places(
   sources: [Size],
   sets: Labels,
   label_places: [Place],
@@ -105,8 +168,17 @@ simd fn place_cores(
   edit places: [Place],
 ) {
   require labels.size == sources.size
+  proved require sources.all_distinct(source => source)
+  claim every spot, source in sources {
+    is_scattered(old labels[spot], labels[spot], places.get(source), sets, label_places)
+  }
 
   for spot, edit label in labels {
+    invariant every later in spot..labels.size { labels[later] == old labels[later] }
+    invariant every done in 0..spot {
+      is_scattered(old labels[done], labels[done], places.get(sources[done]), sets, label_places)
+    }
+
     places[sources[spot]] = label_places[label]
     label = sets.parent_of(label)
   }
