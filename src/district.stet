@@ -68,18 +68,15 @@ pub fn Workspace.cluster(edit self, take pile: Pile, number: Size) -> District {
   @sorter.sort(pile, number, @job.tiling, @job.origin)
   var totals: List<Totals> = [Totals {}], seams = Map<Cell, Size>()
   for t, tile in @sorter.tiles {
+    invariant totals.size > 0
+
     shelters = @sorter.residents(t)
     corner = @job.tiling.corner_of(tile)
     make_room(edit @places, shelters.count(), Place.isolated())
     edit places = @places[..shelters.count()]
     group_count = @clusterer.cluster(shelters, corner, totals.size, edit places)
-
-    // The guests are set aside in one more group, which is then dropped.
     guests = totals.size + group_count
-    totals.grow_by(group_count + 1, Totals {})
-    visit_border(shelters, @job.tiling, corner, Place.edge(guests), edit places, edit seams)
-    add_up(shelters, places, edit totals)
-    totals.truncate(guests)
+    count_tile(shelters, @job.tiling, corner, guests, edit places, edit totals, edit seams)
     match @job.wanted {
       :isolated => @roster.add_isolated(shelters, places)
       :all => @roster.add_all(shelters, places, guests)
@@ -88,6 +85,43 @@ pub fn Workspace.cluster(edit self, take pile: Pile, number: Size) -> District {
 
   totals.shrink_to_fit()
   District { totals, seams, roster: @roster.finish() }
+}
+
+// Adds the tile's own shelters to their groups. The guests are set aside in one more, which is then
+// dropped.
+fn count_tile(
+  shelters: Residents,
+  tiling: Tiling,
+  corner: Corner,
+  guests: Size,
+  edit places: [Place],
+  edit totals: List<Totals>,
+  edit seams: Map<Cell, Size>,
+) {
+  proved require totals.size <= guests and every place in places { place.group() < guests }
+  claim totals.size == guests
+  claim totals.sum(total => total.size)
+    == (old totals).sum(total => total.size)
+      + range_list(0, shelters.count()).count(i => not is_guest(shelters, tiling, corner, i))
+
+  totals.grow_to(guests + 1, Totals {})
+  prove totals.sum(total => total.size) == (old totals).sum(total => total.size)
+  visit_border(shelters, tiling, corner, Place.edge(guests), edit places, edit seams)
+  add_up(shelters, places, edit totals)
+  spec all = range_list(0, places.size)
+  proof count_same(
+    all,
+    i => places.get(i) is some(place) and place.group() == guests,
+    i => is_guest(shelters, tiling, corner, i),
+  )
+  prove totals[guests].size == all.count(i => is_guest(shelters, tiling, corner, i))
+  prove all.count(i => not is_guest(shelters, tiling, corner, i))
+    == places.size - totals[guests].size
+  totals.truncate(guests)
+}
+
+spec fn is_guest(shelters: Residents, tiling: Tiling, corner: Corner, i: Int) -> Bool {
+  tiling.depth(corner, shelters.point_or_origin(i)) < 0
 }
 
 // Notes the cores near the tile's border, and moves the guests to `aside`.

@@ -9,6 +9,7 @@ import ./divisor { Dividend, Divisor, Quotient }
 import ./geometry {
   Cell, Coordinate, Point, Radius, are_close, cell_of, cell_side, margin, max_millimeters,
 }
+import ./rules { Rules }
 import ./vectors { Lane, lanes }
 
 // How many cells there are across a tile and its margins, at most.

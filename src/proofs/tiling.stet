@@ -45,6 +45,33 @@ pub proof fn second_neighbors_are_covered(
   geometry.close_points_are_near(b, c, tiling.radius)
 }
 
+// A tile never takes a shelter for a core when it isn't one on the whole map, and it misses none
+// within the radius of its own shelters.
+pub proof fn a_tile_sees_the_true_cores(
+  tiling: Tiling,
+  tile: Tile,
+  map: Rules,
+  own: Point,
+  other: Point,
+) {
+  require map.radius == tiling.radius
+
+  spec local = Rules { ..map, points: map.points.filter(point => tiling.covers(tile, point)) }
+  claim if local.is_core(other) { map.is_core(other) }
+  claim if tiling.owns(tile, own) and are_close(own, other, map.radius) {
+    local.is_core(other) == map.is_core(other)
+  }
+
+  if tiling.owns(tile, own) and are_close(own, other, map.radius) {
+    second_neighbors_are_covered(tiling, tile, own, other, other)
+    prove every point in map.points {
+      if are_close(other, point, map.radius) { tiling.covers(tile, point) }
+    } by {
+      second_neighbors_are_covered(tiling, tile, own, other, point)
+    }
+  }
+}
+
 // So if two cores are neighbors across a border, each is in both tiles' seams.
 pub proof fn neighbors_across_a_border_are_near_it(
   tiling: Tiling,
