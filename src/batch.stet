@@ -49,6 +49,19 @@ pub inline fn Batch.point(self, i: Size) -> Point {
   Point { x: @xs[i / lanes][i % lanes], y: @ys[i / lanes][i % lanes] }
 }
 
+pub spec fn Batch.shelter_in(self, item: Int, lane: Int) -> Shelter {
+  opaque
+
+  Shelter {
+    point: Point { x: @xs.get(item)?.get(lane) else 0, y: @ys.get(item)?.get(lane) else 0 },
+    serial: @serials.get(item)?.get(lane) else 0,
+  }
+}
+
+pub spec fn Batch.shelter(self, i: Int) -> Shelter { @shelter_in(i / lanes, i % lanes) }
+
 pub inline fn Batch.get(self, i: Size) -> Shelter {
+  claim result == @shelter(i)
+
   Shelter { point: @point(i), serial: @serials[i / lanes][i % lanes] }
 }

@@ -1,10 +1,12 @@
 // Deals the shelters into piles by the hash of their tile. That writes to few enough places to stay
 // in the cache, which dealing them straight to their tiles wouldn't.
+part proofs/piles
+
 import ./batch { Batch, Shelter }
 import ./geometry { Point }
 import ./packing { Origin, Packed, Page, page_size }
-import ./tiling { Tile, Tiling }
-import ./vectors { lanes, mask_of }
+import ./tiling { Tile, Tiling, an_inner_point_has_one_pile }
+import ./vectors { lanes, lanes_in, mask_of }
 
 // The pages are all full. `rest` has the shelters that didn't fill one, or can't be packed.
 pub type Pile { pub readonly pages: List<Box<Page>> = [], pub readonly rest: List<Shelter> = [] }
@@ -50,6 +52,9 @@ pub type Dealer {
   first: Int = Int.max_value(),
   end: Size = 0,
 }
+  claim @staged.size == @tiling.pile_count()
+    and @fills.size == @staged.size
+    and @piles.size == @staged.size
 
 type Fill = u8 where it < page_size
 
@@ -74,44 +79,101 @@ pub fn Dealer.new(tiling: Tiling, origin: Origin) -> Dealer {
 }
 
 pub fn Dealer.deal(edit self, batch: Batch) {
+  require batch.count / lanes <= batch.serials.size
+
+  // Each shelter goes, once and unchanged, to each pile that has a tile for it, and to no other.
+  claim @has_dealt(old self, batch, range_list(0, batch.count))
+
   @find_routes(batch)
   @count += batch.count
   whole = batch.count / lanes
+  spec ready = self
   follow_routes(@routes[..whole], edit @staged, edit @fills, edit @piles)
-  for i in find_unrouted(@routes[..whole]) { @deal_one(batch.get(i)) }
-  for i in lanes * whole..batch.count { @deal_one(batch.get(i)) }
+  var others = find_unrouted(@routes[..whole])
+  for i in lanes * whole..batch.count {
+    invariant others == unrouted(@routes[..whole], lanes * whole) + range_list(lanes * whole, i)
+
+    others.push(i)
+  }
+
+  spec followed = self
+  for at, i in others {
+    invariant @has_dealt(followed, batch, others[..at])
+
+    @deal_one(batch.get(i))
+  }
+
+  proof all_are_dealt(old self, ready, followed, self, batch, others)
 }
 
 simd fn Dealer.find_routes(edit self, batch: Batch) {
+  claim identical(self, Dealer { ..old self, routes: @routes, first: @first, end: @end })
+  claim every i in 0..batch.serials.size {
+    i < @routes.size and are_routes_for(@routes[i], @tiling, @origin, batch, i)
+  }
+
   @routes.grow_to(batch.serials.size, Routes {})
   (tiling, origin) = (copy @tiling, copy @origin)
   var least = [@first; lanes], ends = [Int(@end); lanes]
   for i, serials in batch.serials {
-    (xs, ys) = (batch.xs[i], batch.ys[i])
-    (columns, rows) = (tiling.last_indexes(k => xs[k]), tiling.last_indexes(k => ys[k]))
-    var routes = Routes {}
-    for k in 0..lanes {
-      point = Point { x: xs[k], y: ys[k] }
-      last = Tile { column: columns[k], row: rows[k] }
-      is_usual = tiling.is_only_in(last, point) & origin.can_pack(point, serials[k])
-      packed = origin.pack(point, serials[k])
-      (routes.positions[k], routes.tags[k]) = (packed.position, packed.tag)
-      routes.piles[k] = if is_usual { u32(tiling.pile_of(last)) } else { no_pile }
-      (least[k], ends[k]) = (min(least[k], serials[k]), max(ends[k], serials[k] + 1))
+    invariant every j in 0..i {
+      j < @routes.size and are_routes_for(@routes[j], tiling, origin, batch, j)
     }
 
-    @routes[i] = routes
+    @routes[i] = routes_for(tiling, origin, batch, i)
+    for k in 0..lanes {
+      (least[k], ends[k]) = (min(least[k], serials[k]), max(ends[k], serials[k] + 1))
+    }
   }
 
   for k in 0..lanes { (@first, @end) = (min(@first, least[k]), max(@end, ends[k])) }
 }
 
+inline fn routes_for(tiling: Tiling, origin: Origin, batch: Batch, i: Size) -> Routes {
+  claim are_routes_for(result, tiling, origin, batch, i)
+
+  (xs, ys, serials) = (batch.xs[i], batch.ys[i], batch.serials[i])
+  (columns, rows) = (tiling.last_indexes(k => xs[k]), tiling.last_indexes(k => ys[k]))
+  var routes = Routes {}
+  for k in 0..lanes {
+    invariant every j in 0..k { is_route(routes, j, tiling, origin, batch.shelter_in(i, j)) }
+
+    (point, last) = (Point { x: xs[k], y: ys[k] }, Tile { column: columns[k], row: rows[k] })
+    is_usual = tiling.is_only_in(last, point) & origin.can_pack(point, serials[k])
+    packed = origin.pack(point, serials[k])
+    (routes.positions[k], routes.tags[k]) = (packed.position, packed.tag)
+    routes.piles[k] = if is_usual { u32(tiling.pile_of(last)) } else { no_pile }
+    prove if is_usual { is_only_pile(tiling, tiling.pile_of(last), point) } by {
+      an_inner_point_has_one_pile(tiling, last, point)
+    }
+  }
+
+  routes
+}
+
 simd fn follow_routes(all: [Routes], edit staged: [Page], edit fills: [Fill], edit piles: [Pile]) {
   require fills.size == staged.size, piles.size == staged.size
+  claim are_followed(all, lanes * all.size, old staged, old fills, old piles, staged, fills, piles)
 
-  for routes in all {
+  for i, routes in all {
+    invariant are_followed(all, lanes * i, old staged, old fills, old piles, staged, fills, piles)
+
     for k in 0..lanes {
+      invariant are_followed(
+        all,
+        lanes * i + k,
+        old staged,
+        old fills,
+        old piles,
+        staged,
+        fills,
+        piles,
+      )
+
       pile = Int(routes.piles[k])
+      prove pile_at(all, lanes * i + k) == pile
+        and packed_at(all, lanes * i + k)
+          == Packed { position: routes.positions[k], tag: routes.tags[k] }
       if pile >= staged.size { continue }
       add(edit staged[pile], edit fills[pile], edit piles[pile], Packed {
         position: routes.positions[k],
@@ -122,19 +184,45 @@ simd fn follow_routes(all: [Routes], edit staged: [Page], edit fills: [Fill], ed
 }
 
 simd fn find_unrouted(all: [Routes]) -> List<Size> {
+  claim result == unrouted(all, lanes * all.size)
+
   var found = List<Size>()
   for i, routes in all {
-    var bits = mask_of(k => routes.piles[k] == no_pile)
-    while bits != 0 {
-      found.push(lanes * i + bits.trailing_zeros())
-      bits &= bits - 1
+    invariant found == unrouted(all, lanes * i)
+
+    mask = mask_of(k => routes.piles[k] == no_pile)
+    prove every at in lanes * i..lanes * i + lanes {
+      has_bit(mask, at - lanes * i) == (pile_at(all, at) == no_pile)
     }
+
+    spec var done = 0
+    for k in lanes_in(mask) {
+      invariant done == min(_rest.passed, lanes) or _rest.passed == 32
+      invariant 0 <= done <= lanes and found == unrouted(all, lanes * i + done)
+      invariant every j in done.._rest.passed { not has_bit(mask, j) }
+
+      proof routed_ones_are_skipped(all, lanes * i + done, lanes * i + k)
+      found.push(lanes * i + k)
+      spec done = k + 1
+    }
+
+    proof routed_ones_are_skipped(all, lanes * i + done, lanes * i + lanes)
   }
 
   found
 }
 
 inline fn add(edit staged: Page, edit fill: Fill, edit pile: Pile, packed: Packed) {
+  claim every origin: Origin {
+    every shelter: Shelter {
+      copies(staged, fill, pile, origin, shelter)
+        == copies(old staged, old fill, old pile, origin, shelter)
+          + Int(unpacked(origin, packed) == shelter)
+    }
+  } by {
+    a_page_gains_one(old staged, staged, old fill, packed, origin, shelter)
+  }
+
   staged.set(Int(fill), packed)
   fill = (fill + 1) % page_size
   if fill == 0 { pile.add_page(staged) }
@@ -143,20 +231,49 @@ inline fn add(edit staged: Page, edit fill: Fill, edit pile: Pile, packed: Packe
 fn Pile.add_page(edit self, page: Page) { @pages.push(Box.of(page)) }
 
 fn Dealer.deal_one(edit self, shelter: Shelter) {
-  tiling = @tiling
-  tiling.each_tile(shelter.point, tile => {
-    pile = tiling.pile_of(tile)
-    if @origin.can_pack(shelter.point, shelter.serial) {
-      add(
-        edit @staged[pile],
-        edit @fills[pile],
-        edit @piles[pile],
-        @origin.pack(shelter.point, shelter.serial),
-      )
-    } else {
-      @piles[pile].rest.push(shelter)
+  claim identical(@tiling, old @tiling) and @origin == old @origin
+  claim every pile in 0..@piles.size {
+    every other: Shelter {
+      @copies(pile, other)
+        == (old self).copies(pile, other)
+          + Int(other == shelter and @tiling.is_for_pile(pile, shelter.point))
     }
-  })
+  }
+
+  wanted = @tiling.piles_for(shelter.point)
+  for k, number in wanted {
+    invariant identical(@tiling, old @tiling) and @origin == old @origin
+    invariant every pile in 0..@piles.size {
+      every other: Shelter {
+        @copies(pile, other)
+          == (old self).copies(pile, other)
+            + Int(other == shelter and pile % 4 < k and wanted[pile % 4] == pile)
+      }
+    }
+
+    if number is some(pile) { @put(pile, shelter) }
+  }
+}
+
+inline fn Dealer.put(edit self, pile: Size, shelter: Shelter) {
+  claim identical(@tiling, old @tiling) and @origin == old @origin
+  claim every number in 0..@piles.size {
+    every other: Shelter {
+      @copies(number, other)
+        == (old self).copies(number, other) + Int(other == shelter and number == pile)
+    }
+  }
+
+  if @origin.can_pack(shelter.point, shelter.serial) {
+    add(
+      edit @staged[pile],
+      edit @fills[pile],
+      edit @piles[pile],
+      @origin.pack(shelter.point, shelter.serial),
+    )
+  } else {
+    @piles[pile].rest.push(shelter)
+  }
 }
 
 // Every shelter, and the copies of those that are guests. The serials are in `first..end`.

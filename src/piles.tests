@@ -5,7 +5,11 @@ fn check_piles(points: [Point], tiling: Tiling) {
   shelters = List.filled_by(points.size, i => Shelter { point: points[i], serial: i })
   var expected = Map<Tile, List<Shelter>>()
   for shelter in shelters {
-    tiling.each_tile(shelter.point, tile => expected.get_or_insert(tile, []).push(shelter))
+    for pile in tiling.piles_for(shelter.point) {
+      if pile is some(number) {
+        expected.get_or_insert(tiling.tile_in(number, shelter.point), []).push(shelter)
+      }
+    }
   }
 
   origin = Origin.among(points, 0)

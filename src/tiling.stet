@@ -38,6 +38,7 @@ pub type Tiling {
 }
   claim @span == @width * cell_side(@radius) and @by_span.value == @span
   claim @overlap == 2 * margin * cell_side(@radius) and @bias % cell_side(@radius) == 0
+  claim @bias - max_millimeters >= @span
 
 // Where a column or a row of tiles begins, with its margin.
 pub spec fn Tiling.start_of(self, index: Int) -> Int { index * @span - @bias }
@@ -94,15 +95,39 @@ pub inline fn Tiling.pile_of(self, tile: Tile) -> Size {
   Int(hash >> (32 - @pile_bits)) & ~3 | (2 * (tile.row & 1) + (tile.column & 1))
 }
 
-// Visits the tile that owns the point, and the three or fewer where it's a guest.
-pub inline fn Tiling.each_tile(self, point: Point, visit: fn(Tile)) {
-  (first, last) = (@first_tile(point), @last_tile(point))
-  for row in first.row..=last.row {
-    for column in first.column..=last.column { visit(Tile { column, row }) }
-  }
+// Whether the pile has a tile that needs the point.
+pub spec fn Tiling.is_for_pile(self, pile: Int, point: Point) -> Bool {
+  opaque
+
+  any tile: Tile { @covers(tile, point) and @pile_of(tile) == pile }
 }
 
-// Of the tiles that `each_tile` visits, returns the one that's in this pile.
+// Returns the piles of the tile that owns the point, and of the three or fewer where it's a guest.
+// The pile whose low two bits are k is at k.
+pub inline fn Tiling.piles_for(self, point: Point) -> [Size?; 4] {
+  claim every pile: Size { @is_for_pile(pile, point) == (result[pile % 4] == pile) } by {
+    a_pile_has_one_tile_for(self, pile, point)
+  }
+
+  claim every k, pile in result {
+    if pile is some(number) { number % 4 == k }
+  }
+
+  (first, last) = (@first_tile(point), @last_tile(point))
+  var piles: [Size?; 4] = [none; 4]
+  for k in 0..4 {
+    invariant every j in 0..4 {
+      piles[j] == if j < k { @pile_with(j, point) } else { none }
+    }
+
+    tile = last.or_earlier_in(k)
+    if tile.column >= first.column and tile.row >= first.row { piles[k] = @pile_of(tile) }
+  }
+
+  piles
+}
+
+// Of the tiles that cover the point, returns the one that's in this pile.
 pub inline fn Tiling.tile_in(self, pile: Size, point: Point) -> Tile {
   claim every tile: Tile {
     if @covers(tile, point) and @pile_of(tile) == pile { result == tile }
@@ -137,6 +162,7 @@ inline fn Tiling.first_tile(self, point: Point) -> Tile {
 
 inline fn Tiling.last_tile(self, point: Point) -> Tile {
   claim never panics
+  claim result.column > 0 and result.row > 0
   claim @is_last(result.column, point.x) and @is_last(result.row, point.y)
 
   Tile { column: @by_span.divide(point.x + @bias), row: @by_span.divide(point.y + @bias) }

@@ -2,9 +2,7 @@ import ./geometry { cell_of }
 import ./layouts { scattered }
 
 fn tiles_of(tiling: Tiling, point: Point) -> List<Tile> {
-  var tiles = List<Tile>()
-  tiling.each_tile(point, tile => tiles.push(tile))
-  tiles
+  tiling.piles_for(point).filter_map(pile => pile.map(number => tiling.tile_in(number, point)))
 }
 
 fn check_tiles(tiling: Tiling, point: Point) {

@@ -6,7 +6,9 @@ pub const lanes = 8
 pub type Lane = Int where 0 <= it < lanes
 
 // Returns a bit for each lane.
-pub inline fn mask_of(is_set: fn(Lane) -> Bool) -> u32 {
+pub inline fn mask_of(is_set: pure fn(Lane) -> Bool) -> u32 {
+  claim every k in 0..32 { has_bit(result, k) == (k < lanes and is_set(k)) }
+
   var mask: u32 = 0
   for k in 0..lanes {
     mask |= if is_set(k) { u32(1) << k } else { 0 }

@@ -1,8 +1,8 @@
 // Why the tiles can be clustered one at a time, and then joined.
 part of tiling
 
-// So `each_tile` visits exactly the tiles that cover a point.
-pub proof fn visited_tiles_cover(tiling: Tiling, tile: Tile, point: Point) {
+// The tiles that cover a point are exactly those from its first to its last.
+pub proof fn covering_tiles_are_a_range(tiling: Tiling, tile: Tile, point: Point) {
   claim tiling.covers(tile, point)
     == (tiling.first_tile(point).column <= tile.column <= tiling.last_tile(point).column
       and tiling.first_tile(point).row <= tile.row <= tiling.last_tile(point).row)
@@ -130,4 +130,41 @@ proof fn covering_tiles_touch(tiling: Tiling, tile: Tile, point: Point) {
   require tiling.covers(tile, point)
   claim 0 <= tiling.last_tile(point).column - tile.column <= 1
   claim 0 <= tiling.last_tile(point).row - tile.row <= 1
+}
+
+// The pile of the point's tile whose row and column are odd or even as these two bits say.
+spec fn Tiling.pile_with(self, bits: Size, point: Point) -> Size? {
+  tile = @last_tile(point).or_earlier_in(bits)
+  if tile.column >= @first_tile(point).column and tile.row >= @first_tile(point).row {
+    @pile_of(tile)
+  } else {
+    none
+  }
+}
+
+proof fn a_pile_has_one_tile_for(tiling: Tiling, pile: Size, point: Point) {
+  claim tiling.is_for_pile(pile, point) == (tiling.pile_with(pile % 4, point) == pile)
+
+  found = tiling.last_tile(point).or_earlier_in(pile % 4)
+  covering_tiles_are_a_range(tiling, found, point)
+  prove every tile: Tile {
+    if tiling.covers(tile, point) and tiling.pile_of(tile) == pile { tile == found }
+  } by {
+    covering_tiles_touch(tiling, tile, point)
+  }
+}
+
+// So a point that's no tile's guest goes to just one pile.
+pub proof fn an_inner_point_has_one_pile(tiling: Tiling, last: Tile, point: Point) {
+  require tiling.is_last(last.column, point.x),
+    tiling.is_last(last.row, point.y),
+    tiling.is_only_in(last, point)
+  claim every pile: Size {
+    tiling.is_for_pile(pile, point) == (pile == tiling.pile_of(last))
+  }
+
+  prove tiling.last_tile(point) == last
+  prove every tile: Tile { tiling.covers(tile, point) == (tile == last) } by {
+    covering_tiles_are_a_range(tiling, tile, point)
+  }
 }
