@@ -43,3 +43,11 @@ test "a pile may be any number of pages" {
   check_piles(List.filled(count, Point { x: 50, y: 50 }), Tiling.new(3, 2))
   check_piles(scattered(1, count, 40), Tiling.new(3, 2, 8))
 }
+
+test "the serials' range is that of the shelters, and not of the lanes after them" {
+  count = each(1, 7, 8, 9)
+  var dealer = Dealer.new(Tiling.new(3, 2), Origin.among([], 0))
+  dealer.deal(Batch.of(scattered(1, count, 40), 500))
+  dealt = Piles.of([dealer])
+  expect (dealt.first, dealt.end) == (500, 500 + count)
+}

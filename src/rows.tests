@@ -102,3 +102,12 @@ test "numbered ids become serials, however they're written" {
   expect List.filled_by(batch.count, i => Int(batch.get(i).serial)) == [7, 10, 99]
   expect reader.read(piece + "7,8,m11\n", false, Numbering.of("n00"), edit batch)?.count() == 4
 }
+
+test "an id of another form keeps its text, in whichever row it is" {
+  var reader = RowReader.new(Columns.of_header("id,x,y")), batch = Batch {}
+  var ids = List.filled_by(30, i => "n{i + 10}")
+  ids[each(0..30)] = each("m50", "n5x", "nn50")
+  piece = "\n" + ids.map(id => "{id},1,2\n").join("")
+  listed = try reader.read(piece, false, Numbering.of("n00"), edit batch)
+  expect List.filled_by(listed.count(), i => listed.id(i).utf8_lossy()) == ids
+}

@@ -143,3 +143,19 @@ test "so does an awkward or damaged one" (position: u8, piece_size: u8) {
   input[Int(position) % input.size] = each('"', '\n', '\r', ',', 0xff)
   check_file(input, piece_size % 40 + 1)
 }
+
+// If it were cut short, its id would still look whole.
+test "a long row that crosses a cut is read whole" {
+  var rows = List.filled_by(6, i => "{i},0,n{i}\n")
+  rows[each(3, 5)] = "9,9,n{"7".repeat(each(20, 40, 70))}\n"
+  for piece_size in 8..60 { check_file("x,y,id\n" + rows.join(""), piece_size) }
+}
+
+test "a usual file is read in pieces, each of which ends with its line feed" {
+  input = csv_of(List.filled_by(300, i => "n{i + 100}"))
+  Fs.files["in.csv"] = copy input.bytes
+  expect try_streaming(io.open("in.csv"), input.size, 1000, 1000) is not none
+  var buffer = List.filled(1100, u8(0))
+  (start, end) = read_piece(io.open("in.csv"), input.size, 1000, 1000, edit buffer)
+  expect buffer[start] == '\n' and buffer[end - 1] == '\n'
+}
