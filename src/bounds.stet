@@ -61,8 +61,6 @@ pub proof fn distances_are_bounded(box: Bounds, inside: Point, point: Point) {
 pub inline fn Bounds.must_reach(self, point: Point, radius: Radius) -> Bool {
   claim every inside: Point {
     if result and @holds(inside) { are_close(inside, point, radius) }
-  } by {
-    distances_are_bounded(self, inside, point)
   }
 
   are_close(@farthest_from(point), point, radius)
@@ -72,8 +70,6 @@ pub inline fn Bounds.must_reach(self, point: Point, radius: Radius) -> Bool {
 pub inline fn Bounds.may_reach(self, point: Point, radius: Radius) -> Bool {
   claim every inside: Point {
     if not result and @holds(inside) { not are_close(inside, point, radius) }
-  } by {
-    distances_are_bounded(self, inside, point)
   }
 
   are_close(@nearest_to(point), point, radius)
@@ -98,7 +94,6 @@ pub inline fn move_to_front<T: Plain>(edit items: [T], passes: pure fn(T) -> Boo
   var count = 0
   for i in 0..items.size {
     invariant is_permutation(items, old items) and 0 <= count <= i
-    invariant every j in 0..i { passes(items[j]) == (j < count) }
 
     if passes(items[i]) {
       items.swap(count, i)

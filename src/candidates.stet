@@ -156,7 +156,6 @@ inline fn Candidates.compare(
   limits = Limits { sure: grid.surely_close, maybe: grid.maybe_close }
   var counts: Counts = [0; spots_at_once], unsure: u16 = 0
   for start in 0..@count by max_counted {
-    invariant start <= @lanes.size
     invariant every k in 0..spots_at_once {
       counts[k] == lane_count(@lanes[..start], k)
         and is_rough(xs[k], ys[k], @xs, @ys, limits, @lanes, start, k, not has_bit(unsure, k))
@@ -259,7 +258,6 @@ simd fn Candidates.correct(
   }
 
   for lane in lanes_in(unsure) {
-    invariant @count <= @lanes.size
     invariant every k in 0..strip.size() {
       counts[k] == lane_count(@lanes[..@count], k)
         and is_estimate(
@@ -273,14 +271,8 @@ simd fn Candidates.correct(
         )
     }
 
-    spec before = @lanes
     correct_lane(grid, shelters, strip.start + lane, near, lane, edit @lanes)
     counts[lane] = @lanes[..@count].count(lanes => (lanes >> lane) & 1 == 1)
-    prove every k in 0..strip.size() {
-      k == lane or lane_count(@lanes[..@count], k) == lane_count(before[..@count], k)
-    } by {
-      if k != lane { same_bits_count_alike(@lanes[..@count], before[..@count], k) }
-    }
   }
 }
 
@@ -327,9 +319,6 @@ inline fn correct_lane(
       )
 
       far = first_lanes(run.end - at) & ~grid.close_spots(shelters, spot, at, run.end)
-      prove every c in first + at - run.start..first + run.size() {
-        spots[c] == run.start + c - first
-      }
 
       clear_lane(edit lanes, first + at - run.start, far, lane)
     }
@@ -382,17 +371,12 @@ pub inline fn Candidates.join_some(
 
   first = copy label
   for at in 0..@own_at by spots_at_once {
-    invariant sets.extends(old sets) and sets.has(label) and sets.chain(label) == chain
     invariant sets.root(first) == sets.root(label)
       and @are_joined(joined, label, sets, min(at, @own_at))
 
     others = @touching(at, joined) & differing(@labels, at, first)
-    prove every c in at..min(at + spots_at_once, @own_at) {
-      has_bit(others, c - at) == (@is_touching(c, joined) and @label_of(c) != first)
-    }
 
     for k in lanes_in(others) {
-      invariant sets.extends(old sets) and sets.has(label) and sets.chain(label) == chain
       invariant sets.root(first) == sets.root(label)
         and @are_joined(joined, label, sets, min(at + min(_rest.passed, spots_at_once), @own_at))
 
@@ -429,8 +413,6 @@ inline fn Candidates.spread(
     more = cores & masks.bitmask_x16(k => own[k] & joined != 0)
     prove every k in 0..spots_at_once {
       has_bit(more, k) == (has_bit(cores, k) and overlap(@lanes_of(@own_at + k), joined))
-    } by {
-      masks_overlap(own[k], joined)
     }
 
     if more == joined { return joined }
@@ -443,11 +425,6 @@ inline fn Candidates.touching(self, at: Size, lanes: u16) -> u16 {
   claim every k in 0..spots_at_once { has_bit(result, k) == @is_touching(at + k, lanes) }
 
   row = row_at(@lanes, at)
-  prove every k in 0..spots_at_once {
-    (row[k] & lanes != 0) == overlap(@lanes_of(at + k), lanes)
-  } by {
-    masks_overlap(row[k], lanes)
-  }
 
   masks.bitmask_x16(k => row[k] & lanes != 0)
     & differing(@labels, at, no_label)
@@ -462,14 +439,8 @@ inline fn Candidates.first_label(self, lanes: u16) -> Label {
   }
 
   for at in 0..@own_at by spots_at_once {
-    invariant every c in 0..at { not @is_touching(c, lanes) }
-
     found = @touching(at, lanes)
-    prove found == 0 or has_bit(found, found.trailing_zeros())
     if found != 0 { return @labels[at + found.trailing_zeros()] }
-    prove every c in at..at + spots_at_once {
-      not has_bit(found, c - at) and not @is_touching(c, lanes)
-    }
   }
 
   no_label
@@ -487,22 +458,13 @@ inline fn Candidates.lanes_near(self, label: Label) -> u16 {
     (labels, lanes) = (row_at(@labels, at), row_at(@lanes, at))
     left = u32(min(@own_at - at, spots_at_once))
     for k in 0..spots_at_once {
-      invariant every each in found { @are_near_label(each, label) }
-
       more: u32 = if (labels[k] == label) & (u32(k) < left) { u32(lanes[k]) } else { 0 }
-      prove more == 0 or (@label_of(at + k) == label and more == @lanes_of(at + k))
-      proof near_lanes_add_up(self, found[k], more, label)
       found[k] |= more
     }
   }
 
   var all: u32 = 0
-  for lanes in found {
-    invariant @are_near_label(all, label)
-
-    proof near_lanes_add_up(self, all, lanes, label)
-    all |= lanes
-  }
+  for lanes in found { all |= lanes }
 
   u16(all)
 }

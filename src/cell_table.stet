@@ -73,13 +73,7 @@ pub simd fn CellTable.fill(edit self, keys: [CellKey]) -> Size {
 
   claim result == @count()
 
-  for at, key in keys {
-    invariant is_indexed(@occupied, @used_words)
-    invariant every bit: Int {
-      is_set(@occupied, bit)
-        == (is_set(old @occupied, bit) or any added in keys[..at] { added == bit })
-    }
-
+  for key in keys {
     word = Int(key) / 64
     set_bit(edit @occupied, Int(key))
     set_bit(edit @used_words, word)
@@ -88,11 +82,6 @@ pub simd fn CellTable.fill(edit self, keys: [CellKey]) -> Size {
   var count = 0
   for i in 0..@used_words.size {
     invariant count == count_below(@occupied, 64 * 64 * i)
-    invariant every word in 0..min(64 * i, word_count) {
-      is_numbered(@occupied, @first_numbers, word)
-    }
-
-    invariant every j in 0..i { @ends[j] == count_below(@occupied, 64 * 64 * (j + 1)) }
 
     var bits = @used_words[i]
     spec var done = 0
@@ -117,7 +106,6 @@ pub simd fn CellTable.fill(edit self, keys: [CellKey]) -> Size {
       bits &= bits - 1
     }
 
-    prove every w in 64 * i + done..64 * i + 64 { not is_set(@used_words, w) }
     proof unused_words_add_nothing(@occupied, @used_words, 64 * i + done, 64 * i + 64)
     @ends[i] = u32(count)
   }
@@ -156,7 +144,6 @@ pub inline fn CellTable.clear(edit self, keys: [CellKey]) {
     @occupied[key / 64] = 0
   }
 
-  prove every w in 0..word_count { @occupied[w] == 0 } by { an_empty_word(@occupied, w) }
   proof nothing_is_below(@occupied)
   @used_words.fill(0)
   @ends.fill(0)

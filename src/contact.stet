@@ -66,7 +66,6 @@ fn keep_near(edit a: [Point], b: [Point], radius: Radius) -> Int {
 
   box = Bounds.around(b, point => point)
   kept = move_to_front(edit a, point => box.may_reach(point, radius))
-  proof dropping_is_safe(a, kept, old a, b, radius)
   kept
 }
 
@@ -93,7 +92,6 @@ fn keep_front(edit a: [Point], b: [Point], direction: Direction, radius: Radius)
   }
 
   kept = move_to_front(edit a, point => direction.dot(point) >= cutoff)
-  proof dropping_is_safe(a, kept, old a, b, radius)
   kept
 }
 

@@ -34,10 +34,6 @@ pub proof fn position_is_in_bucket(buckets: [Int], i: Int) {
   require 0 <= i < buckets.size
   claim start_of(buckets, buckets[i]) <= position_of(buckets, i) < start_of(buckets, buckets[i] + 1)
   claim 0 <= position_of(buckets, i) < buckets.size
-
-  next_start(buckets, buckets[i])
-  starts_grow(buckets, buckets[i], buckets[i] + 1)
-  prove buckets[..i].count_of(buckets[i]) < buckets.count_of(buckets[i])
 }
 
 // So no item is written over.
@@ -47,11 +43,7 @@ pub proof fn positions_differ(buckets: [Int], i: Int, j: Int) {
 
   position_is_in_bucket(buckets, i)
   position_is_in_bucket(buckets, j)
-  if buckets[i] < buckets[j] {
-    starts_grow(buckets, buckets[i] + 1, buckets[j])
-  } else if buckets[j] < buckets[i] {
-    starts_grow(buckets, buckets[j] + 1, buckets[i])
-  } else {
+  if buckets[i] == buckets[j] {
     prove buckets[..i].count_of(buckets[i]) < buckets[..j].count_of(buckets[i])
   }
 }

@@ -79,11 +79,6 @@ pub fn Clusterer.cluster(
 
   if places.size < @min_shelters {
     places.fill(Place.isolated())
-    proof rules.too_few_are_all_isolated(
-      rules_of(shelters, @radius(), @min_shelters),
-      shelters.serials,
-      places,
-    )
     return 0
   }
 
@@ -141,7 +136,6 @@ fn Clusterer.place_cores(
     @is_labeled(spot) or @place_of(places, spot).is_isolated()
   }
 
-  proof spots_are_shelters(@grid, shelters)
   group_count = @sets.number_sets(first_group, edit @label_places)
   scatter_places(
     @grid.sources[..places.size],
@@ -174,11 +168,6 @@ simd fn scatter_places(
   }
 
   for spot, edit label in labels {
-    invariant every later in spot..labels.size { labels[later] == old labels[later] }
-    invariant every done in 0..spot {
-      is_scattered(old labels[done], labels[done], places.get(sources[done]), sets, label_places)
-    }
-
     places[sources[spot]] = label_places[label]
     label = sets.parent_of(label)
   }

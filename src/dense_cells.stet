@@ -18,7 +18,6 @@ simd fn Clusterer.label_dense_cells(edit self, shelters: Residents) {
   @undecided.clear()
   proof dense_work_begins(self, shelters)
   for i in 0..@dense.size {
-    invariant @is_joining(shelters, no_cell) and @keeps_labels(old self, shelters)
     invariant every cell in @dense[..i] {
       @grid.size_of(cell) < @min_shelters or @is_labeled_whole(shelters, cell)
     }
@@ -56,11 +55,6 @@ inline fn fill_run(edit labels: [Label], run: Run, label: Label) {
   }
 
   for at in run.start..run.end by spots_at_once {
-    invariant every spot: Size {
-      label_in(labels, spot)
-        == if run.start <= spot < min(at, run.end) { label } else { label_in(old labels, spot) }
-    }
-
     fill_lanes(edit labels, at, first_lanes(run.end - at), label)
   }
 }
@@ -85,12 +79,8 @@ fn Clusterer.label_large_cells(edit self, shelters: Residents) {
 
   cells = @large_cells()
   flags = parallel.map(cells, cell => @find_cores(shelters, cell))
-  prove every k, cell in cells {
-    are_core_flags(@grid, shelters, @min_shelters, cell, flags[k])
-  }
 
   for k, cell in cells {
-    invariant @is_joining(shelters, no_cell) and @keeps_labels(old self, shelters)
     invariant every done in cells[..k] { @is_labeled_whole(shelters, done) }
 
     @label_large_cell(shelters, cell, flags[k])
@@ -105,7 +95,6 @@ fn Clusterer.label_large_cell(edit self, shelters: Residents, cell: Size, is_cor
     and @is_labeled_whole(shelters, cell)
 
   start = @grid.spots_of(cell).start
-  proof flags_are_cores(self, shelters, cell, is_core)
   first = is_core.find(true) else return
   label = @sets.add(proof_only(@chain_of(shelters, start + first)))
   for i, flag in is_core {
@@ -145,8 +134,6 @@ fn Clusterer.find_cores(self, shelters: Residents, cell: Size) -> List<Bool> {
   })
 
   var others = @points_around(shelters, own, near)
-  spec asked = queries
-  spec around = others
   neighbors.mark_crowded(
     edit queries,
     edit others,
@@ -155,10 +142,6 @@ fn Clusterer.find_cores(self, shelters: Residents, cell: Size) -> List<Bool> {
     edit is_core,
   )
   prove every i in 0..own.size() { is_core[i] == @is_core(shelters, own.start + i) } by {
-    prove asked[i].answer_at == i
-    prove is_core[i]
-      == (count_close(@grid.point_of(shelters, own.start + i), around, @grid.radius)
-        >= @min_shelters - own.size())
     the_rest_are_around(@grid, shelters, cell, own, near, own.start + i)
     cores_have_enough(@grid, shelters, @min_shelters, own.start + i)
   }
@@ -200,13 +183,7 @@ inline fn Clusterer.join_cell(edit self, shelters: Residents, cell: Size, own_la
   claim @is_joining(shelters, no_cell)
 
   var label = own_label
-  for i, row in nearest_first {
-    invariant @is_joining(shelters, cell) and @is_label_for(shelters, cell, label)
-    invariant @only_joined(old self)
-    invariant every j in 0..i { @is_row_tried(shelters, cell, nearest_first[j]) }
-
-    label = @join_row(shelters, cell, label, row)
-  }
+  for row in nearest_first { label = @join_row(shelters, cell, label, row) }
 
   // Later cells can skip those that have their own label.
   spec before = self
@@ -229,7 +206,6 @@ inline fn Clusterer.join_row(
   var label = own_label
   var others = @untried(shelters, cell, label, cells.start) & first_lanes(cells.size())
   while others != 0 {
-    invariant @is_joining(shelters, cell) and @is_label_for(shelters, cell, label)
     invariant @keeps_tried(old self, shelters, cell) and is_within(others, cells.size())
     invariant every other in cells.start..cells.end {
       has_bit(others, other - cells.start) or @is_tried(shelters, cell, other)
@@ -257,7 +233,6 @@ inline fn Clusterer.untried(
     has_bit(result, other - start) or @is_tried(shelters, cell, other)
   }
 
-  proof some_cells_need_no_try(self, shelters, cell, label)
   differing(@cell_labels, start, no_label) & differing(@cell_labels, start, label)
 }
 
@@ -314,12 +289,7 @@ inline fn Clusterer.touch_at_a_glance(self, shelters: Residents, cell: Size, oth
       invariant not reaches_core(@grid, shelters, @spot_labels, spot, theirs.start, min(at, end))
 
       found = @close_cores(shelters, spot, at, end)
-      prove if found != 0 { has_bit(found, found.trailing_zeros()) }
       if found != 0 { return true }
-      prove every b in at..min(at + spots_at_once, end) {
-        not has_bit(found, b - at)
-          and not (@is_labeled(b) and @grid.are_neighbors(shelters, spot, b))
-      }
     }
   }
 
@@ -333,8 +303,7 @@ fn Clusterer.join_undecided(edit self, shelters: Residents) {
   claim @is_sound(shelters) and @is_complete(shelters)
 
   for i in 0..@undecided.size {
-    invariant identical(self, Clusterer { ..old self, sets: @sets })
-    invariant @is_sound(shelters) and @has_cell_labels(shelters.count())
+    // Only the pairs that are still to come may have neighbors in different sets.
     invariant @is_settled_but(shelters, no_cell, @undecided[i..])
 
     spec before = self
@@ -365,7 +334,6 @@ fn Clusterer.cells_touch(self, shelters: Residents, a: Size, b: Size) -> Bool {
   claim result == cores_touch(@grid, shelters, @spot_labels, a, b)
 
   (ours, theirs) = (@core_points(shelters, a), @core_points(shelters, b))
-  proof core_points_touch_alike(self, shelters, a, b, ours, theirs)
   contact.touch(ours, theirs, @grid.radius)
 }
 
@@ -375,8 +343,6 @@ fn Clusterer.core_points(self, shelters: Residents, cell: Size) -> List<Point> {
   var points = List<Point>()
   spots = @grid.spots_of(cell)
   for spot in spots.start..spots.end {
-    invariant @are_core_points(shelters, points, spots.start, min(spot, spots.end))
-
     if @spot_labels[spot] != no_label { points.push(@grid.point_at(shelters, spot)) }
   }
 

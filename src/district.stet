@@ -115,8 +115,6 @@ fn count_tile(
     i => is_guest(shelters, tiling, corner, i),
   )
   prove totals[guests].size == all.count(i => is_guest(shelters, tiling, corner, i))
-  prove all.count(i => not is_guest(shelters, tiling, corner, i))
-    == places.size - totals[guests].size
   totals.truncate(guests)
 }
 
@@ -152,11 +150,6 @@ simd fn visit_border(
       (u64.wrap(shelters.xs[i] - left) >= u64(size))
         | (u64.wrap(shelters.ys[i] - bottom) >= u64(size))
     })
-
-    prove every i in at..at + block_size {
-      has_bit(outer, i - at)
-        == (i < places.size and tiling.depth(corner, shelters.point(i)) < tiling.radius)
-    }
 
     for k in lanes_in(outer) {
       invariant are_visited(

@@ -43,7 +43,6 @@ pub inline fn Divisor.divide_lanes(self, dividends: [Dividend; lanes]) -> [Quoti
   for k in 0..lanes { quotients[k] = @estimate(dividends[k]) }
   var misses = 0
   for k in 0..lanes {
-    invariant 0 <= misses <= k
     invariant if misses == 0 {
       every j in 0..k { quotients[j] == dividends[j] / @value }
     }
@@ -61,8 +60,6 @@ inline fn Divisor.is_quotient(self, guess: Quotient, n: Dividend) -> Bool {
   claim result == (guess == n / @value)
 
   remainder = n -% guess *% @value
-  prove if guess <= @max_quotient { guess * @value <= max_dividend }
-  prove if guess <= @max_quotient { remainder == n - guess * @value }
   (guess <= @max_quotient) & (u64.wrap(remainder) < u64(@value))
 }
 

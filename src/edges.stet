@@ -6,12 +6,7 @@ simd fn Clusterer.place_sparse_edges(self, shelters: Residents, edit places: [Pl
   claim @improves(shelters, places, old places)
   claim every loose in @loose { @are_lanes_done(shelters, places, loose, spots_at_once) }
 
-  for i, loose in @loose {
-    invariant @improves(shelters, places, old places)
-    invariant every done in @loose[..i] { @are_lanes_done(shelters, places, done, spots_at_once) }
-
-    @place_strip_edges(shelters, loose, edit places)
-  }
+  for loose in @loose { @place_strip_edges(shelters, loose, edit places) }
 }
 
 // If all the cores near an edge are in one group, it doesn't matter which is nearest.
@@ -33,8 +28,6 @@ simd fn Clusterer.place_strip_edges(self, shelters: Residents, loose: Loose, edi
     if loose.has(spot) and not has_bit(reached, spot - loose.strip.start) {
       @is_right(shelters, spot, Place.isolated())
     }
-  } by {
-    a_summary_can_decide(self, shelters, loose.strip, near, spot - loose.strip.start)
   }
 
   for k in lanes_in(reached) {
@@ -42,7 +35,6 @@ simd fn Clusterer.place_strip_edges(self, shelters: Residents, loose: Loose, edi
       and @are_lanes_done(shelters, places, loose, _rest.passed)
 
     spot = loose.strip.start + k
-    prove has_bit(loose.lanes, k) and loose.has(spot)
     proof a_summary_can_decide(self, shelters, loose.strip, near, k)
     place = if (is_plain >> k) & 1 == 1 {
       @edge_of(near.least[k])
@@ -69,18 +61,13 @@ inline fn Clusterer.labels_near(self, shelters: Residents, strip: Run) -> NearLa
   runs = @grid.spots_near(shelters, strip)
   (xs, ys) = (row_at(@grid.xs, strip.start), row_at(@grid.ys, strip.start))
   var near = NearLabels {}
-  proof a_summary_begins(self, shelters, strip, near)
   for row, run in runs {
     invariant @is_summary(shelters, strip, near, if row == 0 { 0 } else { runs[row - 1].end })
 
-    proof a_gap_adds_nothing(self, shelters, strip, near, runs, row)
     for at in run.start..run.end by spots_at_once {
       invariant @is_summary(shelters, strip, near, min(at, run.end))
 
       labeled = differing(@spot_labels, at, no_label) & first_lanes(run.end - at)
-      prove every other in at..at + spots_at_once {
-        has_bit(labeled, other - at) == (other < run.end and @is_labeled(other))
-      }
 
       for c in lanes_in(labeled) {
         invariant @is_summary(
@@ -98,7 +85,6 @@ inline fn Clusterer.labels_near(self, shelters: Residents, strip: Run) -> NearLa
     }
   }
 
-  proof a_gap_adds_nothing(self, shelters, strip, near, runs, rows_near)
   near
 }
 
@@ -130,7 +116,6 @@ inline fn Clusterer.set_place(
   proved require not @is_labeled(spot) and @is_right(shelters, spot, place)
   claim @improves(shelters, places, old places) and @place_of(places, spot) == place
 
-  proof spots_are_shelters(@grid, shelters)
   places[@grid.sources[spot]] = place
 }
 
@@ -150,9 +135,6 @@ simd fn Clusterer.nearest_place(self, shelters: Residents, spot: Size) -> Place 
     for at in run.start..run.end by spots_at_once {
       invariant @are_cores(shelters, cores)
         and @has_close_cores(shelters, cores, spot, run.start, min(at, run.end))
-      invariant every earlier in runs[..row] {
-        @has_close_cores(shelters, cores, spot, earlier.start, earlier.end)
-      }
 
       @add_cores(shelters, at, @close_cores(shelters, spot, at, run.end), edit cores)
     }
@@ -184,7 +166,6 @@ inline fn Clusterer.add_cores(
   }
 
   for k in lanes_in(mask) {
-    invariant @are_cores(shelters, cores) and every core in old cores { cores.has(core) }
     invariant every spot in at..at + _rest.passed {
       if has_bit(mask, spot - at) { cores.has(@core_of(shelters, spot)) }
     }
@@ -213,9 +194,7 @@ fn Clusterer.place_dense_edges(self, shelters: Residents, edit places: [Place]) 
 
   cells = @large_cells()
   edges = parallel.map(cells, cell => @find_edges(shelters, cell))
-  prove every k, cell in cells { @are_edges(shelters, cell, edges[k]) }
   for k, cell in cells {
-    invariant @improves(shelters, places, old places)
     invariant every done in cells[..k] { @is_cell_done(shelters, places, done) }
 
     @place_cell_edges(shelters, cell, edges[k], edit places)
@@ -236,7 +215,6 @@ fn Clusterer.place_cell_edges(
 
   start = @grid.spots_of(cell).start
   for i, place in edges {
-    invariant @improves(shelters, places, old places)
     invariant every spot in start..start + i { @is_done(shelters, places, spot) }
 
     if not place.is_isolated() { @set_place(shelters, start + i, place, edit places) }
@@ -253,7 +231,6 @@ fn Clusterer.find_edges(self, shelters: Residents, cell: Size) -> List<Place> {
   var queries = @unlabeled_queries(shelters, own)
   if queries.is_empty() { return [] }
   var cores = @cores_near(shelters, own), places = List.filled(own.size(), Place.isolated())
-  spec asked = queries
   spec offered = cores
   neighbors.place_edges(edit queries, edit cores, @grid.radius, edit places)
   prove every i, place in places {
@@ -264,7 +241,6 @@ fn Clusterer.find_edges(self, shelters: Residents, cell: Size) -> List<Place> {
     }
   } by {
     if not @is_labeled(own.start + i) {
-      prove asked.has(Query { point: @grid.point_of(shelters, own.start + i), answer_at: i })
       the_nearest_offered_is_right(self, shelters, own.start + i, offered, place)
     }
   }
@@ -277,8 +253,6 @@ fn Clusterer.unlabeled_queries(self, shelters: Residents, own: Run) -> List<Quer
 
   var queries = List<Query>()
   for spot in own.start..own.end {
-    invariant @are_queries(shelters, queries, own.start, min(spot, own.end))
-
     if @spot_labels[spot] != no_label { continue }
     queries.push(Query { point: @grid.point_at(shelters, spot), answer_at: spot - own.start })
   }
@@ -296,9 +270,6 @@ fn Clusterer.cores_near(self, shelters: Residents, own: Run) -> List<Core> {
   var cores = List<Core>()
   runs = @grid.spots_near(shelters, own)
   for row, run in runs {
-    invariant @are_cores(shelters, cores)
-      and every earlier in runs[..row] { @has_cores(shelters, cores, earlier.start, earlier.end) }
-
     for spot in run.start..run.end {
       invariant @are_cores(shelters, cores)
         and every earlier in runs[..row] { @has_cores(shelters, cores, earlier.start, earlier.end) }

@@ -145,7 +145,6 @@ pub fn Grid.fill(edit self, shelters: Residents, corner: Corner) {
   make_room(edit @xs, count + spots_at_once, 0.0)
   make_room(edit @ys, count + spots_at_once, 0.0)
   measure(shelters, corner, @sources[..count], edit @xs[..count], edit @ys[..count])
-  prove every spot in 0..count { @is_placed(shelters, spot) }
 }
 
 simd fn measure(
@@ -185,8 +184,6 @@ simd fn find_keys(shelters: Residents, corner: Corner, by_side: Divisor, edit ke
   }
 
   for i in whole..keys.size {
-    invariant every j in 0..i { is_key_of(keys[j], shelters.point(j), corner, by_side.value) }
-
     keys[i] =
       key_of(by_side.divide(shelters.xs[i] - corner.x), by_side.divide(shelters.ys[i] - corner.y))
   }
@@ -220,9 +217,6 @@ simd fn sort_by_cell(
 
   starts.fill(0)
   for i, key in shelter_keys {
-    invariant every cell, start in starts { start == cells[..i].count_of(cell) }
-    invariant every j in 0..i { keys[cells[j]] == shelter_keys[j] }
-
     cell = table.number_of(key)
     prove every j in 0..i {
       if cells[j] == cell { shelter_keys[j] == key }
@@ -334,9 +328,6 @@ pub simd fn Grid.find_cells(self, size: Int, edit cells: List<Size>) {
     invariant @are_found(cells, size, at)
 
     found = block_where(at, starts.size - 1, cell => starts[cell + 1] - starts[cell] >= size)
-    prove every cell in at..at + block_size {
-      has_bit(found, cell - at) == (cell < @cell_count and @size_of(cell) >= size)
-    }
 
     for k in lanes_in(found) {
       invariant @are_found(cells, size, at + _rest.passed)

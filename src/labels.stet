@@ -97,14 +97,9 @@ pub inline fn Labels.root_of(edit self, label: Label) -> Label {
 
   var at = label
   while @parents[at] != at {
-    invariant @parents.size == old @parents.size and is_forest(@parents)
-    invariant every k, parent in @parents { @chains[parent] == @chains[k] }
     invariant every k: Label { root_in(@parents, k) == root_in(old @parents, k) }
     invariant root_in(@parents, at) == root_in(@parents, label)
       and (at == no_label) == (label == no_label)
-    invariant at <= label
-      and (at == label or label < @parents.size)
-      and (@chains.get(at) else 0) == (@chains.get(label) else 0)
 
     spec before = @parents
     @parents[at] = @parents[@parents[at]]
@@ -178,11 +173,6 @@ pub fn Labels.number_sets(edit self, first_group: Size, edit places: List<Place>
   places.clear()
   places.push(Place.isolated())
   for label in 1..@parents.size {
-    invariant @parents.size == old @parents.size
-      and is_forest(@parents)
-      and places.size == label
-      and places[0].is_isolated()
-    invariant every k, parent in @parents { @chains[parent] == @chains[k] }
     invariant every k, parent in @parents {
       parent == if k < label { root_in(old @parents, k) } else { old @parents[k] }
     }

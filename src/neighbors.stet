@@ -143,16 +143,10 @@ pub fn place_edges(
   box = Bounds.around(queries, query => query.point)
   anchor = cores.min_by(core => (box.greatest_square(core.point), core.shelter))
     else panic("there are more than a few cores")
-  prove is_anchor(anchor, cores, box)
   if box.extent() == 0 {
-    prove every query in queries { query.point == box.low }
     proof anchor_is_nearest(anchor, cores, box, radius)
     if are_close(box.low, anchor.point, radius) {
-      for i, query in queries {
-        invariant are_placed(queries[..i], cores, radius, old places, places)
-
-        places[query.answer_at] = Place.edge(anchor.settlement)
-      }
+      for query in queries { places[query.answer_at] = Place.edge(anchor.settlement) }
     }
 
     return
@@ -170,7 +164,6 @@ pub fn place_edges(
   middle = move_to_front(edit queries, query => box.is_in_first_half(query.point))
   spec halves = queries
   spec first_cores = cores[..kept]
-  proof permutation_distinct(queries, old queries, query => query.answer_at)
   place_edges(edit queries[..middle], edit cores[..kept], radius, edit places)
   proof fewer_cores_place_alike(
     halves[..middle],

@@ -90,11 +90,7 @@ pub fn Dealer.deal(edit self, batch: Batch) {
   spec ready = self
   follow_routes(@routes[..whole], edit @staged, edit @fills, edit @piles)
   var others = find_unrouted(@routes[..whole])
-  for i in lanes * whole..batch.count {
-    invariant others == unrouted(@routes[..whole], lanes * whole) + range_list(lanes * whole, i)
-
-    others.push(i)
-  }
+  for i in lanes * whole..batch.count { others.push(i) }
 
   spec followed = self
   for at, i in others {
@@ -116,10 +112,6 @@ simd fn Dealer.find_routes(edit self, batch: Batch) {
   (tiling, origin) = (copy @tiling, copy @origin)
   var least = [@first; lanes], ends = [Int(@end); lanes]
   for i, serials in batch.serials {
-    invariant every j in 0..i {
-      j < @routes.size and are_routes_for(@routes[j], tiling, origin, batch, j)
-    }
-
     @routes[i] = routes_for(tiling, origin, batch, i)
     for k in 0..lanes {
       (least[k], ends[k]) = (min(least[k], serials[k]), max(ends[k], serials[k] + 1))
@@ -156,8 +148,6 @@ simd fn follow_routes(all: [Routes], edit staged: [Page], edit fills: [Fill], ed
   claim are_followed(all, lanes * all.size, old staged, old fills, old piles, staged, fills, piles)
 
   for i, routes in all {
-    invariant are_followed(all, lanes * i, old staged, old fills, old piles, staged, fills, piles)
-
     for k in 0..lanes {
       invariant are_followed(
         all,
@@ -171,9 +161,6 @@ simd fn follow_routes(all: [Routes], edit staged: [Page], edit fills: [Fill], ed
       )
 
       pile = Int(routes.piles[k])
-      prove pile_at(all, lanes * i + k) == pile
-        and packed_at(all, lanes * i + k)
-          == Packed { position: routes.positions[k], tag: routes.tags[k] }
       if pile >= staged.size { continue }
       add(edit staged[pile], edit fills[pile], edit piles[pile], Packed {
         position: routes.positions[k],
@@ -199,7 +186,6 @@ simd fn find_unrouted(all: [Routes]) -> List<Size> {
     for k in lanes_in(mask) {
       invariant done == min(_rest.passed, lanes) or _rest.passed == 32
       invariant 0 <= done <= lanes and found == unrouted(all, lanes * i + done)
-      invariant every j in done.._rest.passed { not has_bit(mask, j) }
 
       proof routed_ones_are_skipped(all, lanes * i + done, lanes * i + k)
       found.push(lanes * i + k)
@@ -242,7 +228,6 @@ fn Dealer.deal_one(edit self, shelter: Shelter) {
 
   wanted = @tiling.piles_for(shelter.point)
   for k, number in wanted {
-    invariant identical(@tiling, old @tiling) and @origin == old @origin
     invariant every pile in 0..@piles.size {
       every other: Shelter {
         @copies(pile, other)

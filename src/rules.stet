@@ -95,22 +95,11 @@ pub proof fn close_cores_share_a_chain(rules: Rules, a: Point, b: Point) {
   claim rules.chain_of(a) == rules.chain_of(b)
 
   prove rules.are_chained(a, b)
-
-  chains_are_named(rules, a, b)
 }
 
 pub proof fn chains_are_named(rules: Rules, a: Point, b: Point) {
   require rules.points.has(a)
   claim (rules.chain_of(a) == rules.chain_of(b)) == rules.are_chained(a, b)
-
-  prove rules.are_chained(a, a)
-  prove every other in rules.points {
-    if rules.are_chained(a, b) {
-      rules.are_chained(a, other) == rules.are_chained(b, other)
-    } else {
-      not (rules.are_chained(a, other) and rules.are_chained(b, other))
-    }
-  }
 }
 
 // Shuffling the shelters changes neither the cores nor the settlements.
@@ -152,12 +141,9 @@ pub proof fn chains_stay_in_one_place(rules: Rules, places: [Place], i: Int, j: 
     if rules.is_core(rules.points[a]) {
       side.points.has(rules.points[a]) == (places[a] == places[i])
     }
-  } by {
-    prove are_close(rules.points[a], rules.points[a], rules.radius)
   }
 
   prove rules.is_closed(side)
-  prove side.points.has(rules.points[i])
 }
 
 spec fn points_in(points: [Point], places: [Place], place: Place, end: Int) -> [Point] {

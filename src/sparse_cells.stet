@@ -19,7 +19,6 @@ simd fn Clusterer.label_sparse_cells(edit self, shelters: Residents) {
     invariant start == if i == 0 { 0 } else { @grid.start_of(@dense[i - 1] + 1) }
 
     crowd = @grid.spots_of(@dense[i])
-    proof cell_has_its_spots(@grid, shelters, @dense[i])
     @label_run(shelters, Run { start, end: crowd.start })
     start = crowd.end
   }
@@ -35,8 +34,6 @@ inline fn Clusterer.label_run(edit self, shelters: Residents, run: Run) {
   claim @is_swept(shelters, run.end)
 
   for at in run.start..run.end by spots_at_once {
-    invariant @has_same_tile(old self) and @is_swept(shelters, min(at, run.end))
-
     @label_strip(shelters, Run { start: at, end: min(at + spots_at_once, run.end) })
   }
 }
@@ -80,14 +77,12 @@ simd fn Clusterer.find_strip_cores(edit self, shelters: Residents, strip: Run) -
   if near.sum(run => run.size()) < @min_shelters {
     proof few_spots_have_no_core(@grid, shelters, @min_shelters, strip, near)
     @loose.push(Loose { strip, lanes: own })
-    prove every spot in strip.start..strip.end { @loose[@loose.size - 1].has(spot) }
     return 0
   }
 
   counts = @candidates.find(@grid, shelters, @spot_labels, strip, near)
   cores = own & masks.bitmask_x16(k => counts[k] >= @min_shelters)
   lanes = own & ~cores & masks.bitmask_x16(k => counts[k] > 1)
-  prove is_within(cores, strip.size()) and is_within(lanes, strip.size())
   prove every spot in strip.start..strip.end {
     k = spot - strip.start
     has_bit(cores, k) == @is_core(shelters, spot)
@@ -98,15 +93,9 @@ simd fn Clusterer.find_strip_cores(edit self, shelters: Residents, strip: Run) -
       }
   } by {
     cores_have_enough(@grid, shelters, @min_shelters, spot)
-    prove counts[spot - strip.start] == count_at(@grid, shelters, spot)
   }
 
-  if lanes != 0 {
-    @loose.push(Loose { strip, lanes })
-    prove every spot in strip.start..strip.end {
-      @loose[@loose.size - 1].has(spot) == has_bit(lanes, spot - strip.start)
-    }
-  }
+  if lanes != 0 { @loose.push(Loose { strip, lanes }) }
 
   cores
 }
@@ -125,26 +114,17 @@ simd fn Clusterer.label_cores(edit self, shelters: Residents, strip: Run, cores:
   claim has_new_labels(@spot_labels, old @spot_labels, strip, cores, 0)
 
   spec chains = range_list(0, spots_at_once).map(k => @chain_of(shelters, strip.start + k))
-  prove every spot in 0..shelters.count() {
-    if @is_core(shelters, spot) {
-      candidates.is_by_chain(@grid, shelters, strip, cores, chains, spot, @chain_of(shelters, spot))
-    }
-  } by {
-    strip_cores_are_chained(self, shelters, strip, cores, chains, spot)
-  }
 
   proof candidates.cores_are_joinable(
     @candidates, @grid, shelters, @spot_labels, strip, cores, @sets, chains,
   )
   var waiting = cores
   while waiting != 0 {
-    invariant @is_sound(shelters) and @is_complete(shelters) and @sets.extends(old @sets)
-    invariant has_new_labels(@spot_labels, old @spot_labels, strip, cores, waiting)
-    invariant identical(self, Clusterer { ..old self, sets: @sets, spot_labels: @spot_labels })
+    // No waiting core is close to one of the strip's that already has its label.
     invariant @candidates.is_closed(waiting, cores)
+    invariant has_new_labels(@spot_labels, old @spot_labels, strip, cores, waiting)
 
     spec before = self
-    proof candidates.joinable_cores_stay_so(@candidates, cores, old @sets, @sets, chains)
     (joined, label) = @candidates.join_some(waiting, cores, edit @sets, proof_only(chains))
     proof candidates.closed_lanes_have_their_neighbors(
       @candidates,
@@ -182,9 +162,6 @@ simd fn Clusterer.label_cores(edit self, shelters: Residents, strip: Run, cores:
       label,
       spot => has_bit(joined, spot - strip.start),
     )
-    prove every k in 0..spots_at_once {
-      has_bit(waiting & ~joined, k) == (has_bit(waiting, k) and not has_bit(joined, k))
-    }
 
     waiting &= ~joined
   }

@@ -149,8 +149,6 @@ fn rank(districts: [District]) -> List<Ranked> {
 
   var ranked = List<Ranked>()
   for district in 0..districts.size {
-    invariant are_listed(ranked, districts, district, 0)
-
     for number, total in districts[district].totals {
       invariant are_listed(ranked, districts, district, number)
 

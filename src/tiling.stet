@@ -116,10 +116,6 @@ pub inline fn Tiling.piles_for(self, point: Point) -> [Size?; 4] {
   (first, last) = (@first_tile(point), @last_tile(point))
   var piles: [Size?; 4] = [none; 4]
   for k in 0..4 {
-    invariant every j in 0..4 {
-      piles[j] == if j < k { @pile_with(j, point) } else { none }
-    }
-
     tile = last.or_earlier_in(k)
     if tile.column >= first.column and tile.row >= first.row { piles[k] = @pile_of(tile) }
   }
@@ -131,15 +127,6 @@ pub inline fn Tiling.piles_for(self, point: Point) -> [Size?; 4] {
 pub inline fn Tiling.tile_in(self, pile: Size, point: Point) -> Tile {
   claim every tile: Tile {
     if @covers(tile, point) and @pile_of(tile) == pile { result == tile }
-  }
-
-  prove every tile: Tile {
-    if @covers(tile, point) {
-      0 <= @last_tile(point).column - tile.column <= 1
-        and 0 <= @last_tile(point).row - tile.row <= 1
-    }
-  } by {
-    covering_tiles_touch(self, tile, point)
   }
 
   @last_tile(point).or_earlier_in(pile)

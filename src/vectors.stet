@@ -37,6 +37,7 @@ pub inline fn block_where(at: Size, count: Size, passes: pure fn(Int) -> Bool) -
   if at + block_size <= count { return masks.bitmask_x32(k => passes(at + k)) }
   var mask: u32 = 0
   for k in 0..count - at {
+    // The last block is short, so its bits are set one at a time.
     invariant every j in 0..block_size { has_bit(mask, j) == (j < k and passes(at + j)) }
 
     mask |= u32(passes(at + k)) << k

@@ -174,20 +174,6 @@ pub spec fn Candidates.are_joined(self, lanes: u16, label: Label, sets: Labels, 
 
 pub spec fn Candidates.earlier_count(self) -> Int { @own_at }
 
-proof fn masks_overlap(a: u16, b: u16) {
-  claim (a & b != 0) == overlap(a, b)
-
-  prove a & b == 0 or has_bit(a & b, (a & b).trailing_zeros())
-  prove every k in 0..spots_at_once { has_bit(a & b, k) == (has_bit(a, k) and has_bit(b, k)) }
-}
-
-proof fn near_lanes_add_up(candidates: Candidates, a: u32, b: u32, label: Label) {
-  require candidates.are_near_label(a, label), candidates.are_near_label(b, label)
-  claim candidates.are_near_label(a | b, label)
-
-  prove every k in 0..spots_at_once { has_bit(a | b, k) == (has_bit(a, k) or has_bit(b, k)) }
-}
-
 // These say what the candidates' lanes mean for the spots.
 pub proof fn cores_are_joinable(
   candidates: Candidates,
@@ -226,17 +212,6 @@ pub proof fn cores_are_joinable(
     }
   } by {
     own_candidate(candidates, grid, shelters, labels, strip, k)
-    one_candidate(
-      candidates,
-      grid,
-      shelters,
-      labels,
-      strip,
-      cores,
-      chains,
-      candidates.own_at + k,
-      chains.get(k) else 0,
-    )
   }
 
   prove every c in 0..candidates.own_at {
@@ -244,18 +219,6 @@ pub proof fn cores_are_joinable(
     if label != no_label {
       sets.has(label) and candidates.has_chain(c, cores, chains, sets.chain(label))
     }
-  } by {
-    one_candidate(
-      candidates,
-      grid,
-      shelters,
-      labels,
-      strip,
-      cores,
-      chains,
-      c,
-      sets.chain(candidates.label_of(c)),
-    )
   }
 }
 
@@ -288,29 +251,6 @@ proof fn own_candidate(
 ) {
   require candidates.are_for(grid, shelters, labels, strip), 0 <= k < strip.size()
   claim candidates.spots.get(candidates.own_at + k) == strip.start + k
-}
-
-proof fn one_candidate(
-  candidates: Candidates,
-  grid: Grid,
-  shelters: Residents,
-  labels: [Label],
-  strip: Run,
-  cores: u16,
-  chains: [Int],
-  c: Int,
-  chain: Int,
-) {
-  require candidates.are_for(grid, shelters, labels, strip), is_within(cores, strip.size())
-  require 0 <= c < candidates.own_at + strip.size()
-
-  spec spot = candidates.spots.get(c) else 0
-  claim 0 <= spot < shelters.count() and candidates.label_of(c) == label_in(labels, spot)
-  claim if is_by_chain(grid, shelters, strip, cores, chains, spot, chain) {
-    candidates.has_chain(c, cores, chains, chain)
-  }
-
-  lanes_are_exact(candidates, grid, shelters, labels, strip)
 }
 
 pub proof fn joinable_cores_stay_so(
@@ -353,16 +293,6 @@ pub proof fn closed_lanes_have_their_neighbors(
   claim candidates.is_closed(waiting & ~joined, cores)
 
   lanes_are_exact(candidates, grid, shelters, labels, strip)
-  prove every k in 0..spots_at_once {
-    has_bit(waiting & ~joined, k) == (has_bit(waiting, k) and not has_bit(joined, k))
-  }
-
-  prove every j in 0..strip.size() {
-    every k in 0..strip.size() {
-      has_bit(candidates.lanes_of(candidates.own_at + k), j)
-        == has_bit(candidates.lanes_of(candidates.own_at + j), k)
-    }
-  }
 }
 
 pub proof fn earlier_neighbors_are_joined(
@@ -388,7 +318,6 @@ pub proof fn earlier_neighbors_are_joined(
   } by {
     c = candidates.spots.find(other) else 0
     prove candidates.spots[c] == other and has_bit(candidates.lanes_of(c), own - strip.start)
-    prove candidates.is_touching(c, joined)
   }
 
   lanes_are_exact(candidates, grid, shelters, labels, strip)
@@ -436,9 +365,6 @@ proof fn near_spots_are_listed(
   claim is_listed(grid, shelters, strip, spots, own_at)
 
   runs_are_listed(near, shelters.count(), rows_near)
-  prove every own in strip.start..strip.end { spots.has(own) } by {
-    prove grid.are_neighbors(shelters, own, own)
-  }
 
   earlier_ones_come_first(spots, strip.start)
   a_range_is_in_one_piece(spots, own_at, strip.start, strip.size())
@@ -460,12 +386,7 @@ proof fn a_range_is_in_one_piece(spots: [Int], at: Int, start: Int, size: Int) {
   decreases size
   claim at + size <= spots.size and every c in at..at + size { spots[c] == start + c - at }
 
-  if size > 0 {
-    a_range_is_in_one_piece(spots, at, start, size - 1)
-    prove spots.has(start + size - 1)
-    prove at + size <= spots.size and spots[at + size - 1] <= start + size - 1
-    prove size == 1 or spots[at + size - 2] < spots[at + size - 1]
-  }
+  if size > 0 { a_range_is_in_one_piece(spots, at, start, size - 1) }
 }
 
 proof fn rough_lanes_are_estimates(
@@ -503,13 +424,6 @@ proof fn rough_lanes_are_estimates(
   }
 }
 
-proof fn same_bits_count_alike(a: [u16], b: [u16], k: Int) {
-  require a.size == b.size, every c in 0..a.size { has_bit(a[c], k) == has_bit(b[c], k) }
-  claim lane_count(a, k) == lane_count(b, k)
-
-  if a.size > 0 { same_bits_count_alike(a[..a.size - 1], b[..b.size - 1], k) }
-}
-
 proof fn exact_lanes_count_neighbors(
   grid: Grid,
   shelters: Residents,
@@ -526,10 +440,6 @@ proof fn exact_lanes_count_neighbors(
   require is_estimate(grid, shelters, spot, spots, lanes, k, true)
   claim lane_count(lanes[..spots.size], k)
     == count_close(grid.point_of(shelters, spot), shelters.points(), grid.radius)
-
-  prove every end in 0..spots.size + 1 {
-    lane_count(lanes[..end], k) == grid.neighbors_among(shelters, spot, spots[..end])
-  }
 
   all_neighbors_are_counted(grid, shelters, spot, spots)
 }

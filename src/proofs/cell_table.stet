@@ -18,9 +18,6 @@ pub proof fn ranks_keep_order(table: CellTable, a: Int, b: Int) {
   claim if a <= b { table.rank(a) <= table.rank(b) } else { table.rank(a) >= table.rank(b) }
   claim if a < b and table.has(a) { table.rank(a) < table.rank(b) }
   claim if b < a and table.has(b) { table.rank(b) < table.rank(a) }
-
-  if a < b { counts_grow(table.occupied, a + 1, b) }
-  if b < a { counts_grow(table.occupied, b + 1, a) }
 }
 
 pub proof fn ranks_are_in_range(table: CellTable, key: Int) {
@@ -28,41 +25,12 @@ pub proof fn ranks_are_in_range(table: CellTable, key: Int) {
   claim if table.has(key) { table.rank(key) < table.count() }
 
   ranks_keep_order(table, key, 64 * word_count)
-  if key > 64 * word_count { gaps_add_nothing(table.occupied, 64 * word_count, key) }
-}
-
-proof fn counts_grow(words: [u64], start: Int, end: Int) {
-  require start <= end
-  decreases end - start
-  claim count_below(words, start) <= count_below(words, end)
-
-  if start < end { counts_grow(words, start, end - 1) }
-}
-
-proof fn gaps_add_nothing(words: [u64], start: Int, end: Int) {
-  require start <= end, every bit in start..end { not is_set(words, bit) }
-  decreases end - start
-  claim count_below(words, start) == count_below(words, end)
-
-  if start < end { gaps_add_nothing(words, start, end - 1) }
 }
 
 proof fn nothing_is_below(words: [u64]) {
   require every word in words { word == 0 }
   claim every bit: Int { not is_set(words, bit) }
-  claim every bit: Size { count_below(words, bit) == 0 } by { gaps_add_nothing(words, 0, bit) }
-}
-
-proof fn an_empty_word(words: [u64], word: Int) {
-  require 0 <= word < words.size,
-    every bit: Int { not is_set(words, bit) },
-    words.size <= word_count
-  claim words[word] == 0
-
-  if words[word] != 0 {
-    lowest_bit(words[word])
-    prove is_set(words, 64 * word + words[word].trailing_zeros())
-  }
+  claim every bit: Size { count_below(words, bit) == 0 }
 }
 
 proof fn unused_words_add_nothing(occupied: [u64], used_words: [u64], start: Size, end: Size) {
@@ -70,11 +38,7 @@ proof fn unused_words_add_nothing(occupied: [u64], used_words: [u64], start: Siz
   require every word in start..end { not is_set(used_words, word) }
   claim count_below(occupied, 64 * start) == count_below(occupied, 64 * end)
 
-  prove every bit in 64 * start..64 * end { not is_set(occupied, bit) } by {
-    prove not is_set(used_words, bit / 64)
-  }
-
-  gaps_add_nothing(occupied, 64 * start, 64 * end)
+  prove every bit in 64 * start..64 * end { not is_set(occupied, bit) }
 }
 
 proof fn next_used_word(used_words: [u64], word: Size, later: u64) {
@@ -118,9 +82,7 @@ spec fn ones_below(word: u64, k: Int) -> Int {
 proof fn one_more_bit(word: u64, k: Int) {
   require 0 <= k < 64
   claim (if k == 63 { word.count_ones() } else { ones_below(word, k + 1) })
-      == ones_below(word, k) + Int(has_bit(word, k)) by {
-    cases k
-  }
+    == ones_below(word, k) + Int(has_bit(word, k))
 }
 
 proof fn part_of_word(words: [u64], word: Int, k: Int) {

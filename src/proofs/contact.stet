@@ -24,8 +24,6 @@ proof fn product_is_bounded(a: Int, b: Int, x: Int, y: Int, first: Int, second: 
   (u, v) = (second * a - first * x, second * b - first * y)
   prove u * u + v * v >= 0
   prove second * second * (a * a + b * b) <= second * second * (first * first)
-  prove first * first * (x * x + y * y) <= first * first * (second * second)
-  prove first * second * (a * x + b * y) <= first * second * (first * second)
 }
 
 // Whether the points were only reordered, and the first of them touch `b` if any do.
@@ -34,21 +32,6 @@ spec fn is_kept(a: [Point], kept: Int, before: [Point], b: [Point], radius: Radi
     and 0 <= kept <= a.size
     and are_touching(a[..kept], b, radius) == are_touching(before, b, radius)
     and are_touching(b, a[..kept], radius) == are_touching(b, before, radius)
-}
-
-proof fn dropping_is_safe(a: [Point], kept: Int, before: [Point], b: [Point], radius: Radius) {
-  require is_permutation(a, before), 0 <= kept <= a.size
-  require every p in a[kept..] {
-    every q in b { not are_close(q, p, radius) }
-  }
-
-  claim is_kept(a, kept, before, b, radius)
-
-  prove are_touching(a, b, radius) == are_touching(before, b, radius)
-  prove are_touching(a, b, radius) == are_touching(a[..kept], b, radius)
-
-  touching_is_mutual(a[..kept], b, radius)
-  touching_is_mutual(before, b, radius)
 }
 
 proof fn touching_is_mutual(a: [Point], b: [Point], radius: Radius) {

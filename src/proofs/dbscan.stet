@@ -131,8 +131,6 @@ proof fn cores_have_enough(grid: Grid, shelters: Residents, min_shelters: Int, s
     == (count_at(grid, shelters, spot) >= min_shelters)
   claim count_at(grid, shelters, spot) > 1 or is_alone(grid, shelters, spot)
 
-  spots_are_shelters(grid, shelters)
-  prove shelters.points()[grid.source_of(spot)] == grid.point_of(shelters, spot)
   all = range_list(0, shelters.count())
   all_neighbors_are_counted(grid, shelters, spot, all)
   prove every other in 0..shelters.count() {
@@ -141,13 +139,6 @@ proof fn cores_have_enough(grid: Grid, shelters: Residents, min_shelters: Int, s
     }
   } by {
     prove grid.are_neighbors(shelters, spot, spot)
-    count_differs_at(
-      all,
-      spot,
-      each => grid.are_neighbors(shelters, spot, each),
-      each => each != spot and grid.are_neighbors(shelters, spot, each),
-    )
-    prove all[other] == other
   }
 }
 
@@ -186,13 +177,9 @@ proof fn few_spots_have_no_core(
     not is_core_at(grid, shelters, min_shelters, spot)
   } by {
     all_neighbors_are_counted(grid, shelters, spot, spots_in(near, rows_near))
-    cores_have_enough(grid, shelters, min_shelters, spot)
   }
 
   runs_are_listed(near, shelters.count(), rows_near)
-  prove every rows in 0..rows_near + 1 {
-    spots_in(near, rows).size == near[..rows].sum(run => run.size())
-  }
 }
 
 // Whether the only new labels are those of the strip's cores that aren't waiting.
@@ -257,29 +244,4 @@ proof fn joined_labels_can_be_added(
   }
 
   claim after.is_sound(shelters) and after.is_complete(shelters)
-}
-
-proof fn strip_cores_are_chained(
-  clusterer: Clusterer,
-  shelters: Residents,
-  strip: Run,
-  cores: u16,
-  chains: [Int],
-  spot: Int,
-) {
-  require clusterer.is_core(shelters, spot), chains.size == spots_at_once
-  require every k in 0..spots_at_once {
-    chains[k] == clusterer.chain_of(shelters, strip.start + k)
-      and if has_bit(cores, k) { clusterer.is_core(shelters, strip.start + k) }
-  }
-
-  claim candidates.is_by_chain(
-    clusterer.grid,
-    shelters,
-    strip,
-    cores,
-    chains,
-    spot,
-    clusterer.chain_of(shelters, spot),
-  )
 }

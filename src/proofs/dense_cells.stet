@@ -191,10 +191,7 @@ proof fn a_crowd_is_all_cores(clusterer: Clusterer, shelters: Residents, cell: I
     all = range_list(0, shelters.count())
     cell_mates_all_count(grid, shelters, cell, spot, all)
     all_neighbors_are_counted(grid, shelters, spot, all)
-    cores_have_enough(grid, shelters, clusterer.min_shelters, spot)
   }
-
-  cell_has_its_spots(grid, shelters, cell)
 }
 
 proof fn cell_mates_all_count(grid: Grid, shelters: Residents, cell: Int, spot: Int, spots: [Int]) {
@@ -249,11 +246,8 @@ proof fn the_rest_are_around(
       grid.radius,
     )
 
-  cell_has_its_spots(grid, shelters, cell)
   runs_are_listed(near, shelters.count(), rows_near)
-  prove every mate in own.start..own.end { spots.has(mate) } by {
-    prove grid.are_neighbors(shelters, mate, mate)
-  }
+  prove every mate in own.start..own.end { spots.has(mate) }
 
   all_neighbors_are_counted(grid, shelters, spot, spots)
   cell_mates_all_count(grid, shelters, cell, spot, spots)
@@ -264,24 +258,6 @@ proof fn the_rest_are_around(
     other => grid.are_neighbors(shelters, spot, other),
     other => are_close(grid.point_of(shelters, spot), grid.point_of(shelters, other), grid.radius),
   )
-}
-
-proof fn flags_are_cores(clusterer: Clusterer, shelters: Residents, cell: Int, flags: [Bool]) {
-  spec grid = clusterer.grid
-
-  require grid.holds(shelters),
-    0 <= cell < grid.cell_count,
-    are_core_flags(grid, shelters, clusterer.min_shelters, cell, flags)
-
-  claim grid.start_of(cell + 1) <= shelters.count()
-  claim every spot in 0..shelters.count() {
-    (grid.cell_of(spot) == cell) == grid.is_in(cell, spot)
-      and if grid.is_in(cell, spot) {
-        flags[spot - grid.start_of(cell)] == clusterer.is_core(shelters, spot)
-      }
-  }
-
-  cell_has_its_spots(grid, shelters, cell)
 }
 
 // The label is for the chain of the core at `first`, and so for all the cell's cores.
@@ -335,24 +311,7 @@ proof fn a_cell_can_be_labeled(
     and before.has_cell_labels(shelters.count())
     and before.is_settled_but(shelters, no_cell, before.undecided)
   prove after.is_sound(shelters)
-  prove after.has_cell_labels(shelters.count())
   prove after.is_settled_but(shelters, cell, after.undecided)
-}
-
-proof fn some_cells_need_no_try(
-  clusterer: Clusterer,
-  shelters: Residents,
-  cell: Int,
-  label: Label,
-) {
-  require clusterer.is_joining(shelters, cell), clusterer.is_label_for(shelters, cell, label)
-  claim every other: Size {
-    if clusterer.cell_label(other) == no_label or clusterer.cell_label(other) == label {
-      clusterer.is_tried(shelters, cell, other)
-    }
-  }
-
-  prove clusterer.has_cell_labels(shelters.count())
 }
 
 proof fn touching_labels_share_a_chain(clusterer: Clusterer, shelters: Residents, a: Int, b: Int) {
@@ -366,16 +325,7 @@ proof fn touching_labels_share_a_chain(clusterer: Clusterer, shelters: Residents
   claim sets.has(clusterer.cell_label(a)) and sets.has(clusterer.cell_label(b))
   claim sets.chain(clusterer.cell_label(a)) == sets.chain(clusterer.cell_label(b))
 
-  cell_has_its_spots(grid, shelters, a)
   cell_has_its_spots(grid, shelters, b)
-  prove every spot in 0..shelters.count() {
-    label = clusterer.cell_label(grid.cell_of(spot))
-    if clusterer.is_labeled(spot) {
-      sets.has(label)
-        and clusterer.is_core(shelters, spot)
-        and sets.chain(label) == clusterer.chain_of(shelters, spot)
-    }
-  }
 }
 
 proof fn touching_cells_share_a_chain(
@@ -392,10 +342,7 @@ proof fn touching_cells_share_a_chain(
   claim clusterer.sets.has(label) and clusterer.sets.has(clusterer.cell_label(other))
   claim clusterer.sets.chain(label) == clusterer.sets.chain(clusterer.cell_label(other))
 
-  prove clusterer.is_sound(shelters) and clusterer.has_cell_labels(shelters.count())
-
   touching_labels_share_a_chain(clusterer, shelters, cell, other)
-  cell_has_its_spots(clusterer.grid, shelters, cell)
   prove clusterer.sets.root(label) == clusterer.sets.root(clusterer.cell_label(cell))
 }
 
@@ -438,13 +385,9 @@ proof fn a_try_keeps_the_rest(
   claim after.keeps_tried(before, shelters, cell) and after.is_tried(shelters, cell, other)
 
   prove before.is_sound(shelters) and before.has_cell_labels(shelters.count())
-  prove after.is_sound(shelters)
   prove after.has_cell_labels(shelters.count())
-  prove every pair in before.undecided { after.undecided.has(pair) }
   settled_pairs_stay_so(before, after, shelters)
-  prove after.is_label_for(shelters, cell, joined)
   cell_has_its_spots(before.grid, shelters, cell)
-  cell_has_its_spots(before.grid, shelters, other)
   prove after.undecided == before.undecided or is_put_off(after.undecided, cell, other) by {
     prove after.undecided == before.undecided
       or after.undecided[before.undecided.size] == (cell, other)
@@ -479,13 +422,7 @@ proof fn a_tried_cell_is_done(
 
   claim after.is_joining(shelters, no_cell)
 
-  prove every row in 0..rows_near { before.is_row_tried(shelters, cell, row) } by {
-    prove row == nearest_first[0]
-      or row == nearest_first[1]
-      or row == nearest_first[2]
-      or row == nearest_first[3]
-      or row == nearest_first[4]
-  }
+  prove every row in 0..rows_near { before.is_row_tried(shelters, cell, row) }
 
   prove every a in 0..shelters.count() {
     every b in 0..shelters.count() {
@@ -496,12 +433,9 @@ proof fn a_tried_cell_is_done(
     }
   } by {
     neighbors_are_in_near_cells(grid, shelters, a, b)
-    prove before.is_row_tried(shelters, cell, grid.row_of(a, b))
     prove before.is_tried(shelters, cell, grid.cell_of(b))
-    prove before.is_settled(shelters, a, b, before.undecided)
   }
 
-  prove before.is_settled_but(shelters, cell, before.undecided)
   prove after.is_settled_but(shelters, no_cell, after.undecided)
   prove after.is_sound(shelters)
   prove after.has_cell_labels(shelters.count())
@@ -521,9 +455,6 @@ proof fn a_pair_is_decided(before: Clusterer, after: Clusterer, shelters: Reside
   claim after.is_sound(shelters) and after.has_cell_labels(shelters.count())
   claim after.is_settled_but(shelters, no_cell, before.undecided[i + 1..])
 
-  cell_has_its_spots(before.grid, shelters, pair.0)
-  cell_has_its_spots(before.grid, shelters, pair.1)
-  prove after.has_cell_labels(shelters.count())
   prove every a in 0..shelters.count() {
     every b in 0..shelters.count() {
       if before.grid.cell_of(a) == pair.0
@@ -533,33 +464,6 @@ proof fn a_pair_is_decided(before: Clusterer, after: Clusterer, shelters: Reside
           and before.grid.are_neighbors(shelters, a, b) {
         after.are_joined(a, b)
       }
-    }
-  }
-}
-
-proof fn core_points_touch_alike(
-  clusterer: Clusterer,
-  shelters: Residents,
-  a: Int,
-  b: Int,
-  ours: [Point],
-  theirs: [Point],
-) {
-  spec grid = clusterer.grid
-
-  require grid.holds(shelters), 0 <= a < grid.cell_count, 0 <= b < grid.cell_count
-  require clusterer.are_core_points(shelters, ours, grid.start_of(a), grid.start_of(a + 1))
-  require clusterer.are_core_points(shelters, theirs, grid.start_of(b), grid.start_of(b + 1))
-
-  claim contact.are_touching(ours, theirs, grid.radius)
-    == cores_touch(grid, shelters, clusterer.spot_labels, a, b)
-
-  cell_has_its_spots(grid, shelters, a)
-  cell_has_its_spots(grid, shelters, b)
-  prove every s in 0..shelters.count() {
-    every t in 0..shelters.count() {
-      grid.are_neighbors(shelters, s, t)
-        == are_close(grid.point_of(shelters, s), grid.point_of(shelters, t), grid.radius)
     }
   }
 }

@@ -161,12 +161,6 @@ proof fn the_nearest_offered_is_right(
   claim clusterer.is_right(shelters, spot, place)
 
   prove every other in 0..shelters.count() {
-    core = clusterer.core_of(shelters, other)
-    grid.are_neighbors(shelters, spot, other) == are_close(point, core.point, grid.radius)
-      and core.settlement == clusterer.group_of(clusterer.label_of(other))
-  }
-
-  prove every other in 0..shelters.count() {
     if clusterer.is_labeled(other)
         and neighbors.is_nearest(point, clusterer.core_of(shelters, other), cores, grid.radius) {
       clusterer.is_nearest(shelters, spot, other)
@@ -210,29 +204,6 @@ spec fn NearLabels.has_added(
       and (if squares[k] <= grid.maybe_close { @least[k] <= label <= @greatest[k] })
       and (squares[k] <= grid.surely_close or @sure[k] == before.sure[k])
   }
-}
-
-proof fn a_summary_begins(clusterer: Clusterer, shelters: Residents, strip: Run, near: NearLabels) {
-  require every label in near.sure { label == no_label }
-  claim clusterer.is_summary(shelters, strip, near, 0)
-}
-
-proof fn a_gap_adds_nothing(
-  clusterer: Clusterer,
-  shelters: Residents,
-  strip: Run,
-  near: NearLabels,
-  runs: [Run; rows_near],
-  row: Int,
-) {
-  require 0 <= row <= rows_near, clusterer.grid.are_near(shelters, runs, strip)
-  require clusterer.is_summary(shelters, strip, near, if row == 0 { 0 } else { runs[row - 1].end })
-  claim clusterer.is_summary(
-    shelters,
-    strip,
-    near,
-    if row == rows_near { shelters.count() } else { runs[row].start },
-  )
 }
 
 proof fn a_core_is_added(
@@ -283,12 +254,6 @@ proof fn a_summary_can_decide(
         and near.sure[k] != no_label
         and place.code == 2 * clusterer.group_of(near.least[k]) {
       clusterer.is_right(shelters, spot, place)
-    }
-  }
-
-  prove every other in 0..shelters.count() {
-    if clusterer.is_close_core(shelters, spot, other) {
-      near.least[k] <= clusterer.label_of(other) <= near.greatest[k]
     }
   }
 

@@ -72,26 +72,10 @@ proof fn sort_is_complete(cells: [Int], starts: [Size], sources: [Size]) {
     counting.position_is_in_bucket(cells, source)
   }
 
-  prove every cell in 0..starts.size { starts[cell] == counting.start_of(cells, cell) } by {
-    counting.next_start(cells, cell)
-  }
-
-  prove every b in 0..starts.size {
-    every a in 0..b { starts[a] <= starts[b] }
-  } by {
-    counting.starts_grow(cells, a, b)
-  }
-
   prove every spot, source in sources {
     source < cells.size and counting.position_of(cells, source) == spot
   } by {
     counting.every_position_is_filled(cells, spot)
-  }
-
-  prove every i in 0..cells.size {
-    any spot in 0..cells.size { sources[spot] == i }
-  } by {
-    counting.position_is_in_bucket(cells, i)
   }
 }
 
@@ -131,8 +115,6 @@ pub proof fn floats_are_safe(grid: Grid, shelters: Residents, a: Int, b: Int) {
 proof fn keys_are_in_range(key: Int, point: Point, corner: Corner, radius: Radius) {
   require is_key_of(key, point, corner, cell_side(radius))
   claim rough.is_in_range(point, corner, radius)
-
-  prove cell_side(radius) <= radius
 }
 
 // Returns which of the five rows around one key has the other.
@@ -170,26 +152,18 @@ proof fn spots_are_in_key_order(grid: Grid, shelters: Residents, spot: Int, key:
   require grid.holds(shelters), 0 <= spot < shelters.count()
   claim (grid.first_from(key) <= spot) == (key <= grid.key_of(spot))
 
-  prove grid.is_placed(shelters, spot)
-
   cell_table.ranks_keep_order(grid.table, key, grid.key_of(spot))
-  cell_table.ranks_are_in_range(grid.table, key)
 }
 
 proof fn firsts_grow(grid: Grid, shelters: Residents, a: Int, b: Int) {
   require grid.holds(shelters), a <= b
   claim grid.first_from(a) <= grid.first_from(b) <= shelters.count()
-
-  cell_table.ranks_keep_order(grid.table, a, b)
-  cell_table.ranks_are_in_range(grid.table, a)
-  cell_table.ranks_are_in_range(grid.table, b)
 }
 
 proof fn keys_grow(grid: Grid, shelters: Residents, a: Int, b: Int) {
   require grid.holds(shelters), 0 <= a <= b < shelters.count()
   claim grid.key_of(a) <= grid.key_of(b)
 
-  spots_are_in_key_order(grid, shelters, a, grid.key_of(a))
   spots_are_in_key_order(grid, shelters, b, grid.key_of(a))
 }
 
@@ -210,7 +184,6 @@ proof fn neighbors_are_in_rows(grid: Grid, shelters: Residents, spots: Run, own:
   claim if grid.are_neighbors(shelters, own, other) { grid.is_in_rows(spots, other) }
 
   if grid.are_neighbors(shelters, own, other) {
-    prove grid.is_placed(shelters, own) and grid.is_placed(shelters, other)
     close_keys(
       grid.key_of(own),
       grid.key_of(other),
@@ -225,7 +198,6 @@ proof fn neighbors_are_in_rows(grid: Grid, shelters: Residents, spots: Run, own:
     step = (row - reach) * max_extent
     spots_are_in_key_order(grid, shelters, other, grid.key_of(spots.start) + step - reach)
     spots_are_in_key_order(grid, shelters, other, grid.key_of(spots.end - 1) + step + reach + 1)
-    prove grid.row_start(spots, row) <= other < grid.row_end(spots, row)
   }
 }
 
@@ -251,7 +223,6 @@ proof fn rows_are_in_order(grid: Grid, shelters: Residents, spots: Run, runs: [R
       and grid.row_end(spots, row - 1) <= grid.row_end(spots, row)
   } by {
     step = (row - reach) * max_extent
-    firsts_grow(grid, shelters, first + step, last + step)
     firsts_grow(grid, shelters, first + step - max_extent, first + step)
     firsts_grow(grid, shelters, last + step - max_extent, last + step)
   }
@@ -270,7 +241,6 @@ pub proof fn cell_mates_are_neighbors(grid: Grid, shelters: Residents, cell: Int
   claim grid.are_neighbors(shelters, a, b)
 
   prove grid.is_placed(shelters, a) and grid.is_placed(shelters, b)
-  prove grid.table.rank(grid.key_of(a)) == cell and grid.table.rank(grid.key_of(b)) == cell
 
   close_keys(
     grid.key_of(a),
@@ -287,18 +257,12 @@ pub proof fn a_spot_has_one_cell(grid: Grid, shelters: Residents, spot: Int) {
 
   about grid.holds(shelters), grid.cell_of(spot)
   claim grid.is_in(grid.cell_of(spot), spot)
-
-  prove grid.is_placed(shelters, spot)
 }
 
 pub proof fn cell_has_its_spots(grid: Grid, shelters: Residents, cell: Int) {
   require grid.holds(shelters), 0 <= cell < grid.cell_count
   claim 0 <= grid.start_of(cell) <= grid.start_of(cell + 1) <= shelters.count()
-  claim every spot in 0..shelters.count() {
-    (grid.cell_of(spot) == cell) == grid.is_in(cell, spot)
-  } by {
-    a_spot_has_one_cell(grid, shelters, spot)
-  }
+  claim every spot in 0..shelters.count() { (grid.cell_of(spot) == cell) == grid.is_in(cell, spot) }
 }
 
 pub proof fn neighbors_are_mutual(grid: Grid, shelters: Residents, a: Int, b: Int) {
@@ -331,7 +295,6 @@ proof fn near_runs_are_short(grid: Grid, cell: Int, row: Int) {
   claim run.end <= grid.cell_count and run.end - run.start <= rows_near
 
   middle = Int(grid.keys.get(cell) else key_of(0, 0)) + (row - reach) * max_extent
-  cell_table.ranks_are_in_range(grid.table, middle + reach + 1)
   cell_table.ranks_grow_slowly(grid.table, middle - reach, middle + reach + 1)
 }
 
@@ -357,9 +320,7 @@ pub proof fn neighbors_are_in_near_cells(grid: Grid, shelters: Residents, own: I
     grid.corner,
     grid.radius,
   )
-  prove grid.keys[grid.cell_of(own)] == grid.key_of(own)
   middle = grid.key_of(own) + (grid.row_of(own, other) - reach) * max_extent
-  cell_table.ranks_keep_order(grid.table, grid.key_of(other), middle - reach)
   cell_table.ranks_keep_order(grid.table, grid.key_of(other), middle + reach + 1)
 }
 
@@ -392,11 +353,6 @@ pub proof fn all_neighbors_are_counted(grid: Grid, shelters: Residents, spot: In
       == are_close(point, grid.point_of(shelters, other), grid.radius)
   }
 
-  count_same(
-    all,
-    other => grid.are_neighbors(shelters, spot, other),
-    other => are_close(point, grid.point_of(shelters, other), grid.radius),
-  )
   spots_count_as_shelters(grid, shelters, other => are_close(point, other, grid.radius))
 }
 
@@ -408,7 +364,6 @@ proof fn spots_count_as_shelters(grid: Grid, shelters: Residents, passes: fn(Poi
 
   spots_are_shelters(grid, shelters)
   sources = all.map(spot => grid.source_of(spot))
-  prove every i in 0..all.size { sources.has(i) }
   counting.counts_agree(sources, all.size, i => passes(shelters.point_or_origin(i)))
   count_same(
     sources,

@@ -11,8 +11,6 @@ proof fn far_ones_add_nothing(
   require is_permutation(sorted, all), 0 <= end <= sorted.size
   require every other in sorted[end..] { not are_close(point, other, radius) }
   claim count_close(point, all, radius) == count_close(point, sorted[..end], radius)
-
-  prove count_close(point, sorted[end..], radius) == 0
 }
 
 proof fn close_ones_all_count(
@@ -26,8 +24,6 @@ proof fn close_ones_all_count(
   require every other in sorted[end..] { are_close(point, other, radius) }
   claim count_close(point, all, radius)
     == count_close(point, sorted[..end], radius) + sorted.size - end
-
-  prove count_close(point, sorted[end..], radius) == sorted.size - end
 }
 
 proof fn halves_decide(
@@ -51,13 +47,6 @@ proof fn halves_decide(
   claim is_crowded_at(at, queries, others, needed, radius)
     == (is_crowded_at(at, halves[..middle], first, missing, radius)
       or is_crowded_at(at, halves[middle..], second, missing, radius))
-
-  prove every query in halves {
-    count_close(query.point, first, radius) == count_close(query.point, second, radius)
-  }
-
-  prove is_crowded_at(at, queries, others, needed, radius)
-    == is_crowded_at(at, halves, first, missing, radius)
 }
 
 spec fn is_anchor(anchor: Core, cores: [Core], box: Bounds) -> Bool {
@@ -73,10 +62,6 @@ proof fn anchor_is_nearest(anchor: Core, cores: [Core], box: Bounds, radius: Rad
     is_nearest(box.low, anchor, cores, radius)
   } else {
     every core in cores { not are_close(box.low, core.point, radius) }
-  }
-
-  prove every core in cores {
-    box.greatest_square(core.point) == squared_distance(box.low, core.point)
   }
 }
 
@@ -111,16 +96,6 @@ proof fn kept_cores_are_enough(
   claim are_enough(point, sorted[..kept], all, radius)
 
   distances_are_bounded(box, point, anchor.point)
-  prove every core in all {
-    if are_close(point, core.point, radius) {
-      any other in sorted[..kept] { not is_preferred(point, core, other) }
-    }
-  } by {
-    distances_are_bounded(box, point, core.point)
-    prove sorted.has(core) and sorted.has(anchor)
-    prove sorted[..kept].has(core)
-      or (sorted[..kept].has(anchor) and not is_preferred(point, core, anchor))
-  }
 }
 
 proof fn fewer_cores_place_alike(
@@ -141,7 +116,6 @@ proof fn fewer_cores_place_alike(
       is_placed(query.point, all, radius, before[query.answer_at], after[query.answer_at])
     }
   } by {
-    prove are_enough(query.point, used, all, radius)
     fewer_cores_place_one_alike(
       query.point,
       used,
@@ -185,11 +159,4 @@ proof fn halves_are_placed(
   require are_placed(halves[..middle], cores, radius, before, between)
   require are_placed(halves[middle..], cores, radius, between, after)
   claim are_placed(queries, cores, radius, before, after)
-
-  prove every i, query in halves {
-    at = query.answer_at
-    at >= after.size or between[at] == if i < middle { after[at] } else { before[at] }
-  }
-
-  prove are_placed(halves, cores, radius, before, after)
 }

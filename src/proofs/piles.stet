@@ -143,10 +143,6 @@ proof fn a_page_gains_one(
 
   claim copies_in(after, fill + 1, origin, shelter)
     == copies_in(before, fill, origin, shelter) + Int(unpacked(origin, packed) == shelter)
-
-  prove every end in 0..fill + 1 {
-    copies_in(after, end, origin, shelter) == copies_in(before, end, origin, shelter)
-  }
 }
 
 proof fn routed_ones_are_skipped(all: [Routes], start: Int, end: Int) {
@@ -247,7 +243,5 @@ proof fn all_are_dealt(
     }
   } by {
     routes_share_out(all, lanes * whole, before.tiling, before.origin, batch, pile, shelter)
-    prove followed.copies(pile, shelter)
-      == before.copies(pile, shelter) + routed(all, lanes * whole, pile, before.origin, shelter)
   }
 }

@@ -87,13 +87,10 @@ proof fn every_core_is_labeled(swept: Clusterer, after: Clusterer, shelters: Res
         and (after.is_labeled(spot) or grid.size_of(grid.cell_of(spot)) < after.min_shelters)
     }
   } by {
-    prove after.dense.has(grid.cell_of(spot))
     if grid.size_of(grid.cell_of(spot)) >= after.min_shelters {
       a_crowd_is_all_cores(after, shelters, grid.cell_of(spot))
     }
   }
-
-  prove after.is_labeled_exactly(shelters)
 }
 
 proof fn every_edge_is_placed(
@@ -126,29 +123,7 @@ proof fn every_edge_is_placed(
 
   claim clusterer.has_placed_all(shelters, places, first_group, count)
 
-  prove every spot in 0..shelters.count() {
-    if clusterer.is_labeled(spot) {
-      clusterer.place_of(places, spot) == clusterer.place_of(cores_only, spot)
-    }
-  }
-
-  prove clusterer.has_placed_cores(shelters, places, first_group, count)
-  prove every spot in 0..shelters.count() { clusterer.is_done(shelters, places, spot) } by {
-    if not clusterer.is_labeled(spot) {
-      if is_alone(grid, shelters, spot) {
-        a_lone_spot_is_isolated(clusterer, shelters, spot)
-      } else if clusterer.is_set_aside(shelters, spot) {
-        prove clusterer.is_done(shelters, with_sparse, spot)
-      } else {
-        prove clusterer.dense.has(grid.cell_of(spot))
-      }
-    }
-  }
-}
-
-proof fn a_lone_spot_is_isolated(clusterer: Clusterer, shelters: Residents, spot: Int) {
-  require is_alone(clusterer.grid, shelters, spot), not clusterer.is_labeled(spot)
-  claim clusterer.is_right(shelters, spot, Place.isolated())
+  prove every spot in 0..shelters.count() { clusterer.is_done(shelters, places, spot) }
 }
 
 // The spot of shelter i.
@@ -286,20 +261,15 @@ proof fn one_shelter_keeps_them(
   each_shelter_is_at_a_spot(clusterer, shelters, places)
   grid = clusterer.grid
   spot = spot_of(grid, shelters, i)
-  prove clusterer.is_at(shelters, places, i, spot)
   if not clusterer.is_labeled(spot) {
     close_cores_are_alike(clusterer, shelters, places, i, spot)
     if clusterer.has_close_core(shelters, spot) {
       core = chosen_core(clusterer, shelters, spot, places[i])
       a_right_edge_has_a_core(clusterer, shelters, spot, places[i])
-      prove clusterer.is_at(shelters, places, grid.source_of(core), core)
       the_nearest_is_alike(clusterer, shelters, places, i, spot, core)
       prove places[i].group() == places[grid.source_of(core)].group()
     } else {
       prove places[i].is_isolated()
-      prove every j, other in kept.points { not kept.is_close_core(point, other) } by {
-        prove not clusterer.is_close_core(shelters, spot, spot_of(grid, shelters, j))
-      }
     }
   }
 }
@@ -344,8 +314,6 @@ proof fn close_cores_are_alike(
   claim every j, other in kept.points {
     kept.is_close_core(kept.points[i], other)
       == clusterer.is_close_core(shelters, spot, spot_of(grid, shelters, j))
-  } by {
-    prove clusterer.is_at(shelters, places, j, spot_of(grid, shelters, j))
   }
 
   each_shelter_is_at_a_spot(clusterer, shelters, places)
@@ -377,9 +345,4 @@ proof fn the_nearest_is_alike(
     found = clusterer.core_of(shelters, spot_of(grid, shelters, j))
     found.point == other and found.shelter == shelters.serials[j]
   }
-
-  chosen = clusterer.core_of(shelters, core)
-  prove chosen.point == kept.points[grid.source_of(core)]
-    and chosen.shelter == shelters.serials[grid.source_of(core)]
-  prove are_close(kept.points[i], chosen.point, kept.radius)
 }

@@ -47,6 +47,7 @@ proof fn signed_error(a: Offset, b: Offset, r: Radius) {
   claim (F64(F32(a) - F32(b)) - F64(a - b)).abs() <= limit by { cases F32(a) - F32(b) >= 0.0 }
   claim (F64(F32(b) - F32(a)) + F64(a - b)).abs() <= limit by { cases F32(b) - F32(a) >= 0.0 }
 
+  // Each position is off by at most 2^-15 of the radius.
   prove (F64(F32(a)) - F64(a)).abs() <= F64(r) * 3.08e-5
   prove (F64(F32(b)) - F64(b)).abs() <= F64(r) * 3.08e-5
   prove F64(a - b) == F64(a) - F64(b)
@@ -87,6 +88,7 @@ proof fn close_in_f64(x: Offset, y: Offset, r: Radius) {
   if r <= 1_000_000_000 {
     short_sides(x, y, r)
   } else {
+    // Rounding the sides down and the radius up keeps the pair close.
     (a, b, c) = (x / 1024, y / 1024, r / 1024 + 1)
     squares_grow(1024 * a, x)
     squares_grow(1024 * b, y)
@@ -108,6 +110,7 @@ proof fn far_in_f64(x: Offset, y: Offset, r: Radius) {
   } else if r <= 1_000_000_000 {
     short_sides(x, y, r)
   } else {
+    // Rounding the sides up and the radius down keeps the pair far.
     (a, b, c) = (x / 1024 + 1, y / 1024 + 1, r / 1024)
     squares_grow(x, 1024 * a)
     squares_grow(y, 1024 * b)

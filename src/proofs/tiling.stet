@@ -10,7 +10,6 @@ pub proof fn covering_tiles_are_a_range(tiling: Tiling, tile: Tile, point: Point
 
 // So a shelter is counted once. Its owner is found from its cell.
 pub proof fn a_point_has_one_owner(tiling: Tiling, tile: Tile, point: Point) {
-  claim tiling.owner_of(cell_of(point, tiling.radius)) returns _
   claim tiling.owns(tile, point) == (tile == tiling.owner_of(cell_of(point, tiling.radius)))
   claim if tiling.owns(tile, point) { tiling.covers(tile, point) }
 
@@ -66,8 +65,6 @@ pub proof fn a_tile_sees_the_true_cores(
     second_neighbors_are_covered(tiling, tile, own, other, other)
     prove every point in map.points {
       if are_close(other, point, map.radius) { tiling.covers(tile, point) }
-    } by {
-      second_neighbors_are_covered(tiling, tile, own, other, point)
     }
   }
 }
@@ -121,9 +118,6 @@ pub proof fn cells_count_from_the_corner(tiling: Tiling, tile: Tile, corner: Cor
   claim (point.y - corner.y) / side == cell_of(point, tiling.radius).row - corner.y / side
   claim 0 <= (point.x - corner.x) / side < max_extent
     and 0 <= (point.y - corner.y) / side < max_extent
-
-  prove corner.x == (tile.column * tiling.width - tiling.bias / side) * side
-  prove corner.y == (tile.row * tiling.width - tiling.bias / side) * side
 }
 
 proof fn covering_tiles_touch(tiling: Tiling, tile: Tile, point: Point) {
@@ -161,10 +155,5 @@ pub proof fn an_inner_point_has_one_pile(tiling: Tiling, last: Tile, point: Poin
     tiling.is_only_in(last, point)
   claim every pile: Size {
     tiling.is_for_pile(pile, point) == (pile == tiling.pile_of(last))
-  }
-
-  prove tiling.last_tile(point) == last
-  prove every tile: Tile { tiling.covers(tile, point) == (tile == last) } by {
-    covering_tiles_are_a_range(tiling, tile, point)
   }
 }
