@@ -3,7 +3,7 @@
 part proofs/contact
 
 import ./bounds { Bounds, few, move_to_front }
-import ./geometry { Point, Radius, are_close, squares_grow }
+import ./geometry { Point, Radius, are_close }
 
 pub spec fn are_touching(a: [Point], b: [Point], radius: Radius) -> Bool {
   any p in a {

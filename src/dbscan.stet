@@ -14,14 +14,14 @@ part proofs/places
 
 import masks
 import parallel
-import ./candidates { Candidates, are_of_chain, is_part_of, is_strip }
+import ./candidates { Candidates, is_strip }
 import ./cell_table { Run, rows_near }
 import ./contact
 import ./counting
 import ./geometry { Point, Radius, are_close }
 import ./grid {
   Grid, all_neighbors_are_counted, cell_has_its_spots, cell_mates_are_neighbors, floats_are_safe,
-  is_in_runs, is_rising, neighbors_are_in_near_cells, runs_are_listed, spots_are_shelters, spots_in,
+  is_rising, neighbors_are_in_near_cells, runs_are_listed, spots_are_shelters, spots_in,
 }
 import ./labels { Label, Labels, differing, label_in, no_label }
 import ./neighbors { Core, Query, count_close, is_preferred }
@@ -29,7 +29,7 @@ import ./piles
 import ./place { Place }
 import ./residents { Residents }
 import ./rough { Row, squared_distances }
-import ./row_masks { fill_lanes, first_lanes, is_within, row_at, spots_at_once, store_row }
+import ./row_masks { fill_lanes, first_lanes, is_within, row_at, spots_at_once }
 import ./rules { Rules }
 import ./scratch { make_room }
 import ./tiling { Corner }

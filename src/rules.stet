@@ -1,7 +1,7 @@
 // DBSCAN as NOTES.md words it, for claims to use. None of it is run.
 import ./geometry { Point, Radius, are_close, squared_distance }
-import ./place { Place }
 import ./neighbors { count_close }
+import ./place { Place }
 
 pub spec data Rules { points: List<Point>, radius: Radius, min_shelters: Int }
 
