@@ -51,9 +51,10 @@ numbers its occupied cells by a bit for each. Each step runs on all cores:
    a margin of three cells around it, so that it can be clustered alone (src/tiling.stet).
 4. **Cluster each tile** (src/dbscan.stet). Outside the crowded cells, shelters are compared 16 at a
    time in floats, and a pair that's about a radius apart is measured again exactly
-   (src/sparse_cells.stet). Where two crowds meet, they're halved until whole boxes can be settled
+   (src/candidates.stet). Where two crowds meet, they're halved until whole boxes can be settled
    together (src/contact.stet and src/neighbors.stet).
-5. **Join the groups** that meet at the tiles' borders (src/survey.stet), and print (src/report.stet).
+5. **Join the groups** that meet at the tiles' borders (src/merging.stet), number them
+   (src/survey.stet), and print (src/report.stet).
 
 `python3 test/make_survey.py 20000000` writes a regional survey of 20 million shelters, in 755 MB. On
 four cores, with the file in the system's cache and the output thrown away, it takes:
@@ -70,33 +71,56 @@ much or more. A minimum in the thousands, with a radius to match, can take tens 
 since few cells are then crowded and each shelter has many neighbors to count.
 
 ## What's proved
-- The exact test of whether two shelters are within the radius is right, anywhere on the map. Most
-  pairs are settled sooner, in floats, and that shortcut is only tested.
-- Two shelters in one cell are always within the radius. Two that are within the radius are never more
-  than two cells apart, and a neighbor's neighbor is never more than three away. That the program puts
-  each shelter in that cell, and in every tile that needs it, is only tested.
-- Of the cores that it's offered, an edge takes the nearest within the radius, and of two that tie,
-  the one whose id has the lower rank. It takes none only if none is in range. Finding the cores to
-  offer, ranking the ids, and skipping the choice when all the cores are in one settlement are only
-  tested.
-- A shelter that's packed into 12 bytes unpacks unchanged, if it passed the check that it fits.
-  Keeping the others at full width is only tested.
-- The quick check that eight bytes each hold 0 to 9 is right. The rest of reading a number is only
-  tested.
-- A box holds its group, and the least and greatest distances to it bound those to the group.
-- A center is rounded to the nearest millimeter. Adding up the positions is only tested.
+The proofs cover every input, but only calls that return. Indexes and arithmetic that aren't proved
+safe are checked at run time. The longer proofs are in src/proofs/.
+
+**Within a tile,** the clustering is proved to keep the rules of DBSCAN, which src/rules.stet states
+without cells or floats (`Clusterer.cluster`):
+- A shelter is a core exactly when enough of the tile's shelters are within the radius.
+- Two cores are in one group exactly when a chain of cores joins them.
+- Any other shelter joins its nearest core within the radius, and of two that tie, the one whose id
+  has the lower rank. It's isolated only if there's no such core.
+- The cores and their chains don't depend on the shelters' order, and nor does the nearest of some
+  cores with different ranks.
+
+That includes every shortcut on the way: the table of occupied cells, the distances in floats,
+crowded cells, the glance at whether two cells touch, and the searches that halve a crowd.
+
+**Around the tiles,** these steps are each proved by themselves:
+- A shelter has exactly one owning tile. That tile and its margin reach every neighbor of the
+  shelter's neighbors, which is enough to tell which of its neighbors are cores on the whole map.
+- A dealer puts each shelter, once and unchanged, in each pile that has a tile for it, and in no
+  other. The division that finds tiles and cells is exact. Its floats only guess, and plain division
+  takes over from a wrong guess.
+- Two neighbors with different owners are both within the radius of the border, and a tile notes
+  the cell of every core there.
+- A tile counts each of its own shelters once, and none of its guests. A group's size, sums and
+  first id are those of the shelters that were placed in it.
+- Given the links between groups, two are merged exactly when a chain of links joins them. A merged
+  group's size, sums and first id are those of its parts together, and the parts get its number.
+- Each group that isn't empty is ranked once, by size and then by first id, and is numbered by its
+  rank. Its center is its sums over its size, to the nearest millimeter.
+
+In reading, only the quick check that eight bytes each hold 0 to 9 is proved.
+
+## What's checked on every run
+The program stops with exit code 101 if the settlements' sizes and the isolated shelters don't add up
+to the number that were read, if it has more or fewer shelters to list than it counted, or if one
+would be listed twice. That last check is made as each part is printed.
 
 ## What's only tested
-The clustering as a whole isn't proved. That every shelter has exactly one place, that the cores,
-settlements, sizes and centers are right, and that shuffling changes nothing are tested by comparing
-the whole output, on generated and shuffled maps, with a model that tries every pair
-(src/model.tests). The clustering is also compared with it on tiles of a few cells, where most
-settlements cross a border.
+No proof joins those steps into one about the whole map. Nor is there one of pooling the dealers'
+piles, sorting a pile by tile, finding the links from the noted cells, or putting the shelters back
+in the order of their ids. So for the whole map, that every shelter has exactly one place, that the
+settlements, numbers, sizes and centers are right, and that shuffling changes nothing are tested.
+The whole output is compared, on generated and shuffled maps, with a model that tries every pair
+(src/model.tests). All that a survey finds is also compared with it on tiles of a few cells, where
+most settlements cross a border.
 
-The tables of tiles and cells, the searches of crowds, the sorting of ids and the printing of numbers
-are each compared with a plain version. The vector parser is compared with the CSV library, and reading
-in pieces with reading whole. test/large.py runs the built program, under a time limit, on a million
+Reading, ranking the ids and printing are only tested too. The table of tiles, the sorting of ids and
+the printing of numbers are each compared with a plain version. The vector parser is compared with
+the CSV library, and reading in pieces with reading whole.
+
+Nothing is proved about time. test/large.py runs the built program, under a time limit, on a million
 shelters and on crowds that just miss each other. It also checks that a regional survey gives the same
 output from a file and from a pipe, on several numbers of cores.
-
-Indexes and arithmetic that aren't proved safe are checked at run time.
