@@ -1,6 +1,8 @@
 // These tests run the real main on a simulated machine.
 import random
-import server/scenarios { CommandResult, run_command, start_command }
+import sim
+import tasks
+import server/scenarios { CommandResult, run_command, start_command, write_file }
 import ./geometry
 import ./layouts
 import ./model { Site }
@@ -107,6 +109,40 @@ test "a tie goes to the core with the first id, in any order of the rows" with s
     output = run_command("-r 10 --csv", input: "id,x,y\n{rows.join("\n")}").stdout
     expect output.contains("\n10,-10.000,0.000,1,core\n9,10.000,0.000,2,core\n")
     expect output.contains("\ntied,0.000,0.000,1,edge\n")
+  })
+}
+
+// All the shelters are in one place. The notes are long, so 999 rows are read in eight pieces.
+fn camp_at(x: Int, count: Size) -> Text {
+  note = "-".repeat(1000)
+  "id,x,y,note\n" + List.filled_by(count, i => "n{i.zero_pad(3)},{x},0,{note}\n").join("")
+}
+
+const changed_file = CommandResult {
+  exit_code: 2,
+  stderr: "shelter-map: \"camp.csv\": it has changed since it was read\n",
+}
+
+// Makes a change just before the tool's nth file operation. It's false if there aren't that many.
+fn run_with_change(n: Int, change: concurrent fn()) -> (CommandResult, Bool) {
+  (result, changed) = sim.pause_at_file_operation(
+    n,
+    1m,
+    () => run_command("-r 1 camp.csv"),
+    _ => {
+      _ = tasks.sleep(1s)
+      change()
+    },
+  )
+
+  (result, changed is not none)
+}
+
+test "a camp that's moved between two pieces of the file isn't split in two" with scenarios {
+  with_tool(() => {
+    write_file("camp.csv", camp_at(1, 999))
+    (result, _) = run_with_change(8, () => write_file("camp.csv", camp_at(9, 999)))
+    expect result == changed_file
   })
 }
 
