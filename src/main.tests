@@ -146,6 +146,30 @@ test "a camp that's moved between two pieces of the file isn't split in two" wit
   })
 }
 
+// The smaller file is read whole. Only a change before the first look at the file is too early to
+// notice, and then the whole answer is the new file's.
+test "a file that changes at any moment of a run is refused" with scenarios {
+  count = each(3, 999)
+  before = camp_at(1, count)
+  after = each(camp_at(9, count), camp_at(1, count - 1), before + "m,5,5,\n", before[..20], "")
+  with_tool(() => {
+    write_file("camp.csv", after)
+    for_after = run_command("-r 1 camp.csv")
+    for n in 1..100 {
+      write_file("camp.csv", before)
+      (result, was_changed) = run_with_change(n, () => write_file("camp.csv", after))
+      if not was_changed {
+        expect n > 3 and result.stdout.starts_with("{count} shelters: ")
+        return
+      }
+
+      expect result == if n <= 2 { for_after } else { changed_file }
+    }
+
+    panic("a run has fewer than 100 file operations")
+  })
+}
+
 fn meters(millimeters: Int) -> Text { (F64(millimeters) / 1000.0).to_fixed(3) }
 
 // Returns what the command should print without --csv and with it.
