@@ -18,6 +18,7 @@
 - Column names may be in any case and order. Other columns, blank lines, and spaces around a name, an id or a number are ignored. The text has to be UTF-8.
 - An id is any text that isn't blank. Two shelters may be in the same place, but can't have the same id.
 - One bad row refuses the whole input, so that no shelter is silently left out.
+- A file whose size or time changes while it's being read is refused, with exit code 2. One that's replaced by a rename is read as it was when it was opened.
 - A coordinate may have an exponent, as in `1e+05`, and is rounded to the nearest millimeter. It has to be within 1,000,000,000 m of 0.
 - The radius has at most three decimals, and is from 0.001 to 1,000,000,000 m.
 - Settlements are numbered from 1, largest first. Those of the same size are in the order of their first ids.

@@ -35,11 +35,20 @@ pub fn read(path: Path?, radius: Radius, piece_size: Size = default_piece_size) 
   stat = file.stat()
   if stat.kind is :file and stat.size > piece_size {
     if try_streaming(file, stat.size, radius, piece_size) is some((plan, intakes)) {
+      refuse_if_changed(file, stat)
       return finish(plan, intakes)
     }
   }
 
-  parse(file.reader().read_all(), radius, piece_size)
+  input = file.read_all()
+  refuse_if_changed(file, stat)
+  parse(input, radius, piece_size)
+}
+
+// What was read may be part of a file that's still being written, or a mixture of two. Reading it
+// again could meet the same, so that's left to the user. A pipe's time changes with every write.
+fn refuse_if_changed(file: io.File, before: io.Stat) {
+  if before.kind is :file and file.stat() != before { fail file.error(:changed) }
 }
 
 type CannotStream {}

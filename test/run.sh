@@ -23,6 +23,12 @@ expect_exit 0 "$PROGRAM" --radius 5 --min-shelters 2 in
 expect_text out '3 shelters: 1 settlement, 1 isolated'
 cat in | "$PROGRAM" -r 5 -m 2 | diff out -
 
+# A named pipe's time changes as it's read, and that's no reason to refuse it.
+mkfifo pipe
+{ head -n 2 in; sleep 1; tail -n +3 in; } > pipe &
+"$PROGRAM" -r 5 -m 2 pipe | diff out -
+wait
+
 if [ -w /dev/full ]; then
   expect_exit 3 sh -c '"$PROGRAM" -r 5 in > /dev/full'
   expect_text err 'the output is incomplete'
