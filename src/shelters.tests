@@ -36,6 +36,11 @@ test "a spreadsheet's export is read" {
   expect rows_of(export) == [("a, \"1\"", 100_000_000, 2500)]
 }
 
+test "a line of spaces is a blank line" {
+  expect rows_of("id,x,y\na,1,2\n \n") == [("a", 1000, 2000)]
+  expect rows_of("\t\r\nid,x,y\na,1,2\n") == [("a", 1000, 2000)]
+}
+
 test "finer digits are rounded to the nearest millimeter" {
   expect rows_of("id,x,y\na,512345.678901,-0.00149") == [("a", 512_345_679, -1)]
 }
