@@ -164,3 +164,22 @@ test "a usual file is read in pieces, each of which ends with its line feed" {
   (start, end) = read_piece(io.open("in.csv"), input.size, 1000, 1000, edit buffer)
   expect buffer[start] == '\n' and buffer[end - 1] == '\n'
 }
+
+const blank_lines: List<Text> = ["\n", "\r\n", " \n", "\t \r\n", "\u{c}\n", "\"\"\n", "\" \"\r\n"]
+
+test "blank lines change only the line numbers, wherever they are" (seed: u32, piece_size: u8) {
+  var rng = random.new(seed), padded = each("", "\u{feff}")
+  plain = csv_of(List.filled_by(8, i => "n{i + 10}"))
+  for line in plain.lines() + [""] {
+    for _ in 0..rng.below(4) { padded += try rng.choice(blank_lines) }
+    padded += "{line}\n"
+  }
+
+  size = piece_size % 60 + 1
+  expect rows_of(padded + each("", " "), size) == rows_of(plain)
+  check_file(padded, size)
+
+  // A row that has anything in it is never taken for a blank line.
+  found = complaint(padded + each("n99", " ,", ",,", " ,1,2"), size)
+  expect found.starts_with("line {padded.count("\n") + 1}: ")
+}
