@@ -16,6 +16,7 @@
 
 ## Other rules
 - Column names may be in any case and order. Other columns, blank lines, and spaces around a name, an id or a number are ignored. The text has to be UTF-8.
+- A line of spaces is blank, even in quotes, but a line of commas is a bad row. If a cell has quotes, any spaces have to be inside them.
 - An id is any text that isn't blank. Two shelters may be in the same place, but can't have the same id.
 - One bad row refuses the whole input, so that no shelter is silently left out.
 - A file whose size or time changes while it's being read is refused, with exit code 2. One that's replaced by a rename is read as it was when it was opened.

@@ -34,10 +34,10 @@ pub data Mistake { line: Int, problem: Problem }
 
 pub type Columns { id: Size, x: Size, y: Size, count: Size }
 
-// Reads the first row of the text.
+// Reads the first row of the text that isn't blank.
 pub fn Columns.of_header(text: Str) -> Columns {
   var reader = csv.reader(text, ',')
-  _ = reader.next() catch e { fail Mistake { line: e.line, problem: :bad_csv(e.kind) } }
+  _ = next_row(edit reader) catch e { fail Mistake { line: e.line, problem: :bad_csv(e.kind) } }
   names = reader.row.map(name => name.trim().lower_ascii())
   Columns {
     id: find_column(names, "id"),
@@ -95,8 +95,8 @@ fn number_listing(listed: Listing, numbering: Numbering, edit batch: Batch) -> B
 pub fn read_any(piece: [u8], has_header: Bool, columns: Columns) -> Listing {
   var reader = csv.reader(utf8_of(piece), ','), listed = Listing.new()
   {
-    if has_header { _ = reader.next() }
-    while reader.next() {
+    if has_header { _ = next_row(edit reader) }
+    while next_row(edit reader) {
       if reader.row.size != columns.count { fail Problem.bad_csv(:wrong_cell_count) }
       id = reader.row[columns.id].trim()
       if id.is_empty() { fail Problem.blank_id }
@@ -111,6 +111,16 @@ pub fn read_any(piece: [u8], has_header: Bool, columns: Columns) -> Listing {
   }
 
   listed
+}
+
+// Skips the lines that have only spaces. The CSV library skips just those that are empty.
+fn next_row(edit reader: csv.Reader) -> Bool {
+  while reader.next() {
+    [cell] = reader.row else return true
+    if not cell.trim().is_empty() { return true }
+  }
+
+  false
 }
 
 pub fn utf8_of(bytes: [u8]) -> Str {

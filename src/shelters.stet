@@ -9,9 +9,11 @@ import ./intake { Intake, Plan, Shelters }
 import ./rows { Mistake, Problem }
 
 const byte_order_mark = "\u{feff}"
-const line_endings = ascii_set("\r\n")
 const default_piece_size = 1 << 17
 const max_parts = 8
+
+// A blank line has only what `trim` removes, and that may be in quotes.
+const blank_line_bytes = ascii_set(" \t\u{c}\r\n\"")
 
 pub type InputError = on_line(Int, Problem) | repeated_id(Text)
 
@@ -143,7 +145,7 @@ fn piece_bounds(input: [u8], piece_size: Size) -> List<Size> {
   require piece_size > 0
 
   mark_size = if input.starts_with(byte_order_mark) { byte_order_mark.size } else { 0 }
-  header_start = input.skip(mark_size, line_endings)
+  header_start = input.skip(mark_size, blank_line_bytes)
   var bounds: List<Size> = [0]
   bounds.extend(split.split_offsets(input, piece_size).filter(at => at > header_start))
   bounds.push(input.size)
