@@ -72,6 +72,7 @@ pub fn Shelters.of(plan: Plan, take intakes: List<Intake>) -> Shelters {
   }
 
   piles = Piles.of(dealers)
+  read_count = piles.count + listings.sum(listed => listed.count())
   if plan.numbering is some(numbering) {
     is_dense = (piles.end - piles.first) / max_sparseness <= piles.count
     if listings.is_empty() and is_dense and count_serials(piles) == piles.count {
@@ -81,7 +82,10 @@ pub fn Shelters.of(plan: Plan, take intakes: List<Intake>) -> Shelters {
     listings.append(list_again(piles, numbering))
   }
 
-  deal_shards(listing.sort(listings), plan.tiling, Origin { ..plan.origin, tag: 0 })
+  // The survey checks its sums against the piles' count, so that has to be the count that was read.
+  sorted = deal_shards(listing.sort(listings), plan.tiling, Origin { ..plan.origin, tag: 0 })
+  if sorted.piles.count != read_count { panic("sorting the ids keeps each shelter once") }
+  sorted
 }
 
 // Counts the different serials, with a bit for each that there could be.

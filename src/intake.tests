@@ -1,3 +1,5 @@
+import sim
+import tasks
 import ./printer { Printer }
 import ./survey { Survey }
 import ./surveys
@@ -18,4 +20,20 @@ test "each id keeps its own point, however many shards there are" {
     ids.print(placed.shelter.serial, :csv, edit id)
     expect id.finish().utf8_lossy() == "{placed.shelter.point.x}!"
   }
+}
+
+fn is_stopped(plan: Plan, intakes: [Intake]) -> Bool {
+  _ = tasks.isolated(() => Shelters.of(plan, copy intakes)) catch _ { return true }
+  false
+}
+
+// With another radius, a core deals its shelter to a pile that takes it for a guest.
+test "a run stops if a shelter is lost while the ids are sorted as text" {
+  sim.allow_panics(1)
+  header = "id,x,y\nn1,0,0\nford,0,0\n"
+  (plan, radius) = (Plan.of(header, 0, 1000), each(1000, 1))
+  var first = Intake.new(plan), second = Intake.new(Plan.of(header, 0, radius))
+  first.read(header, true)
+  second.read("\nn2,0.5,0\n", false)
+  expect is_stopped(plan, [first, second]) == (radius == 1)
 }
