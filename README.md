@@ -93,7 +93,7 @@ crowded cells, the glance at whether two cells touch, and the searches that halv
   other. The division that finds tiles and cells is exact. Its floats only guess, and plain division
   takes over from a wrong guess.
 - Two neighbors with different owners are both within the radius of the border, and a tile notes
-  the cell of every core there.
+  the cell of every core there. Each note that it adds has the group of such a core in that cell.
 - A tile counts each of its own shelters once, and none of its guests. A group's size, sums and
   first id are those of the shelters that were placed in it.
 - Given the links between groups, two are merged exactly when a chain of links joins them. A merged

@@ -142,9 +142,13 @@ simd fn visit_border(
     }
   }
 
+  // Groups are merged by these notes, so each new one is the group of a core there, on the seam.
+  claim are_true_notes(shelters, tiling, corner, old places, old seams, seams)
+
   (left, bottom, size) = tiling.interior(corner)
   for at in 0..places.size by block_size {
     invariant are_visited(shelters, tiling, corner, aside, old places, places, seams, at)
+    invariant are_true_notes(shelters, tiling, corner, old places, old seams, seams)
 
     outer = block_where(at, places.size, i => {
       (u64.wrap(shelters.xs[i] - left) >= u64(size))
@@ -162,6 +166,7 @@ simd fn visit_border(
         seams,
         at + _rest.passed,
       )
+      invariant are_true_notes(shelters, tiling, corner, old places, old seams, seams)
 
       note_border(shelters.point(at + k), tiling, corner, aside, edit places[at + k], edit seams)
     }
@@ -188,6 +193,24 @@ spec fn are_visited(
       and if i < end and is_on_seam(tiling, corner, point, before[i]) {
         seams.has(cell_of(point, tiling.radius))
       }
+  }
+}
+
+spec fn are_true_notes(
+  shelters: Residents,
+  tiling: Tiling,
+  corner: Corner,
+  places: [Place],
+  before: Map<Cell, Size>,
+  after: Map<Cell, Size>,
+) -> Bool {
+  every cell: Cell {
+    after.get(cell) == before.get(cell) or any i, place in places {
+      point = shelters.point_or_origin(i)
+      is_on_seam(tiling, corner, point, place)
+        and cell_of(point, tiling.radius) == cell
+        and after.get(cell) == place.group()
+    }
   }
 }
 
