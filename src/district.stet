@@ -148,7 +148,6 @@ simd fn visit_border(
   (left, bottom, size) = tiling.interior(corner)
   for at in 0..places.size by block_size {
     invariant are_visited(shelters, tiling, corner, aside, old places, places, seams, at)
-    invariant are_true_notes(shelters, tiling, corner, old places, old seams, seams)
 
     outer = block_where(at, places.size, i => {
       (u64.wrap(shelters.xs[i] - left) >= u64(size))
@@ -166,7 +165,6 @@ simd fn visit_border(
         seams,
         at + _rest.passed,
       )
-      invariant are_true_notes(shelters, tiling, corner, old places, old seams, seams)
 
       note_border(shelters.point(at + k), tiling, corner, aside, edit places[at + k], edit seams)
     }
