@@ -4,6 +4,10 @@
 - **Are the office's coordinates in meters?** The spec doesn't say. They're read as meters on a flat map, such as one UTM zone, so latitudes and longitudes have to be projected first. Degrees in the x and y columns can't be told from meters, and would put everything in one settlement.
 - **Does a shelter count as its own neighbor?** It does here, as in the original DBSCAN, so `--min-shelters 4` means a shelter and three others.
 - **Which identifier wins a tie?** The one that's first in byte order, so `10` comes before `9`. It's the cores' identifiers that are compared.
+- **Should a last row with no line ending be refused?** It's accepted, as CSV allows. So a file that was cut short inside its last number gives a wrong position with no warning. Refusing would catch that, and would also refuse some sound files.
+- **Should a cell be allowed to span lines?** It is, as CSV allows. So if a hand-typed note is just a ditto mark (`"`) in two rows, all between them is one note, and the shelters there are left out with no warning. Refusing would also refuse real notes of several lines.
+- **Should `--csv` guard against spreadsheet formulas?** It doesn't, so that ids still match the input's. An id such as `=1+1` may be run by a spreadsheet.
+- **Does the office use a minimum in the hundreds or more?** Rule 7 is taken to be about smaller ones. README.md has times for large ones, and a layout built to be hard can then take minutes.
 
 ## Rules that must always hold
 1. No shelter is missed or counted twice: each is in exactly one settlement, or is listed as isolated.
@@ -19,11 +23,11 @@
 - A line of spaces is blank, even in quotes, but a line of commas is a bad row. If a cell has quotes, any spaces have to be inside them.
 - An id is any text that isn't blank. Two shelters may be in the same place, but can't have the same id.
 - One bad row refuses the whole input, so that no shelter is silently left out.
-- A file whose size or time changes while it's being read is refused, with exit code 2. One that's replaced by a rename is read as it was when it was opened.
-- A coordinate may have an exponent, as in `1e+05`, and is rounded to the nearest millimeter. It has to be within 1,000,000,000 m of 0.
+- A file whose size or time changes while it's being read is refused, with exit code 2. One that's replaced by a rename is read as it was when it was opened. Input through a pipe can't be checked.
+- A coordinate may have an exponent, as in `1e+05`, and is rounded to the nearest millimeter, with a half going either way. It has to be within 1,000,000,000 m of 0.
 - The radius has at most three decimals, and is from 0.001 to 1,000,000,000 m.
 - Settlements are numbered from 1, largest first. Those of the same size are in the order of their first ids.
 - A settlement can be smaller than `--min-shelters`, if some of its core's neighbors are nearer to another settlement.
 - A center is the mean position of the cores and edges, with half a millimeter rounded upward. In a curved settlement it may lie outside.
 - Isolated shelters, and the rows of `--csv`, are in the byte order of their ids.
-- The summary shows a control character in an id as U+FFFD. `--csv` writes ids unchanged, so a spreadsheet may take one that starts with `=` for a formula.
+- The summary shows a control character in an id as U+FFFD. `--csv` writes ids unchanged.

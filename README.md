@@ -33,8 +33,8 @@ core's settlement, or is isolated if no core is within the radius.
     river-4,512020.000,1430016.000,1,core
     river-5,512045.000,1430020.000,1,edge
 
-It exits with 1 for a mistake in the input, 2 for a bad option or a file that can't be read, and 3 if
-output was lost. NOTES.md has the finer rules.
+It exits with 1 for a mistake in the input, 2 for a bad option or a file that can't be read or changes
+while it's read, and 3 if output was lost. NOTES.md has the finer rules.
 
 ## How it works
 Positions are whole millimeters, so distances and ties are exact. The map is cut into cells whose
@@ -67,8 +67,10 @@ four cores, with the file in the system's cache and the output thrown away, it t
 | `-r 100 -m 20` | 0.5 s | 300 MB |
 
 Through a pipe it takes about three times the time and memory, and ids that aren't numbered cost as
-much or more. A minimum in the thousands, with a radius to match, can take tens of times as long,
-since few cells are then crowded and each shelter has many neighbors to count.
+much or more. A minimum in the hundreds or more, with a radius to match, takes far longer, since few
+cells are then crowded and each shelter has many neighbors to count. Two million shelters spread
+evenly over 10 by 10 km take 0.15 s with `-r 30`, 3 s with `-r 100 -m 628`, and 12 s with
+`-r 1000 -m 62800`.
 
 ## What's proved
 The proofs cover every input, but only calls that return. Indexes and arithmetic that aren't proved
@@ -119,7 +121,8 @@ most settlements cross a border.
 
 Reading, ranking the ids and printing are only tested too. The table of tiles, the sorting of ids and
 the printing of numbers are each compared with a plain version. The vector parser is compared with
-the CSV library, and reading in pieces with reading whole.
+the CSV library, and reading in pieces with reading whole. A simulation changes the file before each
+of a run's file operations, and checks that it's refused.
 
 Nothing is proved about time. test/large.py runs the built program, under a time limit, on a million
 shelters and on crowds that just miss each other. It also checks that a regional survey gives the same
