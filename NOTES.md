@@ -1,22 +1,17 @@
 # Notes
 
 ## Open questions
-- **Are the office's coordinates in meters?** The spec doesn't say. They're read as meters on a flat map, such as one UTM zone, so latitudes and longitudes have to be projected first. Degrees in the x and y columns can't be told from meters, and would put everything in one settlement.
-- **Does a shelter count as its own neighbor?** It does here, as in the original DBSCAN, so `--min-shelters 4` means a shelter and three others.
-- **Which identifier wins a tie?** The one that's first in byte order, so `10` comes before `9`. It's the cores' identifiers that are compared.
 - **Should a last row with no line ending be refused?** It's accepted, as CSV allows. So a file that was cut short inside its last number gives a wrong position with no warning. Refusing would catch that, and would also refuse some sound files.
 - **Should a cell be allowed to span lines?** It is, as CSV allows. So if a hand-typed note is just a ditto mark (`"`) in two rows, all between them is one note, and the shelters there are left out with no warning. Refusing would also refuse real notes of several lines.
-- **Should `--csv` guard against spreadsheet formulas?** It doesn't, so that ids still match the input's. An id such as `=1+1` may be run by a spreadsheet.
-- **Does the office use a minimum in the hundreds or more?** Rule 7 is taken to be about smaller ones. README.md has times for large ones, and a layout built to be hard can then take minutes.
 
 ## Rules that must always hold
 1. No shelter is missed or counted twice: each is in exactly one settlement, or is listed as isolated.
-2. A shelter is a core exactly when enough shelters are within the radius, wherever the grid's lines fall.
+2. A shelter is a core exactly when enough shelters are within the radius, counting itself, wherever the grid's lines fall.
 3. Two cores are in one settlement exactly when a chain of cores joins them, each within the radius of the next.
-4. A shelter on the edge joins its nearest core within the radius, with ties settled by identifier. It's isolated only if there's no such core.
+4. A shelter on the edge joins its nearest core within the radius, with ties settled by the byte order of the cores' ids, so `10` comes before `9`. It's isolated only if there's no such core.
 5. Shuffling the input never changes the output.
 6. A settlement's size and center are those of the shelters in it.
-7. Neither a crowded camp nor a great deal of empty land makes the run slow.
+7. Neither a crowded camp nor a great deal of empty land makes the run slow. A minimum in the hundreds or more may, as README.md says.
 
 ## Other rules
 - Column names may be in any case and order. Other columns, blank lines, and spaces around a name, an id or a number are ignored. The text has to be UTF-8.
@@ -30,4 +25,4 @@
 - A settlement can be smaller than `--min-shelters`, if some of its core's neighbors are nearer to another settlement.
 - A center is the mean position of the cores and edges, with half a millimeter rounded upward. In a curved settlement it may lie outside.
 - Isolated shelters, and the rows of `--csv`, are in the byte order of their ids.
-- The summary shows a control character in an id as U+FFFD. `--csv` writes ids unchanged.
+- The summary shows a control character in an id as U+FFFD. `--csv` writes ids unchanged, even one such as `=1+1` that a spreadsheet may run as a formula.
