@@ -63,6 +63,69 @@ test "a mistake in the input exits with 1, and prints no results" with scenarios
   })
 }
 
+fn stray_quote_on(line: Int) -> CommandResult {
+  problem =
+    "a stray quote may be hiding shelters: the row spans lines and has enough commas for two"
+  CommandResult { exit_code: 1, stderr: "shelter-map: line {line}: {problem}\n" }
+}
+
+const ditto_marks = """
+  id,x,y,note
+  a,512000,1430000,tent
+  b,512010,1430000,"
+  c,512020,1430000,hut
+  d,512030,1430000,"
+  e,512040,1430000,hut
+
+  """
+
+test "a survey with ditto marks is refused, and loses no shelters" with scenarios {
+  note_first = "id,note,x,y\na,tent,512000,1430000\nb,\",512010,1430000\nc,\",512900,1430000\n"
+  three_each = "id,x,y,type,roof,floor\na,512000,1430000,hut,tin,earth\n"
+    + "b,512010,1430000,\",\",\"\nc,512020,1430000,\",\",\"\n"
+  with_tool(() => {
+    write_file("survey.csv", ditto_marks)
+    expect run_command("-r 30 survey.csv") == stray_quote_on(3)
+    expect run_command("-r 30 --csv", input: note_first) == stray_quote_on(3)
+    expect run_command("-r 30", input: three_each) == stray_quote_on(3)
+  })
+}
+
+test "a real note is refused only if it spans lines and has the commas of two rows" with scenarios {
+  accepted = """
+    id,x,y,note
+    a,0,0,"torn, wet,
+    and cold"
+    b,10,0,"one, two, three, four, five"
+    c,20,0,hut
+    d,30,0,hut
+    e,0,180.001,hut
+
+    """
+  refused = """
+    id,x,y,note
+    a,512000,1430000,"two
+    lines"
+    b,512010,1430000,"torn, wet,
+    cold, and dark"
+
+    """
+  table = """
+    id,x,y,settlement,role
+    a,0.000,0.000,1,core
+    b,10.000,0.000,1,core
+    c,20.000,0.000,1,core
+    d,30.000,0.000,1,core
+    e,0.000,180.001,,isolated
+
+    """
+  with_tool(() => {
+    write_file("survey.csv", accepted)
+    expect run_command("-r 30 --csv survey.csv") == CommandResult { stdout: table }
+    expect run_command("-r 30", input: refused) == stray_quote_on(4)
+  })
+}
+
 test "a bad option or a missing file exits with 2" with scenarios {
   with_tool(() => {
     expect run_command("-r 1 x")
