@@ -183,3 +183,59 @@ test "blank lines change only the line numbers, wherever they are" (seed: u32, p
   found = complaint(padded + each("n99", " ,", ",,", " ,1,2"), size)
   expect found.starts_with("line {padded.count("\n") + 1}: ")
 }
+
+const typed_notes: List<Text> = ["\"", "\"", "\"tin", "6 ft\"", "\"\"", "\"torn, wet\"", "hut", ""]
+
+// Each line is a whole row, so the map has to have a shelter for each, in its own place.
+test "stray quotes in a survey's notes lose no shelter and move none" (seed: u32) {
+  var rng = random.new(seed)
+  for _ in 0..200 {
+    var names: List<Text> = ["id", "x", "y"] + List.filled(rng.between(1, 4), "note")
+    rng.shuffle(edit names)
+    ending = if rng.below(2) == 0 { "\n" } else { "\r\n" }
+    shelters = List.filled_by(rng.between(1, 4), i => ("n{i}", 1000 * i, -1000 * i))
+    var input = names.join(",") + ending
+    for (id, x, y) in shelters {
+      cells = names.map(name => match name {
+        "id" => "{id}"
+        "x" => "{x / 1000}"
+        "y" => "{y / 1000}"
+        else => "{typed_notes[rng.below(typed_notes.size)]}"
+      })
+
+      input += cells.join(",") + ending
+    }
+
+    piece_size = rng.between(1, 80)
+    check_file(input, piece_size)
+    found = rows_of(input, piece_size) catch _ { continue }
+    expect (input, found) == (input, shelters)
+  }
+}
+
+test "a row or a header is refused just when it spans lines and has the commas of two" {
+  (column_count, enough) = each((4, 6), (5, 8), (9, 16))
+  (in_header, line_break) = (each(false, true), each("", "\n", "\r\n", "\n\n"))
+  padding = ",".repeat(column_count - 4)
+  for commas in column_count - 1..enough + 3 {
+    note = "\"{",".repeat(commas - (column_count - 1))}torn{line_break}wet\""
+    (name, cell) = if in_header { (note, "") } else { ("", note) }
+    input = "\nid,x,y,{name}{padding}\na,1,2,{padding}\nb,3,4,{cell}{padding}\nc,5,6,{padding}\n"
+    for piece_size in [1, 20, 1000] {
+      check_file(input, piece_size)
+      if line_break != "" and commas >= enough {
+        line = if in_header { 2 } else { 4 }
+        expect complaint(input, piece_size).starts_with("line {line}: a stray quote")
+      } else {
+        expect rows_of(input, piece_size).size == 3
+      }
+    }
+  }
+}
+
+test "a stray quote is reported before the other mistakes that it makes in its row" {
+  expect complaint("id,x,y,\"\na,1,2,\"\n").starts_with("line 1: a stray quote")
+  expect complaint("id,x,\"y\na,1,2\"\n").starts_with("line 1: a stray quote")
+  expect complaint("id,x,y,p,q\na,1,2,\",\nb,3,4,,\"\n").starts_with("line 2: a stray quote")
+  expect complaint("id,x,y\na,1,\"2\nb,3,4\"\n").starts_with("line 2: a stray quote")
+}
