@@ -2,7 +2,6 @@
 
 ## Open questions
 - **Should a last row with no line ending be refused?** It's accepted, as CSV allows. So a file that was cut short inside its last number gives a wrong position with no warning. Refusing would catch that, and would also refuse some sound files.
-- **Should a cell be allowed to span lines?** It is, as CSV allows. So if a hand-typed note is just a ditto mark (`"`) in two rows, all between them is one note, and the shelters there are left out with no warning. Refusing would also refuse real notes of several lines.
 
 ## Rules that must always hold
 1. No shelter is missed or counted twice: each is in exactly one settlement, or is listed as isolated.
@@ -12,6 +11,7 @@
 5. Shuffling the input never changes the output.
 6. A settlement's size and center are those of the shelters in it.
 7. Neither a crowded camp nor a great deal of empty land makes the run slow. A minimum in the hundreds or more may, as README.md says.
+8. Stray quotes never make one row out of two whole ones. Either every shelter is on the map, or the survey is refused.
 
 ## Other rules
 - Column names may be in any case and order. Other columns, blank lines, and spaces around a name, an id or a number are ignored. The text has to be UTF-8.

@@ -36,6 +36,12 @@ core's settlement, or is isolated if no core is within the radius.
 It exits with 1 for a mistake in the input, 2 for a bad option or a file that can't be read or changes
 while it's read, and 3 if output was lost. NOTES.md has the finer rules.
 
+## Input that could give a wrong map
+**Stray quotes.** In CSV, a ditto mark (`"`) in two rows makes one cell of all that's between them,
+shelters included. So a row, or the header, is refused if it spans lines and has enough commas to be
+two rows, in quotes or not: six with four columns, eight with five, and so on. A real note of several
+lines with that many commas is refused too. Take out its line breaks, or some of its commas.
+
 ## How it works
 Positions are whole millimeters, so distances and ties are exact. The map is cut into cells whose
 diagonal is within the radius, so all the shelters of a crowded cell are cores at once. The cells are

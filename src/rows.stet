@@ -11,6 +11,7 @@ import ./vectors { lanes }
 pub type Problem =
   | not_utf8
   | bad_csv(csv.ErrorKind)
+  | stray_quote
   | missing_column(Text)
   | repeated_column(Text)
   | blank_id
@@ -21,6 +22,8 @@ pub fn Problem.message(self) -> Text {
   match self {
     :not_utf8 => "the text isn't UTF-8"
     :bad_csv(kind) => "{kind.message()}"
+    :stray_quote =>
+      "a stray quote may be hiding shelters: the row spans lines and has enough commas for two"
     :missing_column(name) => "the header has no column named {name}"
     :repeated_column(name) => "the header has more than one column named {name}"
     :blank_id => "the id is blank"
@@ -38,6 +41,10 @@ pub type Columns { id: Size, x: Size, y: Size, count: Size }
 pub fn Columns.of_header(text: Str) -> Columns {
   var reader = csv.reader(text, ',')
   _ = next_row(edit reader) catch e { fail Mistake { line: e.line, problem: :bad_csv(e.kind) } }
+  if may_be_two_rows(reader.row, reader.row.size) {
+    fail Mistake { line: reader.line, problem: :stray_quote }
+  }
+
   names = reader.row.map(name => name.trim().lower_ascii())
   Columns {
     id: find_column(names, "id"),
@@ -97,6 +104,7 @@ pub fn read_any(piece: [u8], has_header: Bool, columns: Columns) -> Listing {
   {
     if has_header { _ = next_row(edit reader) }
     while next_row(edit reader) {
+      if may_be_two_rows(reader.row, columns.count) { fail Problem.stray_quote }
       if reader.row.size != columns.count { fail Problem.bad_csv(:wrong_cell_count) }
       id = reader.row[columns.id].trim()
       if id.is_empty() { fail Problem.blank_id }
@@ -121,6 +129,13 @@ fn next_row(edit reader: csv.Reader) -> Bool {
   }
 
   false
+}
+
+// Two stray quotes, such as ditto marks, make one cell of all that's between them. That leaves a
+// row with a line feed in it, and with all the commas of the rows that it was made from.
+fn may_be_two_rows(row: [Text], column_count: Size) -> Bool {
+  row.any(cell => cell.has('\n'))
+    and row.size - 1 + row.sum(cell => cell.count(",")) >= 2 * (column_count - 1)
 }
 
 pub fn utf8_of(bytes: [u8]) -> Str {

@@ -136,7 +136,8 @@ fn check_file(input: [u8], piece_size: Size) {
 }
 
 test "a file that's read in pieces gives what it does when it's read whole" {
-  ending = each("", "\n", "\r\n\n", "\nn10,0,0", "\n\"\nn99,1,1\n\",0,0\n", "\nn99,1,?\n")
+  (two_rows, long_id) = ("\n\"\nn99,1,1\n\",0,0\n", "\n\"\nn99,1\n\",0,0\n")
+  ending = each("", "\n", "\r\n\n", "\nn10,0,0", two_rows, long_id, "\nn99,1,?\n")
   input = csv_of(List.filled_by(20, i => "n{i + 10}")).trim() + ending
   for piece_size in 1..60 { check_file(input, piece_size) }
   expect try_streaming(io.open("in.csv"), input.size, 1000, 60) is not none or ending.contains("99")
