@@ -6,7 +6,7 @@ import ./digits
 import ./geometry { Coordinate, Point, max_millimeters }
 import ./listing { Listing }
 import ./numbering { Numbering }
-import ./vectors { lanes }
+import ./vectors { block_size, block_where, lanes, lanes_in }
 
 pub type Problem =
   | not_utf8
@@ -101,10 +101,11 @@ fn number_listing(listed: Listing, numbering: Numbering, edit batch: Batch) -> B
 // Reads any piece, with the CSV library.
 pub fn read_any(piece: [u8], has_header: Bool, columns: Columns) -> Listing {
   var reader = csv.reader(utf8_of(piece), ','), listed = Listing.new()
+  spans_lines = has_quoted_line_feed(piece)
   {
     if has_header { _ = next_row(edit reader) }
     while next_row(edit reader) {
-      if may_be_two_rows(reader.row, columns.count) { fail Problem.stray_quote }
+      if spans_lines and may_be_two_rows(reader.row, columns.count) { fail Problem.stray_quote }
       if reader.row.size != columns.count { fail Problem.bad_csv(:wrong_cell_count) }
       id = reader.row[columns.id].trim()
       if id.is_empty() { fail Problem.blank_id }
@@ -136,6 +137,22 @@ fn next_row(edit reader: csv.Reader) -> Bool {
 fn may_be_two_rows(row: [Text], column_count: Size) -> Bool {
   row.any(cell => cell.has('\n'))
     and row.size - 1 + row.sum(cell => cell.count(",")) >= 2 * (column_count - 1)
+}
+
+// Whether a line feed comes after an odd number of quotes. If none does, each row is on one line,
+// and finding that out here is far quicker than looking in every cell.
+simd fn has_quoted_line_feed(piece: [u8]) -> Bool {
+  var earlier_quotes = 0
+  for at in 0..piece.size by block_size {
+    quotes = block_where(at, piece.size, i => piece[i] == '"')
+    for k in lanes_in(block_where(at, piece.size, i => piece[i] == '\n')) {
+      if (earlier_quotes + (quotes & ((u32(1) << k) - 1)).count_ones()) % 2 == 1 { return true }
+    }
+
+    earlier_quotes += quotes.count_ones()
+  }
+
+  false
 }
 
 pub fn utf8_of(bytes: [u8]) -> Str {
