@@ -234,6 +234,12 @@ test "a row or a header is refused just when it spans lines and has the commas o
   }
 }
 
+test "a header that has swallowed a shelter is refused, though that gave it more columns" {
+  header = "id,x,y,roof,\"\na,1,2,\",earth\n"
+  expect complaint(header + each("", "b,3,4,tin,\"\nc,5,6,\",earth\n"))
+    .starts_with("line 1: a stray quote")
+}
+
 test "a stray quote is reported before the other mistakes that it makes in its row" {
   expect complaint("id,x,y,\"\na,1,2,\"\n").starts_with("line 1: a stray quote")
   expect complaint("id,x,\"y\na,1,2\"\n").starts_with("line 1: a stray quote")
