@@ -187,24 +187,32 @@ test "blank lines change only the line numbers, wherever they are" (seed: u32, p
 
 const typed_notes: List<Text> = ["\"", "\"", "\"tin", "6 ft\"", "\"\"", "\"torn, wet\"", "hut", ""]
 
+fn with_notes(cells: [Text], edit rng: random.Rng) -> Text {
+  cells
+    .map(cell => if cell == "note" { typed_notes[rng.below(typed_notes.size)] } else { cell })
+    .join(",")
+}
+
 // Each line is a whole row, so the map has to have a shelter for each, in its own place.
-test "stray quotes in a survey's notes lose no shelter and move none" (seed: u32) {
+test "stray quotes in a survey's header and notes lose no shelter and move none" (seed: u32) {
   var rng = random.new(seed)
+  has_typed_header = each(false, true)
   for _ in 0..200 {
     var names: List<Text> = ["id", "x", "y"] + List.filled(rng.between(1, 4), "note")
     rng.shuffle(edit names)
     ending = if rng.below(2) == 0 { "\n" } else { "\r\n" }
     shelters = List.filled_by(rng.between(1, 4), i => ("n{i}", 1000 * i, -1000 * i))
-    var input = names.join(",") + ending
+    header = if has_typed_header { with_notes(names, edit rng) } else { names.join(",") }
+    var input = header + ending
     for (id, x, y) in shelters {
       cells = names.map(name => match name {
         "id" => "{id}"
         "x" => "{x / 1000}"
         "y" => "{y / 1000}"
-        else => "{typed_notes[rng.below(typed_notes.size)]}"
+        else => name
       })
 
-      input += cells.join(",") + ending
+      input += with_notes(cells, edit rng) + ending
     }
 
     piece_size = rng.between(1, 80)
