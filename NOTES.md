@@ -1,6 +1,8 @@
 # Notes
 
 ## Open questions
+- **How many columns has a header that spans lines?** By the ticket's count, the lines `id,x,y,roof,"` and `a,1,2,",earth` are one header of six columns, with too few commas to refuse, and shelter a is lost. Rule 8 is taken to come first, so README.md gives a stricter count for a header that may have a shelter in it. That can refuse a real header, if it has a line break after id, x and y, and then two names that are numbers, such as years.
+- **Should two stray quotes on one line be caught?** They join two cells, and the row is then refused as too short. But if the header and every row have such a pair, in different columns, an id or a coordinate may be read from the wrong one. It's accepted, since the ticket has a row on one line read as before.
 - **Should a last row with no line ending be refused?** It's accepted, as CSV allows. So a file that was cut short inside its last number gives a wrong position with no warning. Refusing would catch that, and would also refuse some sound files.
 
 ## Rules that must always hold

@@ -41,6 +41,8 @@ while it's read, and 3 if output was lost. NOTES.md has the finer rules.
 shelters included. So a row, or the header, is refused if it spans lines and has enough commas to be
 two rows, in quotes or not: six with four columns, eight with five, and so on. A real note of several
 lines with that many commas is refused too. Take out its line breaks, or some of its commas.
+A stray quote can also make a header look wider than it is. So if a header names `id`, `x` and `y` on
+its first line and has two numbers after that line, only the first line's columns are counted.
 
 ## How it works
 Positions are whole millimeters, so distances and ties are exact. The map is cut into cells whose

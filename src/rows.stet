@@ -41,7 +41,7 @@ pub type Columns { id: Size, x: Size, y: Size, count: Size }
 pub fn Columns.of_header(text: Str) -> Columns {
   var reader = csv.reader(text, ',')
   _ = next_row(edit reader) catch e { fail Mistake { line: e.line, problem: :bad_csv(e.kind) } }
-  if may_be_two_rows(reader.row, reader.row.size) {
+  if may_be_two_rows(reader.row, own_column_count(reader.row)) {
     fail Mistake { line: reader.line, problem: :stray_quote }
   }
 
@@ -54,6 +54,19 @@ pub fn Columns.of_header(text: Str) -> Columns {
   } catch problem {
     fail Mistake { line: reader.line, problem }
   }
+}
+
+// A stray quote in the header can add the end of a shelter's row to its columns. So if its first
+// line is a header by itself, and the rest has two numbers, only the first line's columns count.
+fn own_column_count(header: [Text]) -> Size {
+  at = header.find_where(name => name.has('\n')) else return header.size
+  (start, some(end)) = header[at].cut('\n') else panic("it has a line feed")
+  first_line = header[..at] + start.split(',').map(name => "{name}")
+  rest = "{end},{header[at + 1..].join(",")}".split_in(ascii_set(",\n"))
+  names = first_line.map(name => name.trim().lower_ascii())
+  may_have_shelter = ["id", "x", "y"].all(name => names.has(name))
+    and rest.count(cell => cell.trim().to_float() is not none) >= 2
+  if may_have_shelter { min(names.size, header.size) } else { header.size }
 }
 
 fn find_column(names: [Text], wanted: Str) -> Int {

@@ -218,8 +218,17 @@ test "stray quotes in a survey's header and notes lose no shelter and move none"
     piece_size = rng.between(1, 80)
     check_file(input, piece_size)
     found = rows_of(input, piece_size) catch _ { continue }
+    expect (input, found.size) == (input, shelters.size)
+
+    // Two of the header's names were joined into one, as in the next test.
+    if csv.rows(input, ',')[0].size < names.size { continue }
     expect (input, found) == (input, shelters)
   }
+}
+
+test "stray quotes that join two cells of one line are read as CSV, though that moves a column" {
+  input = "x,\"\",\"torn, wet\",id,\"tin,\",y\r\n0,\",\",n0,hut,\"\",0\r\n"
+  expect rows_of(input) == [("hut", 0, 0)]
 }
 
 test "a row or a header is refused just when it spans lines and has the commas of two" {
@@ -246,6 +255,16 @@ test "a header that has swallowed a shelter is refused, though that gave it more
   header = "id,x,y,roof,\"\na,1,2,\",earth\n"
   expect complaint(header + each("", "b,3,4,tin,\"\nc,5,6,\",earth\n"))
     .starts_with("line 1: a stray quote")
+}
+
+test "a real header may span lines, and have most of its columns after the break" {
+  header = each(
+    "id,x,y,\"roof\n(main)\",walls,floor,2026",
+    "\"people\nin\",2024,2025,2026,id,x,y",
+    "id,x,y,\"torn, wet\nin\",2024,2025,2026",
+  )
+
+  expect rows_of("{header}\n1,1,1,1,1,1,1\n") == [("1", 1000, 1000)]
 }
 
 test "a stray quote is reported before the other mistakes that it makes in its row" {
