@@ -126,6 +126,28 @@ test "a real note is refused only if it spans lines and has the commas of two ro
   })
 }
 
+const degrees_warning =
+  "shelter-map: warning: the coordinates look like degrees, and were read as meters\n"
+
+test "longitudes and latitudes get a warning, and the same map" with scenarios {
+  kenya = "id,x,y\nNairobi,36.82,-1.29\nMombasa,39.66,-4.04\nKisumu,34.76,-0.09\nWajir,40.06,1.75\n"
+  summary = """
+    4 shelters: 1 settlement, 0 isolated
+
+    settlement  shelters         center x         center y
+             1         4           37.825           -0.917
+
+    """
+  table = "id,x,y,settlement,role\na,-180.000,180.000,,isolated\nb,180.000,-180.000,,isolated\n"
+  with_tool(() => {
+    expect run_command("-r 30", input: kenya)
+      == CommandResult { stdout: summary, stderr: degrees_warning }
+    write_file("survey.csv", "id,x,y\na,-180,180\nb,180,-180\n")
+    expect run_command("-r 30 --csv survey.csv")
+      == CommandResult { stdout: table, stderr: degrees_warning }
+  })
+}
+
 test "a bad option or a missing file exits with 2" with scenarios {
   with_tool(() => {
     expect run_command("-r 1 x")
