@@ -148,6 +148,28 @@ test "longitudes and latitudes get a warning, and the same map" with scenarios {
   })
 }
 
+// There are enough rows to fill pages of a pile, and they're long enough to be read in pieces.
+test "one coordinate beyond 180, in any row, is enough to show meters" (seed: u32) with scenarios {
+  var rng = random.new(seed)
+  (size, is_degrees) = each(("180", true), ("180.0004", true), ("180.001", false), ("9e8", false))
+  with_tool(() => {
+    count = [1, 9, 300][rng.below(3)]
+    least = [-180_000, 170_000][rng.below(2)]
+    var cells = List.filled_by(2 * count, _ => meters(rng.between(least, 180_000)))
+    cells[rng.below(cells.size)] = ["", "-"][rng.below(2)] + size
+    (width, note) = (rng.below(2) * 3, "-".repeat(1000))
+    rows =
+      List.filled_by(count, i => "n{i.zero_pad(width)},{cells[2 * i]},{cells[2 * i + 1]},{note}\n")
+    input = "id,x,y,note\n" + rows.join("")
+    write_file("survey.csv", input)
+    options = ["-r 1", "-r 30 --csv"][rng.below(2)]
+    from_file = run_command("{options} survey.csv")
+    expect from_file.exit_code == 0
+    expect from_file.stderr == if is_degrees { degrees_warning } else { "" }
+    expect run_command(options, input: input) == from_file
+  })
+}
+
 test "a bad option or a missing file exits with 2" with scenarios {
   with_tool(() => {
     expect run_command("-r 1 x")
@@ -320,13 +342,15 @@ test "the whole output matches the model, however the rows are shuffled" (
   }
 
   (summary, table) = expected_outputs(sites, radius, min_shelters)
+  is_small = sites.size > 0 and sites.all(site => max(site.x.abs(), site.y.abs()) <= 180_000)
+  stderr = if is_small { degrees_warning } else { "" }
   with_tool(() => {
     for (option, expected) in [("", summary), (" --csv", table)] {
       rng.shuffle(edit sites)
       rows = sites.map(site => "{site.id},{meters(site.x)},{meters(site.y)}\n")
       input = "id,x,y\n{rows.join("")}"
       expect run_command("-r {meters(radius)} -m {min_shelters}{option}", input: input)
-        == CommandResult { stdout: expected }
+        == CommandResult { stdout: expected, stderr }
     }
   })
 }
