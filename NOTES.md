@@ -14,6 +14,7 @@
 6. A settlement's size and center are those of the shelters in it.
 7. Neither a crowded camp nor a great deal of empty land makes the run slow. A minimum in the hundreds or more may, as README.md says.
 8. Stray quotes never make one row out of two whole ones. Either every shelter is on the map, or the survey is refused.
+9. A warning never changes standard output or the exit code, and doesn't depend on the order of the rows.
 
 ## Other rules
 - Column names may be in any case and order. Other columns, blank lines, and spaces around a name, an id or a number are ignored. The text has to be UTF-8.

@@ -44,6 +44,11 @@ lines with that many commas is refused too. Take out its line breaks, or some of
 A stray quote can also make a header look wider than it is. So if a header names `id`, `x` and `y` on
 its first line and has two numbers after that line, only the first line's columns are counted.
 
+**Degrees.** Longitudes and latitudes would put towns that are far apart in one settlement. So there's
+a warning if there are any shelters, and every x and y, rounded to the millimeter, is from -180 to
+180. A small site that really is in meters gets it too, and a survey that's only partly in degrees
+doesn't.
+
 ## How it works
 Positions are whole millimeters, so distances and ties are exact. The map is cut into cells whose
 diagonal is within the radius, so all the shelters of a crowded cell are cores at once. The cells are

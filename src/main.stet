@@ -9,6 +9,7 @@ import ./intake { Shelters }
 import ./report
 import ./shelters
 import ./survey { Survey }
+import ./warnings
 
 // The exit code of a program that SIGPIPE ends, as after `| head`.
 const closed_pipe = 141
@@ -42,6 +43,7 @@ fn main() -> u8 {
   }
 
   Shelters { ids, piles } = take listed
+  for warning in warnings.find(piles) { Log.line("shelter-map: warning: {warning.message}") }
   found = Survey.of(piles, options.min_shelters, if options.csv { :all } else { :isolated })
   report.write(ids, found) catch e {
     if e.reason is :closed { return closed_pipe }

@@ -32,6 +32,12 @@ wait
 if [ -w /dev/full ]; then
   expect_exit 3 sh -c '"$PROGRAM" -r 5 in > /dev/full'
   expect_text err 'the output is incomplete'
+
+  # A warning that can't be written changes nothing.
+  "$PROGRAM" -r 5 in > warned 2> err
+  expect_text err 'degrees'
+  expect_exit 0 sh -c '"$PROGRAM" -r 5 in 2> /dev/full'
+  diff warned out
 fi
 
 echo 'a,1,1' >> in
