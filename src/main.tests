@@ -170,6 +170,28 @@ test "one coordinate beyond 180, in any row, is enough to show meters" (seed: u3
   })
 }
 
+const cut_short_warning =
+  "shelter-map: warning: the input may have been cut short, since its last line has no line feed\n"
+
+test "a file that was cut short inside a number gets a warning, and the same map" with scenarios {
+  input = "id,x,y\na,512000,1430000\nb,512001,1430000\nc,512002,1430000\nd,512003,143"
+  summary = """
+    4 shelters: 0 settlements, 4 isolated
+
+                  x                y  isolated shelter
+         512000.000      1430000.000  a
+         512001.000      1430000.000  b
+         512002.000      1430000.000  c
+         512003.000          143.000  d
+
+    """
+  with_tool(() => {
+    write_file("survey.csv", input)
+    expect run_command("-r 30 survey.csv")
+      == CommandResult { stdout: summary, stderr: cut_short_warning }
+  })
+}
+
 test "a bad option or a missing file exits with 2" with scenarios {
   with_tool(() => {
     expect run_command("-r 1 x")
