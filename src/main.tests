@@ -192,6 +192,37 @@ test "a file that was cut short inside a number gets a warning, and the same map
   })
 }
 
+// Input that's refused has only its error. Otherwise only a cut after a line feed goes unseen.
+fn check_cut(input: Str, warnings_if_whole: Str) {
+  write_file("cut.csv", input)
+  for options in ["-r 30", "-r 30 --csv"] {
+    found = run_command("{options} cut.csv")
+    expect run_command(options, input: input) == found
+    if found.exit_code == 0 {
+      expect found.stderr
+        == warnings_if_whole + if input.ends_with("\n") { "" } else { cut_short_warning }
+      expect run_command(options, input: input + "\n")
+        == CommandResult { stdout: found.stdout, stderr: warnings_if_whole }
+    } else {
+      expect found.exit_code == 1 and found.stdout == ""
+      expect found.stderr.count("\n") == 1 and not found.stderr.contains("warning")
+    }
+  }
+}
+
+test "a survey that's cut at any byte of a line is refused or gets a warning" with scenarios {
+  (x, warning) = each((512_000, ""), (36, degrees_warning))
+  whole = "id,x,y\r\na,{x},14\r\n \n\"b\",{x},15\na,{x},16\n"
+  size = each(0..whole.size + 1)
+  with_tool(() => check_cut(whole[..size], if size > "id,x,y\r\n".size { warning } else { "" }))
+}
+
+test "so is one that's read in pieces, wherever the last of them begins" with scenarios {
+  whole = camp_at(1, 300)
+  size = each(1 << 17, 2 << 17, whole.size - 1) + each(-1, 0, 1)
+  with_tool(() => check_cut(whole[..size], degrees_warning))
+}
+
 test "a bad option or a missing file exits with 2" with scenarios {
   with_tool(() => {
     expect run_command("-r 1 x")
