@@ -3,7 +3,6 @@
 ## Open questions
 - **How many columns has a header that spans lines?** By the ticket's count, the lines `id,x,y,roof,"` and `a,1,2,",earth` are one header of six columns, with too few commas to refuse, and shelter a is lost. Rule 8 is taken to come first, so README.md gives a stricter count for a header that may have a shelter in it. That can refuse a real header, if it has a line break after id, x and y, and then two names that are numbers, such as years.
 - **Should two stray quotes on one line be caught?** They join two cells, and the row is then refused as too short. But if the header and every row have such a pair, in different columns, an id or a coordinate may be read from the wrong one. It's accepted, since the ticket has a row on one line read as before.
-- **Should a last row with no line ending be refused?** It's accepted, as CSV allows. So a file that was cut short inside its last number gives a wrong position with no warning. Refusing would catch that, and would also refuse some sound files.
 
 ## Rules that must always hold
 1. No shelter is missed or counted twice: each is in exactly one settlement, or is listed as isolated.
@@ -20,6 +19,7 @@
 - Column names may be in any case and order. Other columns, blank lines, and spaces around a name, an id or a number are ignored. The text has to be UTF-8.
 - A line of spaces is blank, even in quotes, but a line of commas is a bad row. If a cell has quotes, any spaces have to be inside them.
 - An id is any text that isn't blank. Two shelters may be in the same place, but can't have the same id.
+- Warnings are written before the map, so they're given even if the output is then lost. One that can't be written is dropped.
 - One bad row refuses the whole input, so that no shelter is silently left out.
 - A file whose size or time changes while it's being read is refused, with exit code 2. One that's replaced by a rename is read as it was when it was opened. Input through a pipe can't be checked.
 - A coordinate may have an exponent, as in `1e+05`, and is rounded to the nearest millimeter, with a half going either way. It has to be within 1,000,000,000 m of 0.

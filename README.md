@@ -49,6 +49,15 @@ a warning if there are any shelters, and every x and y, rounded to the millimete
 180. A small site that really is in meters gets it too, and a survey that's only partly in degrees
 doesn't.
 
+**A file that was cut short.** A copy that stopped inside a number would put that shelter in the wrong
+place, and leave out the later ones. So there's a warning if the input's last byte isn't a line feed.
+It isn't refused, since some spreadsheets write sound files that way. A cut just after a line ending
+can't be seen.
+
+A warning is one line on standard error that begins `shelter-map: warning: `, and the one about
+degrees comes first. It changes neither the output nor the exit code. Input that's refused gets only
+its error.
+
 ## How it works
 Positions are whole millimeters, so distances and ties are exact. The map is cut into cells whose
 diagonal is within the radius, so all the shelters of a crowded cell are cores at once. The cells are
@@ -136,6 +145,10 @@ Reading, ranking the ids and printing are only tested too. The table of tiles, t
 the printing of numbers are each compared with a plain version. The vector parser is compared with
 the CSV library, and reading in pieces with reading whole. A simulation changes the file before each
 of a run's file operations, and checks that it's refused.
+
+So are the refusal of stray quotes and both warnings. They're tried on generated surveys with quotes
+in the header and the notes, on maps with one coordinate at the limit for degrees, and on a survey
+that's cut at every byte.
 
 Nothing is proved about time. test/large.py runs the built program, under a time limit, on a million
 shelters and on crowds that just miss each other. It also checks that a regional survey gives the same

@@ -35,15 +35,15 @@ fn report_error(exit_code: u8, message: Str) -> u8 {
 
 fn main() -> u8 {
   options = cli.read<Options>("shelter-map") catch e { return cli.report(e) }
-  listed = shelters.read(options.file?.path(), options.radius.units) catch e {
+  input = shelters.read(options.file?.path(), options.radius.units) catch e {
     return match e {
       shelters.InputError(error) => report_error(1, error.message())
       io.Error(error) => report_error(2, "{error}")
     }
   }
 
-  Shelters { ids, piles } = take listed
-  for warning in warnings.find(piles) { Log.line("shelter-map: warning: {warning.message}") }
+  for warning in warnings.find(input) { Log.line("shelter-map: warning: {warning.message}") }
+  Shelters { ids, piles } = take input.shelters
   found = Survey.of(piles, options.min_shelters, if options.csv { :all } else { :isolated })
   report.write(ids, found) catch e {
     if e.reason is :closed { return closed_pipe }

@@ -24,27 +24,36 @@ pub fn InputError.message(self) -> Text {
   }
 }
 
+pub data Input { shelters: Shelters, ends_with_line_feed: Bool }
+
 // Reads standard input if there's no path.
-pub fn read(path: Path?, radius: Radius, piece_size: Size = default_piece_size) -> Shelters {
+pub fn read(path: Path?, radius: Radius, piece_size: Size = default_piece_size) -> Input {
   require piece_size > 0
 
   file = if path is some(named) {
     io.open(named)
   } else {
-    io.open_stdin() else return parse(io.stdin().read_all(), radius, piece_size)
+    io.open_stdin() else return Input.of(io.stdin().read_all(), radius, piece_size)
   }
 
   stat = file.stat()
   if stat.kind is :file and stat.size > piece_size {
     if try_streaming(file, stat.size, radius, piece_size) is some((plan, intakes)) {
+      last = file.read_exact(stat.size - 1, 1) else fail file.error(:changed)
       refuse_if_changed(file, stat)
-      return finish(plan, intakes)
+      return Input { shelters: finish(plan, intakes), ends_with_line_feed: last.ends_with("\n") }
     }
   }
 
   input = file.read_all()
   refuse_if_changed(file, stat)
-  parse(input, radius, piece_size)
+  Input.of(input, radius, piece_size)
+}
+
+fn Input.of(bytes: [u8], radius: Radius, piece_size: Size) -> Input {
+  require piece_size > 0
+
+  Input { shelters: parse(bytes, radius, piece_size), ends_with_line_feed: bytes.ends_with("\n") }
 }
 
 // What was read may be part of a file that's still being written, or a mixture of two. Reading it

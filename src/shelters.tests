@@ -132,7 +132,8 @@ fn check_file(input: [u8], piece_size: Size) {
   require piece_size > 0
 
   Fs.files["in.csv"] = copy input
-  expect outcome(() => read("in.csv", 1000, piece_size)) == outcome(() => parse(input, 1000))
+  expect outcome(() => read("in.csv", 1000, piece_size).shelters)
+    == outcome(() => parse(input, 1000))
 }
 
 test "a file that's read in pieces gives what it does when it's read whole" {

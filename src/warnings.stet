@@ -1,16 +1,19 @@
 // Signs that a survey which was accepted may still give a wrong map.
 import ./piles { Piles }
+import ./shelters { Input }
 
 // The most that a longitude or a latitude can be, once it's been read as millimeters.
 const max_degrees = 180_000
 
 pub table Warning | message: LogLine {
   degrees         | "the coordinates look like degrees, and were read as meters"
+  cut_short       | "the input may have been cut short, since its last line has no line feed"
 }
 
-pub fn find(dealt: Piles) -> List<Warning> {
+pub fn find(input: Input) -> List<Warning> {
   var found = List<Warning>()
-  if looks_like_degrees(dealt) { found.push(:degrees) }
+  if looks_like_degrees(input.shelters.piles) { found.push(:degrees) }
+  if not input.ends_with_line_feed { found.push(:cut_short) }
   found
 }
 

@@ -72,6 +72,17 @@ for options in "-r 30", "-r 30 --csv", "-r 10", "-r 100 -m 20":
         found = subprocess.check_output([*command, "survey.csv"], env=env, text=True)
         assert found == piped, f"{options} on {cores} cores"
 
+# Cut inside its last row, it gets one warning however it's read, and the same map.
+whole = (header + "".join(lines)).encode()
+with open("cut.csv", "wb") as file:
+    file.write(whole[:-2])
+with open("cut.csv", "rb") as file:
+    for operands, source in (["cut.csv"], {}), ([], {"stdin": file}), ([], {"input": whole[:-2]}):
+        cut = subprocess.run([*command, *operands], capture_output=True, check=True, **source)
+        assert cut.stdout.decode() == piped
+        assert cut.stderr.count(b"\n") == 1 and b"cut short" in cut.stderr
+assert subprocess.run([*command, "survey.csv"], capture_output=True, check=True).stderr == b""
+
 # It's the same again if the ids aren't numbered, and if every row is left to the CSV library.
 with open("quoted.csv", "w") as file:
     file.writelines([header, *('"' + line.replace(",", '!",', 1) for line in lines)])
