@@ -39,20 +39,21 @@ while it's read, and 3 if output was lost. NOTES.md has the finer rules.
 ## Input that could give a wrong map
 **Stray quotes.** In CSV, a ditto mark (`"`) in two rows makes one cell of all that's between them,
 shelters included. So a row, or the header, is refused if it spans lines and has enough commas to be
-two rows, in quotes or not: six with four columns, eight with five, and so on. A real note of several
-lines with that many commas is refused too. Take out its line breaks, or some of its commas.
-A stray quote can also make a header look wider than it is. So if a header names `id`, `x` and `y` on
-its first line and has two numbers after that line, only the first line's columns are counted.
+two rows, in quotes or not: six with four columns, eight with five, and so on. A real note of
+several lines with that many commas is refused too. Take out its line breaks, or some of its commas.
 
-**Degrees.** Longitudes and latitudes would put towns that are far apart in one settlement. So there's
-a warning if there are any shelters, and every x and y, rounded to the millimeter, is from -180 to
-180. A small site that really is in meters gets it too, and a survey that's only partly in degrees
-doesn't.
+A stray quote can also make a header look wider than it is. So if a header names `id`, `x` and `y`
+on its first line and has two numbers after that line, only the first line's columns are counted.
 
-**A file that was cut short.** A copy that stopped inside a number would put that shelter in the wrong
-place, and leave out the later ones. So there's a warning if the input's last byte isn't a line feed.
-It isn't refused, since some spreadsheets write sound files that way. A cut just after a line ending
-can't be seen.
+**Degrees.** Longitudes and latitudes would put towns that are far apart in one settlement. So
+there's a warning if there are any shelters, and every x and y, rounded to the millimeter, is from
+-180 to 180. A small site that really is in meters gets it too, and a survey that's only partly in
+degrees doesn't.
+
+**A file that was cut short.** A copy that stopped inside a number would put that shelter in the
+wrong place, and leave out the later ones. So there's a warning if the input's last byte isn't a
+line feed. It isn't refused, since some spreadsheets write sound files that way. A cut just after a
+line ending can't be seen.
 
 A warning is one line on standard error that begins `shelter-map: warning: `, and the one about
 degrees comes first. It changes neither the output nor the exit code. Input that's refused gets only
@@ -146,9 +147,9 @@ the printing of numbers are each compared with a plain version. The vector parse
 the CSV library, and reading in pieces with reading whole. A simulation changes the file before each
 of a run's file operations, and checks that it's refused.
 
-So are the refusal of stray quotes and both warnings. They're tried on generated surveys with quotes
-in the header and the notes, on maps with one coordinate at the limit for degrees, and on a survey
-that's cut at every byte.
+The refusal of stray quotes and both warnings are only tested. They're tried on generated surveys
+with quotes in the header and the notes, on maps with one coordinate at the limit for degrees, and
+on a survey that's cut at every byte.
 
 Nothing is proved about time. test/large.py runs the built program, under a time limit, on a million
 shelters and on crowds that just miss each other. It also checks that a regional survey gives the same
