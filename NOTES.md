@@ -1,8 +1,7 @@
 # Notes
 
 ## Open questions
-- **How many columns has a header that spans lines?** By the ticket's count, the lines `id,x,y,roof,"` and `a,1,2,",earth` are one header of six columns, with too few commas to refuse, and shelter a is lost. Rule 8 is taken to come first, so README.md gives a stricter count for a header that may have a shelter in it. That can refuse a real header, if it has a line break after id, x and y, and then two names that are numbers, such as years.
-- **Should two stray quotes on one line be caught?** They join two cells, and the row is then refused as too short. But if the header and every row have such a pair, in different columns, an id or a coordinate may be read from the wrong one. It's accepted, since the ticket has a row on one line read as before.
+None.
 
 ## Rules that must always hold
 1. No shelter is missed or counted twice: each is in exactly one settlement, or is listed as isolated.
@@ -14,10 +13,16 @@
 7. Neither a crowded camp nor a great deal of empty land makes the run slow. A minimum in the hundreds or more may, as README.md says.
 8. Stray quotes never make one row out of two whole ones. Either every shelter is on the map, or the survey is refused.
 9. A warning never changes standard output or the exit code, and doesn't depend on the order of the rows.
+10. With `--water`, every person is counted at exactly one stop, whatever the order of the rows.
+11. Nobody is farther from their point than the walk, and no point that serves several shelters is over its capacity.
+12. Without `--water`, the column `people` is ignored, and costs neither time nor memory.
+13. Twenty million shelters are planned in seconds, whatever the walk and capacity.
 
 ## Other rules
 - Column names may be in any case and order. Other columns, blank lines, and spaces around a name, an id or a number are ignored. The text has to be UTF-8.
 - A line of spaces is blank, even in quotes, but a line of commas is a bad row. If a cell has quotes, any spaces have to be inside them.
+- The stricter count of a header's columns, in README.md, can refuse a real header that has a line break after id, x and y, and then two names that are numbers, such as years.
+- Two stray quotes on one line join two cells, as in any CSV, and the row is then refused as too short. If the header and every row have such a pair, in different columns, a cell may be read from the wrong column.
 - An id is any text that isn't blank. Two shelters may be in the same place, but can't have the same id.
 - Warnings are written before the map, so they're given even if the output is then lost. One that can't be written is dropped.
 - One bad row refuses the whole input, so that no shelter is silently left out.
@@ -29,3 +34,14 @@
 - A center is the mean position of the cores and edges, with half a millimeter rounded upward. In a curved settlement it may lie outside.
 - Isolated shelters, and the rows of `--csv`, are in the byte order of their ids.
 - The summary shows a control character in an id as U+FFFD. `--csv` writes ids unchanged, even one such as `=1+1` that a spreadsheet may run as a formula.
+
+## Other rules for `--water`
+- `--walk` has the radius's form and range. `--capacity` is from 1 to 1,000,000,000, and `--household` from 1 to 1,000,000. Any of the three without `--water` is a bad option.
+- A cell of `people` is 0 to 1,000,000, in digits alone. `--household` stands in for a blank cell or a missing column, but any other cell, or a repeated column, is refused even with it.
+- A shelter with 0 people counts toward its settlement, but is never a site, and moves no part's center or span.
+- A settlement's inhabited shelters start as one part. A part's site is its shelter nearest its center, which is rounded as a settlement's is. Ties go by id, in byte order.
+- A part gets a point if it's a single shelter, or if it's within both the capacity and the walk, which are inclusive. Otherwise it's ordered by x, y and id, or by y, x and id if it spans more in y, and is cut in two.
+- The cut leaves neither piece empty, and is where the first piece's people are nearest to h/n of the part's, or the earlier of two such places. n is its people over the capacity, rounded up and at least 2, and h is half of n, rounded down.
+- Points are numbered from 1, by settlement and then by the site's id.
+- Isolated shelters are taken in order of id. Each joins the nearest point within the walk that still has room for all its people, with ties to the lower number, or else needs a separate visit. Sites don't move.
+- The longest walk is rounded up to the millimeter.
