@@ -1,8 +1,9 @@
 // Takes in pieces of CSV, gives each shelter a serial in the order of the ids, and deals them into
 // piles. Numbered ids are dealt as they're read. If any id isn't numbered like the first, they're
-// all sorted as text at the end.
+// all sorted as text at the end. So they are with a census, since a pile has no room for people.
 import parallel
 import ./batch { Batch }
+import ./census { Census, People }
 import ./geometry { Point, Radius, cell_of }
 import ./ids { Ids, SortedIds }
 import ./listing { Listing }
@@ -18,18 +19,24 @@ const dealer_count = 8
 // Numbers serve as serials if they use at least one in this many of their range.
 const max_sparseness = 16
 
-pub data Shelters { ids: Ids, piles: Piles }
+// With a census, the serials count from 0, and `people` has an item for each.
+pub data Shelters { ids: Ids, piles: Piles, people: List<People> = [] }
 
 // What all the cores have to agree on.
 pub type Plan { columns: Columns, numbering: Numbering?, tiling: Tiling, origin: Origin }
 
-pub fn Plan.of(first_piece: [u8], input_size: Size, radius: Radius) -> Plan {
+pub fn Plan.of(
+  first_piece: [u8],
+  input_size: Size,
+  radius: Radius,
+  census: Census? = none,
+) -> Plan {
   // A pile should fit in the cache, and so should a dealer's page for every pile.
   tiling = Tiling.new(radius, u64(input_size / bytes_per_pile).bit_width().clamp(2, 10))
-  columns = Columns.of_header(rows.utf8_of(first_piece))
+  columns = Columns.of_header(rows.utf8_of(first_piece), census)
   first = rows.read_any(first_piece, true, columns)
   sample = List.filled_by(min(first.count(), 255), i => first.point(i))
-  if first.count() > 0 and Numbering.of(first.id(0)) is some(numbering) {
+  if census is none and first.count() > 0 and Numbering.of(first.id(0)) is some(numbering) {
     tag = numbering.number_of(first.id(0)) else panic("an id is in its own numbering")
     return Plan { columns, numbering, tiling, origin: Origin.among(sample, tag) }
   }
@@ -128,8 +135,12 @@ fn list_again(take dealt: Piles, numbering: Numbering) -> List<Listing> {
 
 // Each shelter's serial is its position in the sorted shards.
 fn deal_shards(take shards: List<Listing>, tiling: Tiling, origin: Origin) -> Shelters {
-  var points = List<List<Point>>()
-  for edit shard in shards { points.push(shard.take_points()) }
+  var points = List<List<Point>>(), people = List<People>()
+  for edit shard in shards {
+    points.push(shard.take_points())
+    people.append(shard.take_people())
+  }
+
   ids = SortedIds.of(shards)
   parts = min(points.size, dealer_count)
   bounds = List.filled_by(parts + 1, k => k * points.size / parts)
@@ -144,5 +155,5 @@ fn deal_shards(take shards: List<Listing>, tiling: Tiling, origin: Origin) -> Sh
     dealer
   })
 
-  Shelters { ids: :listed(ids), piles: Piles.of(dealers) }
+  Shelters { ids: :listed(ids), piles: Piles.of(dealers), people }
 }

@@ -1,13 +1,19 @@
 // Lists of ids and points, and a sort by id that runs on all cores.
 import parallel
+import ./census { People }
 import ./geometry { Point }
 
 const samples_per_shard = 16
 const max_shards = 512
 
 // The ids are packed together, which saves an allocation and a cache miss for each. Number i is
-// ids[starts[i]..starts[i + 1]].
-pub type Listing { ids: List<u8> = [], starts: List<Size> = [0], points: List<Point> = [] }
+// ids[starts[i]..starts[i + 1]]. `people` is empty unless there's a census.
+pub type Listing {
+  ids: List<u8> = [],
+  starts: List<Size> = [0],
+  points: List<Point> = [],
+  people: List<People> = [],
+}
 
 pub fn Listing.new() -> Listing { Listing {} }
 
@@ -23,8 +29,18 @@ pub inline fn Listing.add(edit self, id: [u8], point: Point) {
   @points.push(point)
 }
 
-// Leaves only the ids.
+// With a census, this follows each `add`.
+pub inline fn Listing.add_people(edit self, people: People) { @people.push(people) }
+
+inline fn Listing.add_from(edit self, other: Listing, i: Int) {
+  @add(other.id(i), other.point(i))
+  if not other.people.is_empty() { @add_people(other.people[i]) }
+}
+
+// These two leave only the ids.
 pub fn Listing.take_points(edit self) -> List<Point> { @points.take() }
+
+pub fn Listing.take_people(edit self) -> List<People> { @people.take() }
 
 pub data RepeatedId { id: Text }
 
@@ -40,9 +56,9 @@ pub fn sort(take listings: List<Listing>, shard_size: Size = 1 << 15) -> List<Li
     (_, edit some_listings) => {
       var shards = List.filled(dividers.size + 1, Listing {})
       for edit listing in some_listings {
-        for i, point in listing.points {
+        for i in 0..listing.count() {
           id = listing.id(i)
-          shards[dividers.partition_point(divider => divider[..] <= id)].add(id, point)
+          shards[dividers.partition_point(divider => divider[..] <= id)].add_from(listing, i)
         }
 
         listing = Listing {}
@@ -90,12 +106,12 @@ fn choose_dividers(listings: [Listing], shard_size: Size) -> List<List<u8>> {
   List.filled_by(shard_count - 1, k => samples[(k + 1) * samples.size / shard_count])
 }
 
-type Entry { id: [u8], point: Point }
+type Entry { id: [u8], part: Size, row: Size }
 
 fn sort_shard(parts: [Listing]) -> Listing {
   var entries = List<Entry>()
-  for part in parts {
-    for i, point in part.points { entries.push(Entry { id: part.id(i), point }) }
+  for k, part in parts {
+    for row in 0..part.count() { entries.push(Entry { id: part.id(row), part: k, row }) }
   }
 
   entries.sort_by(entry => entry.id)
@@ -103,9 +119,10 @@ fn sort_shard(parts: [Listing]) -> Listing {
   sorted.ids.reserve_exact(parts.sum(part => part.ids.size))
   sorted.starts.reserve_exact(entries.size)
   sorted.points.reserve_exact(entries.size)
+  sorted.people.reserve_exact(parts.sum(part => part.people.size))
   for i, entry in entries {
     if i > 0 and entry.id == entries[i - 1].id { fail RepeatedId { id: entry.id.utf8_lossy() } }
-    sorted.add(entry.id, entry.point)
+    sorted.add_from(parts[entry.part], entry.row)
   }
 
   sorted

@@ -1,4 +1,4 @@
-// Each id has a point of its own, so one that's parted from its id shows.
+// Each id has a point and people of its own, so one that's parted from its id shows.
 fn listings_of(ids: [Text], per_listing: Size) -> List<Listing> {
   require per_listing > 0
 
@@ -6,14 +6,15 @@ fn listings_of(ids: [Text], per_listing: Size) -> List<Listing> {
   for i, id in ids {
     if i % per_listing == 0 { listings.push(Listing {}) }
     listings[listings.size - 1].add(id, Point { x: i, y: 0 })
+    listings[listings.size - 1].add_people(People(i))
   }
 
   listings
 }
 
-fn rows_of(listings: [Listing]) -> List<(List<u8>, Point)> {
+fn rows_of(listings: [Listing]) -> List<(List<u8>, Point, People)> {
   listings.flat_map(listing => {
-    List.filled_by(listing.count(), i => (copy listing.id(i), listing.points[i]))
+    List.filled_by(listing.count(), i => (copy listing.id(i), listing.points[i], listing.people[i]))
   })
 }
 

@@ -43,7 +43,7 @@ fn main() -> u8 {
   }
 
   for warning in warnings.find(input) { Log.line("shelter-map: warning: {warning.message}") }
-  Shelters { ids, piles } = take input.shelters
+  Shelters { ids, piles, .. } = take input.shelters
   found = Survey.of(piles, options.min_shelters, if options.csv { :all } else { :isolated })
   report.write(ids, found) catch e {
     if e.reason is :closed { return closed_pipe }

@@ -1,7 +1,8 @@
-// Reads a piece of CSV, which is some whole rows, into ids and points.
+// Reads a piece of CSV, which is some whole rows, into ids, points and perhaps people.
 import csv
 import ./batch { Batch, Coordinates, Shelter }
 import ./cells { Cells, Endings }
+import ./census { Census, max_people }
 import ./digits
 import ./geometry { Coordinate, Point, max_millimeters }
 import ./listing { Listing }
@@ -17,6 +18,8 @@ pub type Problem =
   | blank_id
   | not_a_number(Text)
   | off_the_map(Text)
+  | blank_people
+  | bad_people
 
 pub fn Problem.message(self) -> Text {
   match self {
@@ -29,16 +32,19 @@ pub fn Problem.message(self) -> Text {
     :blank_id => "the id is blank"
     :not_a_number(name) => "{name} isn't a number"
     :off_the_map(name) => "{name} is more than {(max_millimeters / 1000).with_commas()} m from 0"
+    :blank_people => "people is blank, and there's no --household to stand in for it"
+    :bad_people => "people isn't a number from 0 to {max_people.with_commas()}, in digits alone"
   }
 }
 
 // The line is counted from the start of the piece.
 pub data Mistake { line: Int, problem: Problem }
 
-pub type Columns { id: Size, x: Size, y: Size, count: Size }
+// `people` is none if there's no census, or if its household stands in for the whole column.
+pub type Columns { id: Size, x: Size, y: Size, people: Size?, census: Census?, count: Size }
 
 // Reads the first row of the text that isn't blank.
-pub fn Columns.of_header(text: Str) -> Columns {
+pub fn Columns.of_header(text: Str, census: Census? = none) -> Columns {
   var reader = csv.reader(text, ',')
   _ = next_row(edit reader) catch e { fail Mistake { line: e.line, problem: :bad_csv(e.kind) } }
   if may_be_two_rows(reader.row, own_column_count(reader.row)) {
@@ -50,6 +56,8 @@ pub fn Columns.of_header(text: Str) -> Columns {
     id: find_column(names, "id"),
     x: find_column(names, "x"),
     y: find_column(names, "y"),
+    people: find_people(names, census),
+    census,
     count: names.size,
   } catch problem {
     fail Mistake { line: reader.line, problem }
@@ -72,6 +80,20 @@ fn own_column_count(header: [Text]) -> Size {
 fn find_column(names: [Text], wanted: Str) -> Int {
   if names.count(name => name == wanted) > 1 { fail Problem.repeated_column(wanted) }
   names.find_where(name => name == wanted) else fail Problem.missing_column(wanted)
+}
+
+fn find_people(names: [Text], census: Census?) -> Size? {
+  if (try census).household is not none and not names.has("people") { return none }
+  find_column(names, "people")
+}
+
+// Adds a row's people to the listing, if there's a census. A missing column is read as blank.
+inline fn Columns.list_people(self, cell_in: fn(Size) -> [u8], edit listed: Listing) {
+  census = @census else return
+  cell = if @people is some(column) { cell_in(column) } else { "".bytes }
+  people = census.people_in(cell)
+    else fail if cell.trim().is_empty() { Problem.blank_people } else { Problem.bad_people }
+  listed.add_people(people)
 }
 
 // Keeps its lists from one piece to the next.
@@ -124,6 +146,7 @@ pub fn read_any(piece: [u8], has_header: Bool, columns: Columns) -> Listing {
       if id.is_empty() { fail Problem.blank_id }
       x = millimeters(reader.row[columns.x], "x")
       listed.add(id, Point { x, y: millimeters(reader.row[columns.y], "y") })
+      columns.list_people(column => reader.row[column], edit listed)
     }
   } catch e {
     fail match e {
@@ -210,6 +233,9 @@ fn RowReader.list_ids(self, piece: [u8], batch: Batch) -> Listing? {
     id = @cells.get(piece, row, @columns.id).trim()
     if id.is_empty() { return none }
     listed.add(id, batch.point(row))
+    @columns.list_people(column => @cells.get(piece, row, column), edit listed) catch _ {
+      return none
+    }
   }
 
   listed

@@ -4,6 +4,7 @@ import io
 import parallel
 import printf
 import csv/split
+import ./census { Census }
 import ./geometry { Radius }
 import ./intake { Intake, Plan, Shelters }
 import ./rows { Mistake, Problem }
@@ -27,18 +28,23 @@ pub fn InputError.message(self) -> Text {
 pub data Input { shelters: Shelters, ends_with_line_feed: Bool }
 
 // Reads standard input if there's no path.
-pub fn read(path: Path?, radius: Radius, piece_size: Size = default_piece_size) -> Input {
+pub fn read(
+  path: Path?,
+  radius: Radius,
+  piece_size: Size = default_piece_size,
+  census: Census? = none,
+) -> Input {
   require piece_size > 0
 
   file = if path is some(named) {
     io.open(named)
   } else {
-    io.open_stdin() else return Input.of(io.stdin().read_all(), radius, piece_size)
+    io.open_stdin() else return Input.of(io.stdin().read_all(), radius, piece_size, census)
   }
 
   stat = file.stat()
   if stat.kind is :file and stat.size > piece_size {
-    if try_streaming(file, stat.size, radius, piece_size) is some((plan, intakes)) {
+    if try_streaming(file, stat.size, radius, piece_size, census) is some((plan, intakes)) {
       last = file.read_exact(stat.size - 1, 1) else fail file.error(:changed)
       refuse_if_changed(file, stat)
       return Input { shelters: finish(plan, intakes), ends_with_line_feed: last.ends_with("\n") }
@@ -47,13 +53,16 @@ pub fn read(path: Path?, radius: Radius, piece_size: Size = default_piece_size) 
 
   input = file.read_all()
   refuse_if_changed(file, stat)
-  Input.of(input, radius, piece_size)
+  Input.of(input, radius, piece_size, census)
 }
 
-fn Input.of(bytes: [u8], radius: Radius, piece_size: Size) -> Input {
+fn Input.of(bytes: [u8], radius: Radius, piece_size: Size, census: Census?) -> Input {
   require piece_size > 0
 
-  Input { shelters: parse(bytes, radius, piece_size), ends_with_line_feed: bytes.ends_with("\n") }
+  Input {
+    shelters: parse(bytes, radius, piece_size, census),
+    ends_with_line_feed: bytes.ends_with("\n"),
+  }
 }
 
 // What was read may be part of a file that's still being written, or a mixture of two. Reading it
@@ -82,6 +91,7 @@ fn try_streaming(
   size: Size,
   radius: Radius,
   piece_size: Size,
+  census: Census? = none,
 ) -> (Plan, List<Intake>)? {
   require piece_size > 0
 
@@ -90,7 +100,7 @@ fn try_streaming(
   {
     var first = List.filled(buffer_size, u8(0))
     (_, first_end) = read_piece(file, size, 0, piece_size, edit first)
-    plan = Plan.of(first[..first_end], size, radius)
+    plan = Plan.of(first[..first_end], size, radius, census)
     with Pieces = PieceCounter {} {
       intakes = cores.map(List.filled(min(cores.count(), count), ()), _ => {
         var own = Intake.new(plan), buffer = List.filled(buffer_size, u8(0))
@@ -138,10 +148,15 @@ fn finish(plan: Plan, take intakes: List<Intake>) -> Shelters {
 }
 
 // Reports the first mistake, except that text that isn't UTF-8 comes before any other.
-fn parse(input: [u8], radius: Radius, piece_size: Size = default_piece_size) -> Shelters {
+fn parse(
+  input: [u8],
+  radius: Radius,
+  piece_size: Size = default_piece_size,
+  census: Census? = none,
+) -> Shelters {
   require piece_size > 0
 
-  (plan, intakes) = read_pieces(input, radius, piece_bounds(input, piece_size)) catch e {
+  (plan, intakes) = read_pieces(input, radius, census, piece_bounds(input, piece_size)) catch e {
     _ = rows.utf8_of(input) catch worse { fail InputError.on_line(worse.line, worse.problem) }
     fail InputError.on_line(e.line, e.problem)
   }
@@ -161,8 +176,13 @@ fn piece_bounds(input: [u8], piece_size: Size) -> List<Size> {
   bounds
 }
 
-fn read_pieces(input: [u8], radius: Radius, bounds: [Size]) -> (Plan, List<Intake>) {
-  plan = Plan.of(input[..bounds[1]], input.size, radius)
+fn read_pieces(
+  input: [u8],
+  radius: Radius,
+  census: Census?,
+  bounds: [Size],
+) -> (Plan, List<Intake>) {
+  plan = Plan.of(input[..bounds[1]], input.size, radius, census)
   pieces = bounds.size - 1
   parts = min(pieces, max_parts)
   intakes = parallel.filled_by(parts, part => {

@@ -11,7 +11,7 @@ fn rows_of(input: Str, piece_size: Size = 1000) -> List<(Text, Int, Int)> {
 }
 
 fn rows_in(take shelters: Shelters) -> List<(Text, Int, Int)> {
-  Shelters { ids, piles } = take shelters
+  Shelters { ids, piles, .. } = take shelters
   surveys.listed(Survey.of(piles, 1, :all)).map(placed => {
     var id = Printer.new(0)
     ids.print(placed.shelter.serial, :csv, edit id)
@@ -273,4 +273,57 @@ test "a stray quote is reported before the other mistakes that it makes in its r
   expect complaint("id,x,\"y\na,1,2\"\n").starts_with("line 1: a stray quote")
   expect complaint("id,x,y,p,q\na,1,2,\",\nb,3,4,,\"\n").starts_with("line 2: a stray quote")
   expect complaint("id,x,y\na,1,\"2\nb,3,4\"\n").starts_with("line 2: a stray quote")
+}
+
+// Returns the people in order of id, or the error. A file that's read in pieces has to agree.
+fn people_of(input: Str, household: Int? = none, piece_size: Size = 1000) -> Text {
+  census = Census { household }
+  Fs.files["in.csv"] = copy input.bytes
+  found = "{parse(input, 1000, piece_size, census).people}" catch e { e.message() }
+  from_file = "{read("in.csv", 1000, piece_size, census).shelters.people}" catch e {
+    match e {
+      InputError(error) => error.message()
+      io.Error(error) => "{error}"
+    }
+  }
+
+  expect from_file == found
+  found
+}
+
+test "each shelter keeps its own people, however it's named, ordered and read" (seed: u32) {
+  var rng = random.new(seed)
+  (width, ending) = (each(0, 3), each("\n", "\r\n"))
+  shelters = List.filled_by(40, i => ("n{i.zero_pad(width)}", rng.below(3) * rng.below(500_001)))
+  var rows = shelters.map(((id, people)) => {
+    cells = ["{people}", "{people}", " 00{people}\t", "\"{people}\""]
+    "{id},1,2,{cells[rng.below(cells.size)]}{ending}"
+  })
+
+  rng.shuffle(edit rows)
+  expect people_of("id,x,y, People {ending}{rows.join("")}", none, rng.between(1, 200))
+    == "{shelters.sorted().map(((_, people)) => people)}"
+}
+
+test "a household stands in for a blank cell or a missing column, which are otherwise refused" {
+  piece_size = each(1, 20, 1000)
+  blank = "id,people,x,y\na,0,1,2\nb,1000000,1,2\nc,{each("", " ", "\"\"")},1,2\n"
+  expect people_of(blank, 6, piece_size) == "[0, 1000000, 6]"
+  expect people_of(blank, none, piece_size)
+    == "line 4: people is blank, and there's no --household to stand in for it"
+  missing = "\nid,x,y\na,1,2\nb,1,2\nc,1,2\n"
+  expect people_of(missing, 6, piece_size) == "[6, 6, 6]"
+  expect people_of(missing, none, piece_size) == "line 2: the header has no column named people"
+}
+
+test "any other cell of people, or a second column, is refused only if there's a census" {
+  cell = each("1000001", "4294967297", "9".repeat(30), "-0", "+4", "4.0", "1e3", "4 5", "1_0", "٤")
+  (household, piece_size) = (each(none, 6), each(1, 20, 1000))
+  bad = "id,x,y,people\na,1,2,3\nb,1,2,3\nc,1,2,{cell}\n"
+  expect people_of(bad, household, piece_size)
+    == "line 4: people isn't a number from 0 to 1,000,000, in digits alone"
+  repeated = "people,id,x,y,PEOPLE\n1,a,1,2,1\n"
+  expect people_of(repeated, household, piece_size)
+    == "line 1: the header has more than one column named people"
+  for input in [bad, repeated] { expect parse(input, 1000, piece_size).people.is_empty() }
 }

@@ -1,0 +1,14 @@
+// How many people live in each shelter, which is only read for a plan of water points.
+
+pub const max_people = 1_000_000
+
+pub type People = u32 where it <= max_people
+pub type HouseholdSize = Int where 1 <= it <= max_people
+
+// `household` stands in for a blank cell or a missing column.
+pub data Census { household: HouseholdSize? }
+
+pub fn Census.people_in(self, cell: [u8]) -> People? {
+  digits = cell.trim()
+  People.of(try if digits.is_empty() { @household } else { digits.parse_digits(10) })
+}
