@@ -250,7 +250,7 @@ spec fn number_in(numbers: [List<Size>], group: Group) -> Int {
 }
 
 // Rounds to the nearest millimeter, and a half upward, so moving a camp moves its center equally.
-fn mean(sum: i128, count: Int) -> Coordinate {
+pub fn mean(sum: i128, count: Int) -> Coordinate {
   require count > 0
   claim is_mean(result, sum, count)
 

@@ -1,0 +1,75 @@
+// A stop is a site where water is delivered, and the households that walk to it.
+import ./census { People }
+import ./geometry { Point, Radius, are_close, squared_distance }
+import ./survey { mean }
+
+pub type Capacity = Int where 1 <= it <= 1_000_000_000
+
+// Both are inclusive, and the walk is in millimeters.
+pub data Limits { walk: Radius, capacity: Capacity }
+
+// A shelter and its people.
+pub data Household { point: Point, serial: Size, people: People }
+
+// `site` is a serial, and the longest walk is rounded up to a millimeter.
+pub type Stop {
+  pub readonly site: Size,
+  pub readonly point: Point,
+  pub readonly shelters: Size,
+  pub readonly people: Size,
+  pub readonly longest_walk: Size,
+}
+
+pub fn Stop.alone(household: Household) -> Stop {
+  Household { point, serial, people } = household
+  Stop { site: serial, point, shelters: 1, people, longest_walk: 0 }
+}
+
+// Returns none if the part has to be cut.
+pub fn Stop.serving(part: [Household], limits: Limits) -> Stop? {
+  require part.size > 0
+
+  if part.size == 1 { return Stop.alone(part[0]) }
+  people = people_of(part)
+  if people > limits.capacity { return none }
+  site = site_of(part)
+  var farthest: i128 = 0
+  for household in part {
+    if not are_close(household.point, site.point, limits.walk) { return none }
+    farthest = max(farthest, squared_distance(household.point, site.point))
+  }
+
+  Stop {
+    site: site.serial,
+    point: site.point,
+    shelters: part.size,
+    people,
+    longest_walk: root_rounded_up(farthest),
+  }
+}
+
+pub fn people_of(households: [Household]) -> Size {
+  households.sum(household => Int(household.people))
+}
+
+fn site_of(part: [Household]) -> Household {
+  require part.size > 0
+
+  center = Point {
+    x: mean(part.sum(household => i128(household.point.x)), part.size),
+    y: mean(part.sum(household => i128(household.point.y)), part.size),
+  }
+
+  part.min_by(household => (squared_distance(household.point, center), household.serial))
+    else panic("a part isn't empty")
+}
+
+// A float only gives the first guess.
+fn root_rounded_up(square: i128) -> Size {
+  require square >= 0
+
+  var root: Size = F64(square).sqrt().to_int() else panic("a distance on the map fits")
+  while i128(root) * root < square { root += 1 }
+  while root > 0 and i128(root - 1) * (root - 1) >= square { root -= 1 }
+  root
+}
