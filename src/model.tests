@@ -5,7 +5,7 @@ pub data Site { id: Text, x: Int, y: Int }
 // A settlement is named by the position of one of its cores.
 pub data Verdict { is_core: Bool, settlement: Int? }
 
-fn apart(a: Site, b: Site) -> i128 {
+pub fn apart(a: Site, b: Site) -> i128 {
   (dx, dy) = (i128(a.x - b.x), i128(a.y - b.y))
   dx * dx + dy * dy
 }
@@ -56,7 +56,7 @@ pub fn settlements(sites: [Site], found: [Verdict]) -> List<Settlement> {
 }
 
 // Half a millimeter is rounded upward.
-fn center(values: [Int]) -> Int {
+pub fn center(values: [Int]) -> Int {
   below = values.sum().floor_div(values.size)
   if 2 * (values.sum() - below * values.size) >= values.size { below + 1 } else { below }
 }

@@ -1,0 +1,80 @@
+// Cuts a settlement's households into parts that one water point each can serve.
+import parallel
+import sorted
+import ./bounds { Bounds }
+import ./stops { Household, Limits, Stop, people_of }
+
+// The pieces of a part this large are worth a core each.
+const large_part = 1 << 16
+
+// Reorders the households, so that the first stop's come first, then the second's, and so on.
+pub fn divide(edit part: [Household], limits: Limits, large: Size = large_part) -> List<Stop> {
+  require part.size > 0
+
+  if part.size < large {
+    var stops = List<Stop>()
+    add_stops(edit part, limits, edit stops)
+    return stops
+  }
+
+  if Stop.serving(part, limits) is some(stop) { return [stop] }
+  bounds = [0, cut(edit part, limits), part.size]
+  var pieces =
+    parallel.map_parts(edit part, bounds, (_, edit piece) => { divide(edit piece, limits, large) })
+
+  pieces[0].take() + pieces[1].take()
+}
+
+// A piece has at most two thirds of the people, apart from one shelter's, so this stays shallow.
+fn add_stops(edit part: [Household], limits: Limits, edit stops: List<Stop>) {
+  require part.size > 0
+
+  if Stop.serving(part, limits) is some(stop) { return stops.push(stop) }
+  at = cut(edit part, limits)
+  add_stops(edit part[..at], limits, edit stops)
+  add_stops(edit part[at..], limits, edit stops)
+}
+
+// Moves the first piece to the front, and returns its size.
+fn cut(edit part: [Household], limits: Limits) -> Size {
+  require part.size > 1
+
+  people = people_of(part)
+  points = max(people.ceil_div(limits.capacity), 2)
+  share = Share { numerator: i128(people) * (points / 2), denominator: points }
+  Bounds { low, high } = Bounds.around(part, household => household.point)
+  (at, before) = if high.y - low.y > high.x - low.x {
+    find_crossing(edit part, share, one => (one.point.y, one.point.x, one.serial))
+  } else {
+    find_crossing(edit part, share, one => (one.point.x, one.point.y, one.serial))
+  }
+
+  is_earlier = -share.excess(before) <= share.excess(before + part[at].people)
+  if at == part.size - 1 or (at > 0 and is_earlier) { at } else { at + 1 }
+}
+
+// How many people the first piece should have, as an exact fraction.
+type Share { numerator: i128, denominator: Int }
+
+// How far some people are above the share, times its denominator.
+fn Share.excess(self, people: Int) -> i128 { i128(people) * @denominator - @numerator }
+
+// Finds the household with which the people reach the share, and orders the part only enough to put
+// that one in its place. Returns where it is, and how many people come before it.
+inline fn find_crossing(
+  edit part: [Household],
+  share: Share,
+  key: pure fn(Household) -> (Int, Int, Int),
+) -> (Size, Size) {
+  require part.size > 0
+
+  var start: Size = 0, end = part.size, before: Size = 0
+  while end - start > 1 {
+    middle = (start + end) / 2
+    sorted.select_nth(edit part[start..end], middle - start, (a, b) => key(a) < key(b))
+    people = before + people_of(part[start..middle])
+    if share.excess(people) >= 0 { end = middle } else { (start, before) = (middle, people) }
+  }
+
+  (start, before)
+}
