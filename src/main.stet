@@ -1,15 +1,20 @@
 // shelter-map --radius METERS [--min-shelters N] [--csv] [FILE]
+//   [--water [--walk METERS] [--capacity PEOPLE] [--household PEOPLE]]
 //
-// Groups the shelters in a CSV file into settlements, and lists those that are isolated.
+// Groups the shelters in a CSV file into settlements, and lists those that are isolated. It can
+// also plan their water points.
 import cli
 import io
 import system
+import ./census { Census, HouseholdSize }
 import ./dbscan { MinShelters }
 import ./intake { Shelters }
 import ./report
 import ./shelters
+import ./stops { Capacity, Limits }
 import ./survey { Survey }
 import ./warnings
+import ./water { WaterPlan }
 
 // The exit code of a program that SIGPIPE ends, as after `| head`.
 const closed_pipe = 141
@@ -17,16 +22,45 @@ const closed_pipe = 141
 type Meters = Decimal(3)
 type RadiusInMeters = Meters where 0.001 <= it <= 1_000_000_000
 
+const default_walk: RadiusInMeters = 500
+const default_capacity = 250
+
 // Groups shelters into settlements by density, and lists the isolated ones.
 data Options {
-  file: cli.FileOrDash?,          // CSV with the columns id, x and y, in meters (default: stdin)
-  radius: RadiusInMeters,         // shelters this close, or closer, are neighbors
+  file: cli.FileOrDash?,  // CSV with the columns id, x and y, in meters (default: stdin)
+  radius: RadiusInMeters,  // shelters this close, or closer, are neighbors
   min_shelters: MinShelters = 4,  // a core has this many within the radius, counting itself
-  csv: Bool,                      // print each shelter's settlement as CSV, in place of the summary
+  csv: Bool,  // print each shelter's settlement as CSV, in place of the summary
+  water: Bool,  // plan water points from the column people, and print the stops as CSV
+  walk: RadiusInMeters?,  // the longest straight walk to a point, 500 by default
+  capacity: Capacity?,  // the most people for one point, 250 by default
+  household: HouseholdSize?,  // stands in for a blank or missing count of people
 }
+  where water or (walk is none and capacity is none and household is none),
+    "--walk, --capacity and --household need --water"
 
 Options is cli.Cli {
-  file as "FILE", radius as "-r --radius METERS", min_shelters as "-m --min-shelters N"
+  file as "FILE",
+  radius as "-r --radius METERS",
+  min_shelters as "-m --min-shelters N",
+  walk as "--walk METERS",
+  capacity as "--capacity PEOPLE",
+  household as "--household PEOPLE"
+}
+
+fn Options.limits(self) -> Limits {
+  Limits { walk: (@walk else default_walk).units, capacity: @capacity else default_capacity }
+}
+
+fn write_results(take input: Shelters, options: Options) {
+  Shelters { ids, piles, people } = take input
+  found = Survey.of(
+    piles,
+    options.min_shelters,
+    if options.csv or options.water { :all } else { :isolated },
+  )
+  if not options.water { return report.write(ids, found) }
+  report.write_stops(ids, WaterPlan.of(found, people, options.limits()))
 }
 
 fn report_error(exit_code: u8, message: Str) -> u8 {
@@ -35,7 +69,8 @@ fn report_error(exit_code: u8, message: Str) -> u8 {
 
 fn main() -> u8 {
   options = cli.read<Options>("shelter-map") catch e { return cli.report(e) }
-  input = shelters.read(options.file?.path(), options.radius.units) catch e {
+  census = if options.water { Census { household: options.household } } else { none }
+  input = shelters.read(options.file?.path(), options.radius.units, census: census) catch e {
     return match e {
       shelters.InputError(error) => report_error(1, error.message())
       io.Error(error) => report_error(2, "{error}")
@@ -43,9 +78,7 @@ fn main() -> u8 {
   }
 
   for warning in warnings.find(input) { Log.line("shelter-map: warning: {warning.message}") }
-  Shelters { ids, piles, .. } = take input.shelters
-  found = Survey.of(piles, options.min_shelters, if options.csv { :all } else { :isolated })
-  report.write(ids, found) catch e {
+  write_results(take input.shelters, options) catch e {
     if e.reason is :closed { return closed_pipe }
     return report_error(3, "the output is incomplete: {e}")
   }

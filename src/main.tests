@@ -407,3 +407,70 @@ test "the whole output matches the model, however the rows are shuffled" (
     }
   })
 }
+
+const stops_header = "point,settlement,id,x,y,shelters,people,longest_walk\n"
+
+test "by default, a point serves up to 250 people within 500 meters" with scenarios {
+  (walk, people) = (each("500", "500.001"), each(125, 126))
+  input = "id,x,y,people\n\"a,1\",512000,0,125\nb,512000,{walk},{people}\nc,-900,0,7\nd,0,0,0\n"
+  points = if walk == "500" and people == 125 {
+    "1,1,\"a,1\",512000.000,0.000,2,250,500.000\n"
+  } else {
+    "1,1,\"a,1\",512000.000,0.000,1,125,0.000\n"
+      + "2,1,b,512000.000,{walk}{if walk == "500" { ".000" } else { "" }},1,{people},0.000\n"
+  }
+
+  with_tool(() => {
+    expect run_command("-r 600 -m 2 --water", input: input)
+      == CommandResult { stdout: stops_header + points + ",,c,-900.000,0.000,1,7,0.000\n" }
+  })
+}
+
+test "a survey with nobody in it has no stops, and the usual warnings" with scenarios {
+  with_tool(() => {
+    expect run_command("-r 1 --water", input: "id,x,y,people\n")
+      == CommandResult { stdout: stops_header }
+    expect run_command("-r 1 -m {each(1, 2)} --water", input: "id,x,y,people\na,1,2,0")
+      == CommandResult { stdout: stops_header, stderr: degrees_warning + cut_short_warning }
+  })
+}
+
+test "people that can't be read exit with 1, but only with --water" with scenarios {
+  input = "id,x,y,people\na,512000,1430000,4\nb,512010,1430000,about 5\n"
+  with_tool(() => {
+    expect run_command("-r 30 --water --household 5", input: input) == CommandResult {
+      exit_code: 1,
+      stderr: "shelter-map: line 3: people isn't a number from 0 to 1,000,000, in digits alone\n",
+    }
+
+    expect run_command("-r 30 --water", input: "id,x,y\na,512000,1430000\n") == CommandResult {
+      exit_code: 1,
+      stderr: "shelter-map: line 1: the header has no column named people\n",
+    }
+
+    expect run_command("-r 30", input: input)
+      == run_command("-r 30", input: input.replace("people", "note"))
+  })
+}
+
+test "the options for water have their ranges, and need --water" with scenarios {
+  (option, least, most, bad) = each(
+    ("--walk", "0.001", "1000000000", "0 0.0005 1000000000.001"),
+    ("--capacity", "1", "1000000000", "0 2.5 1000000001"),
+    ("--household", "1", "1000000", "0 2.5 1000001"),
+  )
+
+  input = "id,x,y,people\na,512000,1430000,4\n"
+  with_tool(() => {
+    for value in [least, most, "100", "250", "500"] {
+      expect run_command("-r 30 --water {option} {value}", input: input).exit_code == 0
+      alone = run_command("-r 30 {option} {value}", input: input)
+      expect alone.exit_code == 2 and alone.stdout == "" and alone.stderr.contains("need --water")
+    }
+
+    for value in bad.words() {
+      result = run_command("-r 30 --water {option} {value}", input: input)
+      expect result.exit_code == 2 and result.stdout == ""
+    }
+  })
+}

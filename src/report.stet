@@ -5,13 +5,17 @@ import ./geometry { Point }
 import ./ids { Ids }
 import ./printer { Position, Printer, put_meters, put_number, put_text }
 import ./roster { Gathered, Placed }
+import ./stops { Stop }
 import ./survey { Survey }
+import ./water { WaterPlan }
 
 const settlements_per_piece = 4096
+const stops_per_piece = 4096
 
 // These only size the buffers.
 const usual_row_size = 48
 const settlement_row_size = 55
+const stop_row_size = 64
 
 // The end of a row of CSV, as two words.
 type Ending { first: u64, second: u64, size: Int where 0 <= it <= 16 }
@@ -52,6 +56,13 @@ fn write_summary(ids: Ids, survey: Survey) {
 fn write_csv(ids: Ids, survey: Survey) {
   io.write_stdout("id,x,y,settlement,role\n")
   write_pieces(survey.range_count(), range => csv_rows(ids, survey.gather(range)))
+}
+
+// Writes a row of CSV for each water point, and then for each separate visit.
+pub fn write_stops(ids: Ids, plan: WaterPlan) {
+  io.write_stdout("point,settlement,id,x,y,shelters,people,longest_walk\n")
+  write_pieces(plan.points.size.ceil_div(stops_per_piece), piece => point_rows(ids, plan, piece))
+  write_pieces(plan.visits.size.ceil_div(stops_per_piece), piece => visit_rows(ids, plan, piece))
 }
 
 // Formats pieces on all cores, and writes each while the next few are made.
@@ -140,4 +151,45 @@ inline fn put_cells(edit line: [u8], start: Position, placed: Placed) -> Int {
   line.store_le64(at, ending.first)
   line.store_le64(at + 8, ending.second)
   at + ending.size
+}
+
+fn point_rows(ids: Ids, plan: WaterPlan, piece: Size) -> List<u8> {
+  points = plan.points.chunk_up_to(piece, stops_per_piece)
+  var out = Printer.new(points.size * stop_row_size)
+  for i, point in points {
+    out.add_line((edit line) => {
+      at = put_text(edit line, put_number(edit line, 0, piece * stops_per_piece + i + 1), ",")
+      put_text(edit line, put_number(edit line, at, point.settlement), ",")
+    })
+
+    print_stop(ids, point.stop, edit out)
+  }
+
+  out.finish()
+}
+
+fn visit_rows(ids: Ids, plan: WaterPlan, piece: Size) -> List<u8> {
+  visits = plan.visits.chunk_up_to(piece, stops_per_piece)
+  var out = Printer.new(visits.size * stop_row_size)
+  for household in visits {
+    out.add(",,")
+    print_stop(ids, Stop.alone(household), edit out)
+  }
+
+  out.finish()
+}
+
+fn print_stop(ids: Ids, stop: Stop, edit out: Printer) {
+  ids.print(stop.site, :csv, edit out)
+  out.add_line((edit line) => {
+    var at = put_meters(edit line, put_text(edit line, 0, ","), stop.point.x)
+    at = put_meters(edit line, put_text(edit line, at, ","), stop.point.y)
+    at = put_number(edit line, put_text(edit line, at, ","), stop.shelters)
+    at = put_number(edit line, put_text(edit line, at, ","), stop.people)
+    put_text(
+      edit line,
+      put_meters(edit line, put_text(edit line, at, ","), stop.longest_walk),
+      "\n",
+    )
+  })
 }

@@ -1,0 +1,101 @@
+// Plans the water points of a whole survey.
+import parallel
+import ./bounds { move_to_front }
+import ./census { People }
+import ./geometry { Point }
+import ./parts
+import ./stops { Household, Limits, Stop, people_of }
+import ./survey { Survey }
+
+// Small settlements are planned in batches of about this many shelters, a core to a batch.
+const batch_size = 1 << 14
+
+pub data WaterPoint { settlement: Size, stop: Stop }
+
+// Point n is points[n - 1]. The separate visits are in order of id.
+pub type WaterPlan { pub readonly points: List<WaterPoint>, pub readonly visits: List<Household> }
+
+// `people` has an item for each serial.
+pub fn WaterPlan.of(survey: Survey, people: [People], limits: Limits) -> WaterPlan {
+  require survey.wanted is :all, people.size == survey.shelter_count
+
+  var starts: List<Size> = [0]
+  for k, settlement in survey.settlements { starts.push(starts[k] + settlement.size) }
+  var (settled, visits) = list_households(survey, people, starts)
+  points = place_points(edit settled, starts, limits)
+
+  // The plan as a whole isn't proved, so every run checks that nobody has gone missing.
+  if points.sum(point => point.stop.people) + people_of(visits) != people.sum(count => Int(count)) {
+    panic("every person is counted at one stop")
+  }
+
+  WaterPlan { points, visits }
+}
+
+// Returns the settlements' shelters, with those of settlement n from starts[n - 1], and then the
+// isolated shelters that have people, in order of id.
+fn list_households(
+  survey: Survey,
+  people: [People],
+  starts: [Size],
+) -> (List<Household>, List<Household>) {
+  nobody = Household { point: Point { x: 0, y: 0 }, serial: 0, people: 0 }
+  var settled = List.filled(starts[starts.size - 1], nobody), ends = copy starts
+  var isolated = List<Household>()
+  isolated.reserve_exact(survey.isolated_count)
+  for range in 0..survey.range_count() {
+    survey.gather(range).each(placed => {
+      serial = placed.shelter.serial
+      household = Household { point: placed.shelter.point, serial, people: people[serial] }
+      if not placed.place.is_isolated() {
+        edit end = ends[placed.place.group() - 1]
+        settled[end] = household
+        end += 1
+      } else if household.people > 0 {
+        isolated.push(household)
+      }
+    })
+  }
+
+  (settled, isolated)
+}
+
+fn place_points(edit settled: [Household], starts: [Size], limits: Limits) -> List<WaterPoint> {
+  // Batch b has the settlements from firsts[b] to firsts[b + 1], counting from 0.
+  var firsts: List<Size> = [0]
+  for k in 1..starts.size {
+    is_full = starts[k] - starts[firsts[firsts.size - 1]] >= batch_size
+    if is_full or k == starts.size - 1 { firsts.push(k) }
+  }
+
+  batches = parallel.map_parts(edit settled, firsts.map(k => Int(starts[k])), (b, edit batch) => {
+    var points = List<WaterPoint>()
+    offset = starts[firsts[b]]
+    for k in firsts[b]..firsts[b + 1] {
+      add_points(edit batch[starts[k] - offset..starts[k + 1] - offset], k + 1, limits, edit points)
+    }
+
+    points
+  })
+
+  var points = List<WaterPoint>()
+  points.reserve_exact(batches.sum(batch => batch.size))
+  for batch in take batches { points.append(batch) }
+  points
+}
+
+fn add_points(
+  edit shelters: [Household],
+  settlement: Size,
+  limits: Limits,
+  edit points: List<WaterPoint>,
+) {
+  inhabited = move_to_front(edit shelters, household => household.people > 0)
+  if inhabited == 0 { return }
+  start = points.size
+  for stop in parts.divide(edit shelters[..inhabited], limits) {
+    points.push(WaterPoint { settlement, stop })
+  }
+
+  parallel.sort_by_int(edit points[start..], point => point.stop.site)
+}
