@@ -7,6 +7,7 @@ import ./geometry
 import ./layouts
 import ./model { Site }
 import ./tiling
+import ./water_model { Home }
 
 const valley: [u8] = embed "../demo/valley.csv"
 
@@ -472,5 +473,120 @@ test "the options for water have their ranges, and need --water" with scenarios 
       result = run_command("-r 30 --water {option} {value}", input: input)
       expect result.exit_code == 2 and result.stdout == ""
     }
+  })
+}
+
+const peopled_valley = """
+  id,x,y,people
+  river-1,512000,1430000,6
+  river-2,512012,1430005,4
+  river-3,512006,1430018,5
+  river-4,512020,1430016,7
+  river-5,512045,1430020,3
+  hill-1,512400,1430300,5
+  hill-2,512410,1430304,2
+  hill-3,512404,1430315,8
+  hill-4,512415.5,1430312,4
+  ford,512210,1430140,6
+  ridge,513050.25,1431200,9
+
+  """
+
+test "an isolated shelter joins the nearest point, or needs a separate visit" with scenarios {
+  stops = """
+    1,1,river-4,512020.000,1430016.000,6,31,226.884
+    2,2,hill-2,512410.000,1430304.000,4,19,12.530
+    ,,ridge,513050.250,1431200.000,1,9,0.000
+
+    """
+  with_tool(() => {
+    write_file("survey.csv", peopled_valley)
+    expect run_command("-r 30 --water survey.csv") == CommandResult { stdout: stops_header + stops }
+  })
+}
+
+test "a long settlement is cut for the walk, which an isolated shelter may just reach"
+    with scenarios {
+  road = List.filled_by(6, i => "road-{i + 1},512000,{1_430_000 + 25 * i}\n").join("")
+  input = "id,x,y\n{road}near,512030,1429985\nfar,511970,1429984.999\n"
+  stops = """
+    1,1,road-2,512000.000,1430025.000,4,20,50.000
+    2,1,road-5,512000.000,1430100.000,3,15,25.000
+    ,,far,511970.000,1429984.999,1,5,0.000
+
+    """
+  with_tool(() => {
+    expect run_command("-r 25 -m 2 --water --walk 50 --household 5", input: input)
+      == CommandResult { stdout: stops_header + stops }
+  })
+}
+
+test "isolated shelters fill the points in order of id, and one shelter may be over capacity"
+    with scenarios {
+  input = """
+    id,x,y,people
+    a,512000,1430000,4
+    b,512010,1430000,4
+    c,512020,1430000,4
+    d,512030,1430000,4
+    school,512040,1430000,12
+    9,512000,1430040,2
+    10,512000,1430080,2
+    8,512060,1430060,3
+
+    """
+  stops = """
+    1,1,a,512000.000,1430000.000,3,10,80.000
+    2,1,c,512020.000,1430000.000,3,10,44.722
+    3,1,school,512040.000,1430000.000,1,12,0.000
+    ,,8,512060.000,1430060.000,1,3,0.000
+
+    """
+  with_tool(() => {
+    expect run_command("-r 10 -m 2 --water --capacity 10", input: input)
+      == CommandResult { stdout: stops_header + stops }
+  })
+}
+
+fn id_and_position(site: Site) -> Text { "{site.id},{meters(site.x)},{meters(site.y)}" }
+
+fn expected_stops(points: [water_model.Numbered], visits: [Home]) -> Text {
+  var stops: Text = stops_header
+  for k, point in points {
+    stops += "{k + 1},{point.settlement},{id_and_position(point.site)},{point.homes.size},"
+    stops += "{water_model.people_in(point.homes)},{meters(water_model.longest_walk(point))}\n"
+  }
+
+  for home in visits {
+    stops += ",,{id_and_position(home.place)},1,{home.people},0.000\n"
+  }
+
+  stops
+}
+
+test "the whole plan matches the model, however the rows are shuffled" (
+  seed: u32,
+  count: u8,
+  radius: SmallRadius,
+  min_shelters: SmallMinimum,
+) with scenarios {
+  var homes = List<Home>(), rng = random.new(seed)
+  digit_count = each(1, 8)
+  for i, point in layouts.camps(seed, count / 2) {
+    place = Site { id: "s{i.zero_pad(digit_count)}", x: point.x - 512_000_000, y: point.y }
+    homes.push(Home { place, people: if rng.below(20) == 0 { 40 } else { rng.below(6) } })
+  }
+
+  (walk, capacity) = (rng.between(1, each(10, 150)), rng.between(1, each(12, 100)))
+  homes.sort_by(home => home.place.id[..])
+  (points, visits) = water_model.plan(homes, radius, min_shelters, walk, capacity)
+  options =
+    "-r {meters(radius)} -m {min_shelters} --water --walk {meters(walk)} --capacity {capacity}"
+  with_tool(() => {
+    rng.shuffle(edit homes)
+    input = "id,x,y,people\n"
+      + homes.map(home => "{id_and_position(home.place)},{home.people}\n").join("")
+    expect run_command(options, input: input)
+      == CommandResult { stdout: expected_stops(points, visits) }
   })
 }

@@ -48,6 +48,16 @@ pub fn Stop.serving(part: [Household], limits: Limits) -> Stop? {
   }
 }
 
+// The site doesn't move.
+pub fn Stop.admit(edit self, household: Household, limits: Limits) {
+  require @people + household.people <= limits.capacity
+  require are_close(household.point, @point, limits.walk)
+
+  @shelters += 1
+  @people += household.people
+  @longest_walk = max(@longest_walk, root_rounded_up(squared_distance(household.point, @point)))
+}
+
 pub fn people_of(households: [Household]) -> Size {
   households.sum(household => Int(household.people))
 }

@@ -6,9 +6,13 @@ import ./geometry { Point }
 import ./parts
 import ./stops { Household, Limits, Stop, people_of }
 import ./survey { Survey }
+import ./vacancies { Vacancies, Vacancy }
 
 // Small settlements are planned in batches of about this many shelters, a core to a batch.
 const batch_size = 1 << 14
+
+// This many isolated shelters look for a point at once.
+const round_size = 1 << 14
 
 pub data WaterPoint { settlement: Size, stop: Stop }
 
@@ -21,8 +25,9 @@ pub fn WaterPlan.of(survey: Survey, people: [People], limits: Limits) -> WaterPl
 
   var starts: List<Size> = [0]
   for k, settlement in survey.settlements { starts.push(starts[k] + settlement.size) }
-  var (settled, visits) = list_households(survey, people, starts)
-  points = place_points(edit settled, starts, limits)
+  var (settled, isolated) = list_households(survey, people, starts)
+  var points = place_points(edit settled, starts, limits)
+  visits = join_points(isolated, limits, edit points)
 
   // The plan as a whole isn't proved, so every run checks that nobody has gone missing.
   if points.sum(point => point.stop.people) + people_of(visits) != people.sum(count => Int(count)) {
@@ -98,4 +103,42 @@ fn add_points(
   }
 
   parallel.sort_by_int(edit points[start..], point => point.stop.site)
+}
+
+// Has each household in turn join the nearest point with room, and returns those that can't.
+fn join_points(
+  isolated: [Household],
+  limits: Limits,
+  edit points: [WaterPoint],
+) -> List<Household> {
+  smallest = isolated.min_by(household => household.people) else return []
+  var open = List<Vacancy>()
+  for i, point in points {
+    room = limits.capacity - point.stop.people
+    if room >= smallest.people {
+      open.push(Vacancy { point: point.stop.point, number: i + 1, room })
+    }
+  }
+
+  // Room is only ever lost. So a point that was the best at the start of a round is still the best
+  // if it still has room, and a household that had no choice still has none.
+  var vacancies = Vacancies.of(open), visits = List<Household>()
+  for round in isolated.chunks(round_size) {
+    choices = parallel.map(round, one => vacancies.nearest(one.point, one.people, limits.walk))
+    for i, household in round {
+      var choice = choices[i]
+      if choice is some(slot) and vacancies.get(slot).room < household.people {
+        choice = vacancies.nearest(household.point, household.people, limits.walk)
+      }
+
+      if choice is some(slot) {
+        points[vacancies.get(slot).number - 1].stop.admit(household, limits)
+        vacancies.fill(slot, household.people)
+      } else {
+        visits.push(household)
+      }
+    }
+  }
+
+  visits
 }

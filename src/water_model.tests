@@ -34,3 +34,47 @@ pub fn points_for(part: [Home], walk: Int, capacity: Int) -> List<Served> {
   (_, at) = misses.sorted()[0]
   points_for(order[..at], walk, capacity) + points_for(order[at..], walk, capacity)
 }
+
+pub data Numbered { settlement: Int, site: Site, homes: List<Home> }
+
+// Returns the points in order, and the separate visits. The homes have to be in order of id.
+pub fn plan(
+  homes: [Home],
+  radius: Int,
+  min_shelters: Int,
+  walk: Int,
+  capacity: Int,
+) -> (List<Numbered>, List<Home>) {
+  sites = homes.map(home => home.place)
+  verdicts = model.verdicts(sites, radius, min_shelters)
+  var points = List<Numbered>(), visits = List<Home>()
+  for k, settlement in model.settlements(sites, verdicts) {
+    part = settlement.members.map(i => homes[i]).filter(home => home.people > 0)
+    if part.is_empty() { continue }
+    for served in points_for(part, walk, capacity).sorted_by(one => one.site.id[..]) {
+      points.push(Numbered { settlement: k + 1, site: served.site, homes: served.homes })
+    }
+  }
+
+  for i, home in homes {
+    if verdicts[i].settlement is not none or home.people == 0 { continue }
+    choices = List.filled_by(points.size, k => k).filter(k => {
+      apart(home.place, points[k].site) <= i128(walk) * walk
+        and people_in(points[k].homes) + home.people <= capacity
+    })
+
+    match choices.min_by(k => (apart(home.place, points[k].site), k)) {
+      some(k) => points[k].homes.push(home)
+      none => visits.push(home)
+    }
+  }
+
+  (points, visits)
+}
+
+// Counts up to it, so it's only for a small map.
+pub fn longest_walk(point: Numbered) -> Int {
+  var length = 0
+  while point.homes.any(home => apart(home.place, point.site) > length * length) { length += 1 }
+  length
+}
