@@ -54,13 +54,15 @@ fn Options.limits(self) -> Limits {
 
 fn write_results(take input: Shelters, options: Options) {
   Shelters { ids, piles, people } = take input
-  found = Survey.of(
-    piles,
-    options.min_shelters,
-    if options.csv or options.water { :all } else { :isolated },
-  )
+  wants_all = options.csv or options.water
+  found = Survey.of(piles, options.min_shelters, if wants_all { :all } else { :isolated })
   if not options.water { return report.write(ids, found) }
-  report.write_stops(ids, WaterPlan.of(found, people, options.limits()))
+  plan = WaterPlan.of(found, people, options.limits())
+  if options.csv {
+    report.write_water_csv(ids, found, people, plan)
+  } else {
+    report.write_stops(ids, plan)
+  }
 }
 
 fn report_error(exit_code: u8, message: Str) -> u8 {

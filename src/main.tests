@@ -564,6 +564,73 @@ fn expected_stops(points: [water_model.Numbered], visits: [Home]) -> Text {
   stops
 }
 
+test "--csv adds each shelter's people and point" with scenarios {
+  rows = peopled_valley.lines()[1..].reversed()
+  table = """
+    id,x,y,settlement,role,people,point
+    ford,512210.000,1430140.000,,isolated,6,4
+    hill-1,512400.000,1430300.000,2,core,5,3
+    hill-2,512410.000,1430304.000,2,core,2,4
+    hill-3,512404.000,1430315.000,2,core,8,3
+    hill-4,512415.500,1430312.000,2,core,4,4
+    ridge,513050.250,1431200.000,,isolated,9,
+    river-1,512000.000,1430000.000,1,core,6,1
+    river-2,512012.000,1430005.000,1,core,4,2
+    river-3,512006.000,1430018.000,1,core,5,1
+    river-4,512020.000,1430016.000,1,core,7,2
+    river-5,512045.000,1430020.000,1,edge,3,2
+
+    """
+  with_tool(() => {
+    expect run_command(
+      "-r 30 --water --capacity 16 --csv",
+      input: "id,x,y,people\n{rows.join("\n")}\n",
+    ) == CommandResult { stdout: table }
+  })
+}
+
+test "a shelter with 0 people counts toward its settlement, but has no point" with scenarios {
+  input = """
+    id,People,x,y
+    a,4,512000,1430000
+    b,0,512020,1430000
+    c,,512040,1430000
+    d, 3 ,512060,1430000
+    e,0,513000,1430000
+    f,0,513010,1430000
+    g,0,512000,1430100
+    "h, east",,512100,1430000
+
+    """
+  table = """
+    id,x,y,settlement,role,people,point
+    a,512000.000,1430000.000,1,core,4,1
+    b,512020.000,1430000.000,1,core,0,
+    c,512040.000,1430000.000,1,core,6,1
+    d,512060.000,1430000.000,1,core,3,1
+    e,513000.000,1430000.000,2,core,0,
+    f,513010.000,1430000.000,2,core,0,
+    g,512000.000,1430100.000,,isolated,0,
+    "h, east",512100.000,1430000.000,,isolated,6,1
+
+    """
+  with_tool(() => {
+    expect run_command("-r 20 -m 2 --water --household 6 --csv", input: input)
+      == CommandResult { stdout: table }
+  })
+}
+
+// Adds two columns to the table without water. Its rows and the homes are both in order of id.
+fn expected_table(plain: Str, homes: [Home], points: [water_model.Numbered]) -> Text {
+  var table = "{plain.lines()[0]},people,point\n"
+  for i, home in homes {
+    point = points.find_where(point => point.homes.has(home)).map(k => "{k + 1}") else ""
+    table += "{plain.lines()[i + 1]},{home.people},{point}\n"
+  }
+
+  table
+}
+
 test "the whole plan matches the model, however the rows are shuffled" (
   seed: u32,
   count: u8,
@@ -582,11 +649,14 @@ test "the whole plan matches the model, however the rows are shuffled" (
   (points, visits) = water_model.plan(homes, radius, min_shelters, walk, capacity)
   options =
     "-r {meters(radius)} -m {min_shelters} --water --walk {meters(walk)} --capacity {capacity}"
+  (_, plain) = expected_outputs(homes.map(home => home.place), radius, min_shelters)
+  (stops, table) = (expected_stops(points, visits), expected_table(plain, homes, points))
   with_tool(() => {
-    rng.shuffle(edit homes)
-    input = "id,x,y,people\n"
-      + homes.map(home => "{id_and_position(home.place)},{home.people}\n").join("")
-    expect run_command(options, input: input)
-      == CommandResult { stdout: expected_stops(points, visits) }
+    for (option, expected) in [("", stops), (" --csv", table)] {
+      rng.shuffle(edit homes)
+      rows = homes.map(home => "{id_and_position(home.place)},{home.people}\n")
+      expect run_command(options + option, input: "id,x,y,people\n{rows.join("")}")
+        == CommandResult { stdout: expected }
+    }
   })
 }

@@ -1,6 +1,7 @@
 // Writes the results to standard output.
 import cores
 import io
+import ./census { People }
 import ./geometry { Point }
 import ./ids { Ids }
 import ./printer { Position, Printer, put_meters, put_number, put_text }
@@ -15,7 +16,7 @@ const stops_per_piece = 4096
 // These only size the buffers.
 const usual_row_size = 48
 const settlement_row_size = 55
-const stop_row_size = 64
+const water_row_size = 64
 
 // The end of a row of CSV, as two words.
 type Ending { first: u64, second: u64, size: Int where 0 <= it <= 16 }
@@ -63,6 +64,15 @@ pub fn write_stops(ids: Ids, plan: WaterPlan) {
   io.write_stdout("point,settlement,id,x,y,shelters,people,longest_walk\n")
   write_pieces(plan.points.size.ceil_div(stops_per_piece), piece => point_rows(ids, plan, piece))
   write_pieces(plan.visits.size.ceil_div(stops_per_piece), piece => visit_rows(ids, plan, piece))
+}
+
+// Writes a row of CSV for each shelter, with its people and its water point.
+pub fn write_water_csv(ids: Ids, survey: Survey, people: [People], plan: WaterPlan) {
+  io.write_stdout("id,x,y,settlement,role,people,point\n")
+  write_pieces(
+    survey.range_count(),
+    range => water_csv_rows(ids, survey.gather(range), people, plan),
+  )
 }
 
 // Formats pieces on all cores, and writes each while the next few are made.
@@ -153,9 +163,26 @@ inline fn put_cells(edit line: [u8], start: Position, placed: Placed) -> Int {
   at + ending.size
 }
 
+fn water_csv_rows(ids: Ids, found: Gathered, people: [People], plan: WaterPlan) -> List<u8> {
+  var out = Printer.new(found.count() * water_row_size)
+  found.each(placed => {
+    serial = placed.shelter.serial
+    ids.print(serial, :csv, edit out)
+    out.add_line((edit line) => {
+      // This comma is put over the line feed of a row without water.
+      var at = put_text(edit line, put_cells(edit line, 0, placed) - 1, ",")
+      at = put_text(edit line, put_number(edit line, at, people[serial]), ",")
+      if plan.numbers[serial] > 0 { at = put_number(edit line, at, plan.numbers[serial]) }
+      put_text(edit line, at, "\n")
+    })
+  })
+
+  out.finish()
+}
+
 fn point_rows(ids: Ids, plan: WaterPlan, piece: Size) -> List<u8> {
   points = plan.points.chunk_up_to(piece, stops_per_piece)
-  var out = Printer.new(points.size * stop_row_size)
+  var out = Printer.new(points.size * water_row_size)
   for i, point in points {
     out.add_line((edit line) => {
       at = put_text(edit line, put_number(edit line, 0, piece * stops_per_piece + i + 1), ",")
@@ -170,7 +197,7 @@ fn point_rows(ids: Ids, plan: WaterPlan, piece: Size) -> List<u8> {
 
 fn visit_rows(ids: Ids, plan: WaterPlan, piece: Size) -> List<u8> {
   visits = plan.visits.chunk_up_to(piece, stops_per_piece)
-  var out = Printer.new(visits.size * stop_row_size)
+  var out = Printer.new(visits.size * water_row_size)
   for household in visits {
     out.add(",,")
     print_stop(ids, Stop.alone(household), edit out)

@@ -14,10 +14,16 @@ const batch_size = 1 << 14
 // This many isolated shelters look for a point at once.
 const round_size = 1 << 14
 
-pub data WaterPoint { settlement: Size, stop: Stop }
+// `first` is where its part is, among all the settlements' shelters.
+pub data WaterPoint { settlement: Size, first: Size, stop: Stop }
 
-// Point n is points[n - 1]. The separate visits are in order of id.
-pub type WaterPlan { pub readonly points: List<WaterPoint>, pub readonly visits: List<Household> }
+// Point n is points[n - 1], and the separate visits are in order of id. `numbers` has each serial's
+// point, or 0 if it has none.
+pub type WaterPlan {
+  pub readonly points: List<WaterPoint>,
+  pub readonly visits: List<Household>,
+  pub readonly numbers: List<Size>,
+}
 
 // `people` has an item for each serial.
 pub fn WaterPlan.of(survey: Survey, people: [People], limits: Limits) -> WaterPlan {
@@ -27,14 +33,21 @@ pub fn WaterPlan.of(survey: Survey, people: [People], limits: Limits) -> WaterPl
   for k, settlement in survey.settlements { starts.push(starts[k] + settlement.size) }
   var (settled, isolated) = list_households(survey, people, starts)
   var points = place_points(edit settled, starts, limits)
-  visits = join_points(isolated, limits, edit points)
+  var numbers = List<Size>.filled(people.size, 0)
+  for i, point in points {
+    for household in settled[point.first..point.first + point.stop.shelters] {
+      numbers[household.serial] = i + 1
+    }
+  }
+
+  visits = join_points(isolated, limits, edit points, edit numbers)
 
   // The plan as a whole isn't proved, so every run checks that nobody has gone missing.
   if points.sum(point => point.stop.people) + people_of(visits) != people.sum(count => Int(count)) {
     panic("every person is counted at one stop")
   }
 
-  WaterPlan { points, visits }
+  WaterPlan { points, visits, numbers }
 }
 
 // Returns the settlements' shelters, with those of settlement n from starts[n - 1], and then the
@@ -77,7 +90,13 @@ fn place_points(edit settled: [Household], starts: [Size], limits: Limits) -> Li
     var points = List<WaterPoint>()
     offset = starts[firsts[b]]
     for k in firsts[b]..firsts[b + 1] {
-      add_points(edit batch[starts[k] - offset..starts[k + 1] - offset], k + 1, limits, edit points)
+      add_points(
+        edit batch[starts[k] - offset..starts[k + 1] - offset],
+        k + 1,
+        starts[k],
+        limits,
+        edit points,
+      )
     }
 
     points
@@ -92,17 +111,20 @@ fn place_points(edit settled: [Household], starts: [Size], limits: Limits) -> Li
 fn add_points(
   edit shelters: [Household],
   settlement: Size,
+  start: Size,
   limits: Limits,
   edit points: List<WaterPoint>,
 ) {
   inhabited = move_to_front(edit shelters, household => household.people > 0)
   if inhabited == 0 { return }
-  start = points.size
+  earlier = points.size
+  var first = start
   for stop in parts.divide(edit shelters[..inhabited], limits) {
-    points.push(WaterPoint { settlement, stop })
+    points.push(WaterPoint { settlement, first, stop })
+    first += stop.shelters
   }
 
-  parallel.sort_by_int(edit points[start..], point => point.stop.site)
+  parallel.sort_by_int(edit points[earlier..], point => point.stop.site)
 }
 
 // Has each household in turn join the nearest point with room, and returns those that can't.
@@ -110,6 +132,7 @@ fn join_points(
   isolated: [Household],
   limits: Limits,
   edit points: [WaterPoint],
+  edit numbers: [Size],
 ) -> List<Household> {
   smallest = isolated.min_by(household => household.people) else return []
   var open = List<Vacancy>()
@@ -132,7 +155,9 @@ fn join_points(
       }
 
       if choice is some(slot) {
-        points[vacancies.get(slot).number - 1].stop.admit(household, limits)
+        number = vacancies.get(slot).number
+        points[number - 1].stop.admit(household, limits)
+        numbers[household.serial] = number
         vacancies.fill(slot, household.people)
       } else {
         visits.push(household)
