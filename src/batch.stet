@@ -1,4 +1,5 @@
 // Shelters kept a field at a time, so that vector code can work on several at once.
+import ./census { People }
 import ./geometry { Coordinate, Point }
 import ./vectors { lanes }
 
@@ -9,12 +10,13 @@ pub type Coordinates = [Coordinate; lanes]
 pub type Serials = [Size; lanes]
 
 // Shelter i is in lane i % 8 of item i / 8 of each list. The lanes after the last shelter repeat
-// it.
+// it. `people` has an item for each shelter, or is empty if there's no census.
 pub data Batch {
   count: Size = 0,
   xs: List<Coordinates> = [],
   ys: List<Coordinates> = [],
   serials: List<Serials> = [],
+  people: List<People> = [],
 }
 
 // Gives the points consecutive serials.

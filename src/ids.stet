@@ -10,6 +10,11 @@ const printable = ascii_set_where(c => c is ' '..='~')
 // A numbered id's serial is its number.
 pub type Ids = numbered(Numbering) | listed(SortedIds)
 
+// An item for each serial from `first` on, whether or not a shelter has it.
+pub data BySerial<T> { first: Size, items: List<T> }
+
+pub inline fn BySerial.at<T>(self, serial: Size) -> edit T { @items[serial - @first] }
+
 // CSV needs quotes around some ids, and a terminal mustn't be sent control characters.
 pub type Destination = csv | terminal
 

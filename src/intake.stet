@@ -1,11 +1,11 @@
 // Takes in pieces of CSV, gives each shelter a serial in the order of the ids, and deals them into
 // piles. Numbered ids are dealt as they're read. If any id isn't numbered like the first, they're
-// all sorted as text at the end. So they are with a census, since a pile has no room for people.
+// all sorted as text at the end.
 import parallel
 import ./batch { Batch }
 import ./census { Census, People }
 import ./geometry { Point, Radius, cell_of }
-import ./ids { Ids, SortedIds }
+import ./ids { BySerial, Ids, SortedIds }
 import ./listing { Listing }
 import ./numbering { Numbering }
 import ./packing { Origin }
@@ -19,8 +19,14 @@ const dealer_count = 8
 // Numbers serve as serials if they use at least one in this many of their range.
 const max_sparseness = 16
 
-// With a census, the serials count from 0, and `people` has an item for each.
-pub data Shelters { ids: Ids, piles: Piles, people: List<People> = [] }
+// With a census, even a serial that isn't used takes memory.
+const max_sparseness_with_people = 4
+
+// `people` is empty if there's no census.
+pub data Shelters { ids: Ids, piles: Piles, people: BySerial<People> }
+
+// A pile has no room for a numbered shelter's people, so they're kept aside.
+type Headcount { serial: Size, people: People }
 
 // What all the cores have to agree on.
 pub type Plan { columns: Columns, numbering: Numbering?, tiling: Tiling, origin: Origin }
@@ -36,7 +42,7 @@ pub fn Plan.of(
   columns = Columns.of_header(rows.utf8_of(first_piece), census)
   first = rows.read_any(first_piece, true, columns)
   sample = List.filled_by(min(first.count(), 255), i => first.point(i))
-  if census is none and first.count() > 0 and Numbering.of(first.id(0)) is some(numbering) {
+  if first.count() > 0 and Numbering.of(first.id(0)) is some(numbering) {
     tag = numbering.number_of(first.id(0)) else panic("an id is in its own numbering")
     return Plan { columns, numbering, tiling, origin: Origin.among(sample, tag) }
   }
@@ -51,6 +57,7 @@ pub type Intake {
   batch: Batch = Batch {},
   dealer: Dealer,
   listings: List<Listing> = [],
+  headcounts: List<List<Headcount>> = [],
 }
 
 pub fn Intake.new(plan: Plan) -> Intake {
@@ -65,28 +72,41 @@ pub fn Intake.new(plan: Plan) -> Intake {
 pub fn Intake.read(edit self, piece: [u8], has_header: Bool) {
   match take @reader.read(piece, has_header, @numbering, edit @batch) {
     some(listed) => @listings.push(listed)
-    none => @dealer.deal(@batch)
+    none => {
+      @dealer.deal(@batch)
+      if not @batch.people.is_empty() { @headcounts.push(headcounts_of(@batch)) }
+    }
   }
+}
+
+fn headcounts_of(batch: Batch) -> List<Headcount> {
+  List.filled_by(batch.count, i => Headcount {
+    serial: batch.get(i).serial,
+    people: batch.people[i],
+  })
 }
 
 pub fn Shelters.of(plan: Plan, take intakes: List<Intake>) -> Shelters {
   require intakes.size > 0
 
-  var dealers = List<Dealer>(), listings = List<Listing>()
+  var dealers = List<Dealer>(), listings = List<Listing>(), headcounts = List<List<Headcount>>()
   for intake in take intakes {
     dealers.push(take intake.dealer)
     listings.append(take intake.listings)
+    headcounts.append(take intake.headcounts)
   }
 
   piles = Piles.of(dealers)
   read_count = piles.count + listings.sum(listed => listed.count())
   if plan.numbering is some(numbering) {
-    is_dense = (piles.end - piles.first) / max_sparseness <= piles.count
+    sparseness = if headcounts.is_empty() { max_sparseness } else { max_sparseness_with_people }
+    is_dense = (piles.end - piles.first) / sparseness <= piles.count
     if listings.is_empty() and is_dense and count_serials(piles) == piles.count {
-      return Shelters { ids: :numbered(numbering), piles }
+      people = tabulate(headcounts, piles.first, piles.end)
+      return Shelters { ids: :numbered(numbering), piles, people }
     }
 
-    listings.append(list_again(piles, numbering))
+    listings.append(list_again(piles, numbering, headcounts.flatten()))
   }
 
   // The survey checks its sums against the piles' count, so that has to be the count that was read.
@@ -114,8 +134,24 @@ fn count_serials(dealt: Piles) -> Int {
   count
 }
 
+fn tabulate(take headcounts: List<List<Headcount>>, first: Size, end: Size) -> BySerial<People> {
+  size = if headcounts.is_empty() { 0 } else { end - first }
+  var people = BySerial { first, items: List<People>.filled(size, 0) }
+  for piece in take headcounts {
+    for headcount in piece { people.at(headcount.serial) = headcount.people }
+  }
+
+  people
+}
+
 // Turns numbered shelters back into text, leaving out the guests.
-fn list_again(take dealt: Piles, numbering: Numbering) -> List<Listing> {
+fn list_again(
+  take dealt: Piles,
+  numbering: Numbering,
+  take unsorted: List<Headcount>,
+) -> List<Listing> {
+  var headcounts = unsorted
+  parallel.sort_by_int(edit headcounts, headcount => headcount.serial)
   (tiling, origin) = (dealt.tiling, dealt.origin)
   var piles = take dealt.piles, listings = List.filled(tiling.pile_count(), Listing.new())
   parallel.each_index(piles.size, number => {
@@ -124,6 +160,9 @@ fn list_again(take dealt: Piles, numbering: Numbering) -> List<Listing> {
     pile.each(origin, shelter => {
       if tiling.pile_of(tiling.owner_of(cell_of(shelter.point, tiling.radius))) == number {
         listed.add(numbering.id(shelter.serial), shelter.point)
+        if headcounts.is_empty() { return }
+        at = headcounts.partition_point(headcount => headcount.serial < shelter.serial)
+        listed.people.push(headcounts[at].people)
       }
     })
 
@@ -138,7 +177,7 @@ fn deal_shards(take shards: List<Listing>, tiling: Tiling, origin: Origin) -> Sh
   var points = List<List<Point>>(), people = List<People>()
   for edit shard in shards {
     points.push(shard.take_points())
-    people.append(shard.take_people())
+    people.append(shard.people.take())
   }
 
   ids = SortedIds.of(shards)
@@ -155,5 +194,9 @@ fn deal_shards(take shards: List<Listing>, tiling: Tiling, origin: Origin) -> Sh
     dealer
   })
 
-  Shelters { ids: :listed(ids), piles: Piles.of(dealers), people }
+  Shelters {
+    ids: :listed(ids),
+    piles: Piles.of(dealers),
+    people: BySerial { first: 0, items: people },
+  }
 }

@@ -12,7 +12,7 @@ pub type Listing {
   ids: List<u8> = [],
   starts: List<Size> = [0],
   points: List<Point> = [],
-  people: List<People> = [],
+  pub people: List<People> = [],
 }
 
 pub fn Listing.new() -> Listing { Listing {} }
@@ -29,18 +29,13 @@ pub inline fn Listing.add(edit self, id: [u8], point: Point) {
   @points.push(point)
 }
 
-// With a census, this follows each `add`.
-pub inline fn Listing.add_people(edit self, people: People) { @people.push(people) }
-
 inline fn Listing.add_from(edit self, other: Listing, i: Int) {
   @add(other.id(i), other.point(i))
-  if not other.people.is_empty() { @add_people(other.people[i]) }
+  if not other.people.is_empty() { @people.push(other.people[i]) }
 }
 
-// These two leave only the ids.
+// Leaves only the ids and people.
 pub fn Listing.take_points(edit self) -> List<Point> { @points.take() }
-
-pub fn Listing.take_people(edit self) -> List<People> { @people.take() }
 
 pub data RepeatedId { id: Text }
 

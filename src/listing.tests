@@ -6,7 +6,7 @@ fn listings_of(ids: [Text], per_listing: Size) -> List<Listing> {
   for i, id in ids {
     if i % per_listing == 0 { listings.push(Listing {}) }
     listings[listings.size - 1].add(id, Point { x: i, y: 0 })
-    listings[listings.size - 1].add_people(People(i))
+    listings[listings.size - 1].people.push(People(i))
   }
 
   listings

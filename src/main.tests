@@ -638,9 +638,14 @@ test "the whole plan matches the model, however the rows are shuffled" (
   min_shelters: SmallMinimum,
 ) with scenarios {
   var homes = List<Home>(), rng = random.new(seed)
-  digit_count = each(1, 8)
+  (digit_count, first) = each((1, 0), (8, 1000))
   for i, point in layouts.camps(seed, count / 2) {
-    place = Site { id: "s{i.zero_pad(digit_count)}", x: point.x - 512_000_000, y: point.y }
+    place = Site {
+      id: "s{(first + 2 * i).zero_pad(digit_count)}",
+      x: point.x - 512_000_000,
+      y: point.y,
+    }
+
     homes.push(Home { place, people: if rng.below(20) == 0 { 40 } else { rng.below(6) } })
   }
 

@@ -3,7 +3,7 @@ import cores
 import io
 import ./census { People }
 import ./geometry { Point }
-import ./ids { Ids }
+import ./ids { BySerial, Ids }
 import ./printer { Position, Printer, put_meters, put_number, put_text }
 import ./roster { Gathered, Placed }
 import ./stops { Stop }
@@ -67,7 +67,7 @@ pub fn write_stops(ids: Ids, plan: WaterPlan) {
 }
 
 // Writes a row of CSV for each shelter, with its people and its water point.
-pub fn write_water_csv(ids: Ids, survey: Survey, people: [People], plan: WaterPlan) {
+pub fn write_water_csv(ids: Ids, survey: Survey, people: BySerial<People>, plan: WaterPlan) {
   io.write_stdout("id,x,y,settlement,role,people,point\n")
   write_pieces(
     survey.range_count(),
@@ -163,7 +163,12 @@ inline fn put_cells(edit line: [u8], start: Position, placed: Placed) -> Int {
   at + ending.size
 }
 
-fn water_csv_rows(ids: Ids, found: Gathered, people: [People], plan: WaterPlan) -> List<u8> {
+fn water_csv_rows(
+  ids: Ids,
+  found: Gathered,
+  people: BySerial<People>,
+  plan: WaterPlan,
+) -> List<u8> {
   var out = Printer.new(found.count() * water_row_size)
   found.each(placed => {
     serial = placed.shelter.serial
@@ -171,8 +176,8 @@ fn water_csv_rows(ids: Ids, found: Gathered, people: [People], plan: WaterPlan) 
     out.add_line((edit line) => {
       // This comma is put over the line feed of a row without water.
       var at = put_text(edit line, put_cells(edit line, 0, placed) - 1, ",")
-      at = put_text(edit line, put_number(edit line, at, people[serial]), ",")
-      if plan.numbers[serial] > 0 { at = put_number(edit line, at, plan.numbers[serial]) }
+      at = put_text(edit line, put_number(edit line, at, people.at(serial)), ",")
+      if plan.numbers.at(serial) > 0 { at = put_number(edit line, at, plan.numbers.at(serial)) }
       put_text(edit line, at, "\n")
     })
   })

@@ -2,7 +2,7 @@
 import csv
 import ./batch { Batch, Coordinates, Shelter }
 import ./cells { Cells, Endings }
-import ./census { Census, max_people }
+import ./census { Census, People, max_people }
 import ./digits
 import ./geometry { Coordinate, Point, max_millimeters }
 import ./listing { Listing }
@@ -87,13 +87,11 @@ fn find_people(names: [Text], census: Census?) -> Size? {
   find_column(names, "people")
 }
 
-// Adds a row's people to the listing, if there's a census. A missing column is read as blank.
-inline fn Columns.list_people(self, cell_in: fn(Size) -> [u8], edit listed: Listing) {
-  census = @census else return
+// A missing column is read as blank.
+inline fn Columns.people_in(self, census: Census, cell_in: fn(Size) -> [u8]) -> People {
   cell = if @people is some(column) { cell_in(column) } else { "".bytes }
-  people = census.people_in(cell)
+  census.people_in(cell)
     else fail if cell.trim().is_empty() { Problem.blank_people } else { Problem.bad_people }
-  listed.add_people(people)
 }
 
 // Keeps its lists from one piece to the next.
@@ -113,7 +111,7 @@ pub fn RowReader.read(
   numbering: Numbering?,
   edit batch: Batch,
 ) -> Listing? {
-  is_simple = not has_header and @read_points(piece, edit batch)
+  is_simple = not has_header and @read_points(piece, edit batch) and @read_people(piece, edit batch)
   if is_simple and numbering is some(known) and @read_serials(piece, known, edit batch) {
     return none
   }
@@ -125,6 +123,7 @@ pub fn RowReader.read(
 
 fn number_listing(listed: Listing, numbering: Numbering, edit batch: Batch) -> Bool {
   batch.resize(listed.count())
+  batch.people = listed.people
   for i in 0..listed.count() {
     serial = numbering.number_of(listed.id(i)) else return false
     batch.set(i, Shelter { point: listed.point(i), serial })
@@ -146,7 +145,9 @@ pub fn read_any(piece: [u8], has_header: Bool, columns: Columns) -> Listing {
       if id.is_empty() { fail Problem.blank_id }
       x = millimeters(reader.row[columns.x], "x")
       listed.add(id, Point { x, y: millimeters(reader.row[columns.y], "y") })
-      columns.list_people(column => reader.row[column], edit listed)
+      if columns.census is some(census) {
+        listed.people.push(columns.people_in(census, column => reader.row[column]))
+      }
     }
   } catch e {
     fail match e {
@@ -208,12 +209,26 @@ fn millimeters(meters: [u8], column: Str) -> Coordinate {
     else fail Problem.off_the_map(column)
 }
 
-// These three give up on a piece that isn't simple or has a mistake, and leave it to `read_any`.
+// These four give up on a piece that isn't simple or has a mistake, and leave it to `read_any`.
 fn RowReader.read_points(edit self, piece: [u8], edit batch: Batch) -> Bool {
   if not @cells.find(piece) { return false }
   batch.resize(@cells.row_count)
   @read_coordinates(piece, @columns.x, edit batch.xs)
     and @read_coordinates(piece, @columns.y, edit batch.ys)
+}
+
+fn RowReader.read_people(self, piece: [u8], edit batch: Batch) -> Bool {
+  census = @columns.census else return true
+  batch.people.clear()
+  for row in 0..batch.count {
+    people = @columns.people_in(census, column => @cells.get(piece, row, column)) catch _ {
+      return false
+    }
+
+    batch.people.push(people)
+  }
+
+  true
 }
 
 fn RowReader.read_serials(edit self, piece: [u8], numbering: Numbering, edit batch: Batch) -> Bool {
@@ -233,11 +248,9 @@ fn RowReader.list_ids(self, piece: [u8], batch: Batch) -> Listing? {
     id = @cells.get(piece, row, @columns.id).trim()
     if id.is_empty() { return none }
     listed.add(id, batch.point(row))
-    @columns.list_people(column => @cells.get(piece, row, column), edit listed) catch _ {
-      return none
-    }
   }
 
+  listed.people = batch.people
   listed
 }
 

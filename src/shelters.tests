@@ -2,6 +2,7 @@ import csv
 import random
 import system { FakeDisk }
 import tasks
+import ./census { People }
 import ./printer { Printer }
 import ./survey { Survey }
 import ./surveys
@@ -275,12 +276,17 @@ test "a stray quote is reported before the other mistakes that it makes in its r
   expect complaint("id,x,y\na,1,\"2\nb,3,4\"\n").starts_with("line 2: a stray quote")
 }
 
+fn people_in(take shelters: Shelters) -> List<People> {
+  Shelters { piles, people, .. } = take shelters
+  surveys.listed(Survey.of(piles, 1, :all)).map(placed => people.at(placed.shelter.serial))
+}
+
 // Returns the people in order of id, or the error. A file that's read in pieces has to agree.
 fn people_of(input: Str, household: Int? = none, piece_size: Size = 1000) -> Text {
   census = Census { household }
   Fs.files["in.csv"] = copy input.bytes
-  found = "{parse(input, 1000, piece_size, census).people}" catch e { e.message() }
-  from_file = "{read("in.csv", 1000, piece_size, census).shelters.people}" catch e {
+  found = "{people_in(parse(input, 1000, piece_size, census))}" catch e { e.message() }
+  from_file = "{people_in(read("in.csv", 1000, piece_size, census).shelters)}" catch e {
     match e {
       InputError(error) => error.message()
       io.Error(error) => "{error}"
@@ -293,16 +299,25 @@ fn people_of(input: Str, household: Int? = none, piece_size: Size = 1000) -> Tex
 
 test "each shelter keeps its own people, however it's named, ordered and read" (seed: u32) {
   var rng = random.new(seed)
-  (width, ending) = (each(0, 3), each("\n", "\r\n"))
-  shelters = List.filled_by(40, i => ("n{i.zero_pad(width)}", rng.below(3) * rng.below(500_001)))
+
+  // The ids are numbered, with or without gaps, or are too sparse for that, or only some are.
+  (width, step) = each((4, 1), (4, 3), (4, 100), (0, 1))
+  ending = each("\n", "\r\n")
+  shelters = List.filled_by(40, i => {
+    ("n{(5 + step * i).zero_pad(width)}", rng.below(3) * rng.below(500_001))
+  })
+
   var rows = shelters.map(((id, people)) => {
     cells = ["{people}", "{people}", " 00{people}\t", "\"{people}\""]
     "{id},1,2,{cells[rng.below(cells.size)]}{ending}"
   })
 
   rng.shuffle(edit rows)
-  expect people_of("id,x,y, People {ending}{rows.join("")}", none, rng.between(1, 200))
+  input = "id,x,y, People {ending}{rows.join("")}"
+  expect people_of(input, none, rng.between(1, 200))
     == "{shelters.sorted().map(((_, people)) => people)}"
+  expect (parse(input, 1000, 100, Census { household: none }).ids is :numbered(_))
+    == (width == 4 and step < 100)
 }
 
 test "a household stands in for a blank cell or a missing column, which are otherwise refused" {
@@ -325,5 +340,7 @@ test "any other cell of people, or a second column, is refused only if there's a
   repeated = "people,id,x,y,PEOPLE\n1,a,1,2,1\n"
   expect people_of(repeated, household, piece_size)
     == "line 1: the header has more than one column named people"
-  for input in [bad, repeated] { expect parse(input, 1000, piece_size).people.is_empty() }
+  for input in [bad, repeated] {
+    expect parse(input, 1000, piece_size).people.items.is_empty()
+  }
 }

@@ -3,6 +3,7 @@ import parallel
 import ./bounds { move_to_front }
 import ./census { People }
 import ./geometry { Point }
+import ./ids { BySerial }
 import ./parts
 import ./stops { Household, Limits, Stop, people_of }
 import ./survey { Survey }
@@ -22,28 +23,28 @@ pub data WaterPoint { settlement: Size, first: Size, stop: Stop }
 pub type WaterPlan {
   pub readonly points: List<WaterPoint>,
   pub readonly visits: List<Household>,
-  pub readonly numbers: List<Size>,
+  pub readonly numbers: BySerial<Size>,
 }
 
-// `people` has an item for each serial.
-pub fn WaterPlan.of(survey: Survey, people: [People], limits: Limits) -> WaterPlan {
-  require survey.wanted is :all, people.size == survey.shelter_count
+pub fn WaterPlan.of(survey: Survey, people: BySerial<People>, limits: Limits) -> WaterPlan {
+  require survey.wanted is :all
 
   var starts: List<Size> = [0]
   for k, settlement in survey.settlements { starts.push(starts[k] + settlement.size) }
   var (settled, isolated) = list_households(survey, people, starts)
   var points = place_points(edit settled, starts, limits)
-  var numbers = List<Size>.filled(people.size, 0)
+  var numbers = BySerial { first: people.first, items: List<Size>.filled(people.items.size, 0) }
   for i, point in points {
     for household in settled[point.first..point.first + point.stop.shelters] {
-      numbers[household.serial] = i + 1
+      numbers.at(household.serial) = i + 1
     }
   }
 
   visits = join_points(isolated, limits, edit points, edit numbers)
 
   // The plan as a whole isn't proved, so every run checks that nobody has gone missing.
-  if points.sum(point => point.stop.people) + people_of(visits) != people.sum(count => Int(count)) {
+  if points.sum(point => point.stop.people) + people_of(visits)
+      != people.items.sum(count => Int(count)) {
     panic("every person is counted at one stop")
   }
 
@@ -54,7 +55,7 @@ pub fn WaterPlan.of(survey: Survey, people: [People], limits: Limits) -> WaterPl
 // isolated shelters that have people, in order of id.
 fn list_households(
   survey: Survey,
-  people: [People],
+  people: BySerial<People>,
   starts: [Size],
 ) -> (List<Household>, List<Household>) {
   nobody = Household { point: Point { x: 0, y: 0 }, serial: 0, people: 0 }
@@ -64,7 +65,7 @@ fn list_households(
   for range in 0..survey.range_count() {
     survey.gather(range).each(placed => {
       serial = placed.shelter.serial
-      household = Household { point: placed.shelter.point, serial, people: people[serial] }
+      household = Household { point: placed.shelter.point, serial, people: people.at(serial) }
       if not placed.place.is_isolated() {
         edit end = ends[placed.place.group() - 1]
         settled[end] = household
@@ -132,7 +133,7 @@ fn join_points(
   isolated: [Household],
   limits: Limits,
   edit points: [WaterPoint],
-  edit numbers: [Size],
+  edit numbers: BySerial<Size>,
 ) -> List<Household> {
   smallest = isolated.min_by(household => household.people) else return []
   var open = List<Vacancy>()
@@ -157,7 +158,7 @@ fn join_points(
       if choice is some(slot) {
         number = vacancies.get(slot).number
         points[number - 1].stop.admit(household, limits)
-        numbers[household.serial] = number
+        numbers.at(household.serial) = number
         vacancies.fill(slot, household.people)
       } else {
         visits.push(household)
