@@ -117,6 +117,13 @@ fn Vacancies.visit(self, n: Size, least_square: i128, edit search: Search) {
     return
   }
 
+  // A search mostly waits for memory, so it asks for the level after the next.
+  if 4 * n < @nodes.size {
+    for k in 0..4 { @nodes.prefetch(4 * n + k) }
+  } else {
+    for k in 0..2 * leaf_size by 2 { @items.prefetch((2 * n - @nodes.size / 2) * leaf_size + k) }
+  }
+
   left = @nodes[2 * n].box.least_square(search.from)
   right = @nodes[2 * n + 1].box.least_square(search.from)
   if left <= right {

@@ -13,7 +13,7 @@ import ./vacancies { Vacancies, Vacancy }
 const batch_size = 1 << 14
 
 // This many isolated shelters look for a point at once.
-const round_size = 1 << 14
+const round_size = 1 << 11
 
 // `first` is where its part is, among all the settlements' shelters.
 pub data WaterPoint { settlement: Size, first: Size, stop: Stop }
