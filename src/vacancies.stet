@@ -1,67 +1,112 @@
-// Finds the nearest water point that has room for a household, in a k-d tree. Each node knows the
-// most room that's left below it, so a search passes over a region that's full, however long the
-// walk is.
+// Finds the nearest water point that has room for a household, in a k-d tree whose nodes each have
+// eight branches. A branch knows the most room that's left in it, so a search passes over a region
+// that's full, however long the walk is.
+import parallel
 import sorted
 import ./bounds { Bounds }
-import ./geometry { Point, Radius, squared_distance }
-
-const leaf_size = 8
+import ./geometry { Coordinate, Point, Radius, max_millimeters }
+import ./vectors { Lane, lanes }
 
 // A water point, and how many more people it can take.
 pub data Vacancy { point: Point, number: Size, room: Size }
 
-// The box around some vacancies, their least number and their most room. An empty one has no room.
+// The box around the points that have any room, their least number and their most room. At the
+// bottom of the tree, it's just one point.
+type Branch { box: Bounds, number: Int, room: Size }
+
+// Its box is inside out, so it adds nothing to another.
+const no_branch = Branch {
+  box: Bounds {
+    low: Point { x: max_millimeters, y: max_millimeters },
+    high: Point { x: -max_millimeters, y: -max_millimeters },
+  },
+  number: Int.max_value(),
+  room: 0,
+}
+
+fn Branch.of(vacancy: Vacancy) -> Branch {
+  Vacancy { point, number, room } = vacancy
+  if room == 0 {
+    no_branch
+  } else {
+    Branch { box: Bounds { low: point, high: point }, number, room }
+  }
+}
+
+// Eight branches, kept a field at a time for vector code.
 type Node {
-  box: Bounds = Bounds { low: Point { x: 0, y: 0 }, high: Point { x: 0, y: 0 } },
-  number: Size = 0,
-  room: Size = 0,
+  rooms: [Size; lanes] = [0; lanes],
+  low_xs: [Coordinate; lanes] = [0; lanes],
+  low_ys: [Coordinate; lanes] = [0; lanes],
+  high_xs: [Coordinate; lanes] = [0; lanes],
+  high_ys: [Coordinate; lanes] = [0; lanes],
+  numbers: [Int; lanes] = [0; lanes],
 }
 
-fn Node.of_leaf(leaf: [Vacancy]) -> Node {
-  Node {
-    box: Bounds.around(leaf, vacancy => vacancy.point),
-    number: leaf.min_by(vacancy => vacancy.number)?.number else panic("it isn't empty"),
-    room: most_room(leaf),
+inline fn Node.get(self, k: Lane) -> Branch {
+  low = Point { x: @low_xs[k], y: @low_ys[k] }
+  high = Point { x: @high_xs[k], y: @high_ys[k] }
+  Branch { box: Bounds { low, high }, number: @numbers[k], room: @rooms[k] }
+}
+
+inline fn Node.set(edit self, k: Lane, branch: Branch) {
+  (@low_xs[k], @low_ys[k]) = (branch.box.low.x, branch.box.low.y)
+  (@high_xs[k], @high_ys[k]) = (branch.box.high.x, branch.box.high.y)
+  (@numbers[k], @rooms[k]) = (branch.number, branch.room)
+}
+
+inline fn Node.whole(self) -> Branch {
+  Branch {
+    box: Bounds {
+      low: Point { x: least(k => @low_xs[k]), y: least(k => @low_ys[k]) },
+      high: Point { x: greatest(k => @high_xs[k]), y: greatest(k => @high_ys[k]) },
+    },
+    number: least(k => @numbers[k]),
+    room: greatest(k => @rooms[k]),
   }
 }
 
-fn Node.above(left: Node, right: Node) -> Node {
-  if right.room == 0 { return left }
-  if left.room == 0 { return right }
-  Node {
-    box: Bounds.around(
-      [left.box.low, left.box.high, right.box.low, right.box.high],
-      point => point,
-    ),
-    number: min(left.number, right.number),
-    room: max(left.room, right.room),
-  }
+inline fn least(value_in: pure fn(Lane) -> Int) -> Int {
+  var found = value_in(0)
+  for k in 0..lanes { found = min(found, value_in(k)) }
+  found
 }
 
-fn most_room(leaf: [Vacancy]) -> Size {
-  leaf.max_by(vacancy => vacancy.room)?.room else panic("it isn't empty")
+inline fn greatest(value_in: pure fn(Lane) -> Int) -> Int {
+  var found = value_in(0)
+  for k in 0..lanes { found = max(found, value_in(k)) }
+  found
 }
 
-// The root is node 1, and the children of node n are 2n and 2n + 1. The second half of the nodes
-// are the leaves, which have the items in order.
-pub type Vacancies { items: List<Vacancy>, nodes: List<Node> }
+// Branch i of a level is in lane i % 8 of its node i / 8, and is the whole of node i of the level
+// below. Level 0 has the points, and a point's *slot* is its i. The last level has only the root.
+pub type Vacancies { levels: List<List<Node>> }
 
 pub fn Vacancies.of(take unordered: List<Vacancy>) -> Vacancies {
-  var items = unordered, leaf_count = 1
-  while leaf_count * leaf_size < items.size { leaf_count *= 2 }
-  var half = leaf_count * leaf_size / 2
-  while half >= leaf_size {
+  var items = unordered, half = lanes / 2
+  while 2 * half < items.size { half *= 2 }
+  while half >= lanes {
     items.parallel_chunks(2 * half, (_, edit chunk) => split(edit chunk, half))
     half /= 2
   }
 
-  var nodes = List.filled(2 * leaf_count, Node {})
-  nodes[leaf_count..leaf_count + items.size.ceil_div(leaf_size)].parallel_each(
-    (leaf, edit node) => { node = Node.of_leaf(items.chunk_up_to(leaf, leaf_size)) }
-  )
+  var levels: List<List<Node>> = [level_of(items.size, i => Branch.of(items[i]))]
+  while levels.last() is some(below) and below.size > 1 {
+    levels.push(level_of(below.size, i => below[i].whole()))
+  }
 
-  for n in reverse 1..leaf_count { nodes[n] = Node.above(nodes[2 * n], nodes[2 * n + 1]) }
-  Vacancies { items, nodes }
+  Vacancies { levels }
+}
+
+inline fn level_of(count: Size, branch: pure fn(Int) -> Branch) -> List<Node> {
+  parallel.filled_by(max(count.ceil_div(lanes), 1), n => {
+    var node = Node {}
+    for k in 0..lanes {
+      node.set(k, if lanes * n + k < count { branch(lanes * n + k) } else { no_branch })
+    }
+
+    node
+  })
 }
 
 // Points in one place are kept in order of number, so that a tie among them is settled at once.
@@ -69,81 +114,96 @@ fn split(edit items: [Vacancy], at: Size) {
   if at >= items.size { return }
   Bounds { low, high } = Bounds.around(items, vacancy => vacancy.point)
   if high.y - low.y > high.x - low.x {
-    sorted.select_nth(
-      edit items,
-      at,
-      (a, b) => (a.point.y, a.point.x, a.number) < (b.point.y, b.point.x, b.number),
-    )
+    sorted.select_nth(edit items, at, (a, b) => {
+      (a.point.y, a.point.x, a.number) < (b.point.y, b.point.x, b.number)
+    })
   } else {
-    sorted.select_nth(
-      edit items,
-      at,
-      (a, b) => (a.point.x, a.point.y, a.number) < (b.point.x, b.point.y, b.number),
-    )
+    sorted.select_nth(edit items, at, (a, b) => {
+      (a.point.x, a.point.y, a.number) < (b.point.x, b.point.y, b.number)
+    })
   }
 }
 
-// `square` and `number` are the squared distance and the number to beat.
-type Search { from: Point, people: Int, square: i128, number: Int, slot: Size? = none }
+// An *estimate* of a squared distance is the bits of a float, which sort as the float does.
+// Rounding moves it by a few, and a lane in its lowest bits by up to seven. So two that are more
+// than this apart are in the right order, and any others are measured exactly.
+const slack = 64
 
-inline fn Search.is_beaten_by(self, square: i128, number: Int) -> Bool {
-  square < @square or (square == @square and number < @number)
+inline fn estimate_of(square: F64) -> Int { Int.wrap(square.bits()) }
+
+// `square`, its estimate and `number` are what a point has to beat.
+type Search {
+  from: Point,
+  people: Int,
+  square: i128,
+  estimate: Int,
+  number: Int,
+  slot: Size? = none,
 }
 
-// Returns the *slot* of the nearest vacancy within the walk that has room for all the people. A tie
+// Returns the slot of the nearest point within the walk that has room for all the people. A tie
 // goes to the lower number.
 pub fn Vacancies.nearest(self, from: Point, people: Int, walk: Radius) -> Size? {
   require people > 0
 
-  var search = Search { from, people, square: i128(walk) * walk, number: Int.max_value() }
-  @visit(1, @nodes[1].box.least_square(from), edit search)
+  var search = Search {
+    from,
+    people,
+    square: i128(walk) * walk,
+    estimate: estimate_of(F64(walk) * F64(walk)),
+    number: Int.max_value(),
+  }
+
+  @visit(@levels.size - 1, 0, edit search)
   search.slot
 }
 
-fn Vacancies.visit(self, n: Size, least_square: i128, edit search: Search) {
-  if @nodes[n].room < search.people or not search.is_beaten_by(least_square, @nodes[n].number) {
-    return
+// Tries a node's branches from the nearest.
+simd fn Vacancies.visit(self, level: Size, n: Size, edit search: Search) {
+  node = @levels[level][n]
+  (from, people) = (search.from, search.people)
+  var estimates = [0; lanes]
+  for k in 0..lanes {
+    dx = F64(max(max(node.low_xs[k] - from.x, from.x - node.high_xs[k]), 0))
+    dy = F64(max(max(node.low_ys[k] - from.y, from.y - node.high_ys[k]), 0))
+    estimate = (estimate_of(dx * dx + dy * dy) & -lanes) | k
+    estimates[k] = if node.rooms[k] >= people { estimate } else { Int.max_value() }
   }
 
-  leaf = n - @nodes.size / 2
-  if leaf >= 0 {
-    for i, vacancy in @items.chunk_up_to(leaf, leaf_size) {
-      square = squared_distance(vacancy.point, search.from)
-      if vacancy.room >= search.people and search.is_beaten_by(square, vacancy.number) {
-        search = Search { ..search, square, number: vacancy.number, slot: leaf * leaf_size + i }
+  loop {
+    estimate = least(k => estimates[k])
+    if estimate > search.estimate + slack { return }
+    for k in 0..lanes {
+      estimates[k] = if estimates[k] == estimate { Int.max_value() } else { estimates[k] }
+    }
+
+    lane = estimate & (lanes - 1)
+    if level == 0 or estimate >= search.estimate - slack {
+      Branch { box, number, .. } = node.get(lane)
+      square = box.least_square(from)
+      if (square, number) >= (search.square, search.number) { continue }
+      if level == 0 {
+        search = Search { ..search, square, estimate, number, slot: lanes * n + lane }
+        continue
       }
     }
 
-    return
-  }
-
-  // A search mostly waits for memory, so it asks for the level after the next.
-  if 4 * n < @nodes.size {
-    for k in 0..4 { @nodes.prefetch(4 * n + k) }
-  } else {
-    for k in 0..2 * leaf_size by 2 { @items.prefetch((2 * n - @nodes.size / 2) * leaf_size + k) }
-  }
-
-  left = @nodes[2 * n].box.least_square(search.from)
-  right = @nodes[2 * n + 1].box.least_square(search.from)
-  if left <= right {
-    @visit(2 * n, left, edit search)
-    @visit(2 * n + 1, right, edit search)
-  } else {
-    @visit(2 * n + 1, right, edit search)
-    @visit(2 * n, left, edit search)
+    @visit(level - 1, lanes * n + lane, edit search)
   }
 }
 
-pub fn Vacancies.get(self, slot: Size) -> Vacancy { @items[slot] }
+pub fn Vacancies.room_in(self, slot: Size) -> Size { @levels[0][slot / lanes].rooms[slot % lanes] }
 
-pub fn Vacancies.fill(edit self, slot: Size, people: Size) {
-  @items[slot].room -= people
-  var n = @nodes.size / 2 + slot / leaf_size
-  var room = most_room(@items.chunk_up_to(slot / leaf_size, leaf_size))
-  while n > 0 and @nodes[n].room != room {
-    @nodes[n].room = room
-    room = max(room, @nodes[n ^ 1].room)
-    n /= 2
+// Takes some of a point's room, and returns its number.
+pub simd fn Vacancies.fill(edit self, slot: Size, people: Size) -> Size {
+  Branch { box, number, room } = @levels[0][slot / lanes].get(slot % lanes)
+  var branch = Branch.of(Vacancy { point: box.low, number, room: room - people }), i = slot
+  for edit level in @levels {
+    edit node = level[i / lanes]
+    if node.get(i % lanes) == branch { break }
+    node.set(i % lanes, branch)
+    (branch, i) = (node.whole(), i / lanes)
   }
+
+  number
 }

@@ -151,15 +151,14 @@ fn join_points(
     choices = parallel.map(round, one => vacancies.nearest(one.point, one.people, limits.walk))
     for i, household in round {
       var choice = choices[i]
-      if choice is some(slot) and vacancies.get(slot).room < household.people {
+      if choice is some(slot) and vacancies.room_in(slot) < household.people {
         choice = vacancies.nearest(household.point, household.people, limits.walk)
       }
 
       if choice is some(slot) {
-        number = vacancies.get(slot).number
+        number = vacancies.fill(slot, household.people)
         points[number - 1].stop.admit(household, limits)
         numbers.at(household.serial) = number
-        vacancies.fill(slot, household.people)
       } else {
         visits.push(household)
       }
