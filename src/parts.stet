@@ -10,6 +10,7 @@ const large_part = 1 << 16
 // Reorders the households, so that the first stop's come first, then the second's, and so on.
 pub fn divide(edit part: [Household], limits: Limits, large: Size = large_part) -> List<Stop> {
   require part.size > 0
+  claim is_permutation(part, old part) and serve_in_turn(result, part, limits)
 
   if part.size < large {
     var stops = List<Stop>()
@@ -22,22 +23,59 @@ pub fn divide(edit part: [Household], limits: Limits, large: Size = large_part) 
   var pieces =
     parallel.map_parts(edit part, bounds, (_, edit piece) => { divide(edit piece, limits, large) })
 
+  proof pieces_are_served(pieces[0], pieces[1], part[..bounds[1]], part[bounds[1]..], limits)
   pieces[0].take() + pieces[1].take()
+}
+
+// Whether the households can be split into runs, with none left over, so that each stop serves one.
+spec fn serve_in_turn(stops: [Stop], households: [Household], limits: Limits) -> Bool {
+  last = stops.last() else return households.size == 0
+  at = households.size - last.shelters
+  at >= 0
+    and last.serves(households[at..], limits)
+    and serve_in_turn(stops[..stops.size - 1], households[..at], limits)
+}
+
+proof fn pieces_are_served(
+  a: [Stop],
+  b: [Stop],
+  first: [Household],
+  second: [Household],
+  limits: Limits,
+) {
+  require serve_in_turn(a, first, limits), serve_in_turn(b, second, limits)
+  claim serve_in_turn(a + b, first + second, limits)
+
+  if b.last() is some(last) {
+    pieces_are_served(a, b[..b.size - 1], first, second[..second.size - last.shelters], limits)
+  }
 }
 
 // A piece has at most two thirds of the people, apart from one shelter's, so this stays shallow.
 fn add_stops(edit part: [Household], limits: Limits, edit stops: List<Stop>) {
   require part.size > 0
+  claim is_permutation(part, old part)
+  claim stops.size >= old stops.size and stops[..old stops.size] == old stops
+  claim serve_in_turn(stops[old stops.size..], part, limits)
 
   if Stop.serving(part, limits) is some(stop) { return stops.push(stop) }
   at = cut(edit part, limits)
   add_stops(edit part[..at], limits, edit stops)
+  spec between = stops.size
   add_stops(edit part[at..], limits, edit stops)
+  proof pieces_are_served(
+    stops[old stops.size..between],
+    stops[between..],
+    part[..at],
+    part[at..],
+    limits,
+  )
 }
 
 // Moves the first piece to the front, and returns its size.
 fn cut(edit part: [Household], limits: Limits) -> Size {
   require part.size > 1
+  claim is_permutation(part, old part) and 0 < result < part.size
 
   people = people_of(part)
   points = max(people.ceil_div(limits.capacity), 2)
@@ -67,9 +105,12 @@ inline fn find_crossing(
   key: pure fn(Household) -> (Int, Int, Int),
 ) -> (Size, Size) {
   require part.size > 0
+  claim is_permutation(part, old part) and result.0 < part.size
 
   var start: Size = 0, end = part.size, before: Size = 0
   while end - start > 1 {
+    invariant is_permutation(part, old part) and start < end <= part.size
+
     middle = (start + end) / 2
     sorted.select_nth(edit part[start..end], middle - start, (a, b) => key(a) < key(b))
     people = before + people_of(part[start..middle])

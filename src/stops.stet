@@ -20,6 +20,20 @@ pub type Stop {
   pub readonly longest_walk: Size,
 }
 
+// Whether it counts just these households, and is within the limits for them.
+pub spec fn Stop.serves(self, households: [Household], limits: Limits) -> Bool {
+  @shelters == households.size
+    and @people == households.sum(household => Int(household.people))
+    and (@shelters == 1 or @people <= limits.capacity)
+    and @longest_walk <= limits.walk
+    and (every household in households { is_within(household.point, @point, @longest_walk) })
+    and any household in households { household.serial == @site and household.point == @point }
+}
+
+pub spec fn is_within(a: Point, b: Point, length: Int) -> Bool {
+  (a.x - b.x) * (a.x - b.x) + (a.y - b.y) * (a.y - b.y) <= length * length
+}
+
 pub fn Stop.alone(household: Household) -> Stop {
   Household { point, serial, people } = household
   Stop { site: serial, point, shelters: 1, people, longest_walk: 0 }
@@ -28,13 +42,25 @@ pub fn Stop.alone(household: Household) -> Stop {
 // Returns none if the part has to be cut.
 pub fn Stop.serving(part: [Household], limits: Limits) -> Stop? {
   require part.size > 0
+  claim if result is some(stop) { stop.serves(part, limits) }
+
+  // No part is cut without need.
+  claim if result is none {
+    part.size > 1
+      and (people_of(part) > limits.capacity or any household in part {
+        not is_within(household.point, site_of(part).point, limits.walk)
+      })
+  }
 
   if part.size == 1 { return Stop.alone(part[0]) }
   people = people_of(part)
   if people > limits.capacity { return none }
   site = site_of(part)
   var farthest: i128 = 0
-  for household in part {
+  for i, household in part {
+    invariant 0 <= farthest <= limits.walk * limits.walk
+    invariant every earlier in part[..i] { squared_distance(earlier.point, site.point) <= farthest }
+
     if not are_close(household.point, site.point, limits.walk) { return none }
     farthest = max(farthest, squared_distance(household.point, site.point))
   }
@@ -52,6 +78,10 @@ pub fn Stop.serving(part: [Household], limits: Limits) -> Stop? {
 pub fn Stop.admit(edit self, household: Household, limits: Limits) {
   require @people + household.people <= limits.capacity
   require are_close(household.point, @point, limits.walk)
+  claim @site == old @site and @point == old @point
+  claim every earlier: List<Household> {
+    if (old self).serves(earlier, limits) { @serves(earlier + [household], limits) }
+  }
 
   @shelters += 1
   @people += household.people
@@ -77,6 +107,7 @@ fn site_of(part: [Household]) -> Household {
 // A float only gives the first guess.
 fn root_rounded_up(square: i128) -> Size {
   require square >= 0
+  claim square <= result * result and (result == 0 or (result - 1) * (result - 1) < square)
 
   var root: Size = F64(square).sqrt().to_int() else panic("a distance on the map fits")
   while i128(root) * root < square { root += 1 }
