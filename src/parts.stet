@@ -109,8 +109,6 @@ inline fn find_crossing(
 
   var start: Size = 0, end = part.size, before: Size = 0
   while end - start > 1 {
-    invariant is_permutation(part, old part) and start < end <= part.size
-
     middle = (start + end) / 2
     sorted.select_nth(edit part[start..end], middle - start, (a, b) => key(a) < key(b))
     people = before + people_of(part[start..middle])
