@@ -29,11 +29,6 @@ pub inline fn Listing.add(edit self, id: [u8], point: Point) {
   @points.push(point)
 }
 
-inline fn Listing.add_from(edit self, other: Listing, i: Int) {
-  @add(other.id(i), other.point(i))
-  if not other.people.is_empty() { @people.push(other.people[i]) }
-}
-
 // Leaves only the ids and people.
 pub fn Listing.take_points(edit self) -> List<Point> { @points.take() }
 
@@ -51,9 +46,11 @@ pub fn sort(take listings: List<Listing>, shard_size: Size = 1 << 15) -> List<Li
     (_, edit some_listings) => {
       var shards = List.filled(dividers.size + 1, Listing {})
       for edit listing in some_listings {
-        for i in 0..listing.count() {
+        for i, point in listing.points {
           id = listing.id(i)
-          shards[dividers.partition_point(divider => divider[..] <= id)].add_from(listing, i)
+          edit shard = shards[dividers.partition_point(divider => divider[..] <= id)]
+          shard.add(id, point)
+          if not listing.people.is_empty() { shard.people.push(listing.people[i]) }
         }
 
         listing = Listing {}
@@ -101,24 +98,34 @@ fn choose_dividers(listings: [Listing], shard_size: Size) -> List<List<u8>> {
   List.filled_by(shard_count - 1, k => samples[(k + 1) * samples.size / shard_count])
 }
 
-type Entry { id: [u8], part: Size, row: Size }
+type Entry { id: [u8], point: Point }
 
 fn sort_shard(parts: [Listing]) -> Listing {
   var entries = List<Entry>()
-  for k, part in parts {
-    for row in 0..part.count() { entries.push(Entry { id: part.id(row), part: k, row }) }
+  for part in parts {
+    for i, point in part.points { entries.push(Entry { id: part.id(i), point }) }
   }
 
   entries.sort_by(entry => entry.id)
-  var sorted = Listing {}
+  var sorted = Listing { people: sort_people(parts) }
   sorted.ids.reserve_exact(parts.sum(part => part.ids.size))
   sorted.starts.reserve_exact(entries.size)
   sorted.points.reserve_exact(entries.size)
-  sorted.people.reserve_exact(parts.sum(part => part.people.size))
   for i, entry in entries {
     if i > 0 and entry.id == entries[i - 1].id { fail RepeatedId { id: entry.id.utf8_lossy() } }
-    sorted.add_from(parts[entry.part], entry.row)
+    sorted.add(entry.id, entry.point)
   }
 
   sorted
+}
+
+// They're sorted by themselves, since a larger entry would slow a run that has no census.
+fn sort_people(parts: [Listing]) -> List<People> {
+  var entries = List<([u8], People)>()
+  for part in parts {
+    for i, people in part.people { entries.push((part.id(i), people)) }
+  }
+
+  entries.sort_by(entry => entry.0)
+  entries.map(entry => entry.1)
 }
