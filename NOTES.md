@@ -1,7 +1,7 @@
 # Notes
 
 ## Open questions
-None.
+- **Does rule 13 have to hold for every layout?** It holds for the regional survey, crowds in one place and long roads. But if millions of points with room stand on an exact circle, and millions of isolated shelters near its middle can walk to them all, the search can rule few of them out. That takes minutes, though the plan is right. It's accepted, as no survey looks like that.
 
 ## Rules that must always hold
 1. No shelter is missed or counted twice: each is in exactly one settlement, or is listed as isolated.

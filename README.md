@@ -1,7 +1,8 @@
 # shelter-map
 
 Groups mapped shelters into settlements by density (DBSCAN). It lists the settlements with their
-sizes and centers, and the isolated shelters that need separate visits.
+sizes and centers, and the isolated shelters that need separate visits. It can also plan their
+water points.
 
     $ stet build -o tmp/shelter-map
     $ tmp/shelter-map --radius 30 demo/valley.csv
@@ -23,6 +24,10 @@ The input is CSV, from a file or standard input, with a header that names the co
 | `-r`, `--radius METERS` | Shelters this close, or closer, are neighbors. Required. |
 | `-m`, `--min-shelters N` | A *core* has at least N shelters within the radius, counting itself. The default is 4. |
 | `--csv` | Print a row for each shelter, in place of the summary. |
+| `--water` | Plan water points, and print the stops in place of the summary. The next three need it. |
+| `--walk METERS` | The longest straight walk to a point. The default is 500. |
+| `--capacity PEOPLE` | The most people for one point. The default is 250. |
+| `--household PEOPLE` | Stands in for a blank cell of `people`, or for the whole column. Without it, both are refused. |
 
 Cores that are neighbors are in the same settlement. Any other shelter is an *edge* of its nearest
 core's settlement, or is isolated if no core is within the radius.
@@ -35,6 +40,31 @@ core's settlement, or is isolated if no core is within the radius.
 
 It exits with 1 for a mistake in the input, 2 for a bad option or a file that can't be read or changes
 while it's read, and 3 if output was lost. NOTES.md has the finer rules.
+
+## Water points
+With `--water`, the input also has a column `people`, from 0 to 1,000,000 for each shelter.
+
+    $ tmp/shelter-map --radius 30 --water demo/valley.csv
+    point,settlement,id,x,y,shelters,people,longest_walk
+    1,1,river-4,512020.000,1430016.000,6,31,226.884
+    2,2,hill-2,512410.000,1430304.000,4,19,12.530
+    ,,ridge,513050.250,1431200.000,1,9,0.000
+
+A point stands at the shelter nearest the middle of those that it's placed for. Each settlement is
+cut in two, again and again, until every part is within the capacity and the walk, or is a single
+shelter. So only a point for one shelter can be over the capacity. **The plan may not have the
+fewest points.**
+
+Each isolated shelter, in order of id, then joins the nearest point within the walk that still has
+room, as ford joins point 1 here. One that can't, like ridge, needs a separate visit, and has a row
+with no point or settlement. A shelter with 0 people counts toward its settlement, but has no stop.
+
+With `--csv` too, each shelter's row has its people and its point, if it has one:
+
+    $ tmp/shelter-map --radius 30 --water --csv demo/valley.csv | grep -e role -e ford -e ridge
+    id,x,y,settlement,role,people,point
+    ford,512210.000,1430140.000,,isolated,6,1
+    ridge,513050.250,1431200.000,,isolated,9,
 
 ## Input that could give a wrong map
 **Stray quotes.** In CSV, a ditto mark (`"`) in two rows makes one cell of all that's between them,
@@ -79,6 +109,11 @@ numbers its occupied cells by a bit for each. Each step runs on all cores:
 5. **Join the groups** that meet at the tiles' borders (src/merging.stet), number them
    (src/survey.stet), and print (src/report.stet).
 
+With `--water`, the shelters are then listed by settlement (src/water.stet), and each settlement is
+cut into parts by selection, without sorting it (src/parts.stet). Isolated shelters look for a point
+in a k-d tree that knows where there's still room (src/vacancies.stet). They look on all cores, but
+join one at a time, and one whose point has just filled looks again.
+
 `python3 test/make_survey.py 20000000` writes a regional survey of 20 million shelters, in 755 MB. On
 four cores, with the file in the system's cache and the output thrown away, it takes:
 
@@ -94,6 +129,20 @@ much or more. A minimum in the hundreds or more, with a radius to match, takes f
 cells are then crowded and each shelter has many neighbors to count. Two million shelters spread
 evenly over 10 by 10 km take 0.15 s with `-r 30`, 3 s with `-r 100 -m 628`, and 12 s with
 `-r 1000 -m 62800`.
+
+With 0 to 11 people in each shelter, planning that survey's water takes:
+
+| Options, with `--water` | Time | Memory |
+|-|-|-|
+| `-r 30`, with or without `--csv` | 4 s | 1.2 GB |
+| `-r 30 --capacity 1` | 5 s | 3 GB |
+| `-r 30 --walk 0.001` | 8 s | 3.5 GB |
+| `-r 10 --walk 1000000000 --capacity 30` | 9 s | 1.4 GB |
+
+It's slowest when millions of isolated shelters compete for points that are all about as far away.
+Ten million of them, 40 to 200 km from one camp of ten million, take 35 s with
+`--walk 1000000000 --capacity 9`. In the middle of an exact ring of millions of points, they take
+many minutes.
 
 ## What's proved
 The proofs cover every input, but only calls that return. Indexes and arithmetic that aren't proved
@@ -126,12 +175,21 @@ crowded cells, the glance at whether two cells touch, and the searches that halv
 - Each group that isn't empty is ranked once, by size and then by first id, and is numbered by its
   rank. Its center is its sums over its size, to the nearest millimeter.
 
+**For water,** given a settlement's inhabited shelters (`parts.divide` and src/stops.stet):
+- Its points share out those shelters, each to exactly one. A point's counts of shelters and people
+  are theirs, and its site is one of them.
+- None of them is farther from its point than the point's longest walk, which is within `--walk`. A
+  point for several shelters is within the capacity.
+- A point that admits an isolated shelter still keeps those rules, with that shelter counted, and
+  its site doesn't move. That the shelter fits and is within the walk is checked on every call.
+
 In reading, only the quick check that eight bytes each hold 0 to 9 is proved.
 
 ## What's checked on every run
 The program stops with exit code 101 if the settlements' sizes and the isolated shelters don't add up
 to the number that were read, if it has more or fewer shelters to list than it counted, or if one
-would be listed twice. That last check is made as each part is printed.
+would be listed twice. That last check is made as each part is printed. With `--water`, it also stops
+if the people at the stops don't add up to those that were read.
 
 ## What's only tested
 No proof joins those steps into one about the whole map. Nor is there one of pooling the dealers'
@@ -147,10 +205,17 @@ the printing of numbers are each compared with a plain version. The vector parse
 the CSV library, and reading in pieces with reading whole. A simulation changes the file before each
 of a run's file operations, and checks that it's refused.
 
+For water, reading the people, listing each settlement's shelters, the choice of sites and cuts, the
+numbering, finding the nearest point with room, and printing are only tested. Both outputs are
+compared, on generated and shuffled maps, with a model that sorts each part and tries every cut and
+every point (src/water_model.tests).
+
 The refusal of stray quotes and both warnings are only tested. They're tried on generated surveys
 with quotes in the header and the notes, on maps with one coordinate at the limit for degrees, and
 on a survey that's cut at every byte.
 
 Nothing is proved about time. test/large.py runs the built program, under a time limit, on a million
 shelters and on crowds that just miss each other. It also checks that a regional survey gives the same
-output from a file and from a pipe, on several numbers of cores.
+output from a file and from a pipe, on several numbers of cores. test/water.py checks the counts and
+limits of large plans, and slow/twenty_million.sh plans 20 million shelters at the extremes of the
+walk and the capacity.

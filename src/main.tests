@@ -476,22 +476,6 @@ test "the options for water have their ranges, and need --water" with scenarios 
   })
 }
 
-const peopled_valley = """
-  id,x,y,people
-  river-1,512000,1430000,6
-  river-2,512012,1430005,4
-  river-3,512006,1430018,5
-  river-4,512020,1430016,7
-  river-5,512045,1430020,3
-  hill-1,512400,1430300,5
-  hill-2,512410,1430304,2
-  hill-3,512404,1430315,8
-  hill-4,512415.5,1430312,4
-  ford,512210,1430140,6
-  ridge,513050.25,1431200,9
-
-  """
-
 test "an isolated shelter joins the nearest point, or needs a separate visit" with scenarios {
   stops = """
     1,1,river-4,512020.000,1430016.000,6,31,226.884
@@ -500,8 +484,7 @@ test "an isolated shelter joins the nearest point, or needs a separate visit" wi
 
     """
   with_tool(() => {
-    write_file("survey.csv", peopled_valley)
-    expect run_command("-r 30 --water survey.csv") == CommandResult { stdout: stops_header + stops }
+    expect run_command("-r 30 --water valley.csv") == CommandResult { stdout: stops_header + stops }
   })
 }
 
@@ -565,7 +548,7 @@ fn expected_stops(points: [water_model.Numbered], visits: [Home]) -> Text {
 }
 
 test "--csv adds each shelter's people and point" with scenarios {
-  rows = peopled_valley.lines()[1..].reversed()
+  rows = valley.utf8_lossy().lines()[1..].reversed()
   table = """
     id,x,y,settlement,role,people,point
     ford,512210.000,1430140.000,,isolated,6,4
