@@ -1,7 +1,7 @@
 # Notes
 
 ## Open questions
-- **Does rule 13 have to hold for every layout?** It holds for the regional survey, crowds in one place and long roads. But if millions of points with room stand on an exact circle, and millions of isolated shelters near its middle can walk to them all, the search can rule few of them out. That takes minutes, though the plan is right. It's accepted, as no survey looks like that.
+- **May `--grid` put someone beyond the walk?** Its ticket puts every point at the crossing nearest its site, with the same shelters, but doesn't mention rule 11. That crossing can be up to 71 m from the site, so a shelter that was within `--walk` may not be any longer. Rule 11 is kept: just such a point stays at its site, and its row is as without `--grid`. So some positions may not be round. If they all have to be, either rule 11 has to allow for the move, or the plan has to leave room for it.
 
 ## Rules that must always hold
 1. No shelter is missed or counted twice: each is in exactly one settlement, or is listed as isolated.
@@ -16,7 +16,8 @@
 10. With `--water`, every person is counted at exactly one stop, whatever the order of the rows.
 11. Nobody is farther from their point than the walk, and no point that serves several shelters is over its capacity.
 12. Without `--water`, the column `people` is ignored, and costs neither time nor memory.
-13. Twenty million shelters are planned in seconds, whatever the walk and capacity.
+13. Twenty million shelters are planned in seconds, whatever the walk and capacity, if they're a survey of camps, villages and strays, or a crowd in one place. The slower layouts that README.md gives are accepted.
+14. With `--grid`, each point serves the same shelters and people as without it.
 
 ## Other rules
 - Column names may be in any case and order. Other columns, blank lines, and spaces around a name, an id or a number are ignored. The text has to be UTF-8.
@@ -45,3 +46,7 @@
 - Points are numbered from 1, by settlement and then by the site's id.
 - Isolated shelters are taken in order of id. Each joins the nearest point within the walk that still has room for all its people, with ties to the lower number, or else needs a separate visit. Sites don't move.
 - The longest walk is rounded up to the millimeter.
+- `--grid` is 1, 2, 4, 5, 10, 20, 25, 50 or 100, and is written as the radius is, so `10.0` is 10. Any other value, or `--grid` without `--water`, is a bad option.
+- With `--grid`, once all else is planned, each point moves to the crossing nearest its site, with a half going upward, so -1015 becomes -1010 with 10. Its longest walk is then measured from every shelter that it serves, the site included.
+- If one of those shelters would be beyond the walk, the point stays at its site. No other crossing is tried, and there's no warning.
+- Two points on one crossing keep a row each. `--grid` changes neither a separate visit nor the rows of `--csv`.
