@@ -1,5 +1,5 @@
 // shelter-map --radius METERS [--min-shelters N] [--csv] [FILE]
-//   [--water [--walk METERS] [--capacity PEOPLE] [--household PEOPLE]]
+//   [--water [--walk METERS] [--capacity PEOPLE] [--household PEOPLE] [--grid METERS]]
 //
 // Groups the shelters in a CSV file into settlements, and lists those that are isolated. It can
 // also plan their water points.
@@ -7,6 +7,7 @@ import cli
 import io
 import system
 import ./census { Census, HouseholdSize }
+import ./crossings { Spacing }
 import ./dbscan { MinShelters }
 import ./intake { Shelters }
 import ./report
@@ -22,6 +23,9 @@ const closed_pipe = 141
 type Meters = Decimal(3)
 type RadiusInMeters = Meters where 0.001 <= it <= 1_000_000_000
 
+type SpacingInMeters = Meters
+  where Spacing.of(it.units) is not none, "has to be 1, 2, 4, 5, 10, 20, 25, 50 or 100"
+
 const default_walk: RadiusInMeters = 500
 const default_capacity = 250
 
@@ -35,9 +39,11 @@ data Options {
   walk: RadiusInMeters?,  // the longest straight walk to a point, 500 by default
   capacity: Capacity?,  // the most people for one point, 250 by default
   household: HouseholdSize?,  // stands in for a blank or missing count of people
+  grid: SpacingInMeters?,  // round each point's x and y to a multiple of this, if the walk allows
 }
   where water or (walk is none and capacity is none and household is none),
-    "--walk, --capacity and --household need --water"
+    "--walk, --capacity and --household need --water",
+    water or grid is none, "--grid needs --water"
 
 Options is cli.Cli {
   file as "FILE",
@@ -45,7 +51,8 @@ Options is cli.Cli {
   min_shelters as "-m --min-shelters N",
   walk as "--walk METERS",
   capacity as "--capacity PEOPLE",
-  household as "--household PEOPLE"
+  household as "--household PEOPLE",
+  grid as "--grid METERS"
 }
 
 fn Options.limits(self) -> Limits {
@@ -57,7 +64,7 @@ fn write_results(take input: Shelters, options: Options) {
   wants_all = options.csv or options.water
   found = Survey.of(piles, options.min_shelters, if wants_all { :all } else { :isolated })
   if not options.water { return report.write(ids, found) }
-  plan = WaterPlan.of(found, people, options.limits())
+  plan = WaterPlan.of(found, people, options.limits(), options.grid?.units)
   if options.csv {
     report.write_water_csv(ids, found, people, plan)
   } else {

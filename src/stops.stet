@@ -11,7 +11,8 @@ pub data Limits { walk: Radius, capacity: Capacity }
 // A shelter and its people.
 pub data Household { point: Point, serial: Size, people: People }
 
-// `site` is a serial, and the longest walk is rounded up to a millimeter.
+// `site` is a serial, and `point` is its position until the stop is moved. The longest walk is to
+// that point, and is rounded up to a millimeter.
 pub type Stop {
   pub readonly site: Size,
   pub readonly point: Point,
@@ -86,6 +87,12 @@ pub fn Stop.admit(edit self, household: Household, limits: Limits) {
   @shelters += 1
   @people += household.people
   @longest_walk = max(@longest_walk, root_rounded_up(squared_distance(household.point, @point)))
+}
+
+// `farthest` is the square of the longest walk to the new point. If that's too long, it stays put.
+pub fn Stop.move_if_within(edit self, point: Point, farthest: i128, walk: Radius) {
+  longest = root_rounded_up(farthest)
+  if longest <= walk { (@point, @longest_walk) = (point, longest) }
 }
 
 pub fn people_of(households: [Household]) -> Size {

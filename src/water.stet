@@ -2,7 +2,8 @@
 import parallel
 import ./bounds { move_to_front }
 import ./census { People }
-import ./geometry { Point }
+import ./crossings { Spacing, nearest_crossing }
+import ./geometry { Point, Radius, squared_distance }
 import ./ids { BySerial }
 import ./parts
 import ./stops { Household, Limits, Stop, people_of }
@@ -26,7 +27,12 @@ pub type WaterPlan {
   pub readonly numbers: BySerial<Size>,
 }
 
-pub fn WaterPlan.of(survey: Survey, people: BySerial<People>, limits: Limits) -> WaterPlan {
+pub fn WaterPlan.of(
+  survey: Survey,
+  people: BySerial<People>,
+  limits: Limits,
+  grid: Spacing?,
+) -> WaterPlan {
   require survey.wanted is :all
 
   var starts: List<Size> = [0]
@@ -41,6 +47,9 @@ pub fn WaterPlan.of(survey: Survey, people: BySerial<People>, limits: Limits) ->
   }
 
   visits = join_points(isolated, limits, edit points, edit numbers)
+  if grid is some(spacing) {
+    move_to_grid(edit points, settled, isolated, numbers, spacing, limits.walk)
+  }
 
   // The plan as a whole isn't proved, so every run checks that nobody has gone missing.
   if points.sum(point => point.stop.people) + people_of(visits)
@@ -166,4 +175,34 @@ fn join_points(
   }
 
   visits
+}
+
+// Moves each point to the crossing nearest its site, unless that would put someone beyond the walk.
+fn move_to_grid(
+  edit points: [WaterPoint],
+  settled: [Household],
+  isolated: [Household],
+  numbers: BySerial<Size>,
+  spacing: Spacing,
+  walk: Radius,
+) {
+  var targets =
+    points.map(point => Target { crossing: nearest_crossing(point.stop.point, spacing) })
+  measure_walks(settled, numbers, edit targets)
+  measure_walks(isolated, numbers, edit targets)
+  for i, edit point in points {
+    point.stop.move_if_within(targets[i].crossing, targets[i].farthest, walk)
+  }
+}
+
+// Where a point would stand, and the square of the longest walk to there so far.
+data Target { crossing: Point, farthest: i128 = 0 }
+
+fn measure_walks(households: [Household], numbers: BySerial<Size>, edit targets: [Target]) {
+  for household in households {
+    number = numbers.at(household.serial)
+    if number == 0 { continue }
+    edit target = targets[number - 1]
+    target.farthest = max(target.farthest, squared_distance(household.point, target.crossing))
+  }
 }
