@@ -614,6 +614,23 @@ fn expected_table(plain: Str, homes: [Home], points: [water_model.Numbered]) -> 
   table
 }
 
+fn expect_shuffled_plan(
+  options: Str,
+  take homes: List<Home>,
+  stops: Str,
+  table: Str,
+  edit rng: random.Rng,
+) {
+  with_tool(() => {
+    for (option, expected) in [("", stops), (" --csv", table)] {
+      rng.shuffle(edit homes)
+      rows = homes.map(home => "{id_and_position(home.place)},{home.people}\n")
+      expect run_command(options + option, input: "id,x,y,people\n{rows.join("")}")
+        == CommandResult { stdout: expected }
+    }
+  })
+}
+
 test "the whole plan matches the model, however the rows are shuffled" (
   seed: u32,
   count: u8,
@@ -639,14 +656,7 @@ test "the whole plan matches the model, however the rows are shuffled" (
     "-r {meters(radius)} -m {min_shelters} --water --walk {meters(walk)} --capacity {capacity}"
   (_, plain) = expected_outputs(homes.map(home => home.place), radius, min_shelters)
   (stops, table) = (expected_stops(points, visits), expected_table(plain, homes, points))
-  with_tool(() => {
-    for (option, expected) in [("", stops), (" --csv", table)] {
-      rng.shuffle(edit homes)
-      rows = homes.map(home => "{id_and_position(home.place)},{home.people}\n")
-      expect run_command(options + option, input: "id,x,y,people\n{rows.join("")}")
-        == CommandResult { stdout: expected }
-    }
-  })
+  expect_shuffled_plan(options, homes, stops, table, edit rng)
 }
 
 const camp_and_strays = """
@@ -791,4 +801,30 @@ test "--grid takes only its nine values, and needs --water" with scenarios {
       expect result.exit_code == 2 and result.stdout == "" and result.stderr.contains("--grid")
     }
   })
+}
+
+test "the plan on a grid matches the model, however the rows are shuffled" (
+  seed: u32,
+  count: u8,
+  steps: SmallRadius,
+  min_shelters: SmallMinimum,
+) with scenarios {
+  // The shelters are whole steps apart, so that many are halfway between two lines.
+  step = 100
+  var homes = List<Home>(), rng = random.new(seed)
+  for i, point in layouts.camps(seed, count / 3) {
+    place = Site { id: "s{i}", x: step * point.x + 512_000_000, y: step * point.y }
+    homes.push(Home { place, people: rng.below(6) })
+  }
+
+  (radius, spacing) = (step * steps, each(1, 2, 5))
+  (walk, capacity) = (step * rng.between(1, each(10, 60)), rng.between(1, 50))
+  homes.sort_by(home => home.place.id[..])
+  (points, visits) = water_model.plan(homes, radius, min_shelters, walk, capacity)
+  moved = points.map(point => water_model.on_grid(point, 1000 * spacing, walk))
+  options = "-r {meters(radius)} -m {min_shelters} --water --walk {meters(walk)}"
+    + " --capacity {capacity} --grid {spacing}"
+  (_, plain) = expected_outputs(homes.map(home => home.place), radius, min_shelters)
+  (stops, table) = (expected_stops(moved, visits), expected_table(plain, homes, points))
+  expect_shuffled_plan(options, homes, stops, table, edit rng)
 }

@@ -78,3 +78,17 @@ pub fn longest_walk(point: Numbered) -> Int {
   while point.homes.any(home => apart(home.place, point.site) > length * length) { length += 1 }
   length
 }
+
+// Of the lines on either side, the upper one wins a tie.
+fn nearest_line(at: Int, spacing: Int) -> Int {
+  below = at - at.floor_mod(spacing)
+  if at - below < below + spacing - at { below } else { below + spacing }
+}
+
+// The point keeps its site's id. It only moves if everyone can still walk to it.
+pub fn on_grid(point: Numbered, spacing: Int, walk: Int) -> Numbered {
+  (x, y) = (nearest_line(point.site.x, spacing), nearest_line(point.site.y, spacing))
+  crossing = Site { id: point.site.id, x, y }
+  is_near = point.homes.all(home => apart(home.place, crossing) <= i128(walk) * walk)
+  if is_near { Numbered { ..point, site: crossing } } else { point }
+}
