@@ -46,6 +46,8 @@ pub fn WaterPlan.of(
     }
   }
 
+  // Only a grid needs these again, and the joining needs the memory.
+  if grid is none { settled = [] }
   visits = join_points(isolated, limits, edit points, edit numbers)
   if grid is some(spacing) {
     move_to_grid(edit points, settled, isolated, numbers, spacing, limits.walk)
