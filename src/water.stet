@@ -6,7 +6,7 @@ import ./crossings { Spacing, nearest_crossing }
 import ./geometry { Point, Radius, squared_distance }
 import ./ids { BySerial }
 import ./parts
-import ./stops { Household, Limits, Stop, people_of }
+import ./stops { Household, Limits, Stop, is_within, people_of }
 import ./survey { Survey }
 import ./vacancies { Vacancies, Vacancy }
 
@@ -188,12 +188,81 @@ fn move_to_grid(
   spacing: Spacing,
   walk: Radius,
 ) {
+  claim every i, point in points {
+    was = (old points)[i]
+    crossing = nearest_crossing(was.stop.point, spacing)
+    point.is_moved_if_possible(was, crossing, settled + isolated, numbers, i + 1, walk)
+  }
+
+  // The grid never takes the water out of anyone's reach.
+  claim every household in settled + isolated {
+    every i, point in points {
+      if number_of(household, numbers) == i + 1
+          and is_within(household.point, (old points)[i].stop.point, walk) {
+        is_within(household.point, point.stop.point, walk)
+      }
+    }
+  }
+
   var targets =
     points.map(point => Target { crossing: nearest_crossing(point.stop.point, spacing) })
   measure_walks(settled, numbers, edit targets)
   measure_walks(isolated, numbers, edit targets)
   for i, edit point in points {
+    invariant every k in 0..i {
+      points[k].is_moved_if_possible(
+        (old points)[k],
+        targets[k].crossing,
+        settled + isolated,
+        numbers,
+        k + 1,
+        walk,
+      )
+    }
+
+    invariant points[i..] == (old points)[i..]
+
     point.stop.move_if_within(targets[i].crossing, targets[i].farthest, walk)
+  }
+}
+
+// It moves exactly when all its households can walk to the crossing, and its longest walk is then
+// the least that's enough for them. Nothing else changes.
+spec fn WaterPoint.is_moved_if_possible(
+  self,
+  was: WaterPoint,
+  crossing: Point,
+  households: [Household],
+  numbers: BySerial<Size>,
+  number: Int,
+  walk: Radius,
+) -> Bool {
+  if not all_reach(households, numbers, number, crossing, walk) { return self == was }
+  length = @stop.longest_walk
+  @settlement == was.settlement
+    and @stop.site == was.stop.site
+    and @stop.shelters == was.stop.shelters
+    and @stop.people == was.stop.people
+    and @stop.point == crossing
+    and length <= walk
+    and all_reach(households, numbers, number, crossing, length)
+    and (length == 0 or not all_reach(households, numbers, number, crossing, length - 1))
+}
+
+spec fn number_of(household: Household, numbers: BySerial<Size>) -> Int {
+  numbers.items.get(household.serial - numbers.first) else 0
+}
+
+// Whether all the households with that point's number are within `length` of `place`.
+spec fn all_reach(
+  households: [Household],
+  numbers: BySerial<Size>,
+  number: Int,
+  place: Point,
+  length: Int,
+) -> Bool {
+  every household in households {
+    if number_of(household, numbers) == number { is_within(household.point, place, length) }
   }
 }
 
@@ -201,10 +270,37 @@ fn move_to_grid(
 data Target { crossing: Point, farthest: i128 = 0 }
 
 fn measure_walks(households: [Household], numbers: BySerial<Size>, edit targets: [Target]) {
-  for household in households {
+  claim every i, target in targets { target.extends((old targets)[i], households, numbers, i + 1) }
+
+  for done, household in households {
+    invariant every i, target in targets {
+      target.extends((old targets)[i], households[..done], numbers, i + 1)
+    }
+
     number = numbers.at(household.serial)
     if number == 0 { continue }
     edit target = targets[number - 1]
     target.farthest = max(target.farthest, squared_distance(household.point, target.crossing))
   }
+}
+
+// Whether it's `before`, with the walks of the households that have that number counted too.
+spec fn Target.extends(
+  self,
+  before: Target,
+  households: [Household],
+  numbers: BySerial<Size>,
+  number: Int,
+) -> Bool {
+  @crossing == before.crossing
+    and @farthest >= before.farthest
+    and (every household in households {
+      if number_of(household, numbers) == number {
+        squared_distance(household.point, @crossing) <= @farthest
+      }
+    })
+    and (@farthest == before.farthest or any household in households {
+      number_of(household, numbers) == number
+        and squared_distance(household.point, @crossing) == @farthest
+    })
 }
