@@ -28,6 +28,24 @@ def square(a, b):
     return (a.x - b.x) ** 2 + (a.y - b.y) ** 2
 
 
+def longest_walk(homes, place):
+    farthest = max(square(home, place) for home in homes)
+    return farthest and math.isqrt(farthest - 1) + 1
+
+
+# The grid changes only a point's position and longest walk, and never takes it beyond the walk.
+def check_grid(plan, rows, walk, spacing):
+    assert len(rows) == len(plan)
+    for (before, homes), row in zip(plan, rows):
+        x, y = ((2 * millimeters(at) + spacing) // (2 * spacing) * spacing for at in before[3:5])
+        longest = longest_walk(homes, Home("", x, y, 0))
+        if before[0] and longest <= walk:
+            assert row[:3] + row[5:7] == before[:3] + before[5:7]
+            assert [millimeters(row[k]) for k in (3, 4, 7)] == [x, y, longest]
+        else:
+            assert row == before
+
+
 # Returns each stop's row and homes, once it has checked the rules that must always hold.
 def checked_plan(options, lines, walk, capacity):
     options += f" --water --walk {walk} --capacity {capacity}"
@@ -47,8 +65,8 @@ def checked_plan(options, lines, walk, capacity):
         assert (site.x, site.y) == (millimeters(x), millimeters(y))
         assert (int(shelters), int(people)) == (len(homes), sum(home.people for home in homes))
         assert len(homes) == 1 or int(people) <= capacity
-        farthest = max(square(home, site) for home in homes)
-        assert millimeters(longest) == (farthest and math.isqrt(farthest - 1) + 1) <= 1000 * walk
+        assert millimeters(longest) == longest_walk(homes, site) <= 1000 * walk
+    check_grid(plan, run(options + " --grid 50", text), 1000 * walk, 50_000)
     return plan
 
 
