@@ -24,10 +24,11 @@ The input is CSV, from a file or standard input, with a header that names the co
 | `-r`, `--radius METERS` | Shelters this close, or closer, are neighbors. Required. |
 | `-m`, `--min-shelters N` | A *core* has at least N shelters within the radius, counting itself. The default is 4. |
 | `--csv` | Print a row for each shelter, in place of the summary. |
-| `--water` | Plan water points, and print the stops in place of the summary. The next three need it. |
+| `--water` | Plan water points, and print the stops in place of the summary. The next four need it. |
 | `--walk METERS` | The longest straight walk to a point. The default is 500. |
 | `--capacity PEOPLE` | The most people for one point. The default is 250. |
 | `--household PEOPLE` | Stands in for a blank cell of `people`, or for the whole column. Without it, both are refused. |
+| `--grid METERS` | Put each point on a grid of 1, 2, 4, 5, 10, 20, 25, 50 or 100 m, if the walk allows. There's no default. |
 
 Cores that are neighbors are in the same settlement. Any other shelter is an *edge* of its nearest
 core's settlement, or is isolated if no core is within the radius.
@@ -65,6 +66,29 @@ With `--csv` too, each shelter's row has its people and its point, if it has one
     id,x,y,settlement,role,people,point
     ford,512210.000,1430140.000,,isolated,6,1
     ridge,513050.250,1431200.000,,isolated,9,
+
+### Round coordinates
+With `--grid`, a point stands at the grid's crossing nearest its shelter, so that its position is easy
+to pass on by radio. A half goes upward. The id is still that shelter's, as a landmark, and the
+longest walk is measured to the crossing.
+
+    $ tmp/shelter-map --radius 30 --water --grid 10 demo/valley.csv
+    point,settlement,id,x,y,shelters,people,longest_walk
+    1,1,river-4,512020.000,1430020.000,6,31,224.723
+    2,2,hill-2,512410.000,1430300.000,4,19,16.156
+    ,,ridge,513050.250,1431200.000,1,9,0.000
+
+The rounding comes last, so each point serves the same shelters as without it. A separate visit keeps
+its exact position, and the rows of `--csv` don't change.
+
+**A point stays at its shelter if the crossing would put anyone beyond `--walk`,** so its position may
+not be round. Here, point 1's crossing would be 252 m from ford:
+
+    $ tmp/shelter-map --radius 30 --water --walk 230 --grid 100 demo/valley.csv
+    point,settlement,id,x,y,shelters,people,longest_walk
+    1,1,river-4,512020.000,1430016.000,6,31,226.884
+    2,2,hill-2,512400.000,1430300.000,4,19,19.603
+    ,,ridge,513050.250,1431200.000,1,9,0.000
 
 ## Input that could give a wrong map
 **Stray quotes.** In CSV, a ditto mark (`"`) in two rows makes one cell of all that's between them,
@@ -139,7 +163,9 @@ With 0 to 11 people in each shelter, planning that survey's water takes:
 | `-r 30 --walk 0.001` | 8 s | 3.5 GB |
 | `-r 10 --walk 1000000000 --capacity 30` | 9 s | 1.4 GB |
 
-It's slowest when millions of isolated shelters compete for points that are all about as far away.
+`--grid` adds about a second, and up to 500 MB.
+
+Planning is slowest when millions of isolated shelters compete for points that are all about as far away.
 Ten million of them, 40 to 200 km from one camp of ten million, take 35 s with
 `--walk 1000000000 --capacity 9`. In the middle of an exact ring of millions of points, they take
 many minutes.
@@ -183,6 +209,13 @@ crowded cells, the glance at whether two cells touch, and the searches that halv
 - A point that admits an isolated shelter still keeps those rules, with that shelter counted, and
   its site doesn't move. That the shelter fits and is within the walk is checked on every call.
 
+**For `--grid`,** given the points and which one each shelter uses (`water.move_to_grid`):
+- A point moves to the nearest crossing, with a half going upward, exactly when all its shelters are
+  within the walk of that crossing. Its longest walk is then the farthest one's, rounded up to the
+  millimeter. Otherwise it doesn't change.
+- Its settlement, its id and its counts of shelters and people stay the same.
+- Nobody who was within the walk of their point is put beyond it.
+
 In reading, only the quick check that eight bytes each hold 0 to 9 is proved.
 
 ## What's checked on every run
@@ -206,9 +239,9 @@ the CSV library, and reading in pieces with reading whole. A simulation changes 
 of a run's file operations, and checks that it's refused.
 
 For water, reading the people, listing each settlement's shelters, the choice of sites and cuts, the
-numbering, finding the nearest point with room, and printing are only tested. Both outputs are
-compared, on generated and shuffled maps, with a model that sorts each part and tries every cut and
-every point (src/water_model.tests).
+numbering, finding the nearest point with room, recording which point each shelter uses, and printing
+are only tested. Both outputs are compared, on generated and shuffled maps, with and without a grid,
+with a model that sorts each part and tries every cut and every point (src/water_model.tests).
 
 The refusal of stray quotes and both warnings are only tested. They're tried on generated surveys
 with quotes in the header and the notes, on maps with one coordinate at the limit for degrees, and
@@ -218,4 +251,4 @@ Nothing is proved about time. test/large.py runs the built program, under a time
 shelters and on crowds that just miss each other. It also checks that a regional survey gives the same
 output from a file and from a pipe, on several numbers of cores. test/water.py checks the counts and
 limits of large plans, and slow/twenty_million.sh plans 20 million shelters at the extremes of the
-walk and the capacity.
+walk and the capacity. Both do so with and without a grid.
