@@ -174,69 +174,76 @@ many minutes.
 The proofs cover every input, but only calls that return. Indexes and arithmetic that aren't proved
 safe are checked at run time. The longer proofs are in src/proofs/.
 
-**Within a tile,** the clustering is proved to keep the rules of DBSCAN, which src/rules.stet states
-without cells or floats (`Clusterer.cluster`):
-- A shelter is a core exactly when enough of the tile's shelters are within the radius.
+**The steps below are each proved by themselves, and no proof joins them.** The whole map and the
+whole water plan are only tested.
+
+**Clustering one tile,** with the shelters in its margin, keeps the rules of DBSCAN
+(`Clusterer.cluster` and src/rules.stet). A *group* is as much of a settlement as one tile can see.
+- A shelter is a core exactly when enough of those shelters are within the radius.
 - Two cores are in one group exactly when a chain of cores joins them.
-- Any other shelter joins its nearest core within the radius, and of two that tie, the one whose id
-  has the lower rank. It's isolated only if there's no such core.
-- The cores and their chains don't depend on the shelters' order, and nor does the nearest of some
-  cores with different ranks.
+- Any other shelter joins its nearest core within the radius, and is isolated only if there's none.
+  A tie goes to the core that comes first, given the order of the ids.
+- The order of the rows changes neither the cores, nor their chains, nor which core is nearest.
 
-That includes every shortcut on the way: the table of occupied cells, the distances in floats,
-crowded cells, the glance at whether two cells touch, and the searches that halve a crowd.
+That covers every shortcut on the way, such as crowded cells and distances in floats.
 
-**Around the tiles,** these steps are each proved by themselves:
-- A shelter has exactly one owning tile. That tile and its margin reach every neighbor of the
-  shelter's neighbors, which is enough to tell which of its neighbors are cores on the whole map.
-- A dealer puts each shelter, once and unchanged, in each pile that has a tile for it, and in no
-  other. The division that finds tiles and cells is exact. Its floats only guess, and plain division
-  takes over from a wrong guess.
-- Two neighbors with different owners are both within the radius of the border, and a tile notes
-  the cell of every core there. Each note that it adds has the group of such a core in that cell.
-- A tile counts each of its own shelters once, and none of its guests. A group's size, sums and
-  first id are those of the shelters that were placed in it.
-- Given the links between groups, two are merged exactly when a chain of links joins them. A merged
-  group's size, sums and first id are those of its parts together, and the parts get its number.
-- Each group that isn't empty is ranked once, by size and then by first id, and is numbered by its
-  rank. Its center is its sums over its size, to the nearest millimeter.
+**Cutting the map into tiles:**
+- Every shelter belongs to exactly one tile.
+- A tile's margin is wide enough to tell which of its shelters, and of their neighbors, are cores on
+  the whole map.
+- Dealing sends a shelter, once and unchanged, to each pile of tiles that needs it, and to no other.
+- A tile counts each of its own shelters once, and none from its margin. A group's size, first id
+  and sum of positions are those of the shelters that were put in it.
 
-**For water,** given a settlement's inhabited shelters (`parts.divide` and src/stops.stet):
-- Its points share out those shelters, each to exactly one. A point's counts of shelters and people
-  are theirs, and its site is one of them.
-- None of them is farther from its point than the point's longest walk, which is within `--walk`. A
-  point for several shelters is within the capacity.
-- A point that admits an isolated shelter still keeps those rules, with that shelter counted, and
-  its site doesn't move. That the shelter fits and is within the walk is checked on every call.
+**Joining the groups into settlements:**
+- Two neighbors in different tiles are both within the radius of the border. A tile records the cell
+  of every core there, with the group of such a core in that cell.
+- Given which groups meet, two are merged exactly when a chain of such meetings joins them.
+- A settlement's size, first id and sum of positions are those of its groups together. Its center is
+  that sum over its size, to the nearest millimeter.
+- Settlements are numbered from 1, largest first and then by first id, and each group gets its
+  settlement's number.
 
-**For `--grid`,** given the points and which one each shelter uses (`water.move_to_grid`):
+**Placing water points,** given a settlement's inhabited shelters (`parts.divide` and
+src/stops.stet):
+- Each shelter is served by exactly one point. A point stands at one of the shelters that it serves,
+  and its counts of shelters and people are theirs.
+- No shelter is farther from its point than the point's longest walk, which is within `--walk`. That
+  the longest walk is never overstated is only tested.
+- A point for several shelters is within the capacity.
+- When an isolated shelter joins a point, it's counted, the point doesn't move, and those rules still
+  hold. That the shelter fits and is within the walk is checked on every call.
+
+**Moving the points for `--grid`,** given the shelters and which point each uses
+(`water.move_to_grid`):
 - A point moves to the nearest crossing, with a half going upward, exactly when all its shelters are
   within the walk of that crossing. Its longest walk is then the farthest one's, rounded up to the
   millimeter. Otherwise it doesn't change.
 - Its settlement, its id and its counts of shelters and people stay the same.
 - Nobody who was within the walk of their point is put beyond it.
 
-In reading, only the quick check that eight bytes each hold 0 to 9 is proved.
+Of reading the input, only a quick test for digits is proved.
 
 ## What's checked on every run
 The program stops with exit code 101 if the settlements' sizes and the isolated shelters don't add up
 to the number that were read, if it has more or fewer shelters to list than it counted, or if one
 would be listed twice. That last check is made as each part is printed. With `--water`, it also stops
-if the people at the stops don't add up to those that were read.
+if the people at the stops don't add up to those in its table of the shelters' people. Filling that
+table from the input is only tested.
 
 ## What's only tested
-No proof joins those steps into one about the whole map. Nor is there one of pooling the dealers'
-piles, sorting a pile by tile, finding the links from the noted cells, or putting the shelters back
-in the order of their ids. So for the whole map, that every shelter has exactly one place, that the
-settlements, numbers, sizes and centers are right, and that shuffling changes nothing are tested.
-The whole output is compared, on generated and shuffled maps, with a model that tries every pair
-(src/model.tests). All that a survey finds is also compared with it on tiles of a few cells, where
-most settlements cross a border.
+For the whole map, these are only tested: every shelter has exactly one place, the settlements,
+numbers, sizes and centers are right, and shuffling changes nothing. The steps with no proof are
+gathering the piles from all cores, sorting a pile by tile, finding which groups meet from the
+recorded cells, and putting the shelters back in the order of their ids. The whole output is
+compared, on generated and shuffled maps, with a model that tries every pair (src/model.tests). All
+that a survey finds is also compared with it on tiles of a few cells, where most settlements cross a
+border.
 
-Reading, ranking the ids and printing are only tested too. The table of tiles, the sorting of ids and
-the printing of numbers are each compared with a plain version. The vector parser is compared with
-the CSV library, and reading in pieces with reading whole. A simulation changes the file before each
-of a run's file operations, and checks that it's refused.
+Reading the options and the input, ordering the ids and printing are only tested too. The table of
+tiles, the sorting of ids and the printing of numbers are each compared with a plain version. The
+vector parser is compared with the CSV library, and reading in pieces with reading whole. A
+simulation changes the file before each of a run's file operations, and checks that it's refused.
 
 For water, reading the people, listing each settlement's shelters, the choice of sites and cuts, the
 numbering, finding the nearest point with room, recording which point each shelter uses, and printing
