@@ -43,3 +43,51 @@ These gaps could hurt too, but earlier tickets accepted them. Each is as README.
   settlement. So do longitudes that run from 180 to 360.
 - A pair of stray quotes in the header and in every row can shift a column.
 - An id such as `=1+1` is written unchanged, by `--water` as by `--csv`.
+
+## 2027-01-09, at 7f5ab30
+**One small bug,** which was seen only in surveys of one or two shelters. This review looked where
+the one above didn't. In the inputs, `\n` is a line feed.
+
+### Bug
+**Stray quotes can swallow a whole survey, if its header also has a name on two lines.** With
+`-r 30`, give it this file, which has a stray quote before `note` and a ditto mark in b's row:
+
+    "roof
+    type",id,x,y,"note
+    tin,a,1000,2000,z
+    ",b,1005,2000,z
+
+- **The right answer** is to refuse it with exit code 1, or else to map a and b. Rule 8 in NOTES.md
+  says that stray quotes never make one row out of two whole ones, and that either every shelter is
+  on the map or the survey is refused. With `roof` as the first name, it is refused.
+- **The program** prints `0 shelters: 0 settlements, 0 isolated`, and exits with 0 and no warning.
+
+It does the same with `id,x,y,"roof (tin, tarp, mud, straw)\ntype","note\na",1000,2000,tin,z\n`,
+though that header names id, x and y on its first line.
+
+### Tried
+- Whole answers at full size, against a separate model. All four outputs matched byte for byte on
+  five runs of 720,000 to 20 million shelters. They had a map 30,000 km wide, ids that aren't padded
+  or have gaps, one settlement of nearly 3 million, and far more than 100,000 settlements in a tile.
+- About 7,800 files damaged in one or two places, often where a file is cut into pieces, against a
+  separate reader. The rows, the refusals and their line numbers matched, from files and pipes.
+- 15,640 small surveys with a pair of stray quotes on different lines. The 18 that lost a shelter
+  were all the bug above.
+- A file of 4.7 GB, by name and through a pipe. Named and non-blocking pipes, a writer or a reader
+  that pauses for 150 s, signals, a closed or full standard error, and output added to the input.
+- Nearly 50 timed runs on 20 million shelters, with ids in the order of the survey, crowds with
+  scattered or coarse positions, a long road, and minimums up to 99. Most took under 15 s. Five took
+  25 to 38 s, with millions of strays and the longest walk, much as README.md says.
+
+### For the owner to decide
+Each of these follows the rules as they're written, and exits with 0 and no warning.
+
+1. **Shelters at 0,0 get a water point there,** though that's often how a missing position is
+   written. With `-r 30 --water`, the input
+   `id,x,y,people\na,512000,1430000,5\nb,0,0,5\nc,0,0,5\nd,0,0,5\ne,0,0,5\n` sends the water for 20
+   people to 0,0, which is 1,500 km from a.
+2. **A no-break space hides a repeated id.** Rows for `a`, and for `a` with that space after it, are
+   two shelters whose ids look the same, so their people are counted twice.
+3. **Nothing marks a point that's over its capacity,** as one for a single shelter may be. With
+   `-r 30 -m 2 --water`, the input `id,x,y,people\na,1000,1000,900\nb,1001,1000,5\n` gives one point
+   for 900 people, where the capacity is 250.
