@@ -1,7 +1,7 @@
 # Notes
 
 ## Open questions
-- **May `--grid` put someone beyond the walk?** Its ticket puts every point at the crossing nearest its site, with the same shelters, but doesn't mention rule 11. That crossing can be up to 71 m from the site, so a shelter that was within `--walk` may not be any longer. Rule 11 is kept: just such a point stays at its site, and its row is as without `--grid`. So some positions may not be round. If they all have to be, either rule 11 has to allow for the move, or the plan has to leave room for it.
+None.
 
 ## Rules that must always hold
 1. No shelter is missed or counted twice: each is in exactly one settlement, or is listed as isolated.
@@ -11,7 +11,7 @@
 5. Shuffling the input never changes the output.
 6. A settlement's size and center are those of the shelters in it.
 7. Neither a crowded camp nor a great deal of empty land makes the run slow. A minimum in the hundreds or more may, as README.md says.
-8. Stray quotes never make one row out of two whole ones. Either every shelter is on the map, or the survey is refused.
+8. Stray quotes never make one row out of two whole ones that each end in a line feed. Either every shelter is on the map, or the survey is refused.
 9. A warning never changes standard output or the exit code, and doesn't depend on the order of the rows.
 10. With `--water`, every person is counted at exactly one stop, whatever the order of the rows.
 11. Nobody is farther from their point than the walk, and no point that serves several shelters is over its capacity.
@@ -34,7 +34,7 @@
 - A settlement can be smaller than `--min-shelters`, if some of its core's neighbors are nearer to another settlement.
 - A center is the mean position of the cores and edges, with half a millimeter rounded upward. In a curved settlement it may lie outside.
 - Isolated shelters, and the rows of `--csv`, are in the byte order of their ids.
-- The summary shows a control character in an id as U+FFFD. `--csv` writes ids unchanged, even one such as `=1+1` that a spreadsheet may run as a formula.
+- The summary shows a control character in an id as U+FFFD. `--csv` and `--water` write ids unchanged, with any control characters, and even one such as `=1+1` that a spreadsheet may run as a formula.
 
 ## Other rules for `--water`
 - `--walk` has the radius's form and range. `--capacity` is from 1 to 1,000,000,000, and `--household` from 1 to 1,000,000. Any of the three without `--water` is a bad option.
@@ -42,6 +42,7 @@
 - A shelter with 0 people counts toward its settlement, but is never a site, and moves no part's center or span.
 - A settlement's inhabited shelters start as one part. A part's site is its shelter nearest its center, which is rounded as a settlement's is. Ties go by id, in byte order.
 - A part gets a point if it's a single shelter, or if it's within both the capacity and the walk, which are inclusive. Otherwise it's ordered by x, y and id, or by y, x and id if it spans more in y, and is cut in two.
+- Nothing marks a point for one shelter that's over the capacity.
 - The cut leaves neither piece empty, and is where the first piece's people are nearest to h/n of the part's, or the earlier of two such places. n is its people over the capacity, rounded up and at least 2, and h is half of n, rounded down.
 - Points are numbered from 1, by settlement and then by the site's id.
 - Isolated shelters are taken in order of id. Each joins the nearest point within the walk that still has room for all its people, with ties to the lower number, or else needs a separate visit. Sites don't move.

@@ -99,6 +99,9 @@ several lines with that many commas is refused too. Take out its line breaks, or
 A stray quote can also make a header look wider than it is. So if a header names `id`, `x` and `y`
 on its first line and has two numbers after that line, only the first line's columns are counted.
 
+That covers whole rows that end in a line feed. Stray quotes may still hide a shelter if a row is
+also a cell short, or if only a bare CR is between the rows.
+
 **Degrees.** Longitudes and latitudes would put towns that are far apart in one settlement. So
 there's a warning if there are any shelters, and every x and y, rounded to the millimeter, is from
 -180 to 180. A small site that really is in meters gets it too, and a survey that's only partly in
