@@ -454,6 +454,24 @@ test "people that can't be read exit with 1, but only with --water" with scenari
   })
 }
 
+const no_people_warning =
+  "shelter-map: warning: there's no column people, so --household was used for every shelter\n"
+
+const blank_people_warning =
+  "shelter-map: warning: the column people is blank, so --household was used for every shelter\n"
+
+test "people in a column of another name get a warning, and the same plan" with scenarios {
+  (input, stderr) = each(
+    ("id,x,y,persons\na,1000,1000,50\nb,1000,1010,70\n", no_people_warning),
+    ("id,x,y,people,persons\na,1000,1000,,50\nb,1000,1010,,70\n", blank_people_warning),
+  )
+
+  with_tool(() => {
+    expect run_command("-r 30 -m 1 --water --household 5", input: input)
+      == CommandResult { stdout: stops_header + "1,1,a,1000.000,1000.000,2,10,10.000\n", stderr }
+  })
+}
+
 test "the options for water have their ranges, and need --water" with scenarios {
   (option, least, most, bad) = each(
     ("--walk", "0.001", "1000000000", "0 0.0005 1000000000.001"),
