@@ -472,6 +472,40 @@ test "people in a column of another name get a warning, and the same plan" with 
   })
 }
 
+// No cell has the household's 5, so the output shows whether it stood in for every shelter. At most
+// one row has a count of its own, and the larger surveys are read in pieces.
+test "--household stands in for everyone in silence only if every column was read" (seed: u32)
+    with scenarios {
+  var rng = random.new(seed)
+  (has_people, other_count) = (each(false, true), each(0..3))
+  others: List<Text> = ["persons", "people 2026", "peple", "note", ""]
+  var names: List<Text> = ["id", "x", "y"] + List.filled_by(other_count, _ => others[rng.below(5)])
+  if has_people { names.push(" People") }
+  rng.shuffle(edit names)
+  count = [0, 1, 3, 40][rng.below(4)]
+  (counted, width, blank) = (rng.between(-count, count), rng.below(2) * 2, ["", " "][rng.below(2)])
+  own = ["0", "7", "\"7\""][rng.below(3)]
+  rows = List.filled_by(count, i => names.map(name => match name {
+    "id" => "n{i.zero_pad(width)}{" ".repeat(4000)}"
+    "x" | "y" => "1000"
+    " People" => "{if i == counted { own } else { blank }}"
+    else => "50"
+  }))
+
+  input = ([names] + rows).map(cells => cells.join(",") + "\n").join("")
+  with_tool(() => {
+    write_file("survey.csv", input)
+    options = "-r 30 --water --household 5 --csv"
+    found = run_command("{options} survey.csv")
+    expect found.exit_code == 0 and run_command(options, input: input) == found
+    is_for_all = found.stdout.lines()[1..].all(row => row.split(',').get(5) == "5")
+    may_mislead = other_count > 0 and is_for_all and (count > 0 or not has_people)
+    warning = if has_people { blank_people_warning } else { no_people_warning }
+    expect found.stderr == if may_mislead { warning } else { "" }
+    expect run_command("-r 30 --csv survey.csv").stderr == ""
+  })
+}
+
 test "the options for water have their ranges, and need --water" with scenarios {
   (option, least, most, bad) = each(
     ("--walk", "0.001", "1000000000", "0 0.0005 1000000000.001"),
