@@ -1,7 +1,7 @@
 # Notes
 
 ## Open questions
-None.
+- **Is a warning wanted if `people` is there, but blank in every row?** The ticket on misleading surveys asks for one only if there's no such column, but also for rule 15, which `id,x,y,people,persons` would then break. So it gets a warning of its own, if it has any shelters. With no column but those four, it doesn't.
 
 ## Rules that must always hold
 1. No shelter is missed or counted twice: each is in exactly one settlement, or is listed as isolated.
@@ -18,6 +18,7 @@ None.
 12. Without `--water`, the column `people` is ignored, and costs neither time nor memory.
 13. Twenty million shelters are planned in seconds, whatever the walk and capacity, if they're a survey of camps, villages and strays, or a crowd in one place. The slower layouts that README.md gives are accepted.
 14. With `--grid`, each point serves the same shelters and people as without it.
+15. `--household` never stands in for every shelter in silence, if the survey has a column that might have been meant for people. That's any but `id`, `x`, `y` and `people`, even one with no name.
 
 ## Other rules
 - Column names may be in any case and order. Other columns, blank lines, and spaces around a name, an id or a number are ignored. The text has to be UTF-8.
@@ -39,6 +40,7 @@ None.
 ## Other rules for `--water`
 - `--walk` has the radius's form and range. `--capacity` is from 1 to 1,000,000,000, and `--household` from 1 to 1,000,000. Any of the three without `--water` is a bad option.
 - A cell of `people` is 0 to 1,000,000, in digits alone. `--household` stands in for a blank cell or a missing column, but any other cell, or a repeated column, is refused even with it.
+- The warning that there's no column `people` is given even if there are no shelters.
 - A shelter with 0 people counts toward its settlement, but is never a site, and moves no part's center or span.
 - A settlement's inhabited shelters start as one part. A part's site is its shelter nearest its center, which is rounded as a settlement's is. Ties go by id, in byte order.
 - A part gets a point if it's a single shelter, or if it's within both the capacity and the walk, which are inclusive. Otherwise it's ordered by x, y and id, or by y, x and id if it spans more in y, and is cut in two.

@@ -112,9 +112,14 @@ wrong place, and leave out the later ones. So there's a warning if the input's l
 line feed. It isn't refused, since some spreadsheets write sound files that way. A cut just after a
 line ending can't be seen.
 
-A warning is one line on standard error that begins `shelter-map: warning: `, and the one about
-degrees comes first. It changes neither the output nor the exit code. Input that's refused gets only
-its error.
+**People in another column.** If they're under a name such as `persons`, `--household` stands in for
+every shelter, which may send too little water. So with `--household`, there's a warning if the
+header has more than three columns and none is `people`. There's also one if `people` is blank for
+every shelter, and there's a fifth column. A sound survey with a column of notes gets them too.
+
+A warning is one line on standard error that begins `shelter-map: warning: `, and they come in the
+order above. It changes neither the output nor the exit code. Input that's refused gets only its
+error.
 
 ## How it works
 Positions are whole millimeters, so distances and ties are exact. The map is cut into cells whose

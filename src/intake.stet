@@ -29,7 +29,12 @@ pub data Shelters { ids: Ids, piles: Piles, people: BySerial<People> }
 type Headcount { serial: Size, people: People }
 
 // What all the cores have to agree on.
-pub type Plan { columns: Columns, numbering: Numbering?, tiling: Tiling, origin: Origin }
+pub type Plan {
+  pub readonly columns: Columns,
+  numbering: Numbering?,
+  tiling: Tiling,
+  origin: Origin,
+}
 
 pub fn Plan.of(
   first_piece: [u8],
@@ -40,7 +45,8 @@ pub fn Plan.of(
   // A pile should fit in the cache, and so should a dealer's page for every pile.
   tiling = Tiling.new(radius, u64(input_size / bytes_per_pile).bit_width().clamp(2, 10))
   columns = Columns.of_header(rows.utf8_of(first_piece), census)
-  first = rows.read_any(first_piece, true, columns)
+  var reader = RowReader.new(columns)
+  first = reader.read_any(first_piece, true)
   sample = List.filled_by(min(first.count(), 255), i => first.point(i))
   if first.count() > 0 and Numbering.of(first.id(0)) is some(numbering) {
     tag = numbering.number_of(first.id(0)) else panic("an id is in its own numbering")
@@ -78,6 +84,8 @@ pub fn Intake.read(edit self, piece: [u8], has_header: Bool) {
     }
   }
 }
+
+pub fn Intake.has_counts(self) -> Bool { @reader.has_counts }
 
 fn headcounts_of(batch: Batch) -> List<Headcount> {
   List.filled_by(batch.count, i => Headcount {

@@ -41,7 +41,19 @@ pub fn Problem.message(self) -> Text {
 pub data Mistake { line: Int, problem: Problem }
 
 // `people` is none if there's no census, or if its household stands in for the whole column.
-pub type Columns { id: Size, x: Size, y: Size, people: Size?, census: Census?, count: Size }
+pub type Columns {
+  id: Size,
+  x: Size,
+  y: Size,
+  pub readonly people: Size?,
+  pub readonly census: Census?,
+  count: Size,
+}
+
+// Whether there's a column besides id, x, y and any people that are read.
+pub fn Columns.has_unread(self) -> Bool {
+  @count > if @people is none { 3 } else { 4 }
+}
 
 // Reads the first row of the text that isn't blank.
 pub fn Columns.of_header(text: Str, census: Census? = none) -> Columns {
@@ -87,15 +99,26 @@ fn find_people(names: [Text], census: Census?) -> Size? {
   find_column(names, "people")
 }
 
-// A missing column is read as blank.
-inline fn Columns.people_in(self, census: Census, cell_in: fn(Size) -> [u8]) -> People {
+// A missing column is read as blank. It sets `has_counts` if the cell isn't blank.
+inline fn Columns.people_in(
+  self,
+  census: Census,
+  edit has_counts: Bool,
+  cell_in: fn(Size) -> [u8],
+) -> People {
   cell = if @people is some(column) { cell_in(column) } else { "".bytes }
+  has_counts = has_counts or not cell.trim().is_empty()
   census.people_in(cell)
     else fail if cell.trim().is_empty() { Problem.blank_people } else { Problem.bad_people }
 }
 
 // Keeps its lists from one piece to the next.
-pub type RowReader { columns: Columns, cells: Cells, endings: List<Endings> = [] }
+pub type RowReader {
+  columns: Columns,
+  cells: Cells,
+  endings: List<Endings> = [],
+  pub readonly has_counts: Bool = false,  // whether any row so far has given its own people
+}
 
 pub fn RowReader.new(columns: Columns) -> RowReader {
   RowReader { columns, cells: Cells.new(columns.count) }
@@ -117,7 +140,7 @@ pub fn RowReader.read(
   }
 
   simple = if is_simple { @list_ids(piece, batch) } else { none }
-  listed = simple else read_any(piece, has_header, @columns)
+  listed = simple else @read_any(piece, has_header)
   if numbering is some(known) and number_listing(listed, known, edit batch) { none } else { listed }
 }
 
@@ -133,20 +156,22 @@ fn number_listing(listed: Listing, numbering: Numbering, edit batch: Batch) -> B
 }
 
 // Reads any piece, with the CSV library.
-pub fn read_any(piece: [u8], has_header: Bool, columns: Columns) -> Listing {
+pub fn RowReader.read_any(edit self, piece: [u8], has_header: Bool) -> Listing {
   var reader = csv.reader(utf8_of(piece), ','), listed = Listing.new()
   spans_lines = has_quoted_line_feed(piece)
   {
     if has_header { _ = next_row(edit reader) }
     while next_row(edit reader) {
-      if spans_lines and may_be_two_rows(reader.row, columns.count) { fail Problem.stray_quote }
-      if reader.row.size != columns.count { fail Problem.bad_csv(:wrong_cell_count) }
-      id = reader.row[columns.id].trim()
+      if spans_lines and may_be_two_rows(reader.row, @columns.count) { fail Problem.stray_quote }
+      if reader.row.size != @columns.count { fail Problem.bad_csv(:wrong_cell_count) }
+      id = reader.row[@columns.id].trim()
       if id.is_empty() { fail Problem.blank_id }
-      x = millimeters(reader.row[columns.x], "x")
-      listed.add(id, Point { x, y: millimeters(reader.row[columns.y], "y") })
-      if columns.census is some(census) {
-        listed.people.push(columns.people_in(census, column => reader.row[column]))
+      x = millimeters(reader.row[@columns.x], "x")
+      listed.add(id, Point { x, y: millimeters(reader.row[@columns.y], "y") })
+      if @columns.census is some(census) {
+        listed.people.push(
+          @columns.people_in(census, edit @has_counts, column => reader.row[column])
+        )
       }
     }
   } catch e {
@@ -217,11 +242,15 @@ fn RowReader.read_points(edit self, piece: [u8], edit batch: Batch) -> Bool {
     and @read_coordinates(piece, @columns.y, edit batch.ys)
 }
 
-fn RowReader.read_people(self, piece: [u8], edit batch: Batch) -> Bool {
+fn RowReader.read_people(edit self, piece: [u8], edit batch: Batch) -> Bool {
   census = @columns.census else return true
   batch.people.clear()
   for row in 0..batch.count {
-    people = @columns.people_in(census, column => @cells.get(piece, row, column)) catch _ {
+    people = @columns.people_in(
+      census,
+      edit @has_counts,
+      column => @cells.get(piece, row, column),
+    ) catch _ {
       return false
     }
 

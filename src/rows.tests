@@ -60,7 +60,7 @@ fn is_simple(edit reader: RowReader, piece: [u8]) -> Bool {
   var batch = Batch {}
   if not reader.read_points(piece, edit batch) { return false }
   listed = reader.list_ids(piece, batch) else return false
-  expect listed == read_any(piece, false, reader.columns)
+  expect listed == reader.read_any(piece, false)
   true
 }
 

@@ -7,7 +7,7 @@ import csv/split
 import ./census { Census }
 import ./geometry { Radius }
 import ./intake { Intake, Plan, Shelters }
-import ./rows { Mistake, Problem }
+import ./rows { Columns, Mistake, Problem }
 
 const byte_order_mark = "\u{feff}"
 const default_piece_size = 1 << 17
@@ -25,7 +25,8 @@ pub fn InputError.message(self) -> Text {
   }
 }
 
-pub data Input { shelters: Shelters, ends_with_line_feed: Bool }
+// `has_counts` is whether there's a census, and any row gave its own people.
+pub data Input { shelters: Shelters, columns: Columns, has_counts: Bool, ends_with_line_feed: Bool }
 
 // Reads standard input if there's no path.
 pub fn read(
@@ -39,7 +40,7 @@ pub fn read(
   file = if path is some(named) {
     io.open(named)
   } else {
-    io.open_stdin() else return Input.of(io.stdin().read_all(), radius, piece_size, census)
+    io.open_stdin() else return parse(io.stdin().read_all(), radius, piece_size, census)
   }
 
   stat = file.stat()
@@ -47,22 +48,13 @@ pub fn read(
     if try_streaming(file, stat.size, radius, piece_size, census) is some((plan, intakes)) {
       last = file.read_exact(stat.size - 1, 1) else fail file.error(:changed)
       refuse_if_changed(file, stat)
-      return Input { shelters: finish(plan, intakes), ends_with_line_feed: last.ends_with("\n") }
+      return finish(plan, intakes, last.ends_with("\n"))
     }
   }
 
   input = file.read_all()
   refuse_if_changed(file, stat)
-  Input.of(input, radius, piece_size, census)
-}
-
-fn Input.of(bytes: [u8], radius: Radius, piece_size: Size, census: Census?) -> Input {
-  require piece_size > 0
-
-  Input {
-    shelters: parse(bytes, radius, piece_size, census),
-    ends_with_line_feed: bytes.ends_with("\n"),
-  }
+  parse(input, radius, piece_size, census)
 }
 
 // What was read may be part of a file that's still being written, or a mixture of two. Reading it
@@ -143,8 +135,10 @@ fn read_piece(
   (start, wanted)
 }
 
-fn finish(plan: Plan, take intakes: List<Intake>) -> Shelters {
-  Shelters.of(plan, intakes) catch e { fail InputError.repeated_id(e.id) }
+fn finish(plan: Plan, take intakes: List<Intake>, ends_with_line_feed: Bool) -> Input {
+  has_counts = intakes.any(intake => intake.has_counts())
+  shelters = Shelters.of(plan, intakes) catch e { fail InputError.repeated_id(e.id) }
+  Input { shelters, columns: plan.columns, has_counts, ends_with_line_feed }
 }
 
 // Reports the first mistake, except that text that isn't UTF-8 comes before any other.
@@ -153,7 +147,7 @@ fn parse(
   radius: Radius,
   piece_size: Size = default_piece_size,
   census: Census? = none,
-) -> Shelters {
+) -> Input {
   require piece_size > 0
 
   (plan, intakes) = read_pieces(input, radius, census, piece_bounds(input, piece_size)) catch e {
@@ -161,7 +155,7 @@ fn parse(
     fail InputError.on_line(e.line, e.problem)
   }
 
-  finish(plan, intakes)
+  finish(plan, intakes, input.ends_with("\n"))
 }
 
 // The first piece has the header, however many blank lines come before it.

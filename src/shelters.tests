@@ -8,7 +8,7 @@ import ./survey { Survey }
 import ./surveys
 
 fn rows_of(input: Str, piece_size: Size = 1000) -> List<(Text, Int, Int)> {
-  rows_in(parse(input, 1000, piece_size))
+  rows_in(parse(input, 1000, piece_size).shelters)
 }
 
 fn rows_in(take shelters: Shelters) -> List<(Text, Int, Int)> {
@@ -84,8 +84,8 @@ test "numbered ids come out in order, and so do those that only begin that way" 
   })
 
   expect rows_of(input, 100) == expected.sorted()
-  expect parse(input, 1000, 100).piles.piles.sum(pile => pile.count()) > 100
-  expect (parse(input, 1000, 100).ids is :numbered(_)) == (other == "SH-0000000049")
+  expect parse(input, 1000, 100).shelters.piles.piles.sum(pile => pile.count()) > 100
+  expect (parse(input, 1000, 100).shelters.ids is :numbered(_)) == (other == "SH-0000000049")
 }
 
 test "the least repeated number is reported" {
@@ -134,7 +134,7 @@ fn check_file(input: [u8], piece_size: Size) {
 
   Fs.files["in.csv"] = copy input
   expect outcome(() => read("in.csv", 1000, piece_size).shelters)
-    == outcome(() => parse(input, 1000))
+    == outcome(() => parse(input, 1000).shelters)
 }
 
 test "a file that's read in pieces gives what it does when it's read whole" {
@@ -285,7 +285,7 @@ fn people_in(take shelters: Shelters) -> List<People> {
 fn people_of(input: Str, household: Int? = none, piece_size: Size = 1000) -> Text {
   census = Census { household }
   Fs.files["in.csv"] = copy input.bytes
-  found = "{people_in(parse(input, 1000, piece_size, census))}" catch e { e.message() }
+  found = "{people_in(parse(input, 1000, piece_size, census).shelters)}" catch e { e.message() }
   from_file = "{people_in(read("in.csv", 1000, piece_size, census).shelters)}" catch e {
     match e {
       InputError(error) => error.message()
@@ -316,7 +316,7 @@ test "each shelter keeps its own people, however it's named, ordered and read" (
   input = "id,x,y, People {ending}{rows.join("")}"
   expect people_of(input, none, rng.between(1, 200))
     == "{shelters.sorted().map(((_, people)) => people)}"
-  expect (parse(input, 1000, 100, Census { household: none }).ids is :numbered(_))
+  expect (parse(input, 1000, 100, Census { household: none }).shelters.ids is :numbered(_))
     == (width == 4 and step < 100)
 }
 
@@ -341,6 +341,6 @@ test "any other cell of people, or a second column, is refused only if there's a
   expect people_of(repeated, household, piece_size)
     == "line 1: the header has more than one column named people"
   for input in [bad, repeated] {
-    expect parse(input, 1000, piece_size).people.items.is_empty()
+    expect parse(input, 1000, piece_size).shelters.people.items.is_empty()
   }
 }

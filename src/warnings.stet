@@ -8,13 +8,24 @@ const max_degrees = 180_000
 pub table Warning | message: LogLine {
   degrees         | "the coordinates look like degrees, and were read as meters"
   cut_short       | "the input may have been cut short, since its last line has no line feed"
+  no_people       | "there's no column people, so --household was used for every shelter"
+  blank_people    | "the column people is blank, so --household was used for every shelter"
 }
 
 pub fn find(input: Input) -> List<Warning> {
   var found = List<Warning>()
   if looks_like_degrees(input.shelters.piles) { found.push(:degrees) }
   if not input.ends_with_line_feed { found.push(:cut_short) }
+  if household_warning(input) is some(warning) { found.push(warning) }
   found
+}
+
+// If no row gave its people, they may be in a column that wasn't read.
+fn household_warning(input: Input) -> Warning? {
+  columns = input.columns
+  if columns.census is none or input.has_counts or not columns.has_unread() { return none }
+  if columns.people is none { return :no_people }
+  if input.shelters.piles.count > 0 { :blank_people } else { none }
 }
 
 // A survey in meters is settled by the first pile that has any shelters.
