@@ -122,7 +122,8 @@ test "a real note is refused only if it spans lines and has the commas of two ro
     """
   with_tool(() => {
     write_file("survey.csv", accepted)
-    expect run_command("-r 30 --csv survey.csv") == CommandResult { stdout: table }
+    expect run_command("-r 30 --csv survey.csv")
+      == CommandResult { stdout: table, stderr: zero_warning }
     expect run_command("-r 30", input: refused) == stray_quote_on(4)
   })
 }
@@ -222,6 +223,30 @@ test "so is one that's read in pieces, wherever the last of them begins" with sc
   whole = camp_at(1, 300)
   size = each(1 << 17, 2 << 17, whole.size - 1) + each(-1, 0, 1)
   with_tool(() => check_cut(whole[..size], degrees_warning))
+}
+
+const zero_warning = "shelter-map: warning: a shelter is at 0,0, which may be a missing position\n"
+
+test "shelters at 0,0 get a warning, and are still mapped there" with scenarios {
+  stops = "1,1,b,0.000,0.000,4,20,0.000\n,,a,512000.000,1430000.000,1,5,0.000\n"
+  summary = """
+    2 shelters: 0 settlements, 2 isolated
+
+                  x                y  isolated shelter
+         512000.000      1430000.000  a
+              0.000            0.000  b
+
+    """
+  with_tool(() => {
+    write_file(
+      "survey.csv",
+      "id,x,y,people\na,512000,1430000,5\nb,0,0,5\nc,0,0,5\nd,0,0,5\ne,0,0,5\n",
+    )
+    expect run_command("-r 30 --water survey.csv")
+      == CommandResult { stdout: stops_header + stops, stderr: zero_warning }
+    expect run_command("-r 30", input: "id,x,y\na,512000,1430000\nb,0.0004,-0\n")
+      == CommandResult { stdout: summary, stderr: zero_warning }
+  })
 }
 
 test "a bad option or a missing file exits with 2" with scenarios {
