@@ -249,6 +249,44 @@ test "shelters at 0,0 get a warning, and are still mapped there" with scenarios 
   })
 }
 
+// The other shelters are around 0,0, or far from it, or too far for it to be packed with them. The
+// largest surveys fill pages of a pile, and are read in pieces.
+test "there's a warning just when a shelter is mapped at 0,0, in any row and any output" (seed: u32)
+    with scenarios {
+  var rng = random.new(seed)
+  cells: List<Text> = [
+    "0", "-0", "0.000", "0.0004", "-4e-4", " 0 ", "\"0\"", "0.001", "-0.0006", "7",
+  ]
+  (center, count) = (each(0, 1_430_000, -900_000_000), [1, 9, 300][rng.below(3)])
+  var positions =
+    List.filled_by(count, _ => "{center + rng.between(1, 50)},{center + rng.below(2)}")
+  positions[rng.below(count)] = "{cells[rng.below(cells.size)]},{cells[rng.below(cells.size)]}"
+  positions.insert(rng.below(count + 1), "512000,0")
+  (width, note) = (rng.below(2) * 3, "-".repeat(500))
+  rows =
+    List.filled_by(count + 1, i => "n{i.zero_pad(width)},{positions[i]},{rng.below(2)},{note}\n")
+  input = "id,x,y,people,note\n" + rows.join("")
+  radius = ["0.001", "30", "1000000000"][rng.below(3)]
+  output = ["", " --water", " --water --csv", " --water --grid 100"][rng.below(4)]
+  with_tool(() => {
+    write_file("survey.csv", input)
+    table = run_command("-r {radius} --csv survey.csv")
+    expect table.exit_code == 0
+    expect table.stderr == if table.stdout.contains(",0.000,0.000,") { zero_warning } else { "" }
+    expect run_command("-r {radius}{output}", input: input).stderr == table.stderr
+  })
+}
+
+test "the warnings come in order, and input that's refused gets none" with scenarios {
+  (options, input) = ("-r 30 --water --household 5", "id,x,y,persons\na,0,0,50\nb,36,-1,70")
+  with_tool(() => {
+    expect run_command(options, input: input).stderr
+      == degrees_warning + cut_short_warning + zero_warning + no_people_warning
+    expect run_command(options, input: input + "\na,0,0,9")
+      == CommandResult { exit_code: 1, stderr: "shelter-map: more than one shelter has the id a\n" }
+  })
+}
+
 test "a bad option or a missing file exits with 2" with scenarios {
   with_tool(() => {
     expect run_command("-r 1 x")
@@ -422,7 +460,8 @@ test "the whole output matches the model, however the rows are shuffled" (
 
   (summary, table) = expected_outputs(sites, radius, min_shelters)
   is_small = sites.size > 0 and sites.all(site => max(site.x.abs(), site.y.abs()) <= 180_000)
-  stderr = if is_small { degrees_warning } else { "" }
+  var stderr: Text = if is_small { degrees_warning } else { "" }
+  if sites.any(site => site.x == 0 and site.y == 0) { stderr += zero_warning }
   with_tool(() => {
     for (option, expected) in [("", summary), (" --csv", table)] {
       rng.shuffle(edit sites)
@@ -447,8 +486,10 @@ test "by default, a point serves up to 250 people within 500 meters" with scenar
   }
 
   with_tool(() => {
-    expect run_command("-r 600 -m 2 --water", input: input)
-      == CommandResult { stdout: stops_header + points + ",,c,-900.000,0.000,1,7,0.000\n" }
+    expect run_command("-r 600 -m 2 --water", input: input) == CommandResult {
+      stdout: stops_header + points + ",,c,-900.000,0.000,1,7,0.000\n",
+      stderr: zero_warning,
+    }
   })
 }
 
