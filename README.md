@@ -112,6 +112,10 @@ wrong place, and leave out the later ones. So there's a warning if the input's l
 line feed. It isn't refused, since some spreadsheets write sound files that way. A cut just after a
 line ending can't be seen.
 
+**A missing position** is often written as 0,0, and water would then be sent there. So there's a
+warning if any shelter's x and y are both 0, once rounded to the millimeter. It's still mapped there.
+A shelter that really is at 0,0 gets it too, and other stand-ins, such as -9999, get none.
+
 **People in another column.** If they're under a name such as `persons`, `--household` stands in for
 every shelter, which may send too little water. So with `--household`, there's a warning if the
 header has more than three columns and none is `people`. There's also one if `people` is blank for

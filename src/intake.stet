@@ -4,7 +4,7 @@
 import parallel
 import ./batch { Batch }
 import ./census { Census, People }
-import ./geometry { Point, Radius, cell_of }
+import ./geometry { Point, Radius }
 import ./ids { BySerial, Ids, SortedIds }
 import ./listing { Listing }
 import ./numbering { Numbering }
@@ -166,7 +166,7 @@ fn list_again(
     pile = piles[number].take()
     var listed = Listing.new()
     pile.each(origin, shelter => {
-      if tiling.pile_of(tiling.owner_of(cell_of(shelter.point, tiling.radius))) == number {
+      if tiling.home_pile(shelter.point) == number {
         listed.add(numbering.id(shelter.serial), shelter.point)
         if headcounts.is_empty() { return }
         at = headcounts.partition_point(headcount => headcount.serial < shelter.serial)

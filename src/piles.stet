@@ -2,6 +2,7 @@
 // in the cache, which dealing them straight to their tiles wouldn't.
 part proofs/piles
 
+import parallel
 import ./batch { Batch, Shelter }
 import ./geometry { Point }
 import ./packing { Origin, Packed, Page, page_size }
@@ -26,6 +27,14 @@ pub inline fn Pile.each(self, origin: Origin, visit: fn(Shelter)) {
   }
 
   for shelter in @rest { visit(shelter) }
+}
+
+// With a very large radius, one pile has every shelter, so this uses all cores and unpacks none.
+fn Pile.has_shelter_at(self, origin: Origin, point: Point) -> Bool {
+  if parallel.find_where(@rest, shelter => shelter.point == point) is not none { return true }
+  if not origin.can_pack(point, origin.tag) { return false }
+  wanted = origin.pack(point, origin.tag).position
+  parallel.find_where(@pages, page => page.positions.has(wanted)) is not none
 }
 
 // Sets bit n for each serial `first + n`.
@@ -304,4 +313,8 @@ pub fn Piles.of(take dealers: List<Dealer>) -> Piles {
   })
 
   Piles { tiling, origin, piles, count, first: min(first, end), end }
+}
+
+pub fn Piles.has_shelter_at(self, point: Point) -> Bool {
+  @piles[@tiling.home_pile(point)].has_shelter_at(@origin, point)
 }

@@ -21,6 +21,12 @@ fn check_piles(points: [Point], tiling: Tiling) {
 
   dealt = Piles.of(dealers)
   expect (dealt.count, dealt.first, dealt.end) == (points.size, 0, points.size)
+  for point in points.first_items(100) + points.last_items(10) {
+    for sought in [point, Point { x: point.y, y: point.x }] {
+      expect dealt.has_shelter_at(sought) == points.has(sought)
+    }
+  }
+
   var found = Map<Tile, List<Shelter>>(), sorter = PileSorter.new()
   for number, pile in dealt.piles {
     sorter.sort(pile, number, tiling, origin)

@@ -219,3 +219,8 @@ pub fn Tiling.owner_of(self, cell: Cell) -> Tile {
     row: @by_span.divide(cell.row * side + start),
   }
 }
+
+// Returns the pile of the tile that owns the point.
+pub inline fn Tiling.home_pile(self, point: Point) -> Size {
+  @pile_of(@owner_of(cell_of(point, @radius)))
+}

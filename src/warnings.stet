@@ -1,4 +1,5 @@
 // Signs that a survey which was accepted may still give a wrong map.
+import ./geometry { Point }
 import ./piles { Piles }
 import ./shelters { Input }
 
@@ -8,6 +9,7 @@ const max_degrees = 180_000
 pub table Warning | message: LogLine {
   degrees         | "the coordinates look like degrees, and were read as meters"
   cut_short       | "the input may have been cut short, since its last line has no line feed"
+  at_zero         | "a shelter is at 0,0, which may be a missing position"
   no_people       | "there's no column people, so --household was used for every shelter"
   blank_people    | "the column people is blank, so --household was used for every shelter"
 }
@@ -16,16 +18,9 @@ pub fn find(input: Input) -> List<Warning> {
   var found = List<Warning>()
   if looks_like_degrees(input.shelters.piles) { found.push(:degrees) }
   if not input.ends_with_line_feed { found.push(:cut_short) }
+  if input.shelters.piles.has_shelter_at(Point { x: 0, y: 0 }) { found.push(:at_zero) }
   if household_warning(input) is some(warning) { found.push(warning) }
   found
-}
-
-// If no row gave its people, they may be in a column that wasn't read.
-fn household_warning(input: Input) -> Warning? {
-  columns = input.columns
-  if columns.census is none or input.has_counts or not columns.has_unread() { return none }
-  if columns.people is none { return :no_people }
-  if input.shelters.piles.count > 0 { :blank_people } else { none }
 }
 
 // A survey in meters is settled by the first pile that has any shelters.
@@ -40,4 +35,12 @@ fn looks_like_degrees(dealt: Piles) -> Bool {
   }
 
   dealt.count > 0
+}
+
+// If no row gave its people, they may be in a column that wasn't read.
+fn household_warning(input: Input) -> Warning? {
+  columns = input.columns
+  if columns.census is none or input.has_counts or not columns.has_unread() { return none }
+  if columns.people is none { return :no_people }
+  if input.shelters.piles.count > 0 { :blank_people } else { none }
 }
