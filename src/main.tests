@@ -572,6 +572,35 @@ test "--household stands in for everyone in silence only if every column was rea
   })
 }
 
+test "a no-break space doesn't hide a repeated id" with scenarios {
+  input = "id,x,y,people\na,1000,1000,5\na\u{a0},1000,1000,5\n"
+  with_tool(() => {
+    expect run_command("-r 30 -m 1 --water", input: input)
+      == CommandResult { exit_code: 1, stderr: "shelter-map: more than one shelter has the id a\n" }
+  })
+}
+
+test "no-break spaces are ignored around a name or an id, and stay inside an id" with scenarios {
+  input = """
+    \u{a0}id,x,y,people\u{a0}
+     \u{a0}città\u{a0} \u{a0},1000,1000,50
+    block\u{a0}4,1000,1010,70
+    \u{a0}a,1000,1020,
+
+    """
+  table = """
+    id,x,y,settlement,role,people,point
+    a,1000.000,1020.000,1,core,5,1
+    block\u{a0}4,1000.000,1010.000,1,core,70,1
+    città,1000.000,1000.000,1,core,50,1
+
+    """
+  with_tool(() => {
+    expect run_command("-r 30 -m 1 --water --household 5 --csv", input: input)
+      == CommandResult { stdout: table }
+  })
+}
+
 test "the options for water have their ranges, and need --water" with scenarios {
   (option, least, most, bad) = each(
     ("--walk", "0.001", "1000000000", "0 0.0005 1000000000.001"),
