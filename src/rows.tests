@@ -48,6 +48,8 @@ const odd_cells: List<Text> = [
   "1000000000.001",
   "-0",
   "\u{feff}7",
+  "\u{a0}",
+  "\u{a0}7 \u{a0}",
 ]
 
 fn any_cell(odd_one_in: Int) -> Text {

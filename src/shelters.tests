@@ -344,3 +344,62 @@ test "any other cell of people, or a second column, is refused only if there's a
     expect parse(input, 1000, piece_size).shelters.people.items.is_empty()
   }
 }
+
+const spaces: List<Text> = ["\u{a0}", "\u{a0}", " ", "\t", "\u{c}"]
+
+// Half the time, it leaves the text as it is, so that some pieces have no spaces at all.
+fn padded(text: Str, edit rng: random.Rng) -> Text {
+  var cell = "{text}"
+  for _ in 0..rng.below(2) * rng.between(1, 5) {
+    space = spaces[rng.below(spaces.size)]
+    cell = if rng.below(2) == 0 { space + cell } else { cell + space }
+  }
+
+  if rng.below(10) == 0 { "\"{cell}\"" } else { cell }
+}
+
+// The letters share a byte with a no-break space, and the last three forms have other spaces.
+const id_forms: List<Text> = [
+  "n#",
+  "n\u{a0}#",
+  "#",
+  "¡#à",
+  "à\u{a0} #¡",
+  "\u{202f}#\u{200b}",
+  "\u{2003}#\u{3000}",
+  "\u{b}#\u{85}",
+]
+
+test "spaces around names and ids change nothing, and never hide a repeat" (seed: u32) {
+  var rng = random.new(seed)
+  (form, ending) = (id_forms[each(0..id_forms.size)], each("\n", "\r\n"))
+  ids = List.filled_by(rng.between(1, 30), i => form.replace("#", "{i + 10}"))
+  header = ["x", "Y", "people", "id"].map(name => padded(name, edit rng)).join(",") + ending
+  var rows = List.filled_by(ids.size, i => "{i},2,{i},{padded(ids[i], edit rng)}{ending}")
+  rng.shuffle(edit rows)
+  (input, piece_size) = (header + rows.join(""), rng.between(1, 400))
+  check_file(input, piece_size)
+  expect rows_of(input, piece_size) == List.filled_by(ids.size, i => (ids[i], 1000 * i, 2000))
+  expect people_of(input, 99, piece_size) == "{List.filled_by(ids.size, i => i)}"
+
+  repeated = ids[rng.below(ids.size)]
+  rows.insert(rng.below(rows.size + 1), "1,2,3,{padded(repeated, edit rng)}{ending}")
+  expect people_of(header + rows.join(""), 99, piece_size)
+    == InputError.repeated_id(repeated).message()
+}
+
+test "no-break spaces make no id or name of their own, and aren't ignored anywhere else" {
+  (piece_size, space) = (each(1, 20, 1000), each("\u{a0}", " \u{a0}\t\u{a0} "))
+  start = "id,x,y,people\na,1,2,3\nb,1,2,3\n"
+  expect people_of("{start}{space},1,2,3\n", 6, piece_size) == "line 4: the id is blank"
+  expect people_of("{start}c,1{space},2,3\n", 6, piece_size) == "line 4: x isn't a number"
+  expect people_of("{start}c,1,{space}2,3\n", 6, piece_size) == "line 4: y isn't a number"
+  for cell in [space, "3{space}"] {
+    expect people_of("{start}c,1,2,{cell}\n", 6, piece_size).starts_with("line 4: people isn't")
+  }
+
+  expect parse("{start}{space}\n", 1000, piece_size) fails :on_line(4, :bad_csv(:wrong_cell_count))
+  expect complaint("id,x,y,x{space}\n") == "line 1: the header has more than one column named x"
+  expect complaint("id{space},x,y,roof,\"\na,1,2,\",earth\nb,3,4,tin,\"\nc,5,6,\",earth\n")
+    .starts_with("line 1: a stray quote")
+}
