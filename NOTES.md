@@ -19,9 +19,11 @@
 13. Twenty million shelters are planned in seconds, whatever the walk and capacity, if they're a survey of camps, villages and strays, or a crowd in one place. The slower layouts that README.md gives are accepted.
 14. With `--grid`, each point serves the same shelters and people as without it.
 15. `--household` never stands in for every shelter in silence, if the survey has a column that might have been meant for people. That's any but `id`, `x`, `y` and `people`, even one with no name.
+16. Spaces around an id, no-break or not, never make two shelters out of one.
 
 ## Other rules
 - Column names may be in any case and order. Other columns, blank lines, and spaces around a name, an id or a number are ignored. The text has to be UTF-8.
+- A no-break space is ignored only around a name or an id. It's refused around a number, and a line or a cell of `people` that has one isn't blank.
 - A line of spaces is blank, even in quotes, but a line of commas is a bad row. If a cell has quotes, any spaces have to be inside them.
 - The stricter count of a header's columns, in README.md, can refuse a real header that has a line break after id, x and y, and then two names that are numbers, such as years.
 - Two stray quotes on one line join two cells, as in any CSV, and the row is then refused as too short. If the header and every row have such a pair, in different columns, a cell may be read from the wrong column.

@@ -102,6 +102,11 @@ on its first line and has two numbers after that line, only the first line's col
 That covers whole rows that end in a line feed. Stray quotes may still hide a shelter if a row is
 also a cell short, or if only a bare CR is between the rows.
 
+**No-break spaces** (U+00A0) can't be seen, and would hide a repeated id or the column `people`. So
+they're ignored around a column's name or an id, alone or mixed with ordinary spaces. An id is
+ordered and written without them, and is blank if it has nothing else. Inside an id they stay, and
+around a number they're refused. Other invisible characters are still part of a name or an id.
+
 **Degrees.** Longitudes and latitudes would put towns that are far apart in one settlement. So
 there's a warning if there are any shelters, and every x and y, rounded to the millimeter, is from
 -180 to 180. A small site that really is in meters gets it too, and a survey that's only partly in

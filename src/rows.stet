@@ -6,6 +6,7 @@ import ./census { Census, People, max_people }
 import ./digits
 import ./geometry { Coordinate, Point, max_millimeters }
 import ./listing { Listing }
+import ./names { column_name, trim_name }
 import ./numbering { Numbering }
 import ./vectors { block_size, block_where, lanes, lanes_in }
 
@@ -63,7 +64,7 @@ pub fn Columns.of_header(text: Str, census: Census? = none) -> Columns {
     fail Mistake { line: reader.line, problem: :stray_quote }
   }
 
-  names = reader.row.map(name => name.trim().lower_ascii())
+  names = reader.row.map(name => column_name(name))
   Columns {
     id: find_column(names, "id"),
     x: find_column(names, "x"),
@@ -83,7 +84,7 @@ fn own_column_count(header: [Text]) -> Size {
   (start, some(end)) = header[at].cut('\n') else panic("it has a line feed")
   first_line = header[..at] + start.split(',').map(name => "{name}")
   rest = "{end},{header[at + 1..].join(",")}".split_in(ascii_set(",\n"))
-  names = first_line.map(name => name.trim().lower_ascii())
+  names = first_line.map(name => column_name(name))
   may_have_shelter = ["id", "x", "y"].all(name => names.has(name))
     and rest.count(cell => cell.trim().to_float() is not none) >= 2
   if may_have_shelter { min(names.size, header.size) } else { header.size }
@@ -164,7 +165,7 @@ pub fn RowReader.read_any(edit self, piece: [u8], has_header: Bool) -> Listing {
     while next_row(edit reader) {
       if spans_lines and may_be_two_rows(reader.row, @columns.count) { fail Problem.stray_quote }
       if reader.row.size != @columns.count { fail Problem.bad_csv(:wrong_cell_count) }
-      id = reader.row[@columns.id].trim()
+      id = trim_name(reader.row[@columns.id])
       if id.is_empty() { fail Problem.blank_id }
       x = millimeters(reader.row[@columns.x], "x")
       listed.add(id, Point { x, y: millimeters(reader.row[@columns.y], "y") })
@@ -264,7 +265,7 @@ fn RowReader.read_serials(edit self, piece: [u8], numbering: Numbering, edit bat
   @cells.load(piece, @columns.id, edit @endings)
   if numbering.read_numbers(@endings, edit batch.serials) { return true }
   for row in 0..batch.count {
-    serial = numbering.number_of(@cells.get(piece, row, @columns.id).trim()) else return false
+    serial = numbering.number_of(trim_name(@cells.get(piece, row, @columns.id))) else return false
     batch.set(row, Shelter { point: batch.point(row), serial })
   }
 
@@ -274,7 +275,7 @@ fn RowReader.read_serials(edit self, piece: [u8], numbering: Numbering, edit bat
 fn RowReader.list_ids(self, piece: [u8], batch: Batch) -> Listing? {
   var listed = Listing.new()
   for row in 0..batch.count {
-    id = @cells.get(piece, row, @columns.id).trim()
+    id = trim_name(@cells.get(piece, row, @columns.id))
     if id.is_empty() { return none }
     listed.add(id, batch.point(row))
   }
