@@ -128,6 +128,51 @@ test "a real note is refused only if it spans lines and has the commas of two ro
   })
 }
 
+fn header_refused(problem: Str) -> CommandResult {
+  stderr = "shelter-map: line 1: a stray quote may be hiding shelters: the header {problem}\n"
+  CommandResult { exit_code: 1, stderr }
+}
+
+test "a header that has swallowed the whole survey is refused" with scenarios {
+  expected = header_refused("spans lines and has no shelter after it")
+  one_shelter = "id,x,y,\"roof (tin, tarp, mud, straw)\ntype\",\"note\na\",1000,2000,tin,z\n\n"
+  with_tool(() => {
+    write_file("survey.csv", "\"roof\ntype\",id,x,y,\"note\ntin,a,1000,2000,z\n\",b,1005,2000,z\n")
+    expect run_command("-r 30 survey.csv") == expected
+    expect run_command("-r 30 --csv", input: one_shelter) == expected
+  })
+}
+
+test "so is one that has swallowed a shelter, if the other rows are joined to match"
+    with scenarios {
+  input = """
+    "roof
+    type",id,x,y,"note
+    ",a,1000,2000,z
+    tin,b,1005,2000,"
+    ",c,1010,2000,z
+
+    """
+  with_tool(() => {
+    expect run_command("-r 30", input: input)
+      == header_refused("and every row span lines and may each be two rows")
+  })
+}
+
+test "a header that spans lines is read if it has shelters after it" with scenarios {
+  input = "\"roof\ntype\",id,x,y,people\ntin,a,0,0.001,4\nmud,b,0,2000,\ntin,c,3000,0,6\n"
+  stops = """
+    1,1,a,0.000,0.001,1,4,0.000
+    2,2,b,0.000,2000.000,1,5,0.000
+    3,3,c,3000.000,0.000,1,6,0.000
+
+    """
+  with_tool(() => {
+    expect run_command("-r 30 -m 1 --water --household 5", input: input)
+      == CommandResult { stdout: stops_header + stops }
+  })
+}
+
 const degrees_warning =
   "shelter-map: warning: the coordinates look like degrees, and were read as meters\n"
 
