@@ -228,6 +228,73 @@ test "stray quotes in a survey's header and notes lose no shelter and move none"
   }
 }
 
+const two_line_names: List<Text> = [
+  "\"roof\ntype\"",
+  "\"roof (tin, tarp, mud, straw)\ntype\"",
+  "\"built\r\n2026\"",
+  "\"\nroof\"",
+]
+
+// Three lines in four get a stray quote, in one of their notes.
+fn with_stray_quote(take cells: List<Text>, notes: [Int], edit rng: random.Rng) -> Text {
+  var line = cells
+  if rng.below(4) > 0 { line[notes[rng.below(notes.size)]] = "\"" }
+  line.join(",") + "\n"
+}
+
+test "nor do they if the header has names on two lines" (seed: u32) {
+  var rng = random.new(seed)
+  for _ in 0..1000 {
+    var names: List<Text> = ["id", "x", "y"] + List.filled(rng.between(1, 2), "note")
+    for _ in 0..rng.between(1, 2) { names.push(two_line_names[rng.below(two_line_names.size)]) }
+    rng.shuffle(edit names)
+    notes = List.filled_by(names.size, i => i).filter(i => names[i].size > "id".size)
+    shelters = List.filled_by(rng.between(1, 3), i => ("n{i}", 1000 * i, -1000 * i))
+    var input = with_stray_quote(names, notes, edit rng)
+    for (id, x, y) in shelters {
+      cells = names.map(name => match name {
+        "id" => "{id}"
+        "x" => "{x / 1000}"
+        "y" => "{y / 1000}"
+        else => "hut"
+      })
+
+      input += with_stray_quote(cells, notes, edit rng)
+    }
+
+    found = rows_of(input, rng.between(1, 80)) catch _ { continue }
+    expect (input, found) == (input, shelters)
+  }
+}
+
+test "a header that spans lines is refused just when only blank lines come after it" (
+  seed: u32,
+  piece_size: u8,
+) {
+  var rng = random.new(seed)
+  name = two_line_names[each(0..two_line_names.size)]
+  before = "\n".repeat(rng.below(3))
+  after = List.filled_by(rng.below(30), _ => blank_lines[rng.below(blank_lines.size)]).join("")
+  size = piece_size % 60 + 1
+  refusal = "line {before.size + 1}: a stray quote"
+
+  // It comes before any column that's missing or repeated, which may be the quote's doing.
+  for header in ["{name},id,x,y,,", "id,x,y,{name},,", "id,x,{name}", "id,x,y,y,{name},"] {
+    input = before + header + if after.is_empty() { "" } else { "\n{after}" }
+    check_file(input, size)
+    expect complaint(input, size).starts_with(refusal)
+    expect people_of(input, none, size).starts_with(refusal)
+  }
+
+  for row in ["tin,a,1,2,,", "\"tin\nroof\",a,1,2,,\n"] {
+    input = "{before}{name},id,x,y,,\n{after}{row}"
+    check_file(input, size)
+    expect rows_of(input, size) == [("a", 1000, 2000)]
+  }
+
+  expect rows_of("{before}id,x,y,\"roof, type\"\n{after}", size).is_empty()
+}
+
 test "stray quotes that join two cells of one line are read as CSV, though that moves a column" {
   input = "x,\"\",\"torn, wet\",id,\"tin,\",y\r\n0,\",\",n0,hut,\"\",0\r\n"
   expect rows_of(input) == [("hut", 0, 0)]
