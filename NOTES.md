@@ -26,6 +26,7 @@
 - A no-break space is ignored only around a name or an id. It's refused around a number, and a line or a cell of `people` that has one isn't blank.
 - A line of spaces is blank, even in quotes, but a line of commas is a bad row. If a cell has quotes, any spaces have to be inside them.
 - The stricter count of a header's columns, in README.md, can refuse a real header that has a line break after id, x and y, and then two names that are numbers, such as years.
+- A header that spans lines and has no shelter after it is refused for that, even if a column is also missing or repeated.
 - Two stray quotes on one line join two cells, as in any CSV, and the row is then refused as too short. If the header and every row have such a pair, in different columns, a cell may be read from the wrong column.
 - An id is any text that isn't blank. Two shelters may be in the same place, but can't have the same id.
 - Warnings are written before the map, so they're given even if the output is then lost. One that can't be written is dropped.

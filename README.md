@@ -99,6 +99,9 @@ several lines with that many commas is refused too. Take out its line breaks, or
 A stray quote can also make a header look wider than it is. So if a header names `id`, `x` and `y`
 on its first line and has two numbers after that line, only the first line's columns are counted.
 
+A header that spans lines is also refused if it has no shelter after it, since it may have swallowed
+them all. A header on one line with no shelters gives an empty map.
+
 That covers whole rows that end in a line feed. Stray quotes may still hide a shelter if a row is
 also a cell short, or if only a bare CR is between the rows.
 

@@ -14,6 +14,7 @@ pub type Problem =
   | not_utf8
   | bad_csv(csv.ErrorKind)
   | stray_quote
+  | lone_header
   | missing_column(Text)
   | repeated_column(Text)
   | blank_id
@@ -28,6 +29,8 @@ pub fn Problem.message(self) -> Text {
     :bad_csv(kind) => "{kind.message()}"
     :stray_quote =>
       "a stray quote may be hiding shelters: the row spans lines and has enough commas for two"
+    :lone_header =>
+      "a stray quote may be hiding shelters: the header spans lines and has no shelter after it"
     :missing_column(name) => "the header has no column named {name}"
     :repeated_column(name) => "the header has more than one column named {name}"
     :blank_id => "the id is blank"
@@ -88,6 +91,17 @@ fn own_column_count(header: [Text]) -> Size {
   may_have_shelter = ["id", "x", "y"].all(name => names.has(name))
     and rest.count(cell => cell.trim().to_float() is not none) >= 2
   if may_have_shelter { min(names.size, header.size) } else { header.size }
+}
+
+// A header that spans lines may have swallowed some shelters, so it's trusted only once a row bears
+// it out. A mistake in the CSV is left to be found when that row is read.
+pub fn check_header(start: [u8]) {
+  var reader = csv.reader(utf8_of(start), ',')
+  {
+    if not next_row(edit reader) or not spans_lines(reader.row) { return }
+    line = reader.line
+    if not next_row(edit reader) { fail Mistake { line, problem: :lone_header } }
+  } catch csv.ParseError(_) {}
 }
 
 fn find_column(names: [Text], wanted: Str) -> Int {
@@ -159,11 +173,11 @@ fn number_listing(listed: Listing, numbering: Numbering, edit batch: Batch) -> B
 // Reads any piece, with the CSV library.
 pub fn RowReader.read_any(edit self, piece: [u8], has_header: Bool) -> Listing {
   var reader = csv.reader(utf8_of(piece), ','), listed = Listing.new()
-  spans_lines = has_quoted_line_feed(piece)
+  may_span_lines = has_quoted_line_feed(piece)
   {
     if has_header { _ = next_row(edit reader) }
     while next_row(edit reader) {
-      if spans_lines and may_be_two_rows(reader.row, @columns.count) { fail Problem.stray_quote }
+      if may_span_lines and may_be_two_rows(reader.row, @columns.count) { fail Problem.stray_quote }
       if reader.row.size != @columns.count { fail Problem.bad_csv(:wrong_cell_count) }
       id = trim_name(reader.row[@columns.id])
       if id.is_empty() { fail Problem.blank_id }
@@ -198,9 +212,10 @@ fn next_row(edit reader: csv.Reader) -> Bool {
 // Two stray quotes, such as ditto marks, make one cell of all that's between them. That leaves a
 // row with a line feed in it, and with all the commas of the rows that it was made from.
 fn may_be_two_rows(row: [Text], column_count: Size) -> Bool {
-  row.any(cell => cell.has('\n'))
-    and row.size - 1 + row.sum(cell => cell.count(",")) >= 2 * (column_count - 1)
+  spans_lines(row) and row.size - 1 + row.sum(cell => cell.count(",")) >= 2 * (column_count - 1)
 }
+
+fn spans_lines(row: [Text]) -> Bool { row.any(cell => cell.has('\n')) }
 
 // Whether a line feed comes after an odd number of quotes. If none does, each row is on one line,
 // and finding that out here is far quicker than looking in every cell.

@@ -92,6 +92,7 @@ fn try_streaming(
   {
     var first = List.filled(buffer_size, u8(0))
     (_, first_end) = read_piece(file, size, 0, piece_size, edit first)
+    rows.check_header(first[..first_end])
     plan = Plan.of(first[..first_end], size, radius, census)
     with Pieces = PieceCounter {} {
       intakes = cores.map(List.filled(min(cores.count(), count), ()), _ => {
@@ -176,6 +177,8 @@ fn read_pieces(
   census: Census?,
   bounds: [Size],
 ) -> (Plan, List<Intake>) {
+  // The first piece nearly always bears the header out, but its rows may all be in later ones.
+  rows.check_header(input[..bounds[1]]) catch _ { rows.check_header(input) }
   plan = Plan.of(input[..bounds[1]], input.size, radius, census)
   pieces = bounds.size - 1
   parts = min(pieces, max_parts)
