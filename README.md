@@ -100,7 +100,9 @@ A stray quote can also make a header look wider than it is. So if a header names
 on its first line and has two numbers after that line, only the first line's columns are counted.
 
 A header that spans lines is also refused if it has no shelter after it, since it may have swallowed
-them all. A header on one line with no shelters gives an empty map.
+them all. A header on one line with no shelters gives an empty map. And a survey is refused if its
+header could end at a line break after `id`, `x` and `y`, and both it and *every* row would then pass
+for two rows: each spans lines, and has the commas of two, with two numbers after the break.
 
 That covers whole rows that end in a line feed. Stray quotes may still hide a shelter if a row is
 also a cell short, or if only a bare CR is between the rows.

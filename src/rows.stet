@@ -15,6 +15,7 @@ pub type Problem =
   | bad_csv(csv.ErrorKind)
   | stray_quote
   | lone_header
+  | joined_header
   | missing_column(Text)
   | repeated_column(Text)
   | blank_id
@@ -31,6 +32,8 @@ pub fn Problem.message(self) -> Text {
       "a stray quote may be hiding shelters: the row spans lines and has enough commas for two"
     :lone_header =>
       "a stray quote may be hiding shelters: the header spans lines and has no shelter after it"
+    :joined_header => "a stray quote may be hiding shelters: "
+      + "the header and every row span lines and may each be two rows"
     :missing_column(name) => "the header has no column named {name}"
     :repeated_column(name) => "the header has more than one column named {name}"
     :blank_id => "the id is blank"
@@ -84,13 +87,26 @@ pub fn Columns.of_header(text: Str, census: Census? = none) -> Columns {
 // line is a header by itself, and the rest has two numbers, only the first line's columns count.
 fn own_column_count(header: [Text]) -> Size {
   at = header.find_where(name => name.has('\n')) else return header.size
-  (start, some(end)) = header[at].cut('\n') else panic("it has a line feed")
+  (start, _) = header[at].cut('\n')
   first_line = header[..at] + start.split(',').map(name => "{name}")
-  rest = "{end},{header[at + 1..].join(",")}".split_in(ascii_set(",\n"))
   names = first_line.map(name => column_name(name))
-  may_have_shelter = ["id", "x", "y"].all(name => names.has(name))
-    and rest.count(cell => cell.trim().to_float() is not none) >= 2
+  may_have_shelter = ["id", "x", "y"].all(name => names.has(name)) and has_later_position(header)
   if may_have_shelter { min(names.size, header.size) } else { header.size }
+}
+
+// Whether there are two numbers after the first line, as there are in any shelter's row.
+fn has_later_position(cells: [Text]) -> Bool {
+  text = cells.join(",")
+  (_, some(rest)) = text.cut('\n') else return false
+  rest.split_in(ascii_set(",\n")).count(cell => cell.trim().to_float() is not none) >= 2
+}
+
+// A header's earlier line feeds may be real, and it may end at the first one after id, x and y.
+// Returns the fewest columns that it would then have, if the rest could be a shelter's row.
+fn shorter_column_count(header: [Text]) -> Size? {
+  last = try header.find_last_where(name => column_name(name) is "id" | "x" | "y")
+  at = last + try header[last..].find_where(name => name.has('\n'))
+  if has_later_position(header[at..]) and may_be_two_rows(header, at + 1) { at + 1 } else { none }
 }
 
 // A header that spans lines may have swallowed some shelters, so it's trusted only once a row bears
@@ -99,8 +115,14 @@ pub fn check_header(start: [u8]) {
   var reader = csv.reader(utf8_of(start), ',')
   {
     if not next_row(edit reader) or not spans_lines(reader.row) { return }
-    line = reader.line
+    (line, shorter) = (reader.line, shorter_column_count(reader.row))
     if not next_row(edit reader) { fail Mistake { line, problem: :lone_header } }
+
+    // A header that has gained columns fits only the rows that were joined in the same way.
+    column_count = shorter else return
+    while may_be_two_rows(reader.row, column_count) and has_later_position(reader.row) {
+      if not next_row(edit reader) { fail Mistake { line, problem: :joined_header } }
+    }
   } catch csv.ParseError(_) {}
 }
 

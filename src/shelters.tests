@@ -336,6 +336,16 @@ test "a real header may span lines, and have most of its columns after the break
   expect rows_of("{header}\n1,1,1,1,1,1,1\n") == [("1", 1000, 1000)]
 }
 
+test "one row that can't be two bears out a header that could be, wherever that row is" {
+  header = "\"roof\ntype\",id,x,y,\"people\nin\",2024,2025,2026,2027\n"
+  var rows = List.filled_by(5, i => "tin,n{i},1,2,\"by\ncount\",4,5,6,7\n")
+  piece_size = each(1, 100, 1000)
+  expect complaint(header + rows.join(""), piece_size).starts_with("line 1: a stray quote")
+  rows.insert(each(0..6), each("tin,a,1,2,,4,5,6,7\n", "tin,a,1,2,\"not\nknown\",,,,\n"))
+  check_file(header + rows.join(""), piece_size)
+  expect rows_of(header + rows.join(""), piece_size).size == 6
+}
+
 test "a stray quote is reported before the other mistakes that it makes in its row" {
   expect complaint("id,x,y,\"\na,1,2,\"\n").starts_with("line 1: a stray quote")
   expect complaint("id,x,\"y\na,1,2\"\n").starts_with("line 1: a stray quote")
