@@ -83,7 +83,27 @@ with open("cut.csv", "rb") as file:
         assert cut.stderr.count(b"\n") == 1 and b"cut short" in cut.stderr
 assert subprocess.run([*command, "survey.csv"], capture_output=True, check=True).stderr == b""
 
-# It's the same again if the ids aren't numbered, and if every row is left to the CSV library.
+# On any number of cores, one row in the middle is enough for a warning or a refusal, and one count
+# of people is enough to do without a warning.
+def with_row(row, cores):
+    blank = [line[:-1] + ",\n" for line in lines]
+    with open("odd.csv", "w", encoding="utf-8") as file:
+        file.writelines(["id,x,y,kind,people\n", *blank[:123_456], row, *blank[123_456:]])
+    result = subprocess.run(
+        [os.environ["PROGRAM"], *"-r 30 --water --household 5 odd.csv".split()],
+        env={**os.environ, "STET_CORES": cores}, capture_output=True, text=True,
+    )
+    return result.returncode, result.stderr.splitlines()
+
+
+for cores in "1", "3", "8":
+    assert with_row("SH-00000000,0,1,hut,4\n", cores) == (0, [])
+    code, (zero, household) = with_row("SH-00000000,0,0,hut,\n", cores)
+    assert code == 0 and "0,0" in zero and "--household" in household
+    code, (repeat,) = with_row("SH-00000001\u00a0,0,1,hut,4\n", cores)
+    assert code == 1 and repeat.endswith("more than one shelter has the id SH-00000001")
+
+# The survey gives the same output if the ids aren't numbered, and if every row is left to the CSV library.
 with open("quoted.csv", "w") as file:
     file.writelines([header, *('"' + line.replace(",", '!",', 1) for line in lines)])
 found = subprocess.check_output([*command, "quoted.csv"], text=True)
