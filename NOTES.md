@@ -1,7 +1,7 @@
 # Notes
 
 ## Open questions
-- **May a survey be refused if its header and every row could each be two rows?** The ticket on misleading surveys refuses a header of several lines only if no shelter follows it, and wants other surveys read as before. But with two more stray quotes, `"roof\ntype",id,x,y,"note\n",a,1000,2000,z\ntin,b,1005,2000,"\n",c,1010,2000,z\n` would be mapped as b alone, against rule 8. That rule is kept, as README.md describes. A sound survey is refused for it only if its header has a line break after id, x and y and then two names that are numbers, and none of its rows is on one line.
+- **May a survey be refused if its header and every row could each be two rows?** The ticket on misleading surveys refuses a header of several lines only if no shelter follows it, and wants other surveys read as before. But with two more stray quotes, `"roof\ntype",id,x,y,"note\n",a,1000,2000,z\ntin,b,1005,2000,"\n",c,1010,2000,z\n` would be mapped as b alone, against rule 8. That rule is kept, as README.md describes. A sound survey is refused for it only if its header has a line break after id, x and y and then two numbers, such as years, and none of its rows is on one line.
 - **Is a warning wanted if `people` is there, but blank in every row?** The ticket on misleading surveys asks for one only if there's no such column, but also for rule 15, which `id,x,y,people,persons` would then break. So it gets a warning of its own, if it has any shelters. With no column but those four, it doesn't.
 
 ## Rules that must always hold

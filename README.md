@@ -143,7 +143,8 @@ numbers its occupied cells by a bit for each. Each step runs on all cores:
 
 1. **Read** (src/intake.stet). A file is read in small pieces and is never held whole. Pieces without
    quotes are parsed by vector code (src/rows.stet), and the others by the CSV library. A pipe is read
-   whole first, and so is a file that has a mistake or can't be cut between its rows.
+   whole first, and so is a file that has a mistake or can't be cut between its rows, or whose header
+   spans lines and isn't borne out by a row in the first piece.
 2. **Order the ids.** Ids such as `SH-00412345`, which share a prefix and a count of digits, are kept
    as their numbers (src/numbering.stet). Any others are sorted as text (src/listing.stet).
 3. **Deal the shelters by tile** (src/piles.stet), in 12 bytes each. A tile also gets the shelters in
@@ -244,7 +245,9 @@ src/stops.stet):
 - Its settlement, its id and its counts of shelters and people stay the same.
 - Nobody who was within the walk of their point is put beyond it.
 
-Of reading the input, only a quick test for digits is proved.
+Of reading the input, only two helpers are proved. One is a quick test for digits. The other trims a
+name or an id: it leaves no ordinary or no-break space at either end, and doesn't change one that had
+none. That it removes nothing else, and that every name and id goes through it, is only tested.
 
 ## What's checked on every run
 The program stops with exit code 101 if the settlements' sizes and the isolated shelters don't add up
@@ -272,9 +275,10 @@ numbering, finding the nearest point with room, recording which point each shelt
 are only tested. Both outputs are compared, on generated and shuffled maps, with and without a grid,
 with a model that sorts each part and tries every cut and every point (src/water_model.tests).
 
-The refusal of stray quotes and both warnings are only tested. They're tried on generated surveys
-with quotes in the header and the notes, on maps with one coordinate at the limit for degrees, and
-on a survey that's cut at every byte.
+The refusal of stray quotes and all the warnings are only tested. They're tried on generated surveys
+with quotes in the notes and in headers of one line or several, with one coordinate at the limit for
+degrees, with one shelter at or near 0,0, and with a count of people in one row or none. They're also
+tried on a survey that's cut at every byte.
 
 Nothing is proved about time. test/large.py runs the built program, under a time limit, on a million
 shelters and on crowds that just miss each other. It also checks that a regional survey gives the same

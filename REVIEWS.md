@@ -1,4 +1,6 @@
 # Reviews
+The bug below has been fixed, and the owner has settled the questions. README.md and NOTES.md have
+the rules.
 
 ## 2027-01-09, at 079d01a
 **No bug found.**
