@@ -1,8 +1,8 @@
 # shelter-map
 
 Groups mapped shelters into settlements by density (DBSCAN). It lists the settlements with their
-sizes and centers, and the isolated shelters that need separate visits. It can also plan their
-water points.
+sizes and centers, numbered from 1 with the largest first, and the isolated shelters that need
+separate visits. It can also plan their water points.
 
     $ stet build -o tmp/shelter-map
     $ tmp/shelter-map --radius 30 demo/valley.csv
