@@ -112,18 +112,35 @@ fn expected_table(plain: Str, homes: [Home], points: [water_model.Numbered]) -> 
   table
 }
 
-fn expect_shuffled_plan(
-  options: Str,
-  take homes: List<Home>,
-  stops: Str,
-  table: Str,
-  edit rng: random.Rng,
-) {
+// The radius and the walk are in millimeters, and the grid is in meters.
+data WaterOptions { radius: Int, min_shelters: Int, walk: Int, capacity: Int, grid: Int? = none }
+
+fn WaterOptions.command_line(self) -> Text {
+  "-r {meters(@radius)} -m {@min_shelters} --water --walk {meters(@walk)} --capacity {@capacity}"
+    + (@grid.map(spacing => " --grid {spacing}") else "")
+}
+
+// Returns what the command should print with --water, without --csv and with it.
+fn expected_plan(unsorted: [Home], options: WaterOptions) -> (Text, Text) {
+  WaterOptions { radius, min_shelters, walk, capacity, grid } = options
+  homes = unsorted.sorted_by(home => home.place.id[..])
+  (points, visits) = water_model.plan(homes, radius, min_shelters, walk, capacity)
+  moved = match grid {
+    some(spacing) => points.map(point => water_model.on_grid(point, 1000 * spacing, walk))
+    none => points
+  }
+
+  (_, plain) = expected_outputs(homes.map(home => home.place), radius, min_shelters)
+  (expected_stops(moved, visits), expected_table(plain, homes, points))
+}
+
+fn check_shuffled_plan(take homes: List<Home>, options: WaterOptions, edit rng: random.Rng) {
+  (stops, table) = expected_plan(homes, options)
   with_tool(() => {
     for (option, expected) in [("", stops), (" --csv", table)] {
       rng.shuffle(edit homes)
       rows = homes.map(home => "{id_and_position(home.place)},{home.people}\n")
-      expect run_command(options + option, input: "id,x,y,people\n{rows.join("")}")
+      expect run_command(options.command_line() + option, input: "id,x,y,people\n{rows.join("")}")
         == CommandResult { stdout: expected }
     }
   })
@@ -148,13 +165,7 @@ test "the whole plan matches the model, however the rows are shuffled" (
   }
 
   (walk, capacity) = (rng.between(1, each(10, 150)), rng.between(1, each(12, 100)))
-  homes.sort_by(home => home.place.id[..])
-  (points, visits) = water_model.plan(homes, radius, min_shelters, walk, capacity)
-  options =
-    "-r {meters(radius)} -m {min_shelters} --water --walk {meters(walk)} --capacity {capacity}"
-  (_, plain) = expected_outputs(homes.map(home => home.place), radius, min_shelters)
-  (stops, table) = (expected_stops(points, visits), expected_table(plain, homes, points))
-  expect_shuffled_plan(options, homes, stops, table, edit rng)
+  check_shuffled_plan(homes, WaterOptions { radius, min_shelters, walk, capacity }, edit rng)
 }
 
 test "the plan on a grid matches the model, however the rows are shuffled" (
@@ -171,14 +182,7 @@ test "the plan on a grid matches the model, however the rows are shuffled" (
     homes.push(Home { place, people: rng.below(6) })
   }
 
-  (radius, spacing) = (step * steps, each(1, 2, 5))
+  (radius, grid) = (step * steps, each(1, 2, 5))
   (walk, capacity) = (step * rng.between(1, each(10, 60)), rng.between(1, 50))
-  homes.sort_by(home => home.place.id[..])
-  (points, visits) = water_model.plan(homes, radius, min_shelters, walk, capacity)
-  moved = points.map(point => water_model.on_grid(point, 1000 * spacing, walk))
-  options = "-r {meters(radius)} -m {min_shelters} --water --walk {meters(walk)}"
-    + " --capacity {capacity} --grid {spacing}"
-  (_, plain) = expected_outputs(homes.map(home => home.place), radius, min_shelters)
-  (stops, table) = (expected_stops(moved, visits), expected_table(plain, homes, points))
-  expect_shuffled_plan(options, homes, stops, table, edit rng)
+  check_shuffled_plan(homes, WaterOptions { radius, min_shelters, walk, capacity, grid }, edit rng)
 }

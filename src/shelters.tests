@@ -123,40 +123,50 @@ test "the size of the pieces doesn't change which mistake is reported" {
   }
 }
 
+fn people_in(take shelters: Shelters) -> List<People> {
+  Shelters { piles, people, .. } = take shelters
+  surveys.listed(Survey.of(piles, 1, :all)).map(placed => people.at(placed.shelter.serial))
+}
+
+// Returns the rows and any people that were read, or else the error.
 fn outcome<E: Shown>(load: fn() -> Shelters fails E) -> Text {
-  "{rows_in(load())}" catch e { "{e}" }
+  shelters = load() catch e { return "{e}" }
+  people = if shelters.people.items.is_empty() { "" } else { "{people_in(shelters)}" }
+  "{rows_in(shelters)} {people}"
 }
 
 with Fs, Disk, FileInfo, FileControl = FakeDisk.new()
 
-fn check_file(input: [u8], piece_size: Size) {
+// Reading in pieces, from a file or from memory, has to give what reading whole does.
+fn check_pieces(input: [u8], piece_size: Size, census: Census? = none) {
   require piece_size > 0
 
   Fs.files["in.csv"] = copy input
-  expect outcome(() => read("in.csv", 1000, piece_size).shelters)
-    == outcome(() => parse(input, 1000).shelters)
+  whole = outcome(() => parse(input, 1000, census: census).shelters)
+  expect outcome(() => read("in.csv", 1000, piece_size, census).shelters) == whole
+  expect outcome(() => parse(input, 1000, piece_size, census).shelters) == whole
 }
 
 test "a file that's read in pieces gives what it does when it's read whole" {
   (two_rows, long_id) = ("\n\"\nn99,1,1\n\",0,0\n", "\n\"\nn99,1\n\",0,0\n")
   ending = each("", "\n", "\r\n\n", "\nn10,0,0", two_rows, long_id, "\nn99,1,?\n")
   input = csv_of(List.filled_by(20, i => "n{i + 10}")).trim() + ending
-  for piece_size in 1..60 { check_file(input, piece_size) }
+  for piece_size in 1..60 { check_pieces(input, piece_size) }
   expect try_streaming(io.open("in.csv"), input.size, 1000, 60) is not none or ending.contains("99")
 }
 
 test "so does an awkward or damaged one" (position: u8, piece_size: u8) {
   var input = copy (awkward + "d,7,8\ne,9,10\n\u{feff}f,11,12\ng,13,14\n").bytes
-  check_file(input, piece_size % 40 + 1)
+  check_pieces(input, piece_size % 40 + 1)
   input[Int(position) % input.size] = each('"', '\n', '\r', ',', 0xff)
-  check_file(input, piece_size % 40 + 1)
+  check_pieces(input, piece_size % 40 + 1)
 }
 
 // If it were cut short, its id would still look whole.
 test "a long row that crosses a cut is read whole" {
   var rows = List.filled_by(6, i => "{i},0,n{i}\n")
   rows[each(3, 5)] = "9,9,n{"7".repeat(each(20, 40, 70))}\n"
-  for piece_size in 8..60 { check_file("x,y,id\n" + rows.join(""), piece_size) }
+  for piece_size in 8..60 { check_pieces("x,y,id\n" + rows.join(""), piece_size) }
 }
 
 test "a usual file is read in pieces, each of which ends with its line feed" {
@@ -180,11 +190,29 @@ test "blank lines change only the line numbers, wherever they are" (seed: u32, p
 
   size = piece_size % 60 + 1
   expect rows_of(padded + each("", " "), size) == rows_of(plain)
-  check_file(padded, size)
+  check_pieces(padded, size)
 
   // A row that has anything in it is never taken for a blank line.
   found = complaint(padded + each("n99", " ,", ",,", " ,1,2"), size)
   expect found.starts_with("line {padded.count("\n") + 1}: ")
+}
+
+// Draws up to `most` shelters. Returns them, and the cells of their rows under these names, with
+// "note" in every other column.
+fn draw_rows(
+  names: [Text],
+  most: Int,
+  edit rng: random.Rng,
+) -> (List<(Text, Int, Int)>, List<List<Text>>) {
+  shelters = List.filled_by(rng.between(1, most), i => ("n{i}", 1000 * i, -1000 * i))
+  rows = shelters.map(((id, x, y)) => names.map(name => match name {
+    "id" => "{id}"
+    "x" => "{x / 1000}"
+    "y" => "{y / 1000}"
+    else => "note"
+  }))
+
+  (shelters, rows)
 }
 
 const typed_notes: List<Text> = ["\"", "\"", "\"tin", "6 ft\"", "\"\"", "\"torn, wet\"", "hut", ""]
@@ -203,26 +231,16 @@ test "stray quotes in a survey's header and notes lose no shelter and move none"
     var names: List<Text> = ["id", "x", "y"] + List.filled(rng.between(1, 4), "note")
     rng.shuffle(edit names)
     ending = if rng.below(2) == 0 { "\n" } else { "\r\n" }
-    shelters = List.filled_by(rng.between(1, 4), i => ("n{i}", 1000 * i, -1000 * i))
+    (shelters, rows) = draw_rows(names, 4, edit rng)
     header = if has_typed_header { with_notes(names, edit rng) } else { names.join(",") }
     var input = header + ending
-    for (id, x, y) in shelters {
-      cells = names.map(name => match name {
-        "id" => "{id}"
-        "x" => "{x / 1000}"
-        "y" => "{y / 1000}"
-        else => name
-      })
-
-      input += with_notes(cells, edit rng) + ending
-    }
-
+    for cells in rows { input += with_notes(cells, edit rng) + ending }
     piece_size = rng.between(1, 80)
-    check_file(input, piece_size)
+    check_pieces(input, piece_size)
     found = rows_of(input, piece_size) catch _ { continue }
     expect (input, found.size) == (input, shelters.size)
 
-    // Two of the header's names were joined into one, as in the next test.
+    // Stray quotes that join two of the header's names can move a column, as NOTES.md says.
     if csv.rows(input, ',')[0].size < names.size { continue }
     expect (input, found) == (input, shelters)
   }
@@ -249,19 +267,9 @@ test "nor do they if the header has names on two lines" (seed: u32) {
     for _ in 0..rng.between(1, 2) { names.push(two_line_names[rng.below(two_line_names.size)]) }
     rng.shuffle(edit names)
     notes = List.filled_by(names.size, i => i).filter(i => names[i].size > "id".size)
-    shelters = List.filled_by(rng.between(1, 3), i => ("n{i}", 1000 * i, -1000 * i))
+    (shelters, rows) = draw_rows(names, 3, edit rng)
     var input = with_stray_quote(names, notes, edit rng)
-    for (id, x, y) in shelters {
-      cells = names.map(name => match name {
-        "id" => "{id}"
-        "x" => "{x / 1000}"
-        "y" => "{y / 1000}"
-        else => "hut"
-      })
-
-      input += with_stray_quote(cells, notes, edit rng)
-    }
-
+    for cells in rows { input += with_stray_quote(cells, notes, edit rng) }
     found = rows_of(input, rng.between(1, 80)) catch _ { continue }
     expect (input, found) == (input, shelters)
   }
@@ -281,14 +289,14 @@ test "a header that spans lines is refused just when only blank lines come after
   // It comes before any column that's missing or repeated, which may be the quote's doing.
   for header in ["{name},id,x,y,,", "id,x,y,{name},,", "id,x,{name}", "id,x,y,y,{name},"] {
     input = before + header + if after.is_empty() { "" } else { "\n{after}" }
-    check_file(input, size)
+    check_pieces(input, size)
     expect complaint(input, size).starts_with(refusal)
     expect people_of(input, none, size).starts_with(refusal)
   }
 
   for row in ["tin,a,1,2,,", "\"tin\nroof\",a,1,2,,\n"] {
     input = "{before}{name},id,x,y,,\n{after}{row}"
-    check_file(input, size)
+    check_pieces(input, size)
     expect rows_of(input, size) == [("a", 1000, 2000)]
   }
 
@@ -309,7 +317,7 @@ test "a row or a header is refused just when it spans lines and has the commas o
     (name, cell) = if in_header { (note, "") } else { ("", note) }
     input = "\nid,x,y,{name}{padding}\na,1,2,{padding}\nb,3,4,{cell}{padding}\nc,5,6,{padding}\n"
     for piece_size in [1, 20, 1000] {
-      check_file(input, piece_size)
+      check_pieces(input, piece_size)
       if line_break != "" and commas >= enough {
         line = if in_header { 2 } else { 4 }
         expect complaint(input, piece_size).starts_with("line {line}: a stray quote")
@@ -342,7 +350,7 @@ test "one row that can't be two bears out a header that could be, wherever that 
   piece_size = each(1, 100, 1000)
   expect complaint(header + rows.join(""), piece_size).starts_with("line 1: a stray quote")
   rows.insert(each(0..6), each("tin,a,1,2,,4,5,6,7\n", "tin,a,1,2,\"not\nknown\",,,,\n"))
-  check_file(header + rows.join(""), piece_size)
+  check_pieces(header + rows.join(""), piece_size)
   expect rows_of(header + rows.join(""), piece_size).size == 6
 }
 
@@ -353,25 +361,11 @@ test "a stray quote is reported before the other mistakes that it makes in its r
   expect complaint("id,x,y\na,1,\"2\nb,3,4\"\n").starts_with("line 2: a stray quote")
 }
 
-fn people_in(take shelters: Shelters) -> List<People> {
-  Shelters { piles, people, .. } = take shelters
-  surveys.listed(Survey.of(piles, 1, :all)).map(placed => people.at(placed.shelter.serial))
-}
-
-// Returns the people in order of id, or the error. A file that's read in pieces has to agree.
+// Returns the people in order of id, or the error.
 fn people_of(input: Str, household: Int? = none, piece_size: Size = 1000) -> Text {
   census = Census { household }
-  Fs.files["in.csv"] = copy input.bytes
-  found = "{people_in(parse(input, 1000, piece_size, census).shelters)}" catch e { e.message() }
-  from_file = "{people_in(read("in.csv", 1000, piece_size, census).shelters)}" catch e {
-    match e {
-      InputError(error) => error.message()
-      io.Error(error) => "{error}"
-    }
-  }
-
-  expect from_file == found
-  found
+  check_pieces(input, piece_size, census)
+  "{people_in(parse(input, 1000, piece_size, census).shelters)}" catch e { e.message() }
 }
 
 test "each shelter keeps its own people, however it's named, ordered and read" (seed: u32) {
@@ -455,7 +449,7 @@ test "spaces around names and ids change nothing, and never hide a repeat" (seed
   var rows = List.filled_by(ids.size, i => "{i},2,{i},{padded(ids[i], edit rng)}{ending}")
   rng.shuffle(edit rows)
   (input, piece_size) = (header + rows.join(""), rng.between(1, 400))
-  check_file(input, piece_size)
+  check_pieces(input, piece_size)
   expect rows_of(input, piece_size) == List.filled_by(ids.size, i => (ids[i], 1000 * i, 2000))
   expect people_of(input, 99, piece_size) == "{List.filled_by(ids.size, i => i)}"
 
