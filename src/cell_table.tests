@@ -26,7 +26,7 @@ test "the occupied cells are numbered row by row" (seed: u32, count: u8, spread:
   for number, (row, column) in cells { expect table.number_of(key_of(column, row)) == number }
 }
 
-test "it finds exactly the occupied cells in the 5 by 5 square" (seed: u32, count: u8) {
+test "the table finds exactly the occupied cells in the 5 by 5 square" (seed: u32, count: u8) {
   (table, cells) = table_of(random_cells(seed, count, 12), seed)
   for (row, column) in cells.first_items(40) {
     for k in 0..rows_near {

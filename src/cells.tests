@@ -26,7 +26,7 @@ test "a piece that doesn't begin and end between rows is left to the CSV library
   expect not cells.find(each("\na,1,2\nb", "b\na,1,2\n"))
 }
 
-test "so is one with a quote, a bare CR or a byte that isn't UTF-8, wherever that is" {
+test "a quote, a bare CR or a byte that isn't UTF-8, anywhere, leaves a piece to the CSV library" {
   var cells = Cells.new(3), piece = copy ("\n" + "abc,1,2\n".repeat(20)).bytes
   expect cells.find(piece)
   piece[2 + 8 * each(0, 7, 8, 19)] = each('"', '\r', 0x80, 0xff)

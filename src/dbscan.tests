@@ -1,7 +1,7 @@
 import ./candidates { max_counted }
 import ./geometry
 import ./layouts { camps, scattered }
-import ./surveys { groups, listed, matches_model, survey_of }
+import ./pipeline { groups, listed, matches_model, survey_of }
 
 type SmallRadius = Int where 1 <= it <= 25
 type SmallMinimum = Int where 1 <= it <= 12

@@ -1,5 +1,5 @@
 // A wrong factor would show first beside a multiple of the divisor.
-test "it agrees with plain division" (n: Dividend, large: Dividend, shift: u8) {
+test "a divisor agrees with plain division" (n: Dividend, large: Dividend, shift: u8) {
   power = 1 << (shift % 51)
   for divisor in [max(large / power, 1), power, max(power - 1, 1), power / 2 + 1] {
     for near in [n, max_dividend] {

@@ -2,7 +2,7 @@ import sim
 import tasks
 import ./printer { Printer }
 import ./survey { Survey }
-import ./surveys
+import ./pipeline
 
 // Only a large input has more than one shard, so these are made small.
 test "each id keeps its own point, however many shards there are" {
@@ -13,7 +13,7 @@ test "each id keeps its own point, however many shards there are" {
 
   shards = listing.sort([listed], each(3, 10, 60, 1000))
   Shelters { ids, piles, .. } = deal_shards(shards, Tiling.new(1, 2), Origin.among([], 0))
-  found = surveys.listed(Survey.of(piles, 1, :all))
+  found = pipeline.listed(Survey.of(piles, 1, :all))
   expect found.size == 100
   for placed in found {
     var id = Printer.new(0)

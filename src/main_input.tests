@@ -83,7 +83,7 @@ test "a header that has swallowed the whole survey is refused" with scenarios {
   })
 }
 
-test "so is one that has swallowed a shelter, if the other rows are joined to match"
+test "a header that has swallowed a shelter is refused, if the other rows are joined to match"
     with scenarios {
   input = """
     "roof

@@ -22,7 +22,7 @@ test "numbers are printed as the library prints them" (large: Coordinate, width:
   }
 }
 
-test "it grows past the size that was expected" {
+test "a printer grows past the size that was expected" {
   var out = Printer.new(0)
   for _ in 0..100 { out.add_line((edit line) => put_meters(edit line, 0, -1500)) }
   expect out.finish() == "-1.500".repeat(100).bytes

@@ -5,7 +5,7 @@ import tasks
 import ./census { People }
 import ./printer { Printer }
 import ./survey { Survey }
-import ./surveys
+import ./pipeline
 
 fn rows_of(input: Str, piece_size: Size = 1000) -> List<(Text, Int, Int)> {
   rows_in(parse(input, 1000, piece_size).shelters)
@@ -13,7 +13,7 @@ fn rows_of(input: Str, piece_size: Size = 1000) -> List<(Text, Int, Int)> {
 
 fn rows_in(take shelters: Shelters) -> List<(Text, Int, Int)> {
   Shelters { ids, piles, .. } = take shelters
-  surveys.listed(Survey.of(piles, 1, :all)).map(placed => {
+  pipeline.listed(Survey.of(piles, 1, :all)).map(placed => {
     var id = Printer.new(0)
     ids.print(placed.shelter.serial, :csv, edit id)
     cells = csv.rows("\n" + id.finish().utf8_lossy(), ',') catch _ { panic("it's CSV") }
@@ -125,7 +125,7 @@ test "the size of the pieces doesn't change which mistake is reported" {
 
 fn people_in(take shelters: Shelters) -> List<People> {
   Shelters { piles, people, .. } = take shelters
-  surveys.listed(Survey.of(piles, 1, :all)).map(placed => people.at(placed.shelter.serial))
+  pipeline.listed(Survey.of(piles, 1, :all)).map(placed => people.at(placed.shelter.serial))
 }
 
 // Returns the rows and any people that were read, or else the error.
@@ -155,7 +155,10 @@ test "a file that's read in pieces gives what it does when it's read whole" {
   expect try_streaming(io.open("in.csv"), input.size, 1000, 60) is not none or ending.contains("99")
 }
 
-test "so does an awkward or damaged one" (position: u8, piece_size: u8) {
+test "an awkward or damaged file gives the same in pieces as it does whole" (
+  position: u8,
+  piece_size: u8,
+) {
   var input = copy (awkward + "d,7,8\ne,9,10\n\u{feff}f,11,12\ng,13,14\n").bytes
   check_pieces(input, piece_size % 40 + 1)
   input[Int(position) % input.size] = each('"', '\n', '\r', ',', 0xff)
@@ -260,7 +263,9 @@ fn with_stray_quote(take cells: List<Text>, notes: [Int], edit rng: random.Rng) 
   line.join(",") + "\n"
 }
 
-test "nor do they if the header has names on two lines" (seed: u32) {
+test "stray quotes lose no shelter and move none, if the header has names on two lines" (
+  seed: u32,
+) {
   var rng = random.new(seed)
   for _ in 0..1000 {
     var names: List<Text> = ["id", "x", "y"] + List.filled(rng.between(1, 2), "note")

@@ -5,7 +5,7 @@ import ./geometry { max_millimeters }
 import ./layouts { camps, scattered }
 import ./packing { Origin }
 import ./piles { Dealer }
-import ./surveys { listed, matches_model, survey_of }
+import ./pipeline { listed, matches_model, survey_of }
 
 type SmallRadius = Int where 1 <= it <= 12
 type SmallMinimum = Int where 1 <= it <= 12

@@ -41,7 +41,10 @@ test "a point anywhere has one owner, and is a guest of the tiles nearby" (
   check_tiles(Tiling.new(radius, pile_bits, width), point)
 }
 
-test "so do the points where narrow tiles meet" (seed: u32, radius: u8) {
+test "a point where narrow tiles meet has one owner, and is a guest of the tiles nearby" (
+  seed: u32,
+  radius: u8,
+) {
   tiling = Tiling.new(radius % 5 + 1, 4, each(6, 7, 11))
   for point in scattered(seed, 20, 50) { check_tiles(tiling, point) }
 }

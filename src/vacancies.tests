@@ -2,7 +2,7 @@ import random
 import ./geometry { squared_distance }
 import ./layouts
 
-test "it finds what a look at every point would, as they fill up" (seed: u32, count: u8) {
+test "the tree finds what a look at every point would, as they fill up" (seed: u32, count: u8) {
   var rng = random.new(seed)
   spread = each(0, 4, 1000, 1_000_000_000_000)
   points = layouts.scattered(seed, 3 * Int(count), spread)

@@ -91,7 +91,8 @@ test "a survey that's cut at any byte of a line is refused or gets a warning" wi
   with_tool(() => check_cut(whole[..size], if size > "id,x,y\r\n".size { warning } else { "" }))
 }
 
-test "so is one that's read in pieces, wherever the last of them begins" with scenarios {
+test "a large survey that's cut near the end of a piece is refused or gets a warning"
+    with scenarios {
   whole = camp_at(1, 300)
   size = each(1 << 17, 2 << 17, whole.size - 1) + each(-1, 0, 1)
   with_tool(() => check_cut(whole[..size], degrees_warning))
