@@ -59,52 +59,78 @@ expect_counts(edges + crowds, 10_000, "399,999 shelters: 1 settlement, 0 isolate
 strays = [(i % 600 * 1_500_000, i // 600 * -1_500_000) for i in range(count)]
 expect_counts(strays, 0.001, "300,000 shelters: 0 settlements, 300,000 isolated")
 
-# A regional survey gives the same output from a file, on any number of cores, as it does through a
-# pipe in another order.
+# The rest of the checks are on one regional survey.
 header, *lines = make_survey.rows(200_000)
 with open("survey.csv", "w") as file:
     file.writelines([header, *lines])
-for options in "-r 30", "-r 30 --csv", "-r 10", "-r 100 -m 20":
-    command = [os.environ["PROGRAM"], *options.split()]
-    piped = subprocess.check_output(command, input=header + "".join(sorted(lines)), text=True)
+
+
+def command(options):
+    return [os.environ["PROGRAM"], *options.split()]
+
+
+def on_cores(count):
+    return {**os.environ, "STET_CORES": count}
+
+
+def piped_output(options):
+    return subprocess.check_output(command(options), input=header + "".join(sorted(lines)), text=True)
+
+
+# It gives the same output from a file, on any number of cores, as through a pipe in another order.
+def check_file(options):
+    expected = piped_output(options)
     for cores in "1", "3", "8":
-        env = {**os.environ, "STET_CORES": cores}
-        found = subprocess.check_output([*command, "survey.csv"], env=env, text=True)
-        assert found == piped, f"{options} on {cores} cores"
+        found = subprocess.check_output(command(f"{options} survey.csv"), env=on_cores(cores), text=True)
+        assert found == expected, f"{options} on {cores} cores"
+
 
 # Cut inside its last row, it gets one warning however it's read, and the same map.
-whole = (header + "".join(lines)).encode()
-with open("cut.csv", "wb") as file:
-    file.write(whole[:-2])
-with open("cut.csv", "rb") as file:
-    for operands, source in (["cut.csv"], {}), ([], {"stdin": file}), ([], {"input": whole[:-2]}):
-        cut = subprocess.run([*command, *operands], capture_output=True, check=True, **source)
-        assert cut.stdout.decode() == piped
-        assert cut.stderr.count(b"\n") == 1 and b"cut short" in cut.stderr
-assert subprocess.run([*command, "survey.csv"], capture_output=True, check=True).stderr == b""
+def check_cut_short(options):
+    expected = piped_output(options)
+    text = (header + "".join(lines)).encode()[:-2]
+    with open("cut.csv", "wb") as file:
+        file.write(text)
+    with open("cut.csv", "rb") as file:
+        for operand, source in ("cut.csv", {}), ("", {"stdin": file}), ("", {"input": text}):
+            cut = subprocess.run(command(f"{options} {operand}"), capture_output=True, check=True, **source)
+            assert cut.stdout.decode() == expected
+            assert cut.stderr.count(b"\n") == 1 and b"cut short" in cut.stderr
+    whole = subprocess.run(command(f"{options} survey.csv"), capture_output=True, check=True)
+    assert whole.stderr == b""
 
-# On any number of cores, one row in the middle is enough for a warning or a refusal, and one count
-# of people is enough to do without a warning.
+
+# It gives the same output if the ids aren't numbered, and if every row is left to the CSV library.
+def check_quoted_ids(options):
+    with open("quoted.csv", "w") as file:
+        file.writelines([header, *('"' + line.replace(",", '!",', 1) for line in lines)])
+    found = subprocess.check_output(command(f"{options} quoted.csv"), text=True)
+    assert found.replace("!", "") == piped_output(options)
+
+
 def with_row(row, cores):
     blank = [line[:-1] + ",\n" for line in lines]
     with open("odd.csv", "w", encoding="utf-8") as file:
         file.writelines(["id,x,y,kind,people\n", *blank[:123_456], row, *blank[123_456:]])
     result = subprocess.run(
-        [os.environ["PROGRAM"], *"-r 30 --water --household 5 odd.csv".split()],
-        env={**os.environ, "STET_CORES": cores}, capture_output=True, text=True,
+        command("-r 30 --water --household 5 odd.csv"), env=on_cores(cores), capture_output=True, text=True,
     )
     return result.returncode, result.stderr.splitlines()
 
 
-for cores in "1", "3", "8":
+# One row in the middle is enough for a warning or a refusal, and one count of people is enough to
+# do without a warning.
+def check_one_odd_row(cores):
     assert with_row("SH-00000000,0,1,hut,4\n", cores) == (0, [])
     code, (zero, household) = with_row("SH-00000000,0,0,hut,\n", cores)
     assert code == 0 and "0,0" in zero and "--household" in household
     code, (repeat,) = with_row("SH-00000001\u00a0,0,1,hut,4\n", cores)
     assert code == 1 and repeat.endswith("more than one shelter has the id SH-00000001")
 
-# The survey gives the same output if the ids aren't numbered, and if every row is left to the CSV library.
-with open("quoted.csv", "w") as file:
-    file.writelines([header, *('"' + line.replace(",", '!",', 1) for line in lines)])
-found = subprocess.check_output([*command, "quoted.csv"], text=True)
-assert found.replace("!", "") == piped
+
+for options in "-r 30", "-r 30 --csv", "-r 10", "-r 100 -m 20":
+    check_file(options)
+check_cut_short("-r 100 -m 20")
+check_quoted_ids("-r 100 -m 20")
+for cores in "1", "3", "8":
+    check_one_odd_row(cores)
