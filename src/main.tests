@@ -1,6 +1,6 @@
 // Tests the command's options, its exit codes, and its outputs without --water.
 import random
-import server/scenarios { CommandResult, run_command, start_command }
+import server/scenarios { CommandResult, run_command, start_command, write_file }
 import ./command { valley, with_tool }
 
 const valley_summary = """
@@ -98,5 +98,54 @@ test "a tie goes to the core with the first id, in any order of the rows" with s
     output = run_command("-r 10 --csv", input: "id,x,y\n{rows.join("\n")}").stdout
     expect output.contains("\n10,-10.000,0.000,1,core\n9,10.000,0.000,2,core\n")
     expect output.contains("\ntied,0.000,0.000,1,edge\n")
+  })
+}
+
+test "a shelter that's tied between two settlements makes the one that it joins the larger"
+    with scenarios {
+  input = """
+    id,x,y
+    tied,512000,1430000
+    9,512010,1430000
+    0,512020,1430000
+    e2,512020,1430000
+    10,511990,1430000
+    w1,511980,1430000
+    w2,511980,1430000
+
+    """
+  table = """
+    id,x,y,settlement,role
+    0,512020.000,1430000.000,2,edge
+    10,511990.000,1430000.000,1,core
+    9,512010.000,1430000.000,2,core
+    e2,512020.000,1430000.000,2,edge
+    tied,512000.000,1430000.000,1,edge
+    w1,511980.000,1430000.000,1,edge
+    w2,511980.000,1430000.000,1,edge
+
+    """
+  with_tool(() => {
+    expect run_command("-r 10 --csv", input: input) == CommandResult { stdout: table }
+  })
+}
+
+test "a spreadsheet's untidy export is mapped without a warning" with scenarios {
+  export = "\u{feff}Y,note, ID ,X,people\r\n-2000.001,\"torn, wet\",a,1e+03,some\r\n \r\n"
+    + " -2000 ,,b,1000.001,\r\n5000.0004,hut,\"far\toff\",-7000.4996,3\r\n"
+  summary = """
+    3 shelters: 1 settlement, 1 isolated
+
+    settlement  shelters         center x         center y
+             1         2         1000.001        -2000.000
+
+                  x                y  isolated shelter
+          -7000.500         5000.000  far\u{fffd}off
+
+    """
+  with_tool(() => {
+    write_file("survey.csv", export)
+    expect run_command("--radius 30 --min-shelters 2 survey.csv")
+      == CommandResult { stdout: summary }
   })
 }

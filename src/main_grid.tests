@@ -91,6 +91,20 @@ test "a point stays at its site if the crossing would put someone beyond the wal
   })
 }
 
+test "a point that stays off the grid gets no warning, and the others still move" with scenarios {
+  input =
+    "id,x,y,people\na,1049,1000,5\nb,1049,1000,5\nc,1549,1000,5\nd,9030,1040,2\ne,9030,1040,3\n"
+  stops = """
+    1,1,a,1049.000,1000.000,3,15,500.000
+    2,2,d,9000.000,1000.000,2,5,50.000
+
+    """
+  with_tool(() => {
+    expect run_command("-r 30 -m 2 --water --grid 100", input: input)
+      == CommandResult { stdout: stops_header + stops }
+  })
+}
+
 test "a point stays at its site if the site itself would be beyond the walk" with scenarios {
   (walk, row) = each(
     ("5", "1,1,a,1000.000,2000.000,1,8,5.000\n"),

@@ -113,6 +113,49 @@ test "a header that spans lines is read if it has shelters after it" with scenar
   })
 }
 
+test "a header that could be two rows is read if one of its rows is on one line" with scenarios {
+  input = """
+    "roof
+    type",id,x,y,"people
+    in",2024,2025,2026,2027
+    tin,a,1000,2000,"by
+    count",4,5,6,7
+    mud,b,1005,2000,,4,5,6,7
+
+    """
+  table = "id,x,y,settlement,role\na,1000.000,2000.000,1,core\nb,1005.000,2000.000,1,core\n"
+  with_tool(() => {
+    expect run_command("-r 30 -m 2 --csv", input: input) == CommandResult { stdout: table }
+  })
+}
+
+test "a header that gained columns from a shelter is refused, though the next row fits it"
+    with scenarios {
+  with_tool(() => {
+    write_file("survey.csv", "id,x,y,roof,\"\na,1000,2000,\",earth\nb,1005,2000,tin,z,earth\n")
+    expect run_command("-r 30 survey.csv") == stray_quote_on(1)
+  })
+}
+
+// Each of these headers also repeats a column and has the commas of two rows.
+test "a header with several faults is refused for the first of them" with scenarios {
+  header = "id,x,y,y,\"\na,1,2,3,\",earth\n"
+  with_tool(() => {
+    expect run_command("-r 30", input: header)
+      == header_refused("spans lines and has no shelter after it")
+    expect run_command("-r 30", input: header + "b,3,4,5,\"\nc,5,6,7,\",earth\n")
+      == header_refused("and every row span lines and may each be two rows")
+    expect run_command("-r 30", input: header + each("b,3,4,5,tin,earth\n", "\"b"))
+      == stray_quote_on(1)
+  })
+}
+
+test "a survey with only a line feed in quotes is refused for a stray quote" with scenarios {
+  with_tool(() => {
+    expect run_command("-r 30", input: "\"\n\"\n") == stray_quote_on(1)
+  })
+}
+
 test "people that can't be read exit with 1, but only with --water" with scenarios {
   input = "id,x,y,people\na,512000,1430000,4\nb,512010,1430000,about 5\n"
   with_tool(() => {

@@ -152,11 +152,20 @@ test "people in a column of another name get a warning, and the same plan" with 
   (input, stderr) = each(
     ("id,x,y,persons\na,1000,1000,50\nb,1000,1010,70\n", no_people_warning),
     ("id,x,y,people,persons\na,1000,1000,,50\nb,1000,1010,,70\n", blank_people_warning),
+    ("id,x,y,people,persons\na,1000,1000,,50\nb,1000,1010, ,70\n", blank_people_warning),
   )
 
   with_tool(() => {
     expect run_command("-r 30 -m 1 --water --household 5", input: input)
       == CommandResult { stdout: stops_header + "1,1,a,1000.000,1000.000,2,10,10.000\n", stderr }
+  })
+}
+
+test "a survey with no shelters still gets the warning that it has no column people"
+    with scenarios {
+  with_tool(() => {
+    expect run_command("-r 30 --water --household 5", input: "id,x,y,persons\n")
+      == CommandResult { stdout: stops_header, stderr: no_people_warning }
   })
 }
 
