@@ -1,6 +1,5 @@
 // Finds the cells of a piece of CSV that has no quotes, and loads a column of them for vector code.
 import masks
-import ./batch
 import ./vectors { lanes }
 
 // The piece begins and ends with a line feed. Its commas and line feeds are at the front of

@@ -25,7 +25,6 @@ import ./grid {
 }
 import ./labels { Label, Labels, differing, label_in, no_label }
 import ./neighbors { Core, Query, count_close, is_preferred }
-import ./piles
 import ./place { Place }
 import ./residents { Residents }
 import ./rough { Row, squared_distances }

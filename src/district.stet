@@ -1,6 +1,5 @@
 // Clusters the tiles of one pile. The groups that it finds stop at the tiles' margins, so a
 // settlement may be several of them.
-import ./batch
 import ./dbscan { Clusterer, MinShelters }
 import ./geometry { Cell, Point, cell_of }
 import ./packing { Origin }

@@ -40,17 +40,6 @@ pub inline fn cell_of(point: Point, radius: Radius) -> Cell {
   Cell { column: point.x.floor_div(side), row: point.y.floor_div(side) }
 }
 
-// This is why a crowded cell qualifies all at once, and why its cores are in one settlement.
-pub proof fn points_in_one_cell_are_close(a: Point, b: Point, radius: Radius) {
-  require cell_of(a, radius) == cell_of(b, radius)
-  claim are_close(a, b, radius)
-
-  side = cell_side(radius)
-  same_stripe(a.x, b.x, side)
-  same_stripe(a.y, b.y, side)
-  points_within_a_side_are_close(a, b, radius)
-}
-
 pub proof fn points_within_a_side_are_close(a: Point, b: Point, radius: Radius) {
   require (a.x - b.x).abs() < cell_side(radius), (a.y - b.y).abs() < cell_side(radius)
   claim are_close(a, b, radius)
@@ -61,33 +50,9 @@ pub proof fn points_within_a_side_are_close(a: Point, b: Point, radius: Radius) 
   squares_grow(10_000 * (side - 1), 7071 * radius)
 }
 
-// This is why a search of the 5 by 5 cells around a point misses no neighbor.
-pub proof fn close_points_are_within_reach(a: Point, b: Point, radius: Radius) {
-  require are_close(a, b, radius)
-  claim -reach <= cell_of(a, radius).column - cell_of(b, radius).column <= reach
-  claim -reach <= cell_of(a, radius).row - cell_of(b, radius).row <= reach
-
-  close_points_are_near(a, b, radius)
-}
-
-// This is why a tile and its margin are enough to tell which neighbors of its shelters are cores.
-pub proof fn second_neighbors_are_within_margin(a: Point, b: Point, c: Point, radius: Radius) {
-  require are_close(a, b, radius), are_close(b, c, radius)
-  claim -margin <= cell_of(a, radius).column - cell_of(c, radius).column <= margin
-  claim -margin <= cell_of(a, radius).row - cell_of(c, radius).row <= margin
-
-  close_points_are_near(a, b, radius)
-  close_points_are_near(b, c, radius)
-}
-
 pub proof fn close_points_are_near(a: Point, b: Point, radius: Radius) {
   require are_close(a, b, radius)
   claim -radius <= a.x - b.x <= radius and -radius <= a.y - b.y <= radius
-}
-
-proof fn same_stripe(a: Coordinate, b: Coordinate, side: Radius) {
-  require a.floor_div(side) == b.floor_div(side)
-  claim -side < a - b < side
 }
 
 pub proof fn squares_grow(small: Int, large: Int) {

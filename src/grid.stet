@@ -3,13 +3,11 @@
 part proofs/grid
 
 import masks
-import ./batch
 import ./cell_table { CellKey, CellTable, Run, key_at, key_of, rows_near }
 import ./counting
 import ./divisor { Dividend, Divisor }
 import ./geometry { Point, Radius, are_close, cell_side, reach }
 import ./neighbors { count_close }
-import ./piles
 import ./residents { Residents }
 import ./rough { squared_distances }
 import ./row_masks { first_lanes, row_at, spots_at_once }

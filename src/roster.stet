@@ -4,7 +4,6 @@
 import ./batch { Shelter }
 import ./geometry { Point }
 import ./packing { Origin, Packed, Page, page_size }
-import ./piles
 import ./place { Place }
 import ./residents { Residents }
 import ./vectors { each_in_lanes, each_where }

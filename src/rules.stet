@@ -113,13 +113,6 @@ pub proof fn order_is_ignored(rules: Rules, shuffled: Rules, a: Point, b: Point)
   prove every side: Side { shuffled.is_closed(side) == rules.is_closed(side) }
 }
 
-pub proof fn too_few_are_all_isolated(rules: Rules, serials: [Size], places: [Place]) {
-  require serials.size == places.size == rules.points.size,
-    places.size < rules.min_shelters,
-    every place in places { place.is_isolated() }
-  claim rules.are_kept(serials, places)
-}
-
 // If close cores always have the same place, then so do the two ends of a chain.
 pub proof fn chains_stay_in_one_place(rules: Rules, places: [Place], i: Int, j: Int) {
   spec count = rules.points.size

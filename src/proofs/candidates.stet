@@ -253,17 +253,6 @@ proof fn own_candidate(
   claim candidates.spots.get(candidates.own_at + k) == strip.start + k
 }
 
-pub proof fn joinable_cores_stay_so(
-  candidates: Candidates,
-  cores: u16,
-  before: Labels,
-  after: Labels,
-  chains: [Int],
-) {
-  require candidates.are_joinable(cores, before, chains), after.extends(before)
-  claim candidates.are_joinable(cores, after, chains)
-}
-
 pub proof fn closed_lanes_have_their_neighbors(
   candidates: Candidates,
   grid: Grid,
