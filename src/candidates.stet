@@ -3,8 +3,8 @@ part proofs/candidates
 
 import masks
 import ./cell_table { Run, rows_near }
-import ./grid {
-  Grid, all_neighbors_are_counted, are_in_order, floats_are_safe, is_rising, runs_are_listed,
+import ./cell_grid {
+  CellGrid, all_neighbors_are_counted, are_in_order, floats_are_safe, is_rising, runs_are_listed,
   spots_in,
 }
 import ./labels { Label, Labels, differing, label_in, no_label }
@@ -38,7 +38,7 @@ pub const max_counted = 1 << 16
 // Returns how many neighbors each lane has.
 pub inline fn Candidates.find(
   edit self,
-  grid: Grid,
+  grid: CellGrid,
   shelters: Residents,
   labels: [Label],
   strip: Run,
@@ -68,7 +68,7 @@ pub inline fn Candidates.find(
 
 inline fn Candidates.gather(
   edit self,
-  grid: Grid,
+  grid: CellGrid,
   labels: [Label],
   strip: Run,
   near: [Run; rows_near],
@@ -121,7 +121,7 @@ fn Candidates.grow(edit self, room: Size) {
 // Returns how many candidates may be close to each lane, and the lanes where some may not be.
 inline fn Candidates.compare(
   edit self,
-  grid: Grid,
+  grid: CellGrid,
   shelters: Residents,
   strip: Run,
 ) -> (Counts, u16) {
@@ -236,7 +236,7 @@ inline fn tally(edit counts: Tally, squares: Row, limit: F32) {
 // Takes back the pairs that turn out not to be close.
 simd fn Candidates.correct(
   edit self,
-  grid: Grid,
+  grid: CellGrid,
   shelters: Residents,
   strip: Run,
   near: [Run; rows_near],
@@ -277,7 +277,7 @@ simd fn Candidates.correct(
 }
 
 inline fn correct_lane(
-  grid: Grid,
+  grid: CellGrid,
   shelters: Residents,
   spot: Size,
   near: [Run; rows_near],

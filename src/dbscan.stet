@@ -19,9 +19,10 @@ import ./cell_table { Run, rows_near }
 import ./contact
 import ./counting
 import ./geometry { Point, Radius, are_close }
-import ./grid {
-  Grid, all_neighbors_are_counted, cell_has_its_spots, cell_mates_are_neighbors, floats_are_safe,
-  is_rising, neighbors_are_in_near_cells, runs_are_listed, spots_are_shelters, spots_in,
+import ./cell_grid {
+  CellGrid, all_neighbors_are_counted, cell_has_its_spots, cell_mates_are_neighbors,
+  floats_are_safe, is_rising, neighbors_are_in_near_cells, runs_are_listed, spots_are_shelters,
+  spots_in,
 }
 import ./labels { Label, Labels, differing, label_in, no_label }
 import ./neighbors { Core, Query, count_close, is_preferred }
@@ -43,7 +44,7 @@ const max_scanned = 128
 // The lists are used again for each tile. A core's spot and its cell have labels of the same set.
 pub type Clusterer {
   min_shelters: MinShelters,
-  grid: Grid,
+  grid: CellGrid,
   sets: Labels,
   spot_labels: List<Label> = [],
   cell_labels: List<Label> = [],
@@ -57,7 +58,7 @@ pub type Clusterer {
 pub fn Clusterer.new(radius: Radius, min_shelters: MinShelters) -> Clusterer {
   claim result.radius() == radius and result.min_shelters == min_shelters
 
-  Clusterer { min_shelters, grid: Grid.new(radius), sets: Labels.new() }
+  Clusterer { min_shelters, grid: CellGrid.new(radius), sets: Labels.new() }
 }
 
 // Sets each shelter's place, and returns the number of groups, which count from `first_group`. If

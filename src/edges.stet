@@ -88,7 +88,7 @@ inline fn Clusterer.labels_near(self, shelters: Residents, strip: Run) -> NearLa
   near
 }
 
-inline fn NearLabels.add(edit self, label: Label, squares: Row, grid: Grid) {
+inline fn NearLabels.add(edit self, label: Label, squares: Row, grid: CellGrid) {
   claim @has_added(old self, label, squares, grid)
 
   (maybe, surely) = (grid.maybe_close, grid.surely_close)

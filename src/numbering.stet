@@ -2,7 +2,7 @@
 // are in the same order as they are, so they needn't be kept or sorted as text.
 import printf
 import ./batch { Serials }
-import ./cells { Endings, last_words }
+import ./csv_cells { Endings, last_words }
 import ./digits
 import ./printer { Position, put_word }
 import ./vectors { lanes }

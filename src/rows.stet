@@ -1,7 +1,7 @@
 // Reads a piece of CSV, which is some whole rows, into ids, points and perhaps people.
 import csv
 import ./batch { Batch, Coordinates, Shelter }
-import ./cells { Cells, Endings }
+import ./csv_cells { CsvCells, Endings }
 import ./census { Census, People, max_people }
 import ./digits
 import ./geometry { Coordinate, Point, max_millimeters }
@@ -152,13 +152,13 @@ inline fn Columns.people_in(
 // Keeps its lists from one piece to the next.
 pub type RowReader {
   columns: Columns,
-  cells: Cells,
+  cells: CsvCells,
   endings: List<Endings> = [],
   pub readonly has_counts: Bool = false,  // whether any row so far has given its own people
 }
 
 pub fn RowReader.new(columns: Columns) -> RowReader {
-  RowReader { columns, cells: Cells.new(columns.count) }
+  RowReader { columns, cells: CsvCells.new(columns.count) }
 }
 
 // Puts the piece's rows in `batch`. If their ids aren't all of this numbering, it returns the rows

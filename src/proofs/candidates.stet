@@ -1,7 +1,7 @@
 // What's known of a strip's candidates at each stage.
 part of candidates
 
-pub spec fn is_strip(grid: Grid, shelters: Residents, strip: Run) -> Bool {
+pub spec fn is_strip(grid: CellGrid, shelters: Residents, strip: Run) -> Bool {
   grid.holds(shelters)
     and strip.start < strip.end <= min(shelters.count(), strip.start + spots_at_once)
 }
@@ -9,7 +9,7 @@ pub spec fn is_strip(grid: Grid, shelters: Residents, strip: Run) -> Bool {
 // Whether the candidates have all the strip's neighbors, with their labels and their exact lanes.
 pub spec fn Candidates.are_for(
   self,
-  grid: Grid,
+  grid: CellGrid,
   shelters: Residents,
   labels: [Label],
   strip: Run,
@@ -25,7 +25,13 @@ pub spec fn Candidates.are_for(
 }
 
 // Whether the spots are in order and have all the strip's neighbors, with its own from `own_at`.
-spec fn is_listed(grid: Grid, shelters: Residents, strip: Run, spots: [Int], own_at: Int) -> Bool {
+spec fn is_listed(
+  grid: CellGrid,
+  shelters: Residents,
+  strip: Run,
+  spots: [Int],
+  own_at: Int,
+) -> Bool {
   is_rising(spots)
     and 0 <= own_at <= spots.size - strip.size()
     and (every c, spot in spots {
@@ -67,7 +73,7 @@ spec fn is_rough(
 
 // Whether lane k has every neighbor of its spot. If it's exact, it has nothing else.
 spec fn is_estimate(
-  grid: Grid,
+  grid: CellGrid,
   shelters: Residents,
   spot: Int,
   spots: [Int],
@@ -86,7 +92,7 @@ spec fn is_estimate(
 
 // Whether the only change is that the lane has lost the far spots before `end`.
 spec fn is_corrected(
-  grid: Grid,
+  grid: CellGrid,
   shelters: Residents,
   spot: Int,
   spots: [Int],
@@ -177,7 +183,7 @@ pub spec fn Candidates.earlier_count(self) -> Int { @own_at }
 // These say what the candidates' lanes mean for the spots.
 pub proof fn cores_are_joinable(
   candidates: Candidates,
-  grid: Grid,
+  grid: CellGrid,
   shelters: Residents,
   labels: [Label],
   strip: Run,
@@ -224,7 +230,7 @@ pub proof fn cores_are_joinable(
 
 // Whether the strip's cores that are close to the spot are all of this chain.
 pub spec fn is_by_chain(
-  grid: Grid,
+  grid: CellGrid,
   shelters: Residents,
   strip: Run,
   cores: u16,
@@ -243,7 +249,7 @@ pub spec fn is_by_chain(
 
 proof fn own_candidate(
   candidates: Candidates,
-  grid: Grid,
+  grid: CellGrid,
   shelters: Residents,
   labels: [Label],
   strip: Run,
@@ -255,7 +261,7 @@ proof fn own_candidate(
 
 pub proof fn closed_lanes_have_their_neighbors(
   candidates: Candidates,
-  grid: Grid,
+  grid: CellGrid,
   shelters: Residents,
   labels: [Label],
   strip: Run,
@@ -286,7 +292,7 @@ pub proof fn closed_lanes_have_their_neighbors(
 
 pub proof fn earlier_neighbors_are_joined(
   candidates: Candidates,
-  grid: Grid,
+  grid: CellGrid,
   shelters: Residents,
   labels: [Label],
   strip: Run,
@@ -314,7 +320,7 @@ pub proof fn earlier_neighbors_are_joined(
 
 proof fn lanes_are_exact(
   candidates: Candidates,
-  grid: Grid,
+  grid: CellGrid,
   shelters: Residents,
   labels: [Label],
   strip: Run,
@@ -342,7 +348,7 @@ proof fn count_of_earlier(start: Int, end: Int, limit: Int) {
 }
 
 proof fn near_spots_are_listed(
-  grid: Grid,
+  grid: CellGrid,
   shelters: Residents,
   strip: Run,
   near: [Run; rows_near],
@@ -379,7 +385,7 @@ proof fn a_range_is_in_one_piece(spots: [Int], at: Int, start: Int, size: Int) {
 }
 
 proof fn rough_lanes_are_estimates(
-  grid: Grid,
+  grid: CellGrid,
   shelters: Residents,
   spot: Int,
   spots: [Int],
@@ -414,7 +420,7 @@ proof fn rough_lanes_are_estimates(
 }
 
 proof fn exact_lanes_count_neighbors(
-  grid: Grid,
+  grid: CellGrid,
   shelters: Residents,
   spot: Int,
   spots: [Int],

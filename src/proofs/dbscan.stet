@@ -5,14 +5,14 @@ spec fn rules_of(shelters: Residents, radius: Radius, min_shelters: Int) -> Rule
   Rules { points: shelters.points(), radius, min_shelters }
 }
 
-spec fn is_core_at(grid: Grid, shelters: Residents, min_shelters: Int, spot: Int) -> Bool {
+spec fn is_core_at(grid: CellGrid, shelters: Residents, min_shelters: Int, spot: Int) -> Bool {
   opaque
 
   0 <= spot < shelters.count()
     and rules_of(shelters, grid.radius, min_shelters).is_core(grid.point_of(shelters, spot))
 }
 
-spec fn chain_at(grid: Grid, shelters: Residents, min_shelters: Int, spot: Int) -> Int {
+spec fn chain_at(grid: CellGrid, shelters: Residents, min_shelters: Int, spot: Int) -> Int {
   opaque
 
   rules_of(shelters, grid.radius, min_shelters).chain_of(grid.point_of(shelters, spot))
@@ -113,7 +113,7 @@ spec fn Clusterer.is_set_aside(self, shelters: Residents, spot: Int) -> Bool {
     or (not @is_core(shelters, spot) and is_alone(@grid, shelters, spot))
 }
 
-spec fn is_alone(grid: Grid, shelters: Residents, spot: Int) -> Bool {
+spec fn is_alone(grid: CellGrid, shelters: Residents, spot: Int) -> Bool {
   opaque
 
   every other in 0..shelters.count() {
@@ -121,11 +121,11 @@ spec fn is_alone(grid: Grid, shelters: Residents, spot: Int) -> Bool {
   }
 }
 
-spec fn count_at(grid: Grid, shelters: Residents, spot: Int) -> Int {
+spec fn count_at(grid: CellGrid, shelters: Residents, spot: Int) -> Int {
   count_close(grid.point_of(shelters, spot), shelters.points(), grid.radius)
 }
 
-proof fn cores_have_enough(grid: Grid, shelters: Residents, min_shelters: Int, spot: Int) {
+proof fn cores_have_enough(grid: CellGrid, shelters: Residents, min_shelters: Int, spot: Int) {
   require grid.holds(shelters), 0 <= spot < shelters.count()
   claim is_core_at(grid, shelters, min_shelters, spot)
     == (count_at(grid, shelters, spot) >= min_shelters)
@@ -143,7 +143,7 @@ proof fn cores_have_enough(grid: Grid, shelters: Residents, min_shelters: Int, s
 }
 
 proof fn close_cores_are_chained(
-  grid: Grid,
+  grid: CellGrid,
   shelters: Residents,
   min_shelters: Int,
   a: Int,
@@ -165,7 +165,7 @@ proof fn close_cores_are_chained(
 
 // This is why some spots with too few others near them needn't be compared at all.
 proof fn few_spots_have_no_core(
-  grid: Grid,
+  grid: CellGrid,
   shelters: Residents,
   min_shelters: Int,
   spots: Run,

@@ -6,7 +6,7 @@ const no_cell = -1
 spec fn Clusterer.cell_label(self, cell: Int) -> Label { label_in(@cell_labels, cell) }
 
 spec fn cores_touch(
-  grid: Grid,
+  grid: CellGrid,
   shelters: Residents,
   labels: [Label],
   cell: Int,
@@ -19,7 +19,7 @@ spec fn cores_touch(
 }
 
 spec fn reaches_core(
-  grid: Grid,
+  grid: CellGrid,
   shelters: Residents,
   labels: [Label],
   spot: Int,
@@ -32,7 +32,7 @@ spec fn reaches_core(
 }
 
 spec fn are_core_flags(
-  grid: Grid,
+  grid: CellGrid,
   shelters: Residents,
   min_shelters: Int,
   cell: Int,
@@ -43,7 +43,7 @@ spec fn are_core_flags(
   }
 }
 
-spec fn points_outside(grid: Grid, shelters: Residents, own: Run, spots: [Int]) -> [Point] {
+spec fn points_outside(grid: CellGrid, shelters: Residents, own: Run, spots: [Int]) -> [Point] {
   spots.filter(spot => not own.start <= spot < own.end).map(spot => grid.point_of(shelters, spot))
 }
 
@@ -194,7 +194,13 @@ proof fn a_crowd_is_all_cores(clusterer: Clusterer, shelters: Residents, cell: I
   }
 }
 
-proof fn cell_mates_all_count(grid: Grid, shelters: Residents, cell: Int, spot: Int, spots: [Int]) {
+proof fn cell_mates_all_count(
+  grid: CellGrid,
+  shelters: Residents,
+  cell: Int,
+  spot: Int,
+  spots: [Int],
+) {
   spec start = grid.start_of(cell)
   spec end = grid.start_of(cell + 1)
 
@@ -228,7 +234,7 @@ proof fn cell_mates_all_count(grid: Grid, shelters: Residents, cell: Int, spot: 
 }
 
 proof fn the_rest_are_around(
-  grid: Grid,
+  grid: CellGrid,
   shelters: Residents,
   cell: Int,
   own: Run,

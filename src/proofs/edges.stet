@@ -196,7 +196,7 @@ spec fn NearLabels.has_added(
   before: NearLabels,
   label: Label,
   squares: Row,
-  grid: Grid,
+  grid: CellGrid,
 ) -> Bool {
   every k in 0..spots_at_once {
     @least[k] <= before.least[k]

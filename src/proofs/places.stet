@@ -127,7 +127,7 @@ proof fn every_edge_is_placed(
 }
 
 // The spot of shelter i.
-spec fn spot_of(grid: Grid, shelters: Residents, i: Int) -> Int {
+spec fn spot_of(grid: CellGrid, shelters: Residents, i: Int) -> Int {
   opaque
 
   range_list(0, shelters.count()).find_where(spot => grid.source_of(spot) == i) else 0

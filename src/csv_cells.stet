@@ -4,18 +4,18 @@ import ./vectors { lanes }
 
 // The piece begins and ends with a line feed. Its commas and line feeds are at the front of
 // `separators`, which is used again for the next piece.
-pub type Cells {
+pub type CsvCells {
   column_count: Size,
   separators: List<Size> = [],
   pub readonly row_count: Size = 0,
   has_odd_bytes: Bool = false,
 }
 
-pub fn Cells.new(column_count: Size) -> Cells { Cells { column_count } }
+pub fn CsvCells.new(column_count: Size) -> CsvCells { CsvCells { column_count } }
 
 // Returns false if the piece has a quote, a blank line or a row of the wrong length, or isn't
 // valid. The other methods have to be given the same piece.
-pub fn Cells.find(edit self, piece: [u8]) -> Bool {
+pub fn CsvCells.find(edit self, piece: [u8]) -> Bool {
   if not piece.starts_with("\n") or not piece.ends_with("\n") { return false }
   found = find_separators(piece, edit @separators)
   (@row_count, @has_odd_bytes) = (found.line_feeds - 1, found.has_odd_bytes)
@@ -32,7 +32,7 @@ pub fn Cells.find(edit self, piece: [u8]) -> Bool {
 }
 
 // The last cell of a row may end with a CR.
-pub inline fn Cells.get(self, piece: [u8], row: Size, column: Size) -> [u8] {
+pub inline fn CsvCells.get(self, piece: [u8], row: Size, column: Size) -> [u8] {
   from piece
 
   i = row * @column_count + column
@@ -47,7 +47,7 @@ pub data Endings {
 }
 
 // Loads the cells of a column, without any CR. The lanes after the last row repeat that row.
-pub fn Cells.load(self, piece: [u8], column: Size, edit endings: List<Endings>) {
+pub fn CsvCells.load(self, piece: [u8], column: Size, edit endings: List<Endings>) {
   count = @row_count.ceil_div(lanes)
   endings.grow_to(count, Endings {})
   endings.truncate(count)

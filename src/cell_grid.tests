@@ -5,15 +5,15 @@ import ./residents { Residents }
 type SmallRadius = Int where 1 <= it <= 30
 
 // The grid has had another tile first.
-fn grid_of(shelters: Residents, radius: Radius) -> Grid {
-  var grid = Grid.new(radius)
+fn grid_of(shelters: Residents, radius: Radius) -> CellGrid {
+  var grid = CellGrid.new(radius)
   corner = Corner { x: -50 * cell_side(radius), y: -50 * cell_side(radius) }
   grid.fill(Fields.of(scattered(1, 50, 40)).residents(), corner)
   grid.fill(shelters, corner)
   grid
 }
 
-fn neighbors_of(grid: Grid, shelters: Residents, cell: Size, spot: Size) -> List<Size> {
+fn neighbors_of(grid: CellGrid, shelters: Residents, cell: Size, spot: Size) -> List<Size> {
   var found = List<Size>()
   for run in grid.spots_near(shelters, grid.spots_of(cell)) {
     for at in run.start..run.end by spots_at_once {

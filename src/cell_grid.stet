@@ -1,6 +1,6 @@
 // Sorts a tile's shelters into its cells, and compares one of them with several others at once.
 // A *spot* is a position in that order.
-part proofs/grid
+part proofs/cell_grid
 
 import masks
 import ./cell_table { CellKey, CellTable, Run, key_at, key_of, rows_near }
@@ -18,7 +18,7 @@ import ./vectors { block_size, block_where, lanes, lanes_in }
 // The lists are used again for each tile, and only grow. Cell c has the key keys[c] and the spots
 // from starts[c] to starts[c + 1]. Spot s is shelter number sources[s], and is about xs[s] and
 // ys[s] millimeters from the corner.
-pub type Grid {
+pub type CellGrid {
   pub readonly radius: Radius,
   pub readonly cell_count: Size = 0,
   pub readonly sources: List<Size> = [],
@@ -39,7 +39,7 @@ pub type Grid {
   claim @cell_count == @table.count() and lists_cells(@table, @keys)
 
 // Whether the grid was filled with these shelters. Each has one spot, which is in its own cell.
-pub spec fn Grid.holds(self, shelters: Residents) -> Bool {
+pub spec fn CellGrid.holds(self, shelters: Residents) -> Bool {
   opaque
 
   count = shelters.count()
@@ -49,28 +49,28 @@ pub spec fn Grid.holds(self, shelters: Residents) -> Bool {
 }
 
 // The spots of a cell are from its start to the next one's.
-pub spec fn Grid.start_of(self, cell: Int) -> Int { @starts.get(cell) else 0 }
+pub spec fn CellGrid.start_of(self, cell: Int) -> Int { @starts.get(cell) else 0 }
 
-pub spec fn Grid.size_of(self, cell: Int) -> Int { @start_of(cell + 1) - @start_of(cell) }
+pub spec fn CellGrid.size_of(self, cell: Int) -> Int { @start_of(cell + 1) - @start_of(cell) }
 
-pub spec fn Grid.is_in(self, cell: Int, spot: Int) -> Bool {
+pub spec fn CellGrid.is_in(self, cell: Int, spot: Int) -> Bool {
   0 <= cell < @cell_count and @start_of(cell) <= spot < @start_of(cell + 1)
 }
 
-pub spec fn Grid.source_of(self, spot: Int) -> Int { @sources.get(spot) else 0 }
+pub spec fn CellGrid.source_of(self, spot: Int) -> Int { @sources.get(spot) else 0 }
 
-pub spec fn Grid.cell_of(self, spot: Int) -> Int {
+pub spec fn CellGrid.cell_of(self, spot: Int) -> Int {
   opaque
 
   @table.rank(@key_of(spot))
 }
 
-pub spec fn Grid.point_of(self, shelters: Residents, spot: Int) -> Point {
+pub spec fn CellGrid.point_of(self, shelters: Residents, spot: Int) -> Point {
   shelters.point_or_origin(@source_of(spot))
 }
 
 // Whether the shelters at two spots are within the radius.
-pub spec fn Grid.are_neighbors(self, shelters: Residents, a: Int, b: Int) -> Bool {
+pub spec fn CellGrid.are_neighbors(self, shelters: Residents, a: Int, b: Int) -> Bool {
   opaque
 
   0 <= a < shelters.count()
@@ -83,7 +83,12 @@ pub spec fn is_in_runs(runs: [Run; rows_near], spot: Int) -> Bool {
 }
 
 // Whether the runs have each neighbor of these spots, once.
-pub spec fn Grid.are_near(self, shelters: Residents, runs: [Run; rows_near], spots: Run) -> Bool {
+pub spec fn CellGrid.are_near(
+  self,
+  shelters: Residents,
+  runs: [Run; rows_near],
+  spots: Run,
+) -> Bool {
   are_in_order(runs, shelters.count()) and every own in spots.start..spots.end {
     every other in 0..shelters.count() {
       if @are_neighbors(shelters, own, other) { is_in_runs(runs, other) }
@@ -99,10 +104,10 @@ pub spec fn are_in_order(runs: [Run; rows_near], end: Int) -> Bool {
   }
 }
 
-pub fn Grid.new(radius: Radius) -> Grid {
+pub fn CellGrid.new(radius: Radius) -> CellGrid {
   claim result.radius == radius
 
-  Grid {
+  CellGrid {
     radius,
     table: CellTable.new(),
     by_side: Divisor.new(cell_side(radius)),
@@ -112,7 +117,7 @@ pub fn Grid.new(radius: Radius) -> Grid {
 }
 
 // Replaces the tile that the grid had. The other methods have to be given the same shelters.
-pub fn Grid.fill(edit self, shelters: Residents, corner: Corner) {
+pub fn CellGrid.fill(edit self, shelters: Residents, corner: Corner) {
   claim @holds(shelters) and @radius == old @radius
 
   count = shelters.count()
@@ -255,14 +260,14 @@ simd fn sort_by_cell(
   proof sort_is_complete(cells, starts, sources)
 }
 
-pub inline fn Grid.spots_of(self, cell: Size) -> Run {
+pub inline fn CellGrid.spots_of(self, cell: Size) -> Run {
   claim result.start == @start_of(cell) and result.end == @start_of(cell + 1)
 
   Run { start: @starts[cell], end: @starts[cell + 1] }
 }
 
 // Returns the cells in one of the five rows that could hold a neighbor of a shelter in `cell`.
-pub inline fn Grid.cells_near(self, cell: Size, row: Int) -> Run {
+pub inline fn CellGrid.cells_near(self, cell: Size, row: Int) -> Run {
   require 0 <= row < rows_near
   claim result.start == @run_near(cell, row).start and result.end == @run_near(cell, row).end
   claim result.end <= @cell_count and result.size() <= rows_near by {
@@ -272,7 +277,7 @@ pub inline fn Grid.cells_near(self, cell: Size, row: Int) -> Run {
   @table.near(@keys[cell], @keys[cell], row)
 }
 
-pub spec fn Grid.run_near(self, cell: Int, row: Int) -> Span {
+pub spec fn CellGrid.run_near(self, cell: Int, row: Int) -> Span {
   opaque
 
   middle = Int(@keys.get(cell) else key_of(0, 0)) + (row - reach) * max_extent
@@ -282,7 +287,7 @@ pub spec fn Grid.run_near(self, cell: Int, row: Int) -> Span {
 pub spec data Span { start: Int, end: Int }
 
 // Returns every spot that could be close to one of these, once and in order.
-pub inline fn Grid.spots_near(self, shelters: Residents, spots: Run) -> [Run; rows_near] {
+pub inline fn CellGrid.spots_near(self, shelters: Residents, spots: Run) -> [Run; rows_near] {
   proved require @holds(shelters) and spots.start < spots.end <= shelters.count()
   claim @are_near(shelters, result, spots)
 
@@ -306,9 +311,9 @@ pub inline fn Grid.spots_near(self, shelters: Residents, spots: Run) -> [Run; ro
   runs
 }
 
-inline fn Grid.key_at(self, spot: Size) -> CellKey { @shelter_keys[@sources[spot]] }
+inline fn CellGrid.key_at(self, spot: Size) -> CellKey { @shelter_keys[@sources[spot]] }
 
-pub inline fn Grid.cell_at(self, shelters: Residents, spot: Size) -> Size {
+pub inline fn CellGrid.cell_at(self, shelters: Residents, spot: Size) -> Size {
   proved require @holds(shelters) and spot < shelters.count()
   claim result == @cell_of(spot)
 
@@ -317,7 +322,7 @@ pub inline fn Grid.cell_at(self, shelters: Residents, spot: Size) -> Size {
 }
 
 // Lists the cells that have at least this many shelters.
-pub simd fn Grid.find_cells(self, size: Int, edit cells: List<Size>) {
+pub simd fn CellGrid.find_cells(self, size: Int, edit cells: List<Size>) {
   claim @are_found(cells, size, @cell_count)
 
   cells.clear()
@@ -336,7 +341,7 @@ pub simd fn Grid.find_cells(self, size: Int, edit cells: List<Size>) {
 }
 
 // Whether the list has, in order, the cells before `end` that have at least this many shelters.
-pub spec fn Grid.are_found(self, cells: [Size], size: Int, end: Int) -> Bool {
+pub spec fn CellGrid.are_found(self, cells: [Size], size: Int, end: Int) -> Bool {
   (every cell in cells { cell < min(end, @cell_count) and @size_of(cell) >= size })
     and (every cell in 0..min(end, @cell_count) {
       if @size_of(cell) >= size { cells.has(cell) }
@@ -346,14 +351,20 @@ pub spec fn Grid.are_found(self, cells: [Size], size: Int, end: Int) -> Bool {
     }
 }
 
-pub inline fn Grid.point_at(self, shelters: Residents, spot: Size) -> Point {
+pub inline fn CellGrid.point_at(self, shelters: Residents, spot: Size) -> Point {
   claim result == @point_of(shelters, spot)
 
   shelters.point(@sources[spot])
 }
 
 // Sets bit k if spot `at + k` is before `end`, and is close to `spot`.
-pub inline fn Grid.close_spots(self, shelters: Residents, spot: Size, at: Size, end: Size) -> u16 {
+pub inline fn CellGrid.close_spots(
+  self,
+  shelters: Residents,
+  spot: Size,
+  at: Size,
+  end: Size,
+) -> u16 {
   proved require @holds(shelters) and spot < shelters.count() and end <= shelters.count()
   claim every k in 0..spots_at_once {
     has_bit(result, k) == (at + k < end and @are_neighbors(shelters, spot, at + k))
@@ -373,7 +384,7 @@ pub inline fn Grid.close_spots(self, shelters: Residents, spot: Size, at: Size, 
 }
 
 // Keeps the bits of the spots from `at` that aren't close, by exact arithmetic.
-pub fn Grid.far_spots(self, shelters: Residents, spot: Size, at: Size, mask: u16) -> u16 {
+pub fn CellGrid.far_spots(self, shelters: Residents, spot: Size, at: Size, mask: u16) -> u16 {
   claim every k in 0..spots_at_once {
     has_bit(result, k)
       == (has_bit(mask, k)

@@ -1,5 +1,5 @@
 // What it takes for a grid to hold some shelters, and why its searches then miss no neighbor.
-part of grid
+part of cell_grid
 
 spec fn lists_cells(table: CellTable, keys: [CellKey]) -> Bool {
   table.count() <= keys.size and every key: Int {
@@ -42,9 +42,9 @@ spec fn is_key_of(key: Int, point: Point, corner: Corner, side: Int) -> Bool {
     and key == key_at(x / side, y / side)
 }
 
-spec fn Grid.key_of(self, spot: Int) -> Int { @shelter_keys.get(@source_of(spot)) else 0 }
+spec fn CellGrid.key_of(self, spot: Int) -> Int { @shelter_keys.get(@source_of(spot)) else 0 }
 
-spec fn Grid.is_placed(self, shelters: Residents, spot: Int) -> Bool {
+spec fn CellGrid.is_placed(self, shelters: Residents, spot: Int) -> Bool {
   (key, point) = (@key_of(spot), @point_of(shelters, spot))
   cell = @table.rank(key)
   is_key_of(key, point, @corner, cell_side(@radius))
@@ -80,7 +80,7 @@ proof fn sort_is_complete(cells: [Int], starts: [Size], sources: [Size]) {
 }
 
 // Whether the floats' answer for two spots can be trusted, outside the two limits.
-pub spec fn Grid.is_rough_enough(self, shelters: Residents, a: Int, b: Int) -> Bool {
+pub spec fn CellGrid.is_rough_enough(self, shelters: Residents, a: Int, b: Int) -> Bool {
   @surely_close <= @maybe_close
     and if @are_neighbors(shelters, a, b) {
       @rough_square(a, b) <= @maybe_close
@@ -89,14 +89,14 @@ pub spec fn Grid.is_rough_enough(self, shelters: Residents, a: Int, b: Int) -> B
     }
 }
 
-pub spec fn Grid.rough_square(self, a: Int, b: Int) -> F32 {
+pub spec fn CellGrid.rough_square(self, a: Int, b: Int) -> F32 {
   rough.square_of(
     (@xs.get(a) else 0.0) - (@xs.get(b) else 0.0),
     (@ys.get(a) else 0.0) - (@ys.get(b) else 0.0),
   )
 }
 
-pub proof fn floats_are_safe(grid: Grid, shelters: Residents, a: Int, b: Int) {
+pub proof fn floats_are_safe(grid: CellGrid, shelters: Residents, a: Int, b: Int) {
   require grid.holds(shelters), 0 <= a < shelters.count(), 0 <= b < shelters.count()
   claim grid.is_rough_enough(shelters, a, b)
 
@@ -146,40 +146,46 @@ proof fn stripes(a: Int, b: Int, side: Int) {
 }
 
 // The first spot whose key is at least this.
-spec fn Grid.first_from(self, key: Int) -> Int { @start_of(@table.rank(key)) }
+spec fn CellGrid.first_from(self, key: Int) -> Int { @start_of(@table.rank(key)) }
 
-proof fn spots_are_in_key_order(grid: Grid, shelters: Residents, spot: Int, key: Int) {
+proof fn spots_are_in_key_order(grid: CellGrid, shelters: Residents, spot: Int, key: Int) {
   require grid.holds(shelters), 0 <= spot < shelters.count()
   claim (grid.first_from(key) <= spot) == (key <= grid.key_of(spot))
 
   cell_table.ranks_keep_order(grid.table, key, grid.key_of(spot))
 }
 
-proof fn firsts_grow(grid: Grid, shelters: Residents, a: Int, b: Int) {
+proof fn firsts_grow(grid: CellGrid, shelters: Residents, a: Int, b: Int) {
   require grid.holds(shelters), a <= b
   claim grid.first_from(a) <= grid.first_from(b) <= shelters.count()
 }
 
-proof fn keys_grow(grid: Grid, shelters: Residents, a: Int, b: Int) {
+proof fn keys_grow(grid: CellGrid, shelters: Residents, a: Int, b: Int) {
   require grid.holds(shelters), 0 <= a <= b < shelters.count()
   claim grid.key_of(a) <= grid.key_of(b)
 
   spots_are_in_key_order(grid, shelters, b, grid.key_of(a))
 }
 
-spec fn Grid.row_start(self, spots: Run, row: Int) -> Int {
+spec fn CellGrid.row_start(self, spots: Run, row: Int) -> Int {
   @first_from(@key_of(spots.start) + (row - reach) * max_extent - reach)
 }
 
-spec fn Grid.row_end(self, spots: Run, row: Int) -> Int {
+spec fn CellGrid.row_end(self, spots: Run, row: Int) -> Int {
   @first_from(@key_of(spots.end - 1) + (row - reach) * max_extent + reach + 1)
 }
 
-spec fn Grid.is_in_rows(self, spots: Run, spot: Int) -> Bool {
+spec fn CellGrid.is_in_rows(self, spots: Run, spot: Int) -> Bool {
   any row in 0..rows_near { @row_start(spots, row) <= spot < @row_end(spots, row) }
 }
 
-proof fn neighbors_are_in_rows(grid: Grid, shelters: Residents, spots: Run, own: Int, other: Int) {
+proof fn neighbors_are_in_rows(
+  grid: CellGrid,
+  shelters: Residents,
+  spots: Run,
+  own: Int,
+  other: Int,
+) {
   require grid.holds(shelters), spots.start <= own < spots.end <= shelters.count()
   claim if grid.are_neighbors(shelters, own, other) { grid.is_in_rows(spots, other) }
 
@@ -202,7 +208,12 @@ proof fn neighbors_are_in_rows(grid: Grid, shelters: Residents, spots: Run, own:
 }
 
 // Rows can overlap if the spots are in several rows themselves, so each run begins after the last.
-proof fn rows_are_in_order(grid: Grid, shelters: Residents, spots: Run, runs: [Run; rows_near]) {
+proof fn rows_are_in_order(
+  grid: CellGrid,
+  shelters: Residents,
+  spots: Run,
+  runs: [Run; rows_near],
+) {
   require grid.holds(shelters), spots.start < spots.end <= shelters.count()
   require every row in 0..rows_near {
     runs[row].end == grid.row_end(spots, row)
@@ -228,7 +239,7 @@ proof fn rows_are_in_order(grid: Grid, shelters: Residents, spots: Run, runs: [R
   }
 }
 
-pub proof fn cells_are_in_order(grid: Grid, shelters: Residents, a: Int, b: Int) {
+pub proof fn cells_are_in_order(grid: CellGrid, shelters: Residents, a: Int, b: Int) {
   require grid.holds(shelters), 0 <= a <= b <= grid.cell_count
 
   about grid.holds(shelters), grid.start_of(a), grid.start_of(b)
@@ -236,7 +247,13 @@ pub proof fn cells_are_in_order(grid: Grid, shelters: Residents, a: Int, b: Int)
 }
 
 // This is why a crowded cell qualifies all at once.
-pub proof fn cell_mates_are_neighbors(grid: Grid, shelters: Residents, cell: Int, a: Int, b: Int) {
+pub proof fn cell_mates_are_neighbors(
+  grid: CellGrid,
+  shelters: Residents,
+  cell: Int,
+  a: Int,
+  b: Int,
+) {
   require grid.holds(shelters), grid.is_in(cell, a), grid.is_in(cell, b)
   claim grid.are_neighbors(shelters, a, b)
 
@@ -252,20 +269,20 @@ pub proof fn cell_mates_are_neighbors(grid: Grid, shelters: Residents, cell: Int
   )
 }
 
-pub proof fn a_spot_has_one_cell(grid: Grid, shelters: Residents, spot: Int) {
+pub proof fn a_spot_has_one_cell(grid: CellGrid, shelters: Residents, spot: Int) {
   require grid.holds(shelters), 0 <= spot < shelters.count()
 
   about grid.holds(shelters), grid.cell_of(spot)
   claim grid.is_in(grid.cell_of(spot), spot)
 }
 
-pub proof fn cell_has_its_spots(grid: Grid, shelters: Residents, cell: Int) {
+pub proof fn cell_has_its_spots(grid: CellGrid, shelters: Residents, cell: Int) {
   require grid.holds(shelters), 0 <= cell < grid.cell_count
   claim 0 <= grid.start_of(cell) <= grid.start_of(cell + 1) <= shelters.count()
   claim every spot in 0..shelters.count() { (grid.cell_of(spot) == cell) == grid.is_in(cell, spot) }
 }
 
-pub proof fn neighbors_are_mutual(grid: Grid, shelters: Residents, a: Int, b: Int) {
+pub proof fn neighbors_are_mutual(grid: CellGrid, shelters: Residents, a: Int, b: Int) {
   about grid.are_neighbors(shelters, a, b)
   claim grid.are_neighbors(shelters, a, b) == grid.are_neighbors(shelters, b, a)
   claim if grid.are_neighbors(shelters, a, b) {
@@ -276,7 +293,7 @@ pub proof fn neighbors_are_mutual(grid: Grid, shelters: Residents, a: Int, b: In
 }
 
 // Each shelter has one spot.
-pub proof fn spots_are_shelters(grid: Grid, shelters: Residents) {
+pub proof fn spots_are_shelters(grid: CellGrid, shelters: Residents) {
   require grid.holds(shelters)
 
   spec count = shelters.count()
@@ -290,7 +307,7 @@ pub proof fn spots_are_shelters(grid: Grid, shelters: Residents) {
   }
 }
 
-proof fn near_runs_are_short(grid: Grid, cell: Int, row: Int) {
+proof fn near_runs_are_short(grid: CellGrid, cell: Int, row: Int) {
   spec run = grid.run_near(cell, row)
   claim run.end <= grid.cell_count and run.end - run.start <= rows_near
 
@@ -298,14 +315,19 @@ proof fn near_runs_are_short(grid: Grid, cell: Int, row: Int) {
   cell_table.ranks_grow_slowly(grid.table, middle - reach, middle + reach + 1)
 }
 
-pub spec fn Grid.row_of(self, own: Int, other: Int) -> Int {
+pub spec fn CellGrid.row_of(self, own: Int, other: Int) -> Int {
   opaque
 
   row_between(@key_of(own), @key_of(other))
 }
 
 // So the five rows of cells around a shelter's own have all of its neighbors.
-pub proof fn neighbors_are_in_near_cells(grid: Grid, shelters: Residents, own: Int, other: Int) {
+pub proof fn neighbors_are_in_near_cells(
+  grid: CellGrid,
+  shelters: Residents,
+  own: Int,
+  other: Int,
+) {
   require grid.holds(shelters), grid.are_neighbors(shelters, own, other)
 
   spec run = grid.run_near(grid.cell_of(own), grid.row_of(own, other))
@@ -324,7 +346,7 @@ pub proof fn neighbors_are_in_near_cells(grid: Grid, shelters: Residents, own: I
   cell_table.ranks_keep_order(grid.table, grid.key_of(other), middle + reach + 1)
 }
 
-pub spec fn Grid.neighbors_among(self, shelters: Residents, spot: Int, spots: [Int]) -> Int {
+pub spec fn CellGrid.neighbors_among(self, shelters: Residents, spot: Int, spots: [Int]) -> Int {
   spots.count(other => @are_neighbors(shelters, spot, other))
 }
 
@@ -335,7 +357,12 @@ pub spec fn is_rising(spots: [Int]) -> Bool {
 }
 
 // Counting the neighbors among some spots that have them all is the same as trying every shelter.
-pub proof fn all_neighbors_are_counted(grid: Grid, shelters: Residents, spot: Int, spots: [Int]) {
+pub proof fn all_neighbors_are_counted(
+  grid: CellGrid,
+  shelters: Residents,
+  spot: Int,
+  spots: [Int],
+) {
   require grid.holds(shelters), 0 <= spot < shelters.count(), is_rising(spots)
   require every other in 0..shelters.count() {
     if grid.are_neighbors(shelters, spot, other) { spots.has(other) }
@@ -356,7 +383,7 @@ pub proof fn all_neighbors_are_counted(grid: Grid, shelters: Residents, spot: In
   spots_count_as_shelters(grid, shelters, other => are_close(point, other, grid.radius))
 }
 
-proof fn spots_count_as_shelters(grid: Grid, shelters: Residents, passes: fn(Point) -> Bool) {
+proof fn spots_count_as_shelters(grid: CellGrid, shelters: Residents, passes: fn(Point) -> Bool) {
   require grid.holds(shelters)
 
   spec all = range_list(0, shelters.count())

@@ -7,7 +7,7 @@ test "a column is loaded as its cells are written, in any number of rows" (seed:
   rows =
     List.filled_by(row_count, _ => List.filled_by(3, _ => "{rng.below(10.pow(rng.below(18)))}"))
   piece = "\n" + rows.map(row => row.join(",") + ending).join("")
-  var cells = Cells.new(3), endings = List<Endings>()
+  var cells = CsvCells.new(3), endings = List<Endings>()
   expect cells.find(piece) and cells.row_count == row_count
   expect cells.has_odd_bytes == (ending != "\n")
   for column in 0..3 {
@@ -22,12 +22,12 @@ test "a column is loaded as its cells are written, in any number of rows" (seed:
 }
 
 test "a piece that doesn't begin and end between rows is left to the CSV library" {
-  var cells = Cells.new(3)
+  var cells = CsvCells.new(3)
   expect not cells.find(each("\na,1,2\nb", "b\na,1,2\n"))
 }
 
 test "a quote, a bare CR or a byte that isn't UTF-8, anywhere, leaves a piece to the CSV library" {
-  var cells = Cells.new(3), piece = copy ("\n" + "abc,1,2\n".repeat(20)).bytes
+  var cells = CsvCells.new(3), piece = copy ("\n" + "abc,1,2\n".repeat(20)).bytes
   expect cells.find(piece)
   piece[2 + 8 * each(0, 7, 8, 19)] = each('"', '\r', 0x80, 0xff)
   expect not cells.find(piece)
