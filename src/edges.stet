@@ -142,7 +142,7 @@ simd fn Clusterer.nearest_place(self, shelters: Residents, spot: Size) -> Place 
 
   point = @grid.point_at(shelters, spot)
   nearest = neighbors.nearest_core(point, cores, @grid.radius)
-  place = if nearest is some(core) { Place.edge(core.settlement) } else { Place.isolated() }
+  place = if nearest is some(core) { Place.edge(core.group) } else { Place.isolated() }
   proof the_nearest_offered_is_right(self, shelters, spot, cores, place)
   place
 }
@@ -180,8 +180,8 @@ inline fn Clusterer.core_at(self, shelters: Residents, spot: Size) -> Core {
   shelter = shelters.get(@grid.sources[spot])
   Core {
     point: shelter.point,
-    shelter: shelter.serial,
-    settlement: @label_places[@spot_labels[spot]].group(),
+    serial: shelter.serial,
+    group: @label_places[@spot_labels[spot]].group(),
   }
 }
 

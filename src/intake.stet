@@ -29,19 +29,19 @@ pub data Shelters { ids: Ids, piles: Piles, people: BySerial<People> }
 type Headcount { serial: Size, people: People }
 
 // What all the cores have to agree on.
-pub type Plan {
+pub type Setup {
   pub readonly columns: Columns,
   numbering: Numbering?,
   tiling: Tiling,
   origin: Origin,
 }
 
-pub fn Plan.of(
+pub fn Setup.of(
   first_piece: [u8],
   input_size: Size,
   radius: Radius,
   census: Census? = none,
-) -> Plan {
+) -> Setup {
   // A pile should fit in the cache, and so should a dealer's page for every pile.
   tiling = Tiling.new(radius, u64(input_size / bytes_per_pile).bit_width().clamp(2, 10))
   columns = Columns.of_header(rows.utf8_of(first_piece), census)
@@ -50,10 +50,10 @@ pub fn Plan.of(
   sample = List.filled_by(min(first.count(), 255), i => first.point(i))
   if first.count() > 0 and Numbering.of(first.id(0)) is some(numbering) {
     tag = numbering.number_of(first.id(0)) else panic("an id is in its own numbering")
-    return Plan { columns, numbering, tiling, origin: Origin.among(sample, tag) }
+    return Setup { columns, numbering, tiling, origin: Origin.among(sample, tag) }
   }
 
-  Plan { columns, numbering: none, tiling, origin: Origin.among(sample, 0) }
+  Setup { columns, numbering: none, tiling, origin: Origin.among(sample, 0) }
 }
 
 // What one core has read. A piece goes in `listings` if any of its ids isn't numbered.
@@ -66,11 +66,11 @@ pub type Intake {
   headcounts: List<List<Headcount>> = [],
 }
 
-pub fn Intake.new(plan: Plan) -> Intake {
+pub fn Intake.new(setup: Setup) -> Intake {
   Intake {
-    numbering: plan.numbering,
-    reader: RowReader.new(plan.columns),
-    dealer: Dealer.new(plan.tiling, plan.origin),
+    numbering: setup.numbering,
+    reader: RowReader.new(setup.columns),
+    dealer: Dealer.new(setup.tiling, setup.origin),
   }
 }
 
@@ -94,7 +94,7 @@ fn headcounts_of(batch: Batch) -> List<Headcount> {
   })
 }
 
-pub fn Shelters.of(plan: Plan, take intakes: List<Intake>) -> Shelters {
+pub fn Shelters.of(setup: Setup, take intakes: List<Intake>) -> Shelters {
   require intakes.size > 0
 
   var dealers = List<Dealer>(), listings = List<Listing>(), headcounts = List<List<Headcount>>()
@@ -106,7 +106,7 @@ pub fn Shelters.of(plan: Plan, take intakes: List<Intake>) -> Shelters {
 
   piles = Piles.of(dealers)
   read_count = piles.count + listings.sum(listed => listed.count())
-  if plan.numbering is some(numbering) {
+  if setup.numbering is some(numbering) {
     sparseness = if headcounts.is_empty() { max_sparseness } else { max_sparseness_with_people }
     is_dense = (piles.end - piles.first) / sparseness <= piles.count
     if listings.is_empty() and is_dense and count_serials(piles) == piles.count {
@@ -118,7 +118,7 @@ pub fn Shelters.of(plan: Plan, take intakes: List<Intake>) -> Shelters {
   }
 
   // The survey checks its sums against the piles' count, so that has to be the count that was read.
-  sorted = deal_shards(listing.sort(listings), plan.tiling, Origin { ..plan.origin, tag: 0 })
+  sorted = deal_shards(listing.sort(listings), setup.tiling, Origin { ..setup.origin, tag: 0 })
   if sorted.piles.count != read_count { panic("sorting the ids keeps each shelter once") }
   sorted
 }

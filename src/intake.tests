@@ -22,8 +22,8 @@ test "each id keeps its own point, however many shards there are" {
   }
 }
 
-fn is_stopped(plan: Plan, intakes: [Intake]) -> Bool {
-  _ = tasks.isolated(() => Shelters.of(plan, copy intakes)) catch _ { return true }
+fn is_stopped(setup: Setup, intakes: [Intake]) -> Bool {
+  _ = tasks.isolated(() => Shelters.of(setup, copy intakes)) catch _ { return true }
   false
 }
 
@@ -31,9 +31,9 @@ fn is_stopped(plan: Plan, intakes: [Intake]) -> Bool {
 test "a run stops if a shelter is lost while the ids are sorted as text" {
   sim.allow_panics(1)
   header = "id,x,y\nn1,0,0\nford,0,0\n"
-  (plan, radius) = (Plan.of(header, 0, 1000), each(1000, 1))
-  var first = Intake.new(plan), second = Intake.new(Plan.of(header, 0, radius))
+  (setup, radius) = (Setup.of(header, 0, 1000), each(1000, 1))
+  var first = Intake.new(setup), second = Intake.new(Setup.of(header, 0, radius))
   first.read(header, true)
   second.read("\nn2,0.5,0\n", false)
-  expect is_stopped(plan, [first, second]) == (radius == 1)
+  expect is_stopped(setup, [first, second]) == (radius == 1)
 }

@@ -21,22 +21,22 @@ import ./water { WaterPlan }
 const closed_pipe = 141
 
 type Meters = Decimal(3)
-type RadiusInMeters = Meters where 0.001 <= it <= 1_000_000_000
+type DistanceInMeters = Meters where 0.001 <= it <= 1_000_000_000
 
 type SpacingInMeters = Meters
   where Spacing.of(it.units) is not none, "has to be 1, 2, 4, 5, 10, 20, 25, 50 or 100"
 
-const default_walk: RadiusInMeters = 500
+const default_walk: DistanceInMeters = 500
 const default_capacity = 250
 
 // Groups shelters into settlements by density, and lists the isolated ones.
 data Options {
   file: cli.FileOrDash?,  // CSV with the columns id, x and y, in meters (default: stdin)
-  radius: RadiusInMeters,  // shelters this close, or closer, are neighbors
+  radius: DistanceInMeters,  // shelters this close, or closer, are neighbors
   min_shelters: MinShelters = 4,  // a core has this many within the radius, counting itself
   csv: Bool,  // print each shelter's settlement as CSV, in place of the summary
   water: Bool,  // plan water points from the column people, and print the stops as CSV
-  walk: RadiusInMeters?,  // the longest straight walk to a point, 500 by default
+  walk: DistanceInMeters?,  // the longest straight walk to a point, 500 by default
   capacity: Capacity?,  // the most people for one point, 250 by default
   household: HouseholdSize?,  // stands in for a blank or missing count of people
   grid: SpacingInMeters?,  // round each point's x and y to a multiple of this, if the walk allows

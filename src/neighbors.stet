@@ -113,9 +113,9 @@ pub spec fn is_crowded_at(
   }
 }
 
-pub data Core { point: Point, shelter: Size, settlement: Size }
+pub data Core { point: Point, serial: Size, group: Size }
 
-// Makes each query an edge of its nearest core's settlement, if a core is within the radius.
+// Makes each query an edge of its nearest core's group, if a core is within the radius.
 pub fn place_edges(
   edit queries: [Query],
   edit cores: [Core],
@@ -131,7 +131,7 @@ pub fn place_edges(
       invariant are_placed(queries[..i], cores, radius, old places, places)
 
       if nearest_core(query.point, cores, radius) is some(core) {
-        places[query.answer_at] = Place.edge(core.settlement)
+        places[query.answer_at] = Place.edge(core.group)
       }
     }
 
@@ -141,12 +141,12 @@ pub fn place_edges(
   // No query is farther from `anchor` than the box's far corner is. A core can't win if it's beyond
   // that for the whole box, or if it's in the same place as the anchor and loses the tie.
   box = Bounds.around(queries, query => query.point)
-  anchor = cores.min_by(core => (box.greatest_square(core.point), core.shelter))
+  anchor = cores.min_by(core => (box.greatest_square(core.point), core.serial))
     else panic("there are more than a few cores")
   if box.extent() == 0 {
     proof anchor_is_nearest(anchor, cores, box, radius)
     if are_close(box.low, anchor.point, radius) {
-      for query in queries { places[query.answer_at] = Place.edge(anchor.settlement) }
+      for query in queries { places[query.answer_at] = Place.edge(anchor.group) }
     }
 
     return
@@ -225,7 +225,7 @@ pub spec fn is_placed(
 ) -> Bool {
   if any core in cores { are_close(point, core.point, radius) } {
     any core in cores {
-      is_nearest(point, core, cores, radius) and after.code == 2 * core.settlement
+      is_nearest(point, core, cores, radius) and after.code == 2 * core.group
     }
   } else {
     after == before
@@ -247,17 +247,17 @@ pub fn nearest_core(point: Point, cores: [Core], radius: Radius) -> Core? {
     every core in cores { not is_preferred(point, core, chosen) }
   }
 
-  nearest = try cores.min_by(core => (squared_distance(point, core.point), core.shelter))
+  nearest = try cores.min_by(core => (squared_distance(point, core.point), core.serial))
   if are_close(point, nearest.point, radius) { nearest } else { none }
 }
 
 pub spec fn is_preferred(point: Point, a: Core, b: Core) -> Bool {
   (to_a, to_b) = (squared_distance(point, a.point), squared_distance(point, b.point))
-  to_a < to_b or (to_a == to_b and a.shelter < b.shelter)
+  to_a < to_b or (to_a == to_b and a.serial < b.serial)
 }
 
 // This is why shuffling the input can't move an edge.
 pub proof fn order_of_cores_is_ignored(point: Point, a: [Core], b: [Core], radius: Radius) {
-  require is_permutation(a, b), a.all_distinct(core => core.shelter)
+  require is_permutation(a, b), a.all_distinct(core => core.serial)
   claim nearest_core(point, a, radius) == nearest_core(point, b, radius)
 }

@@ -23,7 +23,7 @@ test "counting together gives the same flags as counting one by one" (
   }
 }
 
-// Each core has a settlement of its own, so choosing the wrong one of a tie shows.
+// Each core has a group of its own, so choosing the wrong one of a tie shows.
 test "searching together gives the same cores as searching one by one" (
   seed: u32,
   spreads: (Spread, Spread),
@@ -32,11 +32,10 @@ test "searching together gives the same cores as searching one by one" (
 ) {
   points = scattered(seed, 100, spreads.0).map(point => Point { ..point, x: point.x + shift })
   sites = scattered(seed +% 1, 80, spreads.1)
-  var cores =
-    List.filled_by(80, i => Core { point: sites[i], shelter: i * 7 % 80, settlement: i + 1 })
+  var cores = List.filled_by(80, i => Core { point: sites[i], serial: i * 7 % 80, group: i + 1 })
   expected = points.map(point => {
     if nearest_core(point, cores, radius) is some(core) {
-      Place.edge(core.settlement)
+      Place.edge(core.group)
     } else {
       Place.isolated()
     }

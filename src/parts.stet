@@ -1,14 +1,14 @@
-// Cuts a settlement's households into parts that one water point each can serve.
+// Cuts a settlement's dwellings into parts that one water point each can serve.
 import parallel
 import sorted
 import ./bounds { Bounds }
-import ./stops { Household, Limits, Stop, people_of }
+import ./stops { Dwelling, Limits, Stop, people_of }
 
 // The pieces of a part this large are worth a core each.
 const large_part = 1 << 16
 
-// Reorders the households, so that the first stop's come first, then the second's, and so on.
-pub fn divide(edit part: [Household], limits: Limits, large: Size = large_part) -> List<Stop> {
+// Reorders the dwellings, so that the first stop's come first, then the second's, and so on.
+pub fn divide(edit part: [Dwelling], limits: Limits, large: Size = large_part) -> List<Stop> {
   require part.size > 0
   claim is_permutation(part, old part) and serve_in_turn(result, part, limits)
 
@@ -27,20 +27,20 @@ pub fn divide(edit part: [Household], limits: Limits, large: Size = large_part) 
   pieces[0].take() + pieces[1].take()
 }
 
-// Whether the households can be split into runs, with none left over, so that each stop serves one.
-spec fn serve_in_turn(stops: [Stop], households: [Household], limits: Limits) -> Bool {
-  last = stops.last() else return households.size == 0
-  at = households.size - last.shelters
+// Whether the dwellings can be split into runs, with none left over, so that each stop serves one.
+spec fn serve_in_turn(stops: [Stop], dwellings: [Dwelling], limits: Limits) -> Bool {
+  last = stops.last() else return dwellings.size == 0
+  at = dwellings.size - last.shelters
   at >= 0
-    and last.serves(households[at..], limits)
-    and serve_in_turn(stops[..stops.size - 1], households[..at], limits)
+    and last.serves(dwellings[at..], limits)
+    and serve_in_turn(stops[..stops.size - 1], dwellings[..at], limits)
 }
 
 proof fn pieces_are_served(
   a: [Stop],
   b: [Stop],
-  first: [Household],
-  second: [Household],
+  first: [Dwelling],
+  second: [Dwelling],
   limits: Limits,
 ) {
   require serve_in_turn(a, first, limits), serve_in_turn(b, second, limits)
@@ -52,7 +52,7 @@ proof fn pieces_are_served(
 }
 
 // A piece has at most two thirds of the people, apart from one shelter's, so this stays shallow.
-fn add_stops(edit part: [Household], limits: Limits, edit stops: List<Stop>) {
+fn add_stops(edit part: [Dwelling], limits: Limits, edit stops: List<Stop>) {
   require part.size > 0
   claim is_permutation(part, old part)
   claim stops.size >= old stops.size and stops[..old stops.size] == old stops
@@ -73,18 +73,18 @@ fn add_stops(edit part: [Household], limits: Limits, edit stops: List<Stop>) {
 }
 
 // Moves the first piece to the front, and returns its size.
-fn cut(edit part: [Household], limits: Limits) -> Size {
+fn cut(edit part: [Dwelling], limits: Limits) -> Size {
   require part.size > 1
   claim is_permutation(part, old part) and 0 < result < part.size
 
   people = people_of(part)
   points = max(people.ceil_div(limits.capacity), 2)
   share = Share { numerator: i128(people) * (points / 2), denominator: points }
-  Bounds { low, high } = Bounds.around(part, household => household.point)
+  Bounds { low, high } = Bounds.around(part, dwelling => dwelling.point)
   (at, before) = if high.y - low.y > high.x - low.x {
-    find_crossing(edit part, share, one => (one.point.y, one.point.x, one.serial))
+    select_at_share(edit part, share, one => (one.point.y, one.point.x, one.serial))
   } else {
-    find_crossing(edit part, share, one => (one.point.x, one.point.y, one.serial))
+    select_at_share(edit part, share, one => (one.point.x, one.point.y, one.serial))
   }
 
   is_earlier = -share.excess(before) <= share.excess(before + part[at].people)
@@ -97,12 +97,12 @@ type Share { numerator: i128, denominator: Int }
 // How far some people are above the share, times its denominator.
 fn Share.excess(self, people: Int) -> i128 { i128(people) * @denominator - @numerator }
 
-// Finds the household with which the people reach the share, and orders the part only enough to put
+// Finds the dwelling with which the people reach the share, and orders the part only enough to put
 // that one in its place. Returns where it is, and how many people come before it.
-inline fn find_crossing(
-  edit part: [Household],
+inline fn select_at_share(
+  edit part: [Dwelling],
   share: Share,
-  key: pure fn(Household) -> (Int, Int, Int),
+  key: pure fn(Dwelling) -> (Int, Int, Int),
 ) -> (Size, Size) {
   require part.size > 0
   claim is_permutation(part, old part) and result.0 < part.size

@@ -5,9 +5,9 @@ import ./layouts
 import ./model { Site }
 import ./water_model { Home }
 
-// Returns each stop's site, and the serials of its households.
-fn divided(households: [Household], limits: Limits, large: Size) -> List<(Int, List<Int>)> {
-  var part = copy households, found = List<(Int, List<Int>)>(), at = 0
+// Returns each stop's site, and the serials of its dwellings.
+fn divided(dwellings: [Dwelling], limits: Limits, large: Size) -> List<(Int, List<Int>)> {
+  var part = copy dwellings, found = List<(Int, List<Int>)>(), at = 0
   for stop in divide(edit part, limits, large) {
     found.push((stop.site, part[at..at + stop.shelters].map(one => Int(one.serial)).sorted()))
     at += stop.shelters
@@ -18,8 +18,8 @@ fn divided(households: [Household], limits: Limits, large: Size) -> List<(Int, L
 
 fn serial_of(site: Site) -> Int { site.id.to_int() else panic("an id is a serial") }
 
-fn modeled(households: [Household], limits: Limits) -> List<(Int, List<Int>)> {
-  homes = households.map(one => Home {
+fn modeled(dwellings: [Dwelling], limits: Limits) -> List<(Int, List<Int>)> {
+  homes = dwellings.map(one => Home {
     place: Site { id: one.serial.zero_pad(3), x: one.point.x, y: one.point.y },
     people: one.people,
   })
@@ -29,11 +29,11 @@ fn modeled(households: [Household], limits: Limits) -> List<(Int, List<Int>)> {
   })
 }
 
-test "the parts are the model's, however the households are shuffled" (seed: u32, count: u8) {
+test "the parts are the model's, however the dwellings are shuffled" (seed: u32, count: u8) {
   var rng = random.new(seed)
   (spread, most) = (each(0, 3, 40, max_millimeters), each(1, 6, 1_000_000))
   points = layouts.scattered(seed, count / 2 + 1, spread)
-  var households = List.filled_by(points.size, i => Household {
+  var dwellings = List.filled_by(points.size, i => Dwelling {
     point: points[i],
     serial: i,
     people: People(if rng.below(3) == 0 { 1 } else { rng.between(1, most) }),
@@ -44,15 +44,15 @@ test "the parts are the model's, however the households are shuffled" (seed: u32
     capacity: [1, rng.between(1, 20 * most), 1_000_000_000][rng.below(3)],
   }
 
-  expected = modeled(households, limits)
+  expected = modeled(dwellings, limits)
   for large in [large_part, 4] {
-    rng.shuffle(edit households)
-    expect divided(households, limits, large) == expected
+    rng.shuffle(edit dwellings)
+    expect divided(dwellings, limits, large) == expected
   }
 }
 
 fn cut_of_row(people: [People], capacity: Int) -> Int {
-  var row = List.filled_by(people.size, i => Household {
+  var row = List.filled_by(people.size, i => Dwelling {
     point: Point { x: i, y: 0 },
     serial: i,
     people: people[i],

@@ -203,9 +203,9 @@ fn point_rows(ids: Ids, plan: WaterPlan, piece: Size) -> List<u8> {
 fn visit_rows(ids: Ids, plan: WaterPlan, piece: Size) -> List<u8> {
   visits = plan.visits.chunk_up_to(piece, stops_per_piece)
   var out = Printer.new(visits.size * water_row_size)
-  for household in visits {
+  for dwelling in visits {
     out.add(",,")
-    print_stop(ids, Stop.alone(household), edit out)
+    print_stop(ids, Stop.alone(dwelling), edit out)
   }
 
   out.finish()

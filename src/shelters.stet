@@ -6,7 +6,7 @@ import printf
 import csv/split
 import ./census { Census }
 import ./geometry { Radius }
-import ./intake { Intake, Plan, Shelters }
+import ./intake { Intake, Setup, Shelters }
 import ./rows { Columns, Mistake, Problem }
 
 const byte_order_mark = "\u{feff}"
@@ -45,10 +45,10 @@ pub fn read(
 
   stat = file.stat()
   if stat.kind is :file and stat.size > piece_size {
-    if try_streaming(file, stat.size, radius, piece_size, census) is some((plan, intakes)) {
+    if try_streaming(file, stat.size, radius, piece_size, census) is some((setup, intakes)) {
       last = file.read_exact(stat.size - 1, 1) else fail file.error(:changed)
       refuse_if_changed(file, stat)
-      return finish(plan, intakes, last.ends_with("\n"))
+      return finish(setup, intakes, last.ends_with("\n"))
     }
   }
 
@@ -84,7 +84,7 @@ fn try_streaming(
   radius: Radius,
   piece_size: Size,
   census: Census? = none,
-) -> (Plan, List<Intake>)? {
+) -> (Setup, List<Intake>)? {
   require piece_size > 0
 
   count = size.ceil_div(piece_size)
@@ -93,10 +93,10 @@ fn try_streaming(
     var first = List.filled(buffer_size, u8(0))
     (_, first_end) = read_piece(file, size, 0, piece_size, edit first)
     rows.check_header(first[..first_end])
-    plan = Plan.of(first[..first_end], size, radius, census)
+    setup = Setup.of(first[..first_end], size, radius, census)
     with Pieces = PieceCounter {} {
       intakes = cores.map(List.filled(min(cores.count(), count), ()), _ => {
-        var own = Intake.new(plan), buffer = List.filled(buffer_size, u8(0))
+        var own = Intake.new(setup), buffer = List.filled(buffer_size, u8(0))
         loop {
           k = Pieces.next_piece()
           if k >= count { break }
@@ -107,7 +107,7 @@ fn try_streaming(
         own
       })
 
-      (plan, intakes)
+      (setup, intakes)
     }
   } catch e {
     match e {
@@ -136,10 +136,10 @@ fn read_piece(
   (start, wanted)
 }
 
-fn finish(plan: Plan, take intakes: List<Intake>, ends_with_line_feed: Bool) -> Input {
+fn finish(setup: Setup, take intakes: List<Intake>, ends_with_line_feed: Bool) -> Input {
   has_counts = intakes.any(intake => intake.has_counts())
-  shelters = Shelters.of(plan, intakes) catch e { fail InputError.repeated_id(e.id) }
-  Input { shelters, columns: plan.columns, has_counts, ends_with_line_feed }
+  shelters = Shelters.of(setup, intakes) catch e { fail InputError.repeated_id(e.id) }
+  Input { shelters, columns: setup.columns, has_counts, ends_with_line_feed }
 }
 
 // Reports the first mistake, except that text that isn't UTF-8 comes before any other.
@@ -151,12 +151,12 @@ fn parse(
 ) -> Input {
   require piece_size > 0
 
-  (plan, intakes) = read_pieces(input, radius, census, piece_bounds(input, piece_size)) catch e {
+  (setup, intakes) = read_pieces(input, radius, census, piece_bounds(input, piece_size)) catch e {
     _ = rows.utf8_of(input) catch worse { fail InputError.on_line(worse.line, worse.problem) }
     fail InputError.on_line(e.line, e.problem)
   }
 
-  finish(plan, intakes, input.ends_with("\n"))
+  finish(setup, intakes, input.ends_with("\n"))
 }
 
 // The first piece has the header, however many blank lines come before it.
@@ -176,14 +176,14 @@ fn read_pieces(
   radius: Radius,
   census: Census?,
   bounds: [Size],
-) -> (Plan, List<Intake>) {
+) -> (Setup, List<Intake>) {
   // The first piece nearly always bears the header out, but its rows may all be in later ones.
   rows.check_header(input[..bounds[1]]) catch _ { rows.check_header(input) }
-  plan = Plan.of(input[..bounds[1]], input.size, radius, census)
+  setup = Setup.of(input[..bounds[1]], input.size, radius, census)
   pieces = bounds.size - 1
   parts = min(pieces, max_parts)
   intakes = parallel.filled_by(parts, part => {
-    var own = Intake.new(plan)
+    var own = Intake.new(setup)
     for k in part * pieces / parts..(part + 1) * pieces / parts {
       // A CSV reader drops a byte-order mark at its start, which here would be part of an id. So a
       // later piece begins with the line feed before it.
@@ -196,5 +196,5 @@ fn read_pieces(
     own
   })
 
-  (plan, intakes)
+  (setup, intakes)
 }

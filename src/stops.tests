@@ -1,5 +1,5 @@
-fn households_at(places: [(Int, Int)]) -> List<Household> {
-  List.filled_by(places.size, i => Household {
+fn dwellings_at(places: [(Int, Int)]) -> List<Dwelling> {
+  List.filled_by(places.size, i => Dwelling {
     point: Point { x: places[i].0, y: places[i].1 },
     serial: i,
     people: 5,
@@ -7,7 +7,7 @@ fn households_at(places: [(Int, Int)]) -> List<Household> {
 }
 
 test "both limits are inclusive, and a single shelter is let off the capacity" {
-  part = households_at([(0, 0), (3000, 4000), (-3000, -4000)])
+  part = dwellings_at([(0, 0), (3000, 4000), (-3000, -4000)])
   expect Stop.serving(part, Limits { walk: 5000, capacity: 15 })
     == Stop { site: 0, point: part[0].point, shelters: 3, people: 15, longest_walk: 5000 }
   expect Stop.serving(part, Limits { walk: 4999, capacity: 15 }) is none
@@ -17,9 +17,9 @@ test "both limits are inclusive, and a single shelter is let off the capacity" {
 }
 
 test "the site is nearest the rounded center, and a tie goes to the first id" {
-  expect site_of(households_at([(0, 0), (1, 0)])).serial == 1
-  expect site_of(households_at([(0, -1), (0, 0)])).serial == 1
-  expect site_of(households_at([(2, 0), (0, 0)]).reversed()).serial == 0
+  expect site_of(dwellings_at([(0, 0), (1, 0)])).serial == 1
+  expect site_of(dwellings_at([(0, -1), (0, 0)])).serial == 1
+  expect site_of(dwellings_at([(2, 0), (0, 0)]).reversed()).serial == 0
 }
 
 test "a walk is rounded up, even where a float can't tell it from a whole number" (walk: Radius) {

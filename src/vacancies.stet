@@ -1,4 +1,4 @@
-// Finds the nearest water point that has room for a household, in a k-d tree whose nodes each have
+// Finds the nearest water point that has room for a dwelling, in a k-d tree whose nodes each have
 // eight branches. A branch knows the most room that's left in it, so a search passes over a region
 // that's full, however long the walk is.
 import parallel

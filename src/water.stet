@@ -6,7 +6,7 @@ import ./crossings { Spacing, nearest_crossing }
 import ./geometry { Point, Radius, squared_distance }
 import ./ids { BySerial }
 import ./parts
-import ./stops { Household, Limits, Stop, is_within, people_of }
+import ./stops { Dwelling, Limits, Stop, is_within, people_of }
 import ./survey { Survey }
 import ./vacancies { Vacancies, Vacancy }
 
@@ -23,7 +23,7 @@ pub data WaterPoint { settlement: Size, first: Size, stop: Stop }
 // point, or 0 if it has none.
 pub type WaterPlan {
   pub readonly points: List<WaterPoint>,
-  pub readonly visits: List<Household>,
+  pub readonly visits: List<Dwelling>,
   pub readonly numbers: BySerial<Size>,
 }
 
@@ -37,12 +37,12 @@ pub fn WaterPlan.of(
 
   var starts: List<Size> = [0]
   for k, settlement in survey.settlements { starts.push(starts[k] + settlement.size) }
-  var (settled, isolated) = list_households(survey, people, starts)
+  var (settled, isolated) = list_dwellings(survey, people, starts)
   var points = place_points(edit settled, starts, limits)
   var numbers = BySerial { first: people.first, items: List<Size>.filled(people.items.size, 0) }
   for i, point in points {
-    for household in settled[point.first..point.first + point.stop.shelters] {
-      numbers.at(household.serial) = i + 1
+    for dwelling in settled[point.first..point.first + point.stop.shelters] {
+      numbers.at(dwelling.serial) = i + 1
     }
   }
 
@@ -64,25 +64,25 @@ pub fn WaterPlan.of(
 
 // Returns the settlements' shelters, with those of settlement n from starts[n - 1], and then the
 // isolated shelters that have people, in order of id.
-fn list_households(
+fn list_dwellings(
   survey: Survey,
   people: BySerial<People>,
   starts: [Size],
-) -> (List<Household>, List<Household>) {
-  nobody = Household { point: Point { x: 0, y: 0 }, serial: 0, people: 0 }
+) -> (List<Dwelling>, List<Dwelling>) {
+  nobody = Dwelling { point: Point { x: 0, y: 0 }, serial: 0, people: 0 }
   var settled = List.filled(starts[starts.size - 1], nobody), ends = copy starts
-  var isolated = List<Household>()
+  var isolated = List<Dwelling>()
   isolated.reserve_exact(survey.isolated_count)
   for range in 0..survey.range_count() {
     survey.gather(range).each(placed => {
       serial = placed.shelter.serial
-      household = Household { point: placed.shelter.point, serial, people: people.at(serial) }
+      dwelling = Dwelling { point: placed.shelter.point, serial, people: people.at(serial) }
       if not placed.place.is_isolated() {
         edit end = ends[placed.place.group() - 1]
-        settled[end] = household
+        settled[end] = dwelling
         end += 1
-      } else if household.people > 0 {
-        isolated.push(household)
+      } else if dwelling.people > 0 {
+        isolated.push(dwelling)
       }
     })
   }
@@ -90,7 +90,7 @@ fn list_households(
   (settled, isolated)
 }
 
-fn place_points(edit settled: [Household], starts: [Size], limits: Limits) -> List<WaterPoint> {
+fn place_points(edit settled: [Dwelling], starts: [Size], limits: Limits) -> List<WaterPoint> {
   // Batch b has the settlements from firsts[b] to firsts[b + 1], counting from 0.
   var firsts: List<Size> = [0]
   for k in 1..starts.size {
@@ -121,13 +121,13 @@ fn place_points(edit settled: [Household], starts: [Size], limits: Limits) -> Li
 }
 
 fn add_points(
-  edit shelters: [Household],
+  edit shelters: [Dwelling],
   settlement: Size,
   start: Size,
   limits: Limits,
   edit points: List<WaterPoint>,
 ) {
-  inhabited = move_to_front(edit shelters, household => household.people > 0)
+  inhabited = move_to_front(edit shelters, dwelling => dwelling.people > 0)
   if inhabited == 0 { return }
   earlier = points.size
   var first = start
@@ -139,14 +139,14 @@ fn add_points(
   parallel.sort_by_int(edit points[earlier..], point => point.stop.site)
 }
 
-// Has each household in turn join the nearest point with room, and returns those that can't.
+// Has each dwelling in turn join the nearest point with room, and returns those that can't.
 fn join_points(
-  isolated: [Household],
+  isolated: [Dwelling],
   limits: Limits,
   edit points: [WaterPoint],
   edit numbers: BySerial<Size>,
-) -> List<Household> {
-  smallest = isolated.min_by(household => household.people) else return []
+) -> List<Dwelling> {
+  smallest = isolated.min_by(dwelling => dwelling.people) else return []
   var open = List<Vacancy>()
   for i, point in points {
     room = limits.capacity - point.stop.people
@@ -156,22 +156,22 @@ fn join_points(
   }
 
   // Room is only ever lost. So a point that was the best at the start of a round is still the best
-  // if it still has room, and a household that had no choice still has none.
-  var vacancies = Vacancies.of(open), visits = List<Household>()
+  // if it still has room, and a dwelling that had no choice still has none.
+  var vacancies = Vacancies.of(open), visits = List<Dwelling>()
   for round in isolated.chunks(round_size) {
     choices = parallel.map(round, one => vacancies.nearest(one.point, one.people, limits.walk))
-    for i, household in round {
+    for i, dwelling in round {
       var choice = choices[i]
-      if choice is some(slot) and vacancies.room_in(slot) < household.people {
-        choice = vacancies.nearest(household.point, household.people, limits.walk)
+      if choice is some(slot) and vacancies.room_in(slot) < dwelling.people {
+        choice = vacancies.nearest(dwelling.point, dwelling.people, limits.walk)
       }
 
       if choice is some(slot) {
-        number = vacancies.fill(slot, household.people)
-        points[number - 1].stop.admit(household, limits)
-        numbers.at(household.serial) = number
+        number = vacancies.fill(slot, dwelling.people)
+        points[number - 1].stop.admit(dwelling, limits)
+        numbers.at(dwelling.serial) = number
       } else {
-        visits.push(household)
+        visits.push(dwelling)
       }
     }
   }
@@ -182,8 +182,8 @@ fn join_points(
 // Moves each point to the crossing nearest its site, unless that would put someone beyond the walk.
 fn move_to_grid(
   edit points: [WaterPoint],
-  settled: [Household],
-  isolated: [Household],
+  settled: [Dwelling],
+  isolated: [Dwelling],
   numbers: BySerial<Size>,
   spacing: Spacing,
   walk: Radius,
@@ -195,11 +195,11 @@ fn move_to_grid(
   }
 
   // The grid never takes the water out of anyone's reach.
-  claim every household in settled + isolated {
+  claim every dwelling in settled + isolated {
     every i, point in points {
-      if number_of(household, numbers) == i + 1
-          and is_within(household.point, (old points)[i].stop.point, walk) {
-        is_within(household.point, point.stop.point, walk)
+      if number_of(dwelling, numbers) == i + 1
+          and is_within(dwelling.point, (old points)[i].stop.point, walk) {
+        is_within(dwelling.point, point.stop.point, walk)
       }
     }
   }
@@ -226,18 +226,18 @@ fn move_to_grid(
   }
 }
 
-// It moves exactly when all its households can walk to the crossing, and its longest walk is then
+// It moves exactly when all its dwellings can walk to the crossing, and its longest walk is then
 // the least that's enough for them. Nothing else changes.
 spec fn WaterPoint.is_moved_if_possible(
   self,
   was: WaterPoint,
   crossing: Point,
-  households: [Household],
+  dwellings: [Dwelling],
   numbers: BySerial<Size>,
   number: Int,
   walk: Radius,
 ) -> Bool {
-  if not all_reach(households, numbers, number, crossing, walk) { return self == was }
+  if not all_reach(dwellings, numbers, number, crossing, walk) { return self == was }
   length = @stop.longest_walk
   @settlement == was.settlement
     and @stop.site == was.stop.site
@@ -245,62 +245,62 @@ spec fn WaterPoint.is_moved_if_possible(
     and @stop.people == was.stop.people
     and @stop.point == crossing
     and length <= walk
-    and all_reach(households, numbers, number, crossing, length)
-    and (length == 0 or not all_reach(households, numbers, number, crossing, length - 1))
+    and all_reach(dwellings, numbers, number, crossing, length)
+    and (length == 0 or not all_reach(dwellings, numbers, number, crossing, length - 1))
 }
 
-spec fn number_of(household: Household, numbers: BySerial<Size>) -> Int {
-  numbers.items.get(household.serial - numbers.first) else 0
+spec fn number_of(dwelling: Dwelling, numbers: BySerial<Size>) -> Int {
+  numbers.items.get(dwelling.serial - numbers.first) else 0
 }
 
-// Whether all the households with that point's number are within `length` of `place`.
+// Whether all the dwellings with that point's number are within `length` of `place`.
 spec fn all_reach(
-  households: [Household],
+  dwellings: [Dwelling],
   numbers: BySerial<Size>,
   number: Int,
   place: Point,
   length: Int,
 ) -> Bool {
-  every household in households {
-    if number_of(household, numbers) == number { is_within(household.point, place, length) }
+  every dwelling in dwellings {
+    if number_of(dwelling, numbers) == number { is_within(dwelling.point, place, length) }
   }
 }
 
 // Where a point would stand, and the square of the longest walk to there so far.
 data Target { crossing: Point, farthest: i128 = 0 }
 
-fn measure_walks(households: [Household], numbers: BySerial<Size>, edit targets: [Target]) {
-  claim every i, target in targets { target.extends((old targets)[i], households, numbers, i + 1) }
+fn measure_walks(dwellings: [Dwelling], numbers: BySerial<Size>, edit targets: [Target]) {
+  claim every i, target in targets { target.extends((old targets)[i], dwellings, numbers, i + 1) }
 
-  for done, household in households {
+  for done, dwelling in dwellings {
     invariant every i, target in targets {
-      target.extends((old targets)[i], households[..done], numbers, i + 1)
+      target.extends((old targets)[i], dwellings[..done], numbers, i + 1)
     }
 
-    number = numbers.at(household.serial)
+    number = numbers.at(dwelling.serial)
     if number == 0 { continue }
     edit target = targets[number - 1]
-    target.farthest = max(target.farthest, squared_distance(household.point, target.crossing))
+    target.farthest = max(target.farthest, squared_distance(dwelling.point, target.crossing))
   }
 }
 
-// Whether it's `before`, with the walks of the households that have that number counted too.
+// Whether it's `before`, with the walks of the dwellings that have that number counted too.
 spec fn Target.extends(
   self,
   before: Target,
-  households: [Household],
+  dwellings: [Dwelling],
   numbers: BySerial<Size>,
   number: Int,
 ) -> Bool {
   @crossing == before.crossing
     and @farthest >= before.farthest
-    and (every household in households {
-      if number_of(household, numbers) == number {
-        squared_distance(household.point, @crossing) <= @farthest
+    and (every dwelling in dwellings {
+      if number_of(dwelling, numbers) == number {
+        squared_distance(dwelling.point, @crossing) <= @farthest
       }
     })
-    and (@farthest == before.farthest or any household in households {
-      number_of(household, numbers) == number
-        and squared_distance(household.point, @crossing) == @farthest
+    and (@farthest == before.farthest or any dwelling in dwellings {
+      number_of(dwelling, numbers) == number
+        and squared_distance(dwelling.point, @crossing) == @farthest
     })
 }

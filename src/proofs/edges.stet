@@ -18,8 +18,8 @@ spec fn Clusterer.core_of(self, shelters: Residents, spot: Int) -> Core {
 
   Core {
     point: @grid.point_of(shelters, spot),
-    shelter: shelters.serials.get(@grid.source_of(spot)) else 0,
-    settlement: @group_of(@label_of(spot)),
+    serial: shelters.serials.get(@grid.source_of(spot)) else 0,
+    group: @group_of(@label_of(spot)),
   }
 }
 

@@ -52,7 +52,7 @@ proof fn halves_decide(
 spec fn is_anchor(anchor: Core, cores: [Core], box: Bounds) -> Bool {
   cores.has(anchor) and every core in cores {
     (ours, theirs) = (box.greatest_square(anchor.point), box.greatest_square(core.point))
-    ours < theirs or (ours == theirs and anchor.shelter <= core.shelter)
+    ours < theirs or (ours == theirs and anchor.serial <= core.serial)
   }
 }
 

@@ -343,6 +343,6 @@ proof fn the_nearest_is_alike(
   close_cores_are_alike(clusterer, shelters, places, i, spot)
   prove every j, other in kept.points {
     found = clusterer.core_of(shelters, spot_of(grid, shelters, j))
-    found.point == other and found.shelter == shelters.serials[j]
+    found.point == other and found.serial == shelters.serials[j]
   }
 }
