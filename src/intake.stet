@@ -4,6 +4,7 @@
 import parallel
 import ./batch { Batch }
 import ./census { Census, People }
+import ./csv_text { utf8_of }
 import ./geometry { Point, Radius }
 import ./ids { BySerial, Ids, SortedIds }
 import ./listing { Listing }
@@ -44,7 +45,7 @@ pub fn Setup.of(
 ) -> Setup {
   // A pile should fit in the cache, and so should a dealer's page for every pile.
   tiling = Tiling.new(radius, u64(input_size / bytes_per_pile).bit_width().clamp(2, 10))
-  columns = Columns.of_header(rows.utf8_of(first_piece), census)
+  columns = Columns.of_header(utf8_of(first_piece), census)
   var reader = RowReader.new(columns)
   first = reader.read_any(first_piece, true)
   sample = List.filled_by(min(first.count(), 255), i => first.point(i))

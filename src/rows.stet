@@ -1,51 +1,16 @@
 // Reads a piece of CSV, which is some whole rows, into ids, points and perhaps people.
 import csv
 import ./batch { Batch, Coordinates, Shelter }
+import ./census { Census, People }
 import ./csv_cells { CsvCells, Endings }
-import ./census { Census, People, max_people }
-import ./digits
-import ./geometry { Coordinate, Point, max_millimeters }
+import ./csv_text { next_row, utf8_of }
+import ./decimals { millimeters, read_decimals, unread }
+import ./geometry { Point }
 import ./listing { Listing }
+import ./mistakes { Mistake, Problem }
 import ./names { column_name, trim_name }
 import ./numbering { Numbering }
 import ./vectors { block_size, block_where, lanes, lanes_in }
-
-pub type Problem =
-  | not_utf8
-  | bad_csv(csv.ErrorKind)
-  | stray_quote
-  | lone_header
-  | joined_header
-  | missing_column(Text)
-  | repeated_column(Text)
-  | blank_id
-  | not_a_number(Text)
-  | off_the_map(Text)
-  | blank_people
-  | bad_people
-
-pub fn Problem.message(self) -> Text {
-  match self {
-    :not_utf8 => "the text isn't UTF-8"
-    :bad_csv(kind) => "{kind.message()}"
-    :stray_quote =>
-      "a stray quote may be hiding shelters: the row spans lines and has enough commas for two"
-    :lone_header =>
-      "a stray quote may be hiding shelters: the header spans lines and has no shelter after it"
-    :joined_header => "a stray quote may be hiding shelters: "
-      + "the header and every row span lines and may each be two rows"
-    :missing_column(name) => "the header has no column named {name}"
-    :repeated_column(name) => "the header has more than one column named {name}"
-    :blank_id => "the id is blank"
-    :not_a_number(name) => "{name} isn't a number"
-    :off_the_map(name) => "{name} is more than {(max_millimeters / 1000).with_commas()} m from 0"
-    :blank_people => "people is blank, and there's no --household to stand in for it"
-    :bad_people => "people isn't a number from 0 to {max_people.with_commas()}, in digits alone"
-  }
-}
-
-// The line is counted from the start of the piece.
-pub data Mistake { line: Int, problem: Problem }
 
 // `people` is none if there's no census, or if its household stands in for the whole column.
 pub type Columns {
@@ -221,16 +186,6 @@ pub fn RowReader.read_any(edit self, piece: [u8], has_header: Bool) -> Listing {
   listed
 }
 
-// Skips the lines that have only spaces. The CSV library skips just those that are empty.
-fn next_row(edit reader: csv.Reader) -> Bool {
-  while reader.next() {
-    [cell] = reader.row else return true
-    if not cell.trim().is_empty() { return true }
-  }
-
-  false
-}
-
 // Two stray quotes, such as ditto marks, make one cell of all that's between them. That leaves a
 // row with a line feed in it, and with all the commas of the rows that it was made from.
 fn may_be_two_rows(row: [Text], column_count: Size) -> Bool {
@@ -253,23 +208,6 @@ simd fn has_quoted_line_feed(piece: [u8]) -> Bool {
   }
 
   false
-}
-
-pub fn utf8_of(bytes: [u8]) -> Str {
-  bytes.utf8() else {
-    at = bytes.find_invalid_utf8() else panic("it isn't UTF-8")
-    fail Mistake { line: line_at(bytes, at), problem: :not_utf8 }
-  }
-}
-
-pub fn line_at(bytes: [u8], offset: Int) -> Int { 1 + bytes[..offset].count(byte => byte == '\n') }
-
-// Within the map, a float is off by less than a thousandth of a millimeter, so meters with up to
-// three decimals are read exactly.
-fn millimeters(meters: [u8], column: Str) -> Coordinate {
-  number = meters.trim().to_float() else fail Problem.not_a_number(column)
-  (number * 1000.0).round().to_int(-max_millimeters, max_millimeters)
-    else fail Problem.off_the_map(column)
 }
 
 // These four give up on a piece that isn't simple or has a mistake, and leave it to `read_any`.
@@ -338,54 +276,4 @@ fn RowReader.read_coordinates(
   }
 
   true
-}
-
-// Marks a cell that vector code couldn't read. It has more digits than any that it can.
-const unread = -max_millimeters
-
-// Reads cells of up to eight digits or a minus sign and seven, with up to three decimals. Returns
-// false if it left any other cell `unread`.
-simd fn read_decimals(endings: [Endings], edit values: [Coordinates]) -> Bool {
-  require values.size == endings.size
-
-  var least = [0; lanes]
-  for i, group in endings {
-    var found: Coordinates = [0; lanes]
-    for k in 0..lanes {
-      found[k] = plain_decimal(group.highs[k], group.lows[k], u64.wrap(group.sizes[k]))
-    }
-
-    for k in 0..lanes { least[k] = min(least[k], found[k]) }
-    values[i] = found
-  }
-
-  not least.has(unread)
-}
-
-inline fn plain_decimal(high: u64, low: u64, size: u64) -> Coordinate {
-  // The tail is the point and the decimals, which are then padded with zeros to three bytes.
-  tail_bits: u64 = if (low >> 40) & 0xff == '.' {
-    24
-  } else if (low >> 32) & 0xff == '.' {
-    32
-  } else if (low >> 48) & 0xff == '.' {
-    16
-  } else {
-    0
-  }
-
-  decimals = ((low ^ digits.zeros) >> 40) >> (32 - max(tail_bits, 8))
-  word = (low <<% tail_bits) | ((high >> 1) >> (63 - tail_bits))
-
-  // The word ends with the whole part. Before that, it has some bits of earlier cells.
-  earlier_bits = 64 +% tail_bits -% 8 *% size
-  first = earlier_bits & 63
-  is_negative = (word >> first) & 0xff == '-'
-  sign_bits: u64 = if is_negative { 8 } else { 0 }
-  whole = (word ^ digits.zeros) & ((~u64(0) <<% first) <<% sign_bits)
-  has_digits = earlier_bits <= 56 - sign_bits
-  thousandths = 100 * (decimals & 15) + 10 * ((decimals >> 8) & 15) + ((decimals >> 16) & 15)
-  length = 1000 * digits.number_of(whole) + Int(thousandths)
-  is_plain = has_digits & (digits.non_digits(whole) | digits.non_digits(decimals) == 0)
-  if not is_plain { unread } else if is_negative { -length } else { length }
 }

@@ -5,9 +5,11 @@ import parallel
 import printf
 import csv/split
 import ./census { Census }
+import ./csv_text { line_at, utf8_of }
 import ./geometry { Radius }
 import ./intake { Intake, Setup, Shelters }
-import ./rows { Columns, Mistake, Problem }
+import ./mistakes { Mistake, Problem }
+import ./rows { Columns }
 
 const byte_order_mark = "\u{feff}"
 const default_piece_size = 1 << 17
@@ -152,7 +154,7 @@ fn parse(
   require piece_size > 0
 
   (setup, intakes) = read_pieces(input, radius, census, piece_bounds(input, piece_size)) catch e {
-    _ = rows.utf8_of(input) catch worse { fail InputError.on_line(worse.line, worse.problem) }
+    _ = utf8_of(input) catch worse { fail InputError.on_line(worse.line, worse.problem) }
     fail InputError.on_line(e.line, e.problem)
   }
 
@@ -189,7 +191,7 @@ fn read_pieces(
       // later piece begins with the line feed before it.
       first = max(bounds[k] - 1, 0)
       own.read(input[first..bounds[k + 1]], k == 0) catch e {
-        fail Mistake { ..e, line: rows.line_at(input, first) - 1 + e.line }
+        fail Mistake { ..e, line: line_at(input, first) - 1 + e.line }
       }
     }
 
