@@ -3,15 +3,15 @@
 // all sorted as text at the end.
 import parallel
 import ./batch { Batch }
-import ./census { Census, People }
-import ./csv_text { utf8_of }
+import ./census { People }
 import ./geometry { Point, Radius }
+import ./header { Columns }
 import ./ids { BySerial, Ids, SortedIds }
 import ./listing { Listing }
 import ./numbering { Numbering }
 import ./packing { Origin }
 import ./piles { Dealer, Piles }
-import ./rows { Columns, RowReader }
+import ./rows { RowReader }
 import ./tiling { Tiling }
 
 const bytes_per_pile = 1 << 21
@@ -37,15 +37,9 @@ pub type Setup {
   origin: Origin,
 }
 
-pub fn Setup.of(
-  first_piece: [u8],
-  input_size: Size,
-  radius: Radius,
-  census: Census? = none,
-) -> Setup {
+pub fn Setup.of(columns: Columns, first_piece: [u8], input_size: Size, radius: Radius) -> Setup {
   // A pile should fit in the cache, and so should a dealer's page for every pile.
   tiling = Tiling.new(radius, u64(input_size / bytes_per_pile).bit_width().clamp(2, 10))
-  columns = Columns.of_header(utf8_of(first_piece), census)
   var reader = RowReader.new(columns)
   first = reader.read_any(first_piece, true)
   sample = List.filled_by(min(first.count(), 255), i => first.point(i))

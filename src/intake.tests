@@ -31,8 +31,9 @@ fn is_stopped(setup: Setup, intakes: [Intake]) -> Bool {
 test "a run stops if a shelter is lost while the ids are sorted as text" {
   sim.allow_panics(1)
   header = "id,x,y\nn1,0,0\nford,0,0\n"
-  (setup, radius) = (Setup.of(header, 0, 1000), each(1000, 1))
-  var first = Intake.new(setup), second = Intake.new(Setup.of(header, 0, radius))
+  columns = Columns.of_header(header)
+  (setup, radius) = (Setup.of(columns, header, 0, 1000), each(1000, 1))
+  var first = Intake.new(setup), second = Intake.new(Setup.of(columns, header, 0, radius))
   first.read(header, true)
   second.read("\nn2,0.5,0\n", false)
   expect is_stopped(setup, [first, second]) == (radius == 1)

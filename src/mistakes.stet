@@ -3,12 +3,17 @@ import csv
 import ./census { max_people }
 import ./geometry { max_millimeters }
 
+// What gave a stray quote away.
+pub table QuoteSign | message: Str {
+  lone_header       | "the header spans lines and has no shelter after it"
+  every_row_joined  | "the header and every row span lines and may each be two rows"
+  joined_row        | "the row spans lines and has enough commas for two"
+}
+
 pub type Problem =
   | not_utf8
   | bad_csv(csv.ErrorKind)
-  | stray_quote
-  | lone_header
-  | joined_header
+  | stray_quote(QuoteSign)
   | missing_column(Text)
   | repeated_column(Text)
   | blank_id
@@ -21,12 +26,7 @@ pub fn Problem.message(self) -> Text {
   match self {
     :not_utf8 => "the text isn't UTF-8"
     :bad_csv(kind) => "{kind.message()}"
-    :stray_quote =>
-      "a stray quote may be hiding shelters: the row spans lines and has enough commas for two"
-    :lone_header =>
-      "a stray quote may be hiding shelters: the header spans lines and has no shelter after it"
-    :joined_header => "a stray quote may be hiding shelters: "
-      + "the header and every row span lines and may each be two rows"
+    :stray_quote(sign) => "a stray quote may be hiding shelters: {sign.message}"
     :missing_column(name) => "the header has no column named {name}"
     :repeated_column(name) => "the header has more than one column named {name}"
     :blank_id => "the id is blank"

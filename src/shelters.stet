@@ -7,9 +7,9 @@ import csv/split
 import ./census { Census }
 import ./csv_text { line_at, utf8_of }
 import ./geometry { Radius }
+import ./header { Columns }
 import ./intake { Intake, Setup, Shelters }
 import ./mistakes { Mistake, Problem }
-import ./rows { Columns }
 
 const byte_order_mark = "\u{feff}"
 const default_piece_size = 1 << 17
@@ -94,8 +94,8 @@ fn try_streaming(
   {
     var first = List.filled(buffer_size, u8(0))
     (_, first_end) = read_piece(file, size, 0, piece_size, edit first)
-    rows.check_header(first[..first_end])
-    setup = Setup.of(first[..first_end], size, radius, census)
+    columns = Columns.of_header(first[..first_end], census)
+    setup = Setup.of(columns, first[..first_end], size, radius)
     with Pieces = PieceCounter {} {
       intakes = cores.map(List.filled(min(cores.count(), count), ()), _ => {
         var own = Intake.new(setup), buffer = List.filled(buffer_size, u8(0))
@@ -180,8 +180,15 @@ fn read_pieces(
   bounds: [Size],
 ) -> (Setup, List<Intake>) {
   // The first piece nearly always bears the header out, but its rows may all be in later ones.
-  rows.check_header(input[..bounds[1]]) catch _ { rows.check_header(input) }
-  setup = Setup.of(input[..bounds[1]], input.size, radius, census)
+  first_piece = input[..bounds[1]]
+  columns = Columns.of_header(first_piece, census) catch Mistake {
+    problem: :stray_quote(:lone_header | :every_row_joined),
+    ..,
+  } {
+    Columns.of_header(input, census)
+  }
+
+  setup = Setup.of(columns, first_piece, input.size, radius)
   pieces = bounds.size - 1
   parts = min(pieces, max_parts)
   intakes = parallel.filled_by(parts, part => {
