@@ -11,7 +11,7 @@ import ./crossings { Spacing }
 import ./dbscan { MinShelters }
 import ./intake { Shelters }
 import ./report
-import ./shelters
+import ./shelters { ReadOptions }
 import ./stops { Capacity, Limits }
 import ./survey { Survey }
 import ./warnings
@@ -55,6 +55,11 @@ Options is cli.Cli {
   grid as "--grid METERS"
 }
 
+fn Options.for_reading(self) -> ReadOptions {
+  census = if @water { Census { household: @household } } else { none }
+  ReadOptions { radius: @radius.units, census }
+}
+
 fn Options.limits(self) -> Limits {
   Limits { walk: (@walk else default_walk).units, capacity: @capacity else default_capacity }
 }
@@ -78,8 +83,7 @@ fn report_error(exit_code: u8, message: Str) -> u8 {
 
 fn main() -> u8 {
   options = cli.read<Options>("shelter-map") catch e { return cli.report(e) }
-  census = if options.water { Census { household: options.household } } else { none }
-  input = shelters.read(options.file?.path(), options.radius.units, census: census) catch e {
+  input = shelters.read(options.file?.path(), options.for_reading()) catch e {
     return match e {
       shelters.InputError(error) => report_error(1, error.message())
       io.Error(error) => report_error(2, "{error}")

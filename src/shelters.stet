@@ -12,11 +12,16 @@ import ./intake { Intake, Setup, Shelters }
 import ./mistakes { Mistake, Problem }
 
 const byte_order_mark = "\u{feff}"
-const default_piece_size = 1 << 17
 const max_parts = 8
 
 // A blank line has only what `trim` removes, and that may be in quotes.
 const blank_line_bytes = ascii_set(" \t\u{c}\r\n\"")
+
+type PieceSize = Size where it > 0
+
+// The radius sets the size of the tiles that the shelters are dealt to. People are read only if
+// there's a census.
+pub data ReadOptions { radius: Radius, census: Census? = none, piece_size: PieceSize = 1 << 17 }
 
 pub type InputError = on_line(Int, Problem) | repeated_id(Text)
 
@@ -31,23 +36,16 @@ pub fn InputError.message(self) -> Text {
 pub data Input { shelters: Shelters, columns: Columns, has_counts: Bool, ends_with_line_feed: Bool }
 
 // Reads standard input if there's no path.
-pub fn read(
-  path: Path?,
-  radius: Radius,
-  piece_size: Size = default_piece_size,
-  census: Census? = none,
-) -> Input {
-  require piece_size > 0
-
+pub fn read(path: Path?, options: ReadOptions) -> Input {
   file = if path is some(named) {
     io.open(named)
   } else {
-    io.open_stdin() else return parse(io.stdin().read_all(), radius, piece_size, census)
+    io.open_stdin() else return parse(io.stdin().read_all(), options)
   }
 
   stat = file.stat()
-  if stat.kind is :file and stat.size > piece_size {
-    if try_streaming(file, stat.size, radius, piece_size, census) is some((setup, intakes)) {
+  if stat.kind is :file and stat.size > options.piece_size {
+    if try_streaming(file, stat.size, options) is some((setup, intakes)) {
       last = file.read_exact(stat.size - 1, 1) else fail file.error(:changed)
       refuse_if_changed(file, stat)
       return finish(setup, intakes, last.ends_with("\n"))
@@ -56,7 +54,7 @@ pub fn read(
 
   input = file.read_all()
   refuse_if_changed(file, stat)
-  parse(input, radius, piece_size, census)
+  parse(input, options)
 }
 
 // What was read may be part of a file that's still being written, or a mixture of two. Reading it
@@ -80,29 +78,22 @@ locked port Pieces = PieceCounter { next_piece }
 // Has each core read pieces of the file in turn. It cuts at any line feed, in the hope that it
 // isn't inside quotes. If one is, the piece before it has an unclosed quote. So this gives up at
 // any mistake, and where a very long row crosses a cut, and leaves them to `parse`.
-fn try_streaming(
-  file: io.File,
-  size: Size,
-  radius: Radius,
-  piece_size: Size,
-  census: Census? = none,
-) -> (Setup, List<Intake>)? {
-  require piece_size > 0
-
+fn try_streaming(file: io.File, size: Size, options: ReadOptions) -> (Setup, List<Intake>)? {
+  piece_size = options.piece_size
   count = size.ceil_div(piece_size)
   buffer_size = piece_size + piece_size / 32 + 16
   {
     var first = List.filled(buffer_size, u8(0))
-    (_, first_end) = read_piece(file, size, 0, piece_size, edit first)
-    columns = Columns.of_header(first[..first_end], census)
-    setup = Setup.of(columns, first[..first_end], size, radius)
+    (_, first_end) = load_piece(file, size, 0, piece_size, edit first)
+    columns = Columns.of_header(first[..first_end], options.census)
+    setup = Setup.of(columns, first[..first_end], size, options.radius)
     with Pieces = PieceCounter {} {
       intakes = cores.map(List.filled(min(cores.count(), count), ()), _ => {
         var own = Intake.new(setup), buffer = List.filled(buffer_size, u8(0))
         loop {
           k = Pieces.next_piece()
           if k >= count { break }
-          (start, end) = read_piece(file, size, k * piece_size, piece_size, edit buffer)
+          (start, end) = load_piece(file, size, k * piece_size, piece_size, edit buffer)
           own.read(buffer[start..end], k == 0)
         }
 
@@ -119,9 +110,9 @@ fn try_streaming(
   }
 }
 
-// Returns where the piece is in the buffer. It runs from the first line feed in its own bytes to
-// the first in the next piece's, or from and to the ends of the file.
-fn read_piece(
+// Fills the buffer from the file, and returns where the piece is in it. It runs from the first line
+// feed in its own bytes to the first in the next piece's, or from and to the ends of the file.
+fn load_piece(
   file: io.File,
   size: Size,
   at: Size,
@@ -145,15 +136,8 @@ fn finish(setup: Setup, take intakes: List<Intake>, ends_with_line_feed: Bool) -
 }
 
 // Reports the first mistake, except that text that isn't UTF-8 comes before any other.
-fn parse(
-  input: [u8],
-  radius: Radius,
-  piece_size: Size = default_piece_size,
-  census: Census? = none,
-) -> Input {
-  require piece_size > 0
-
-  (setup, intakes) = read_pieces(input, radius, census, piece_bounds(input, piece_size)) catch e {
+fn parse(input: [u8], options: ReadOptions) -> Input {
+  (setup, intakes) = parse_pieces(input, options) catch e {
     _ = utf8_of(input) catch worse { fail InputError.on_line(worse.line, worse.problem) }
     fail InputError.on_line(e.line, e.problem)
   }
@@ -162,9 +146,7 @@ fn parse(
 }
 
 // The first piece has the header, however many blank lines come before it.
-fn piece_bounds(input: [u8], piece_size: Size) -> List<Size> {
-  require piece_size > 0
-
+fn piece_bounds(input: [u8], piece_size: PieceSize) -> List<Size> {
   mark_size = if input.starts_with(byte_order_mark) { byte_order_mark.size } else { 0 }
   header_start = input.skip(mark_size, blank_line_bytes)
   var bounds: List<Size> = [0]
@@ -173,22 +155,18 @@ fn piece_bounds(input: [u8], piece_size: Size) -> List<Size> {
   bounds
 }
 
-fn read_pieces(
-  input: [u8],
-  radius: Radius,
-  census: Census?,
-  bounds: [Size],
-) -> (Setup, List<Intake>) {
-  // The first piece nearly always bears the header out, but its rows may all be in later ones.
+// Has each core take in a run of pieces, which are cut between rows.
+fn parse_pieces(input: [u8], options: ReadOptions) -> (Setup, List<Intake>) {
+  bounds = piece_bounds(input, options.piece_size)
   first_piece = input[..bounds[1]]
-  columns = Columns.of_header(first_piece, census) catch Mistake {
-    problem: :stray_quote(:lone_header | :every_row_joined),
-    ..,
-  } {
-    Columns.of_header(input, census)
+
+  // The first piece nearly always bears the header out, but its rows may all be in later ones.
+  columns = Columns.of_header(first_piece, options.census) catch mistake {
+    if mistake.problem is not :stray_quote(:lone_header | :every_row_joined) { fail mistake }
+    Columns.of_header(input, options.census)
   }
 
-  setup = Setup.of(columns, first_piece, input.size, radius)
+  setup = Setup.of(columns, first_piece, input.size, options.radius)
   pieces = bounds.size - 1
   parts = min(pieces, max_parts)
   intakes = parallel.filled_by(parts, part => {

@@ -7,8 +7,12 @@ import ./printer { Printer }
 import ./survey { Survey }
 import ./pipeline
 
+fn in_pieces(piece_size: PieceSize, census: Census? = none) -> ReadOptions {
+  ReadOptions { radius: 1000, census, piece_size }
+}
+
 pub fn rows_of(input: Str, piece_size: Size = 1000) -> List<(Text, Int, Int)> {
-  rows_in(parse(input, 1000, piece_size).shelters)
+  rows_in(parse(input, in_pieces(piece_size)).shelters)
 }
 
 fn rows_in(take shelters: Shelters) -> List<(Text, Int, Int)> {
@@ -22,7 +26,7 @@ fn rows_in(take shelters: Shelters) -> List<(Text, Int, Int)> {
 }
 
 pub fn complaint(input: [u8], piece_size: Size = 1000) -> Text {
-  _ = parse(input, 1000, piece_size) catch e { return e.message() }
+  _ = parse(input, in_pieces(piece_size)) catch e { return e.message() }
   "accepted"
 }
 
@@ -58,10 +62,9 @@ test "each mistake is reported with its line" {
   expect complaint("id,x,y\na,0,-1e308") == "line 2: y is more than 1,000,000,000 m from 0"
   expect complaint("id,x,y\na,1,2\n\"b,1,2") == "line 3: a quote isn't closed"
   expect complaint(concat(["id,x,y\na", [0xff], ",1,2"])) == "line 2: the text isn't UTF-8"
-  expect parse(each("id,x,y\na,1", "id,x,y\na,1,5,2,5"), 1000) fails :on_line(
-    2,
-    :bad_csv(:wrong_cell_count),
-  )
+  expect parse(each("id,x,y\na,1", "id,x,y\na,1,5,2,5"), ReadOptions {
+    radius: 1000,
+  }) fails :on_line(2, :bad_csv(:wrong_cell_count))
 }
 
 test "a repeated id is refused" {
@@ -84,8 +87,8 @@ test "numbered ids come out in order, and so do those that only begin that way" 
   })
 
   expect rows_of(input, 100) == expected.sorted()
-  expect parse(input, 1000, 100).shelters.piles.piles.sum(pile => pile.count()) > 100
-  expect (parse(input, 1000, 100).shelters.ids is :numbered(_)) == (other == "SH-0000000049")
+  expect parse(input, in_pieces(100)).shelters.piles.piles.sum(pile => pile.count()) > 100
+  expect (parse(input, in_pieces(100)).shelters.ids is :numbered(_)) == (other == "SH-0000000049")
 }
 
 test "the least repeated number is reported" {
@@ -139,12 +142,10 @@ with Fs, Disk, FileInfo, FileControl = FakeDisk.new()
 
 // Reading in pieces, from a file or from memory, has to give what reading whole does.
 pub fn check_pieces(input: [u8], piece_size: Size, census: Census? = none) {
-  require piece_size > 0
-
   Fs.files["in.csv"] = copy input
-  whole = outcome(() => parse(input, 1000, census: census).shelters)
-  expect outcome(() => read("in.csv", 1000, piece_size, census).shelters) == whole
-  expect outcome(() => parse(input, 1000, piece_size, census).shelters) == whole
+  whole = outcome(() => parse(input, ReadOptions { radius: 1000, census }).shelters)
+  expect outcome(() => read("in.csv", in_pieces(piece_size, census)).shelters) == whole
+  expect outcome(() => parse(input, in_pieces(piece_size, census)).shelters) == whole
 }
 
 test "a file that's read in pieces gives what it does when it's read whole" {
@@ -152,7 +153,8 @@ test "a file that's read in pieces gives what it does when it's read whole" {
   ending = each("", "\n", "\r\n\n", "\nn10,0,0", two_rows, long_id, "\nn99,1,?\n")
   input = csv_of(List.filled_by(20, i => "n{i + 10}")).trim() + ending
   for piece_size in 1..60 { check_pieces(input, piece_size) }
-  expect try_streaming(io.open("in.csv"), input.size, 1000, 60) is not none or ending.contains("99")
+  expect try_streaming(io.open("in.csv"), input.size, in_pieces(60)) is not none
+    or ending.contains("99")
 }
 
 test "an awkward or damaged file gives the same in pieces as it does whole" (
@@ -175,9 +177,9 @@ test "a long row that crosses a cut is read whole" {
 test "a usual file is read in pieces, each of which ends with its line feed" {
   input = csv_of(List.filled_by(300, i => "n{i + 100}"))
   Fs.files["in.csv"] = copy input.bytes
-  expect try_streaming(io.open("in.csv"), input.size, 1000, 1000) is not none
+  expect try_streaming(io.open("in.csv"), input.size, in_pieces(1000)) is not none
   var buffer = List.filled(1100, u8(0))
-  (start, end) = read_piece(io.open("in.csv"), input.size, 1000, 1000, edit buffer)
+  (start, end) = load_piece(io.open("in.csv"), input.size, 1000, 1000, edit buffer)
   expect buffer[start] == '\n' and buffer[end - 1] == '\n'
 }
 
@@ -212,7 +214,7 @@ test "blank lines change only the line numbers, wherever they are" (seed: u32, p
 pub fn people_of(input: Str, household: Int? = none, piece_size: Size = 1000) -> Text {
   census = Census { household }
   check_pieces(input, piece_size, census)
-  "{people_in(parse(input, 1000, piece_size, census).shelters)}" catch e { e.message() }
+  "{people_in(parse(input, in_pieces(piece_size, census)).shelters)}" catch e { e.message() }
 }
 
 test "each shelter keeps its own people, however it's named, ordered and read" (seed: u32) {
@@ -234,7 +236,7 @@ test "each shelter keeps its own people, however it's named, ordered and read" (
   input = "id,x,y, People {ending}{rows.join("")}"
   expect people_of(input, none, rng.between(1, 200))
     == "{shelters.sorted().map(((_, people)) => people)}"
-  expect (parse(input, 1000, 100, Census { household: none }).shelters.ids is :numbered(_))
+  expect (parse(input, in_pieces(100, Census { household: none })).shelters.ids is :numbered(_))
     == (width == 4 and step < 100)
 }
 
@@ -259,7 +261,7 @@ test "any other cell of people, or a second column, is refused only if there's a
   expect people_of(repeated, household, piece_size)
     == "line 1: the header has more than one column named people"
   for input in [bad, repeated] {
-    expect parse(input, 1000, piece_size).shelters.people.items.is_empty()
+    expect parse(input, in_pieces(piece_size)).shelters.people.items.is_empty()
   }
 }
 
@@ -316,7 +318,10 @@ test "no-break spaces make no id or name of their own, and aren't ignored anywhe
     expect people_of("{start}c,1,2,{cell}\n", 6, piece_size).starts_with("line 4: people isn't")
   }
 
-  expect parse("{start}{space}\n", 1000, piece_size) fails :on_line(4, :bad_csv(:wrong_cell_count))
+  expect parse("{start}{space}\n", in_pieces(piece_size)) fails :on_line(
+    4,
+    :bad_csv(:wrong_cell_count),
+  )
   expect complaint("id,x,y,x{space}\n") == "line 1: the header has more than one column named x"
   expect complaint("id{space},x,y,roof,\"\na,1,2,\",earth\nb,3,4,tin,\"\nc,5,6,\",earth\n")
     .starts_with("line 1: a stray quote")
