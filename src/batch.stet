@@ -16,7 +16,7 @@ pub data Batch {
   xs: List<Coordinates> = [],
   ys: List<Coordinates> = [],
   serials: List<Serials> = [],
-  people: List<People> = [],
+  people: List<People?> = [],
 }
 
 // Gives the points consecutive serials.

@@ -7,8 +7,3 @@ pub type HouseholdSize = Int where 1 <= it <= max_people
 
 // `household` stands in for a blank cell or a missing column.
 pub data Census { household: HouseholdSize? }
-
-pub fn Census.people_in(self, cell: [u8]) -> People? {
-  digits = cell.trim()
-  People.of(try if digits.is_empty() { @household } else { digits.parse_digits(10) })
-}

@@ -1,6 +1,6 @@
 // Judges a survey's header, and finds its columns.
 import csv
-import ./census { Census, People }
+import ./census { Census }
 import ./csv_text { next_row, utf8_of }
 import ./mistakes { Mistake, Problem }
 import ./names { column_name }
@@ -14,11 +14,7 @@ pub type Columns {
   pub readonly people: Size?,
   pub readonly census: Census?,
   pub readonly count: Size,
-}
-
-// Whether there's a column besides id, x, y and any people that are read.
-pub fn Columns.has_unread(self) -> Bool {
-  @count > if @people is none { 3 } else { 4 }
+  pub readonly has_others: Bool,  // whether there's a column besides id, x, y and people
 }
 
 // The header is the first row that isn't blank, and its refusals are all here, in order. One that
@@ -45,6 +41,7 @@ pub fn Columns.of_header(start: [u8], census: Census? = none) -> Columns {
       people: find_people(names, census),
       census,
       count: names.size,
+      has_others: names.any(name => name is not "id" | "x" | "y" | "people"),
     }
   } catch problem {
     fail Mistake { line, problem }
@@ -59,17 +56,4 @@ fn find_column(names: [Text], wanted: Str) -> Int {
 fn find_people(names: [Text], census: Census?) -> Size? {
   if (try census).household is not none and not names.has("people") { return none }
   find_column(names, "people")
-}
-
-// A missing column is read as blank. It sets `has_counts` if the cell isn't blank.
-pub inline fn Columns.people_in(
-  self,
-  census: Census,
-  edit has_counts: Bool,
-  cell_in: fn(Size) -> [u8],
-) -> People {
-  cell = if @people is some(column) { cell_in(column) } else { "".bytes }
-  has_counts = has_counts or not cell.trim().is_empty()
-  census.people_in(cell)
-    else fail if cell.trim().is_empty() { Problem.blank_people } else { Problem.bad_people }
 }

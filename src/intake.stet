@@ -3,7 +3,7 @@
 // all sorted as text at the end.
 import parallel
 import ./batch { Batch }
-import ./census { People }
+import ./census { Census, People }
 import ./geometry { Point, Radius }
 import ./header { Columns }
 import ./ids { BySerial, Ids, SortedIds }
@@ -11,6 +11,7 @@ import ./listing { Listing }
 import ./numbering { Numbering }
 import ./packing { Origin }
 import ./piles { Dealer, Piles }
+import ./population { Population }
 import ./rows { RowReader }
 import ./tiling { Tiling }
 
@@ -23,11 +24,10 @@ const max_sparseness = 16
 // With a census, even a serial that isn't used takes memory.
 const max_sparseness_with_people = 4
 
-// `people` is empty if there's no census.
-pub data Shelters { ids: Ids, piles: Piles, people: BySerial<People> }
+pub data Shelters { ids: Ids, piles: Piles, people: Population }
 
 // A pile has no room for a numbered shelter's people, so they're kept aside.
-type Headcount { serial: Size, people: People }
+type Headcount { serial: Size, people: People? }
 
 // What all the cores have to agree on.
 pub type Setup {
@@ -40,8 +40,7 @@ pub type Setup {
 pub fn Setup.of(columns: Columns, first_piece: [u8], input_size: Size, radius: Radius) -> Setup {
   // A pile should fit in the cache, and so should a dealer's page for every pile.
   tiling = Tiling.new(radius, u64(input_size / bytes_per_pile).bit_width().clamp(2, 10))
-  var reader = RowReader.new(columns)
-  first = reader.read_any(first_piece, true)
+  first = RowReader.new(columns).read_any(first_piece, true)
   sample = List.filled_by(min(first.count(), 255), i => first.point(i))
   if first.count() > 0 and Numbering.of(first.id(0)) is some(numbering) {
     tag = numbering.number_of(first.id(0)) else panic("an id is in its own numbering")
@@ -80,8 +79,6 @@ pub fn Intake.read(edit self, piece: [u8], has_header: Bool) {
   }
 }
 
-pub fn Intake.has_counts(self) -> Bool { @reader.has_counts }
-
 fn headcounts_of(batch: Batch) -> List<Headcount> {
   List.filled_by(batch.count, i => Headcount {
     serial: batch.get(i).serial,
@@ -105,7 +102,7 @@ pub fn Shelters.of(setup: Setup, take intakes: List<Intake>) -> Shelters {
     sparseness = if headcounts.is_empty() { max_sparseness } else { max_sparseness_with_people }
     is_dense = (piles.end - piles.first) / sparseness <= piles.count
     if listings.is_empty() and is_dense and count_serials(piles) == piles.count {
-      people = tabulate(headcounts, piles.first, piles.end)
+      people = Population.of(tabulate(headcounts, piles.first, piles.end), setup.columns.census)
       return Shelters { ids: :numbered(numbering), piles, people }
     }
 
@@ -113,7 +110,8 @@ pub fn Shelters.of(setup: Setup, take intakes: List<Intake>) -> Shelters {
   }
 
   // The survey checks its sums against the piles' count, so that has to be the count that was read.
-  sorted = deal_shards(listing.sort(listings), setup.tiling, Origin { ..setup.origin, tag: 0 })
+  origin = Origin { ..setup.origin, tag: 0 }
+  sorted = deal_shards(listing.sort(listings), setup.tiling, origin, setup.columns.census)
   if sorted.piles.count != read_count { panic("sorting the ids keeps each shelter once") }
   sorted
 }
@@ -137,9 +135,9 @@ fn count_serials(dealt: Piles) -> Int {
   count
 }
 
-fn tabulate(take headcounts: List<List<Headcount>>, first: Size, end: Size) -> BySerial<People> {
+fn tabulate(take headcounts: List<List<Headcount>>, first: Size, end: Size) -> BySerial<People?> {
   size = if headcounts.is_empty() { 0 } else { end - first }
-  var people = BySerial { first, items: List<People>.filled(size, 0) }
+  var people = BySerial { first, items: List<People?>.filled(size, 0) }
   for piece in take headcounts {
     for headcount in piece { people.at(headcount.serial) = headcount.people }
   }
@@ -176,8 +174,13 @@ fn list_again(
 }
 
 // Each shelter's serial is its position in the sorted shards.
-fn deal_shards(take shards: List<Listing>, tiling: Tiling, origin: Origin) -> Shelters {
-  var points = List<List<Point>>(), people = List<People>()
+fn deal_shards(
+  take shards: List<Listing>,
+  tiling: Tiling,
+  origin: Origin,
+  census: Census?,
+) -> Shelters {
+  var points = List<List<Point>>(), people = List<People?>()
   for edit shard in shards {
     points.push(shard.take_points())
     people.append(shard.people.take())
@@ -200,6 +203,6 @@ fn deal_shards(take shards: List<Listing>, tiling: Tiling, origin: Origin) -> Sh
   Shelters {
     ids: :listed(ids),
     piles: Piles.of(dealers),
-    people: BySerial { first: 0, items: people },
+    people: Population.of(BySerial { first: 0, items: people }, census),
   }
 }

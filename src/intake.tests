@@ -12,7 +12,7 @@ test "each id keeps its own point, however many shards there are" {
   }
 
   shards = listing.sort([listed], each(3, 10, 60, 1000))
-  Shelters { ids, piles, .. } = deal_shards(shards, Tiling.new(1, 2), Origin.among([], 0))
+  Shelters { ids, piles, .. } = deal_shards(shards, Tiling.new(1, 2), Origin.among([], 0), none)
   found = pipeline.listed(Survey.of(piles, 1, :all))
   expect found.size == 100
   for placed in found {

@@ -12,7 +12,7 @@ fn listings_of(ids: [Text], per_listing: Size) -> List<Listing> {
   listings
 }
 
-fn rows_of(listings: [Listing]) -> List<(List<u8>, Point, People)> {
+fn rows_of(listings: [Listing]) -> List<(List<u8>, Point, People?)> {
   listings.flat_map(listing => {
     List.filled_by(listing.count(), i => (copy listing.id(i), listing.points[i], listing.people[i]))
   })

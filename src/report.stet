@@ -1,9 +1,9 @@
 // Writes the results to standard output.
 import cores
 import io
-import ./census { People }
 import ./geometry { Point }
-import ./ids { BySerial, Ids }
+import ./ids { Ids }
+import ./population { Population }
 import ./printer { Position, Printer, put_meters, put_number, put_text }
 import ./roster { Gathered, Placed }
 import ./stops { Stop }
@@ -67,7 +67,7 @@ pub fn write_stops(ids: Ids, plan: WaterPlan) {
 }
 
 // Writes a row of CSV for each shelter, with its people and its water point.
-pub fn write_water_csv(ids: Ids, survey: Survey, people: BySerial<People>, plan: WaterPlan) {
+pub fn write_water_csv(ids: Ids, survey: Survey, people: Population, plan: WaterPlan) {
   io.write_stdout("id,x,y,settlement,role,people,point\n")
   write_pieces(
     survey.range_count(),
@@ -163,12 +163,7 @@ inline fn put_cells(edit line: [u8], start: Position, placed: Placed) -> Int {
   at + ending.size
 }
 
-fn water_csv_rows(
-  ids: Ids,
-  found: Gathered,
-  people: BySerial<People>,
-  plan: WaterPlan,
-) -> List<u8> {
+fn water_csv_rows(ids: Ids, found: Gathered, people: Population, plan: WaterPlan) -> List<u8> {
   var out = Printer.new(found.count() * water_row_size)
   found.each(placed => {
     serial = placed.shelter.serial

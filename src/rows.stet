@@ -1,6 +1,7 @@
 // Reads a piece of CSV, which is some whole rows, into ids, points and perhaps people.
 import csv
 import ./batch { Batch, Coordinates, Shelter }
+import ./census { Census, People }
 import ./csv_cells { CsvCells, Endings }
 import ./csv_text { next_row, utf8_of }
 import ./decimals { millimeters, read_decimals, unread }
@@ -10,16 +11,12 @@ import ./listing { Listing }
 import ./mistakes { Mistake, Problem }
 import ./names { trim_name }
 import ./numbering { Numbering }
+import ./population
 import ./stray_quotes { has_quoted_line_feed, may_be_two_rows }
 import ./vectors { lanes }
 
 // Keeps its lists from one piece to the next.
-pub type RowReader {
-  columns: Columns,
-  cells: CsvCells,
-  endings: List<Endings> = [],
-  pub readonly has_counts: Bool = false,  // whether any row so far has given its own people
-}
+pub type RowReader { columns: Columns, cells: CsvCells, endings: List<Endings> = [] }
 
 pub fn RowReader.new(columns: Columns) -> RowReader {
   RowReader { columns, cells: CsvCells.new(columns.count) }
@@ -57,7 +54,7 @@ fn number_listing(listed: Listing, numbering: Numbering, edit batch: Batch) -> B
 }
 
 // Reads any piece, with the CSV library.
-pub fn RowReader.read_any(edit self, piece: [u8], has_header: Bool) -> Listing {
+pub fn RowReader.read_any(self, piece: [u8], has_header: Bool) -> Listing {
   var reader = csv.reader(utf8_of(piece), ','), listed = Listing.new()
   may_span_lines = has_quoted_line_feed(piece)
   {
@@ -73,9 +70,7 @@ pub fn RowReader.read_any(edit self, piece: [u8], has_header: Bool) -> Listing {
       x = millimeters(reader.row[@columns.x], "x")
       listed.add(id, Point { x, y: millimeters(reader.row[@columns.y], "y") })
       if @columns.census is some(census) {
-        listed.people.push(
-          @columns.people_in(census, edit @has_counts, column => reader.row[column])
-        )
+        listed.people.push(@people_in(census, column => reader.row[column]))
       }
     }
   } catch e {
@@ -88,6 +83,11 @@ pub fn RowReader.read_any(edit self, piece: [u8], has_header: Bool) -> Listing {
   listed
 }
 
+// A missing column is read as blank.
+inline fn RowReader.people_in(self, census: Census, cell_in: fn(Size) -> [u8]) -> People? {
+  population.read_cell(cell_in(try @columns.people), census)
+}
+
 // These four give up on a piece that isn't simple or has a mistake, and leave it to `read_any`.
 fn RowReader.read_points(edit self, piece: [u8], edit batch: Batch) -> Bool {
   if not @cells.find(piece) { return false }
@@ -96,18 +96,11 @@ fn RowReader.read_points(edit self, piece: [u8], edit batch: Batch) -> Bool {
     and @read_coordinates(piece, @columns.y, edit batch.ys)
 }
 
-fn RowReader.read_people(edit self, piece: [u8], edit batch: Batch) -> Bool {
+fn RowReader.read_people(self, piece: [u8], edit batch: Batch) -> Bool {
   census = @columns.census else return true
   batch.people.clear()
   for row in 0..batch.count {
-    people = @columns.people_in(
-      census,
-      edit @has_counts,
-      column => @cells.get(piece, row, column),
-    ) catch _ {
-      return false
-    }
-
+    people = @people_in(census, column => @cells.get(piece, row, column)) catch _ { return false }
     batch.people.push(people)
   }
 

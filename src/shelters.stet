@@ -32,8 +32,7 @@ pub fn InputError.message(self) -> Text {
   }
 }
 
-// `has_counts` is whether there's a census, and any row gave its own people.
-pub data Input { shelters: Shelters, columns: Columns, has_counts: Bool, ends_with_line_feed: Bool }
+pub data Input { shelters: Shelters, columns: Columns, ends_with_line_feed: Bool }
 
 // Reads standard input if there's no path.
 pub fn read(path: Path?, options: ReadOptions) -> Input {
@@ -130,9 +129,8 @@ fn load_piece(
 }
 
 fn finish(setup: Setup, take intakes: List<Intake>, ends_with_line_feed: Bool) -> Input {
-  has_counts = intakes.any(intake => intake.has_counts())
   shelters = Shelters.of(setup, intakes) catch e { fail InputError.repeated_id(e.id) }
-  Input { shelters, columns: setup.columns, has_counts, ends_with_line_feed }
+  Input { shelters, columns: setup.columns, ends_with_line_feed }
 }
 
 // Reports the first mistake, except that text that isn't UTF-8 comes before any other.

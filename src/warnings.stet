@@ -39,8 +39,8 @@ fn looks_like_degrees(dealt: Piles) -> Bool {
 
 // If no row gave its people, they may be in a column that wasn't read.
 fn household_warning(input: Input) -> Warning? {
-  columns = input.columns
-  if columns.census is none or input.has_counts or not columns.has_unread() { return none }
+  (columns, count) = (input.columns, input.shelters.piles.count)
+  if columns.census is none or not columns.has_others { return none }
   if columns.people is none { return :no_people }
-  if input.shelters.piles.count > 0 { :blank_people } else { none }
+  if count > 0 and input.shelters.people.blank_count() == count { :blank_people } else { none }
 }

@@ -1,11 +1,11 @@
 // Plans the water points of a whole survey.
 import parallel
 import ./bounds { move_to_front }
-import ./census { People }
 import ./crossings { Spacing, nearest_crossing }
 import ./geometry { Point, Radius, squared_distance }
 import ./ids { BySerial }
 import ./parts
+import ./population { Population }
 import ./stops { Dwelling, Limits, Stop, is_within, people_of }
 import ./survey { Survey }
 import ./vacancies { Vacancies, Vacancy }
@@ -29,7 +29,7 @@ pub type WaterPlan {
 
 pub fn WaterPlan.of(
   survey: Survey,
-  people: BySerial<People>,
+  people: Population,
   limits: Limits,
   grid: Spacing?,
 ) -> WaterPlan {
@@ -39,7 +39,8 @@ pub fn WaterPlan.of(
   for k, settlement in survey.settlements { starts.push(starts[k] + settlement.size) }
   var (settled, isolated) = list_dwellings(survey, people, starts)
   var points = place_points(edit settled, starts, limits)
-  var numbers = BySerial { first: people.first, items: List<Size>.filled(people.items.size, 0) }
+  counts = people.counts
+  var numbers = BySerial { first: counts.first, items: List<Size>.filled(counts.items.size, 0) }
   for i, point in points {
     for dwelling in settled[point.first..point.first + point.stop.shelters] {
       numbers.at(dwelling.serial) = i + 1
@@ -54,8 +55,7 @@ pub fn WaterPlan.of(
   }
 
   // The plan as a whole isn't proved, so every run checks that nobody has gone missing.
-  if points.sum(point => point.stop.people) + people_of(visits)
-      != people.items.sum(count => Int(count)) {
+  if points.sum(point => point.stop.people) + people_of(visits) != people.total() {
     panic("every person is counted at one stop")
   }
 
@@ -66,7 +66,7 @@ pub fn WaterPlan.of(
 // isolated shelters that have people, in order of id.
 fn list_dwellings(
   survey: Survey,
-  people: BySerial<People>,
+  people: Population,
   starts: [Size],
 ) -> (List<Dwelling>, List<Dwelling>) {
   nobody = Dwelling { point: Point { x: 0, y: 0 }, serial: 0, people: 0 }
