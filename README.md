@@ -238,7 +238,7 @@ src/stops.stet):
   hold. That the shelter fits and is within the walk is checked on every call.
 
 **Moving the points for `--grid`,** given the shelters and which point each uses
-(`water.move_to_grid`):
+(`crossings.move_to_grid`):
 - A point moves to the nearest crossing, with a half going upward, exactly when all its shelters are
   within the walk of that crossing. Its longest walk is then the farthest one's, rounded up to the
   millimeter. Otherwise it doesn't change.

@@ -1,12 +1,12 @@
 // Plans the water points of a whole survey.
 import parallel
 import ./bounds { move_to_front }
-import ./crossings { Spacing, nearest_crossing }
-import ./geometry { Point, Radius, squared_distance }
+import ./crossings { Spacing, move_to_grid }
+import ./geometry { Point }
 import ./ids { BySerial }
 import ./parts
 import ./population { Population }
-import ./stops { Dwelling, Limits, Stop, is_within, people_of }
+import ./stops { Dwelling, Limits, WaterPoint, people_of }
 import ./survey { Survey }
 import ./vacancies { Vacancies, Vacancy }
 
@@ -15,9 +15,6 @@ const batch_size = 1 << 14
 
 // This many isolated shelters look for a point at once.
 const round_size = 1 << 11
-
-// `first` is where its part is, among all the settlements' shelters.
-pub data WaterPoint { settlement: Size, first: Size, stop: Stop }
 
 // Point n is points[n - 1], and the separate visits are in order of id. `numbers` has each serial's
 // point, or 0 if it has none.
@@ -177,130 +174,4 @@ fn join_points(
   }
 
   visits
-}
-
-// Moves each point to the crossing nearest its site, unless that would put someone beyond the walk.
-fn move_to_grid(
-  edit points: [WaterPoint],
-  settled: [Dwelling],
-  isolated: [Dwelling],
-  numbers: BySerial<Size>,
-  spacing: Spacing,
-  walk: Radius,
-) {
-  claim every i, point in points {
-    was = (old points)[i]
-    crossing = nearest_crossing(was.stop.point, spacing)
-    point.is_moved_if_possible(was, crossing, settled + isolated, numbers, i + 1, walk)
-  }
-
-  // The grid never takes the water out of anyone's reach.
-  claim every dwelling in settled + isolated {
-    every i, point in points {
-      if number_of(dwelling, numbers) == i + 1
-          and is_within(dwelling.point, (old points)[i].stop.point, walk) {
-        is_within(dwelling.point, point.stop.point, walk)
-      }
-    }
-  }
-
-  var targets =
-    points.map(point => Target { crossing: nearest_crossing(point.stop.point, spacing) })
-  measure_walks(settled, numbers, edit targets)
-  measure_walks(isolated, numbers, edit targets)
-  for i, edit point in points {
-    invariant every k in 0..i {
-      points[k].is_moved_if_possible(
-        (old points)[k],
-        targets[k].crossing,
-        settled + isolated,
-        numbers,
-        k + 1,
-        walk,
-      )
-    }
-
-    invariant points[i..] == (old points)[i..]
-
-    point.stop.move_if_within(targets[i].crossing, targets[i].farthest, walk)
-  }
-}
-
-// It moves exactly when all its dwellings can walk to the crossing, and its longest walk is then
-// the least that's enough for them. Nothing else changes.
-spec fn WaterPoint.is_moved_if_possible(
-  self,
-  was: WaterPoint,
-  crossing: Point,
-  dwellings: [Dwelling],
-  numbers: BySerial<Size>,
-  number: Int,
-  walk: Radius,
-) -> Bool {
-  if not all_reach(dwellings, numbers, number, crossing, walk) { return self == was }
-  length = @stop.longest_walk
-  @settlement == was.settlement
-    and @stop.site == was.stop.site
-    and @stop.shelters == was.stop.shelters
-    and @stop.people == was.stop.people
-    and @stop.point == crossing
-    and length <= walk
-    and all_reach(dwellings, numbers, number, crossing, length)
-    and (length == 0 or not all_reach(dwellings, numbers, number, crossing, length - 1))
-}
-
-spec fn number_of(dwelling: Dwelling, numbers: BySerial<Size>) -> Int {
-  numbers.items.get(dwelling.serial - numbers.first) else 0
-}
-
-// Whether all the dwellings with that point's number are within `length` of `place`.
-spec fn all_reach(
-  dwellings: [Dwelling],
-  numbers: BySerial<Size>,
-  number: Int,
-  place: Point,
-  length: Int,
-) -> Bool {
-  every dwelling in dwellings {
-    if number_of(dwelling, numbers) == number { is_within(dwelling.point, place, length) }
-  }
-}
-
-// Where a point would stand, and the square of the longest walk to there so far.
-data Target { crossing: Point, farthest: i128 = 0 }
-
-fn measure_walks(dwellings: [Dwelling], numbers: BySerial<Size>, edit targets: [Target]) {
-  claim every i, target in targets { target.extends((old targets)[i], dwellings, numbers, i + 1) }
-
-  for done, dwelling in dwellings {
-    invariant every i, target in targets {
-      target.extends((old targets)[i], dwellings[..done], numbers, i + 1)
-    }
-
-    number = numbers.at(dwelling.serial)
-    if number == 0 { continue }
-    edit target = targets[number - 1]
-    target.farthest = max(target.farthest, squared_distance(dwelling.point, target.crossing))
-  }
-}
-
-// Whether it's `before`, with the walks of the dwellings that have that number counted too.
-spec fn Target.extends(
-  self,
-  before: Target,
-  dwellings: [Dwelling],
-  numbers: BySerial<Size>,
-  number: Int,
-) -> Bool {
-  @crossing == before.crossing
-    and @farthest >= before.farthest
-    and (every dwelling in dwellings {
-      if number_of(dwelling, numbers) == number {
-        squared_distance(dwelling.point, @crossing) <= @farthest
-      }
-    })
-    and (@farthest == before.farthest or any dwelling in dwellings {
-      number_of(dwelling, numbers) == number
-        and squared_distance(dwelling.point, @crossing) == @farthest
-    })
 }
