@@ -21,8 +21,8 @@ pub type Stop {
   pub readonly longest_walk: Size,
 }
 
-// `first` is where its part is, among all the settlements' shelters.
-pub data WaterPoint { settlement: Size, first: Size, stop: Stop }
+// A stop that serves a settlement, whose number it has.
+pub data WaterPoint { settlement: Size, stop: Stop }
 
 // Whether it counts just these dwellings, and is within the limits for them.
 pub spec fn Stop.serves(self, dwellings: [Dwelling], limits: Limits) -> Bool {

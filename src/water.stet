@@ -35,14 +35,10 @@ pub fn WaterPlan.of(
   var starts: List<Size> = [0]
   for k, settlement in survey.settlements { starts.push(starts[k] + settlement.size) }
   var (settled, isolated) = list_dwellings(survey, people, starts)
-  var points = place_points(edit settled, starts, limits)
+  batches = place_points(edit settled, starts, limits)
   counts = people.counts
   var numbers = BySerial { first: counts.first, items: List<Size>.filled(counts.items.size, 0) }
-  for i, point in points {
-    for dwelling in settled[point.first..point.first + point.stop.shelters] {
-      numbers.at(dwelling.serial) = i + 1
-    }
-  }
+  var points = number_points(batches, settled, edit numbers)
 
   // Only a grid needs these again, and the joining needs the memory.
   if grid is none { settled = [] }
@@ -87,7 +83,11 @@ fn list_dwellings(
   (settled, isolated)
 }
 
-fn place_points(edit settled: [Dwelling], starts: [Size], limits: Limits) -> List<WaterPoint> {
+// A point that has just been placed. Its dwellings are from settled[first] on.
+type Part { point: WaterPoint, first: Size }
+
+// Returns the parts in batches, in the order of their points' numbers.
+fn place_points(edit settled: [Dwelling], starts: [Size], limits: Limits) -> List<List<Part>> {
   // Batch b has the settlements from firsts[b] to firsts[b + 1], counting from 0.
   var firsts: List<Size> = [0]
   for k in 1..starts.size {
@@ -95,45 +95,60 @@ fn place_points(edit settled: [Dwelling], starts: [Size], limits: Limits) -> Lis
     if is_full or k == starts.size - 1 { firsts.push(k) }
   }
 
-  batches = parallel.map_parts(edit settled, firsts.map(k => Int(starts[k])), (b, edit batch) => {
-    var points = List<WaterPoint>()
+  parallel.map_parts(edit settled, firsts.map(k => Int(starts[k])), (b, edit batch) => {
+    var placed = List<Part>()
     offset = starts[firsts[b]]
     for k in firsts[b]..firsts[b + 1] {
-      add_points(
+      add_parts(
         edit batch[starts[k] - offset..starts[k + 1] - offset],
         k + 1,
         starts[k],
         limits,
-        edit points,
+        edit placed,
       )
     }
 
-    points
+    placed
   })
-
-  var points = List<WaterPoint>()
-  points.reserve_exact(batches.sum(batch => batch.size))
-  for batch in take batches { points.append(batch) }
-  points
 }
 
-fn add_points(
+fn add_parts(
   edit shelters: [Dwelling],
   settlement: Size,
   start: Size,
   limits: Limits,
-  edit points: List<WaterPoint>,
+  edit placed: List<Part>,
 ) {
   inhabited = move_to_front(edit shelters, dwelling => dwelling.people > 0)
   if inhabited == 0 { return }
-  earlier = points.size
+  earlier = placed.size
   var first = start
   for stop in parts.divide(edit shelters[..inhabited], limits) {
-    points.push(WaterPoint { settlement, first, stop })
+    placed.push(Part { point: WaterPoint { settlement, stop }, first })
     first += stop.shelters
   }
 
-  parallel.sort_by_int(edit points[earlier..], point => point.stop.site)
+  parallel.sort_by_int(edit placed[earlier..], part => part.point.stop.site)
+}
+
+// Lists the points in order, and gives each part's dwellings the number of its point.
+fn number_points(
+  take batches: List<List<Part>>,
+  settled: [Dwelling],
+  edit numbers: BySerial<Size>,
+) -> List<WaterPoint> {
+  var points = List<WaterPoint>()
+  points.reserve_exact(batches.sum(batch => batch.size))
+  for batch in take batches {
+    for part in batch {
+      points.push(part.point)
+      for dwelling in settled[part.first..part.first + part.point.stop.shelters] {
+        numbers.at(dwelling.serial) = points.size
+      }
+    }
+  }
+
+  points
 }
 
 // Has each dwelling in turn join the nearest point with room, and returns those that can't.
