@@ -10,6 +10,7 @@ import ./census { Census, HouseholdSize }
 import ./crossings { Spacing }
 import ./dbscan { MinShelters }
 import ./intake { Shelters }
+import ./population { Population }
 import ./report
 import ./shelters { ReadOptions }
 import ./stops { Capacity, Limits }
@@ -60,20 +61,33 @@ fn Options.for_reading(self) -> ReadOptions {
   ReadOptions { radius: @radius.units, census }
 }
 
-fn Options.limits(self) -> Limits {
-  Limits { walk: (@walk else default_walk).units, capacity: @capacity else default_capacity }
+fn plan_water(found: Survey, people: Population, options: Options) -> WaterPlan {
+  limits = Limits {
+    walk: (options.walk else default_walk).units,
+    capacity: options.capacity else default_capacity,
+  }
+
+  WaterPlan.of(found, people, limits, options.grid?.units)
+}
+
+type Output = summary | csv | stops | water_csv
+
+table output_for(water: Bool, csv: Bool) -> Output {
+  false | false => :summary
+  false | true  => :csv
+  true  | false => :stops
+  true  | true  => :water_csv
 }
 
 fn write_results(take input: Shelters, options: Options) {
   Shelters { ids, piles, people } = take input
-  wants_all = options.csv or options.water
-  found = Survey.of(piles, options.min_shelters, if wants_all { :all } else { :isolated })
-  if not options.water { return report.write(ids, found) }
-  plan = WaterPlan.of(found, people, options.limits(), options.grid?.units)
-  if options.csv {
-    report.write_water_csv(ids, found, people, plan)
-  } else {
-    report.write_stops(ids, plan)
+  output = output_for(options.water, options.csv)
+  found = Survey.of(piles, options.min_shelters, if output is :summary { :isolated } else { :all })
+  match output {
+    :summary => report.write_summary(ids, found)
+    :csv => report.write_csv(ids, found)
+    :stops => report.write_stops(ids, plan_water(found, people, options))
+    :water_csv => report.write_water_csv(ids, found, people, plan_water(found, people, options))
   }
 }
 

@@ -28,15 +28,8 @@ fn Ending.of(text: [u8]) -> Ending {
 
 const endings = [Ending.of(",edge\n"), Ending.of(",core\n"), Ending.of(",isolated\n")]
 
-pub fn write(ids: Ids, survey: Survey) {
-  match survey.wanted {
-    :isolated => write_summary(ids, survey)
-    :all => write_csv(ids, survey)
-  }
-}
-
 // Lists the settlements and the isolated shelters, for a person to read.
-fn write_summary(ids: Ids, survey: Survey) {
+pub fn write_summary(ids: Ids, survey: Survey) {
   shelters = survey.shelter_count.with_noun("shelter", "shelters")
   settlements = survey.settlements.size.with_noun("settlement", "settlements")
   io.write_stdout("{shelters}: {settlements}, {survey.isolated_count.with_commas()} isolated\n")
@@ -54,7 +47,7 @@ fn write_summary(ids: Ids, survey: Survey) {
 }
 
 // Writes a row of CSV for each shelter, for a map or another program to read.
-fn write_csv(ids: Ids, survey: Survey) {
+pub fn write_csv(ids: Ids, survey: Survey) {
   io.write_stdout("id,x,y,settlement,role\n")
   write_pieces(survey.range_count(), range => csv_rows(ids, survey.gather(range)))
 }
