@@ -1,5 +1,5 @@
 // Shelters kept a field at a time, so that vector code can work on several at once.
-import ./census { People }
+import ./census { PeopleCell }
 import ./geometry { Coordinate, Point }
 import ./vectors { lanes }
 
@@ -16,7 +16,7 @@ pub data Batch {
   xs: List<Coordinates> = [],
   ys: List<Coordinates> = [],
   serials: List<Serials> = [],
-  people: List<People?> = [],
+  people: List<PeopleCell> = [],
 }
 
 // Gives the points consecutive serials.

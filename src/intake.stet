@@ -3,7 +3,7 @@
 // all sorted as text at the end.
 import parallel
 import ./batch { Batch }
-import ./census { Census, People }
+import ./census { Census, PeopleCell }
 import ./geometry { Point, Radius }
 import ./header { Columns }
 import ./ids { BySerial, Ids, SortedIds }
@@ -27,7 +27,7 @@ const max_sparseness_with_people = 4
 pub data Shelters { ids: Ids, piles: Piles, people: Population }
 
 // A pile has no room for a numbered shelter's people, so they're kept aside.
-type Headcount { serial: Size, people: People? }
+type Headcount { serial: Size, people: PeopleCell }
 
 // What all the cores have to agree on.
 pub type Setup {
@@ -135,9 +135,13 @@ fn count_serials(dealt: Piles) -> Int {
   count
 }
 
-fn tabulate(take headcounts: List<List<Headcount>>, first: Size, end: Size) -> BySerial<People?> {
+fn tabulate(
+  take headcounts: List<List<Headcount>>,
+  first: Size,
+  end: Size,
+) -> BySerial<PeopleCell> {
   size = if headcounts.is_empty() { 0 } else { end - first }
-  var people = BySerial { first, items: List<People?>.filled(size, 0) }
+  var people = BySerial { first, items: List<PeopleCell>.filled(size, 0) }
   for piece in take headcounts {
     for headcount in piece { people.at(headcount.serial) = headcount.people }
   }
@@ -180,7 +184,7 @@ fn deal_shards(
   origin: Origin,
   census: Census?,
 ) -> Shelters {
-  var points = List<List<Point>>(), people = List<People?>()
+  var points = List<List<Point>>(), people = List<PeopleCell>()
   for edit shard in shards {
     points.push(shard.take_points())
     people.append(shard.people.take())

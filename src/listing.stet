@@ -1,6 +1,6 @@
 // Lists of ids and points, and a sort by id that runs on all cores.
 import parallel
-import ./census { People }
+import ./census { PeopleCell }
 import ./geometry { Point }
 
 const samples_per_shard = 16
@@ -12,7 +12,7 @@ pub type Listing {
   ids: List<u8> = [],
   starts: List<Size> = [0],
   points: List<Point> = [],
-  pub people: List<People?> = [],
+  pub people: List<PeopleCell> = [],
 }
 
 pub fn Listing.new() -> Listing { Listing {} }
@@ -120,8 +120,8 @@ fn sort_shard(parts: [Listing]) -> Listing {
 }
 
 // They're sorted by themselves, since a larger entry would slow a run that has no census.
-fn sort_people(parts: [Listing]) -> List<People?> {
-  var entries = List<([u8], People?)>()
+fn sort_people(parts: [Listing]) -> List<PeopleCell> {
+  var entries = List<([u8], PeopleCell)>()
   for part in parts {
     for i, people in part.people { entries.push((part.id(i), people)) }
   }

@@ -6,13 +6,13 @@ fn listings_of(ids: [Text], per_listing: Size) -> List<Listing> {
   for i, id in ids {
     if i % per_listing == 0 { listings.push(Listing {}) }
     listings[listings.size - 1].add(id, Point { x: i, y: 0 })
-    listings[listings.size - 1].people.push(People(i))
+    listings[listings.size - 1].people.push(PeopleCell(i))
   }
 
   listings
 }
 
-fn rows_of(listings: [Listing]) -> List<(List<u8>, Point, People?)> {
+fn rows_of(listings: [Listing]) -> List<(List<u8>, Point, PeopleCell)> {
   listings.flat_map(listing => {
     List.filled_by(listing.count(), i => (copy listing.id(i), listing.points[i], listing.people[i]))
   })

@@ -1,33 +1,34 @@
-// The people of every shelter. A blank cell is read as none, and stays so until it's looked up.
-import ./census { Census, HouseholdSize, People }
+// The people of every shelter. A blank cell stays blank until it's looked up.
+import ./census { Census, HouseholdSize, People, PeopleCell, blank_cell }
 import ./ids { BySerial }
 import ./mistakes { Problem }
 
-pub fn read_cell(cell: [u8], census: Census) -> People? {
+pub inline fn read_cell(cell: [u8], census: Census) -> PeopleCell {
   digits = cell.trim()
   if digits.is_empty() {
     if census.household is none { fail Problem.blank_people }
-    return none
+    return blank_cell
   }
 
   count = digits.parse_digits(10) else fail Problem.bad_people
   People.of(count) else fail Problem.bad_people
 }
 
-// `counts` is empty if there's no census. A serial that no shelter has counts as 0.
-pub type Population { pub readonly counts: BySerial<People?>, household: HouseholdSize? }
+// `cells` is empty if there's no census. A serial that no shelter has counts as 0.
+pub type Population { pub readonly cells: BySerial<PeopleCell>, household: HouseholdSize? }
 
-pub fn Population.of(take counts: BySerial<People?>, census: Census?) -> Population {
-  Population { counts, household: census?.household }
+pub fn Population.of(take cells: BySerial<PeopleCell>, census: Census?) -> Population {
+  Population { cells, household: census?.household }
 }
 
-pub inline fn Population.at(self, serial: Size) -> People { @or_household(@counts.at(serial)) }
+pub inline fn Population.at(self, serial: Size) -> People { @people_in(@cells.at(serial)) }
 
-pub fn Population.total(self) -> Int { @counts.items.sum(count => Int(@or_household(count))) }
+pub fn Population.total(self) -> Int { @cells.items.sum(cell => Int(@people_in(cell))) }
 
 // How many shelters the household stands in for.
-pub fn Population.blank_count(self) -> Size { @counts.items.count(count => count is none) }
+pub fn Population.blank_count(self) -> Size { @cells.items.count(cell => cell == blank_cell) }
 
-inline fn Population.or_household(self, count: People?) -> People {
-  count else People(@household else panic("a blank cell is refused if there's no household"))
+inline fn Population.people_in(self, cell: PeopleCell) -> People {
+  if cell != blank_cell { return cell }
+  People(@household else panic("a blank cell is refused if there's no household"))
 }

@@ -1,7 +1,7 @@
 // Reads a piece of CSV, which is some whole rows, into ids, points and perhaps people.
 import csv
 import ./batch { Batch, Coordinates, Shelter }
-import ./census { Census, People }
+import ./census { Census, PeopleCell, blank_cell }
 import ./csv_cells { CsvCells, Endings }
 import ./csv_text { next_row, utf8_of }
 import ./decimals { millimeters, read_decimals, unread }
@@ -84,8 +84,9 @@ pub fn RowReader.read_any(self, piece: [u8], has_header: Bool) -> Listing {
 }
 
 // A missing column is read as blank.
-inline fn RowReader.people_in(self, census: Census, cell_in: fn(Size) -> [u8]) -> People? {
-  population.read_cell(cell_in(try @columns.people), census)
+inline fn RowReader.people_in(self, census: Census, cell_in: fn(Size) -> [u8]) -> PeopleCell {
+  column = @columns.people else return blank_cell
+  population.read_cell(cell_in(column), census)
 }
 
 // These four give up on a piece that isn't simple or has a mistake, and leave it to `read_any`.

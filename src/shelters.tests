@@ -134,7 +134,7 @@ fn people_in(take shelters: Shelters) -> List<People> {
 // Returns the rows and any people that were read, or else the error.
 fn outcome<E: Shown>(load: fn() -> Shelters fails E) -> Text {
   shelters = load() catch e { return "{e}" }
-  people = if shelters.people.counts.items.is_empty() { "" } else { "{people_in(shelters)}" }
+  people = if shelters.people.cells.items.is_empty() { "" } else { "{people_in(shelters)}" }
   "{rows_in(shelters)} {people}"
 }
 
@@ -261,7 +261,7 @@ test "any other cell of people, or a second column, is refused only if there's a
   expect people_of(repeated, household, piece_size)
     == "line 1: the header has more than one column named people"
   for input in [bad, repeated] {
-    expect parse(input, in_pieces(piece_size)).shelters.people.counts.items.is_empty()
+    expect parse(input, in_pieces(piece_size)).shelters.people.cells.items.is_empty()
   }
 }
 

@@ -36,8 +36,8 @@ pub fn WaterPlan.of(
   for k, settlement in survey.settlements { starts.push(starts[k] + settlement.size) }
   var (settled, isolated) = list_dwellings(survey, people, starts)
   batches = place_points(edit settled, starts, limits)
-  counts = people.counts
-  var numbers = BySerial { first: counts.first, items: List<Size>.filled(counts.items.size, 0) }
+  cells = people.cells
+  var numbers = BySerial { first: cells.first, items: List<Size>.filled(cells.items.size, 0) }
   var points = number_points(batches, settled, edit numbers)
 
   // Only a grid needs these again, and the joining needs the memory.
