@@ -35,10 +35,7 @@ pub fn WaterPlan.of(
   var starts: List<Size> = [0]
   for k, settlement in survey.settlements { starts.push(starts[k] + settlement.size) }
   var (settled, isolated) = list_dwellings(survey, people, starts)
-  batches = place_points(edit settled, starts, limits)
-  cells = people.cells
-  var numbers = BySerial { first: cells.first, items: List<Size>.filled(cells.items.size, 0) }
-  var points = number_points(batches, settled, edit numbers)
+  var (points, numbers) = number_points(place_points(edit settled, starts, limits), settled, people)
 
   // Only a grid needs these again, and the joining needs the memory.
   if grid is none { settled = [] }
@@ -131,24 +128,33 @@ fn add_parts(
   parallel.sort_by_int(edit placed[earlier..], part => part.point.stop.site)
 }
 
-// Lists the points in order, and gives each part's dwellings the number of its point.
+// Returns the points in order, and each serial's point, which is 0 if it has none yet.
 fn number_points(
   take batches: List<List<Part>>,
   settled: [Dwelling],
-  edit numbers: BySerial<Size>,
-) -> List<WaterPoint> {
-  var points = List<WaterPoint>()
-  points.reserve_exact(batches.sum(batch => batch.size))
+  people: Population,
+) -> (List<WaterPoint>, BySerial<Size>) {
+  var points = List<WaterPoint>(), firsts = List<Size>()
+  count = batches.sum(batch => batch.size)
+  points.reserve_exact(count)
+  firsts.reserve_exact(count)
   for batch in take batches {
     for part in batch {
       points.push(part.point)
-      for dwelling in settled[part.first..part.first + part.point.stop.shelters] {
-        numbers.at(dwelling.serial) = points.size
-      }
+      firsts.push(part.first)
     }
   }
 
-  points
+  // These writes miss the cache, and are quicker in a loop of their own.
+  cells = people.cells
+  var numbers = BySerial { first: cells.first, items: List<Size>.filled(cells.items.size, 0) }
+  for i, first in firsts {
+    for dwelling in settled[first..first + points[i].stop.shelters] {
+      numbers.at(dwelling.serial) = i + 1
+    }
+  }
+
+  (points, numbers)
 }
 
 // Has each dwelling in turn join the nearest point with room, and returns those that can't.
