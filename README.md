@@ -5,8 +5,8 @@ each shelter is. It groups the shelters that stand close together into settlemen
 isolated ones that need separate visits. If the survey says how many people live in each shelter, it
 can also choose where to put the water points. It handles millions of shelters in seconds.
 
-Its main steps are proved correct, one at a time. The whole map and the whole water plan are only
-tested, against slow and simple models. [The details are below.](#whats-proved)
+Several of its steps are proved to keep their rules, each by itself. Reading the survey, the whole map
+and the whole water plan are only tested. [The details are below.](#whats-proved)
 
 ## Mapping the settlements
 From this folder, build the program and run it on the sample survey. Here, shelters count as
